@@ -1,0 +1,111 @@
+// Rectangles and walls on a grid. x grows to the east and y to the south, as in a picture. The cell
+// (x, y) is the grid square whose north-west corner is that point.
+
+// Each grid step stands for about 10 cm, though no sketch ever shows a measurement.
+pub const cells_per_square_meter = 100
+pub const door_width = 8
+
+pub type Side = north | east | south | west
+
+// The direction that a wall runs in.
+pub type Axis = horizontal | vertical
+
+pub data Rect { left: Size, top: Size, right: Size, bottom: Size }
+  where left <= right, top <= bottom
+
+// A vertical wall lies on x = `at`, and runs from y = `from` to y = `to`. A horizontal one is the
+// same with x and y exchanged.
+pub data Wall { axis: Axis, at: Size, from: Size, to: Size } where from <= to
+
+pub table opposite(side: Side) -> Side {
+  :north => :south
+  :east  => :west
+  :south => :north
+  :west  => :east
+}
+
+pub fn Rect.width(self) -> Size { @right - @left }
+pub fn Rect.height(self) -> Size { @bottom - @top }
+pub fn Rect.is_empty(self) -> Bool { @left == @right or @top == @bottom }
+pub fn Wall.length(self) -> Size { @to - @from }
+
+pub fn Rect.wall(self, side: Side) -> Wall {
+  match side {
+    :north => Wall { axis: :horizontal, at: @top, from: @left, to: @right }
+    :south => Wall { axis: :horizontal, at: @bottom, from: @left, to: @right }
+    :west => Wall { axis: :vertical, at: @left, from: @top, to: @bottom }
+    :east => Wall { axis: :vertical, at: @right, from: @top, to: @bottom }
+  }
+}
+
+pub spec fn covers(rect: Rect, x: Int, y: Int) -> Bool {
+  rect.left <= x < rect.right and rect.top <= y < rect.bottom
+}
+
+// Whether the two cells on either side of a wall, at one point along it, are one in each room.
+pub spec fn separates(axis: Axis, at: Int, along: Int, a: Rect, b: Rect) -> Bool {
+  match axis {
+    :vertical => (covers(a, at - 1, along) and covers(b, at, along))
+      or (covers(b, at - 1, along) and covers(a, at, along))
+    :horizontal => (covers(a, along, at - 1) and covers(b, along, at))
+      or (covers(b, along, at - 1) and covers(a, along, at))
+  }
+}
+
+spec fn overlap(a: Rect, b: Rect) -> Bool {
+  max(a.left, b.left) < min(a.right, b.right) and max(a.top, b.top) < min(a.bottom, b.bottom)
+}
+
+spec fn meet_at_a_corner(a: Rect, b: Rect) -> Bool {
+  (a.right == b.left or b.right == a.left) and (a.bottom == b.top or b.bottom == a.top)
+}
+
+// Returns the wall between two rooms, or none if they're apart or only their corners touch.
+pub fn shared_wall(a: Rect, b: Rect) -> Wall? {
+  // It has one room on each side for its whole length.
+  claim if result is some(wall) {
+    wall.from < wall.to
+      and every along in wall.from..wall.to { separates(wall.axis, wall.at, along, a, b) }
+  }
+
+  // No stretch of wall between them is overlooked.
+  claim every axis: Axis, at: Int, along: Int {
+    if separates(axis, at, along, a, b) and not overlap(a, b) {
+      result is some(wall) and wall.axis == axis and wall.at == at and wall.from <= along < wall.to
+    }
+  }
+
+  if a.is_empty() or b.is_empty() { return none }
+
+  left = max(a.left, b.left)
+  right = min(a.right, b.right)
+  top = max(a.top, b.top)
+  bottom = min(a.bottom, b.bottom)
+  if left == right and top < bottom {
+    Wall { axis: :vertical, at: left, from: top, to: bottom }
+  } else if top == bottom and left < right {
+    Wall { axis: :horizontal, at: top, from: left, to: right }
+  } else {
+    none
+  }
+}
+
+// Whether two rooms share enough wall for a door.
+pub fn adjoin(a: Rect, b: Rect) -> Bool {
+  claim if meet_at_a_corner(a, b) { not result }
+
+  shared_wall(a, b) is some(wall) and wall.length() >= door_width
+}
+
+// Whether a room has at least a door's width of wall on this side of the outline.
+pub fn lies_along(room: Rect, outline: Rect, side: Side) -> Bool {
+  claim result == match side {
+    :north => room.top == outline.top and room.right - room.left >= door_width
+    :south => room.bottom == outline.bottom and room.right - room.left >= door_width
+    :west => room.left == outline.left and room.bottom - room.top >= door_width
+    :east => room.right == outline.right and room.bottom - room.top >= door_width
+  }
+
+  wall = room.wall(side)
+  wall.at == outline.wall(side).at and wall.length() >= door_width
+}

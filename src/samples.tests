@@ -1,0 +1,38 @@
+// A small home that several modules' tests share. The dock is to the south, and the water north.
+//
+//   Bedroom | Deck
+//   --------+--------
+//   Hall    | Kitchen
+import ./brief { Berth, Brief, Room, Shape, Wish }
+import ./geometry { Rect }
+import ./layout { Layout }
+
+pub const hall = 0
+pub const kitchen = 1
+pub const bedroom = 2
+pub const deck = 3
+
+pub fn four_rooms(wishes: List<Wish> = []) -> Brief {
+  Brief {
+    title: "Four rooms",
+    shape: Shape { width: 1, height: 1 },
+    berth: Berth { dock: :south, water: [:north] },
+    rooms: [
+      Room { name: "Hall", square_meters: 9 },
+      Room { name: "Kitchen", square_meters: 9 },
+      Room { name: "Bedroom", square_meters: 9, is_private: true },
+      Room { name: "Deck", square_meters: 9, is_outdoor: true },
+    ],
+    entrance: hall,
+    wishes,
+  }
+}
+
+// The wall between the deck and the kitchen is `deck_depth` from the north side.
+pub fn quarters(deck_depth: Size = 30) -> Layout {
+  var layout = Layout(Rect { left: 0, top: 0, right: 60, bottom: 60 }, 4, bedroom)
+  layout.slice(bedroom, deck, :vertical, 30)
+  layout.slice(bedroom, hall, :horizontal, 30)
+  layout.slice(deck, kitchen, :horizontal, deck_depth)
+  layout
+}

@@ -1,0 +1,226 @@
+// Reads a brief from lines such as "room: Hall, small, entrance" and "must: Kitchen adjoins Deck".
+// README.md describes the format.
+import unicode
+import ./brief { Amount, Berth, Brief, Room, Shape, Want, Wish }
+import ./geometry { Side, opposite }
+
+// `line` is none if the mistake is something that's missing.
+pub data Mistake { line: Int?, message: Text }
+
+table RoughSize | square_meters: Amount {
+  tiny          | 3
+  small         | 6
+  medium        | 12
+  large         | 20
+  huge          | 30
+}
+
+type Key = title | shape | dock | water | room | must | wish
+type Verb = adjoins | avoids | faces
+
+// A line that isn't blank or a comment.
+data Entry { line: Int, key: Key, value: Text }
+
+fn Entry.mistake(self, message: Text) -> Mistake { Mistake { line: @line, message } }
+
+// Lines can come in any order, so a wish may name a room that's listed further down.
+pub fn parse(text: Str) -> Brief {
+  entries = parse_entries(text)
+  (rooms, entrance) = parse_rooms(entries.filter(entry => entry.key == :room))
+  Brief {
+    title: setting(entries, :title)?.value else "Floating home",
+    shape: parse_shape(setting(entries, :shape)),
+    berth: parse_berth(setting(entries, :dock), setting(entries, :water)),
+    wishes: parse_wishes(entries.filter(entry => entry.key is :must | :wish), rooms),
+    rooms,
+    entrance,
+  }
+}
+
+fn parse_entries(text: Str) -> List<Entry> {
+  var entries = List<Entry>()
+  for index, typed in text.lines() {
+    line = index + 1
+    content = unicode.words(typed).join(" ")
+    if content.is_empty() or content.starts_with("#") { continue }
+    if content.chars.any(c => c.is_unsafe_to_print()) {
+      fail Mistake { line, message: "there's a control character in this line" }
+    }
+
+    (word, rest) = content.cut(':')
+    key = Key.from_name(word.trim().lower_ascii()) else fail Mistake {
+      line,
+      message: "a line begins with title:, shape:, dock:, water:, room:, must: or wish:",
+    }
+
+    value = (rest else "").trim()
+    if value.is_empty() {
+      fail Mistake { line, message: "expected something after {key.name}:" }
+    }
+
+    entries.push(Entry { line, key, value })
+  }
+
+  entries
+}
+
+// Finds a line that may only be given once.
+fn setting(entries: [Entry], key: Key) -> Entry? {
+  found = entries.filter(entry => entry.key == key)
+  if found is [first, second, ..] {
+    fail second.mistake("{key.name}: was already given on line {first.line}")
+  }
+
+  found.first()
+}
+
+fn parse_amount(word: Str) -> Amount? { Amount.of(try word.to_int()) }
+
+fn parse_shape(given: Entry?) -> Shape {
+  entry = given else return Shape { width: 3, height: 2 }
+  if entry.value.lower_ascii().words().list() is [across, "by", down]
+      and parse_amount(across) is some(width)
+      and parse_amount(down) is some(height) {
+    return Shape { width, height }
+  }
+
+  fail entry.mistake("a shape is two whole numbers from 1 to 9999, as in \"3 by 2\"")
+}
+
+fn parse_side(entry: Entry, word: Str) -> Side {
+  Side.from_name(word.trim().lower_ascii())
+    else fail entry.mistake("\"{word.trim()}\" isn't north, east, south or west")
+}
+
+fn parse_berth(dock_entry: Entry?, water_entry: Entry?) -> Berth {
+  dock = if dock_entry is some(entry) { parse_side(entry, entry.value) } else { Side.south }
+  entry = water_entry else return Berth { dock, water: [opposite(dock)] }
+  var water = List<Side>()
+  for word in entry.value.split(',') { water.push_unique(parse_side(entry, word)) }
+  if water.has(dock) {
+    fail entry.mistake("the dock is to the {dock.name}, so that side can't face open water")
+  }
+
+  Berth { dock, water }
+}
+
+// Returns the rooms, and the position of the entrance among them.
+fn parse_rooms(entries: [Entry]) -> (List<Room>, Size) {
+  var rooms = List<Room>(), entrance: Size? = none
+  for entry in entries {
+    (room, is_entrance) = parse_room(entry)
+    if find_room(rooms, room.name) is some(earlier) {
+      fail entry.mistake("{room.name} was already listed on line {entries[earlier].line}")
+    }
+
+    if is_entrance {
+      if entrance is some(other) {
+        fail entry.mistake("{rooms[other].name} is already the entrance")
+      }
+
+      if room.is_private { fail entry.mistake("the entrance can't be private") }
+      entrance = rooms.size
+    }
+
+    rooms.push(room)
+  }
+
+  found = entrance else fail Mistake {
+    line: none,
+    message: "one room has to be the entrance, as in \"room: Hall, small, entrance\"",
+  }
+
+  (rooms, found)
+}
+
+// Returns the room, and whether it's the entrance.
+fn parse_room(entry: Entry) -> (Room, Bool) {
+  parts = entry.value.split(',').map(part => part.trim())
+  if parts.size < 2 or parts[0].is_empty() {
+    fail entry.mistake("a room needs a name and a size, as in \"room: Kitchen, medium\"")
+  }
+
+  name = parts[0]
+  if name.words().first_where(word => parse_verb(word) is not none) is some(word) {
+    fail entry.mistake("a room's name can't have \"{word}\" in it, since wishes use that word")
+  }
+
+  size = parts[1].lower_ascii()
+  square_meters = RoughSize.from_name(size)?.square_meters
+    else parse_amount(size)
+    else fail entry.mistake(
+      "a size is tiny, small, medium, large, huge, or whole square meters from 1 to 9999"
+    )
+
+  var room = Room { name, square_meters }, is_entrance = false
+  for word in parts[2..] {
+    match word.lower_ascii() {
+      "private" => room.is_private = true
+      "outdoor" => room.is_outdoor = true
+      "entrance" => is_entrance = true
+      else => fail entry.mistake("\"{word}\" isn't private, outdoor or entrance")
+    }
+  }
+
+  (room, is_entrance)
+}
+
+fn find_room(rooms: [Room], name: Str) -> Size? {
+  key = unicode.name_key(name)
+  rooms.find_where(room => unicode.name_key(room.name) == key)
+}
+
+fn parse_verb(word: Str) -> Verb? { Verb.from_name(word.lower_ascii()) }
+
+fn parse_wishes(entries: [Entry], rooms: [Room]) -> List<Wish> {
+  var wishes = List<Wish>()
+  for entry in entries {
+    wish = parse_wish(entry, rooms)
+    if wishes.find_where(other => ask_the_same(wish, other)) is some(earlier) {
+      fail entry.mistake("this was already asked for on line {entries[earlier].line}")
+    }
+
+    wishes.push(wish)
+  }
+
+  wishes
+}
+
+fn ask_the_same(a: Wish, b: Wish) -> Bool {
+  if a.room == b.room { return a.want == b.want }
+  match a.want {
+    :adjoins(other) => other == b.room and b.want == :adjoins(a.room)
+    :avoids(other) => other == b.room and b.want == :avoids(a.room)
+    :faces_water | :faces_dock => false
+  }
+}
+
+fn parse_wish(entry: Entry, rooms: [Room]) -> Wish {
+  words = entry.value.words().list()
+  for at, word in words {
+    verb = parse_verb(word) else continue
+    room = named_room(entry, rooms, words[..at].join(" "))
+    object = words[at + 1..].join(" ")
+    want: Want = match verb {
+      :adjoins => :adjoins(named_room(entry, rooms, object))
+      :avoids => :avoids(named_room(entry, rooms, object))
+      :faces => match object.lower_ascii().trim_prefix("the ") {
+        "water" | "open water" => :faces_water
+        "dock" => :faces_dock
+        else => fail entry.mistake("a room faces the water or the dock")
+      }
+    }
+
+    if want == :adjoins(room) or want == :avoids(room) {
+      fail entry.mistake("this wish needs two different rooms")
+    }
+
+    return Wish { room, want, is_essential: entry.key == :must }
+  }
+
+  fail entry.mistake("a wish says that a room adjoins or avoids another, or faces water or dock")
+}
+
+fn named_room(entry: Entry, rooms: [Room], name: Str) -> Size {
+  find_room(rooms, name) else fail entry.mistake("no room is called \"{name}\"")
+}

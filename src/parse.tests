@@ -1,0 +1,84 @@
+const two_rooms = "room: Hall, small, entrance\nroom: Den, 14\n"
+
+const every_kind_of_line = """
+  # A comment
+  Title:  The  Okafors
+  must: main  BEDROOM faces open water
+  shape: 20 by 40
+  dock: West
+  water: east, north
+
+  room: Main bedroom, large, private
+  room: Porch #1, 7, outdoor, entrance
+  wish: Porch #1 adjoins Main bedroom
+  wish: Porch #1 faces the dock
+  must: Main bedroom avoids Porch #1
+  """
+
+test "every kind of line is read, in any order, case and spacing" {
+  expect parse(every_kind_of_line) == Brief {
+    title: "The Okafors",
+    shape: Shape { width: 20, height: 40 },
+    berth: Berth { dock: :west, water: [:east, :north] },
+    rooms: [
+      Room { name: "Main bedroom", square_meters: 20, is_private: true },
+      Room { name: "Porch #1", square_meters: 7, is_outdoor: true },
+    ],
+    entrance: 1,
+    wishes: [
+      Wish { room: 0, want: :faces_water, is_essential: true },
+      Wish { room: 1, want: :adjoins(0) },
+      Wish { room: 1, want: :faces_dock },
+      Wish { room: 0, want: :avoids(1), is_essential: true },
+    ],
+  }
+}
+
+test "the water is opposite the dock unless a line says otherwise" {
+  expect parse(two_rooms).berth == Berth { dock: :south, water: [:north] }
+  expect parse(two_rooms + "dock: east").berth == Berth { dock: :east, water: [:west] }
+}
+
+// What's reported when these lines follow the two rooms.
+fn complaint(lines: Str) -> Text {
+  _ = parse(two_rooms + lines) catch e { return "{e.line else 0}: {e.message}" }
+  "accepted"
+}
+
+test "a mistake is reported with its line" {
+  for (lines, expected) in [
+    ("rooms: Loft, 9", "3: a line begins with"),
+    ("title", "3: expected something after title:"),
+    ("title: \u{1b}[31m", "3: there's a control character"),
+    ("dock: east\ndock: west", "4: dock: was already given on line 3"),
+    ("dock: up", "3: \"up\" isn't north, east, south or west"),
+    ("water: east, south", "3: the dock is to the south"),
+    ("shape: 0 by 2", "3: a shape is"),
+    ("shape: 3x2", "3: a shape is"),
+    ("room: Loft", "3: a room needs a name and a size"),
+    ("room: , small", "3: a room needs a name and a size"),
+    ("room: Loft, 10000", "3: a size is"),
+    ("room: Loft, 9, privat", "3: \"privat\" isn't private, outdoor or entrance"),
+    ("room: DEN, 9", "3: DEN was already listed on line 2"),
+    ("room: Hall of Faces, 9", "3: a room's name can't have \"Faces\""),
+    ("room: Loft, 9, entrance", "3: Hall is already the entrance"),
+    ("wish: Hall near Den", "3: a wish says"),
+    ("wish: Hall adjoins Loft", "3: no room is called \"Loft\""),
+    ("wish: Hall avoids hall", "3: this wish needs two different rooms"),
+    ("wish: Hall faces Den", "3: a room faces the water or the dock"),
+    ("wish: Hall adjoins Den\nmust: Den adjoins Hall", "4: this was already asked for on line 3"),
+  ] {
+    expect complaint(lines).first_bytes(expected.size) == expected
+  }
+}
+
+test "there has to be an entrance, and it can't be private" {
+  expect parse(each("", "room: Den, 9")) fails Mistake { line: none, .. }
+  expect parse("room: Den, 9, private, entrance") fails Mistake { line: some(1), .. }
+}
+
+test "damaged text is read or refused, without a panic" (at: u16, removed: u8, inserted: Text) {
+  start = Int(at) % every_kind_of_line.size
+  end = min(start + removed % 16, every_kind_of_line.size)
+  _ = parse(every_kind_of_line[..start] + inserted + every_kind_of_line[end..]) catch _ { return }
+}

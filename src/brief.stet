@@ -46,6 +46,12 @@ pub fn Berth.has_water_view(self, room: Rect, outline: Rect) -> Bool {
   @water.any(side => lies_along(room, outline, side))
 }
 
+pub fn Brief.wishes_to_adjoin(self, a: Size, b: Size) -> Bool {
+  @wishes.any(wish => {
+    (wish.room == a and wish.want == :adjoins(b)) or (wish.room == b and wish.want == :adjoins(a))
+  })
+}
+
 pub fn Brief.describe(self, wish: Wish) -> Text {
   name = @rooms[wish.room].name
   match wish.want {

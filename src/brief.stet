@@ -1,5 +1,5 @@
 // What the buyers and the builder said at their meeting, and what it takes to meet each wish.
-import ./geometry { Rect, Side, adjoin, lies_along, shared_wall }
+import ./geometry { Rect, Side, adjoin, door_width, lies_along, shared_wall }
 import ./layout { Layout }
 
 // This is far beyond any home, and keeps the arithmetic on areas and proportions in range.
@@ -32,7 +32,41 @@ pub data Brief {
   wishes: List<Wish>,
 } where entrance < rooms.size
 
+// What each wish means, in bare coordinates, so that it shares nothing with the code that judges
+// it.
+pub spec fn fulfills(layout: Layout, berth: Berth, wish: Wish) -> Bool {
+  room = layout.rects.get(wish.room) else return false
+  match wish.want {
+    :adjoins(other) =>
+      layout.rects.get(other) is some(rect) and common_wall(room, rect) >= door_width
+    :avoids(other) => layout.rects.get(other) is some(rect) and common_wall(room, rect) <= 0
+    :faces_water => any side in berth.water { frontage(room, layout.outline, side) >= door_width }
+    :faces_dock => frontage(room, layout.outline, berth.dock) >= door_width
+  }
+}
+
+// The length of wall between two rooms, which is 0 or less if there's none.
+spec fn common_wall(a: Rect, b: Rect) -> Int {
+  if a.left == a.right or a.top == a.bottom or b.left == b.right or b.top == b.bottom { return 0 }
+  if a.right == b.left or b.right == a.left { return min(a.bottom, b.bottom) - max(a.top, b.top) }
+  if a.bottom == b.top or b.bottom == a.top { return min(a.right, b.right) - max(a.left, b.left) }
+  0
+}
+
+// The length of a room's wall on one side of the outline.
+spec fn frontage(room: Rect, outline: Rect, side: Side) -> Int {
+  match side {
+    :north if room.top == outline.top => room.right - room.left
+    :south if room.bottom == outline.bottom => room.right - room.left
+    :west if room.left == outline.left => room.bottom - room.top
+    :east if room.right == outline.right => room.bottom - room.top
+    else => 0
+  }
+}
+
 pub fn Wish.is_met(self, berth: Berth, layout: Layout) -> Bool {
+  claim result == fulfills(layout, berth, self)
+
   room = layout.rects[@room]
   match @want {
     :adjoins(other) => adjoin(room, layout.rects[other])

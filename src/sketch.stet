@@ -1,0 +1,82 @@
+// A layout with its doors, that's fit to show to the buyers. Only a Sketch can be drawn, so the
+// search that proposes layouts doesn't have to be trusted.
+import ./brief { Brief, fulfills }
+import ./doors { Door, add_wished_doors, connect, fits, reaches }
+import ./geometry { Rect, door_width, lies_along }
+import ./layout { Layout }
+
+// `verdicts` says, for each of the brief's wishes, whether it's met.
+pub type Sketch {
+  pub readonly brief: Brief,
+  pub readonly layout: Layout,
+  pub readonly doors: List<Door>,
+  pub readonly verdicts: List<Bool>,
+}
+  claim @layout.rects.size == @brief.rooms.size and @verdicts.size == @brief.wishes.size
+
+  // Every room is there, and is at least as wide as a door.
+  claim every rect in @layout.rects { rect.width() >= door_width and rect.height() >= door_width }
+
+  // The entrance has a wall on the dock, for the front door.
+  claim lies_along(@layout.rects[@brief.entrance], @layout.outline, @brief.berth.dock)
+
+  // Every room can be reached, through real doors, without passing through a private room.
+  claim every room in 0..@brief.rooms.size { reaches(@brief, @doors, room) }
+  claim every door in @doors { fits(door, @layout.rects) }
+
+  // No essential wish is missed, and no verdict is wrong.
+  claim every wish in @brief.wishes {
+    if wish.is_essential { fulfills(@layout, @brief.berth, wish) }
+  }
+  claim every at, wish in @brief.wishes { @verdicts[at] == fulfills(@layout, @brief.berth, wish) }
+
+// A reason why a layout can't be offered. Each holds the position of its room or wish.
+pub type Flaw = too_narrow(Size) | entrance_off_dock | unreachable(Size) | missed(Size)
+
+pub data Rejection { flaws: List<Flaw> }
+
+// Picks the layout's doors, or fails with all of its flaws.
+pub fn Sketch.new(brief: Brief, layout: Layout) -> Sketch {
+  require layout.rects.size == brief.rooms.size
+  claim if succeeds { result.brief == brief and result.layout == layout }
+
+  access = connect(brief, layout.rects)
+  verdicts = brief.wishes.map(wish => wish.is_met(brief.berth, layout))
+  flaws = find_flaws(brief, layout, access.is_reached, verdicts)
+  if not flaws.is_empty() { fail Rejection { flaws } }
+
+  var doors = access.doors
+  add_wished_doors(brief, layout.rects, edit doors)
+  Sketch { brief, layout, doors, verdicts }
+}
+
+fn find_flaws(brief: Brief, layout: Layout, is_reached: [Bool], verdicts: [Bool]) -> List<Flaw> {
+  require is_reached.size == layout.rects.size, verdicts.size == brief.wishes.size
+  claim if result.is_empty() {
+    (every at, wish in brief.wishes {
+      if wish.is_essential { verdicts[at] }
+    })
+      and lies_along(layout.rects[brief.entrance], layout.outline, brief.berth.dock)
+      and every room, rect in layout.rects { is_reached[room] and not is_too_narrow(rect) }
+  }
+
+  var flaws = List<Flaw>()
+  for at, wish in brief.wishes {
+    if wish.is_essential and not verdicts[at] { flaws.push(:missed(at)) }
+  }
+
+  if not lies_along(layout.rects[brief.entrance], layout.outline, brief.berth.dock) {
+    flaws.push(:entrance_off_dock)
+  }
+
+  for room, rect in layout.rects {
+    if is_too_narrow(rect) { flaws.push(:too_narrow(room)) }
+    if not is_reached[room] { flaws.push(:unreachable(room)) }
+  }
+
+  flaws
+}
+
+fn is_too_narrow(rect: Rect) -> Bool { min(rect.width(), rect.height()) < door_width }
+
+pub fn Sketch.wishes_met(self) -> Size { @verdicts.count(is_met => is_met) }

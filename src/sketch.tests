@@ -1,0 +1,34 @@
+import ./brief { Wish }
+import ./samples { bedroom, deck, four_rooms, hall, kitchen, quarters }
+
+test "a sketch may miss an ordinary wish, and says so" {
+  brief = four_rooms([
+    Wish { room: bedroom, want: :faces_water, is_essential: true },
+    Wish { room: hall, want: :adjoins(deck) },
+  ])
+  expect Sketch(brief, quarters()).verdicts == [true, false]
+}
+
+test "an essential wish isn't met by a corner" {
+  brief = four_rooms([Wish { room: hall, want: :adjoins(deck), is_essential: true }])
+  expect Sketch(brief, quarters()) fails Rejection { flaws: [:missed(0)] }
+}
+
+test "a room that's cut off by private ones is a flaw" {
+  var brief = four_rooms()
+  brief.rooms[kitchen].is_private = true
+  expect Sketch(brief, quarters()) fails Rejection { flaws: [:unreachable(deck)] }
+}
+
+test "an entrance that's away from the dock is a flaw" {
+  expect Sketch(Brief { ..four_rooms(), entrance: deck }, quarters()) fails Rejection {
+    flaws: [:entrance_off_dock],
+  }
+}
+
+test "a room that's narrower than a door is a flaw" {
+  expect Sketch(four_rooms(), quarters(deck_depth: 8)).doors.size == 3
+  expect Sketch(four_rooms(), quarters(deck_depth: 7)) fails Rejection {
+    flaws: [:too_narrow(deck)],
+  }
+}

@@ -1,0 +1,134 @@
+// One way of repeatedly slicing a rectangle into rooms, and the small changes that lead from it to
+// every other way.
+import random { Rng }
+import ./brief { Brief }
+import ./geometry { Axis, Rect, cells_per_square_meter }
+import ./layout { Layout }
+
+// A tree is written in postfix order: a cut follows the two parts that it separates, with the west
+// or north part first. So each subtree is a run of steps that ends at its root.
+type Step = room(Size) | cut(Axis)
+
+// Sizes are rough, so a room may take a little more or less than its share, in percent.
+type Stretch = Int where 85 <= it <= 115
+
+pub type Slicing { steps: List<Step>, stretches: List<Stretch> }
+
+// The outline has the brief's shape, and the area of all of its rooms.
+pub fn outline_for(brief: Brief) -> Rect {
+  cells = brief.rooms.sum(room => Int(room.square_meters)) * cells_per_square_meter
+  right = (cells * brief.shape.width / brief.shape.height).isqrt()
+  bottom = (cells * brief.shape.height / brief.shape.width).isqrt()
+  Rect { left: 0, top: 0, right, bottom }
+}
+
+pub fn Slicing.random(room_count: Size, edit rng: Rng) -> Slicing {
+  require room_count > 0
+
+  var slicing = Slicing { steps: [:room(0)], stretches: List.filled(room_count, 100) }
+  for room in 1..room_count { slicing.graft([:room(room)], edit rng) }
+  slicing
+}
+
+// A subtree, which is known by its first room until it's sliced.
+data Part { room: Size, weight: Int }
+
+// Places each wall so that the parts on its two sides get their shares of the area.
+pub fn Slicing.lay_out(self, brief: Brief, outline: Rect) -> Layout {
+  claim result.outline == outline and result.rects.size == brief.rooms.size
+
+  var parts = List<Part>(), cuts = List<(Part, Part, Axis)>()
+  for step in @steps {
+    match step {
+      :room(room) => {
+        parts.push(Part { room, weight: brief.rooms[room].square_meters * @stretches[room] })
+      }
+      :cut(axis) => {
+        second = parts.pop() else panic("a cut follows two parts")
+        first = parts.pop() else panic("a cut follows two parts")
+        cuts.push((first, second, axis))
+        parts.push(Part { room: first.room, weight: first.weight + second.weight })
+      }
+    }
+  }
+
+  var layout = Layout(outline, brief.rooms.size, parts[0].room)
+  for (first, second, axis) in reverse cuts {
+    weight = first.weight + second.weight
+    offset = (layout.span(first.room, axis) * first.weight + weight / 2) / weight
+    layout.slice(first.room, second.room, axis, offset)
+  }
+
+  layout
+}
+
+// How far the rooms are from their given sizes, as a sum of percentages.
+pub fn Slicing.distortion(self) -> Int { @stretches.sum(stretch => (stretch - 100).abs()) }
+
+// Makes one small change at random.
+pub fn Slicing.mutate(edit self, edit rng: Rng) {
+  if @steps.size == 1 { return }
+
+  match rng.below(10) {
+    0..=2 => @swap_rooms(edit rng)
+    3..=6 => @move_subtree(edit rng)
+    7 => @turn_cut(edit rng)
+    8 => @swap_parts(edit rng)
+    else => @stretches[rng.below(@stretches.size)] = 85 + 5 * rng.below(7)
+  }
+}
+
+fn Slicing.swap_rooms(edit self, edit rng: Rng) {
+  first = @random_step(edit rng, step => step is :room(_))
+  second = @random_step(edit rng, step => step is :room(_) and step != @steps[first])
+  @steps.swap(first, second)
+}
+
+fn Slicing.turn_cut(edit self, edit rng: Rng) {
+  at = @random_step(edit rng, step => step is :cut(_))
+  @steps[at] = :cut(if @steps[at] == :cut(:vertical) { :horizontal } else { :vertical })
+}
+
+// Exchanges the parts on the two sides of a cut.
+fn Slicing.swap_parts(edit self, edit rng: Rng) {
+  cut = @random_step(edit rng, step => step is :cut(_))
+  start = @subtree_start(cut)
+  middle = @subtree_start(cut - 1)
+  @steps = @steps[..start] + @steps[middle..cut] + @steps[start..middle] + @steps[cut..]
+}
+
+// Takes out a cut and the part on one side of it, and puts that part somewhere else.
+fn Slicing.move_subtree(edit self, edit rng: Rng) {
+  cut = @random_step(edit rng, step => step is :cut(_))
+  root = if rng.chance(0.5) { cut - 1 } else { @subtree_start(cut - 1) - 1 }
+  start = @subtree_start(root)
+  subtree = copy @steps[start..root + 1]
+  _ = @steps.remove(cut)
+  @steps.remove_range(start, root + 1)
+  @graft(subtree, edit rng)
+}
+
+// Puts a subtree on any of the four sides of a part.
+fn Slicing.graft(edit self, subtree: [Step], edit rng: Rng) {
+  host = rng.below(@steps.size)
+  @steps.insert(host + 1, :cut(if rng.chance(0.5) { :vertical } else { :horizontal }))
+  at = if rng.chance(0.5) { host + 1 } else { @subtree_start(host) }
+  @steps = @steps[..at] + subtree + @steps[at..]
+}
+
+fn Slicing.random_step(self, edit rng: Rng, is_wanted: fn(Step) -> Bool) -> Size {
+  loop {
+    at = rng.below(@steps.size)
+    if is_wanted(@steps[at]) { return at }
+  }
+}
+
+fn Slicing.subtree_start(self, root: Size) -> Size {
+  var start = root + 1, parts_missing = 1
+  while parts_missing > 0 {
+    start -= 1
+    parts_missing += if @steps[start] is :cut(_) { 1 } else { -1 }
+  }
+
+  start
+}

@@ -1,0 +1,79 @@
+// Scores a layout, to steer the search. A mistake here can make the sketches worse or harder to
+// find, but can't break a rule, since the sketch module has the last word.
+import ./brief { Brief, Room, Wish }
+import ./doors { connect, leads_indoors }
+import ./geometry { Rect, Side, door_width, lies_along, shared_wall }
+import ./layout { Layout }
+
+// `faults` counts what would keep a layout from being offered. `cost` is how unwelcome it is, with
+// its faults included.
+pub data Appraisal { faults: Int = 0, cost: Int = 0 }
+
+pub const missed_wish_cost = 100
+const fault_cost = 250
+const open_air_route_cost = 130
+const enclosed_deck_cost = 90
+const windowless_cost = 25
+const sliver_cost = 10
+
+pub fn Appraisal.add_fault(edit self) {
+  @faults += 1
+  @cost += fault_cost
+}
+
+pub fn appraise(brief: Brief, layout: Layout) -> Appraisal {
+  var appraisal = Appraisal {}
+  for wish in brief.wishes {
+    if wish.is_met(brief.berth, layout) { continue }
+    if wish.is_essential { appraisal.add_fault() } else { appraisal.cost += missed_wish_cost }
+    appraisal.cost += shortfall(wish, layout)
+  }
+
+  if not lies_along(layout.rects[brief.entrance], layout.outline, brief.berth.dock) {
+    appraisal.add_fault()
+  }
+
+  access = connect(brief, layout.rects)
+  appraisal.cost += open_air_route_cost * access.doors.count(door => leads_indoors(brief, door))
+  for at, rect in layout.rects {
+    if not access.is_reached[at] { appraisal.add_fault() }
+    if min(rect.width(), rect.height()) < door_width { appraisal.add_fault() }
+    appraisal.cost += narrowness(rect, brief.rooms[at].is_outdoor or at == brief.entrance)
+    appraisal.cost += enclosure(brief.rooms[at], rect, layout.outline)
+    appraisal.cost += sliver_cost * layout.rects[..at].count(other => share_a_sliver(rect, other))
+  }
+
+  appraisal
+}
+
+// Draws together two rooms that ought to adjoin, by the gap between them as a share of the outline.
+fn shortfall(wish: Wish, layout: Layout) -> Int {
+  :adjoins(other) = wish.want else return 0
+  (a, b) = (layout.rects[wish.room], layout.rects[other])
+  across = max(max(a.left, b.left) - min(a.right, b.right), 0)
+  down = max(max(a.top, b.top) - min(a.bottom, b.bottom), 0)
+  60 * (across + down) / (layout.outline.width() + layout.outline.height())
+}
+
+// A room can be half again as long as it's wide at no cost, and a deck or a hall three times.
+fn narrowness(rect: Rect, may_be_long: Bool) -> Int {
+  (short, long) = (min(rect.width(), rect.height()), max(rect.width(), rect.height()))
+  if short == 0 { return fault_cost }
+
+  excess_tenths = max(10 * long / short - if may_be_long { 30 } else { 15 }, 0)
+  min(excess_tenths * excess_tenths / 3, 6 * excess_tenths) + excess_tenths
+}
+
+// A room of this size is lived in, and so wants a window.
+const daylight_square_meters = 8
+
+fn enclosure(room: Room, rect: Rect, outline: Rect) -> Int {
+  if Side.all.any(side => lies_along(rect, outline, side)) { return 0 }
+  if room.is_outdoor { return enclosed_deck_cost }
+  if room.square_meters >= daylight_square_meters { windowless_cost } else { 0 }
+}
+
+// Walls that almost line up look like a slip of the pen.
+fn share_a_sliver(a: Rect, b: Rect) -> Bool {
+  shared_wall(a, b) is some(wall) and wall.length() < door_width
+}

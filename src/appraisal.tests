@@ -1,0 +1,29 @@
+import random
+import ./samples { bedroom, deck, four_rooms, hall, kitchen, quarters }
+import ./sketch { Sketch }
+import ./slicing { Slicing, outline_for }
+
+expect appraise(four_rooms(), quarters()) == Appraisal { faults: 0, cost: 0 }
+
+test "only an essential wish is a fault when it's missed" {
+  wish = Wish { room: hall, want: :faces_water }
+  expect appraise(four_rooms([wish]), quarters()) == Appraisal { cost: missed_wish_cost }
+  expect appraise(four_rooms([Wish { ..wish, is_essential: true }]), quarters()).faults == 1
+}
+
+test "a thin room costs more than a missed wish" {
+  expect appraise(four_rooms(), quarters(deck_depth: 52)).cost > missed_wish_cost
+}
+
+test "the faults are exactly the flaws that a sketch is refused for" (seed: u32) {
+  var rng = random.new(seed)
+  var brief = four_rooms([
+    Wish { room: bedroom, want: :faces_water, is_essential: true },
+    Wish { room: kitchen, want: :adjoins(deck), is_essential: true },
+  ])
+  for edit room in brief.rooms { room.square_meters = 1 + rng.below(20) }
+  layout = Slicing.random(4, edit rng).lay_out(brief, outline_for(brief))
+  var flaw_count = 0
+  _ = Sketch(brief, layout) catch rejection { flaw_count = rejection.flaws.size }
+  expect appraise(brief, layout).faults == flaw_count
+}

@@ -6,24 +6,67 @@ import ./brief { Brief }
 import ./layout { Layout }
 import ./sketch { Sketch }
 import ./slicing { Slicing, outline_for }
+import ./variety { Precedents, are_distinct, differ }
 
 // The same plan always gives the same sketches, on any number of cores.
-pub data Plan { seed: Int = 1, runs: RunCount = 16, steps_per_room: Size = 2000 }
+pub data Plan { count: Count = 4, seed: Int = 1, runs: Count = 16, steps_per_room: Size = 2000 }
 
-pub type RunCount = Int where it >= 1
+pub type Count = Int where it >= 1
 
-// Returns the best sketch that it finds, or fails with the flaws of the nearest miss.
-pub fn find_sketch(brief: Brief, plan: Plan) -> Sketch { Sketch(brief, best_layout(brief, plan)) }
+// A round can fail by bad luck, so the search gives up only after this many in a row.
+const patience = 3
+
+// Returns up to `plan.count` sketches, with those that meet the most wishes first. If it finds
+// none, it fails with the flaws of its last try.
+pub fn find_sketches(brief: Brief, plan: Plan) -> List<Sketch> {
+  claim if succeeds {
+    1 <= result.size <= plan.count and are_all_distinct(brief, result)
+  }
+
+  claim if succeeds {
+    every sketch in result { sketch.brief == brief }
+  }
+
+  var sketches = List<Sketch>(), precedents = Precedents(brief)
+  var seeds = random.new(plan.seed), failures = 0
+  while sketches.size < plan.count and failures < patience {
+    layout = best_layout(brief, precedents, plan, seeds.next())
+    failures += 1
+    sketch = Sketch(brief, layout) catch rejection {
+      if sketches.is_empty() and failures == patience { fail rejection }
+      continue
+    }
+
+    if sketches.all(earlier => are_distinct(brief, earlier.layout, layout)) {
+      precedents.add(layout)
+      rank = sketches.count(earlier => earlier.wishes_met() >= sketch.wishes_met())
+      sketches.insert(rank, sketch)
+      failures = 0
+    }
+  }
+
+  sketches
+}
+
+spec fn are_all_distinct(brief: Brief, sketches: [Sketch]) -> Bool {
+  every i, a in sketches {
+    every j, b in sketches {
+      if i != j { differ(brief.berth, a.layout, b.layout) }
+    }
+  }
+}
 
 data Candidate { layout: Layout, appraisal: Appraisal }
 
 // Any layout that can be offered comes before any that can't.
 fn Candidate.rank(self) -> (Int, Int) { (@appraisal.faults, @appraisal.cost) }
 
-fn best_layout(brief: Brief, plan: Plan) -> Layout {
+fn best_layout(brief: Brief, precedents: Precedents, plan: Plan, seed: u64) -> Layout {
   steps = plan.steps_per_room * brief.rooms.size
-  candidates =
-    parallel.filled_by(plan.runs, run => { anneal(brief, steps, random.stream(plan.seed, run)) })
+  candidates = parallel.filled_by(plan.runs, run => {
+    var rng = random.stream(seed, run)
+    anneal(brief, precedents, steps, edit rng)
+  })
 
   (candidates.min_by(candidate => candidate.rank()) else panic("there's always a run")).layout
 }
@@ -32,14 +75,14 @@ fn best_layout(brief: Brief, plan: Plan) -> Layout {
 const first_temperature = 120.0
 const last_temperature = 4.0
 
-fn anneal(brief: Brief, steps: Size, take rng: Rng) -> Candidate {
+fn anneal(brief: Brief, precedents: Precedents, steps: Size, edit rng: Rng) -> Candidate {
   var slicing = Slicing.random(brief.rooms.size, edit rng)
-  var best = evaluate(brief, slicing)
+  var best = evaluate(brief, precedents, slicing)
   var cost = best.appraisal.cost
   for step in 0..steps {
     var changed = copy slicing
     changed.mutate(edit rng)
-    candidate = evaluate(brief, changed)
+    candidate = evaluate(brief, precedents, changed)
     cooling = (last_temperature / first_temperature).pow(F64(step) / F64(steps))
     rise = F64(candidate.appraisal.cost - cost)
     if rng.float() < (-rise / (first_temperature * cooling)).exp() {
@@ -53,9 +96,10 @@ fn anneal(brief: Brief, steps: Size, take rng: Rng) -> Candidate {
   best
 }
 
-fn evaluate(brief: Brief, slicing: Slicing) -> Candidate {
+fn evaluate(brief: Brief, precedents: Precedents, slicing: Slicing) -> Candidate {
   layout = slicing.lay_out(brief, outline_for(brief))
   var appraisal = appraise(brief, layout)
   appraisal.cost += slicing.distortion() / 5
+  precedents.penalize(layout, edit appraisal)
   Candidate { layout, appraisal }
 }

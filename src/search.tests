@@ -12,7 +12,8 @@ test "every wish is met when that's possible" {
     Wish { room: deck, want: :faces_water },
     Wish { room: bedroom, want: :avoids(kitchen) },
   ])
-  expect find_sketch(brief, Plan { ..quick, seed: each(0..10) }).wishes_met() == 4
+  sketches = find_sketches(brief, Plan { ..quick, count: 2, seed: each(0..10) })
+  expect sketches.map(sketch => sketch.wishes_met()) == [4, 4]
 }
 
 test "an ordinary wish gives way to an essential one" {
@@ -20,7 +21,7 @@ test "an ordinary wish gives way to an essential one" {
     Wish { room: hall, want: :adjoins(deck) },
     Wish { room: hall, want: :avoids(deck), is_essential: true },
   ])
-  expect find_sketch(brief, quick).verdicts == [false, true]
+  expect find_sketches(brief, quick)[0].verdicts == [false, true]
 }
 
 test "essential wishes that contradict each other give no sketch" {
@@ -28,15 +29,27 @@ test "essential wishes that contradict each other give no sketch" {
     Wish { room: hall, want: :adjoins(deck), is_essential: true },
     Wish { room: hall, want: :avoids(deck), is_essential: true },
   ])
-  expect find_sketch(brief, quick) fails Rejection { flaws: [:missed(_)] }
+  expect find_sketches(brief, quick) fails Rejection { flaws: [:missed(_)] }
 }
 
 test "a home of one room fills its outline" {
-  layout = find_sketch(parse("room: Studio, huge, entrance"), quick).layout
-  expect layout.rects == [layout.outline]
+  sketches = find_sketches(parse("room: Studio, huge, entrance"), quick)
+  expect sketches.size == 1 and sketches[0].layout.rects == [sketches[0].layout.outline]
 }
 
 test "an outline that's thinner than a door gives no sketch" {
   brief = parse("shape: 9999 by 1\nroom: Hall, 1, entrance\nroom: Den, 1")
-  expect find_sketch(brief, quick) fails Rejection { .. }
+  expect find_sketches(brief, quick) fails Rejection { .. }
+}
+
+// The den is behind the hall, or beside it on either hand, and those two are mirror images.
+test "two rooms have just two arrangements, and the better one comes first" {
+  brief = parse("room: Hall, small, entrance\nroom: Den, medium\nwish: Den faces dock")
+  expect find_sketches(brief, quick).map(sketch => sketch.verdicts[0]) == [true, false]
+}
+
+test "the seed decides the sketches" {
+  expect find_sketches(four_rooms(), quick) == find_sketches(four_rooms(), quick)
+  expect find_sketches(four_rooms(), quick)
+    != find_sketches(four_rooms(), Plan { ..quick, seed: 2 })
 }

@@ -1,0 +1,72 @@
+// Draws the home itself, with its north-west corner at the origin.
+import markup
+import random { Rng }
+import ./brief { Room }
+import ./geometry { Rect, Side, Wall }
+import ./lettering { fit_label }
+import ./sketch { Sketch }
+
+pub const ink = "#33302b"
+
+// The kinds of floor, which the page's key explains.
+pub table Floor | color: Str | meaning: Str {
+  shared        | "#fffdf6"  | "shared"
+  private       | "#e9dff0"  | "private"
+  outdoor       | "#f0dcb4"  | "outdoor"
+}
+
+fn floor_of(room: Room) -> Floor {
+  if room.is_private { :private } else if room.is_outdoor { :outdoor } else { :shared }
+}
+
+// Pixels for each cell. A large home gets a large picture, and a small one is magnified.
+pub fn scale_for(outline: Rect) -> Size { max(6, 600 / max(outline.width(), outline.height())) }
+
+pub fn draw(sketch: Sketch) -> Html {
+  scale = scale_for(sketch.layout.outline)
+  var floors = List<Html>(), walls = List<Html>(), labels = List<Html>(), hand = random.new(1)
+  for at, room in sketch.brief.rooms {
+    rect = sketch.layout.rects[at].scaled(scale)
+    floors.push(draw_floor(room, rect))
+    for side in Side.all {
+      walls.push(draw_wall(rect.wall(side), room.is_outdoor, edit hand))
+    }
+
+    labels.push(fit_label(room.name, rect).draw())
+  }
+
+  """
+    {floors}<g fill='none' stroke='{ink}' stroke-linecap='round'>
+    {walls}</g>
+    {labels}
+    """
+}
+
+fn draw_floor(room: Room, rect: Rect) -> Html {
+  floor: Html = """
+    <rect class='room' x='{rect.left}' y='{rect.top}' width='{rect.width()}' height='{rect.height()}' fill='{floor_of(room).color}'><title>{room.name}</title></rect>
+
+    """
+  if not room.is_outdoor { return floor }
+
+  var planks = ""
+  for y in rect.top + 12..rect.bottom by 12 { planks.add("M{rect.left} {y}H{rect.right}") }
+  "{floor}<path d='{planks}' stroke='#c9a76a' opacity='0.45'/>\n"
+}
+
+// Draws a line that bows and overshoots a little, so that nobody takes it for a measured plan.
+fn draw_wall(wall: Wall, is_railing: Bool, edit hand: Rng) -> Html {
+  start = point(wall, wall.from - hand.between(1, 6), hand.between(-1, 1))
+  middle = point(wall, (wall.from + wall.to) / 2, hand.between(-2, 2))
+  end = point(wall, wall.to + hand.between(1, 6), hand.between(-1, 1))
+  width = if is_railing { 1.2 } else { 2.8 }
+  "<path d='M{start}Q{middle} {end}' stroke-width='{width}'/>\n"
+}
+
+// The path coordinates of a point that's `aside` to the east or south of a wall.
+fn point(wall: Wall, along: Int, aside: Int) -> Text {
+  match wall.axis {
+    :horizontal => "{along} {wall.at + aside}"
+    :vertical => "{wall.at + aside} {along}"
+  }
+}

@@ -1,0 +1,62 @@
+// Fits text into a picture. An SVG file can't measure its own text, so widths are estimates.
+import markup
+import unicode
+import unicode/wrapping
+import ./geometry { Rect }
+
+pub const font = "Helvetica, Arial, sans-serif"
+
+pub fn text_width(text: Str, font_size: Int) -> Int {
+  unicode.display_width(text) * font_size * 58 / 100
+}
+
+pub fn wrap(text: Str, width: Int, font_size: Int) -> List<Text> {
+  wrapping.at_spaces(text, F64(width), word => F64(text_width(word, font_size)))
+}
+
+// A name in the middle of a room. One that's turned reads from the bottom up.
+pub data Label { lines: List<Text>, font_size: Int, is_turned: Bool, room: Rect }
+
+const largest_font_size = 17
+const smallest_font_size = 5
+const padding = 7
+
+// Uses the largest letters that fit, and turns them only if that makes them clearly larger.
+pub fn fit_label(name: Str, room: Rect) -> Label {
+  level = largest_label(name, room, is_turned: false)
+  turned = largest_label(name, room, is_turned: true)
+  if turned.font_size > level.font_size + 3 { turned } else { level }
+}
+
+fn largest_label(name: Str, room: Rect, is_turned: Bool) -> Label {
+  length = if is_turned { room.height() } else { room.width() }
+  var font_size = largest_font_size
+  loop {
+    label = Label { lines: wrap(name, length - 2 * padding, font_size), font_size, is_turned, room }
+    (width, height) = label.extent()
+    fits = width <= room.width() - 2 * padding and height <= room.height() - 2 * padding
+    if fits or font_size == smallest_font_size { return label }
+    font_size -= 1
+  }
+}
+
+fn Label.line_height(self) -> Int { @font_size * 6 / 5 }
+
+// The label's width and height on the page.
+pub fn Label.extent(self) -> (Int, Int) {
+  length = @lines.map(line => text_width(line, @font_size)).max() else 0
+  depth = @lines.size * @line_height()
+  if @is_turned { (depth, length) } else { (length, depth) }
+}
+
+pub fn Label.draw(self) -> Html {
+  (x, y) = @room.center()
+  first_baseline = @font_size / 3 - (@lines.size - 1) * @line_height() / 2
+  var lines = List<Html>()
+  for at, line in @lines {
+    lines.push("<text y='{first_baseline + at * @line_height()}'>{line}</text>")
+  }
+
+  angle = if @is_turned { -90 } else { 0 }
+  "<g transform='translate({x} {y}) rotate({angle})' font-size='{@font_size}' text-anchor='middle'>{lines}</g>\n"
+}

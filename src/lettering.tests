@@ -1,0 +1,19 @@
+fn room(width: Size, height: Size) -> Rect {
+  Rect { left: 0, top: 0, right: width, bottom: height }
+}
+
+test "a name is wrapped before it's shrunk" {
+  expect fit_label("Main bedroom", room(200, 100)).lines == ["Main bedroom"]
+  label = fit_label("Main bedroom", room(100, 100))
+  expect label.lines == ["Main", "bedroom"] and label.font_size == largest_font_size
+}
+
+test "a name is turned to fit a thin room" {
+  expect fit_label("Laundry", room(48, 200)).is_turned
+  expect not fit_label("Laundry", room(200, 48)).is_turned
+}
+
+test "a name stays inside the smallest room" {
+  (width, height) = fit_label(each("WC", "Pantry", "Holding tank and pump"), room(48, 48)).extent()
+  expect width < 48 and height < 48
+}

@@ -1,0 +1,95 @@
+// Draws a sketch as an SVG page, with its plan on the left and the list of wishes on the right.
+import markup
+import ./floor_plan { Floor, ink }
+import ./lettering { font, text_width, wrap }
+import ./sketch { Sketch }
+
+const margin = 28
+const header_height = 96
+const footer_height = 64
+const list_width = 330
+
+const met_color = "#2c7a4b"
+const missed_color = "#b5432e"
+const faint = "#77716a"
+
+pub fn tally(sketch: Sketch) -> Text {
+  "meets {sketch.wishes_met()} of {sketch.verdicts.size.with_noun("wish", "wishes")}"
+}
+
+pub fn svg(sketch: Sketch, number: Int) -> Text {
+  home = sketch.layout.outline.scaled(floor_plan.scale_for(sketch.layout.outline))
+  (list, list_height) = draw_wishes(sketch)
+  title = sketch.brief.title
+  list_left = 2 * margin + home.width()
+  width = max(list_left + list_width, margin + text_width(title, 26)) + margin
+  footer_top = header_height + max(home.height(), list_height)
+  height = footer_top + footer_height
+  page: Html = """
+    <svg xmlns='http://www.w3.org/2000/svg' width='{width}' height='{height}' viewBox='0 0 {width} {height}' font-family='{font}' fill='{ink}'>
+    <title>{title}, sketch {number}</title>
+    <rect width='{width}' height='{height}' fill='#fbf8f1'/>
+    <text x='{margin}' y='48' font-size='26' font-weight='bold'>{title}</text>
+    <text x='{margin}' y='74' font-size='16' fill='{faint}'>Sketch {number} {tally(sketch)}. Not to scale.</text>
+    <g transform='translate({margin} {header_height})'>
+    {floor_plan.draw(sketch)}</g>
+    <g transform='translate({list_left} {header_height})' font-size='15'>
+    {list}</g>
+    <g transform='translate({margin} {footer_top + 36})' font-size='13'>
+    {draw_key()}</g>
+    </svg>
+
+    """
+  page.xml()
+}
+
+// Returns the list, and its height.
+fn draw_wishes(sketch: Sketch) -> (List<Html>, Int) {
+  var rows = List<Html>(), y = 16
+  for at, wish in sketch.brief.wishes {
+    var lines = List<Html>()
+    top = y
+    for line in wrap(sketch.brief.describe(wish), list_width - 56, 15) {
+      lines.push("<text x='56' y='{y + 5}'>{line}</text>")
+      y += 19
+    }
+
+    is_met = sketch.verdicts[at]
+    (class, color) = if is_met { ("met", ink) } else { ("missed", missed_color) }
+    weight = if wish.is_essential { "bold" } else { "normal" }
+    marks: Html = "{draw_number(at + 1, is_met, 12, top)}{draw_verdict(is_met, 32, top)}"
+    rows.push("<g class='{class}' fill='{color}' font-weight='{weight}'>{marks}{lines}</g>\n")
+    y += 12
+  }
+
+  (rows, y)
+}
+
+fn draw_number(number: Int, is_met: Bool, x: Int, y: Int) -> Html {
+  (disc, digits) = if is_met { (met_color, "#fff") } else { ("#f3ddd6", missed_color) }
+  "<circle cx='{x}' cy='{y}' r='10' fill='{disc}'/><text x='{x}' y='{y + 4}' font-size='12' font-weight='bold' text-anchor='middle' fill='{digits}'>{number}</text>"
+}
+
+// A tick or a cross, so that the verdict survives a black-and-white printer.
+fn draw_verdict(is_met: Bool, x: Int, y: Int) -> Html {
+  (strokes, color) = if is_met {
+    ("M{x} {y}l5 6l9 -12", met_color)
+  } else {
+    ("M{x + 1} {y - 5}l11 11m0 -11l-11 11", missed_color)
+  }
+
+  "<path d='{strokes}' fill='none' stroke='{color}' stroke-width='2.5' stroke-linecap='round' stroke-linejoin='round'/>"
+}
+
+fn draw_key() -> List<Html> {
+  var items = List<Html>(), x = 0
+  for floor in Floor.all {
+    items.push(
+      "<rect x='{x}' y='-12' width='22' height='15' fill='{floor.color}' stroke='{faint}'/><text x='{x + 29}'>{floor.meaning}</text>\n"
+    )
+    x += 96
+  }
+
+  items.push("<text x='{x}' font-weight='bold'>Essential wishes are in bold.</text>\n")
+  items
+}

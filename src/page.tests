@@ -1,0 +1,28 @@
+import ./brief { Wish }
+import ./samples { bedroom, deck, four_rooms, hall, quarters }
+
+test "the page marks each wish as met or missed" {
+  brief = four_rooms([
+    Wish { room: bedroom, want: :faces_water, is_essential: true },
+    Wish { room: hall, want: :adjoins(deck) },
+  ])
+  page = svg(Sketch(brief, quarters()), 3)
+  rows = page.lines().filter(line => line.starts_with("<g class="))
+  expect page.contains("Sketch 3 meets 1 of 2 wishes.") and rows.size == 2
+  expect rows[0].contains("'met'") and rows[0].contains(">Bedroom faces the water<")
+  expect rows[1].contains("'missed'") and rows[1].contains(">Hall adjoins Deck<")
+}
+
+test "each room is drawn where the layout has it" {
+  page = svg(Sketch(four_rooms(), quarters(deck_depth: 20)), 1)
+  expect page.count("class='room'") == 4
+  expect page.contains("x='300' y='0' width='300' height='200' fill='#f0dcb4'><title>Deck<")
+}
+
+test "names can't add markup" {
+  var brief = four_rooms([Wish { room: hall, want: :faces_dock }])
+  brief.title = "<script>"
+  brief.rooms[hall].name = "B&B <script>"
+  page = svg(Sketch(brief, quarters()), 1)
+  expect not page.contains("<script") and page.contains("B&amp;B")
+}

@@ -2,8 +2,9 @@
 import markup
 import random { Rng }
 import ./brief { Room }
+import ./doorways { Doorway }
 import ./geometry { Rect, Side, Wall }
-import ./lettering { fit_label }
+import ./lettering { Label, fit_label }
 import ./sketch { Sketch }
 
 pub const ink = "#33302b"
@@ -24,7 +25,7 @@ pub fn scale_for(outline: Rect) -> Size { max(6, 600 / max(outline.width(), outl
 
 pub fn draw(sketch: Sketch) -> Html {
   scale = scale_for(sketch.layout.outline)
-  var floors = List<Html>(), walls = List<Html>(), labels = List<Html>(), hand = random.new(1)
+  var floors = List<Html>(), walls = List<Html>(), labels = List<Label>(), hand = random.new(1)
   for at, room in sketch.brief.rooms {
     rect = sketch.layout.rects[at].scaled(scale)
     floors.push(draw_floor(room, rect))
@@ -32,13 +33,14 @@ pub fn draw(sketch: Sketch) -> Html {
       walls.push(draw_wall(rect.wall(side), room.is_outdoor, edit hand))
     }
 
-    labels.push(fit_label(room.name, rect).draw())
+    labels.push(fit_label(room.name, rect))
   }
 
+  placed = doorways.place(sketch, scale, labels.map(label => label.bounds()))
   """
     {floors}<g fill='none' stroke='{ink}' stroke-linecap='round'>
-    {walls}</g>
-    {labels}
+    {walls}{draw_door(placed.front)}{placed.inner.map(draw_door)}</g>
+    {labels.map(label => label.draw())}
     """
 }
 
@@ -61,6 +63,21 @@ fn draw_wall(wall: Wall, is_railing: Bool, edit hand: Rng) -> Html {
   end = point(wall, wall.to + hand.between(1, 6), hand.between(-1, 1))
   width = if is_railing { 1.2 } else { 2.8 }
   "<path d='M{start}Q{middle} {end}' stroke-width='{width}'/>\n"
+}
+
+// Paints out the wall, and then draws the open door and the arc that it sweeps.
+fn draw_door(doorway: Doorway) -> Html {
+  (opening, reach) = (doorway.opening, doorway.reach())
+  latch = opening.from + opening.to - doorway.hinge
+  (hinge, shut) = (point(opening, doorway.hinge, 0), point(opening, latch, 0))
+  open = point(opening, doorway.hinge, reach)
+  is_clockwise = ((latch > doorway.hinge) == (reach > 0)) == (opening.axis == :horizontal)
+  arc = "M{shut}A{opening.length()} {opening.length()} 0 0 {Int(is_clockwise)} {open}"
+  """
+    <path class='door' d='M{hinge}L{shut}' stroke='{Floor.shared.color}' stroke-width='7' stroke-linecap='butt'/>
+    <path d='M{hinge}L{open}' stroke-width='1.6'/><path d='{arc}' stroke-width='0.8' stroke-dasharray='2 3'/>
+
+    """
 }
 
 // The path coordinates of a point that's `aside` to the east or south of a wall.

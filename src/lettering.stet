@@ -43,10 +43,22 @@ fn largest_label(name: Str, room: Rect, is_turned: Bool) -> Label {
 fn Label.line_height(self) -> Int { @font_size * 6 / 5 }
 
 // The label's width and height on the page.
-pub fn Label.extent(self) -> (Int, Int) {
+fn Label.extent(self) -> (Int, Int) {
   length = @lines.map(line => text_width(line, @font_size)).max() else 0
   depth = @lines.size * @line_height()
   if @is_turned { (depth, length) } else { (length, depth) }
+}
+
+// The part of the room that the label covers.
+pub fn Label.bounds(self) -> Rect {
+  (x, y) = @room.center()
+  (width, height) = @extent()
+  Rect {
+    left: max(x - width / 2, @room.left),
+    top: max(y - height / 2, @room.top),
+    right: min(x + width / 2, @room.right),
+    bottom: min(y + height / 2, @room.bottom),
+  }
 }
 
 pub fn Label.draw(self) -> Html {

@@ -19,6 +19,10 @@ test "each room is drawn where the layout has it" {
   expect page.contains("x='300' y='0' width='300' height='200' fill='#f0dcb4'><title>Deck<")
 }
 
+test "the front door is drawn, and a door to each other room" {
+  expect svg(Sketch(four_rooms(), quarters()), 1).count("class='door'") == 4
+}
+
 test "names can't add markup" {
   var brief = four_rooms([Wish { room: hall, want: :faces_dock }])
   brief.title = "<script>"

@@ -1,8 +1,8 @@
 // Draws the home itself, with its north-west corner at the origin.
 import markup
 import random { Rng }
-import ./brief { Room }
-import ./doorways { Doorway }
+import ./brief { Brief, Room }
+import ./doorways { Doorway, Doorways }
 import ./geometry { Rect, Side, Wall }
 import ./lettering { Label, fit_label }
 import ./sketch { Sketch }
@@ -20,27 +20,34 @@ fn floor_of(room: Room) -> Floor {
   if room.is_private { :private } else if room.is_outdoor { :outdoor } else { :shared }
 }
 
-// Pixels for each cell. A large home gets a large picture, and a small one is magnified.
-pub fn scale_for(outline: Rect) -> Size { max(6, 600 / max(outline.width(), outline.height())) }
+// Where everything goes, in pixels. `rects` and `labels` are in the order of the brief's rooms.
+pub data FloorPlan { outline: Rect, rects: List<Rect>, labels: List<Label>, doorways: Doorways }
 
-pub fn draw(sketch: Sketch) -> Html {
-  scale = scale_for(sketch.layout.outline)
-  var floors = List<Html>(), walls = List<Html>(), labels = List<Label>(), hand = random.new(1)
-  for at, room in sketch.brief.rooms {
-    rect = sketch.layout.rects[at].scaled(scale)
+pub fn FloorPlan.new(sketch: Sketch) -> FloorPlan {
+  outline = sketch.layout.outline
+
+  // A large home gets a large picture, and a small one is magnified.
+  scale = max(6, 600 / max(outline.width(), outline.height()))
+  rects = sketch.layout.rects.map(rect => rect.scaled(scale))
+  labels = List.filled_by(rects.size, at => fit_label(sketch.brief.rooms[at].name, rects[at]))
+  placed = doorways.place(sketch, scale, labels.map(label => label.bounds()))
+  FloorPlan { outline: outline.scaled(scale), rects, labels, doorways: placed }
+}
+
+pub fn FloorPlan.draw(self, brief: Brief) -> Html {
+  var floors = List<Html>(), walls = List<Html>(), hand = random.new(1)
+  for at, room in brief.rooms {
+    rect = @rects[at]
     floors.push(draw_floor(room, rect))
     for side in Side.all {
       walls.push(draw_wall(rect.wall(side), room.is_outdoor, edit hand))
     }
-
-    labels.push(fit_label(room.name, rect))
   }
 
-  placed = doorways.place(sketch, scale, labels.map(label => label.bounds()))
   """
     {floors}<g fill='none' stroke='{ink}' stroke-linecap='round'>
-    {walls}{draw_door(placed.front)}{placed.inner.map(draw_door)}</g>
-    {labels.map(label => label.draw())}
+    {walls}{draw_door(@doorways.front)}{@doorways.inner.map(draw_door)}</g>
+    {@labels.map(label => label.draw())}
     """
 }
 

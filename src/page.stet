@@ -1,8 +1,9 @@
 // Draws a sketch as an SVG page, with its plan on the left and the list of wishes on the right.
 import markup
-import ./floor_plan { Floor, ink }
+import ./floor_plan { Floor, FloorPlan, ink }
 import ./lettering { font, text_width, wrap }
 import ./sketch { Sketch }
+import ./surroundings
 
 const margin = 28
 const header_height = 96
@@ -18,12 +19,13 @@ pub fn tally(sketch: Sketch) -> Text {
 }
 
 pub fn svg(sketch: Sketch, number: Int) -> Text {
-  home = sketch.layout.outline.scaled(floor_plan.scale_for(sketch.layout.outline))
+  plan = FloorPlan(sketch)
+  border = surroundings.depth
   (list, list_height) = draw_wishes(sketch)
   title = sketch.brief.title
-  list_left = 2 * margin + home.width()
+  list_left = 2 * margin + 2 * border + plan.outline.width()
   width = max(list_left + list_width, margin + text_width(title, 26)) + margin
-  footer_top = header_height + max(home.height(), list_height)
+  footer_top = header_height + max(2 * border + plan.outline.height(), list_height)
   height = footer_top + footer_height
   page: Html = """
     <svg xmlns='http://www.w3.org/2000/svg' width='{width}' height='{height}' viewBox='0 0 {width} {height}' font-family='{font}' fill='{ink}'>
@@ -31,8 +33,9 @@ pub fn svg(sketch: Sketch, number: Int) -> Text {
     <rect width='{width}' height='{height}' fill='#fbf8f1'/>
     <text x='{margin}' y='48' font-size='26' font-weight='bold'>{title}</text>
     <text x='{margin}' y='74' font-size='16' fill='{faint}'>Sketch {number} {tally(sketch)}. Not to scale.</text>
-    <g transform='translate({margin} {header_height})'>
-    {floor_plan.draw(sketch)}</g>
+    <g transform='translate({margin + border} {header_height + border})'>
+    {surroundings.draw(sketch.brief.berth, plan.outline, plan.doorways.front.opening)}
+    {plan.draw(sketch.brief)}</g>
     <g transform='translate({list_left} {header_height})' font-size='15'>
     {list}</g>
     <g transform='translate({margin} {footer_top + 36})' font-size='13'>

@@ -5,6 +5,10 @@ import ./geometry { Rect, adjoin }
 // A door between two rooms. `from` is the one that a visitor comes to first.
 pub data Door { from: Size, to: Size }
 
+pub fn Door.joins(self, a: Size, b: Size) -> Bool {
+  (@from == a and @to == b) or (@from == b and @to == a)
+}
+
 // Whether these doors give a route from the entrance to `room` that never leads out of a private
 // room. The route takes its doors in the order that they're listed.
 pub spec fn reaches(brief: Brief, doors: [Door], room: Int) -> Bool {
@@ -100,8 +104,7 @@ pub fn add_wished_doors(brief: Brief, rects: [Rect], edit doors: List<Door>) {
 
   for wish in brief.wishes {
     :adjoins(other) = wish.want else continue
-    wished = Door { from: wish.room, to: other }
-    has_door = doors.has(wished) or doors.has(Door { from: other, to: wish.room })
-    if not has_door and adjoin(rects[wish.room], rects[other]) { doors.push(wished) }
+    if doors.any(door => door.joins(wish.room, other)) { continue }
+    if adjoin(rects[wish.room], rects[other]) { doors.push(Door { from: wish.room, to: other }) }
   }
 }

@@ -1,11 +1,12 @@
 // Draws the home itself, with its north-west corner at the origin.
 import markup
 import random { Rng }
-import ./brief { Brief, Room }
+import ./brief { Berth, Brief, Room, Wish }
 import ./doorways { Doorway, Doorways }
-import ./geometry { Rect, Side, Wall }
+import ./geometry { Rect, Side, Wall, lies_along }
 import ./lettering { Label, fit_label }
 import ./sketch { Sketch }
+import ./surroundings
 
 pub const ink = "#33302b"
 
@@ -34,6 +35,29 @@ pub fn FloorPlan.new(sketch: Sketch) -> FloorPlan {
   FloorPlan { outline: outline.scaled(scale), rects, labels, doorways: placed }
 }
 
+// The first of the water's sides that a room lies along.
+fn FloorPlan.water_side(self, berth: Berth, room: Size) -> Side? {
+  berth.water.filter(side => lies_along(@rects[room], @outline, side)).first()
+}
+
+// Where to mark a wish that's met: in the door between two rooms, or just outside the wall that
+// has the view. Rooms that avoid each other have nothing to mark.
+pub fn FloorPlan.mark_for(self, sketch: Sketch, wish: Wish) -> (Int, Int)? {
+  side = match wish.want {
+    :avoids(_) => return none
+    :adjoins(other) => {
+      at = sketch.doors.find_where(door => door.joins(wish.room, other))
+        else panic("rooms that adjoin as was wished have a door")
+      opening = @doorways.inner[at].opening
+      return position(opening, opening.middle(), 0)
+    }
+    :faces_dock => sketch.brief.berth.dock
+    :faces_water => @water_side(sketch.brief.berth, wish.room) else panic("the wish is met")
+  }
+
+  surroundings.outside(@outline, side, @rects[wish.room].wall(side).middle(), 20)
+}
+
 pub fn FloorPlan.draw(self, brief: Brief) -> Html {
   var floors = List<Html>(), walls = List<Html>(), hand = random.new(1)
   for at, room in brief.rooms {
@@ -46,9 +70,25 @@ pub fn FloorPlan.draw(self, brief: Brief) -> Html {
 
   """
     {floors}<g fill='none' stroke='{ink}' stroke-linecap='round'>
-    {walls}{draw_door(@doorways.front)}{@doorways.inner.map(draw_door)}</g>
+    {walls}{@draw_windows(brief)}{draw_door(@doorways.front)}{@doorways.inner.map(draw_door)}</g>
     {@labels.map(label => label.draw())}
     """
+}
+
+// Each indoor room has a window in the middle half of any wall that faces the water.
+fn FloorPlan.draw_windows(self, brief: Brief) -> List<Html> {
+  var windows = List<Html>()
+  for at, rect in @rects {
+    for side in brief.berth.water {
+      if brief.rooms[at].is_outdoor or not lies_along(rect, @outline, side) { continue }
+      wall = rect.wall(side)
+      (from, to) = (wall.from + wall.length() / 4, wall.to - wall.length() / 4)
+      pane = "M{point(wall, from, -4)}L{point(wall, to, -4)} {point(wall, to, 4)} {point(wall, from, 4)}Z"
+      windows.push("<path class='window' d='{pane}' fill='#eaf7fc'/>\n")
+    }
+  }
+
+  windows
 }
 
 fn draw_floor(room: Room, rect: Rect) -> Html {
@@ -66,7 +106,7 @@ fn draw_floor(room: Room, rect: Rect) -> Html {
 // Draws a line that bows and overshoots a little, so that nobody takes it for a measured plan.
 fn draw_wall(wall: Wall, is_railing: Bool, edit hand: Rng) -> Html {
   start = point(wall, wall.from - hand.between(1, 6), hand.between(-1, 1))
-  middle = point(wall, (wall.from + wall.to) / 2, hand.between(-2, 2))
+  middle = point(wall, wall.middle(), hand.between(-2, 2))
   end = point(wall, wall.to + hand.between(1, 6), hand.between(-1, 1))
   width = if is_railing { 1.2 } else { 2.8 }
   "<path d='M{start}Q{middle} {end}' stroke-width='{width}'/>\n"
@@ -87,10 +127,16 @@ fn draw_door(doorway: Doorway) -> Html {
     """
 }
 
-// The path coordinates of a point that's `aside` to the east or south of a wall.
-fn point(wall: Wall, along: Int, aside: Int) -> Text {
+// The point that's level with `along`, and `aside` to the east or south of a wall.
+fn position(wall: Wall, along: Int, aside: Int) -> (Int, Int) {
   match wall.axis {
-    :horizontal => "{along} {wall.at + aside}"
-    :vertical => "{wall.at + aside} {along}"
+    :horizontal => (along, wall.at + aside)
+    :vertical => (wall.at + aside, along)
   }
+}
+
+// The same point, as it's written in a path.
+fn point(wall: Wall, along: Int, aside: Int) -> Text {
+  (x, y) = position(wall, along, aside)
+  "{x} {y}"
 }

@@ -29,6 +29,7 @@ pub fn Rect.height(self) -> Size { @bottom - @top }
 pub fn Rect.is_empty(self) -> Bool { @left == @right or @top == @bottom }
 pub fn Rect.center(self) -> (Size, Size) { ((@left + @right) / 2, (@top + @bottom) / 2) }
 pub fn Wall.length(self) -> Size { @to - @from }
+pub fn Wall.middle(self) -> Size { (@from + @to) / 2 }
 
 pub fn Rect.scaled(self, scale: Size) -> Rect {
   Rect { left: @left * scale, top: @top * scale, right: @right * scale, bottom: @bottom * scale }

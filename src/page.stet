@@ -35,7 +35,7 @@ pub fn svg(sketch: Sketch, number: Int) -> Text {
     <text x='{margin}' y='74' font-size='16' fill='{faint}'>Sketch {number} {tally(sketch)}. Not to scale.</text>
     <g transform='translate({margin + border} {header_height + border})'>
     {surroundings.draw(sketch.brief.berth, plan.outline, plan.doorways.front.opening)}
-    {plan.draw(sketch.brief)}</g>
+    {plan.draw(sketch.brief)}{draw_marks(sketch, plan)}</g>
     <g transform='translate({list_left} {header_height})' font-size='15'>
     {list}</g>
     <g transform='translate({margin} {footer_top + 36})' font-size='13'>
@@ -44,6 +44,18 @@ pub fn svg(sketch: Sketch, number: Int) -> Text {
 
     """
   page.xml()
+}
+
+// Puts the number of each wish that's met at the place that meets it.
+fn draw_marks(sketch: Sketch, plan: FloorPlan) -> List<Html> {
+  var marks = List<Html>()
+  for at, wish in sketch.brief.wishes {
+    if sketch.verdicts[at] and plan.mark_for(sketch, wish) is some((x, y)) {
+      marks.push("{draw_number(at + 1, true, x, y)}\n")
+    }
+  }
+
+  marks
 }
 
 // Returns the list, and its height.

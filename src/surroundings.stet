@@ -84,10 +84,9 @@ fn draw_dock(home: Rect, side: Side, front_door: Wall) -> Html {
   }
 
   gangway = box_path(home, side, (front_door.from, 0), (front_door.to, gap))
-  middle = (front_door.from + front_door.to) / 2
   var arrow = ""
   for (aside, out) in [(-8, 28), (0, 14), (8, 28)] {
-    (x, y) = outside(home, side, middle + aside, out)
+    (x, y) = outside(home, side, front_door.middle() + aside, out)
     arrow.add("{x},{y} ")
   }
 

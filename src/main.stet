@@ -3,6 +3,7 @@ import cli
 import io
 import system
 import ./brief { Brief }
+import ./folder
 import ./page
 import ./parse { parse }
 import ./search { Count, Plan, find_sketches }
@@ -15,6 +16,7 @@ data Options {
   count: Count = 4,  // how many sketches to look for
   seed: Int = 1,     // another seed gives other sketches
   runs: Count = 16,  // searches for each sketch; more are slower, and miss less
+  replace: Bool,     // discard the sketches that are already in the folder
 }
 
 Options is cli.Cli {
@@ -46,10 +48,10 @@ fn run(options: Options) {
   plan = Plan { count: options.count, seed: options.seed, runs: options.runs }
   sketches = find_sketches(brief, plan) catch rejection {
     flaws = rejection.flaws.map(flaw => describe_flaw(brief, flaw)).join("; ")
-    fail Failure.no_sketch("found no sketch to offer. A near miss failed because {flaws}")
+    fail Failure.no_sketch("found no sketch, so saved nothing. A near miss failed because {flaws}")
   }
 
-  save(options.out.path(), sketches) catch e { fail Failure.not_saved("{e}") }
+  save(options, sketches)
   for at, sketch in sketches { Console.print(summary(sketch, at + 1)) }
   if sketches.size < options.count {
     Console.print("Found only {sketches.size.with_noun("distinct sketch", "distinct sketches")}.")
@@ -64,17 +66,18 @@ fn read_brief(file: cli.File) -> Brief {
   }
 }
 
-fn file_name(number: Int) -> Text { "sketch-{number}.svg" }
-
-fn save(folder: Path, sketches: [Sketch]) {
-  io.make_folders(folder)
-  for at, sketch in sketches {
-    io.save("{folder}/{file_name(at + 1)}", page.svg(sketch, at + 1))
+fn save(options: Options, sketches: [Sketch]) {
+  folder.save(options.out.path(), sketches, options.replace) catch e {
+    fail Failure.not_saved(match e {
+      folder.HasSketches(_) =>
+        "{options.out.text()} already has sketches. Pass --replace to discard them"
+      io.Error(reason) => "{reason}"
+    })
   }
 }
 
 fn summary(sketch: Sketch, number: Int) -> Text {
-  var text = "{file_name(number)} {page.tally(sketch)}"
+  var text = "{folder.file_name(number)} {page.tally(sketch)}"
   for at, wish in sketch.brief.wishes {
     if not sketch.verdicts[at] { text.add("\n  missed: {sketch.brief.describe(wish)}") }
   }

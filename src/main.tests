@@ -1,5 +1,5 @@
 // These tests run the real main on a simulated machine.
-import server/scenarios { CommandResult, read_file, run_command, write_file }
+import server/scenarios { CommandResult, check_concurrent, read_file, run_command, write_file }
 
 const cabin = """
   room: Hall, small, entrance
@@ -35,7 +35,7 @@ test "nothing is saved if an essential wish can't be met" with scenarios {
     write_file("apart", cabin + "must: Den avoids Hall")
     expect run_command("apart -o out --runs 1") == CommandResult {
       exit_code: 1,
-      stderr: "sketches: found no sketch to offer. A near miss failed because it missed \"Den avoids Hall\"\n",
+      stderr: "sketches: found no sketch, so saved nothing. A near miss failed because it missed \"Den avoids Hall\"\n",
     }
 
     expect read_file("out/sketch-1.svg") is none
@@ -51,5 +51,35 @@ test "bad input exits with 2, and a failed save with 3" with scenarios {
       == CommandResult { exit_code: 2, stderr: "sketches: \"x\": no such file or folder\n" }
     expect run_command("cabin -o out -n 0").exit_code == 2
     expect run_command("cabin -o typo --runs 1").exit_code == 3
+  })
+}
+
+test "earlier sketches are kept unless they're to be replaced, and then none is left"
+    with scenarios {
+  with_tool(() => {
+    expect run_command("cabin -o out --runs 1").exit_code == 0
+    write_file("out/notes.txt", "mine")
+    earlier = read_file("out/sketch-1.svg")
+
+    write_file("firm", cabin.replace("wish:", "title: Firm\nmust:"))
+    expect run_command("firm -o out --runs 1") == CommandResult {
+      exit_code: 3,
+      stderr: "sketches: out already has sketches. Pass --replace to discard them\n",
+    }
+
+    expect read_file("out/sketch-1.svg") == earlier
+
+    expect run_command("firm -o out --runs 1 --replace").exit_code == 0
+    expect read_file("out/sketch-1.svg") is some(svg) and svg.contains("Firm")
+    expect read_file("out/sketch-2.svg") is none
+    expect read_file("out/notes.txt") == "mine"
+  })
+}
+
+test "two runs into one folder act as if one came after the other" with scenarios {
+  second = each("studio -o out --runs 1 -n 1", "studio -o out --runs 1 -n 1 --replace")
+  with_tool(() => {
+    write_file("studio", "room: Studio, huge, entrance")
+    check_concurrent("cabin -o out --runs 1 -n 2", second)
   })
 }

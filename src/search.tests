@@ -1,4 +1,4 @@
-import ./brief { Wish }
+import ./brief { Room, Wish }
 import ./parse { parse }
 import ./samples { bedroom, deck, four_rooms, hall, kitchen }
 import ./sketch { Rejection }
@@ -52,4 +52,34 @@ test "the seed decides the sketches" {
   expect find_sketches(four_rooms(), quick) == find_sketches(four_rooms(), quick)
   expect find_sketches(four_rooms(), quick)
     != find_sketches(four_rooms(), Plan { ..quick, seed: 2 })
+}
+
+// Makes up a layout, and makes every pair of its neighbors and every view of its water essential.
+fn brief_with_planted_answer(room_count: Size, edit rng: Rng) -> Brief {
+  loop {
+    rooms = List.filled_by(room_count, at => {
+      Room { name: "{at}", square_meters: rng.between(4, 25), is_private: at % 2 == 1 }
+    })
+
+    brief = Brief { ..four_rooms(), rooms }
+    layout = Slicing.random(room_count, edit rng).lay_out(brief, outline_for(brief))
+    _ = Sketch(brief, layout) catch _ { continue }
+
+    var wishes = List<Wish>()
+    for room in 0..room_count {
+      wishes.push(Wish { room, want: :faces_water, is_essential: true })
+      for other in 0..room {
+        wishes.push(Wish { room, want: :adjoins(other), is_essential: true })
+      }
+    }
+
+    return Brief { ..brief, wishes: wishes.filter(wish => wish.is_met(brief.berth, layout)) }
+  }
+}
+
+test "a layout is found for a tight brief that's known to have one" {
+  set_time_limit(120s)
+  var rng = random.new(each(0..6))
+  brief = brief_with_planted_answer(6, edit rng)
+  expect find_sketches(brief, Plan { count: 1, runs: 4, steps_per_room: 500 }).size == 1
 }

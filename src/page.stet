@@ -8,7 +8,8 @@ import ./surroundings
 const margin = 28
 const header_height = 96
 const footer_height = 64
-const list_width = 330
+const wrap_width = 274
+const text_left = 56
 
 const met_color = "#2c7a4b"
 const missed_color = "#b5432e"
@@ -21,7 +22,7 @@ pub fn tally(sketch: Sketch) -> Text {
 pub fn svg(sketch: Sketch, number: Int) -> Text {
   plan = FloorPlan(sketch)
   border = surroundings.depth
-  (list, list_height) = draw_wishes(sketch)
+  (list, list_width, list_height) = draw_wishes(sketch)
   title = sketch.brief.title
   list_left = 2 * margin + 2 * border + plan.outline.width()
   width = max(list_left + list_width, margin + text_width(title, 26)) + margin
@@ -58,14 +59,15 @@ fn draw_marks(sketch: Sketch, plan: FloorPlan) -> List<Html> {
   marks
 }
 
-// Returns the list, and its height.
-fn draw_wishes(sketch: Sketch) -> (List<Html>, Int) {
-  var rows = List<Html>(), y = 16
+// Returns the list, its width and its height. A word that's too long to wrap makes it wider.
+fn draw_wishes(sketch: Sketch) -> (List<Html>, Int, Int) {
+  var rows = List<Html>(), widest = wrap_width, y = 16
   for at, wish in sketch.brief.wishes {
     var lines = List<Html>()
     top = y
-    for line in wrap(sketch.brief.describe(wish), list_width - 56, 15) {
-      lines.push("<text x='56' y='{y + 5}'>{line}</text>")
+    for line in wrap(sketch.brief.describe(wish), wrap_width, 15) {
+      lines.push("<text x='{text_left}' y='{y + 5}'>{line}</text>")
+      widest = max(widest, text_width(line, 15))
       y += 19
     }
 
@@ -77,7 +79,7 @@ fn draw_wishes(sketch: Sketch) -> (List<Html>, Int) {
     y += 12
   }
 
-  (rows, y)
+  (rows, text_left + widest, y)
 }
 
 fn draw_number(number: Int, is_met: Bool, x: Int, y: Int) -> Html {

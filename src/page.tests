@@ -30,3 +30,9 @@ test "names can't add markup" {
   page = svg(Sketch(brief, quarters()), 1)
   expect not page.contains("<script") and page.contains("B&amp;B")
 }
+
+test "the list grows to hold a word that can't be wrapped" {
+  var brief = four_rooms([Wish { room: hall, want: :faces_dock }])
+  brief.rooms[hall].name = "w".repeat(60)
+  expect draw_wishes(Sketch(brief, quarters())).1 > text_width(brief.rooms[hall].name, 15)
+}

@@ -83,3 +83,12 @@ test "a layout is found for a tight brief that's known to have one" {
   brief = brief_with_planted_answer(6, edit rng)
   expect find_sketches(brief, Plan { count: 1, runs: 4, steps_per_room: 500 }).size == 1
 }
+
+test "a later sketch meets a wish that the first one gave up" {
+  brief = four_rooms([
+    Wish { room: hall, want: :adjoins(deck) },
+    Wish { room: hall, want: :avoids(deck) },
+  ])
+  sketches = find_sketches(brief, Plan { ..quick, count: 2, seed: each(0..10) })
+  expect sketches[0].verdicts != sketches[1].verdicts
+}

@@ -36,17 +36,34 @@ fn telling_wishes(room_count: Size) -> List<Wish> {
 }
 
 // The layouts that have been chosen so far, each kept as its verdicts on the telling wishes.
-pub type Precedents { berth: Berth, wishes: List<Wish>, verdicts: List<List<Bool>> = [] }
-
-pub fn Precedents.new(brief: Brief) -> Precedents {
-  Precedents { berth: brief.berth, wishes: telling_wishes(brief.rooms.size) }
+// `neglected` has the buyers' wishes that none of them meets.
+pub type Precedents {
+  berth: Berth,
+  wishes: List<Wish>,
+  neglected: List<Wish>,
+  verdicts: List<List<Bool>> = [],
 }
 
-pub fn Precedents.add(edit self, layout: Layout) { @verdicts.push(@verdicts_on(layout)) }
+pub fn Precedents.new(brief: Brief) -> Precedents {
+  Precedents {
+    berth: brief.berth,
+    wishes: telling_wishes(brief.rooms.size),
+    neglected: brief.wishes,
+  }
+}
+
+pub fn Precedents.add(edit self, layout: Layout) {
+  @verdicts.push(@verdicts_on(layout))
+  @neglected = @neglected.filter(wish => not wish.is_met(@berth, layout))
+}
 
 fn Precedents.verdicts_on(self, layout: Layout) -> List<Bool> {
   @wishes.map(wish => wish.is_met(@berth, layout))
 }
+
+// Missing a wish yet again costs this much more, so that the buyers get to see what they'd have to
+// give up for it.
+const neglect_cost = 2 * missed_wish_cost
 
 // A repeat is a fault. A likeness costs less than a missed wish, so that variety isn't bought with
 // the buyers' wishes.
@@ -59,6 +76,7 @@ pub fn Precedents.penalize(self, layout: Layout, edit appraisal: Appraisal) {
   for earlier in @verdicts { fewest = min(fewest, count_differences(earlier, verdicts)) }
   if fewest == 0 { appraisal.add_fault() }
   appraisal.cost += (missed_wish_cost - 10) * (enough - fewest) / enough
+  appraisal.cost += neglect_cost * @neglected.count(wish => not wish.is_met(@berth, layout))
 }
 
 fn count_differences(a: [Bool], b: [Bool]) -> Int {

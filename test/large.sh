@@ -1,0 +1,18 @@
+#!/bin/sh
+# Runs the built program, $PROGRAM, on far more rooms than a home has, and on the largest numbers.
+set -e
+
+echo 'room: Room 0, large, entrance' > many
+for number in $(seq 1 29); do
+  kind=''
+  if [ $((number % 3)) = 0 ]; then kind=', private'; fi
+  echo "room: Room $number, $((4 + number * 7 % 20))$kind"
+  echo "wish: Room $number adjoins Room $((number / 2))"
+  if [ $((number % 7)) = 0 ]; then echo "must: Room $number faces water"; fi
+done >> many
+"$PROGRAM" many -o many-out -n 2 --runs 4
+test "$(grep -c "class='room'" many-out/sketch-2.svg)" = 30
+
+printf 'shape: 9999 by 1\nroom: Bow, 9999, entrance\nroom: Stern, 9999, outdoor\n' > long
+"$PROGRAM" long -o long-out -n 1
+test "$(grep -c "class='room'" long-out/sketch-1.svg)" = 2

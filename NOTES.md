@@ -14,5 +14,23 @@
 3. I can walk from the front door to every room without passing through a private one.
 4. I'm never offered a sketch that misses an essential wish.
 5. A sketch tells the truth about which wishes it meets.
-6. No two sketches that I'm offered are the same arrangement, even as mirror images.
+6. Any two sketches that I'm offered differ in which rooms adjoin, or face the water or the dock.
 7. The dock and the open water are on different sides, and the front door is on the dock's.
+
+## Other rules
+- A door's width is 80 cm of the rough sizes. A shorter stretch of shared wall meets neither
+  "adjoins" nor "avoids", and a corner meets "avoids".
+- The outline has the area of all the rooms together. Each room's size may be stretched by up to 15%
+  either way before the area is shared out.
+- Rooms that adjoin as was wished always get a door between them, even if both are private.
+- The search prefers, but doesn't insist on: rooms that aren't thin, outdoor rooms and larger rooms
+  on an outside wall, and indoor routes to indoor rooms. It may give up an ordinary wish for those.
+- Each later sketch tries for the wishes that all the earlier ones missed.
+- The same wishes and options give the same sketches.
+- Room names are matched without regard to case or spacing. They can't have a comma, or the word
+  "adjoins", "avoids" or "faces".
+- A repeated room, wish or setting is refused, and so is a private entrance.
+- Finding fewer sketches than were asked for is a success. Finding none leaves the folder as it was,
+  even with `--replace`.
+- `--replace` removes only files named `sketch-N.svg`, and removes them all before it saves any. A
+  run that's interrupted may leave only some of one run's sketches, but never a mix of two runs'.

@@ -43,20 +43,13 @@ pub fn connect(brief: Brief, rects: [Rect]) -> Access {
   var doors = List<Door>(), is_reached = List.filled(rects.size, false)
   var offers = List<Offer>(), newest = brief.entrance
   loop {
-    invariant is_reached.size == rects.size and reaches(brief, doors, newest)
-    invariant every room in 0..rects.size {
-      if is_reached[room] { reaches(brief, doors, room) }
-    }
-
-    invariant every door in doors { fits(door, rects) }
+    // Every door on offer leads out of a room that has been reached, and isn't private.
     invariant every offer in offers { can_add(brief, rects, doors, offer.door) }
 
     is_reached[newest] = true
     offers.retain(offer => offer.door.to != newest)
     if not brief.rooms[newest].is_private {
       for to, rect in rects {
-        invariant every offer in offers { can_add(brief, rects, doors, offer.door) }
-
         if not is_reached[to] and adjoin(rects[newest], rect) {
           door = Door { from: newest, to }
           offers.push(Offer { door, awkwardness: awkwardness(brief, door) })

@@ -1,66 +1,13 @@
 // Goes from a generated meeting's text to its SVG pages, and checks the spec's rules on what's
 // drawn. It judges only by the pictures, and uses none of the program's geometry.
-import random { Rng }
+import random
+import ./meetings { Meeting, random_meeting, sides }
 import ./page
 import ./parse { parse }
 import ./search { Plan, find_sketches }
+import ./sketch { Rejection }
 
 data Box { left: Int, top: Int, right: Int, bottom: Int }
-
-// `object` is "water", "dock" or a room's number.
-data Request { is_essential: Bool, room: Int, verb: Text, object: Text }
-
-// Room 0 is the entrance.
-data Meeting {
-  sizes: List<Int>,
-  is_private: List<Bool>,
-  dock: Text,
-  water: Text,
-  requests: List<Request>,
-}
-
-fn random_meeting(edit rng: Rng) -> Meeting {
-  room_count = rng.between(1, 7)
-  var sides: List<Text> = ["north", "east", "south", "west"], requests = List<Request>()
-  rng.shuffle(edit sides)
-  for room in 0..room_count {
-    for object in ["water", "dock"] {
-      if rng.chance(0.3) {
-        requests.push(Request { is_essential: rng.chance(0.3), room, verb: "faces", object })
-      }
-    }
-
-    for other in 0..room {
-      verb = if rng.chance(0.7) { "adjoins" } else { "avoids" }
-      if rng.chance(0.4) {
-        requests.push(Request { is_essential: rng.chance(0.3), room, verb, object: "{other}" })
-      }
-    }
-  }
-
-  Meeting {
-    sizes: List.filled_by(room_count, _ => rng.between(2, 30)),
-    is_private: List.filled_by(room_count, room => room > 0 and rng.chance(0.5)),
-    dock: sides[0],
-    water: sides[1],
-    requests,
-  }
-}
-
-fn Meeting.text(self) -> Text {
-  var text = "dock: {@dock}\nwater: {@water}\n"
-  for room, size in @sizes {
-    kind = if room == 0 { ", entrance" } else if @is_private[room] { ", private" } else { "" }
-    text.add("room: {room}, {size}{kind}\n")
-  }
-
-  for request in @requests {
-    key = if request.is_essential { "must" } else { "wish" }
-    text.add("{key}: {request.room} {request.verb} {request.object}\n")
-  }
-
-  text
-}
 
 // The first `count` whole numbers in a line of SVG.
 fn numbers(line: Str, count: Size) -> List<Int> {
@@ -115,21 +62,21 @@ fn audit(meeting: Meeting, svg: Str) -> List<Bool> {
   right = rooms.map(room => room.right).max() else panic("no rooms")
   bottom = rooms.map(room => room.bottom).max() else panic("no rooms")
   outline = Box { left: 0, top: 0, right, bottom }
-  (dock, water) = (outline.edge(meeting.dock), outline.edge(meeting.water))
+  (dock, water) = (outline.edge(meeting.dock), meeting.water.map(side => outline.edge(side)))
 
-  expect rooms.size == meeting.sizes.size and rooms.sum(room => room.area()) == outline.area()
+  expect rooms.size == meeting.rooms.size and rooms.sum(room => room.area()) == outline.area()
   for at, room in rooms {
     expect room.area() > 0 and outline.holds(room)
     expect rooms[..at].all(other => (common(room, other)?.area() else 0) == 0)
   }
 
-  expect dock.holds(doors[0]) and rooms[0].holds(doors[0])
-  var reached = Set.of([0])
+  expect dock.holds(doors[0]) and rooms[meeting.entrance].holds(doors[0])
+  var reached = Set.of([meeting.entrance])
   for _ in rooms {
     for from, a in rooms {
       for to, b in rooms {
         has_door = doors[1..].any(door => a.holds(door) and b.holds(door))
-        if has_door and reached.has(from) and not meeting.is_private[from] { reached.add(to) }
+        if has_door and reached.has(from) and not meeting.rooms[from].is_private { reached.add(to) }
       }
     }
   }
@@ -140,40 +87,53 @@ fn audit(meeting: Meeting, svg: Str) -> List<Bool> {
   rows = svg.lines().filter(line => line.contains("class='met'") or line.contains("class='missed'"))
   expect rows.size == meeting.requests.size
   for at, request in meeting.requests {
-    object = match request.object {
-      "water" => water
-      "dock" => dock
-      else => rooms[request.object.to_int() else panic("no room")]
+    room = rooms[request.room]
+    is_met = match request.ask {
+      :adjoins(other) => contact(room, rooms[other]) > door
+      :avoids(other) => contact(room, rooms[other]) == 0
+      :faces_water => water.any(edge => contact(room, edge) > door)
+      :faces_dock => contact(room, dock) > door
     }
 
-    length = contact(rooms[request.room], object)
-    is_met = if request.verb == "avoids" { length == 0 } else { length > door }
     expect rows[at].contains("class='met'") == is_met
     expect is_met or not request.is_essential
   }
 
-  rooms.flat_map(room => (rooms + [dock, water]).map(other => contact(room, other) > door))
+  // The outline has the meeting's shape, apart from rounding that's well under a door's width.
+  (across, down) = meeting.shape
+  expect (right * down - bottom * across).abs() < max(across, down) * door / 4
+
+  rooms.flat_map(room => (rooms + [dock]).map(other => contact(room, other) > door))
+    + rooms.map(room => water.any(edge => contact(room, edge) > door))
+}
+
+// Checks each page that a short search finds, and returns how many there were.
+fn audit_meeting(meeting: Meeting, seed: Int) -> Size {
+  plan = Plan { count: 3, seed, runs: 1, steps_per_room: 20 }
+  sketches = find_sketches(parse(meeting.text()), plan) catch Rejection(_) { return 0 }
+  expect Set.of(sketches.map(sketch => audit(meeting, page.svg(sketch, 1)))).size == sketches.size
+  sketches.size
 }
 
 test "every page keeps the spec's rules, and no two are alike" (seed: u32) {
   var rng = random.new(seed)
-  meeting = random_meeting(edit rng)
-  brief = parse(meeting.text())
-  sketches = find_sketches(brief, Plan { count: 3, seed, runs: 1, steps_per_room: 20 }) catch _ {
-    return
-  }
-
-  expect Set.of(sketches.map(sketch => audit(meeting, page.svg(sketch, 1)))).size == sketches.size
+  _ = audit_meeting(random_meeting(edit rng), seed)
 }
 
-// The test above says nothing about a meeting that gets no sketch.
-test "most generated meetings do get sketches" {
-  var rng = random.new(1), served = 0
-  for _ in 0..40 {
-    brief = parse(random_meeting(edit rng).text())
-    _ = find_sketches(brief, Plan { count: 1, runs: 1, steps_per_room: 20 }) catch _ { continue }
-    served += 1
-  }
+// The test above says nothing about a meeting that gets no sketch, and a quick run gives it only a
+// few seeds. These meetings are checked on every run.
+test "most generated meetings do get sketches, and those are of every kind" {
+  set_time_limit(120s)
+  var rng = random.new(1)
+  meetings = List.filled_by(40, _ => random_meeting(edit rng))
+  served = meetings.filter(meeting => audit_meeting(meeting, 1) > 0)
+  expect served.size >= 30
 
-  expect served >= 30
+  for side in sides { expect served.any(meeting => meeting.dock == side) }
+  for count in 1..=3 { expect served.any(meeting => meeting.water.size == count) }
+  expect served.any(meeting => meeting.shape.0 < meeting.shape.1)
+  expect served.any(meeting => meeting.entrance > 0)
+  expect served.any(meeting => meeting.rooms[meeting.entrance].is_outdoor)
+  rooms = served.flat_map(meeting => meeting.rooms)
+  expect Set.of(rooms.map(room => (room.is_private, room.is_outdoor))).size == 4
 }

@@ -1,0 +1,103 @@
+// Makes up meetings, and writes them down as a builder would. It uses none of the program's types.
+import random { Rng }
+
+pub data ListedRoom { name: Text, size: Int, is_private: Bool, is_outdoor: Bool }
+
+// Rooms are known by their positions in the meeting's list.
+pub type Ask = adjoins(Size) | avoids(Size) | faces_water | faces_dock
+
+pub data Request { is_essential: Bool, room: Size, ask: Ask }
+
+// `shape` is from west to east, and then from north to south.
+pub data Meeting {
+  shape: (Int, Int),
+  dock: Text,
+  water: List<Text>,
+  rooms: List<ListedRoom>,
+  entrance: Size,
+  requests: List<Request>,
+}
+
+pub const sides: List<Text> = ["north", "east", "south", "west"]
+
+const names: List<Text> = [
+  "Hall",
+  "WC",
+  "Bedroom",
+  "Bedroom 2",
+  "Zoë's <den>",
+  "B&B suite",
+  "Conservatory",
+  "Holding tank and pump room",
+]
+
+pub fn random_meeting(edit rng: Rng) -> Meeting {
+  var shuffled_sides = copy sides, shuffled_names = copy names
+  rng.shuffle(edit shuffled_sides)
+  rng.shuffle(edit shuffled_names)
+  room_count = rng.between(1, 7)
+  entrance = rng.below(room_count)
+  rooms = List.filled_by(room_count, at => ListedRoom {
+    name: shuffled_names[at],
+    size: rng.between(2, 30),
+    is_private: at != entrance and rng.chance(0.5),
+    is_outdoor: rng.chance(0.3),
+  })
+
+  Meeting {
+    shape: (rng.between(1, 4), rng.between(1, 4)),
+    dock: shuffled_sides[0],
+    water: shuffled_sides[1..rng.between(2, 4)],
+    rooms,
+    entrance,
+    requests: random_requests(room_count, edit rng),
+  }
+}
+
+fn random_requests(room_count: Size, edit rng: Rng) -> List<Request> {
+  var requests = List<Request>()
+  for room in 0..room_count {
+    for ask in [Ask.faces_water, :faces_dock] {
+      if rng.chance(0.3) {
+        requests.push(Request { is_essential: rng.chance(0.3), room, ask })
+      }
+    }
+
+    for other in 0..room {
+      (subject, object) = if rng.chance(0.5) { (room, other) } else { (other, room) }
+      ask: Ask = if rng.chance(0.7) { :adjoins(object) } else { :avoids(object) }
+      if rng.chance(0.4) {
+        requests.push(Request { is_essential: rng.chance(0.3), room: subject, ask })
+      }
+    }
+  }
+
+  rng.shuffle(edit requests)
+  requests
+}
+
+pub fn Meeting.text(self) -> Text {
+  var text = "shape: {@shape.0} by {@shape.1}\ndock: {@dock}\nwater: {@water.join(", ")}\n"
+  for at, room in @rooms {
+    text.add("room: {room.name}, {room.size}")
+    if room.is_private { text.add(", private") }
+    if room.is_outdoor { text.add(", outdoor") }
+    text.add(if at == @entrance { ", entrance\n" } else { "\n" })
+  }
+
+  for request in @requests {
+    text.add("{if request.is_essential { "must" } else { "wish" }}: {@words_for(request)}\n")
+  }
+
+  text
+}
+
+pub fn Meeting.words_for(self, request: Request) -> Text {
+  name = @rooms[request.room].name
+  match request.ask {
+    :adjoins(other) => "{name} adjoins {@rooms[other].name}"
+    :avoids(other) => "{name} avoids {@rooms[other].name}"
+    :faces_water => "{name} faces the water"
+    :faces_dock => "{name} faces the dock"
+  }
+}

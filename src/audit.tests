@@ -1,110 +1,185 @@
 // Goes from a generated meeting's text to its SVG pages, and checks the spec's rules on what's
-// drawn. It judges only by the pictures, and uses none of the program's geometry.
+// drawn. It judges only by what a buyer can see, and uses none of the program's geometry.
 import random
-import ./meetings { Meeting, random_meeting, sides }
+import ./meetings { Meeting, Request, random_meeting, sides }
 import ./page
 import ./parse { parse }
+import ./picture { Box, Figure, contact, overlap, read_figures }
 import ./search { Plan, find_sketches }
 import ./sketch { Rejection }
 
-data Box { left: Int, top: Int, right: Int, bottom: Int }
-
-// The first `count` whole numbers in a line of SVG.
-fn numbers(line: Str, count: Size) -> List<Int> {
-  line.split_in(ascii_set("' ML")).filter_map(word => word.to_int()).first_items(count).map(n => n)
+// `floors` has the floor that bears each of the meeting's names, and `rooms` has its extent. The
+// front door is the first of `doors`. `words` leaves out the numbers that are printed on discs.
+data Drawing {
+  meeting: Meeting,
+  figures: List<Figure>,
+  words: List<Figure>,
+  floors: List<Figure>,
+  rooms: List<Box>,
+  outline: Box,
+  doors: List<Figure>,
 }
 
-fn drawn_rooms(svg: Str) -> List<Box> {
-  svg.lines().filter(line => line.contains("<rect class='room'")).map(line => {
-    [x, y, width, height] = numbers(line.cut_text("class='room'").1 else "", 4) else panic("no box")
-    Box { left: x, top: y, right: x + width, bottom: y + height }
-  })
+// Finds each room by the name that's written in it.
+fn Drawing.new(meeting: Meeting, svg: Str) -> Drawing {
+  figures = read_figures(svg)
+  words = figures.filter(word => word.tag == "text" and figures[word.layer - 1].tag != "circle")
+  unnamed = figures.filter(figure => figure.tag == "rect" and figure.get("class") == "room")
+  labels = unnamed.map(floor => label_on(floor, words))
+  expect labels.sorted() == meeting.rooms.map(room => room.name).sorted()
+
+  floors = meeting.rooms.map(room => unnamed[labels.find(room.name) else panic("no label")])
+  rooms = floors.map(floor => floor.box())
+  var outline = rooms[0]
+  for room in rooms {
+    outline = Box.spanning(
+      (min(outline.left, room.left), min(outline.top, room.top)),
+      (max(outline.right, room.right), max(outline.bottom, room.bottom)),
+    )
+  }
+
+  doors = figures.filter(figure => figure.get("class") == "door")
+  Drawing { meeting, figures, words, floors, rooms, outline, doors }
 }
 
-// Each is a box with no thickness. The front door comes first.
-fn drawn_doors(svg: Str) -> List<Box> {
-  svg.lines().filter(line => line.contains("<path class='door'")).map(line => {
-    [x1, y1, x2, y2] = numbers(line.cut_text("class='door'").1 else "", 4) else panic("no line")
-    Box { left: min(x1, x2), top: min(y1, y2), right: max(x1, x2), bottom: max(y1, y2) }
-  })
+// Reads the lines on a floor from the top down, or from the left if they're turned.
+fn label_on(floor: Figure, words: [Figure]) -> Text {
+  lines = words.filter(word => word.layer > floor.layer and floor.box().holds(word.box()))
+  lines.sorted_by(line => (line.box().top, line.box().left)).map(line => line.text).join(" ")
 }
 
-fn Box.area(self) -> Int { (@right - @left) * (@bottom - @top) }
+fn Drawing.door_width(self) -> Int { @doors[0].box().length() }
+fn Drawing.adjoin(self, a: Box, b: Box) -> Bool { contact(a, b) > @door_width() }
+fn Drawing.faces(self, room: Box, side: Str) -> Bool { @adjoin(room, @outline.edge(side)) }
+fn Drawing.faces_water(self, room: Box) -> Bool { @meeting.water.any(side => @faces(room, side)) }
 
-fn Box.holds(self, other: Box) -> Bool {
-  @left <= other.left and other.right <= @right and @top <= other.top and other.bottom <= @bottom
+fn Drawing.door_between(self, a: Box, b: Box) -> Box? {
+  @doors[1..].map(door => door.box()).first_where(door => a.holds(door) and b.holds(door))
 }
 
-// The points that two boxes have in common, edges included.
-fn common(a: Box, b: Box) -> Box? {
-  (left, right) = (max(a.left, b.left), min(a.right, b.right))
-  (top, bottom) = (max(a.top, b.top), min(a.bottom, b.bottom))
-  if left <= right and top <= bottom { Box { left, top, right, bottom } } else { none }
+fn Drawing.check_outline(self) {
+  expect @figures[0].box().holds(@outline)
+  expect @rooms.sum(room => room.area()) == @outline.area()
+  for at, room in @rooms {
+    expect room.area() > 0 and not @rooms[..at].any(other => overlap(room, other))
+  }
+
+  // The outline has the meeting's shape, apart from rounding that's well under a door's width.
+  (across, down) = @meeting.shape
+  skew = @outline.width() * down - @outline.height() * across
+  expect skew.abs() < max(across, down) * @door_width() / 4
 }
 
-fn contact(a: Box, b: Box) -> Int {
-  both = common(a, b) else return 0
-  both.right - both.left + both.bottom - both.top
+// The color of the swatch that the page's key explains by this word.
+fn Drawing.key_color(self, meaning: Str) -> Text {
+  word = @words.first_where(word => word.text == meaning) else panic("the key has no {meaning}")
+  @figures[word.layer - 1].get("fill")
 }
 
-fn Box.edge(self, side: Str) -> Box {
-  match side {
-    "north" => Box { ..self, bottom: @top }
-    "south" => Box { ..self, top: @bottom }
-    "west" => Box { ..self, right: @left }
-    else => Box { ..self, left: @right }
+fn Drawing.check_floors(self) {
+  expect Set.of(["shared", "private", "outdoor"].map(meaning => @key_color(meaning))).size == 3
+  for at, room in @meeting.rooms {
+    kind = if room.is_private { "private" } else if room.is_outdoor { "outdoor" } else { "shared" }
+    expect @floors[at].get("fill") == @key_color(kind)
+
+    // A private deck has the private color, so only its planks show that it's outdoors.
+    planks = @figures.filter(figure => figure.layer > @floors[at].layer and are_planks(figure))
+    west_wall = @rooms[at].edge("west")
+    expect planks.any(figure => west_wall.holds(figure.box(end: 0))) == room.is_outdoor
+  }
+}
+
+fn are_planks(figure: Figure) -> Bool { figure.get("d").contains("H") }
+
+// Whether a freehand stroke runs the length of an edge, and doesn't stray from it.
+fn traces(wall: Figure, edge: Box) -> Bool {
+  stroke = wall.box(end: 2)
+  if edge.height() == 0 {
+    stroke.grown(0, 1).holds(edge) and edge.grown(6, 1).holds(stroke)
+  } else {
+    stroke.grown(1, 0).holds(edge) and edge.grown(1, 6).holds(stroke)
+  }
+}
+
+fn Drawing.check_walls(self) {
+  walls = @figures.filter(figure => figure.get("d").contains("Q"))
+  for at, room in @rooms {
+    for side in sides {
+      widths = walls
+        .filter(wall => traces(wall, room.edge(side)))
+        .map(wall => { wall.number("stroke-width") })
+
+      // An indoor room has a thick wall on each side, and an outdoor one a thin railing.
+      expect widths.any(width => width >= 1.0 and (width < 2.0) == @meeting.rooms[at].is_outdoor)
+    }
+  }
+
+  for wall in walls {
+    expect @rooms.any(room => sides.any(side => traces(wall, room.edge(side))))
+
+    // A wall shows against every floor, and each door paints out the walls that it stands in.
+    expect wall.get("stroke") == @figures[0].get("fill")
+    expect @floors.all(floor => floor.layer < wall.layer)
+    expect @doors.all(door => {
+      door.layer > wall.layer
+        and door.number("stroke-width") > wall.number("stroke-width")
+        and door.get("stroke") == @key_color("shared")
+    })
+  }
+}
+
+fn Drawing.check_doors(self) {
+  front = @doors[0].box()
+  expect @outline.edge(@meeting.dock).holds(front) and @rooms[@meeting.entrance].holds(front)
+  for door in @doors[1..] {
+    expect door.box().length() == @door_width() and door.box().area() == 0
+    expect @rooms.count(room => room.holds(door.box())) == 2
+  }
+
+  var reached = Set.of([@meeting.entrance])
+  for _ in @rooms {
+    for from, a in @rooms {
+      if not reached.has(from) or @meeting.rooms[from].is_private { continue }
+      for to, b in @rooms {
+        if @door_between(a, b) is not none { reached.add(to) }
+      }
+    }
+  }
+
+  expect reached.size == @rooms.size
+}
+
+fn Drawing.meets(self, request: Request) -> Bool {
+  room = @rooms[request.room]
+  match request.ask {
+    :adjoins(other) => @adjoin(room, @rooms[other])
+    :avoids(other) => contact(room, @rooms[other]) == 0
+    :faces_water => @faces_water(room)
+    :faces_dock => @faces(room, @meeting.dock)
+  }
+}
+
+fn Drawing.check_wishes(self) {
+  rows = @figures.filter(figure => figure.tag == "g" and figure.get("class") is "met" | "missed")
+  expect rows.size == @meeting.requests.size
+  for at, request in @meeting.requests {
+    expect (rows[at].get("class") == "met") == @meets(request)
+    expect @meets(request) or not request.is_essential
   }
 }
 
 // Checks one page, and returns which of its rooms adjoin each other, the dock and the water.
 fn audit(meeting: Meeting, svg: Str) -> List<Bool> {
-  (rooms, doors) = (drawn_rooms(svg), drawn_doors(svg))
-  right = rooms.map(room => room.right).max() else panic("no rooms")
-  bottom = rooms.map(room => room.bottom).max() else panic("no rooms")
-  outline = Box { left: 0, top: 0, right, bottom }
-  (dock, water) = (outline.edge(meeting.dock), meeting.water.map(side => outline.edge(side)))
-
-  expect rooms.size == meeting.rooms.size and rooms.sum(room => room.area()) == outline.area()
-  for at, room in rooms {
-    expect room.area() > 0 and outline.holds(room)
-    expect rooms[..at].all(other => (common(room, other)?.area() else 0) == 0)
-  }
-
-  expect dock.holds(doors[0]) and rooms[meeting.entrance].holds(doors[0])
-  var reached = Set.of([meeting.entrance])
-  for _ in rooms {
-    for from, a in rooms {
-      for to, b in rooms {
-        has_door = doors[1..].any(door => a.holds(door) and b.holds(door))
-        if has_door and reached.has(from) and not meeting.rooms[from].is_private { reached.add(to) }
-      }
-    }
-  }
-
-  expect reached.size == rooms.size
-
-  door = contact(doors[0], doors[0])
-  rows = svg.lines().filter(line => line.contains("class='met'") or line.contains("class='missed'"))
-  expect rows.size == meeting.requests.size
-  for at, request in meeting.requests {
-    room = rooms[request.room]
-    is_met = match request.ask {
-      :adjoins(other) => contact(room, rooms[other]) > door
-      :avoids(other) => contact(room, rooms[other]) == 0
-      :faces_water => water.any(edge => contact(room, edge) > door)
-      :faces_dock => contact(room, dock) > door
-    }
-
-    expect rows[at].contains("class='met'") == is_met
-    expect is_met or not request.is_essential
-  }
-
-  // The outline has the meeting's shape, apart from rounding that's well under a door's width.
-  (across, down) = meeting.shape
-  expect (right * down - bottom * across).abs() < max(across, down) * door / 4
-
-  rooms.flat_map(room => (rooms + [dock]).map(other => contact(room, other) > door))
-    + rooms.map(room => water.any(edge => contact(room, edge) > door))
+  drawing = Drawing(meeting, svg)
+  drawing.check_outline()
+  drawing.check_floors()
+  drawing.check_walls()
+  drawing.check_doors()
+  drawing.check_wishes()
+  drawing.rooms.flat_map(room => {
+    drawing.rooms.map(other => drawing.adjoin(room, other))
+      + [drawing.faces(room, meeting.dock), drawing.faces_water(room)]
+  })
 }
 
 // Checks each page that a short search finds, and returns how many there were.

@@ -1,0 +1,119 @@
+// Reads an SVG page with a real XML parser, and gives what's painted and where. It knows nothing of
+// the program.
+import xml
+
+// A rectangle on the page, in pixels. With no thickness it's a line, or a point.
+pub data Box { left: Int, top: Int, right: Int, bottom: Int }
+
+pub fn Box.spanning(a: (Int, Int), b: (Int, Int)) -> Box {
+  Box { left: min(a.0, b.0), top: min(a.1, b.1), right: max(a.0, b.0), bottom: max(a.1, b.1) }
+}
+
+pub fn Box.width(self) -> Int { @right - @left }
+pub fn Box.height(self) -> Int { @bottom - @top }
+pub fn Box.area(self) -> Int { @width() * @height() }
+pub fn Box.length(self) -> Int { max(@width(), @height()) }
+
+pub fn Box.holds(self, other: Box) -> Bool {
+  @left <= other.left and other.right <= @right and @top <= other.top and other.bottom <= @bottom
+}
+
+pub fn Box.grown(self, across: Int, down: Int) -> Box {
+  Box { left: @left - across, top: @top - down, right: @right + across, bottom: @bottom + down }
+}
+
+pub fn Box.edge(self, side: Str) -> Box {
+  match side {
+    "north" => Box { ..self, bottom: @top }
+    "south" => Box { ..self, top: @bottom }
+    "west" => Box { ..self, right: @left }
+    else => Box { ..self, left: @right }
+  }
+}
+
+// The points that two boxes have in common, edges included.
+fn common(a: Box, b: Box) -> Box? {
+  (left, right) = (max(a.left, b.left), min(a.right, b.right))
+  (top, bottom) = (max(a.top, b.top), min(a.bottom, b.bottom))
+  if left <= right and top <= bottom { Box { left, top, right, bottom } } else { none }
+}
+
+pub fn overlap(a: Box, b: Box) -> Bool { common(a, b) is some(both) and both.area() > 0 }
+
+// The length of the line along which two boxes touch.
+pub fn contact(a: Box, b: Box) -> Int { common(a, b)?.length() else 0 }
+
+// One element, with the attributes and the transform that it inherits. Later layers are painted
+// over earlier ones.
+pub data Figure {
+  tag: Text = "",
+  layer: Size = 0,
+  attributes: Map<Text, Text> = Map(),
+  origin: (Int, Int) = (0, 0),
+  angle: Int = 0,
+  text: Text = "",
+}
+
+// Lists a page's elements in the order that they're painted. Fails unless it's well-formed XML.
+pub fn read_figures(svg: Str) -> List<Figure> {
+  var figures = List<Figure>(), open = List<Size>()
+  for event in xml.read_all(svg, xml.Limits {}) {
+    match event {
+      :open(tag) => {
+        parent = if open.last() is some(at) { figures[at] } else { Figure {} }
+        var figure = Figure { ..parent, tag: tag.name, layer: figures.size, text: "" }
+        for attribute in tag.attributes { figure.set(attribute.name, attribute.value) }
+        open.push(figures.size)
+        figures.push(figure)
+      }
+      :text(text) => if open.last() is some(at) { figures[at].text.add(text) }
+      :close => _ = open.pop()
+    }
+  }
+
+  figures
+}
+
+fn Figure.set(edit self, name: Str, value: Str) {
+  @attributes[name] = value
+  if name != "transform" { return }
+
+  [x, y, ..] = numbers(value) else panic("a transform begins with a translation")
+  @origin = @on_page(x, y)
+  @angle += numbers(value).get(2) else 0
+}
+
+fn numbers(text: Str) -> List<Int> {
+  text.split_in(ascii_set(" ,()MLQHZ")).filter_map(word => word.to_int())
+}
+
+fn Figure.on_page(self, x: Int, y: Int) -> (Int, Int) {
+  match @angle {
+    0 => (@origin.0 + x, @origin.1 + y)
+    90 => (@origin.0 - y, @origin.1 + x)
+    -90 => (@origin.0 + y, @origin.1 - x)
+    else => panic("figures are only turned by a right angle")
+  }
+}
+
+// As in SVG, a missing attribute is empty, or 0.
+pub fn Figure.get(self, name: Str) -> Text { @attributes.get(name) else "" }
+pub fn Figure.number(self, name: Str) -> F64 { @get(name).to_float() else 0.0 }
+fn Figure.pixels(self, name: Str) -> Int { @get(name).to_int() else 0 }
+
+// The extent of a rectangle, the center of a circle, the anchor of a text, or the box from a path's
+// first point to the one that's `end` points later.
+pub fn Figure.box(self, end: Size = 1) -> Box {
+  (x, y) = (@pixels("x"), @pixels("y"))
+  center = @on_page(@pixels("cx"), @pixels("cy"))
+  match @tag {
+    "svg" | "rect" =>
+      Box.spanning(@on_page(x, y), @on_page(x + @pixels("width"), y + @pixels("height")))
+    "circle" => Box.spanning(center, center)
+    "text" => Box.spanning(@on_page(x, y), @on_page(x, y))
+    else => {
+      path = numbers(@get("d") + @get("points"))
+      Box.spanning(@on_page(path[0], path[1]), @on_page(path[2 * end], path[2 * end + 1]))
+    }
+  }
+}

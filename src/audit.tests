@@ -159,23 +159,116 @@ fn Drawing.meets(self, request: Request) -> Bool {
   }
 }
 
-fn Drawing.check_wishes(self) {
-  rows = @figures.filter(figure => figure.tag == "g" and figure.get("class") is "met" | "missed")
+// Each disc that has a number on it, either beside the plan or in the list of wishes.
+fn Drawing.discs(self, is_in_list: Bool) -> List<(Text, Figure)> {
+  @figures
+    .filter(disc => disc.tag == "circle" and disc.get("class").is_empty() != is_in_list)
+    .map(disc => (@figures[disc.layer + 1].text, disc))
+}
+
+// A row has a disc and its number, then a tick or a cross, and then its words.
+fn Drawing.check_wishes(self, number: Int) {
+  rows = @discs(is_in_list: true)
   expect rows.size == @meeting.requests.size
   for at, request in @meeting.requests {
-    expect (rows[at].get("class") == "met") == @meets(request)
-    expect @meets(request) or not request.is_essential
+    (label, disc) = rows[at]
+    is_met = @meets(request)
+    expect is_met or not request.is_essential
+    expect label == "{at + 1}" and (disc.get("class") == "met") == is_met
+
+    // A cross takes two strokes, so the pen moves between them.
+    expect @figures[disc.layer + 2].get("d").contains("m") == not is_met
+
+    lines = @figures[disc.layer + 3..].split_where(figure => figure.tag != "text")[0]
+    expect lines.map(line => line.text).join(" ") == @meeting.words_for(request)
+    expect lines.all(line => (line.get("font-weight") == "bold") == request.is_essential)
+    expect lines.all(line => line.box().left > @outline.right)
+    expect rows[..at].all(((_, earlier)) => earlier.box().top + 20 <= disc.box().top)
+  }
+
+  met = @meeting.requests.count(request => @meets(request))
+  headline = "Sketch {number} meets {met} of {rows.size} wish"
+  expect @words.any(word => word.text.starts_with(headline))
+  expect @words.all(word => @figures[0].box().holds(word.box()))
+}
+
+// The strip beyond one side of the outline that's level with a room, or with a door.
+fn Drawing.beyond(self, part: Box, side: Str, depth: Int) -> Box {
+  match side {
+    "north" => Box { ..part, top: @outline.top - depth, bottom: @outline.top - 1 }
+    "south" => Box { ..part, top: @outline.bottom + 1, bottom: @outline.bottom + depth }
+    "west" => Box { ..part, left: @outline.left - depth, right: @outline.left - 1 }
+    else => Box { ..part, left: @outline.right + 1, right: @outline.right + depth }
   }
 }
 
+// The places where a wish that's met may have its number.
+fn Drawing.places_for(self, request: Request) -> List<Box> {
+  room = @rooms[request.room]
+  match request.ask {
+    :adjoins(other) => [@door_between(room, @rooms[other]) else panic("a wished door is missing")]
+    :avoids(_) => []
+    :faces_dock => [@beyond(room, @meeting.dock, 30)]
+    :faces_water =>
+      @meeting.water.filter(side => @faces(room, side)).map(side => @beyond(room, side, 30))
+  }
+}
+
+fn Drawing.check_marks(self) {
+  marks = @discs(is_in_list: false)
+  var marked = 0
+  for at, request in @meeting.requests {
+    if not @meets(request) or request.ask is :avoids(_) { continue }
+    marked += 1
+    (_, disc) = marks.first_where(((label, _)) => label == "{at + 1}") else panic("no mark")
+    expect @places_for(request).any(place => place.holds(disc.box()))
+    expect @doors.all(door => door.layer < disc.layer)
+  }
+
+  expect marks.size == marked
+}
+
+fn Drawing.check_surroundings(self) {
+  for side in sides {
+    caption = if side == @meeting.dock {
+      "DOCK"
+    } else if @meeting.water.has(side) {
+      "OPEN WATER"
+    } else {
+      "NEIGHBOR"
+    }
+
+    strip = @beyond(@outline, side, 88)
+    expect @words.filter(word => strip.holds(word.box())).map(word => word.text) == [caption]
+  }
+
+  [arrow] = @figures.filter(figure => figure.tag == "polygon") else panic("no single arrow")
+  expect @beyond(@doors[0].box(), @meeting.dock, 42).holds(arrow.box())
+
+  // An indoor room has one window on each side where it faces the water, and there are no others.
+  windows = @figures.filter(figure => figure.get("class") == "window").map(pane => pane.box(end: 2))
+  var views = 0
+  for at, room in @rooms {
+    for side in @meeting.water {
+      if @meeting.rooms[at].is_outdoor or not @faces(room, side) { continue }
+      views += 1
+      expect windows.any(window => room.edge(side).grown(4, 4).holds(window))
+    }
+  }
+
+  expect windows.size == views
+}
+
 // Checks one page, and returns which of its rooms adjoin each other, the dock and the water.
-fn audit(meeting: Meeting, svg: Str) -> List<Bool> {
+fn audit(meeting: Meeting, svg: Str, number: Int) -> List<Bool> {
   drawing = Drawing(meeting, svg)
   drawing.check_outline()
   drawing.check_floors()
   drawing.check_walls()
   drawing.check_doors()
-  drawing.check_wishes()
+  drawing.check_wishes(number)
+  drawing.check_marks()
+  drawing.check_surroundings()
   drawing.rooms.flat_map(room => {
     drawing.rooms.map(other => drawing.adjoin(room, other))
       + [drawing.faces(room, meeting.dock), drawing.faces_water(room)]
@@ -186,7 +279,9 @@ fn audit(meeting: Meeting, svg: Str) -> List<Bool> {
 fn audit_meeting(meeting: Meeting, seed: Int) -> Size {
   plan = Plan { count: 3, seed, runs: 1, steps_per_room: 20 }
   sketches = find_sketches(parse(meeting.text()), plan) catch Rejection(_) { return 0 }
-  expect Set.of(sketches.map(sketch => audit(meeting, page.svg(sketch, 1)))).size == sketches.size
+  pages =
+    List.filled_by(sketches.size, at => audit(meeting, page.svg(sketches[at], at + 1), at + 1))
+  expect Set.of(pages).size == sketches.size
   sketches.size
 }
 

@@ -159,6 +159,8 @@ fn Drawing.meets(self, request: Request) -> Bool {
   }
 }
 
+fn Drawing.wishes_met(self) -> Int { @meeting.requests.count(request => @meets(request)) }
+
 // Each disc that has a number on it, either beside the plan or in the list of wishes.
 fn Drawing.discs(self, is_in_list: Bool) -> List<(Text, Figure)> {
   @figures
@@ -186,8 +188,7 @@ fn Drawing.check_wishes(self, number: Int) {
     expect rows[..at].all(((_, earlier)) => earlier.box().top + 20 <= disc.box().top)
   }
 
-  met = @meeting.requests.count(request => @meets(request))
-  headline = "Sketch {number} meets {met} of {rows.size} wish"
+  headline = "Sketch {number} meets {@wishes_met()} of {rows.size} wish"
   expect @words.any(word => word.text.starts_with(headline))
   expect @words.all(word => @figures[0].box().holds(word.box()))
 }
@@ -259,33 +260,37 @@ fn Drawing.check_surroundings(self) {
   expect windows.size == views
 }
 
-// Checks one page, and returns which of its rooms adjoin each other, the dock and the water.
-fn audit(meeting: Meeting, svg: Str, number: Int) -> List<Bool> {
-  drawing = Drawing(meeting, svg)
-  drawing.check_outline()
-  drawing.check_floors()
-  drawing.check_walls()
-  drawing.check_doors()
-  drawing.check_wishes(number)
-  drawing.check_marks()
-  drawing.check_surroundings()
-  drawing.rooms.flat_map(room => {
-    drawing.rooms.map(other => drawing.adjoin(room, other))
-      + [drawing.faces(room, meeting.dock), drawing.faces_water(room)]
+// Which of the rooms adjoin each other, the dock and the water.
+fn Drawing.arrangement(self) -> List<Bool> {
+  @rooms.flat_map(room => {
+    @rooms.map(other => @adjoin(room, other)) + [@faces(room, @meeting.dock), @faces_water(room)]
   })
 }
 
-// Checks each page that a short search finds, and returns how many there were.
+// Checks each page that a short search finds, and returns how many there were. So short a search
+// often finds its best sketch late, which puts their order to the test.
 fn audit_meeting(meeting: Meeting, seed: Int) -> Size {
   plan = Plan { count: 3, seed, runs: 1, steps_per_room: 20 }
   sketches = find_sketches(parse(meeting.text()), plan) catch Rejection(_) { return 0 }
-  pages =
-    List.filled_by(sketches.size, at => audit(meeting, page.svg(sketches[at], at + 1), at + 1))
-  expect Set.of(pages).size == sketches.size
-  sketches.size
+  drawings = List.filled_by(sketches.size, at => Drawing(meeting, page.svg(sketches[at], at + 1)))
+  for at, drawing in drawings {
+    drawing.check_outline()
+    drawing.check_floors()
+    drawing.check_walls()
+    drawing.check_doors()
+    drawing.check_wishes(at + 1)
+    drawing.check_marks()
+    drawing.check_surroundings()
+    for earlier in drawings[..at] {
+      expect earlier.arrangement() != drawing.arrangement()
+      expect earlier.wishes_met() >= drawing.wishes_met()
+    }
+  }
+
+  drawings.size
 }
 
-test "every page keeps the spec's rules, and no two are alike" (seed: u32) {
+test "every page keeps the spec's rules, no two are alike, and the best is first" (seed: u32) {
   var rng = random.new(seed)
   _ = audit_meeting(random_meeting(edit rng), seed)
 }

@@ -20,7 +20,7 @@ const patience = 3
 // none, it fails with the flaws of its last try.
 pub fn find_sketches(brief: Brief, plan: Plan) -> List<Sketch> {
   claim if succeeds {
-    1 <= result.size <= plan.count and are_all_distinct(brief, result)
+    1 <= result.size <= plan.count and are_all_distinct(brief, result) and is_best_first(result)
   }
 
   claim if succeeds {
@@ -39,7 +39,8 @@ pub fn find_sketches(brief: Brief, plan: Plan) -> List<Sketch> {
 
     if sketches.all(earlier => are_distinct(brief, earlier.layout, layout)) {
       precedents.add(layout)
-      rank = sketches.count(earlier => earlier.wishes_met() >= sketch.wishes_met())
+      met = sketch.wishes_met()
+      rank = sketches.find_where(earlier => earlier.wishes_met() < met) else sketches.size
       sketches.insert(rank, sketch)
       failures = 0
     }
@@ -52,6 +53,14 @@ spec fn are_all_distinct(brief: Brief, sketches: [Sketch]) -> Bool {
   every i, a in sketches {
     every j, b in sketches {
       if i != j { differ(brief.berth, a.layout, b.layout) }
+    }
+  }
+}
+
+spec fn is_best_first(sketches: [Sketch]) -> Bool {
+  every i, a in sketches {
+    every j, b in sketches {
+      if i < j { a.wishes_met() >= b.wishes_met() }
     }
   }
 }

@@ -79,4 +79,8 @@ fn find_flaws(brief: Brief, layout: Layout, is_reached: [Bool], verdicts: [Bool]
 
 fn is_too_narrow(rect: Rect) -> Bool { min(rect.width(), rect.height()) < door_width }
 
-pub fn Sketch.wishes_met(self) -> Size { @verdicts.count(is_met => is_met) }
+pub fn Sketch.wishes_met(self) -> Size {
+  claim result == @brief.wishes.count(wish => fulfills(@layout, @brief.berth, wish))
+
+  @verdicts.count(is_met => is_met)
+}

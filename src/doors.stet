@@ -1,5 +1,5 @@
 // Picks the doors that connect a layout's rooms.
-import ./brief { Brief }
+import ./brief { Brief, Wish }
 import ./geometry { Rect, adjoin }
 
 // A door between two rooms. `from` is the one that a visitor comes to first.
@@ -85,6 +85,14 @@ pub fn leads_indoors(brief: Brief, door: Door) -> Bool {
   brief.rooms[door.from].is_outdoor and not brief.rooms[door.to].is_outdoor
 }
 
+// Whether there's a door for this wish, if it asks for two rooms to adjoin and they do.
+pub spec fn has_wished_door(wish: Wish, rects: [Rect], doors: [Door]) -> Bool {
+  :adjoins(other) = wish.want else return true
+  not fits(Door { from: wish.room, to: other }, rects) or any door in doors {
+    (door.from == wish.room and door.to == other) or (door.from == other and door.to == wish.room)
+  }
+}
+
 // Gives a door to any two rooms that adjoin as was wished, and don't have one yet.
 pub fn add_wished_doors(brief: Brief, rects: [Rect], edit doors: List<Door>) {
   claim every room: Int {
@@ -94,6 +102,8 @@ pub fn add_wished_doors(brief: Brief, rects: [Rect], edit doors: List<Door>) {
   claim if every door in old doors { fits(door, rects) } {
     every door in doors { fits(door, rects) }
   }
+
+  claim every wish in brief.wishes { has_wished_door(wish, rects, doors) }
 
   for wish in brief.wishes {
     :adjoins(other) = wish.want else continue

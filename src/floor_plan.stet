@@ -1,7 +1,7 @@
 // Draws the home itself, with its north-west corner at the origin.
 import markup
 import random { Rng }
-import ./brief { Berth, Brief, Room, Wish }
+import ./brief { Berth, Brief, Room, Wish, fulfills }
 import ./doorways { Doorway, Doorways }
 import ./geometry { Rect, Side, Wall, lies_along }
 import ./lettering { Label, fit_label }
@@ -43,12 +43,12 @@ fn FloorPlan.water_side(self, berth: Berth, room: Size) -> Side? {
 // Where to mark a wish that's met: in the door between two rooms, or just outside the wall that
 // has the view. Rooms that avoid each other have nothing to mark.
 pub fn FloorPlan.mark_for(self, sketch: Sketch, wish: Wish) -> (Int, Int)? {
+  proved require sketch.brief.wishes.has(wish), fulfills(sketch.layout, sketch.brief.berth, wish)
+
   side = match wish.want {
     :avoids(_) => return none
     :adjoins(other) => {
-      at = sketch.doors.find_where(door => door.joins(wish.room, other))
-        else panic("rooms that adjoin as was wished have a door")
-      opening = @doorways.inner[at].opening
+      opening = @doorways.inner[sketch.wished_door(wish, other)].opening
       return position(opening, opening.middle(), 0)
     }
     :faces_dock => sketch.brief.berth.dock

@@ -1,7 +1,7 @@
 // A layout with its doors, that's fit to show to the buyers. Only a Sketch can be drawn, so the
 // search that proposes layouts doesn't have to be trusted.
-import ./brief { Brief, fulfills }
-import ./doors { Door, add_wished_doors, connect, fits, reaches }
+import ./brief { Brief, Wish, fulfills }
+import ./doors { Door, add_wished_doors, connect, fits, has_wished_door, reaches }
 import ./geometry { Rect, door_width, lies_along }
 import ./layout { Layout }
 
@@ -23,6 +23,9 @@ pub type Sketch {
   // Every room can be reached, through real doors, without passing through a private room.
   claim every room in 0..@brief.rooms.size { reaches(@brief, @doors, room) }
   claim every door in @doors { fits(door, @layout.rects) }
+
+  // Rooms that adjoin as was wished have a door between them.
+  claim every wish in @brief.wishes { has_wished_door(wish, @layout.rects, @doors) }
 
   // No essential wish is missed, and no verdict is wrong.
   claim every wish in @brief.wishes {
@@ -83,4 +86,15 @@ pub fn Sketch.wishes_met(self) -> Size {
   claim result == @brief.wishes.count(wish => fulfills(@layout, @brief.berth, wish))
 
   @verdicts.count(is_met => is_met)
+}
+
+// The position of the door between the two rooms of a wish to adjoin that's met.
+pub fn Sketch.wished_door(self, wish: Wish, other: Size) -> Size {
+  proved require @brief.wishes.has(wish), wish.want == :adjoins(other)
+  proved require fulfills(@layout, @brief.berth, wish)
+  claim never panics
+  claim result < @doors.size and @doors[result].joins(wish.room, other)
+
+  @doors.find_where(door => door.joins(wish.room, other))
+    else panic("rooms that adjoin as was wished have a door")
 }

@@ -27,6 +27,15 @@ pub spec fn fits(door: Door, rects: [Rect]) -> Bool {
   door.from < rects.size and door.to < rects.size and adjoin(rects[door.from], rects[door.to])
 }
 
+pub spec fn all_fit(doors: [Door], rects: [Rect]) -> Bool {
+  every door in doors { fits(door, rects) }
+}
+
+// Whether any choice of doors at all could give a route to this room.
+pub spec fn is_reachable(brief: Brief, rects: [Rect], room: Int) -> Bool {
+  any route: List<Door> { all_fit(route, rects) and reaches(brief, route, room) }
+}
+
 // `doors` has one door for each room that can be reached, apart from the entrance.
 pub data Access { doors: List<Door>, is_reached: List<Bool> }
 
@@ -40,26 +49,114 @@ pub fn connect(brief: Brief, rects: [Rect]) -> Access {
 
   claim every door in result.doors { fits(door, rects) }
 
+  // It gives up on a room only if no other choice of doors would reach it.
+  claim every room in 0..rects.size { result.is_reached[room] == is_reachable(brief, rects, room) }
+
   var doors = List<Door>(), is_reached = List.filled(rects.size, false)
   var offers = List<Offer>(), newest = brief.entrance
   loop {
     // Every door on offer leads out of a room that has been reached, and isn't private.
     invariant every offer in offers { can_add(brief, rects, doors, offer.door) }
+    invariant all_fit(doors, rects) and reaches(brief, doors, newest)
+    invariant every room in 0..rects.size {
+      if is_reached[room] { reaches(brief, doors, room) }
+    }
 
+    // Every room that's one door from those reached so far is on offer.
+    invariant newest == brief.entrance or is_reached[brief.entrance]
+    invariant every to in 0..rects.size {
+      if is_next(brief, rects, is_reached, to) { is_on_offer(offers, to) }
+    }
+
+    spec reached_before = is_reached
     is_reached[newest] = true
-    offers.retain(offer => offer.door.to != newest)
-    if not brief.rooms[newest].is_private {
-      for to, rect in rects {
-        if not is_reached[to] and adjoin(rects[newest], rect) {
-          door = Door { from: newest, to }
-          offers.push(Offer { door, awkwardness: awkwardness(brief, door) })
-        }
+    update_offers(brief, rects, is_reached, newest, edit offers)
+    prove every to in 0..rects.size {
+      if is_next(brief, rects, is_reached, to) {
+        is_next(brief, rects, reached_before, to) or leads_on(brief, rects, newest, to)
       }
     }
 
-    best = offers.min_by(offer => offer.awkwardness) else return Access { doors, is_reached }
+    prove every to in 0..rects.size {
+      if is_next(brief, rects, is_reached, to) { is_on_offer(offers, to) }
+    }
+
+    prove every offer in offers { can_add(brief, rects, doors, offer.door) }
+
+    best = offers.min_by(offer => offer.awkwardness) else {
+      prove every route: List<Door> { stays_within(brief, rects, route, is_reached) } by {
+        no_way_out(brief, rects, route, is_reached)
+      }
+
+      return Access { doors, is_reached }
+    }
+
     doors.push(best.door)
     newest = best.door.to
+  }
+}
+
+// Withdraws the doors into a room that has just been reached, and offers those that lead on from
+// it.
+fn update_offers(
+  brief: Brief,
+  rects: [Rect],
+  is_reached: [Bool],
+  newest: Size,
+  edit offers: List<Offer>,
+) {
+  claim every offer in offers {
+    (old offers).has(offer)
+      or (offer.door.from == newest and leads_on(brief, rects, newest, offer.door.to))
+  }
+
+  claim every to, was_reached in is_reached {
+    if not was_reached
+        and to != newest
+        and (is_on_offer(old offers, to) or leads_on(brief, rects, newest, to)) {
+      is_on_offer(offers, to)
+    }
+  }
+
+  offers.retain(offer => offer.door.to != newest)
+  if brief.rooms[newest].is_private { return }
+
+  for to, rect in rects {
+    if not is_reached[to] and adjoin(rects[newest], rect) {
+      door = Door { from: newest, to }
+      offers.push(Offer { door, awkwardness: awkwardness(brief, door) })
+    }
+  }
+}
+
+spec fn leads_on(brief: Brief, rects: [Rect], from: Size, to: Size) -> Bool {
+  is_public(brief, from) and fits(Door { from, to }, rects)
+}
+
+// Whether a room hasn't been reached, but could be with one more door.
+spec fn is_next(brief: Brief, rects: [Rect], is_reached: [Bool], to: Size) -> Bool {
+  is_reached.get(to) == false
+    and any from in 0..is_reached.size { is_reached[from] and leads_on(brief, rects, from, to) }
+}
+
+spec fn is_on_offer(offers: [Offer], room: Size) -> Bool {
+  offers.any(offer => offer.door.to == room)
+}
+
+spec fn stays_within(brief: Brief, rects: [Rect], route: [Door], is_reached: [Bool]) -> Bool {
+  every room, is_within in is_reached {
+    if all_fit(route, rects) and reaches(brief, route, room) { is_within }
+  }
+}
+
+// If some rooms include the entrance, and no door could lead on from them, no route leaves them.
+proof fn no_way_out(brief: Brief, rects: [Rect], route: [Door], is_reached: [Bool]) {
+  require is_reached.size == rects.size, rects.size == brief.rooms.size, is_reached[brief.entrance]
+  require every room in 0..rects.size { not is_next(brief, rects, is_reached, room) }
+  claim stays_within(brief, rects, route, is_reached)
+
+  if route.size > 0 {
+    no_way_out(brief, rects, route[..route.size - 1], is_reached)
   }
 }
 

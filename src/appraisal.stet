@@ -4,6 +4,7 @@ import ./brief { Brief, Room, Wish }
 import ./doors { connect, leads_indoors }
 import ./geometry { Rect, Side, door_width, lies_along, shared_wall }
 import ./layout { Layout }
+import ./sketch { has_flaw, is_flawless }
 
 // `faults` counts what would keep a layout from being offered. `cost` is how unwelcome it is, with
 // its faults included.
@@ -22,8 +23,15 @@ pub fn Appraisal.add_fault(edit self) {
 }
 
 pub fn appraise(brief: Brief, layout: Layout) -> Appraisal {
+  // The search puts any layout without faults first, so it mustn't see one that isn't there.
+  claim (result.faults == 0) == is_flawless(brief, layout)
+
   var appraisal = Appraisal {}
-  for wish in brief.wishes {
+  for at, wish in brief.wishes {
+    invariant appraisal.faults >= 0
+    invariant (appraisal.faults == 0)
+      == every done in 0..at { not has_flaw(brief, layout, :missed(done)) }
+
     if wish.is_met(brief.berth, layout) { continue }
     if wish.is_essential { appraisal.add_fault() } else { appraisal.cost += missed_wish_cost }
     appraisal.cost += shortfall(wish, layout)
@@ -35,7 +43,14 @@ pub fn appraise(brief: Brief, layout: Layout) -> Appraisal {
 
   access = connect(brief, layout.rects)
   appraisal.cost += open_air_route_cost * access.doors.count(door => leads_indoors(brief, door))
+  spec earlier_faults = appraisal.faults
   for at, rect in layout.rects {
+    invariant appraisal.faults >= earlier_faults
+    invariant (appraisal.faults == earlier_faults) == every room in 0..at {
+      not has_flaw(brief, layout, :too_narrow(room))
+        and not has_flaw(brief, layout, :unreachable(room))
+    }
+
     if not access.is_reached[at] { appraisal.add_fault() }
     if min(rect.width(), rect.height()) < door_width { appraisal.add_fault() }
     appraisal.cost += narrowness(rect, brief.rooms[at].is_outdoor or at == brief.entrance)

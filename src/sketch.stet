@@ -1,7 +1,7 @@
 // A layout with its doors, that's fit to show to the buyers. Only a Sketch can be drawn, so the
 // search that proposes layouts doesn't have to be trusted.
 import ./brief { Brief, Wish, fulfills }
-import ./doors { Door, add_wished_doors, connect, fits, has_wished_door, reaches }
+import ./doors { Door, add_wished_doors, connect, fits, has_wished_door, is_reachable, reaches }
 import ./geometry { Rect, door_width, lies_along }
 import ./layout { Layout }
 
@@ -38,10 +38,40 @@ pub type Flaw = too_narrow(Size) | entrance_off_dock | unreachable(Size) | misse
 
 pub data Rejection { flaws: List<Flaw> }
 
+pub spec fn has_flaw(brief: Brief, layout: Layout, flaw: Flaw) -> Bool {
+  match flaw {
+    :too_narrow(room) => layout.rects.get(room) is some(rect)
+      and (rect.right - rect.left < door_width or rect.bottom - rect.top < door_width)
+    :entrance_off_dock =>
+      not fulfills(layout, brief.berth, Wish { room: brief.entrance, want: :faces_dock })
+    :unreachable(room) => room < layout.rects.size and not is_reachable(brief, layout.rects, room)
+    :missed(at) => brief.wishes.get(at) is some(wish)
+      and wish.is_essential
+      and not fulfills(layout, brief.berth, wish)
+  }
+}
+
+// Whether a layout keeps every rule, given the right doors.
+pub spec fn is_flawless(brief: Brief, layout: Layout) -> Bool {
+  not has_flaw(brief, layout, :entrance_off_dock)
+    and (every at in 0..brief.wishes.size { not has_flaw(brief, layout, :missed(at)) })
+    and every room in 0..layout.rects.size {
+      not has_flaw(brief, layout, :too_narrow(room))
+        and not has_flaw(brief, layout, :unreachable(room))
+    }
+}
+
 // Picks the layout's doors, or fails with all of its flaws.
 pub fn Sketch.new(brief: Brief, layout: Layout) -> Sketch {
   require layout.rects.size == brief.rooms.size
   claim if succeeds { result.brief == brief and result.layout == layout }
+
+  // A good layout is never turned down, and each reason that's given for a bad one is true.
+  claim succeeds == is_flawless(brief, layout)
+  claim if fails Rejection(rejection) {
+    not rejection.flaws.is_empty()
+      and every flaw in rejection.flaws { has_flaw(brief, layout, flaw) }
+  }
 
   access = connect(brief, layout.rects)
   verdicts = brief.wishes.map(wish => wish.is_met(brief.berth, layout))
@@ -61,6 +91,16 @@ fn find_flaws(brief: Brief, layout: Layout, is_reached: [Bool], verdicts: [Bool]
     })
       and lies_along(layout.rects[brief.entrance], layout.outline, brief.berth.dock)
       and every room, rect in layout.rects { is_reached[room] and not is_too_narrow(rect) }
+  }
+
+  claim every flaw in result {
+    match flaw {
+      :too_narrow(room) => layout.rects.get(room) is some(rect) and is_too_narrow(rect)
+      :entrance_off_dock =>
+        not lies_along(layout.rects[brief.entrance], layout.outline, brief.berth.dock)
+      :unreachable(room) => is_reached.get(room) == false
+      :missed(at) => verdicts.get(at) == false and brief.wishes[at].is_essential
+    }
   }
 
   var flaws = List<Flaw>()

@@ -37,16 +37,34 @@ pub fn find_sketches(brief: Brief, plan: Plan) -> List<Sketch> {
       continue
     }
 
-    if sketches.all(earlier => are_distinct(brief, earlier.layout, layout)) {
+    if add_if_new(brief, sketch, edit sketches) {
       precedents.add(layout)
-      met = sketch.wishes_met()
-      rank = sketches.find_where(earlier => earlier.wishes_met() < met) else sketches.size
-      sketches.insert(rank, sketch)
       failures = 0
     }
   }
 
   sketches
+}
+
+// Puts a sketch after those that meet as many wishes, and returns false if it's a repeat.
+fn add_if_new(brief: Brief, sketch: Sketch, edit sketches: List<Sketch>) -> Bool {
+  proved require sketch.brief == brief, every earlier in sketches { earlier.brief == brief }
+  proved require are_all_distinct(brief, sketches), is_best_first(sketches)
+  claim are_all_distinct(brief, sketches) and is_best_first(sketches)
+
+  // Only a repeat is turned down, and no earlier sketch is lost.
+  claim result
+    == every earlier in old sketches { differ(brief.berth, earlier.layout, sketch.layout) }
+  claim is_permutation(sketches, if result { old sketches + [sketch] } else { old sketches })
+
+  if not sketches.all(earlier => are_distinct(brief, earlier.layout, sketch.layout)) {
+    return false
+  }
+
+  met = sketch.wishes_met()
+  rank = sketches.find_where(earlier => earlier.wishes_met() < met) else sketches.size
+  sketches.insert(rank, sketch)
+  true
 }
 
 spec fn are_all_distinct(brief: Brief, sketches: [Sketch]) -> Bool {

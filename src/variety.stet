@@ -6,14 +6,18 @@ import ./layout { Layout }
 
 // Whether there's a wish, asked for or not, that just one of the layouts would meet.
 pub spec fn differ(berth: Berth, a: Layout, b: Layout) -> Bool {
-  any wish: Wish {
-    wish.want is not :avoids(_) and fulfills(a, berth, wish) != fulfills(b, berth, wish)
-  }
+  any wish: Wish { tells_apart(wish, berth, a, b) }
+}
+
+spec fn tells_apart(wish: Wish, berth: Berth, a: Layout, b: Layout) -> Bool {
+  wish.want is not :avoids(_) and fulfills(a, berth, wish) != fulfills(b, berth, wish)
 }
 
 pub fn are_distinct(brief: Brief, a: Layout, b: Layout) -> Bool {
-  claim if result { differ(brief.berth, a, b) }
+  require a.rects.size == brief.rooms.size, b.rects.size == brief.rooms.size
+  claim result == differ(brief.berth, a, b)
 
+  proof telling_wishes_suffice(brief.berth, telling_wishes(brief.rooms.size), a, b)
   for wish in telling_wishes(brief.rooms.size) {
     if wish.is_met(brief.berth, a) != wish.is_met(brief.berth, b) { return true }
   }
@@ -24,15 +28,56 @@ pub fn are_distinct(brief: Brief, a: Layout, b: Layout) -> Bool {
 // Every wish that could tell two sketches apart.
 fn telling_wishes(room_count: Size) -> List<Wish> {
   claim every wish in result { wish.want is not :avoids(_) }
+  claim covers_rooms(result, room_count)
 
   var wishes = List<Wish>()
   for room in 0..room_count {
+    invariant covers_rooms(wishes, room)
+
     wishes.push(Wish { room, want: :faces_water })
     wishes.push(Wish { room, want: :faces_dock })
-    for other in 0..room { wishes.push(Wish { room, want: :adjoins(other) }) }
+    spec before = wishes
+    for other in 0..room {
+      invariant every wish in before { wishes.has(wish) }
+      invariant every done in 0..other { wishes.has(Wish { room, want: :adjoins(done) }) }
+
+      wishes.push(Wish { room, want: :adjoins(other) })
+    }
   }
 
   wishes
+}
+
+// Each pair of rooms is only listed once, under the later of the two.
+spec fn covers_rooms(wishes: [Wish], room_count: Size) -> Bool {
+  every room in 0..room_count {
+    wishes.has(Wish { room, want: :faces_water })
+      and wishes.has(Wish { room, want: :faces_dock })
+      and every other in 0..room { wishes.has(Wish { room, want: :adjoins(other) }) }
+  }
+}
+
+proof fn telling_wishes_suffice(berth: Berth, wishes: [Wish], a: Layout, b: Layout) {
+  require a.rects.size == b.rects.size, covers_rooms(wishes, a.rects.size)
+  claim if differ(berth, a, b) {
+    any wish in wishes { tells_apart(wish, berth, a, b) }
+  }
+
+  prove every wish: Wish {
+    if tells_apart(wish, berth, a, b) {
+      wishes.has(as_listed(wish)) and tells_apart(as_listed(wish), berth, a, b)
+    }
+  } by {
+    cases wish.want
+  }
+}
+
+spec fn as_listed(wish: Wish) -> Wish {
+  if wish.want is :adjoins(other) and other > wish.room {
+    Wish { room: other, want: :adjoins(wish.room) }
+  } else {
+    Wish { room: wish.room, want: wish.want }
+  }
 }
 
 // The layouts that have been chosen so far, each kept as its verdicts on the telling wishes.

@@ -87,6 +87,18 @@ pub type Precedents {
   wishes: List<Wish>,
   neglected: List<Wish>,
   verdicts: List<List<Bool>> = [],
+  room_count: Size,
+  layouts: ProofOnly<List<Layout>> = proof_only([]),
+}
+  claim covers_rooms(@wishes, @room_count) and every wish in @wishes { wish.want is not :avoids(_) }
+  claim @verdicts.size == @layouts.size
+  claim every at, layout in @layouts {
+    layout.rects.size == @room_count and are_verdicts_on(layout, @berth, @wishes, @verdicts[at])
+  }
+
+spec fn are_verdicts_on(layout: Layout, berth: Berth, wishes: [Wish], verdicts: [Bool]) -> Bool {
+  verdicts.size == wishes.size
+    and every at, wish in wishes { verdicts[at] == fulfills(layout, berth, wish) }
 }
 
 pub fn Precedents.new(brief: Brief) -> Precedents {
@@ -94,15 +106,22 @@ pub fn Precedents.new(brief: Brief) -> Precedents {
     berth: brief.berth,
     wishes: telling_wishes(brief.rooms.size),
     neglected: brief.wishes,
+    room_count: brief.rooms.size,
   }
 }
 
 pub fn Precedents.add(edit self, layout: Layout) {
+  require layout.rects.size == @room_count
+  claim @layouts == old @layouts + [layout]
+
   @verdicts.push(@verdicts_on(layout))
+  @layouts = proof_only(@layouts + [layout])
   @neglected = @neglected.filter(wish => not wish.is_met(@berth, layout))
 }
 
 fn Precedents.verdicts_on(self, layout: Layout) -> List<Bool> {
+  claim are_verdicts_on(layout, @berth, @wishes, result)
+
   @wishes.map(wish => wish.is_met(@berth, layout))
 }
 
@@ -113,12 +132,28 @@ const neglect_cost = 2 * missed_wish_cost
 // A repeat is a fault. A likeness costs less than a missed wish, so that variety isn't bought with
 // the buyers' wishes.
 pub fn Precedents.penalize(self, layout: Layout, edit appraisal: Appraisal) {
+  require layout.rects.size == @room_count, @room_count > 0
+  claim appraisal.faults
+    == old appraisal.faults
+      + if every earlier in @layouts { differ(@berth, earlier, layout) } { 0 } else { 1 }
+
   if @verdicts.is_empty() { return }
 
   verdicts = @verdicts_on(layout)
+  prove every at, earlier in @layouts {
+    differ(@berth, earlier, layout) == (@verdicts[at] != verdicts)
+  } by {
+    verdicts_tell_apart(@berth, @wishes, earlier, layout, @verdicts[at], verdicts)
+  }
+
   enough = 2 * layout.rects.size
   var fewest = enough
-  for earlier in @verdicts { fewest = min(fewest, count_differences(earlier, verdicts)) }
+  for at, earlier in @verdicts {
+    invariant fewest >= 0 and (fewest > 0) == every done in 0..at { @verdicts[done] != verdicts }
+
+    fewest = min(fewest, count_differences(earlier, verdicts))
+  }
+
   if fewest == 0 { appraisal.add_fault() }
   appraisal.cost += (missed_wish_cost - 10) * (enough - fewest) / enough
   appraisal.cost += neglect_cost * @neglected.count(wish => not wish.is_met(@berth, layout))
@@ -126,8 +161,26 @@ pub fn Precedents.penalize(self, layout: Layout, edit appraisal: Appraisal) {
 
 fn count_differences(a: [Bool], b: [Bool]) -> Int {
   require a.size == b.size
+  claim result >= 0 and (result == 0) == (a == b)
 
   var count = 0
   for at in 0..a.size { count += Int(a[at] != b[at]) }
   count
+}
+
+proof fn verdicts_tell_apart(
+  berth: Berth,
+  wishes: [Wish],
+  a: Layout,
+  b: Layout,
+  on_a: [Bool],
+  on_b: [Bool],
+) {
+  require a.rects.size == b.rects.size, covers_rooms(wishes, a.rects.size)
+  require every wish in wishes { wish.want is not :avoids(_) }
+  require are_verdicts_on(a, berth, wishes, on_a), are_verdicts_on(b, berth, wishes, on_b)
+  claim differ(berth, a, b) == (on_a != on_b)
+
+  telling_wishes_suffice(berth, wishes, a, b)
+  prove every at, wish in wishes { tells_apart(wish, berth, a, b) == (on_a[at] != on_b[at]) }
 }

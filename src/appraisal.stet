@@ -28,7 +28,6 @@ pub fn appraise(brief: Brief, layout: Layout) -> Appraisal {
 
   var appraisal = Appraisal {}
   for at, wish in brief.wishes {
-    invariant appraisal.faults >= 0
     invariant (appraisal.faults == 0)
       == every done in 0..at { not has_flaw(brief, layout, :missed(done)) }
 
@@ -45,7 +44,6 @@ pub fn appraise(brief: Brief, layout: Layout) -> Appraisal {
   appraisal.cost += open_air_route_cost * access.doors.count(door => leads_indoors(brief, door))
   spec earlier_faults = appraisal.faults
   for at, rect in layout.rects {
-    invariant appraisal.faults >= earlier_faults
     invariant (appraisal.faults == earlier_faults) == every room in 0..at {
       not has_flaw(brief, layout, :too_narrow(room))
         and not has_flaw(brief, layout, :unreachable(room))

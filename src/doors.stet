@@ -58,9 +58,6 @@ pub fn connect(brief: Brief, rects: [Rect]) -> Access {
     // Every door on offer leads out of a room that has been reached, and isn't private.
     invariant every offer in offers { can_add(brief, rects, doors, offer.door) }
     invariant all_fit(doors, rects) and reaches(brief, doors, newest)
-    invariant every room in 0..rects.size {
-      if is_reached[room] { reaches(brief, doors, room) }
-    }
 
     // Every room that's one door from those reached so far is on offer.
     invariant newest == brief.entrance or is_reached[brief.entrance]
@@ -68,20 +65,8 @@ pub fn connect(brief: Brief, rects: [Rect]) -> Access {
       if is_next(brief, rects, is_reached, to) { is_on_offer(offers, to) }
     }
 
-    spec reached_before = is_reached
     is_reached[newest] = true
     update_offers(brief, rects, is_reached, newest, edit offers)
-    prove every to in 0..rects.size {
-      if is_next(brief, rects, is_reached, to) {
-        is_next(brief, rects, reached_before, to) or leads_on(brief, rects, newest, to)
-      }
-    }
-
-    prove every to in 0..rects.size {
-      if is_next(brief, rects, is_reached, to) { is_on_offer(offers, to) }
-    }
-
-    prove every offer in offers { can_add(brief, rects, doors, offer.door) }
 
     best = offers.min_by(offer => offer.awkwardness) else {
       prove every route: List<Door> { stays_within(brief, rects, route, is_reached) } by {

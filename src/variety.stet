@@ -32,13 +32,9 @@ fn telling_wishes(room_count: Size) -> List<Wish> {
 
   var wishes = List<Wish>()
   for room in 0..room_count {
-    invariant covers_rooms(wishes, room)
-
     wishes.push(Wish { room, want: :faces_water })
     wishes.push(Wish { room, want: :faces_dock })
-    spec before = wishes
     for other in 0..room {
-      invariant every wish in before { wishes.has(wish) }
       invariant every done in 0..other { wishes.has(Wish { room, want: :adjoins(done) }) }
 
       wishes.push(Wish { room, want: :adjoins(other) })
@@ -67,8 +63,6 @@ proof fn telling_wishes_suffice(berth: Berth, wishes: [Wish], a: Layout, b: Layo
     if tells_apart(wish, berth, a, b) {
       wishes.has(as_listed(wish)) and tells_apart(as_listed(wish), berth, a, b)
     }
-  } by {
-    cases wish.want
   }
 }
 
@@ -182,5 +176,4 @@ proof fn verdicts_tell_apart(
   claim differ(berth, a, b) == (on_a != on_b)
 
   telling_wishes_suffice(berth, wishes, a, b)
-  prove every at, wish in wishes { tells_apart(wish, berth, a, b) == (on_a[at] != on_b[at]) }
 }

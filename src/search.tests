@@ -84,6 +84,36 @@ test "a layout is found for a tight brief that's known to have one" {
   expect find_sketches(brief, Plan { count: 1, runs: 4, steps_per_room: 500 }).size == 1
 }
 
+// One layout for each arrangement that's found by trying slicings blindly.
+fn arrangements_by_chance(brief: Brief, edit rng: Rng) -> List<Layout> {
+  var found = List<Layout>()
+  for _ in 0..300 {
+    layout = Slicing.random(brief.rooms.size, edit rng).lay_out(brief, outline_for(brief))
+    _ = Sketch(brief, layout) catch _ { continue }
+    if found.all(earlier => are_distinct(brief, earlier, layout)) { found.push(layout) }
+  }
+
+  found
+}
+
+// Three rooms have only 48 slicings, so blind tries find nearly all of their arrangements.
+test "a small home gets a sketch for each arrangement that it's known to have" {
+  set_time_limit(120s)
+  brief = parse("""
+    room: Den, medium, {each("outdoor", "private")}
+    room: Hall, 8, entrance
+    room: Loft, 10
+    {each("", "must: Den faces water", "must: Loft avoids Hall", "water: east, west")}
+    """)
+  var rng = random.new(1)
+  count = arrangements_by_chance(brief, edit rng).size
+  if count == 0 {
+    expect find_sketches(brief, quick) fails Rejection { .. }
+  } else {
+    expect find_sketches(brief, Plan { ..quick, count }).size == count
+  }
+}
+
 test "a later sketch meets a wish that the first one gave up" {
   brief = four_rooms([
     Wish { room: hall, want: :adjoins(deck) },

@@ -37,9 +37,19 @@ pub fn parse(text: Str) -> Brief {
   }
 }
 
+// Pasted text may end its lines with any of these. If one were taken for a space, the wish after it
+// would vanish into a comment or the title.
+const line_breaks: List<Text> = ["\r\n", "\r", "\u{b}", "\u{c}", "\u{85}", "\u{2028}", "\u{2029}"]
+
+fn with_plain_line_breaks(text: Str) -> Text {
+  var plain: Text = text
+  for line_break in line_breaks { plain = plain.replace(line_break, "\n") }
+  plain
+}
+
 fn parse_entries(text: Str) -> List<Entry> {
   var entries = List<Entry>()
-  for index, typed in text.lines() {
+  for index, typed in with_plain_line_breaks(text).lines() {
     line = index + 1
     content = unicode.words(typed).join(" ")
     if content.is_empty() or content.starts_with("#") { continue }

@@ -39,6 +39,21 @@ test "the water is opposite the dock unless a line says otherwise" {
   expect parse(two_rooms + "dock: east").berth == Berth { dock: :east, water: [:west] }
 }
 
+test "each rough size stands for its square meters" {
+  sizes = ["tiny", "small", "medium", "large", "HUGE", "1", "9999"]
+  expect sizes.map(size => Int(parse("room: Den, {size}, entrance").rooms[0].square_meters))
+    == [3, 6, 12, 20, 30, 1, 9999]
+}
+
+// Word processors and note apps leave these in text that's pasted from them.
+test "no kind of line break lets a comment or a title swallow the next wish" {
+  line_break = each("\n", "\r\n", "\r", "\u{b}", "\u{c}", "\u{85}", "\u{2028}", "\u{2029}")
+  lines = each("# The view", "title: Ark") + line_break + "must: Den faces water"
+  expect parse(two_rooms + lines).wishes
+    == [Wish { room: 1, want: :faces_water, is_essential: true }]
+  expect complaint(lines + line_break + "dock: up").starts_with("5: ")
+}
+
 // What's reported when these lines follow the two rooms.
 fn complaint(lines: Str) -> Text {
   _ = parse(two_rooms + lines) catch e { return "{e.line else 0}: {e.message}" }

@@ -12,6 +12,10 @@ fn with_tool(scene: fn()) {
   scenarios.run(main, autostart: false, files: [("cabin", cabin)], scene)
 }
 
+fn saved_sketches() -> List<Text> {
+  [1, 2, 3, 4].filter_map(n => read_file("out/sketch-{n}.svg"))
+}
+
 test "the sketches are saved and summed up, best first" with scenarios {
   with_tool(() => {
     expect run_command("cabin -o out --runs 1") == CommandResult {
@@ -42,6 +46,40 @@ test "nothing is saved if an essential wish can't be met" with scenarios {
   })
 }
 
+test "finding no sketch leaves the earlier ones, even with --replace" with scenarios {
+  with_tool(() => {
+    expect run_command("cabin -o out --runs 1").exit_code == 0
+    earlier = saved_sketches()
+    write_file("apart", cabin + "must: Den avoids Hall")
+    expect run_command("apart -o out --runs 1 --replace").exit_code == 1
+    expect earlier.size == 2 and saved_sketches() == earlier
+  })
+}
+
+test "a near miss names each rule that it broke" with scenarios {
+  with_tool(() => {
+    write_file("thin", "shape: 1 by 9999\nroom: Den, 1\nroom: Hall, 1, entrance")
+    expect run_command("thin -o out --runs 1") == CommandResult {
+      exit_code: 1,
+      stderr: "sketches: found no sketch, so saved nothing. A near miss failed because Hall wasn't on the dock; Den was narrower than a door; Den couldn't be reached through shared rooms; Hall was narrower than a door\n",
+    }
+  })
+}
+
+// So small a home has few best layouts, so two seeds may well find the same one.
+test "--seed decides the sketches" with scenarios {
+  with_tool(() => {
+    write_file("loft", cabin + "room: Loft, 9")
+    var pages = List<Text>()
+    for seed in [1, 1, 2, 3, 4, 5] {
+      expect run_command("loft -o out --runs 1 -n 1 --seed {seed} --replace").exit_code == 0
+      pages.append(saved_sketches())
+    }
+
+    expect pages.size == 6 and pages[0] == pages[1] and Set.of(pages).size > 1
+  })
+}
+
 test "bad input exits with 2, and a failed save with 3" with scenarios {
   with_tool(() => {
     write_file("typo", cabin + "must: Dem faces water")
@@ -49,6 +87,8 @@ test "bad input exits with 2, and a failed save with 3" with scenarios {
       == CommandResult { exit_code: 2, stderr: "sketches: typo:4: no room is called \"Dem\"\n" }
     expect run_command("x -o out")
       == CommandResult { exit_code: 2, stderr: "sketches: \"x\": no such file or folder\n" }
+    write_file("empty", "")
+    expect run_command("empty -o out").stderr.starts_with("sketches: empty: one room has to be")
     expect run_command("cabin -o out -n 0").exit_code == 2
     expect run_command("cabin -o typo --runs 1").exit_code == 3
   })
@@ -58,7 +98,8 @@ test "earlier sketches are kept unless they're to be replaced, and then none is 
     with scenarios {
   with_tool(() => {
     expect run_command("cabin -o out --runs 1").exit_code == 0
-    write_file("out/notes.txt", "mine")
+    others = ["notes.txt", "sketch-2 copy.svg", "sketch-1.png", "sketch-final.svg"]
+    for name in others { write_file("out/{name}", "mine") }
     earlier = read_file("out/sketch-1.svg")
 
     write_file("firm", cabin.replace("wish:", "title: Firm\nmust:"))
@@ -72,7 +113,7 @@ test "earlier sketches are kept unless they're to be replaced, and then none is 
     expect run_command("firm -o out --runs 1 --replace").exit_code == 0
     expect read_file("out/sketch-1.svg") is some(svg) and svg.contains("Firm")
     expect read_file("out/sketch-2.svg") is none
-    expect read_file("out/notes.txt") == "mine"
+    for name in others { expect read_file("out/{name}") == "mine" }
   })
 }
 

@@ -1,0 +1,36 @@
+import sim
+import system { FakeDisk }
+import ./brief { Brief }
+import ./samples { four_rooms, quarters }
+
+with Fs, Disk, FileInfo, FileControl = FakeDisk.new()
+
+fn run_titled(title: Str, count: Size) -> List<Sketch> {
+  List.filled(count, Sketch(Brief { ..four_rooms(), title }, quarters()))
+}
+
+// Whether the folder has nothing but whole pages of this run.
+fn holds_only(run: [Sketch]) -> Bool {
+  [1, 2, 3].all(number => {
+    saved = Fs.files.get("out/sketch-{number}.svg") else return true
+    run.get(number - 1) is some(sketch) and saved == page.svg(sketch, number).bytes
+  })
+}
+
+test "whatever fails while sketches are replaced, the folder never mixes two runs" {
+  (earlier, later) = (run_titled("Earlier", 3), run_titled("Later", 2))
+  save("out", earlier, may_replace: false)
+  var is_saved = true
+  simulate(() => save("out", later, may_replace: true) catch _ { is_saved = false })
+  expect holds_only(earlier) or holds_only(later)
+  if is_saved { expect holds_only(later) and io.list_names("out").size == 2 }
+}
+
+test "a power cut while sketches are replaced never mixes two runs" {
+  (earlier, later) = (run_titled("Earlier", 3), run_titled("Later", 2))
+  save("out", earlier, may_replace: false)
+  Disk.power_loss_after = each(0..20)
+  save("out", later, may_replace: true) catch _ {}
+  Disk.restart(each(0..10))
+  expect holds_only(earlier) or holds_only(later)
+}

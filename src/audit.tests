@@ -42,9 +42,15 @@ fn Drawing.new(meeting: Meeting, svg: Str) -> Drawing {
   Drawing { meeting, figures, words, floors, rooms, outline, doors }
 }
 
-// Reads the lines on a floor from the top down, or from the left if they're turned.
+// Reads the lines on a floor from the top down, or from the left if they're turned. No line may be
+// printed over another.
 fn label_on(floor: Figure, words: [Figure]) -> Text {
   lines = words.filter(word => word.layer > floor.layer and floor.box().holds(word.box()))
+  for line in lines {
+    spacing = lines.map(other => Box.spanning(line.anchor(), other.anchor()).length())
+    expect spacing.count(gap => F64(gap) < line.number("font-size")) == 1
+  }
+
   lines.sorted_by(line => (line.box().top, line.box().left)).map(line => line.text).join(" ")
 }
 
@@ -136,6 +142,13 @@ fn Drawing.check_doors(self) {
     expect @rooms.count(room => room.holds(door.box())) == 2
   }
 
+  // Each door is drawn open, into a room that it serves.
+  for door in @doors {
+    leaf = @figures[door.layer + 1].box()
+    expect leaf.length() == @door_width() and contact(leaf, door.box()) == 0
+    expect @rooms.any(room => room.holds(door.box()) and room.holds(leaf))
+  }
+
   var reached = Set.of([@meeting.entrance])
   for _ in @rooms {
     for from, a in @rooms {
@@ -168,6 +181,11 @@ fn Drawing.discs(self, is_in_list: Bool) -> List<(Text, Figure)> {
     .map(disc => (@figures[disc.layer + 1].text, disc))
 }
 
+fn is_reddish(figure: Figure) -> Bool {
+  color = figure.get("fill")[1..].parse_digits(16) else panic("a color is #rrggbb")
+  Int(color >> 16) > Int((color >> 8) & 255) + 16
+}
+
 // A row has a disc and its number, then a tick or a cross, and then its words.
 fn Drawing.check_wishes(self, number: Int) {
   rows = @discs(is_in_list: true)
@@ -177,6 +195,7 @@ fn Drawing.check_wishes(self, number: Int) {
     is_met = @meets(request)
     expect is_met or not request.is_essential
     expect label == "{at + 1}" and (disc.get("class") == "met") == is_met
+    expect is_reddish(disc) == not is_met
 
     // A cross takes two strokes, so the pen moves between them.
     expect @figures[disc.layer + 2].get("d").contains("m") == not is_met
@@ -184,7 +203,7 @@ fn Drawing.check_wishes(self, number: Int) {
     lines = @figures[disc.layer + 3..].split_where(figure => figure.tag != "text")[0]
     expect lines.map(line => line.text).join(" ") == @meeting.words_for(request)
     expect lines.all(line => (line.get("font-weight") == "bold") == request.is_essential)
-    expect lines.all(line => line.box().left > @outline.right)
+    expect lines.all(line => is_reddish(line) == not is_met and line.box().left > @outline.right)
     expect rows[..at].all(((_, earlier)) => earlier.box().top + 20 <= disc.box().top)
   }
 

@@ -16,3 +16,14 @@ test "only indoor rooms on the water have windows" {
   plan = FloorPlan(Sketch(four_rooms(), quarters()))
   expect plan.draw(four_rooms()).text().count("class='window'") == 1
 }
+
+test "a door's arc turns about its hinge" {
+  opening = Wall { axis: :horizontal, at: 100, from: 20, to: 90 }
+  swing = Rect { left: 20, top: 100, right: 90, bottom: 170 }
+  expect draw_door(Doorway { opening, hinge: 20, swing })
+    .text()
+    .contains("M90 100A70 70 0 0 1 20 170")
+  expect draw_door(Doorway { opening, hinge: 90, swing })
+    .text()
+    .contains("M20 100A70 70 0 0 0 90 170")
+}

@@ -11,6 +11,7 @@ test "a name is wrapped before it's shrunk" {
 test "a name is turned to fit a thin room" {
   expect fit_label("Laundry", room(48, 200)).is_turned
   expect not fit_label("Laundry", room(200, 48)).is_turned
+  expect fit_label("Laundry", room(48, 200)).draw().text().contains("rotate(-90)")
 }
 
 test "a name stays inside the smallest room" {

@@ -1,4 +1,5 @@
-import ./brief { Wish }
+import ./brief { Brief, Wish }
+import ./picture { read_figures }
 import ./samples { bedroom, deck, four_rooms, hall, quarters }
 
 test "the page marks each wish as met or missed" {
@@ -29,6 +30,11 @@ test "names can't add markup" {
   brief.rooms[hall].name = "B&B <script>"
   page = svg(Sketch(brief, quarters()), 1)
   expect not page.contains("<script") and page.contains("B&amp;B")
+}
+
+test "the title is shown, and any character in it leaves the page well-formed" {
+  page = svg(Sketch(Brief { ..four_rooms(), title: "Ark \u{ffff}" }, quarters()), 1)
+  expect read_figures(page).any(figure => figure.tag == "text" and figure.text == "Ark \u{fffd}")
 }
 
 test "the list grows to hold a word that can't be wrapped" {

@@ -37,7 +37,11 @@ test "every kind of line is read, in any order, case and spacing" {
 test "the water is opposite the dock unless a line says otherwise" {
   expect parse(two_rooms).berth == Berth { dock: :south, water: [:north] }
   expect parse(two_rooms + "dock: east").berth == Berth { dock: :east, water: [:west] }
+  expect parse(two_rooms + "dock: north").berth == Berth { dock: :north, water: [:south] }
+  expect parse(two_rooms + "dock: west").berth == Berth { dock: :west, water: [:east] }
 }
+
+expect parse(two_rooms).shape == Shape { width: 3, height: 2 }
 
 test "each rough size stands for its square meters" {
   sizes = ["tiny", "small", "medium", "large", "HUGE", "1", "9999"]

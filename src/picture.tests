@@ -101,6 +101,8 @@ pub fn Figure.get(self, name: Str) -> Text { @attributes.get(name) else "" }
 pub fn Figure.number(self, name: Str) -> F64 { @get(name).to_float() else 0.0 }
 fn Figure.pixels(self, name: Str) -> Int { @get(name).to_int() else 0 }
 
+pub fn Figure.anchor(self) -> (Int, Int) { @on_page(@pixels("x"), @pixels("y")) }
+
 // The extent of a rectangle, the center of a circle, the anchor of a text, or the box from a path's
 // first point to the one that's `end` points later.
 pub fn Figure.box(self, end: Size = 1) -> Box {
@@ -110,7 +112,7 @@ pub fn Figure.box(self, end: Size = 1) -> Box {
     "svg" | "rect" =>
       Box.spanning(@on_page(x, y), @on_page(x + @pixels("width"), y + @pixels("height")))
     "circle" => Box.spanning(center, center)
-    "text" => Box.spanning(@on_page(x, y), @on_page(x, y))
+    "text" => Box.spanning(@anchor(), @anchor())
     else => {
       path = numbers(@get("d") + @get("points"))
       Box.spanning(@on_page(path[0], path[1]), @on_page(path[2 * end], path[2 * end + 1]))

@@ -30,6 +30,7 @@ test "after any changes, each room still gets its share of the area" (seed: u32)
   var slicing = Slicing.random(4, edit rng)
   for _ in 0..50 {
     slicing.mutate(edit rng)
+    expect slicing.stretches.all(percent => (percent - 100).abs() <= 15)
     weights = List.filled_by(4, at => F64(brief.rooms[at].square_meters * slicing.stretches[at]))
     for at, rect in slicing.lay_out(brief, outline).rects {
       share = F64(rect.width() * rect.height()) / F64(outline.width() * outline.height())

@@ -7,3 +7,7 @@ for number in 1 2 3 4; do
   grep -Eq "^sketch-$number.svg meets 1[12] of 12 wishes$" summary
   test "$(grep -c "class='room'" "out/sketch-$number.svg")" = 8
 done
+
+# Fewer searches lead to other sketches, which shows that --runs is heeded.
+"$PROGRAM" "$(dirname "$0")/../examples/okafors.txt" -o hasty --runs 1 > summary
+test "$(cat hasty/*.svg | cksum)" != "$(cat out/*.svg | cksum)"

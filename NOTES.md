@@ -23,12 +23,13 @@
 - The outline has the area of all the rooms together. Each room's size may be stretched by up to 15%
   either way before the area is shared out.
 - Rooms that adjoin as was wished always get a door between them, even if both are private.
+- A room that's both private and outdoor has the private color, and a deck's planks and railing.
 - The search prefers, but doesn't insist on: rooms that aren't thin, outdoor rooms and larger rooms
   on an outside wall, and indoor routes to indoor rooms. It may give up an ordinary wish for those.
 - Each later sketch tries for the wishes that all the earlier ones missed.
 - The same wishes and options give the same sketches.
-- Room names are matched without regard to case or spacing. They can't have a comma, or the word
-  "adjoins", "avoids" or "faces".
+- Room names are matched without regard to case or extra spaces. They can't have a comma, or the
+  word "adjoins", "avoids" or "faces".
 - Any of Unicode's line breaks ends a line of the wishes, as they may in pasted text.
 - A repeated room, wish or setting is refused, and so is a private entrance.
 - Finding fewer sketches than were asked for is a success. Finding none leaves the folder as it was,

@@ -30,9 +30,10 @@ test "names can't add markup" {
   brief.rooms[hall].name = "B&B <script>"
   page = svg(Sketch(brief, quarters()), 1)
   expect not page.contains("<script") and page.contains("B&amp;B")
+  expect not page.contains("B&B")
 }
 
-test "the title is shown, and any character in it leaves the page well-formed" {
+test "the title is shown, with a stand-in for a character that XML forbids" {
   page = svg(Sketch(Brief { ..four_rooms(), title: "Ark \u{ffff}" }, quarters()), 1)
   expect read_figures(page).any(figure => figure.tag == "text" and figure.text == "Ark \u{fffd}")
 }

@@ -1,6 +1,5 @@
-// Reads an SVG page with a real XML parser, and gives what's painted and where. It knows nothing of
-// the program.
-import xml
+// Reads an SVG page, and gives what's painted and where. It knows nothing of the program.
+import html
 
 // A rectangle on the page, in pixels. With no thickness it's a line, or a point.
 pub data Box { left: Int, top: Int, right: Int, bottom: Int }
@@ -54,23 +53,28 @@ pub data Figure {
   text: Text = "",
 }
 
-// Lists a page's elements in the order that they're painted. Fails unless it's well-formed XML.
+// Lists a page's elements in the order that they're painted, and checks that its tags nest.
 pub fn read_figures(svg: Str) -> List<Figure> {
   var figures = List<Figure>(), open = List<Size>()
-  for event in xml.read_all(svg, xml.Limits {}) {
-    match event {
-      :open(tag) => {
+  for token in html.tokens(svg) {
+    match token {
+      :start(tag) => {
         parent = if open.last() is some(at) { figures[at] } else { Figure {} }
         var figure = Figure { ..parent, tag: tag.name, layer: figures.size, text: "" }
-        for attribute in tag.attributes { figure.set(attribute.name, attribute.value) }
-        open.push(figures.size)
+        for (name, value) in tag.attributes { figure.set(name, value) }
+        if not tag.is_self_closing { open.push(figures.size) }
         figures.push(figure)
       }
       :text(text) => if open.last() is some(at) { figures[at].text.add(text) }
-      :close => _ = open.pop()
+      :end(name) => {
+        closed = open.pop()
+        expect closed is some(at) and figures[at].tag == name
+      }
+      :comment(_) => {}
     }
   }
 
+  expect open.is_empty()
   figures
 }
 

@@ -122,3 +122,35 @@ test "a later sketch meets a wish that the first one gave up" {
   sketches = find_sketches(brief, Plan { ..quick, count: 2, seed: each(0..10) })
   expect sketches[0].verdicts != sketches[1].verdicts
 }
+
+// Without its ordinary wishes, this brief gets four sketches.
+test "ordinary wishes that can't be met don't cost the buyers their other sketches" {
+  set_time_limit(120s)
+  brief = parse("""
+    room: Hall, 20, entrance
+    room: Bedroom, 12, private
+    room: Kitchen, 12
+    room: Lounge, 30
+    room: Pantry, 6
+    room: Gallery, 6
+    must: Gallery adjoins Lounge
+    must: Lounge adjoins Hall
+    must: Gallery adjoins Kitchen
+    must: Pantry adjoins Hall
+    must: Gallery adjoins Hall
+    must: Kitchen faces water
+    must: Lounge adjoins Kitchen
+    must: Pantry adjoins Lounge
+    must: Gallery faces water
+    must: Pantry faces dock
+    must: Gallery adjoins Bedroom
+    wish: Lounge faces water
+    wish: Lounge adjoins Bedroom
+    wish: Hall faces water
+    wish: Pantry adjoins Kitchen
+    wish: Bedroom avoids Hall
+    wish: Lounge faces dock
+    wish: Gallery adjoins Pantry
+    """)
+  expect find_sketches(brief, Plan { runs: 4 }).size == 4
+}

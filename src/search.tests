@@ -1,4 +1,4 @@
-import ./brief { Room, Wish }
+import ./brief { Room, Want, Wish }
 import ./parse { parse }
 import ./samples { bedroom, deck, four_rooms, hall, kitchen }
 import ./sketch { Rejection }
@@ -153,4 +153,28 @@ test "ordinary wishes that can't be met don't cost the buyers their other sketch
     wish: Gallery adjoins Pantry
     """)
   expect find_sketches(brief, Plan { runs: 4 }).size == 4
+}
+
+// Adds an ordinary wish for every pair of neighbors and every view that isn't asked for yet.
+fn wishing_for_everything(brief: Brief) -> Brief {
+  var wishes = copy brief.wishes
+  for room in 0..brief.rooms.size {
+    for want in [Want.faces_water, :faces_dock]
+        + List.filled_by(room, other => Want.adjoins(other)) {
+      if not wishes.any(wish => wish.room == room and wish.want == want) {
+        wishes.push(Wish { room, want })
+      }
+    }
+  }
+
+  Brief { ..brief, wishes }
+}
+
+// Ordinary wishes have no say in what may be offered, so they can't make fewer sketches possible.
+test "a tight brief gets as many sketches, whatever else is wished" {
+  set_time_limit(120s)
+  var rng = random.new(each(0..8))
+  tight = brief_with_planted_answer(each(6, 7), edit rng)
+  plan = Plan { count: 2, runs: 4, steps_per_room: 1000 }
+  expect find_sketches(wishing_for_everything(tight), plan).size >= find_sketches(tight, plan).size
 }

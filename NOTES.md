@@ -26,6 +26,8 @@
 - A room that's both private and outdoor has the private color, and a deck's planks and railing.
 - The search prefers, but doesn't insist on: rooms that aren't thin, outdoor rooms and larger rooms
   on an outside wall, and indoor routes to indoor rooms. It may give up an ordinary wish for those.
+- Before it gives up on a sketch, the search tries again with those preferences and the ordinary
+  wishes set aside until it has a layout that can be offered.
 - Each later sketch tries for the wishes that all the earlier ones missed.
 - The same wishes and options give the same sketches.
 - Room names are matched without regard to case or extra spaces. They can't have a comma, or the

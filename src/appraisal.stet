@@ -22,6 +22,20 @@ pub fn Appraisal.add_fault(edit self) {
   @cost += fault_cost
 }
 
+// How a search weighs faults against everything else. A balanced one finds the best sketches, but
+// enough wishes or thin rooms can outweigh a fault, and hold it among layouts that can't be
+// offered.
+pub type Priority = balanced | faults_first
+
+// How much worse it would be to move on to `next`. It's negative if that's better.
+pub fn Appraisal.rise_to(self, next: Appraisal, priority: Priority) -> Int {
+  if priority == :faults_first and (@faults > 0 or next.faults > 0) {
+    fault_cost * (next.faults - @faults)
+  } else {
+    next.cost - @cost
+  }
+}
+
 pub fn appraise(brief: Brief, layout: Layout) -> Appraisal {
   // The search puts any layout without faults first, so it mustn't see one that isn't there.
   claim (result.faults == 0) == is_flawless(brief, layout)

@@ -1,7 +1,7 @@
 // Searches the ways of slicing the outline, by simulated annealing.
 import parallel
 import random { Rng }
-import ./appraisal { Appraisal, appraise }
+import ./appraisal { Appraisal, Priority, appraise }
 import ./brief { Brief }
 import ./layout { Layout }
 import ./sketch { Sketch }
@@ -30,7 +30,8 @@ pub fn find_sketches(brief: Brief, plan: Plan) -> List<Sketch> {
   var sketches = List<Sketch>(), precedents = Precedents(brief)
   var seeds = random.new(plan.seed), failures = 0
   while sketches.size < plan.count and failures < patience {
-    layout = best_layout(brief, precedents, plan, seeds.next())
+    priority: Priority = if failures == 0 { :balanced } else { :faults_first }
+    layout = best_layout(brief, precedents, plan, priority, seeds.next())
     failures += 1
     sketch = Sketch(brief, layout) catch rejection {
       if sketches.is_empty() and failures == patience { fail rejection }
@@ -88,11 +89,17 @@ data Candidate { layout: Layout, appraisal: Appraisal }
 // Any layout that can be offered comes before any that can't.
 fn Candidate.rank(self) -> (Int, Int) { (@appraisal.faults, @appraisal.cost) }
 
-fn best_layout(brief: Brief, precedents: Precedents, plan: Plan, seed: u64) -> Layout {
+fn best_layout(
+  brief: Brief,
+  precedents: Precedents,
+  plan: Plan,
+  priority: Priority,
+  seed: u64,
+) -> Layout {
   steps = plan.steps_per_room * brief.rooms.size
   candidates = parallel.filled_by(plan.runs, run => {
     var rng = random.stream(seed, run)
-    anneal(brief, precedents, steps, edit rng)
+    anneal(brief, precedents, steps, priority, edit rng)
   })
 
   (candidates.min_by(candidate => candidate.rank()) else panic("there's always a run")).layout
@@ -102,19 +109,25 @@ fn best_layout(brief: Brief, precedents: Precedents, plan: Plan, seed: u64) -> L
 const first_temperature = 120.0
 const last_temperature = 4.0
 
-fn anneal(brief: Brief, precedents: Precedents, steps: Size, edit rng: Rng) -> Candidate {
+fn anneal(
+  brief: Brief,
+  precedents: Precedents,
+  steps: Size,
+  priority: Priority,
+  edit rng: Rng,
+) -> Candidate {
   var slicing = Slicing.random(brief.rooms.size, edit rng)
   var best = evaluate(brief, precedents, slicing)
-  var cost = best.appraisal.cost
+  var current = best.appraisal
   for step in 0..steps {
     var changed = copy slicing
     changed.mutate(edit rng)
     candidate = evaluate(brief, precedents, changed)
     cooling = (last_temperature / first_temperature).pow(F64(step) / F64(steps))
-    rise = F64(candidate.appraisal.cost - cost)
+    rise = F64(current.rise_to(candidate.appraisal, priority))
     if rng.float() < (-rise / (first_temperature * cooling)).exp() {
       slicing = changed
-      cost = candidate.appraisal.cost
+      current = candidate.appraisal
     }
 
     if candidate.rank() < best.rank() { best = candidate }

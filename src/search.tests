@@ -178,3 +178,14 @@ test "a tight brief gets as many sketches, whatever else is wished" {
   plan = Plan { count: 2, runs: 4, steps_per_room: 1000 }
   expect find_sketches(wishing_for_everything(tight), plan).size >= find_sketches(tight, plan).size
 }
+
+test "a run that puts faults first gets as close to a sketch, whatever else is wished" (seed: u32) {
+  var rng = random.new(seed)
+  tight = brief_with_planted_answer(rng.between(2, 6), edit rng)
+  faults = [tight, wishing_for_everything(tight)].map(brief => {
+    var same_rng = random.new(seed)
+    anneal(brief, Precedents(brief), 100, :faults_first, edit same_rng).appraisal.faults
+  })
+
+  expect faults[0] == faults[1]
+}

@@ -18,3 +18,8 @@ test "a name stays inside the smallest room" {
   (width, height) = fit_label(each("WC", "Pantry", "Holding tank and pump"), room(48, 48)).extent()
   expect width < 48 and height < 48
 }
+
+// In Helvetica, these are 134 pixels long at the largest size.
+test "a name in capitals doesn't run into the walls" {
+  expect fit_label("POWDER ROOM", room(130, 130)).lines == ["POWDER", "ROOM"]
+}

@@ -43,10 +43,11 @@ fn Drawing.new(meeting: Meeting, svg: Str) -> Drawing {
 }
 
 // Reads the lines on a floor from the top down, or from the left if they're turned. No line may be
-// printed over another.
+// printed over another, or go through a wall.
 fn label_on(floor: Figure, words: [Figure]) -> Text {
   lines = words.filter(word => word.layer > floor.layer and floor.box().holds(word.box()))
   for line in lines {
+    expect floor.box().holds(line.ink())
     spacing = lines.map(other => Box.spanning(line.anchor(), other.anchor()).length())
     expect spacing.count(gap => F64(gap) < line.number("font-size")) == 1
   }
@@ -209,7 +210,8 @@ fn Drawing.check_wishes(self, number: Int) {
 
   headline = "Sketch {number} meets {@wishes_met()} of {rows.size} wish"
   expect @words.any(word => word.text.starts_with(headline))
-  expect @words.all(word => @figures[0].box().holds(word.box()))
+  expect @words.all(word => @figures[0].box().holds(word.ink()))
+  expect @words.any(word => word.text == @meeting.title)
 }
 
 // The strip beyond one side of the outline that's level with a room, or with a door.

@@ -23,3 +23,17 @@ test "a name stays inside the smallest room" {
 test "a name in capitals doesn't run into the walls" {
   expect fit_label("POWDER ROOM", room(130, 130)).lines == ["POWDER", "ROOM"]
 }
+
+// These are the widths in Liberation Sans Bold, which matches Helvetica, at 100 pixels.
+test "other alphabets are given room too, though not far more than they need" {
+  for (text, width) in [
+    ("ДУШ", 234),
+    ("Ванная", 363),
+    ("Шкаф", 294),
+    ("ΜΠΑΝΙΟ", 406),
+    ("Œil-de-bœuf", 589),
+    ("Bad — Süd", 534),
+  ] {
+    expect width <= text_width(text, 100) < width * 5 / 4
+  }
+}

@@ -1,5 +1,6 @@
 // Makes up meetings, and writes them down as a builder would. It uses none of the program's types.
 import random { Rng }
+import unicode
 
 pub data ListedRoom { name: Text, size: Int, is_private: Bool, is_outdoor: Bool }
 
@@ -10,6 +11,7 @@ pub data Request { is_essential: Bool, room: Size, ask: Ask }
 
 // `shape` is from west to east, and then from north to south.
 pub data Meeting {
+  title: Text,
   shape: (Int, Int),
   dock: Text,
   water: List<Text>,
@@ -28,6 +30,7 @@ const names: List<Text> = [
   "Zoë's <den>",
   "B&B suite",
   "Conservatory",
+  "Mom's warm mudroom",
   "Holding tank and pump room",
 ]
 
@@ -35,6 +38,10 @@ pub fn random_meeting(edit rng: Rng) -> Meeting {
   var shuffled_sides = copy sides, shuffled_names = copy names
   rng.shuffle(edit shuffled_sides)
   rng.shuffle(edit shuffled_names)
+  if rng.chance(0.3) {
+    shuffled_names = shuffled_names.map(name => unicode.upper(name))
+  }
+
   room_count = rng.between(1, 7)
   entrance = rng.below(room_count)
   rooms = List.filled_by(room_count, at => ListedRoom {
@@ -45,6 +52,7 @@ pub fn random_meeting(edit rng: Rng) -> Meeting {
   })
 
   Meeting {
+    title: shuffled_names[..room_count].join(", "),
     shape: (rng.between(1, 4), rng.between(1, 4)),
     dock: shuffled_sides[0],
     water: shuffled_sides[1..rng.between(2, 4)],
@@ -77,7 +85,8 @@ fn random_requests(room_count: Size, edit rng: Rng) -> List<Request> {
 }
 
 pub fn Meeting.text(self) -> Text {
-  var text = "shape: {@shape.0} by {@shape.1}\ndock: {@dock}\nwater: {@water.join(", ")}\n"
+  var text = "title: {@title}\nshape: {@shape.0} by {@shape.1}\n"
+  text.add("dock: {@dock}\nwater: {@water.join(", ")}\n")
   for at, room in @rooms {
     text.add("room: {room.name}, {room.size}")
     if room.is_private { text.add(", private") }

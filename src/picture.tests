@@ -1,5 +1,6 @@
 // Reads an SVG page, and gives what's painted and where. It knows nothing of the program.
 import html
+import unicode
 
 // A rectangle on the page, in pixels. With no thickness it's a line, or a point.
 pub data Box { left: Int, top: Int, right: Int, bottom: Int }
@@ -122,4 +123,37 @@ pub fn Figure.box(self, end: Size = 1) -> Box {
       Box.spanning(@on_page(path[0], path[1]), @on_page(path[2 * end], path[2 * end + 1]))
     }
   }
+}
+
+// Helvetica's widths from the space to the tilde, in thousandths of the font's size. Arial has the
+// same ones.
+const regular_widths: List<Int> = [
+  278, 278, 355, 556, 556, 889, 667, 191, 333, 333, 389, 584, 278, 333, 278, 278, 556, 556, 556,
+  556, 556, 556, 556, 556, 556, 556, 278, 278, 584, 584, 584, 556, 1015, 667, 667, 722, 722, 667,
+  611, 778, 722, 278, 500, 667, 556, 833, 722, 778, 667, 778, 722, 667, 611, 722, 667, 944, 667,
+  667, 611, 278, 278, 278, 469, 556, 333, 556, 556, 500, 556, 556, 278, 556, 556, 222, 222, 500,
+  222, 833, 556, 556, 556, 556, 333, 500, 278, 556, 500, 722, 500, 500, 500, 334, 260, 334, 584,
+]
+
+const bold_widths: List<Int> = [
+  278, 333, 474, 556, 556, 889, 722, 238, 333, 333, 389, 584, 278, 333, 278, 278, 556, 556, 556,
+  556, 556, 556, 556, 556, 556, 556, 333, 333, 584, 584, 584, 611, 975, 722, 722, 722, 722, 667,
+  611, 778, 722, 278, 556, 722, 611, 833, 722, 778, 667, 778, 722, 667, 611, 722, 667, 944, 667,
+  667, 611, 333, 278, 333, 584, 556, 333, 556, 611, 556, 611, 556, 333, 611, 611, 278, 278, 556,
+  278, 889, 611, 611, 611, 611, 389, 556, 333, 611, 556, 778, 556, 556, 500, 389, 280, 389, 584,
+]
+
+// The part of the page that a line of text covers. An accent takes up no width.
+pub fn Figure.ink(self) -> Box {
+  widths = if @get("font-weight") == "bold" { bold_widths } else { regular_widths }
+  letters = unicode.nfd(@text).char_list().filter(c => unicode.char_width(c) > 0)
+  size = @pixels("font-size")
+  length = (letters.sum(c => widths[Int(c) - 32]) * size).ceil_div(1000)
+    + letters.size * @pixels("letter-spacing")
+  left = @pixels("x") - if @get("text-anchor") == "middle" { length / 2 } else { 0 }
+  baseline = @pixels("y")
+  Box.spanning(
+    @on_page(left, baseline - size * 3 / 4),
+    @on_page(left + length, baseline + size / 4),
+  )
 }

@@ -6,8 +6,19 @@ import ./geometry { Rect }
 
 pub const font = "Helvetica, Arial, sans-serif"
 
+// Errs on the wide side, so that it serves for bold text too.
 pub fn text_width(text: Str, font_size: Int) -> Int {
-  unicode.display_width(text) * font_size * 58 / 100
+  (unicode.nfd(text).char_list().sum(c => letter_width(c)) * font_size).ceil_div(100)
+}
+
+// In hundredths of the font's size. An accent takes no columns, and a Chinese character takes two.
+fn letter_width(c: Char) -> Int {
+  letter = "{c}"
+  if " ',./Iijl".contains(letter) { return 28 }
+  if "!()-:;frt".contains(letter) { return 39 }
+  if "%&MmwΜΦΨΩπφψωМФЪжмфшщъыю".contains(letter) { return 89 }
+  if "@W—…ÆŒæœЖШЩЫЮЉЊљњ".contains(letter) { return 105 }
+  if unicode.is_upper(c) { 79 } else { 62 * unicode.char_width(c) }
 }
 
 pub fn wrap(text: Str, width: Int, font_size: Int) -> List<Text> {

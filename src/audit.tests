@@ -1,7 +1,7 @@
 // Goes from a generated meeting's text to its SVG pages, and checks the spec's rules on what's
 // drawn. It judges only by what a buyer can see, and uses none of the program's geometry.
 import random
-import ./meetings { Meeting, Request, random_meeting, sides }
+import ./meetings { ListedRoom, Meeting, Request, random_meeting, sides }
 import ./page
 import ./parse { parse }
 import ./picture { Box, Figure, contact, overlap, read_figures }
@@ -332,4 +332,23 @@ test "most generated meetings do get sketches, and those are of every kind" {
   expect served.any(meeting => meeting.rooms[meeting.entrance].is_outdoor)
   rooms = served.flat_map(meeting => meeting.rooms)
   expect Set.of(rooms.map(room => (room.is_private, room.is_outdoor))).size == 4
+}
+
+test "a long word stays inside a small room of a large home" {
+  room = ListedRoom { name: "Hall", size: 90, is_private: false, is_outdoor: false }
+  meeting = Meeting {
+    title: "Ark",
+    shape: (3, 2),
+    dock: "south",
+    water: ["north"],
+    rooms: [
+      room,
+      ListedRoom { ..room, name: "Deck", size: 10 },
+      ListedRoom { ..room, name: "Washer/dryer/water-heater/storage", size: 1 },
+    ],
+    entrance: 0,
+    requests: [],
+  }
+
+  expect audit_meeting(meeting, 1) > 0
 }

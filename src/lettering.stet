@@ -26,7 +26,8 @@ pub fn wrap(text: Str, width: Int, font_size: Int) -> List<Text> {
 }
 
 // A name in the middle of a room. One that's turned reads from the bottom up.
-pub data Label { lines: List<Text>, font_size: Int, is_turned: Bool, room: Rect }
+pub type Label { lines: List<Text>, font_size: Int, is_turned: Bool, room: Rect }
+  claim @font_size >= smallest_font_size and fits(extent(@lines, @font_size, @is_turned), @room)
 
 const largest_font_size = 17
 const smallest_font_size = 5
@@ -44,26 +45,31 @@ fn largest_label(name: Str, room: Rect, is_turned: Bool) -> Label {
   var font_size = largest_font_size
   loop {
     label = Label { lines: wrap(name, length - 2 * padding, font_size), font_size, is_turned, room }
-    (width, height) = label.extent()
-    fits = width <= room.width() - 2 * padding and height <= room.height() - 2 * padding
-    if fits or font_size == smallest_font_size { return label }
+    if fits(extent(label.lines, font_size, is_turned), room) or font_size == smallest_font_size {
+      return label
+    }
+
     font_size -= 1
   }
 }
 
-fn Label.line_height(self) -> Int { @font_size * 6 / 5 }
+fn fits(size: (Int, Int), room: Rect) -> Bool {
+  size.0 <= room.width() - 2 * padding and size.1 <= room.height() - 2 * padding
+}
 
-// The label's width and height on the page.
-fn Label.extent(self) -> (Int, Int) {
-  length = @lines.map(line => text_width(line, @font_size)).max() else 0
-  depth = @lines.size * @line_height()
-  if @is_turned { (depth, length) } else { (length, depth) }
+fn line_height(font_size: Int) -> Int { font_size * 6 / 5 }
+
+// The width and height of a label on the page.
+fn extent(lines: [Text], font_size: Int, is_turned: Bool) -> (Int, Int) {
+  length = lines.map(line => text_width(line, font_size)).max() else 0
+  depth = lines.size * line_height(font_size)
+  if is_turned { (depth, length) } else { (length, depth) }
 }
 
 // The part of the room that the label covers.
 pub fn Label.bounds(self) -> Rect {
   (x, y) = @room.center()
-  (width, height) = @extent()
+  (width, height) = extent(@lines, @font_size, @is_turned)
   Rect {
     left: max(x - width / 2, @room.left),
     top: max(y - height / 2, @room.top),
@@ -74,10 +80,10 @@ pub fn Label.bounds(self) -> Rect {
 
 pub fn Label.draw(self) -> Html {
   (x, y) = @room.center()
-  first_baseline = @font_size / 3 - (@lines.size - 1) * @line_height() / 2
+  first_baseline = @font_size / 3 - (@lines.size - 1) * line_height(@font_size) / 2
   var lines = List<Html>()
   for at, line in @lines {
-    lines.push("<text y='{first_baseline + at * @line_height()}'>{line}</text>")
+    lines.push("<text y='{first_baseline + at * line_height(@font_size)}'>{line}</text>")
   }
 
   angle = if @is_turned { -90 } else { 0 }

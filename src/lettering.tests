@@ -15,7 +15,8 @@ test "a name is turned to fit a thin room" {
 }
 
 test "a name stays inside the smallest room" {
-  (width, height) = fit_label(each("WC", "Pantry", "Holding tank and pump"), room(48, 48)).extent()
+  label = fit_label(each("WC", "Pantry", "Holding tank and pump"), room(48, 48))
+  (width, height) = extent(label.lines, label.font_size, label.is_turned)
   expect width < 48 and height < 48
 }
 

@@ -32,6 +32,7 @@ const names: List<Text> = [
   "Conservatory",
   "Mom's warm mudroom",
   "Holding tank and pump room",
+  "Washer/dryer/water-heater/workbench/wetsuit-and-paddleboard-storage",
 ]
 
 pub fn random_meeting(edit rng: Rng) -> Meeting {

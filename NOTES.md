@@ -24,6 +24,8 @@
   either way before the area is shared out.
 - Rooms that adjoin as was wished always get a door between them, even if both are private.
 - A room that's both private and outdoor has the private color, and a deck's planks and railing.
+- A name is wrapped, shrunk or turned to fit its room. If it still doesn't fit, the whole plan is
+  drawn larger.
 - The search prefers, but doesn't insist on: rooms that aren't thin, outdoor rooms and larger rooms
   on an outside wall, and indoor routes to indoor rooms. It may give up an ordinary wish for those.
 - Before it gives up on a sketch, the search tries again with those preferences and the ordinary

@@ -27,12 +27,24 @@ pub data FloorPlan { outline: Rect, rects: List<Rect>, labels: List<Label>, door
 pub fn FloorPlan.new(sketch: Sketch) -> FloorPlan {
   outline = sketch.layout.outline
 
-  // A large home gets a large picture, and a small one is magnified.
-  scale = max(6, 600 / max(outline.width(), outline.height()))
-  rects = sketch.layout.rects.map(rect => rect.scaled(scale))
-  labels = List.filled_by(rects.size, at => fit_label(sketch.brief.rooms[at].name, rects[at]))
-  placed = doorways.place(sketch, scale, labels.map(label => label.bounds()))
-  FloorPlan { outline: outline.scaled(scale), rects, labels, doorways: placed }
+  // A large home gets a large picture, and a small one is magnified. So is one with a name that
+  // doesn't fit in its room.
+  var scale: Size = max(6, 600 / max(outline.width(), outline.height()))
+  loop {
+    rects = sketch.layout.rects.map(rect => rect.scaled(scale))
+    if fit_labels(sketch.brief.rooms, rects) is some(labels) {
+      placed = doorways.place(sketch, scale, labels.map(label => label.bounds()))
+      return FloorPlan { outline: outline.scaled(scale), rects, labels, doorways: placed }
+    }
+
+    scale += scale / 4
+  }
+}
+
+fn fit_labels(rooms: [Room], rects: [Rect]) -> List<Label>? {
+  var labels = List<Label>()
+  for at, room in rooms { labels.push(try fit_label(room.name, rects[at])) }
+  labels
 }
 
 // The first of the water's sides that a room lies along.

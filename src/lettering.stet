@@ -33,24 +33,24 @@ const largest_font_size = 17
 const smallest_font_size = 5
 const padding = 7
 
-// Uses the largest letters that fit, and turns them only if that makes them clearly larger.
-pub fn fit_label(name: Str, room: Rect) -> Label {
-  level = largest_label(name, room, is_turned: false)
+// Uses the largest letters that fit, and turns them only if that makes them clearly larger. Returns
+// none if even the smallest don't fit.
+pub fn fit_label(name: Str, room: Rect) -> Label? {
   turned = largest_label(name, room, is_turned: true)
-  if turned.font_size > level.font_size + 3 { turned } else { level }
+  level = largest_label(name, room, is_turned: false) else return turned
+  if turned is some(label) and label.font_size > level.font_size + 3 { label } else { level }
 }
 
-fn largest_label(name: Str, room: Rect, is_turned: Bool) -> Label {
+fn largest_label(name: Str, room: Rect, is_turned: Bool) -> Label? {
   length = if is_turned { room.height() } else { room.width() }
-  var font_size = largest_font_size
-  loop {
-    label = Label { lines: wrap(name, length - 2 * padding, font_size), font_size, is_turned, room }
-    if fits(extent(label.lines, font_size, is_turned), room) or font_size == smallest_font_size {
-      return label
+  for font_size in reverse smallest_font_size..=largest_font_size {
+    lines = wrap(name, length - 2 * padding, font_size)
+    if fits(extent(lines, font_size, is_turned), room) {
+      return Label { lines, font_size, is_turned, room }
     }
-
-    font_size -= 1
   }
+
+  none
 }
 
 fn fits(size: (Int, Int), room: Rect) -> Bool {
@@ -70,12 +70,7 @@ fn extent(lines: [Text], font_size: Int, is_turned: Bool) -> (Int, Int) {
 pub fn Label.bounds(self) -> Rect {
   (x, y) = @room.center()
   (width, height) = extent(@lines, @font_size, @is_turned)
-  Rect {
-    left: max(x - width / 2, @room.left),
-    top: max(y - height / 2, @room.top),
-    right: min(x + width / 2, @room.right),
-    bottom: min(y + height / 2, @room.bottom),
-  }
+  Rect { left: x - width / 2, top: y - height / 2, right: x + width / 2, bottom: y + height / 2 }
 }
 
 pub fn Label.draw(self) -> Html {

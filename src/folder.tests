@@ -34,3 +34,14 @@ test "a power cut while sketches are replaced never mixes two runs" {
   Disk.restart(each(0..10))
   expect holds_only(earlier) or holds_only(later)
 }
+
+// A Mac's disk takes Sketch-1.svg and sketch-1.svg for the same file.
+test "a sketch that was renamed with a capital letter isn't overwritten" {
+  Fs.ignores_case = true
+  io.make_folders("out")
+  io.save("out/Sketch-1.svg", "the buyers' favorite")
+  var is_refused = false
+  save("out", run_titled("Later", 1), may_replace: each(false, true)) catch _ { is_refused = true }
+  expect io.read_text("out/Sketch-1.svg") == "the buyers' favorite"
+  expect is_refused
+}

@@ -17,6 +17,9 @@ pub fn save(folder: Path, sketches: [Sketch], may_replace: Bool) {
   claim if not may_replace { io.remove never called }
   claim before io.remove(_, _) { not io.save called }
 
+  // Nothing else here can replace or change a file.
+  claim never uses files except [io.make_folders, io.lock, io.list_names, io.remove, io.save_new]
+
   io.make_folders(folder)
   _lock = io.lock("{folder}/")
   earlier = io.list_names(folder).filter(name => is_sketch_name(name))

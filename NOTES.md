@@ -40,3 +40,5 @@
   even with `--replace`.
 - `--replace` removes only files named `sketch-N.svg`, and removes them all before it saves any. A
   run that's interrupted may leave only some of one run's sketches, but never a mix of two runs'.
+- No file is overwritten. On a disk that ignores case, a `Sketch-2.svg` stops the run when it comes
+  to save `sketch-2.svg`, even with `--replace`.

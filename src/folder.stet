@@ -15,7 +15,7 @@ fn is_sketch_name(name: Str) -> Bool {
 
 pub fn save(folder: Path, sketches: [Sketch], may_replace: Bool) {
   claim if not may_replace { io.remove never called }
-  claim before io.remove(_, _) { not io.save called }
+  claim before io.remove(_, _) { not io.save_new called }
 
   // Nothing else here can replace or change a file.
   claim never uses files except [io.make_folders, io.lock, io.list_names, io.remove, io.save_new]
@@ -30,7 +30,7 @@ pub fn save(folder: Path, sketches: [Sketch], may_replace: Bool) {
   }
 
   for at, sketch in sketches {
-    io.save("{folder}/{file_name(at + 1)}", page.svg(sketch, at + 1))
+    io.save_new("{folder}/{file_name(at + 1)}", page.svg(sketch, at + 1))
   }
 }
 

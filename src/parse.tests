@@ -101,3 +101,9 @@ test "damaged text is read or refused, without a panic" (at: u16, removed: u8, i
   end = min(start + removed % 16, every_kind_of_line.size)
   _ = parse(every_kind_of_line[..start] + inserted + every_kind_of_line[end..]) catch _ { return }
 }
+
+// Text that's pasted from a web page may have a zero-width space anywhere.
+test "a zero-width space doesn't make a new room, or a name" {
+  expect complaint("room: Den\u{200b}, 9").ends_with("was already listed on line 2")
+  expect complaint("room: \u{200b}, 9").starts_with("3: a room needs a name")
+}

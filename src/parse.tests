@@ -107,3 +107,19 @@ test "a zero-width space doesn't make a new room, or a name" {
   expect complaint("room: Den\u{200b}, 9").ends_with("was already listed on line 2")
   expect complaint("room: \u{200b}, 9").starts_with("3: a room needs a name")
 }
+
+test "a name is known by what can be seen of it" {
+  invisible = List
+    .filled_by(0x1_0000, code => Char.of(u32(code)))
+    .filter_map(c => c)
+    .filter(c => unicode.is_default_ignorable(c) and not c.is_unsafe_to_print())
+  expect invisible.has('\u{ad}') and invisible.has('\u{feff}')
+  for c in invisible {
+    expect complaint("room: {c} {c}, 9").starts_with("3: a room needs a name")
+    for name in ["{c}Sun room", "Su{c}n room", "Sun {c} room", "Sun room {c}"] {
+      expect complaint("room: Sun room, 9\nroom: {name}, 9").ends_with("already listed on line 3")
+      expect complaint("room: Sun room, 9\nmust: {name} faces water") == "accepted"
+      expect complaint("room: {name}, 9\nmust: Sun room faces water") == "accepted"
+    }
+  }
+}

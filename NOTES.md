@@ -32,8 +32,8 @@
   wishes set aside until it has a layout that can be offered.
 - Each later sketch tries for the wishes that all the earlier ones missed.
 - The same wishes and options give the same sketches.
-- Room names are matched without regard to case or extra spaces. They can't have a comma, or the
-  word "adjoins", "avoids" or "faces".
+- Room names are matched without regard to case, extra spaces or invisible characters. They can't
+  have a comma, or the word "adjoins", "avoids" or "faces".
 - Any of Unicode's line breaks ends a line of the wishes, as they may in pasted text.
 - A repeated room, wish or setting is refused, and so is a private entrance.
 - Finding fewer sketches than were asked for is a success. Finding none leaves the folder as it was,

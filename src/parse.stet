@@ -146,7 +146,7 @@ fn parse_rooms(entries: [Entry]) -> (List<Room>, Size) {
 // Returns the room, and whether it's the entrance.
 fn parse_room(entry: Entry) -> (Room, Bool) {
   parts = entry.value.split(',').map(part => part.trim())
-  if parts.size < 2 or parts[0].is_empty() {
+  if parts.size < 2 or name_key(parts[0]).is_empty() {
     fail entry.mistake("a room needs a name and a size, as in \"room: Kitchen, medium\"")
   }
 
@@ -176,8 +176,15 @@ fn parse_room(entry: Entry) -> (Room, Bool) {
 }
 
 fn find_room(rooms: [Room], name: Str) -> Size? {
-  key = unicode.name_key(name)
-  rooms.find_where(room => unicode.name_key(room.name) == key)
+  key = name_key(name)
+  rooms.find_where(room => name_key(room.name) == key)
+}
+
+// Leaves out what can't be seen, such as a zero-width space or a soft hyphen. The name itself keeps
+// those, since some of them shape the letters on either side.
+fn name_key(name: Str) -> Text {
+  visible = unicode.split_where(name, unicode.is_default_ignorable).join("")
+  unicode.name_key(unicode.words(visible).join(" "))
 }
 
 fn parse_verb(word: Str) -> Verb? { Verb.from_name(word.lower_ascii()) }

@@ -30,3 +30,8 @@ test "a repeat is a fault, and a likeness only a cost" {
   expect repeat.faults == 1
   expect likeness.faults == 0 and 0 < likeness.cost < missed_wish_cost
 }
+
+// The hall and the deck share 70 cm of wall in one, and 80 cm in the other.
+test "a sliver of wall that grows to a door's width doesn't make a new sketch" {
+  expect not are_distinct(four_rooms(), quarters(deck_depth: 37), quarters(deck_depth: 38))
+}

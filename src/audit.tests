@@ -281,11 +281,18 @@ fn Drawing.check_surroundings(self) {
   expect windows.size == views
 }
 
-// Which of the rooms adjoin each other, the dock and the water.
-fn Drawing.arrangement(self) -> List<Bool> {
-  @rooms.flat_map(room => {
-    @rooms.map(other => @adjoin(room, other)) + [@faces(room, @meeting.dock), @faces_water(room)]
-  })
+// Whether a room adjoins another, the dock or the water here, and doesn't touch it in `other`.
+fn Drawing.has_more_than(self, other: Drawing) -> Bool {
+  for at, room in @rooms {
+    twin = other.rooms[at]
+    if @faces(room, @meeting.dock) and not other.faces(twin, @meeting.dock) { return true }
+    if @faces_water(room) and not other.faces_water(twin) { return true }
+    for next, neighbor in @rooms {
+      if @adjoin(room, neighbor) and contact(twin, other.rooms[next]) == 0 { return true }
+    }
+  }
+
+  false
 }
 
 // Checks each page that a short search finds, and returns how many there were. So short a search
@@ -303,7 +310,7 @@ fn audit_meeting(meeting: Meeting, seed: Int) -> Size {
     drawing.check_marks()
     drawing.check_surroundings()
     for earlier in drawings[..at] {
-      expect earlier.arrangement() != drawing.arrangement()
+      expect earlier.has_more_than(drawing) or drawing.has_more_than(earlier)
       expect earlier.wishes_met() >= drawing.wishes_met()
     }
   }

@@ -15,6 +15,7 @@
 4. I'm never offered a sketch that misses an essential wish.
 5. A sketch tells the truth about which wishes it meets.
 6. Any two sketches that I'm offered differ in which rooms adjoin, or face the water or the dock.
+   Moving a wall by less than a door's width doesn't make a new sketch.
 7. The dock and the open water are on different sides, and the front door is on the dock's.
 
 ## Other rules

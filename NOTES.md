@@ -7,6 +7,10 @@
   like a corner and can't hold a door, so rooms adjoin only if they share a door's width of wall.
 - **May a bathroom be reached only through its bedroom?** Not if the bedroom is private: the spec
   says that *every* room is reachable without passing through a private one.
+- **How different must two sketches be?** One pair of neighbors is enough, or two rooms that change
+  places, even if they're alike. A stricter rule would give a small home fewer sketches.
+- **Should `--runs` have a limit?** It has none, since the spec gives none. Billions would run for
+  years or run out of memory, with nothing saved or removed. It could be refused above, say, 10,000.
 
 ## Rules that must always hold
 1. The rooms fill the outline, with no gap and no overlap, and every room that I listed is there.

@@ -124,3 +124,39 @@ test "two runs into one folder act as if one came after the other" with scenario
     check_concurrent("cabin -o out --runs 1 -n 2", second)
   })
 }
+
+// What's printed when there are only `count` sketches, and each of them meets `tally`.
+fn found_only(count: Size, tally: Str) -> CommandResult {
+  lines = List.filled_by(count, at => "sketch-{at + 1}.svg meets {tally}\n")
+  CommandResult { stdout: lines.join("") + "Found only {count} distinct sketches.\n" }
+}
+
+fn run_on(wishes: Str, options: Str = "") -> CommandResult {
+  write_file("wishes", wishes)
+  run_command("wishes -o out --replace {options}")
+}
+
+const hall = "room: Hall, large, entrance\n"
+
+test "alike rooms make no new sketch by trading names, whatever is wished for them" with scenarios {
+  set_time_limit(120s)
+  with_tool(() => {
+    bedrooms = "room: Bedroom 1, medium, private\nroom: Bedroom 2, 12, private\n"
+    expect run_on(hall + bedrooms, "-n 20") == found_only(5, "0 of 0 wishes")
+
+    study = "room: Bedroom, medium, private\nroom: Study, medium, private\n"
+    expect run_on(hall + study + "must: Bedroom faces water", "-n 20")
+      == found_only(5, "1 of 1 wish")
+
+    cabins = [1, 2, 3].map(n => "room: Cabin {n}, medium, private\nmust: Cabin {n} faces water\n")
+    expect run_on(hall + cabins.join("")) == found_only(3, "3 of 3 wishes")
+  })
+}
+
+test "rooms with other marks still make a new sketch by changing places" with scenarios {
+  set_time_limit(120s)
+  with_tool(() => {
+    rooms = "room: Bedroom, medium, private\nroom: Sun deck, medium, private, outdoor\n"
+    expect run_on(hall + rooms, "-n 20") == found_only(8, "0 of 0 wishes")
+  })
+}

@@ -189,3 +189,34 @@ test "a run that puts faults first gets as close to a sketch, whatever else is w
 
   expect faults[0] == faults[1]
 }
+
+// Which rooms adjoin, or face the water or the dock, once two of them have swapped names.
+fn verdicts_with_swap(brief: Brief, layout: Layout, first: Size, second: Size) -> List<Bool> {
+  var names = List.filled_by(brief.rooms.size, room => Size(room))
+  names.swap(first, second)
+  wishing_for_everything(brief).wishes.map(wish => {
+    want = if wish.want is :adjoins(other) { Want.adjoins(names[other]) } else { wish.want }
+    Wish { room: names[wish.room], want }.is_met(brief.berth, layout)
+  })
+}
+
+test "a two-bedroom home gets four plans, and not two with the bedrooms' names swapped" {
+  brief = parse("""
+    room: Hall, small, entrance
+    room: Living room, huge
+    room: Bedroom 1, medium, private
+    room: Bedroom 2, medium, private
+    room: Bathroom, small, private
+    must: Living room faces water
+    wish: Bedroom 1 faces water
+    wish: Bedroom 2 faces water
+    """)
+  sketches = find_sketches(brief, Plan { runs: 4, steps_per_room: 500, seed: each(1..=20) })
+  expect sketches.size == 4
+  for at, sketch in sketches {
+    swapped = verdicts_with_swap(brief, sketch.layout, 2, 3)
+    for earlier in sketches[..at] {
+      expect verdicts_with_swap(brief, earlier.layout, 2, 2) != swapped
+    }
+  }
+}

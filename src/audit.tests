@@ -281,14 +281,15 @@ fn Drawing.check_surroundings(self) {
   expect windows.size == views
 }
 
-// Whether a room adjoins another, the dock or the water here, and doesn't touch it in `other`.
-fn Drawing.has_more_than(self, other: Drawing) -> Bool {
-  for at, room in @rooms {
-    twin = other.rooms[at]
+// Whether one of `rooms` adjoins another, the dock or the water here, and its twin doesn't touch it
+// in `other`.
+fn Drawing.has_more_than(self, rooms: [Box], other: Drawing, twins: [Box]) -> Bool {
+  for at, room in rooms {
+    twin = twins[at]
     if @faces(room, @meeting.dock) and not other.faces(twin, @meeting.dock) { return true }
     if @faces_water(room) and not other.faces_water(twin) { return true }
-    for next, neighbor in @rooms {
-      if @adjoin(room, neighbor) and contact(twin, other.rooms[next]) == 0 { return true }
+    for next, neighbor in rooms {
+      if @adjoin(room, neighbor) and contact(twin, twins[next]) == 0 { return true }
     }
   }
 
@@ -310,7 +311,12 @@ fn audit_meeting(meeting: Meeting, seed: Int) -> Size {
     drawing.check_marks()
     drawing.check_surroundings()
     for earlier in drawings[..at] {
-      expect earlier.has_more_than(drawing) or drawing.has_more_than(earlier)
+      for trade in meeting.trades() {
+        twins = trade.map(place => drawing.rooms[place])
+        expect earlier.has_more_than(earlier.rooms, drawing, twins)
+          or drawing.has_more_than(twins, earlier, earlier.rooms)
+      }
+
       expect earlier.wishes_met() >= drawing.wishes_met()
     }
   }
@@ -336,6 +342,7 @@ test "most generated meetings do get sketches, and those are of every kind" {
   for count in 1..=3 { expect served.any(meeting => meeting.water.size == count) }
   expect served.any(meeting => meeting.shape.0 < meeting.shape.1)
   expect served.any(meeting => meeting.entrance > 0)
+  expect served.count(meeting => meeting.trades().size > 1) >= 5
   expect served.any(meeting => meeting.rooms[meeting.entrance].is_outdoor)
   rooms = served.flat_map(meeting => meeting.rooms)
   expect Set.of(rooms.map(room => (room.is_private, room.is_outdoor))).size == 4

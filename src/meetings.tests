@@ -45,12 +45,21 @@ pub fn random_meeting(edit rng: Rng) -> Meeting {
 
   room_count = rng.between(1, 7)
   entrance = rng.below(room_count)
-  rooms = List.filled_by(room_count, at => ListedRoom {
+  var rooms = List.filled_by(room_count, at => ListedRoom {
     name: shuffled_names[at],
     size: rng.between(2, 30),
     is_private: at != entrance and rng.chance(0.5),
     is_outdoor: rng.chance(0.3),
   })
+
+  // Many homes have rooms that differ only in their names.
+  if rng.chance(0.5) {
+    for at in 1..room_count {
+      if at != entrance and rng.chance(0.7) {
+        rooms[at] = ListedRoom { ..rooms[rng.below(at)], name: rooms[at].name }
+      }
+    }
+  }
 
   Meeting {
     title: shuffled_names[..room_count].join(", "),
@@ -83,6 +92,25 @@ fn random_requests(room_count: Size, edit rng: Rng) -> List<Request> {
 
   rng.shuffle(edit requests)
   requests
+}
+
+// Every way in which alike rooms could trade names, as the room whose place each one takes.
+pub fn Meeting.trades(self) -> List<List<Size>> {
+  var trades: List<List<Size>> = [[]]
+  for at, room in @rooms {
+    var longer = List<List<Size>>()
+    for place, other in @rooms {
+      if ListedRoom { ..other, name: room.name } != room { continue }
+      if (at == @entrance) != (place == @entrance) { continue }
+      for trade in trades {
+        if not trade.has(place) { longer.push(trade + [place]) }
+      }
+    }
+
+    trades = longer
+  }
+
+  trades
 }
 
 pub fn Meeting.text(self) -> Text {

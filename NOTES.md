@@ -7,8 +7,6 @@
   like a corner and can't hold a door, so rooms adjoin only if they share a door's width of wall.
 - **May a bathroom be reached only through its bedroom?** Not if the bedroom is private: the spec
   says that *every* room is reachable without passing through a private one.
-- **How different must two sketches be?** One pair of neighbors is enough, or two rooms that change
-  places, even if they're alike. A stricter rule would give a small home fewer sketches.
 - **Should `--runs` have a limit?** It has none, since the spec gives none. Billions would run for
   years or run out of memory, with nothing saved or removed. It could be refused above, say, 10,000.
 
@@ -19,8 +17,11 @@
 4. I'm never offered a sketch that misses an essential wish.
 5. A sketch tells the truth about which wishes it meets.
 6. Any two sketches that I'm offered differ in which rooms adjoin, or face the water or the dock.
-   Moving a wall by less than a door's width doesn't make a new sketch.
+   Moving a wall by less than a door's width doesn't make a new sketch, and nor does any trade of
+   names among alike rooms: those of the same square meters and marks, whatever is wished for them.
 7. The dock and the open water are on different sides, and the front door is on the dock's.
+8. A sketch is dropped as a repeat only if it really is one, by rule 6. One pair of neighbors is
+   enough to tell two sketches apart, and so are two rooms that aren't alike changing places.
 
 ## Other rules
 - A door's width is 80 cm of the rough sizes. A shorter stretch of shared wall meets neither

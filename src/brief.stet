@@ -80,6 +80,14 @@ pub fn Berth.has_water_view(self, room: Rect, outline: Rect) -> Bool {
   @water.any(side => lies_along(room, outline, side))
 }
 
+// Alike rooms have the same size and marks. Their names and wishes don't matter.
+pub fn Brief.are_alike(self, a: Size, b: Size) -> Bool {
+  @rooms[a].square_meters == @rooms[b].square_meters
+    and @rooms[a].is_private == @rooms[b].is_private
+    and @rooms[a].is_outdoor == @rooms[b].is_outdoor
+    and (a == @entrance) == (b == @entrance)
+}
+
 pub fn Brief.wishes_to_adjoin(self, a: Size, b: Size) -> Bool {
   @wishes.any(wish => {
     (wish.room == a and wish.want == :adjoins(b)) or (wish.room == b and wish.want == :adjoins(a))

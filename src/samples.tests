@@ -36,3 +36,11 @@ pub fn quarters(deck_depth: Size = 30) -> Layout {
   layout.slice(deck, kitchen, :horizontal, deck_depth)
   layout
 }
+
+pub fn mirrored_quarters() -> Layout {
+  var layout = Layout(quarters().outline, 4, deck)
+  layout.slice(deck, bedroom, :vertical, 30)
+  layout.slice(deck, kitchen, :horizontal, 30)
+  layout.slice(bedroom, hall, :horizontal, 30)
+  layout
+}

@@ -4,9 +4,10 @@ import random { Rng }
 import ./appraisal { Appraisal, Priority, appraise }
 import ./brief { Brief }
 import ./layout { Layout }
+import ./repeats { are_distinct, differ }
 import ./sketch { Sketch }
 import ./slicing { Slicing, outline_for }
-import ./variety { Precedents, are_distinct, differ }
+import ./variety { Precedents }
 
 // The same plan always gives the same sketches, on any number of cores.
 pub data Plan { count: Count = 4, seed: Int = 1, runs: Count = 16, steps_per_room: Size = 2000 }
@@ -54,8 +55,7 @@ fn add_if_new(brief: Brief, sketch: Sketch, edit sketches: List<Sketch>) -> Bool
   claim are_all_distinct(brief, sketches) and is_best_first(sketches)
 
   // Only a repeat is turned down, and no earlier sketch is lost.
-  claim result
-    == every earlier in old sketches { differ(brief.berth, earlier.layout, sketch.layout) }
+  claim result == every earlier in old sketches { differ(brief, earlier.layout, sketch.layout) }
   claim is_permutation(sketches, if result { old sketches + [sketch] } else { old sketches })
 
   if not sketches.all(earlier => are_distinct(brief, earlier.layout, sketch.layout)) {
@@ -71,7 +71,7 @@ fn add_if_new(brief: Brief, sketch: Sketch, edit sketches: List<Sketch>) -> Bool
 spec fn are_all_distinct(brief: Brief, sketches: [Sketch]) -> Bool {
   every i, a in sketches {
     every j, b in sketches {
-      if i != j { differ(brief.berth, a.layout, b.layout) }
+      if i != j { differ(brief, a.layout, b.layout) }
     }
   }
 }

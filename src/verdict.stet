@@ -1,0 +1,32 @@
+// How close a layout is to meeting a wish, whether or not the buyers asked for it.
+import ./brief { Berth, Wish, fulfills }
+import ./geometry { door_width, shared_wall }
+import ./layout { Layout }
+
+// Rooms that share a sliver of wall are `near` to adjoining.
+pub type Verdict = met | near | far
+
+// Whether it would take more than a nudge to a wall for a layout to meet a wish.
+pub spec fn is_far_from(layout: Layout, berth: Berth, wish: Wish) -> Bool {
+  match wish.want {
+    :adjoins(other) => fulfills(layout, berth, Wish { room: wish.room, want: :avoids(other) })
+    :avoids(_) => false
+    :faces_water | :faces_dock => not fulfills(layout, berth, wish)
+  }
+}
+
+pub fn judge(layout: Layout, berth: Berth, wish: Wish) -> Verdict {
+  claim (result == :met) == fulfills(layout, berth, wish)
+  claim (result == :far) == is_far_from(layout, berth, wish)
+
+  match wish.want {
+    :adjoins(other) => {
+      wall = shared_wall(layout.rects[wish.room], layout.rects[other]) else return :far
+      if wall.length() >= door_width { :met } else { :near }
+    }
+    :avoids(_) => if wish.is_met(berth, layout) { :met } else { :near }
+    :faces_water | :faces_dock => if wish.is_met(berth, layout) { :met } else { :far }
+  }
+}
+
+pub fn are_opposed(a: Verdict, b: Verdict) -> Bool { (a, b) is (:met, :far) | (:far, :met) }

@@ -2,7 +2,7 @@ import random { Rng }
 import ./brief { Room }
 import ./geometry { Rect, door_width }
 import ./parse { parse }
-import ./samples { four_rooms, mirrored_quarters, quarters }
+import ./samples { four_rooms, mirrored_quarters, quarters, row }
 import ./slicing { Slicing, outline_for }
 
 test "a mirror image, or a wall that's moved a little, isn't a new sketch" {
@@ -47,14 +47,6 @@ test "layouts whose walls are all within half a door of each other are one sketc
       expect not are_distinct(four_rooms(), a, b)
     }
   }
-}
-
-// The rooms side by side from west to east, each from the dock to the water.
-fn row(rooms: [Size]) -> Layout {
-  outline = Rect { left: 0, top: 0, right: 30 * rooms.size, bottom: 40 }
-  var layout = Layout(outline, rooms.size, rooms[0])
-  for at in 1..rooms.size { layout.slice(rooms[at - 1], rooms[at], :vertical, 30) }
-  layout
 }
 
 test "two rooms that change places make a new sketch unless they're alike" {

@@ -44,3 +44,11 @@ pub fn mirrored_quarters() -> Layout {
   layout.slice(bedroom, hall, :horizontal, 30)
   layout
 }
+
+// The rooms side by side from west to east, each from the dock to the water.
+pub fn row(rooms: [Size]) -> Layout {
+  outline = Rect { left: 0, top: 0, right: 30 * rooms.size, bottom: 40 }
+  var layout = Layout(outline, rooms.size, rooms[0])
+  for at in 1..rooms.size { layout.slice(rooms[at - 1], rooms[at], :vertical, 30) }
+  layout
+}

@@ -1,3 +1,6 @@
+import random
+import ./geometry { Axis, Rect }
+import ./meetings { random_meeting }
 import ./parse { parse }
 import ./samples { four_rooms, mirrored_quarters, quarters, row }
 
@@ -21,4 +24,32 @@ test "swapping two cabins' names doesn't make a layout any less of a likeness" {
   brief = parse("room: Hall, 5, entrance\nroom: Den, 7\nroom: Cabin 1, 9\nroom: Cabin 2, 9")
   expect cost_after(brief, row([0, 1, 2, 3]), row([1, 3, 2, 0]))
     == cost_after(brief, row([0, 1, 2, 3]), row([1, 2, 3, 0]))
+}
+
+// The seed decides the walls, and `names` which room gets each space.
+fn sliced(names: [Size], seed: u64) -> Layout {
+  var rng = random.new(seed)
+  var layout = Layout(Rect { left: 0, top: 0, right: 90, bottom: 60 }, names.size, names[0])
+  for at in 1..names.size {
+    room = names[rng.below(at)]
+    axis = Axis.all[rng.below(2)]
+    layout.slice(room, names[at], axis, layout.span(room, axis) * rng.between(3, 7) / 10)
+  }
+
+  layout
+}
+
+test "no trade of names changes a layout's score, or stops it being a repeat" (seed: u32) {
+  var rng = random.new(seed)
+  meeting = random_meeting(edit rng)
+  brief = Brief { ..parse(meeting.text()), wishes: [] }
+  trades = meeting.trades()
+  for _ in 0..5 {
+    (first, second) = (rng.next(), rng.next())
+    (own, traded) = (trades[0], trades[rng.below(trades.size)])
+    expected = cost_after(brief, sliced(own, first), sliced(own, second))
+    expect cost_after(brief, sliced(own, first), sliced(traded, second)) == expected
+    expect cost_after(brief, sliced(traded, first), sliced(own, second)) == expected
+    expect cost_after(brief, sliced(own, first), sliced(traded, first)).faults == 1
+  }
 }

@@ -36,7 +36,9 @@
   on an outside wall, and indoor routes to indoor rooms. It may give up an ordinary wish for those.
 - Before it gives up on a sketch, the search tries again with those preferences and the ordinary
   wishes set aside until it has a layout that can be offered.
-- Each later sketch tries for the wishes that all the earlier ones missed.
+- Each later sketch tries for the wishes that all the earlier ones missed. It also tries to differ
+  from them in many ways, and for that alike rooms are counted together: it matters how many cabins
+  face the water or adjoin the hall, and not which.
 - The same wishes and options give the same sketches.
 - Room names are matched without regard to case, extra spaces or invisible characters. They can't
   have a comma, or the word "adjoins", "avoids" or "faces".

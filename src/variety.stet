@@ -1,49 +1,35 @@
 // Steers the search away from the sketches that it has already found.
 import ./appraisal { Appraisal, missed_wish_cost }
 import ./brief { Brief, Wish }
+import ./census { Census, Question, count_differences, questions }
 import ./layout { Layout }
 import ./repeats { Original, differ }
-import ./verdict { Verdict, are_opposed, judge }
 
-// Every wish that could tell two sketches apart.
-fn telling_wishes(room_count: Size) -> List<Wish> {
-  var wishes = List<Wish>()
-  for room in 0..room_count {
-    wishes.push(Wish { room, want: :faces_water })
-    wishes.push(Wish { room, want: :faces_dock })
-    for other in 0..room { wishes.push(Wish { room, want: :adjoins(other) }) }
-  }
+data Precedent { original: Original, census: Census }
 
-  wishes
-}
-
-// The layouts that have been chosen so far, with their verdicts on the telling wishes. `neglected`
-// has the buyers' wishes that none of them meets.
+// The layouts that have been chosen so far. `neglected` has the buyers' wishes that none of them
+// meets.
 pub type Precedents {
   brief: Brief,
-  wishes: List<Wish>,
+  questions: List<Question>,
   neglected: List<Wish>,
-  originals: List<Original> = [],
-  verdicts: List<List<Verdict>> = [],
+  chosen: List<Precedent> = [],
 }
 
 pub fn Precedents.new(brief: Brief) -> Precedents {
-  Precedents { brief, wishes: telling_wishes(brief.rooms.size), neglected: brief.wishes }
+  Precedents { brief, questions: questions(brief), neglected: brief.wishes }
 }
 
 pub fn Precedents.add(edit self, layout: Layout) {
   require layout.rects.size == @brief.rooms.size
-  claim @originals.map(original => original.layout)
-    == (old @originals).map(original => original.layout) + [layout]
+  claim @layouts() == (old self).layouts() + [layout]
 
-  @originals.push(Original(@brief, layout))
-  @verdicts.push(@verdicts_on(layout))
+  census = Census(@questions, @brief.berth, layout)
+  @chosen.push(Precedent { original: Original(@brief, layout), census })
   @neglected = @neglected.filter(wish => not wish.is_met(@brief.berth, layout))
 }
 
-fn Precedents.verdicts_on(self, layout: Layout) -> List<Verdict> {
-  @wishes.map(wish => judge(layout, @brief.berth, wish))
-}
+spec fn Precedents.layouts(self) -> [Layout] { @chosen.map(earlier => earlier.original.layout) }
 
 // Missing a wish yet again costs this much more, so that the buyers get to see what they'd have to
 // give up for it.
@@ -55,24 +41,20 @@ pub fn Precedents.penalize(self, layout: Layout, edit appraisal: Appraisal) {
   require layout.rects.size == @brief.rooms.size
   claim appraisal.faults
     == old appraisal.faults
-      + if every earlier in @originals { differ(@brief, earlier.layout, layout) } { 0 } else { 1 }
+      + if every earlier in @layouts() { differ(@brief, earlier, layout) } { 0 } else { 1 }
 
-  if @originals.is_empty() { return }
+  if @chosen.is_empty() { return }
 
-  verdicts = @verdicts_on(layout)
+  census = Census(@questions, @brief.berth, layout)
   enough = 2 * layout.rects.size
-  var fewest = enough
-  for earlier in @verdicts { fewest = min(fewest, count_differences(earlier, verdicts)) }
+  var fewest = enough, is_repeat = false
+  for earlier in @chosen {
+    differences = count_differences(earlier.census, census)
+    fewest = min(fewest, differences)
+    is_repeat = is_repeat or (differences == 0 and earlier.original.is_repeated_by(@brief, layout))
+  }
 
-  if @originals.any(earlier => earlier.is_repeated_by(@brief, layout)) { appraisal.add_fault() }
+  if is_repeat { appraisal.add_fault() }
   appraisal.cost += (missed_wish_cost - 10) * (enough - fewest) / enough
   appraisal.cost += neglect_cost * @neglected.count(wish => not wish.is_met(@brief.berth, layout))
-}
-
-fn count_differences(a: [Verdict], b: [Verdict]) -> Int {
-  require a.size == b.size
-
-  var count = 0
-  for at in 0..a.size { count += Int(are_opposed(a[at], b[at])) }
-  count
 }

@@ -53,3 +53,9 @@ test "no trade of names changes a layout's score, or stops it being a repeat" (s
     expect cost_after(brief, sliced(own, first), sliced(traded, first)).faults == 1
   }
 }
+
+test "a layout with the same census as an earlier one needn't be a repeat" {
+  cabins = [1, 2, 3, 4].map(number => "\nroom: Cabin {number}, 9")
+  brief = parse("room: Hall, 5, entrance" + cabins.join(""))
+  expect cost_after(brief, row([1, 0, 2, 3, 4]), row([1, 2, 0, 3, 4])).faults == 0
+}

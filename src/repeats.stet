@@ -4,9 +4,8 @@
 //
 // A trade is a list, in which each room takes the name of room `names[room]`.
 import ./brief { Berth, Brief, Want, Wish, fulfills }
-import ./geometry { adjoin }
 import ./layout { Layout }
-import ./verdict { are_opposed, is_far_from, judge }
+import ./verdict { Place, Survey, are_opposed, is_far_from }
 
 pub spec fn differ(brief: Brief, a: Layout, b: Layout) -> Bool {
   every names: List<Size> { not is_repeat_by(names, brief, a, b) }
@@ -44,37 +43,36 @@ pub fn are_distinct(brief: Brief, a: Layout, b: Layout) -> Bool {
   require a.rects.size == brief.rooms.size, b.rects.size == brief.rooms.size
   claim result == differ(brief, a, b)
 
-  not Original(brief, a).is_repeated_by(brief, b)
+  not Original(brief, a).is_repeated_by(brief, Survey(brief.berth, b))
 }
 
 // A layout that others are compared with. `order` is the order in which its rooms are renamed,
 // which only affects how long a comparison takes.
-pub type Original { pub readonly layout: Layout, order: List<Size> }
+pub type Original { pub readonly survey: Survey, order: List<Size> }
 
 // Twenty cabins can trade names in 2 * 10^18 ways. So the rooms that have no choice of name go
 // first, and then always the one with the most neighbors among those before it. Few names can fit
-// such a room, and a wrong one is soon found out.
+// such a room, and a wrong one is soon found out. A tie goes to the room with the latest neighbor,
+// since `fits` looks at the latest rooms first.
 pub fn Original.new(brief: Brief, layout: Layout) -> Original {
   require layout.rects.size == brief.rooms.size
-  claim result.layout == layout
 
+  survey = Survey(brief.berth, layout)
   var order = List.filled_by(brief.rooms.size, room => Size(room))
   is_unique = order.map(room => order.count(other => brief.are_alike(room, other)) == 1)
   for at in 0..order.size {
     next = order[at..].find_max_by(room => {
-      (is_unique[room], order[..at].count(other => adjoin(layout.rects[room], layout.rects[other])))
+      adjoins = order[..at].map(earlier => survey.rooms[room].walls[earlier] == :met)
+      (is_unique[room], adjoins.count(is_met => is_met), adjoins.reversed())
     })
 
     order.swap(at, at + (next else panic("a room is left")))
   }
 
-  Original { layout, order }
+  Original { survey, order }
 }
 
-pub fn Original.is_repeated_by(self, brief: Brief, other: Layout) -> Bool {
-  require @layout.rects.size == brief.rooms.size, other.rects.size == brief.rooms.size
-  claim result == not differ(brief, @layout, other)
-
+pub fn Original.is_repeated_by(self, brief: Brief, other: Survey) -> Bool {
   var names = List.filled(brief.rooms.size, Size(0))
   @finish_trade(brief, other, 0, edit names)
 }
@@ -84,36 +82,30 @@ pub fn Original.is_repeated_by(self, brief: Brief, other: Layout) -> Bool {
 fn Original.finish_trade(
   self,
   brief: Brief,
-  other: Layout,
+  other: Survey,
   done: Size,
   edit names: List<Size>,
 ) -> Bool {
   room = @order.get(done) else return true
-  for name in 0..names.size {
-    if not brief.are_alike(room, name) { continue }
-    names[room] = name
-    if @name_fits(brief.berth, other, done, names)
-        and @finish_trade(brief, other, done + 1, edit names) {
-      return true
+  for name, namesake in other.rooms {
+    if fits(@survey.rooms[room], namesake, name, @order[..done], names)
+        and brief.are_alike(room, name) {
+      names[room] = name
+      if @finish_trade(brief, other, done + 1, edit names) { return true }
     }
   }
 
   false
 }
 
-// Whether the room at `at` in the order has a name that no room before it took, and stands to those
-// rooms, the water and the dock as its namesake does in `other`.
-fn Original.name_fits(self, berth: Berth, other: Layout, at: Size, names: [Size]) -> Bool {
-  room = @order[at]
-  name = names[room]
-  for earlier in reverse @order[..at] {
-    if names[earlier] == name { return false }
-    here = judge(@layout, berth, Wish { room, want: :adjoins(earlier) })
-    there = judge(other, berth, Wish { room: name, want: :adjoins(names[earlier]) })
-    if are_opposed(here, there) { return false }
+// Whether a name is free, and a room stands to the water, the dock and the rooms that are `renamed`
+// as its namesake does.
+fn fits(room: Place, namesake: Place, name: Size, renamed: [Size], names: [Size]) -> Bool {
+  for earlier in reverse renamed {
+    if are_opposed(room.walls[earlier], namesake.walls[names[earlier]]) or names[earlier] == name {
+      return false
+    }
   }
 
-  [Want.faces_water, :faces_dock].all(want => {
-    judge(@layout, berth, Wish { room, want }) == judge(other, berth, Wish { room: name, want })
-  })
+  room.water == namesake.water and room.dock == namesake.dock
 }

@@ -4,8 +4,9 @@ import ./brief { Brief, Wish }
 import ./census { Census, Question, count_differences, questions }
 import ./layout { Layout }
 import ./repeats { Original, differ }
+import ./verdict { Survey }
 
-data Precedent { original: Original, census: Census }
+data Precedent { layout: Layout, original: Original, census: Census }
 
 // The layouts that have been chosen so far. `neglected` has the buyers' wishes that none of them
 // meets.
@@ -25,11 +26,11 @@ pub fn Precedents.add(edit self, layout: Layout) {
   claim @layouts() == (old self).layouts() + [layout]
 
   census = Census(@questions, @brief.berth, layout)
-  @chosen.push(Precedent { original: Original(@brief, layout), census })
+  @chosen.push(Precedent { layout, original: Original(@brief, layout), census })
   @neglected = @neglected.filter(wish => not wish.is_met(@brief.berth, layout))
 }
 
-spec fn Precedents.layouts(self) -> [Layout] { @chosen.map(earlier => earlier.original.layout) }
+spec fn Precedents.layouts(self) -> [Layout] { @chosen.map(earlier => earlier.layout) }
 
 // Missing a wish yet again costs this much more, so that the buyers get to see what they'd have to
 // give up for it.
@@ -47,14 +48,21 @@ pub fn Precedents.penalize(self, layout: Layout, edit appraisal: Appraisal) {
 
   census = Census(@questions, @brief.berth, layout)
   enough = 2 * layout.rects.size
-  var fewest = enough, is_repeat = false
+  var fewest = enough
   for earlier in @chosen {
-    differences = count_differences(earlier.census, census)
-    fewest = min(fewest, differences)
-    is_repeat = is_repeat or (differences == 0 and earlier.original.is_repeated_by(@brief, layout))
+    fewest = min(fewest, count_differences(earlier.census, census))
   }
 
-  if is_repeat { appraisal.add_fault() }
+  if fewest == 0 and @is_repeat(layout, census) { appraisal.add_fault() }
   appraisal.cost += (missed_wish_cost - 10) * (enough - fewest) / enough
   appraisal.cost += neglect_cost * @neglected.count(wish => not wish.is_met(@brief.berth, layout))
+}
+
+// Only a precedent whose census agrees has to be searched for a trade of names.
+fn Precedents.is_repeat(self, layout: Layout, census: Census) -> Bool {
+  survey = Survey(@brief.berth, layout)
+  @chosen.any(earlier => {
+    count_differences(earlier.census, census) == 0
+      and earlier.original.is_repeated_by(@brief, survey)
+  })
 }

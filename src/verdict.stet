@@ -30,3 +30,22 @@ pub fn judge(layout: Layout, berth: Berth, wish: Wish) -> Verdict {
 }
 
 pub fn are_opposed(a: Verdict, b: Verdict) -> Bool { (a, b) is (:met, :far) | (:far, :met) }
+
+// A room's verdicts on facing the water and the dock, and on adjoining each room.
+pub data Place { water: Verdict, dock: Verdict, walls: List<Verdict> }
+
+// All of a layout's verdicts, for when they'll be looked up many times.
+pub type Survey { pub readonly rooms: List<Place> }
+
+pub fn Survey.new(berth: Berth, layout: Layout) -> Survey {
+  rooms = List.filled_by(layout.rects.size, room => Place {
+    water: judge(layout, berth, Wish { room, want: :faces_water }),
+    dock: judge(layout, berth, Wish { room, want: :faces_dock }),
+    walls: List.filled_by(layout.rects.size, other => judge(layout, berth, Wish {
+      room,
+      want: :adjoins(other),
+    })),
+  })
+
+  Survey { rooms }
+}

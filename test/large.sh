@@ -16,3 +16,13 @@ test "$(grep -c "class='room'" many-out/sketch-2.svg)" = 30
 printf 'shape: 9999 by 1\nroom: Bow, 9999, entrance\nroom: Stern, 9999, outdoor\n' > long
 "$PROGRAM" long -o long-out -n 1
 test "$(grep -c "class='room'" long-out/sketch-1.svg)" = 2
+
+# Twenty alike cabins could trade names in 2 * 10^18 ways. In a single row, many of their layouts
+# have the same census, so it's the search for a trade that has to tell them apart.
+for shape in '3 by 2' '24 by 1'; do
+  printf 'shape: %s\nroom: Hall, medium, entrance\n' "$shape" > cabins
+  for number in 1 2 3; do echo "room: Store $number, 13"; done >> cabins
+  for number in $(seq 1 20); do echo "room: Cabin $number, medium"; done >> cabins
+  "$PROGRAM" cabins -o cabins-out --runs 4 --replace
+  test "$(grep -c "class='room'" cabins-out/sketch-4.svg)" = 24
+done

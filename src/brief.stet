@@ -82,6 +82,9 @@ pub fn Berth.has_water_view(self, room: Rect, outline: Rect) -> Bool {
 
 // Alike rooms have the same size and marks. Their names and wishes don't matter.
 pub fn Brief.are_alike(self, a: Size, b: Size) -> Bool {
+  require a < @rooms.size, b < @rooms.size
+  claim never panics
+
   @rooms[a].square_meters == @rooms[b].square_meters
     and @rooms[a].is_private == @rooms[b].is_private
     and @rooms[a].is_outdoor == @rooms[b].is_outdoor

@@ -2,29 +2,68 @@
 // so on. No trade of names changes that, and it's far quicker to compare than the layouts are.
 import ./brief { Berth, Brief, Want, Wish }
 import ./layout { Layout }
-import ./verdict { judge }
+import ./repeats { differ, differ_is_mutual, is_repeat_by, is_trade, renamed, tells_apart }
+import ./verdict { judge, verdict_on }
 
 // A wish that could tell two sketches apart. Those that ask the same of alike rooms share a `slot`.
 pub data Question { wish: Wish, slot: Size }
 
 pub fn questions(brief: Brief) -> List<Question> {
+  claim are_questions_for(brief, result)
+
   wishes = telling_wishes(brief.rooms.size)
   kinds = wishes.map(wish => nameless(brief, wish))
-  wishes.map(wish => {
+  asked = wishes.map(wish => {
     Question { wish, slot: kinds.find(nameless(brief, wish)) else panic("each kind is listed") }
   })
+
+  prove every names: List<Size> {
+    if is_trade(brief, names) {
+      every question in asked { asked.has(after_trade(question, names)) }
+    }
+  } by {
+    prove every question in asked { asked.has(after_trade(question, names)) } by {
+      trade_keeps_kind(brief, names, question.wish)
+      prove wishes.has(after_trade(question, names).wish)
+    }
+  }
+
+  asked
 }
 
 // Each pair of rooms is only listed once, under the later of the two.
 fn telling_wishes(room_count: Size) -> List<Wish> {
+  claim result.all_distinct(wish => wish)
+  claim every wish: Wish { result.has(wish) == is_telling(wish, room_count) }
+
   var wishes = List<Wish>()
   for room in 0..room_count {
+    invariant wishes.all_distinct(wish => wish)
+    invariant every wish: Wish { wishes.has(wish) == is_telling(wish, room) }
+
     wishes.push(Wish { room, want: :faces_water })
     wishes.push(Wish { room, want: :faces_dock })
-    for other in 0..room { wishes.push(Wish { room, want: :adjoins(other) }) }
+    for other in 0..room {
+      invariant wishes.all_distinct(wish => wish)
+      invariant every wish: Wish {
+        wishes.has(wish)
+          == (is_telling(wish, room + 1)
+            and not (wish.room == room and wish.want is :adjoins(later) and later >= other))
+      }
+
+      wishes.push(Wish { room, want: :adjoins(other) })
+    }
   }
 
   wishes
+}
+
+spec fn is_telling(wish: Wish, room_count: Int) -> Bool {
+  wish.room < room_count and not wish.is_essential and match wish.want {
+    :adjoins(other) => other < wish.room
+    :avoids(_) => false
+    :faces_water | :faces_dock => true
+  }
 }
 
 // The same wish, for the first room of each kind.
@@ -36,6 +75,11 @@ fn nameless(brief: Brief, wish: Wish) -> Wish {
 }
 
 fn first_alike(brief: Brief, room: Size) -> Size {
+  require room < brief.rooms.size
+  claim never panics
+  claim result <= room and brief.are_alike(room, result)
+  claim every other in 0..result { not brief.are_alike(room, other) }
+
   for other in 0..room {
     if brief.are_alike(room, other) { return other }
   }
@@ -50,8 +94,15 @@ pub data Census { met: List<Total>, within_reach: List<Total> }
 type Total = i32 where it >= 0
 
 pub fn Census.new(questions: [Question], berth: Berth, layout: Layout) -> Census {
+  claim is_census_of(layout, berth, questions, result)
+
   var met = List.filled(questions.size, Total(0)), within_reach = copy met
-  for question in questions {
+  for at, question in questions {
+    invariant every slot, total in met { total == count_met(layout, berth, questions[..at], slot) }
+    invariant every slot, total in within_reach {
+      total == count_within_reach(layout, berth, questions[..at], slot)
+    }
+
     verdict = judge(layout, berth, question.wish)
     if verdict == :far { continue }
     within_reach[question.slot] += 1
@@ -64,11 +115,14 @@ pub fn Census.new(questions: [Question], berth: Berth, layout: Layout) -> Census
 // Two layouts differ in at least this many ways, however alike rooms trade names. If no rooms are
 // alike, that's exact.
 pub fn count_differences(a: Census, b: Census) -> Int {
+  claim result >= 0 and (result == 0) == agree(a, b)
+
   count_excess(a.met, b.within_reach) + count_excess(b.met, a.within_reach)
 }
 
 fn count_excess(totals: [Total], limits: [Total]) -> Int {
   require totals.size == limits.size
+  claim result >= 0 and (result == 0) == are_within(totals, limits)
 
   var count = 0
   for slot in 0..totals.size {
@@ -77,4 +131,129 @@ fn count_excess(totals: [Total], limits: [Total]) -> Int {
   }
 
   count
+}
+
+pub spec fn agree(a: Census, b: Census) -> Bool {
+  are_within(a.met, b.within_reach) and are_within(b.met, a.within_reach)
+}
+
+spec fn are_within(totals: [Total], limits: [Total]) -> Bool {
+  every slot in 0..min(totals.size, limits.size) { totals[slot] <= limits[slot] }
+}
+
+// Each wish is asked about once, and a trade of names takes it to another in its slot.
+pub spec fn are_questions_for(brief: Brief, questions: [Question]) -> Bool {
+  questions.all_distinct(question => question.wish)
+    and (every question in questions { is_telling(question.wish, brief.rooms.size) })
+    and every names: List<Size> {
+      if is_trade(brief, names) {
+        every question in questions { questions.has(after_trade(question, names)) }
+      }
+    }
+}
+
+spec fn after_trade(question: Question, names: [Size]) -> Question {
+  Question { wish: as_listed(renamed(question.wish, names)), slot: question.slot }
+}
+
+spec fn as_listed(wish: Wish) -> Wish {
+  if wish.want is :adjoins(other) and other > wish.room {
+    Wish { room: other, want: :adjoins(wish.room) }
+  } else {
+    wish
+  }
+}
+
+pub spec fn is_census_of(
+  layout: Layout,
+  berth: Berth,
+  questions: [Question],
+  census: Census,
+) -> Bool {
+  (every slot, total in census.met { total == count_met(layout, berth, questions, slot) })
+    and every slot, total in census.within_reach {
+      total == count_within_reach(layout, berth, questions, slot)
+    }
+}
+
+spec fn count_met(layout: Layout, berth: Berth, questions: [Question], slot: Int) -> Int {
+  questions.count(asked => asked.slot == slot and verdict_on(layout, berth, asked.wish) == :met)
+}
+
+spec fn count_within_reach(layout: Layout, berth: Berth, questions: [Question], slot: Int) -> Int {
+  questions.count(asked => asked.slot == slot and verdict_on(layout, berth, asked.wish) != :far)
+}
+
+proof fn trade_keeps_kind(brief: Brief, names: [Size], wish: Wish) {
+  require is_trade(brief, names), is_telling(wish, brief.rooms.size)
+  claim is_telling(as_listed(renamed(wish, names)), brief.rooms.size)
+  claim nameless(brief, as_listed(renamed(wish, names))) == nameless(brief, wish)
+}
+
+// So layouts whose censuses don't agree are distinct.
+pub proof fn repeats_agree(
+  brief: Brief,
+  questions: [Question],
+  a: Layout,
+  b: Layout,
+  of_a: Census,
+  of_b: Census,
+) {
+  require a.rects.size == brief.rooms.size, b.rects.size == brief.rooms.size
+  require are_questions_for(brief, questions)
+  require is_census_of(a, brief.berth, questions, of_a),
+    is_census_of(b, brief.berth, questions, of_b)
+  claim differ(brief, a, b) or agree(of_a, of_b)
+
+  differ_is_mutual(brief, b, a)
+  prove every names: List<Size> {
+    if is_repeat_by(names, brief, a, b) { are_within(of_a.met, of_b.within_reach) }
+  } by {
+    prove every slot, _ in of_a.met {
+      count_met(a, brief.berth, questions, slot)
+        <= count_within_reach(b, brief.berth, questions, slot)
+    } by {
+      met_stays_within_reach(brief, questions, names, a, b, slot)
+    }
+  }
+
+  prove every names: List<Size> {
+    if is_repeat_by(names, brief, b, a) { are_within(of_b.met, of_a.within_reach) }
+  } by {
+    prove every slot, _ in of_b.met {
+      count_met(b, brief.berth, questions, slot)
+        <= count_within_reach(a, brief.berth, questions, slot)
+    } by {
+      met_stays_within_reach(brief, questions, names, b, a, slot)
+    }
+  }
+}
+
+// The trade takes each wish that `a` meets to a different one that's within `b`'s reach.
+proof fn met_stays_within_reach(
+  brief: Brief,
+  questions: [Question],
+  names: List<Size>,
+  a: Layout,
+  b: Layout,
+  slot: Int,
+) {
+  require are_questions_for(brief, questions), is_repeat_by(names, brief, a, b)
+  claim count_met(a, brief.berth, questions, slot)
+    <= count_within_reach(b, brief.berth, questions, slot)
+
+  spec met =
+    questions.filter(asked => asked.slot == slot and verdict_on(a, brief.berth, asked.wish) == :met)
+  spec within_reach =
+    questions.filter(asked => asked.slot == slot and verdict_on(b, brief.berth, asked.wish) != :far)
+  prove met.all_distinct(asked => asked.wish)
+  prove every asked in met { is_telling(asked.wish, names.size) }
+  prove met.all_distinct(asked => after_trade(asked, names))
+  prove every asked in met { within_reach.has(after_trade(asked, names)) } by {
+    prove not tells_apart(asked.wish, names, brief.berth, a, b)
+    prove verdict_on(b, brief.berth, after_trade(asked, names).wish) != :far
+    prove questions.has(after_trade(asked, names))
+  }
+
+  pigeonhole(met, asked => after_trade(asked, names), within_reach)
 }

@@ -49,6 +49,13 @@ pub fn are_distinct(brief: Brief, a: Layout, b: Layout) -> Bool {
 // A layout that others are compared with. `order` is the order in which its rooms are renamed,
 // which only affects how long a comparison takes.
 pub type Original { pub readonly survey: Survey, order: List<Size> }
+  claim lists_each_room(@order, @survey.rooms.size)
+
+spec fn lists_each_room(order: [Size], room_count: Int) -> Bool {
+  order.size == room_count
+    and order.all_distinct(room => room)
+    and every room in order { room < room_count }
+}
 
 // Twenty cabins can trade names in 2 * 10^18 ways. So the rooms that have no choice of name go
 // first, and then always the one with the most neighbors among those before it. Few names can fit
@@ -56,11 +63,14 @@ pub type Original { pub readonly survey: Survey, order: List<Size> }
 // since `fits` looks at the latest rooms first.
 pub fn Original.new(brief: Brief, layout: Layout) -> Original {
   require layout.rects.size == brief.rooms.size
+  claim result.survey.layout == layout and result.survey.berth == brief.berth
 
   survey = Survey(brief.berth, layout)
   var order = List.filled_by(brief.rooms.size, room => Size(room))
   is_unique = order.map(room => order.count(other => brief.are_alike(room, other)) == 1)
   for at in 0..order.size {
+    invariant lists_each_room(order, brief.rooms.size)
+
     next = order[at..].find_max_by(room => {
       adjoins = order[..at].map(earlier => survey.rooms[room].walls[earlier] == :met)
       (is_unique[room], adjoins.count(is_met => is_met), adjoins.reversed())
@@ -73,8 +83,23 @@ pub fn Original.new(brief: Brief, layout: Layout) -> Original {
 }
 
 pub fn Original.is_repeated_by(self, brief: Brief, other: Survey) -> Bool {
+  proved require is_survey_for(brief, @survey), is_survey_for(brief, other)
+  claim result == not differ(brief, @survey.layout, other.layout)
+
   var names = List.filled(brief.rooms.size, Size(0))
-  @finish_trade(brief, other, 0, edit names)
+  is_found = @finish_trade(brief, other, 0, edit names)
+  proof matching_is_repeating(brief, @survey, other, @order, names)
+  prove every trade: List<Size> {
+    if is_repeat_by(trade, brief, @survey.layout, other.layout) { is_found }
+  } by {
+    matching_is_repeating(brief, @survey, other, @order, trade)
+  }
+
+  is_found
+}
+
+pub spec fn is_survey_for(brief: Brief, survey: Survey) -> Bool {
+  survey.berth == brief.berth and survey.layout.rects.size == brief.rooms.size
 }
 
 // The first `done` rooms in the order have their new names. This tries every way to name the rest,
@@ -86,8 +111,27 @@ fn Original.finish_trade(
   done: Size,
   edit names: List<Size>,
 ) -> Bool {
+  proved require is_survey_for(brief, @survey), is_survey_for(brief, other), done <= @order.size
+  proved require match_up(brief, @survey, other, @order[..done], names)
+  claim names.size == (old names).size and agree_on(@order[..done], names, old names)
+  claim if result { match_up(brief, @survey, other, @order, names) }
+  claim every trade: List<Size> {
+    if match_up(brief, @survey, other, @order, trade)
+        and agree_on(@order[..done], trade, old names) {
+      result
+    }
+  }
+
   room = @order.get(done) else return true
   for name, namesake in other.rooms {
+    invariant names.size == (old names).size and agree_on(@order[..done], names, old names)
+    invariant every trade: List<Size> {
+      if match_up(brief, @survey, other, @order, trade)
+          and agree_on(@order[..done], trade, old names) {
+        trade[room] >= name
+      }
+    }
+
     if fits(@survey.rooms[room], namesake, name, @order[..done], names)
         and brief.are_alike(room, name) {
       names[room] = name
@@ -98,14 +142,129 @@ fn Original.finish_trade(
   false
 }
 
-// Whether a name is free, and a room stands to the water, the dock and the rooms that are `renamed`
+// Whether a name is free, and a room stands to the water, the dock and the rooms that are `named`
 // as its namesake does.
-fn fits(room: Place, namesake: Place, name: Size, renamed: [Size], names: [Size]) -> Bool {
-  for earlier in reverse renamed {
+fn fits(room: Place, namesake: Place, name: Size, named: [Size], names: [Size]) -> Bool {
+  for earlier in reverse named {
     if are_opposed(room.walls[earlier], namesake.walls[names[earlier]]) or names[earlier] == name {
       return false
     }
   }
 
   room.water == namesake.water and room.dock == namesake.dock
+}
+
+spec fn agree_on(rooms: [Size], a: [Size], b: [Size]) -> Bool {
+  every room in rooms { a.get(room) == b.get(room) }
+}
+
+// Whether each of these rooms has a name that fits, given the rooms before it.
+spec fn match_up(brief: Brief, a: Survey, b: Survey, rooms: [Size], names: [Size]) -> Bool {
+  names.size == brief.rooms.size
+    and a.rooms.size == names.size
+    and b.rooms.size == names.size
+    and (every room in rooms {
+      room < names.size
+        and names[room] < names.size
+        and brief.are_alike(room, names[room])
+        and a.rooms[room].water == b.rooms[names[room]].water
+        and a.rooms[room].dock == b.rooms[names[room]].dock
+    })
+    and every at, room in rooms {
+      every before in 0..at {
+        names[rooms[before]] != names[room]
+          and not are_opposed(
+            a.rooms[room].walls[rooms[before]],
+            b.rooms[names[room]].walls[names[rooms[before]]],
+          )
+      }
+    }
+}
+
+proof fn matching_is_repeating(brief: Brief, a: Survey, b: Survey, order: [Size], names: [Size]) {
+  require is_survey_for(brief, a), is_survey_for(brief, b), lists_each_room(order, brief.rooms.size)
+  claim match_up(brief, a, b, order, names) == is_repeat_by(names, brief, a.layout, b.layout)
+
+  if match_up(brief, a, b, order, names) { match_is_repeat(brief, a, b, order, names) }
+  if is_repeat_by(names, brief, a.layout, b.layout) { repeat_is_match(brief, a, b, order, names) }
+}
+
+proof fn match_is_repeat(brief: Brief, a: Survey, b: Survey, order: [Size], names: [Size]) {
+  require is_survey_for(brief, a), is_survey_for(brief, b), lists_each_room(order, brief.rooms.size)
+  require match_up(brief, a, b, order, names)
+  claim is_repeat_by(names, brief, a.layout, b.layout)
+
+  pigeonhole_in_range(order, room => room, 0, order.size)
+  prove every room in 0..names.size { order.has(room) }
+  prove every room, name in names {
+    name < names.size
+      and brief.are_alike(room, name)
+      and a.rooms[room].water == b.rooms[name].water
+      and a.rooms[room].dock == b.rooms[name].dock
+  }
+
+  prove every room, name in names {
+    every other in 0..names.size {
+      (other == room or names[other] != name)
+        and not are_opposed(a.rooms[room].walls[other], b.rooms[name].walls[names[other]])
+    }
+  } by {
+    walls_are_mutual(a)
+    walls_are_mutual(b)
+  }
+
+  prove is_trade(brief, names)
+  prove every wish: Wish {
+    not tells_apart(wish, names, brief.berth, a.layout, b.layout)
+  } by {
+    cases wish.want
+  }
+}
+
+proof fn walls_are_mutual(survey: Survey) {
+  claim every room, place in survey.rooms {
+    place.walls[room] == :far
+      and every other, wall in place.walls { wall == survey.rooms[other].walls[room] }
+  }
+}
+
+proof fn repeat_is_match(brief: Brief, a: Survey, b: Survey, order: [Size], names: [Size]) {
+  require is_survey_for(brief, a), is_survey_for(brief, b), lists_each_room(order, brief.rooms.size)
+  require is_repeat_by(names, brief, a.layout, b.layout)
+  claim match_up(brief, a, b, order, names)
+}
+
+// If one layout repeats another, the names can be traded back.
+pub proof fn differ_is_mutual(brief: Brief, a: Layout, b: Layout) {
+  require a.rects.size == brief.rooms.size, b.rects.size == brief.rooms.size
+  claim if differ(brief, a, b) { differ(brief, b, a) }
+
+  prove every names: List<Size> {
+    if is_repeat_by(names, brief, b, a) { not differ(brief, a, b) }
+  } by {
+    trade_back(names, brief, b, a)
+  }
+}
+
+spec fn inverse(names: [Size]) -> List<Size> {
+  range_list(0, names.size)
+    .map(name => Size.of(names.find_where(taken => taken == name) else 0) else 0)
+}
+
+pub proof fn trade_back(names: List<Size>, brief: Brief, a: Layout, b: Layout) {
+  require a.rects.size == brief.rooms.size, b.rects.size == brief.rooms.size
+  require is_repeat_by(names, brief, a, b)
+  claim not differ(brief, b, a)
+
+  spec back = inverse(names)
+  pigeonhole_in_range(names, name => name, 0, names.size)
+  prove back.size == names.size
+  prove every name, room in back { room < names.size and names[room] == name }
+  prove is_trade(brief, back)
+  prove every wish: Wish { not tells_apart(wish, back, brief.berth, b, a) } by {
+    prove renamed(renamed(wish, back), names) == Wish { room: wish.room, want: wish.want }
+    prove not tells_apart(renamed(wish, back), names, brief.berth, a, b)
+  }
+
+  prove is_repeat_by(back, brief, b, a)
 }

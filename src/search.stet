@@ -4,7 +4,7 @@ import random { Rng }
 import ./appraisal { Appraisal, Priority, appraise }
 import ./brief { Brief }
 import ./layout { Layout }
-import ./repeats { are_distinct, differ }
+import ./repeats { are_distinct, differ, differ_is_mutual }
 import ./sketch { Sketch }
 import ./slicing { Slicing, outline_for }
 import ./variety { Precedents }
@@ -60,6 +60,10 @@ fn add_if_new(brief: Brief, sketch: Sketch, edit sketches: List<Sketch>) -> Bool
 
   if not sketches.all(earlier => are_distinct(brief, earlier.layout, sketch.layout)) {
     return false
+  }
+
+  prove every earlier in sketches { differ(brief, sketch.layout, earlier.layout) } by {
+    differ_is_mutual(brief, earlier.layout, sketch.layout)
   }
 
   met = sketch.wishes_met()

@@ -1,12 +1,17 @@
 // Steers the search away from the sketches that it has already found.
 import ./appraisal { Appraisal, missed_wish_cost }
 import ./brief { Brief, Wish }
-import ./census { Census, Question, count_differences, questions }
+import ./census {
+  Census, Question, agree, are_questions_for, count_differences, is_census_of, questions,
+  repeats_agree,
+}
 import ./layout { Layout }
-import ./repeats { Original, differ }
+import ./repeats { Original, differ, is_survey_for }
 import ./verdict { Survey }
 
-data Precedent { layout: Layout, original: Original, census: Census }
+data Precedent { original: Original, census: Census }
+
+spec fn Precedent.layout(self) -> Layout { @original.survey.layout }
 
 // The layouts that have been chosen so far. `neglected` has the buyers' wishes that none of them
 // meets.
@@ -16,6 +21,11 @@ pub type Precedents {
   neglected: List<Wish>,
   chosen: List<Precedent> = [],
 }
+  claim are_questions_for(@brief, @questions)
+  claim every earlier in @chosen {
+    is_survey_for(@brief, earlier.original.survey)
+      and is_census_of(earlier.layout(), @brief.berth, @questions, earlier.census)
+  }
 
 pub fn Precedents.new(brief: Brief) -> Precedents {
   Precedents { brief, questions: questions(brief), neglected: brief.wishes }
@@ -26,11 +36,11 @@ pub fn Precedents.add(edit self, layout: Layout) {
   claim @layouts() == (old self).layouts() + [layout]
 
   census = Census(@questions, @brief.berth, layout)
-  @chosen.push(Precedent { layout, original: Original(@brief, layout), census })
+  @chosen.push(Precedent { original: Original(@brief, layout), census })
   @neglected = @neglected.filter(wish => not wish.is_met(@brief.berth, layout))
 }
 
-spec fn Precedents.layouts(self) -> [Layout] { @chosen.map(earlier => earlier.layout) }
+spec fn Precedents.layouts(self) -> [Layout] { @chosen.map(earlier => earlier.layout()) }
 
 // Missing a wish yet again costs this much more, so that the buyers get to see what they'd have to
 // give up for it.
@@ -48,8 +58,17 @@ pub fn Precedents.penalize(self, layout: Layout, edit appraisal: Appraisal) {
 
   census = Census(@questions, @brief.berth, layout)
   enough = 2 * layout.rects.size
+  prove every earlier in @chosen {
+    differ(@brief, earlier.layout(), layout) or agree(earlier.census, census)
+  } by {
+    repeats_agree(@brief, @questions, earlier.layout(), layout, earlier.census, census)
+  }
+
   var fewest = enough
-  for earlier in @chosen {
+  for at, earlier in @chosen {
+    invariant fewest >= 0
+      and (fewest == 0) == any done in 0..at { agree(@chosen[done].census, census) }
+
     fewest = min(fewest, count_differences(earlier.census, census))
   }
 
@@ -60,6 +79,11 @@ pub fn Precedents.penalize(self, layout: Layout, edit appraisal: Appraisal) {
 
 // Only a precedent whose census agrees has to be searched for a trade of names.
 fn Precedents.is_repeat(self, layout: Layout, census: Census) -> Bool {
+  proved require layout.rects.size == @brief.rooms.size
+  claim result == any earlier in @chosen {
+    agree(earlier.census, census) and not differ(@brief, earlier.layout(), layout)
+  }
+
   survey = Survey(@brief.berth, layout)
   @chosen.any(earlier => {
     count_differences(earlier.census, census) == 0

@@ -15,9 +15,13 @@ pub spec fn is_far_from(layout: Layout, berth: Berth, wish: Wish) -> Bool {
   }
 }
 
+pub spec fn verdict_on(layout: Layout, berth: Berth, wish: Wish) -> Verdict {
+  if fulfills(layout, berth, wish) { return :met }
+  if is_far_from(layout, berth, wish) { :far } else { :near }
+}
+
 pub fn judge(layout: Layout, berth: Berth, wish: Wish) -> Verdict {
-  claim (result == :met) == fulfills(layout, berth, wish)
-  claim (result == :far) == is_far_from(layout, berth, wish)
+  claim result == verdict_on(layout, berth, wish)
 
   match wish.want {
     :adjoins(other) => {
@@ -35,9 +39,24 @@ pub fn are_opposed(a: Verdict, b: Verdict) -> Bool { (a, b) is (:met, :far) | (:
 pub data Place { water: Verdict, dock: Verdict, walls: List<Verdict> }
 
 // All of a layout's verdicts, for when they'll be looked up many times.
-pub type Survey { pub readonly rooms: List<Place> }
+pub type Survey {
+  pub readonly rooms: List<Place>,
+  pub readonly berth: ProofOnly<Berth>,
+  pub readonly layout: ProofOnly<Layout>,
+}
+  claim @rooms.size == @layout.rects.size
+  claim every room, place in @rooms {
+    place.water == verdict_on(@layout, @berth, Wish { room, want: :faces_water })
+      and place.dock == verdict_on(@layout, @berth, Wish { room, want: :faces_dock })
+      and place.walls.size == @rooms.size
+      and every other, wall in place.walls {
+        wall == verdict_on(@layout, @berth, Wish { room, want: :adjoins(other) })
+      }
+  }
 
 pub fn Survey.new(berth: Berth, layout: Layout) -> Survey {
+  claim result.berth == berth and result.layout == layout
+
   rooms = List.filled_by(layout.rects.size, room => Place {
     water: judge(layout, berth, Wish { room, want: :faces_water }),
     dock: judge(layout, berth, Wish { room, want: :faces_dock }),
@@ -47,5 +66,5 @@ pub fn Survey.new(berth: Berth, layout: Layout) -> Survey {
     })),
   })
 
-  Survey { rooms }
+  Survey { rooms, berth: proof_only(berth), layout: proof_only(layout) }
 }

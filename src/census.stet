@@ -1,8 +1,10 @@
 // Sums up a layout without its names: how many cabins face the water, how many adjoin the hall, and
 // so on. No trade of names changes that, and it's far quicker to compare than the layouts are.
+part proofs/census
+
 import ./brief { Berth, Brief, Want, Wish }
 import ./layout { Layout }
-import ./repeats { differ, differ_is_mutual, is_repeat_by, is_trade, renamed, tells_apart }
+import ./repeats { differ, differ_is_mutual, is_repeat_by, is_trade, renamed }
 import ./verdict { judge, verdict_on }
 
 // A wish that could tell two sketches apart. Those that ask the same of alike rooms share a `slot`.
@@ -38,13 +40,11 @@ fn telling_wishes(room_count: Size) -> List<Wish> {
 
   var wishes = List<Wish>()
   for room in 0..room_count {
-    invariant wishes.all_distinct(wish => wish)
     invariant every wish: Wish { wishes.has(wish) == is_telling(wish, room) }
 
     wishes.push(Wish { room, want: :faces_water })
     wishes.push(Wish { room, want: :faces_dock })
     for other in 0..room {
-      invariant wishes.all_distinct(wish => wish)
       invariant every wish: Wish {
         wishes.has(wish)
           == (is_telling(wish, room + 1)
@@ -182,78 +182,4 @@ spec fn count_met(layout: Layout, berth: Berth, questions: [Question], slot: Int
 
 spec fn count_within_reach(layout: Layout, berth: Berth, questions: [Question], slot: Int) -> Int {
   questions.count(asked => asked.slot == slot and verdict_on(layout, berth, asked.wish) != :far)
-}
-
-proof fn trade_keeps_kind(brief: Brief, names: [Size], wish: Wish) {
-  require is_trade(brief, names), is_telling(wish, brief.rooms.size)
-  claim is_telling(as_listed(renamed(wish, names)), brief.rooms.size)
-  claim nameless(brief, as_listed(renamed(wish, names))) == nameless(brief, wish)
-}
-
-// So layouts whose censuses don't agree are distinct.
-pub proof fn repeats_agree(
-  brief: Brief,
-  questions: [Question],
-  a: Layout,
-  b: Layout,
-  of_a: Census,
-  of_b: Census,
-) {
-  require a.rects.size == brief.rooms.size, b.rects.size == brief.rooms.size
-  require are_questions_for(brief, questions)
-  require is_census_of(a, brief.berth, questions, of_a),
-    is_census_of(b, brief.berth, questions, of_b)
-  claim differ(brief, a, b) or agree(of_a, of_b)
-
-  differ_is_mutual(brief, b, a)
-  prove every names: List<Size> {
-    if is_repeat_by(names, brief, a, b) { are_within(of_a.met, of_b.within_reach) }
-  } by {
-    prove every slot, _ in of_a.met {
-      count_met(a, brief.berth, questions, slot)
-        <= count_within_reach(b, brief.berth, questions, slot)
-    } by {
-      met_stays_within_reach(brief, questions, names, a, b, slot)
-    }
-  }
-
-  prove every names: List<Size> {
-    if is_repeat_by(names, brief, b, a) { are_within(of_b.met, of_a.within_reach) }
-  } by {
-    prove every slot, _ in of_b.met {
-      count_met(b, brief.berth, questions, slot)
-        <= count_within_reach(a, brief.berth, questions, slot)
-    } by {
-      met_stays_within_reach(brief, questions, names, b, a, slot)
-    }
-  }
-}
-
-// The trade takes each wish that `a` meets to a different one that's within `b`'s reach.
-proof fn met_stays_within_reach(
-  brief: Brief,
-  questions: [Question],
-  names: List<Size>,
-  a: Layout,
-  b: Layout,
-  slot: Int,
-) {
-  require are_questions_for(brief, questions), is_repeat_by(names, brief, a, b)
-  claim count_met(a, brief.berth, questions, slot)
-    <= count_within_reach(b, brief.berth, questions, slot)
-
-  spec met =
-    questions.filter(asked => asked.slot == slot and verdict_on(a, brief.berth, asked.wish) == :met)
-  spec within_reach =
-    questions.filter(asked => asked.slot == slot and verdict_on(b, brief.berth, asked.wish) != :far)
-  prove met.all_distinct(asked => asked.wish)
-  prove every asked in met { is_telling(asked.wish, names.size) }
-  prove met.all_distinct(asked => after_trade(asked, names))
-  prove every asked in met { within_reach.has(after_trade(asked, names)) } by {
-    prove not tells_apart(asked.wish, names, brief.berth, a, b)
-    prove verdict_on(b, brief.berth, after_trade(asked, names).wish) != :far
-    prove questions.has(after_trade(asked, names))
-  }
-
-  pigeonhole(met, asked => after_trade(asked, names), within_reach)
 }

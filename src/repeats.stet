@@ -3,6 +3,8 @@
 // doesn't make a new sketch. They have to differ like that however alike rooms trade names.
 //
 // A trade is a list, in which each room takes the name of room `names[room]`.
+part proofs/repeats
+
 import ./brief { Berth, Brief, Want, Wish, fulfills }
 import ./layout { Layout }
 import ./verdict { Place, Survey, are_opposed, is_far_from }
@@ -24,7 +26,7 @@ pub spec fn is_trade(brief: Brief, names: [Size]) -> Bool {
 }
 
 // Whether one of the layouts meets a wish, and the other is far from it.
-pub spec fn tells_apart(wish: Wish, names: [Size], berth: Berth, a: Layout, b: Layout) -> Bool {
+spec fn tells_apart(wish: Wish, names: [Size], berth: Berth, a: Layout, b: Layout) -> Bool {
   (fulfills(a, berth, wish) and is_far_from(b, berth, renamed(wish, names)))
     or (fulfills(b, berth, renamed(wish, names)) and is_far_from(a, berth, wish))
 }
@@ -69,8 +71,6 @@ pub fn Original.new(brief: Brief, layout: Layout) -> Original {
   var order = List.filled_by(brief.rooms.size, room => Size(room))
   is_unique = order.map(room => order.count(other => brief.are_alike(room, other)) == 1)
   for at in 0..order.size {
-    invariant lists_each_room(order, brief.rooms.size)
-
     next = order[at..].find_max_by(room => {
       adjoins = order[..at].map(earlier => survey.rooms[room].walls[earlier] == :met)
       (is_unique[room], adjoins.count(is_met => is_met), adjoins.reversed())
@@ -88,11 +88,8 @@ pub fn Original.is_repeated_by(self, brief: Brief, other: Survey) -> Bool {
 
   var names = List.filled(brief.rooms.size, Size(0))
   is_found = @finish_trade(brief, other, 0, edit names)
-  proof matching_is_repeating(brief, @survey, other, @order, names)
-  prove every trade: List<Size> {
-    if is_repeat_by(trade, brief, @survey.layout, other.layout) { is_found }
-  } by {
-    matching_is_repeating(brief, @survey, other, @order, trade)
+  prove if is_found { is_repeat_by(names, brief, @survey.layout, other.layout) } by {
+    match_is_repeat(brief, @survey, other, @order, names)
   }
 
   is_found
@@ -115,6 +112,8 @@ fn Original.finish_trade(
   proved require match_up(brief, @survey, other, @order[..done], names)
   claim names.size == (old names).size and agree_on(@order[..done], names, old names)
   claim if result { match_up(brief, @survey, other, @order, names) }
+
+  // No trade is overlooked.
   claim every trade: List<Size> {
     if match_up(brief, @survey, other, @order, trade)
         and agree_on(@order[..done], trade, old names) {
@@ -179,92 +178,4 @@ spec fn match_up(brief: Brief, a: Survey, b: Survey, rooms: [Size], names: [Size
           )
       }
     }
-}
-
-proof fn matching_is_repeating(brief: Brief, a: Survey, b: Survey, order: [Size], names: [Size]) {
-  require is_survey_for(brief, a), is_survey_for(brief, b), lists_each_room(order, brief.rooms.size)
-  claim match_up(brief, a, b, order, names) == is_repeat_by(names, brief, a.layout, b.layout)
-
-  if match_up(brief, a, b, order, names) { match_is_repeat(brief, a, b, order, names) }
-  if is_repeat_by(names, brief, a.layout, b.layout) { repeat_is_match(brief, a, b, order, names) }
-}
-
-proof fn match_is_repeat(brief: Brief, a: Survey, b: Survey, order: [Size], names: [Size]) {
-  require is_survey_for(brief, a), is_survey_for(brief, b), lists_each_room(order, brief.rooms.size)
-  require match_up(brief, a, b, order, names)
-  claim is_repeat_by(names, brief, a.layout, b.layout)
-
-  pigeonhole_in_range(order, room => room, 0, order.size)
-  prove every room in 0..names.size { order.has(room) }
-  prove every room, name in names {
-    name < names.size
-      and brief.are_alike(room, name)
-      and a.rooms[room].water == b.rooms[name].water
-      and a.rooms[room].dock == b.rooms[name].dock
-  }
-
-  prove every room, name in names {
-    every other in 0..names.size {
-      (other == room or names[other] != name)
-        and not are_opposed(a.rooms[room].walls[other], b.rooms[name].walls[names[other]])
-    }
-  } by {
-    walls_are_mutual(a)
-    walls_are_mutual(b)
-  }
-
-  prove is_trade(brief, names)
-  prove every wish: Wish {
-    not tells_apart(wish, names, brief.berth, a.layout, b.layout)
-  } by {
-    cases wish.want
-  }
-}
-
-proof fn walls_are_mutual(survey: Survey) {
-  claim every room, place in survey.rooms {
-    place.walls[room] == :far
-      and every other, wall in place.walls { wall == survey.rooms[other].walls[room] }
-  }
-}
-
-proof fn repeat_is_match(brief: Brief, a: Survey, b: Survey, order: [Size], names: [Size]) {
-  require is_survey_for(brief, a), is_survey_for(brief, b), lists_each_room(order, brief.rooms.size)
-  require is_repeat_by(names, brief, a.layout, b.layout)
-  claim match_up(brief, a, b, order, names)
-}
-
-// If one layout repeats another, the names can be traded back.
-pub proof fn differ_is_mutual(brief: Brief, a: Layout, b: Layout) {
-  require a.rects.size == brief.rooms.size, b.rects.size == brief.rooms.size
-  claim if differ(brief, a, b) { differ(brief, b, a) }
-
-  prove every names: List<Size> {
-    if is_repeat_by(names, brief, b, a) { not differ(brief, a, b) }
-  } by {
-    trade_back(names, brief, b, a)
-  }
-}
-
-spec fn inverse(names: [Size]) -> List<Size> {
-  range_list(0, names.size)
-    .map(name => Size.of(names.find_where(taken => taken == name) else 0) else 0)
-}
-
-pub proof fn trade_back(names: List<Size>, brief: Brief, a: Layout, b: Layout) {
-  require a.rects.size == brief.rooms.size, b.rects.size == brief.rooms.size
-  require is_repeat_by(names, brief, a, b)
-  claim not differ(brief, b, a)
-
-  spec back = inverse(names)
-  pigeonhole_in_range(names, name => name, 0, names.size)
-  prove back.size == names.size
-  prove every name, room in back { room < names.size and names[room] == name }
-  prove is_trade(brief, back)
-  prove every wish: Wish { not tells_apart(wish, back, brief.berth, b, a) } by {
-    prove renamed(renamed(wish, back), names) == Wish { room: wish.room, want: wish.want }
-    prove not tells_apart(renamed(wish, back), names, brief.berth, a, b)
-  }
-
-  prove is_repeat_by(back, brief, b, a)
 }

@@ -123,3 +123,9 @@ test "a name is known by what can be seen of it" {
     }
   }
 }
+
+// An email's apostrophes are curly, and a keyboard's is straight.
+test "a wish finds a room whose name was pasted with a curly apostrophe" {
+  brief = parse(two_rooms + "room: Kids’ room, medium, private\nmust: Kids' room faces water")
+  expect brief.wishes == [Wish { room: 2, want: :faces_water, is_essential: true }]
+}

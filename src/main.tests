@@ -160,3 +160,29 @@ test "rooms with other marks still make a new sketch by changing places" with sc
     expect run_on(hall + rooms, "-n 20") == found_only(8, "0 of 0 wishes")
   })
 }
+
+test "either kind of apostrophe names a room, which is shown as it was listed" with scenarios {
+  with_tool(() => {
+    wishes = """
+      room: Hall, medium, entrance
+      room: Kids’ room, medium, private
+      must: Kids' room faces water
+      must: Hall faces water
+      wish: Kids‘ room avoids Hall
+      """
+    expect run_on(wishes) == CommandResult {
+      stdout: """
+        sketch-1.svg meets 2 of 3 wishes
+          missed: Kids’ room avoids Hall
+        Found only 1 distinct sketch.
+
+        """,
+    }
+
+    expect saved_sketches() is [svg] and svg.count("Kids’") == 3 and svg.count("Kids") == 3
+    expect run_on(hall + "room: Ann's study, medium\nroom: Ann’s study, small") == CommandResult {
+      exit_code: 2,
+      stderr: "sketches: wishes:3: Ann’s study was already listed on line 2\n",
+    }
+  })
+}

@@ -129,3 +129,26 @@ test "a wish finds a room whose name was pasted with a curly apostrophe" {
   brief = parse(two_rooms + "room: Kids’ room, medium, private\nmust: Kids' room faces water")
   expect brief.wishes == [Wish { room: 2, want: :faces_water, is_essential: true }]
 }
+
+fn with_apostrophes(first: Str, second: Str) -> Text { "Jo{first}s {second}n{first} Al{second}s" }
+
+test "a name means the same room with any of the apostrophes, and keeps its own spelling" {
+  listed = with_apostrophes(each("'", "‘", "’"), each("'", "‘", "’"))
+  typed = with_apostrophes(each("'", "‘", "’"), each("'", "‘", "’"))
+  room = "room: {listed}, 9\n"
+  brief = parse("""
+    {two_rooms}{room}
+    must: {typed} faces water
+    wish: Hall adjoins {typed}
+    wish: Den avoids {typed}
+    """)
+  expect brief.wishes.map(wish => brief.describe(wish))
+    == ["{listed} faces the water", "Hall adjoins {listed}", "Den avoids {listed}"]
+  expect complaint(room + "room: {typed}, 6") == "4: {typed} was already listed on line 3"
+  expect complaint(room + "wish: {listed} avoids {typed}").ends_with("needs two different rooms")
+  expect complaint(room + "wish: {listed} faces dock\nmust: {typed} faces dock")
+    == "5: this was already asked for on line 4"
+
+  // An apostrophe isn't simply ignored.
+  expect complaint(room + "room: {with_apostrophes("", "")}, 6") == "accepted"
+}

@@ -22,6 +22,7 @@
 7. The dock and the open water are on different sides, and the front door is on the dock's.
 8. A sketch is dropped as a repeat only if it really is one, by rule 6. One pair of neighbors is
    enough to tell two sketches apart, and so are two rooms that aren't alike changing places.
+9. A name means the same room whether its apostrophes are straight (') or curly (‘ and ’).
 
 ## Other rules
 - A door's width is 80 cm of the rough sizes. A shorter stretch of shared wall meets neither
@@ -41,7 +42,8 @@
   face the water or adjoin the hall, and not which.
 - The same wishes and options give the same sketches.
 - Room names are matched without regard to case, extra spaces or invisible characters. They can't
-  have a comma, or the word "adjoins", "avoids" or "faces".
+  have a comma, or the word "adjoins", "avoids" or "faces". Sketches and summaries show a name as
+  its `room:` line spelled it.
 - Any of Unicode's line breaks ends a line of the wishes, as they may in pasted text.
 - A repeated room, wish or setting is refused, and so is a private entrance.
 - Finding fewer sketches than were asked for is a success. Finding none leaves the folder as it was,

@@ -179,7 +179,8 @@ test "either kind of apostrophe names a room, which is shown as it was listed" w
         """,
     }
 
-    expect saved_sketches() is [svg] and svg.count("Kids’") == 3 and svg.count("Kids") == 3
+    // The name is in the room's label and tooltip, and in two wishes.
+    expect saved_sketches() is [svg] and svg.count("Kids’") == 4 and svg.count("Kids") == 4
     expect run_on(hall + "room: Ann's study, medium\nroom: Ann’s study, small") == CommandResult {
       exit_code: 2,
       stderr: "sketches: wishes:3: Ann’s study was already listed on line 2\n",

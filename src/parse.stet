@@ -181,10 +181,11 @@ fn find_room(rooms: [Room], name: Str) -> Size? {
 }
 
 // Leaves out what can't be seen, such as a zero-width space or a soft hyphen. The name itself keeps
-// those, since some of them shape the letters on either side.
+// those, since some of them shape the letters on either side. Curly apostrophes count as straight.
 fn name_key(name: Str) -> Text {
   visible = unicode.split_where(name, unicode.is_default_ignorable).join("")
-  unicode.name_key(unicode.words(visible).join(" "))
+  straight = visible.replace("‘", "'").replace("’", "'")
+  unicode.name_key(unicode.words(straight).join(" "))
 }
 
 fn parse_verb(word: Str) -> Verb? { Verb.from_name(word.lower_ascii()) }

@@ -187,3 +187,10 @@ test "either kind of apostrophe names a room, which is shown as it was listed" w
     }
   })
 }
+
+test "a slip in --runs is refused" with scenarios {
+  with_tool(() => {
+    write_file("studio", "room: Hall, small, entrance")
+    expect run_command("studio -o out -n 1 --runs 10001").exit_code == 2
+  })
+}

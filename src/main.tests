@@ -194,3 +194,19 @@ test "a slip in --runs is refused" with scenarios {
     expect run_command("studio -o out -n 1 --runs 10001").exit_code == 2
   })
 }
+
+// The numbers of 19 digits and more go past what an Int can hold.
+test "--runs that's out of range is told the limit, and no file is touched" with scenarios {
+  with_tool(() => {
+    write_file("out/sketch-1.svg", "earlier")
+    too_many = List.filled_by(40, extra => "99999" + "9".repeat(extra))
+    for runs in ["0", "-1", "10001", "1000000000", "{Int.max_value()}"] + too_many {
+      expect run_command("cabin -o out --replace --runs {runs}") == CommandResult {
+        exit_code: 2,
+        stderr: "sketches: --runs must be 1 to 10000 (see --help)\n",
+      }
+
+      expect saved_sketches() == ["earlier"]
+    }
+  })
+}

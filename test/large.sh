@@ -26,3 +26,7 @@ for shape in '3 by 2' '24 by 1'; do
   "$PROGRAM" cabins -o cabins-out --runs 4 --replace
   test "$(grep -c "class='room'" cabins-out/sketch-4.svg)" = 24
 done
+
+echo 'room: Hall, small, entrance' > studio
+summary=$("$PROGRAM" studio -o studio-out -n 1 --runs 10000)
+test "$summary" = 'sketch-1.svg meets 0 of 0 wishes'

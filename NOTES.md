@@ -7,8 +7,6 @@
   like a corner and can't hold a door, so rooms adjoin only if they share a door's width of wall.
 - **May a bathroom be reached only through its bedroom?** Not if the bedroom is private: the spec
   says that *every* room is reachable without passing through a private one.
-- **Should `--runs` have a limit?** It has none, since the spec gives none. Billions would run for
-  years or run out of memory, with nothing saved or removed. It could be refused above, say, 10,000.
 
 ## Rules that must always hold
 1. The rooms fill the outline, with no gap and no overlap, and every room that I listed is there.
@@ -40,6 +38,7 @@
 - Each later sketch tries for the wishes that all the earlier ones missed. It also tries to differ
   from them in many ways, and for that alike rooms are counted together: it matters how many cabins
   face the water or adjoin the hall, and not which.
+- `--runs` is from 1 to 10000. Any other number is refused before a file is touched.
 - The same wishes and options give the same sketches.
 - Room names are matched without regard to case, extra spaces or invisible characters. They can't
   have a comma, or the word "adjoins", "avoids" or "faces". Sketches and summaries show a name as

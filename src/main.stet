@@ -6,7 +6,7 @@ import ./brief { Brief }
 import ./folder
 import ./page
 import ./parse { parse }
-import ./search { Count, Plan, find_sketches }
+import ./search { Count, Plan, Runs, find_sketches, max_runs }
 import ./sketch { Flaw, Sketch }
 
 // Turns wishes about which rooms should touch into SVG sketches of a floating home.
@@ -15,7 +15,7 @@ data Options {
   out: cli.File,     // the folder for sketch-1.svg, sketch-2.svg and so on
   count: Count = 4,  // how many sketches to look for
   seed: Int = 1,     // another seed gives other sketches
-  runs: Count = 16,  // searches for each sketch; more are slower, and miss less
+  runs: Runs = 16,   // searches for each sketch; more are slower, and miss less
   replace: Bool,     // discard the sketches that are already in the folder
 }
 
@@ -27,7 +27,7 @@ Options is cli.Cli {
 type Failure = no_sketch(Text) | bad_input(Text) | not_saved(Text)
 
 fn main() -> u8 {
-  options = cli.read<Options>("sketches") catch e { return cli.report(e) }
+  options = cli.read<Options>("sketches") catch e { return report_usage(e) }
   run(options) catch failure {
     return match failure {
       :no_sketch(message) => report_error(1, message)
@@ -37,6 +37,15 @@ fn main() -> u8 {
   }
 
   0
+}
+
+// A number that's too long for an Int would only be called "out of range", with no limit given.
+fn report_usage(e: cli.Error) -> u8 {
+  if e.reason is :invalid and "{e.name}" == "--runs" {
+    return cli.report(cli.invalid("sketches", "--runs must be 1 to {max_runs}"))
+  }
+
+  cli.report(e)
 }
 
 fn report_error(exit_code: u8, message: Str) -> u8 {

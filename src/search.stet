@@ -10,9 +10,12 @@ import ./slicing { Slicing, outline_for }
 import ./variety { Precedents }
 
 // The same plan always gives the same sketches, on any number of cores.
-pub data Plan { count: Count = 4, seed: Int = 1, runs: Count = 16, steps_per_room: Size = 2000 }
+pub data Plan { count: Count = 4, seed: Int = 1, runs: Runs = 16, steps_per_room: Size = 2000 }
 
 pub type Count = Int where it >= 1
+
+pub const max_runs = 10_000
+pub type Runs = Int where 1 <= it <= max_runs
 
 // A round can fail by bad luck, so the search gives up only after this many in a row.
 const patience = 3

@@ -11,3 +11,11 @@ done
 # Fewer searches lead to other sketches, which shows that --runs is heeded.
 "$PROGRAM" "$(dirname "$0")/../examples/okafors.txt" -o hasty --runs 1 > summary
 test "$(cat hasty/*.svg | cksum)" != "$(cat out/*.svg | cksum)"
+
+# If the summary can't be written, the sketches are saved all the same.
+if [ -w /dev/full ]; then
+  status=0
+  "$PROGRAM" "$(dirname "$0")/../examples/okafors.txt" -o unsummed --runs 1 > /dev/full || status=$?
+  test "$status" = 101
+  test "$(cat unsummed/*.svg | cksum)" = "$(cat hasty/*.svg | cksum)"
+fi

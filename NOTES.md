@@ -1,17 +1,13 @@
 # Notes
 
 ## Open questions
-- **Who chooses the sides?** The spec says that different sides face the dock and the water. That's
-  read as a fact about the berth, which the builder enters, so all of a run's sketches share it.
-- **How much wall makes two rooms adjoin?** The spec only rules out a corner. A sliver of wall looks
-  like a corner and can't hold a door, so rooms adjoin only if they share a door's width of wall.
-- **May a bathroom be reached only through its bedroom?** Not if the bedroom is private: the spec
-  says that *every* room is reachable without passing through a private one.
+None.
 
 ## Rules that must always hold
 1. The rooms fill the outline, with no gap and no overlap, and every room that I listed is there.
-2. Rooms that touch only at a corner never count as adjoining.
-3. I can walk from the front door to every room without passing through a private one.
+2. Rooms that touch only at a corner never count as adjoining. It takes a door's width of wall.
+3. I can walk from the front door to every room without passing through a private one. That goes for
+   a bathroom too, so it's never reached only through a private bedroom.
 4. I'm never offered a sketch that misses an essential wish.
 5. A sketch tells the truth about which wishes it meets.
 6. Any two sketches that I'm offered differ in which rooms adjoin, or face the water or the dock.
@@ -23,6 +19,8 @@
 9. A name means the same room whether its apostrophes are straight (') or curly (‘ and ’).
 
 ## Other rules
+- The builder enters the sides that face the dock and the water, and a run's sketches all share
+  them.
 - A door's width is 80 cm of the rough sizes. A shorter stretch of shared wall meets neither
   "adjoins" nor "avoids", and a corner meets "avoids".
 - The outline has the area of all the rooms together. Each room's size may be stretched by up to 15%

@@ -1,7 +1,10 @@
 # Notes
 
 ## Open questions
-None.
+- **Should a wish outweigh a thin room?** It doesn't always. A home with two medium bedrooms that
+  both wish to face the water can get three sketches that meet every wish and a fourth that misses
+  one, since the next plan that meets them all has a bedroom three times as long as it's wide.
+  Writing those wishes as `must:` gets four that meet them.
 
 ## Rules that must always hold
 1. The rooms fill the outline, with no gap and no overlap, and every room that I listed is there.

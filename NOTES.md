@@ -1,39 +1,51 @@
 # Notes
 
 ## Open questions
-- **Should a wish outweigh a thin room?** It doesn't always. A home with two medium bedrooms that
-  both wish to face the water can get three sketches that meet every wish and a fourth that misses
-  one, since the next plan that meets them all has a bedroom three times as long as it's wide.
-  Writing those wishes as `must:` gets four that meet them.
+None.
 
 ## Rules that must always hold
-1. The rooms fill the outline, with no gap and no overlap, and every room that I listed is there.
-2. Rooms that touch only at a corner never count as adjoining. It takes a door's width of wall.
-3. I can walk from the front door to every room without passing through a private one. That goes for
-   a bathroom too, so it's never reached only through a private bedroom.
+1. Each floor's rooms fill the same outline, with no gap and no overlap, and every room that I listed
+   is there, on its own floor.
+2. Rooms that touch only at a corner never count as adjoining. It takes a door's width of wall,
+   and rooms on different floors never adjoin.
+3. I can walk from the front door to every room on either floor without passing through a private
+   one. That goes for a bathroom too, so it's never reached only through a private bedroom. The
+   stairs count as a door, and are the only way between floors.
 4. I'm never offered a sketch that misses an essential wish.
 5. A sketch tells the truth about which wishes it meets.
 6. Any two sketches that I'm offered differ in which rooms adjoin, or face the water or the dock.
    Moving a wall by less than a door's width doesn't make a new sketch, and nor does any trade of
    names among alike rooms: those of the same square meters and marks, whatever is wished for them.
-7. The dock and the open water are on different sides, and the front door is on the dock's.
+   Nor does a change only in what lies over what, or in the flight's place. Rooms on different
+   floors are never alike, and a room with the stairs is alike to no other.
+7. The dock and the open water are on different sides, and the front door is on the dock's, on
+   the lower floor.
 8. A sketch is dropped as a repeat only if it really is one, by rule 6. One pair of neighbors is
-   enough to tell two sketches apart, and so are two rooms that aren't alike changing places.
+   enough to tell two sketches apart, on either floor, and so are two rooms that aren't alike
+   changing places.
 9. A name means the same room whether its apostrophes are straight (') or curly (‘ and ’).
+10. The stairs are one straight flight of 80 by 240 cm. It's in the same place on both floors, wholly
+    inside both of its rooms. I'm never offered a layout that has no place for it.
 
 ## Other rules
 - The builder enters the sides that face the dock and the water, and a run's sketches all share
   them.
 - A door's width is 80 cm of the rough sizes. A shorter stretch of shared wall meets neither
   "adjoins" nor "avoids", and a corner meets "avoids".
-- The outline has the area of all the rooms together. Each room's size may be stretched by up to 15%
-  either way before the area is shared out.
+- The outline has the area of the floor whose rooms total more. Each room's size may be stretched by
+  up to 15% either way before its floor's area is shared out. The flight takes no area.
+- A near miss whose stairs didn't fit says so, and doesn't also call the upstairs rooms unreachable
+  for that.
+- The flight is drawn clear of doors and names where there's space. Doors move along their walls for
+  it, and a name moves to the part of its room that's beside it.
+- A met "overlies" has its number in both rooms, as near to where they overlap as is clear.
 - Rooms that adjoin as was wished always get a door between them, even if both are private.
 - A room that's both private and outdoor has the private color, and a deck's planks and railing.
 - A name is wrapped, shrunk or turned to fit its room. If it still doesn't fit, the whole plan is
   drawn larger.
 - The search prefers, but doesn't insist on: rooms that aren't thin, outdoor rooms and larger rooms
-  on an outside wall, and indoor routes to indoor rooms. It may give up an ordinary wish for those.
+  on an outside wall, and indoor routes to indoor rooms. It may give up an ordinary wish for those,
+  on either floor.
 - Before it gives up on a sketch, the search tries again with those preferences and the ordinary
   wishes set aside until it has a layout that can be offered.
 - Each later sketch tries for the wishes that all the earlier ones missed. It also tries to differ
@@ -42,10 +54,11 @@
 - `--runs` is from 1 to 10000. Any other number is refused before a file is touched.
 - The same wishes and options give the same sketches.
 - Room names are matched without regard to case, extra spaces or invisible characters. They can't
-  have a comma, or the word "adjoins", "avoids" or "faces". Sketches and summaries show a name as
-  its `room:` line spelled it.
+  have a comma, or the word "adjoins", "avoids", "overlies" or "faces". Sketches and summaries show
+  a name as its `room:` line spelled it.
 - Any of Unicode's line breaks ends a line of the wishes, as they may in pasted text.
 - A repeated room, wish or setting is refused, and so is a private entrance.
+- An upstairs room with no `stairs:` line is reported at the first such room's line.
 - Finding fewer sketches than were asked for is a success. Finding none leaves the folder as it was,
   even with `--replace`.
 - `--replace` removes only files named `sketch-N.svg`, and removes them all before it saves any. A

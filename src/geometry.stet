@@ -10,7 +10,11 @@ pub type Side = north | east | south | west
 // The direction that a wall runs in.
 pub type Axis = horizontal | vertical
 
-pub data Rect { left: Size, top: Size, right: Size, bottom: Size }
+// The floors of a home. If it has only one, that's the lower.
+pub type Level = lower | upper
+
+// Both floors have the same grid, so rectangles on different levels may lie one over the other.
+pub data Rect { left: Size, top: Size, right: Size, bottom: Size, level: Level = :lower }
   where left <= right, top <= bottom
 
 // A vertical wall lies on x = `at`, and runs from y = `from` to y = `to`. A horizontal one is the
@@ -32,8 +36,11 @@ pub fn Wall.length(self) -> Size { @to - @from }
 pub fn Wall.middle(self) -> Size { (@from + @to) / 2 }
 
 pub fn Rect.scaled(self, scale: Size) -> Rect {
-  Rect { left: @left * scale, top: @top * scale, right: @right * scale, bottom: @bottom * scale }
+  (left, right) = (@left * scale, @right * scale)
+  Rect { left, top: @top * scale, right, bottom: @bottom * scale, level: @level }
 }
+
+pub fn Rect.on(self, level: Level) -> Rect { Rect { ..self, level } }
 
 pub fn Rect.wall(self, side: Side) -> Wall {
   match side {
@@ -44,13 +51,14 @@ pub fn Rect.wall(self, side: Side) -> Wall {
   }
 }
 
+// Whether a rectangle has this cell, seen from above.
 pub spec fn covers(rect: Rect, x: Int, y: Int) -> Bool {
   rect.left <= x < rect.right and rect.top <= y < rect.bottom
 }
 
 // Whether the two cells on either side of a wall, at one point along it, are one in each room.
 pub spec fn separates(axis: Axis, at: Int, along: Int, a: Rect, b: Rect) -> Bool {
-  match axis {
+  a.level == b.level and match axis {
     :vertical => (covers(a, at - 1, along) and covers(b, at, along))
       or (covers(b, at - 1, along) and covers(a, at, along))
     :horizontal => (covers(a, along, at - 1) and covers(b, along, at))
@@ -66,7 +74,24 @@ spec fn meet_at_a_corner(a: Rect, b: Rect) -> Bool {
   (a.right == b.left or b.right == a.left) and (a.bottom == b.top or b.bottom == a.top)
 }
 
-// Returns the wall between two rooms, or none if they're apart or only their corners touch.
+// Returns the part of `a` that's over or under `b`, or none if they're apart or only line up.
+pub fn common_part(a: Rect, b: Rect) -> Rect? {
+  claim (result is not none) == overlap(a, b)
+  claim if result is some(part) {
+    every x: Int, y: Int { covers(part, x, y) == (covers(a, x, y) and covers(b, x, y)) }
+  }
+
+  (left, right) = (max(a.left, b.left), min(a.right, b.right))
+  (top, bottom) = (max(a.top, b.top), min(a.bottom, b.bottom))
+  if left < right and top < bottom {
+    Rect { left, top, right, bottom, level: a.level }
+  } else {
+    none
+  }
+}
+
+// Returns the wall between two rooms, or none if they're apart, on different floors, or only their
+// corners touch.
 pub fn shared_wall(a: Rect, b: Rect) -> Wall? {
   // It has one room on each side for its whole length.
   claim if result is some(wall) {
@@ -81,7 +106,7 @@ pub fn shared_wall(a: Rect, b: Rect) -> Wall? {
     }
   }
 
-  if a.is_empty() or b.is_empty() { return none }
+  if a.level != b.level or a.is_empty() or b.is_empty() { return none }
 
   left = max(a.left, b.left)
   right = min(a.right, b.right)
@@ -98,7 +123,7 @@ pub fn shared_wall(a: Rect, b: Rect) -> Wall? {
 
 // Whether two rooms share enough wall for a door.
 pub fn adjoin(a: Rect, b: Rect) -> Bool {
-  claim if meet_at_a_corner(a, b) { not result }
+  claim if meet_at_a_corner(a, b) or a.level != b.level { not result }
 
   shared_wall(a, b) is some(wall) and wall.length() >= door_width
 }

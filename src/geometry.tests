@@ -26,3 +26,14 @@ test "a corner room lies along two sides" {
   expect Side.all.filter(side => lies_along(square(40, 0), outline, side)) == [:north, :east]
   expect not Side.all.any(side => lies_along(square(20, 20), outline, side))
 }
+
+test "rooms on different floors share no wall, even if their walls line up" {
+  expect shared_wall(square(0, 0), square(20, 0).on(:upper)) is none
+  expect adjoin(square(0, 0).on(:upper), square(20, 0).on(:upper))
+}
+
+test "rooms have a common part only if one is over the other" {
+  expect common_part(square(0, 0).on(:upper), square(19, 5))
+    == Rect { left: 19, top: 5, right: 20, bottom: 20, level: :upper }
+  expect common_part(square(0, 0).on(:upper), square(20, each(0, 20))) is none
+}

@@ -1,5 +1,5 @@
 // What the buyers and the builder said at their meeting, and what it takes to meet each wish.
-import ./geometry { Rect, Side, adjoin, door_width, lies_along, shared_wall }
+import ./geometry { Level, Rect, Side, adjoin, common_part, door_width, lies_along, shared_wall }
 import ./layout { Layout }
 
 // This is far beyond any home, and keeps the arithmetic on areas and proportions in range.
@@ -10,10 +10,14 @@ pub data Room {
   square_meters: Amount,
   is_private: Bool = false,
   is_outdoor: Bool = false,
+  level: Level = :lower,
 }
 
 // What a wish asks of its room. Rooms are known by their positions in the brief.
-pub type Want = adjoins(Size) | avoids(Size) | faces_water | faces_dock
+pub type Want = adjoins(Size) | avoids(Size) | overlies(Size) | faces_water | faces_dock
+
+// One room overlies another if a square this wide fits within both, which is enough for plumbing.
+pub const stack_width = 8
 
 pub data Wish { room: Size, want: Want, is_essential: Bool = false }
 
@@ -23,6 +27,10 @@ pub data Shape { width: Amount, height: Amount }
 // Any side that faces neither the dock nor open water faces a neighbor.
 pub data Berth { dock: Side, water: List<Side> } where water.size > 0, not water.has(dock)
 
+// The two rooms that the stairs join.
+pub data Stairs { lower: Size, upper: Size }
+
+// Only a home with two floors has `stairs`.
 pub data Brief {
   title: Text,
   shape: Shape,
@@ -30,6 +38,7 @@ pub data Brief {
   rooms: List<Room>,
   entrance: Size,
   wishes: List<Wish>,
+  stairs: Stairs? = none,
 } where entrance < rooms.size
 
 // What each wish means, in bare coordinates, so that it shares nothing with the code that judges
@@ -39,18 +48,33 @@ pub spec fn fulfills(layout: Layout, berth: Berth, wish: Wish) -> Bool {
   match wish.want {
     :adjoins(other) =>
       layout.rects.get(other) is some(rect) and common_wall(room, rect) >= door_width
-    :avoids(other) => layout.rects.get(other) is some(rect) and common_wall(room, rect) <= 0
+    :avoids(other) => layout.rects.get(other) is some(rect)
+      and if room.level == rect.level {
+        common_wall(room, rect) <= 0
+      } else {
+        common_square(room, rect) <= 0
+      }
+    :overlies(other) => layout.rects.get(other) is some(rect)
+      and room.level == :upper
+      and rect.level == :lower
+      and common_square(room, rect) >= stack_width
     :faces_water => any side in berth.water { frontage(room, layout.outline, side) >= door_width }
     :faces_dock => frontage(room, layout.outline, berth.dock) >= door_width
   }
 }
 
 // The length of wall between two rooms, which is 0 or less if there's none.
-spec fn common_wall(a: Rect, b: Rect) -> Int {
+pub spec fn common_wall(a: Rect, b: Rect) -> Int {
+  if a.level != b.level { return 0 }
   if a.left == a.right or a.top == a.bottom or b.left == b.right or b.top == b.bottom { return 0 }
   if a.right == b.left or b.right == a.left { return min(a.bottom, b.bottom) - max(a.top, b.top) }
   if a.bottom == b.top or b.bottom == a.top { return min(a.right, b.right) - max(a.left, b.left) }
   0
+}
+
+// The width of the largest square within both rooms, seen from above, or 0 or less if there's none.
+spec fn common_square(a: Rect, b: Rect) -> Int {
+  min(min(a.right, b.right) - max(a.left, b.left), min(a.bottom, b.bottom) - max(a.top, b.top))
 }
 
 // The length of a room's wall on one side of the outline.
@@ -70,17 +94,34 @@ pub fn Wish.is_met(self, berth: Berth, layout: Layout) -> Bool {
   room = layout.rects[@room]
   match @want {
     :adjoins(other) => adjoin(room, layout.rects[other])
-    :avoids(other) => shared_wall(room, layout.rects[other]) is none
+    :avoids(other) => avoid(room, layout.rects[other])
+    :overlies(other) => overlies(room, layout.rects[other])
     :faces_water => berth.has_water_view(room, layout.outline)
     :faces_dock => lies_along(room, layout.outline, berth.dock)
   }
+}
+
+fn avoid(a: Rect, b: Rect) -> Bool {
+  if a.level == b.level { shared_wall(a, b) is none } else { common_part(a, b) is none }
+}
+
+fn overlies(above: Rect, below: Rect) -> Bool {
+  part = common_part(above, below) else return false
+  above.level == :upper
+    and below.level == :lower
+    and min(part.width(), part.height()) >= stack_width
 }
 
 pub fn Berth.has_water_view(self, room: Rect, outline: Rect) -> Bool {
   @water.any(side => lies_along(room, outline, side))
 }
 
-// Alike rooms have the same size and marks. Their names and wishes don't matter.
+pub fn Brief.has_stairs_in(self, room: Size) -> Bool {
+  @stairs is some(stairs) and (room == stairs.lower or room == stairs.upper)
+}
+
+// Alike rooms have the same size, marks and floor, and a room with the stairs is alike to no other.
+// Their names and wishes don't matter.
 pub fn Brief.are_alike(self, a: Size, b: Size) -> Bool {
   require a < @rooms.size, b < @rooms.size
   claim never panics
@@ -88,7 +129,9 @@ pub fn Brief.are_alike(self, a: Size, b: Size) -> Bool {
   @rooms[a].square_meters == @rooms[b].square_meters
     and @rooms[a].is_private == @rooms[b].is_private
     and @rooms[a].is_outdoor == @rooms[b].is_outdoor
+    and @rooms[a].level == @rooms[b].level
     and (a == @entrance) == (b == @entrance)
+    and (a == b or not (@has_stairs_in(a) or @has_stairs_in(b)))
 }
 
 pub fn Brief.wishes_to_adjoin(self, a: Size, b: Size) -> Bool {
@@ -102,6 +145,7 @@ pub fn Brief.describe(self, wish: Wish) -> Text {
   match wish.want {
     :adjoins(other) => "{name} adjoins {@rooms[other].name}"
     :avoids(other) => "{name} avoids {@rooms[other].name}"
+    :overlies(other) => "{name} overlies {@rooms[other].name}"
     :faces_water => "{name} faces the water"
     :faces_dock => "{name} faces the dock"
   }

@@ -1,4 +1,6 @@
-import ./samples { bedroom, deck, four_rooms, hall, kitchen, quarters }
+import ./samples {
+  bathroom, bedroom, deck, four_rooms, hall, kitchen, landing, quarters, stacked, two_floors,
+}
 
 fn is_met(room: Size, want: Want, layout: Layout = quarters()) -> Bool {
   Wish { room, want }.is_met(four_rooms().berth, layout)
@@ -31,3 +33,32 @@ test "any of the water's sides gives a view" {
 }
 
 expect four_rooms().describe(Wish { room: kitchen, want: :adjoins(deck) }) == "Kitchen adjoins Deck"
+
+test "a room overlies another if 80 cm of it does, and only from above" {
+  expect is_met(bathroom, :overlies(hall), stacked(wall_at: 22))
+  expect not is_met(bathroom, :overlies(hall), stacked(wall_at: 23))
+  expect not is_met(hall, :overlies(landing), stacked())
+}
+
+test "rooms on different floors avoid each other if their walls only line up" {
+  expect is_met(bathroom, :avoids(hall), stacked()) and is_met(hall, :avoids(bathroom), stacked())
+  expect not is_met(bathroom, :avoids(hall), stacked(wall_at: 29))
+  expect not is_met(hall, :avoids(bathroom), stacked(wall_at: 29))
+}
+
+test "an upstairs room faces the water and the dock, and adjoins only rooms on its floor" {
+  expect is_met(bathroom, each(Want.faces_water, :faces_dock, :adjoins(landing)), stacked())
+  expect not is_met(each(bathroom, landing), :adjoins(hall), stacked())
+}
+
+test "rooms on different floors aren't alike, and nor is a room with the stairs" {
+  var brief = two_floors()
+  for edit room in brief.rooms {
+    room = Room { name: room.name, square_meters: 9, level: room.level }
+  }
+
+  expect brief.are_alike(kitchen, deck) and brief.are_alike(landing, landing)
+  expect not brief.are_alike(kitchen, bathroom) and not brief.are_alike(landing, bathroom)
+  brief.stairs = Stairs { lower: kitchen, upper: landing }
+  expect not brief.are_alike(kitchen, deck) and not brief.are_alike(deck, kitchen)
+}

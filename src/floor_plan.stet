@@ -58,7 +58,7 @@ pub fn FloorPlan.mark_for(self, sketch: Sketch, wish: Wish) -> (Int, Int)? {
   proved require sketch.brief.wishes.has(wish), fulfills(sketch.layout, sketch.brief.berth, wish)
 
   side = match wish.want {
-    :avoids(_) => return none
+    :avoids(_) | :overlies(_) => return none
     :adjoins(other) => {
       opening = @doorways.inner[sketch.wished_door(wish, other)].opening
       return position(opening, opening.middle(), 0)

@@ -209,7 +209,7 @@ fn ask_the_same(a: Wish, b: Wish) -> Bool {
   match a.want {
     :adjoins(other) => other == b.room and b.want == :adjoins(a.room)
     :avoids(other) => other == b.room and b.want == :avoids(a.room)
-    :faces_water | :faces_dock => false
+    :overlies(_) | :faces_water | :faces_dock => false
   }
 }
 

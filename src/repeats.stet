@@ -35,6 +35,7 @@ pub spec fn renamed(wish: Wish, names: [Size]) -> Wish {
   want: Want = match wish.want {
     :adjoins(other) => :adjoins(names.get(other) else other)
     :avoids(other) => :avoids(names.get(other) else other)
+    :overlies(other) => :overlies(names.get(other) else other)
     :faces_water | :faces_dock => wish.want
   }
 

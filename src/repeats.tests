@@ -2,7 +2,9 @@ import random { Rng }
 import ./brief { Room }
 import ./geometry { Rect, door_width }
 import ./parse { parse }
-import ./samples { four_rooms, mirrored_quarters, quarters, row }
+import ./samples {
+  bathroom, four_rooms, landing, mirrored_quarters, quarters, row, stacked, two_floors,
+}
 import ./slicing { Slicing, outline_for }
 
 test "a mirror image, or a wall that's moved a little, isn't a new sketch" {
@@ -22,6 +24,14 @@ test "a mirror image is new if it changes which rooms face the water" {
 // The hall and the deck share 70 cm of wall in one, and 80 cm in the other.
 test "a sliver of wall that grows to a door's width doesn't make a new sketch" {
   expect not are_distinct(four_rooms(), quarters(deck_depth: 37), quarters(deck_depth: 38))
+}
+
+test "a change only in what lies over what makes no new sketch, but one in an upstairs view does" {
+  flipped = stacked(west: bathroom, east: landing)
+  expect not are_distinct(two_floors(), stacked(), stacked(wall_at: each(10, 50)))
+  expect not are_distinct(two_floors(), stacked(), flipped)
+  brief = Brief { ..two_floors(), berth: Berth { dock: :south, water: [:east] } }
+  expect are_distinct(brief, stacked(), flipped)
 }
 
 fn furthest_move(a: Rect, b: Rect) -> Int {

@@ -3,7 +3,7 @@
 //   Bedroom | Deck
 //   --------+--------
 //   Hall    | Kitchen
-import ./brief { Berth, Brief, Room, Shape, Wish }
+import ./brief { Berth, Brief, Room, Shape, Stairs, Wish }
 import ./geometry { Rect }
 import ./layout { Layout }
 
@@ -50,5 +50,32 @@ pub fn row(rooms: [Size]) -> Layout {
   outline = Rect { left: 0, top: 0, right: 30 * rooms.size, bottom: 40 }
   var layout = Layout(outline, rooms.size, rooms[0])
   for at in 1..rooms.size { layout.slice(rooms[at - 1], rooms[at], :vertical, 30) }
+  layout
+}
+
+pub const landing = 4
+pub const bathroom = 5
+
+// The same home, with a landing and a bathroom upstairs. The stairs rise from the hall.
+pub fn two_floors(wishes: List<Wish> = []) -> Brief {
+  upstairs: List<Room> = [
+    Room { name: "Landing", square_meters: 18, level: :upper },
+    Room { name: "Bathroom", square_meters: 18, is_private: true, level: :upper },
+  ]
+  Brief {
+    ..four_rooms(wishes),
+    rooms: four_rooms().rooms + upstairs,
+    stairs: Stairs { lower: hall, upper: landing },
+  }
+}
+
+// The quarters, under a floor that has one wall, `wall_at` from the west side.
+pub fn stacked(wall_at: Size = 30, west: Size = landing, east: Size = bathroom) -> Layout {
+  var layout = Layout(quarters().outline, 6, bedroom)
+  layout.slice(bedroom, deck, :vertical, 30)
+  layout.slice(bedroom, hall, :horizontal, 30)
+  layout.slice(deck, kitchen, :horizontal, 30)
+  layout.add_upper_floor(west)
+  layout.slice(west, east, :vertical, wall_at)
   layout
 }

@@ -2,6 +2,7 @@
 // find, but can't break a rule, since the sketch module has the last word.
 import ./brief { Brief, Room, Wish }
 import ./doors { connect, leads_indoors }
+import ./flight { flight_fits }
 import ./geometry { Rect, Side, door_width, lies_along, shared_wall }
 import ./layout { Layout }
 import ./sketch { has_flaw, is_flawless }
@@ -51,6 +52,11 @@ pub fn appraise(brief: Brief, layout: Layout) -> Appraisal {
   }
 
   if not lies_along(layout.rects[brief.entrance], layout.outline, brief.berth.dock) {
+    appraisal.add_fault()
+  }
+
+  if brief.stairs is some(stairs)
+      and not flight_fits(layout.rects[stairs.lower], layout.rects[stairs.upper]) {
     appraisal.add_fault()
   }
 

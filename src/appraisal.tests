@@ -1,5 +1,7 @@
 import random
-import ./samples { bedroom, deck, four_rooms, hall, kitchen, quarters }
+import ./samples {
+  bathroom, bedroom, deck, four_rooms, hall, kitchen, landing, quarters, stacked, two_floors,
+}
 import ./sketch { Sketch }
 import ./slicing { Slicing, outline_for }
 
@@ -9,6 +11,11 @@ test "only an essential wish is a fault when it's missed" {
   wish = Wish { room: hall, want: :faces_water }
   expect appraise(four_rooms([wish]), quarters()) == Appraisal { cost: missed_wish_cost }
   expect appraise(four_rooms([Wish { ..wish, is_essential: true }]), quarters()).faults == 1
+}
+
+test "stairs that don't fit are one fault" {
+  expect appraise(two_floors(), stacked()).faults == 0
+  expect appraise(two_floors(), stacked(west: bathroom, east: landing)).faults == 1
 }
 
 test "a thin room costs more than a missed wish" {

@@ -2,7 +2,8 @@
 import ./brief { Brief, Wish }
 import ./geometry { Rect, adjoin }
 
-// A door between two rooms. `from` is the one that a visitor comes to first.
+// A door between two rooms. `from` is the one that a visitor comes to first. The stairs count as a
+// door, from their lower room to their upper one.
 pub data Door { from: Size, to: Size }
 
 pub fn Door.joins(self, a: Size, b: Size) -> Bool {
@@ -22,18 +23,29 @@ spec fn is_public(brief: Brief, room: Int) -> Bool {
   brief.rooms.get(room) is some(found) and not found.is_private
 }
 
+pub fn Door.is_stairs(self, brief: Brief) -> Bool {
+  brief.stairs is some(stairs) and @from == stairs.lower and @to == stairs.upper
+}
+
 // Whether a door stands in a wall that its two rooms share, and that's long enough for it.
-pub spec fn fits(door: Door, rects: [Rect]) -> Bool {
+spec fn is_in_wall(door: Door, rects: [Rect]) -> Bool {
   door.from < rects.size and door.to < rects.size and adjoin(rects[door.from], rects[door.to])
 }
 
-pub spec fn all_fit(doors: [Door], rects: [Rect]) -> Bool {
-  every door in doors { fits(door, rects) }
+// Whether the stairs have a place is left to the sketch module, so that it's one flaw if they
+// don't.
+pub spec fn fits(brief: Brief, door: Door, rects: [Rect]) -> Bool {
+  is_in_wall(door, rects)
+    or (door.is_stairs(brief) and door.from < rects.size and door.to < rects.size)
+}
+
+pub spec fn all_fit(brief: Brief, doors: [Door], rects: [Rect]) -> Bool {
+  every door in doors { fits(brief, door, rects) }
 }
 
 // Whether any choice of doors at all could give a route to this room.
 pub spec fn is_reachable(brief: Brief, rects: [Rect], room: Int) -> Bool {
-  any route: List<Door> { all_fit(route, rects) and reaches(brief, route, room) }
+  any route: List<Door> { all_fit(brief, route, rects) and reaches(brief, route, room) }
 }
 
 // `doors` has one door for each room that can be reached, apart from the entrance.
@@ -47,7 +59,7 @@ pub fn connect(brief: Brief, rects: [Rect]) -> Access {
     if result.is_reached[room] { reaches(brief, result.doors, room) }
   }
 
-  claim every door in result.doors { fits(door, rects) }
+  claim every door in result.doors { fits(brief, door, rects) }
 
   // It gives up on a room only if no other choice of doors would reach it.
   claim every room in 0..rects.size { result.is_reached[room] == is_reachable(brief, rects, room) }
@@ -57,7 +69,7 @@ pub fn connect(brief: Brief, rects: [Rect]) -> Access {
   loop {
     // Every door on offer leads out of a room that has been reached, and isn't private.
     invariant every offer in offers { can_add(brief, rects, doors, offer.door) }
-    invariant all_fit(doors, rects) and reaches(brief, doors, newest)
+    invariant all_fit(brief, doors, rects) and reaches(brief, doors, newest)
 
     // Every room that's one door from those reached so far is on offer.
     invariant newest == brief.entrance or is_reached[brief.entrance]
@@ -112,10 +124,15 @@ fn update_offers(
       offers.push(Offer { door, awkwardness: awkwardness(brief, door) })
     }
   }
+
+  if brief.stairs is some(stairs) and stairs.lower == newest and not is_reached[stairs.upper] {
+    door = Door { from: newest, to: stairs.upper }
+    offers.push(Offer { door, awkwardness: awkwardness(brief, door) })
+  }
 }
 
 spec fn leads_on(brief: Brief, rects: [Rect], from: Size, to: Size) -> Bool {
-  is_public(brief, from) and fits(Door { from, to }, rects)
+  is_public(brief, from) and fits(brief, Door { from, to }, rects)
 }
 
 // Whether a room hasn't been reached, but could be with one more door.
@@ -130,7 +147,7 @@ spec fn is_on_offer(offers: [Offer], room: Size) -> Bool {
 
 spec fn stays_within(brief: Brief, rects: [Rect], route: [Door], is_reached: [Bool]) -> Bool {
   every room, is_within in is_reached {
-    if all_fit(route, rects) and reaches(brief, route, room) { is_within }
+    if all_fit(brief, route, rects) and reaches(brief, route, room) { is_within }
   }
 }
 
@@ -149,7 +166,7 @@ proof fn no_way_out(brief: Brief, rects: [Rect], route: [Door], is_reached: [Boo
 data Offer { door: Door, awkwardness: Int }
 
 spec fn can_add(brief: Brief, rects: [Rect], doors: [Door], door: Door) -> Bool {
-  fits(door, rects) and is_public(brief, door.from) and reaches(brief, doors, door.from)
+  fits(brief, door, rects) and is_public(brief, door.from) and reaches(brief, doors, door.from)
 }
 
 // A room below this size is more of a closet than a passage.
@@ -158,7 +175,9 @@ const passage_square_meters = 5
 fn awkwardness(brief: Brief, door: Door) -> Int {
   if leads_indoors(brief, door) { return 5 }
   if brief.wishes_to_adjoin(door.from, door.to) { return 0 }
-  if door.from == brief.entrance { return 1 }
+
+  // The head of the stairs is the upper floor's entrance.
+  if door.from == brief.entrance or brief.stairs?.upper == door.from { return 1 }
   if brief.rooms[door.from].square_meters >= passage_square_meters { 2 } else { 3 }
 }
 
@@ -170,7 +189,7 @@ pub fn leads_indoors(brief: Brief, door: Door) -> Bool {
 // Whether there's a door for this wish, if it asks for two rooms to adjoin and they do.
 pub spec fn has_wished_door(wish: Wish, rects: [Rect], doors: [Door]) -> Bool {
   :adjoins(other) = wish.want else return true
-  not fits(Door { from: wish.room, to: other }, rects) or any door in doors {
+  not is_in_wall(Door { from: wish.room, to: other }, rects) or any door in doors {
     (door.from == wish.room and door.to == other) or (door.from == other and door.to == wish.room)
   }
 }
@@ -181,8 +200,8 @@ pub fn add_wished_doors(brief: Brief, rects: [Rect], edit doors: List<Door>) {
     if reaches(brief, old doors, room) { reaches(brief, doors, room) }
   }
 
-  claim if every door in old doors { fits(door, rects) } {
-    every door in doors { fits(door, rects) }
+  claim if every door in old doors { fits(brief, door, rects) } {
+    every door in doors { fits(brief, door, rects) }
   }
 
   claim every wish in brief.wishes { has_wished_door(wish, rects, doors) }

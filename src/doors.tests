@@ -1,5 +1,7 @@
-import ./brief { Wish }
-import ./samples { bedroom, deck, four_rooms, hall, kitchen, quarters }
+import ./brief { Stairs, Wish }
+import ./samples {
+  bathroom, bedroom, deck, four_rooms, hall, kitchen, landing, quarters, stacked, two_floors,
+}
 
 test "the way to the deck goes around the private bedroom" {
   expect connect(four_rooms(), quarters().rects).doors == [
@@ -34,4 +36,16 @@ test "a wish adds no door where there is one, or where there's no wall" {
   var doors = connect(brief, quarters().rects).doors
   add_wished_doors(brief, quarters().rects, edit doors)
   expect doors.size == 3
+}
+
+test "the stairs are the only way up" {
+  doors = connect(two_floors(), stacked().rects).doors
+  expect doors.filter(door => door.to >= landing)
+    == [Door { from: hall, to: landing }, Door { from: landing, to: bathroom }]
+}
+
+test "no upstairs room is reached if the stairs are behind private rooms" {
+  var brief = Brief { ..two_floors(), stairs: Stairs { lower: deck, upper: landing } }
+  brief.rooms[kitchen].is_private = true
+  expect connect(brief, stacked().rects).is_reached == [true, true, true, false, false, false]
 }

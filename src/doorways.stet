@@ -5,16 +5,21 @@ import ./sketch { Sketch }
 // The door's hinge is at one end of the opening, and it sweeps the square `swing`.
 pub data Doorway { opening: Wall, hinge: Size, swing: Rect }
 
-// `inner` has a doorway for each of the sketch's doors, in the same order.
-pub data Doorways { front: Doorway, inner: List<Doorway> }
+// `inner` has a doorway for each of the sketch's doors, in the same order, and none for the stairs.
+pub data Doorways { front: Doorway, inner: List<Doorway?> }
 
 // Keeps each door clear of the labels and of the other doors, as far as the rooms allow.
 pub fn place(sketch: Sketch, scale: Size, labels: [Rect]) -> Doorways {
   rects = sketch.layout.rects.map(rect => rect.scaled(scale))
   entrance = rects[sketch.brief.entrance]
-  var taken = copy labels, inner = List<Doorway>()
+  var taken = copy labels, inner = List<Doorway?>()
   front = place_one(entrance.wall(sketch.brief.berth.dock), [entrance], scale, edit taken)
   for door in sketch.doors {
+    if door.is_stairs(sketch.brief) {
+      inner.push(none)
+      continue
+    }
+
     (from, to) = (rects[door.from], rects[door.to])
     wall = shared_wall(from, to) else panic("a sketch's doors stand in shared walls")
     inner.push(place_one(wall, [to, from], scale, edit taken))

@@ -18,9 +18,11 @@ test "each door is within its wall, and no two swings collide" {
     rects = sketch.layout.rects
     some(wall) =
       shared_wall(rects[door.from].scaled(6), rects[door.to].scaled(6)) else panic("no wall")
-    doorway = doorways.inner[at]
+    doorway = doorways.inner[at] else panic("no doorway")
     expect doorway.opening.axis == wall.axis and doorway.opening.at == wall.at
     expect wall.from < doorway.opening.from and doorway.opening.to < wall.to
-    expect doorways.inner[..at].all(other => common_area(other.swing, doorway.swing) == 0)
+    expect doorways.inner[..at]
+      .filter_map(other => other)
+      .all(other => common_area(other.swing, doorway.swing) == 0)
   }
 }

@@ -60,7 +60,8 @@ pub fn FloorPlan.mark_for(self, sketch: Sketch, wish: Wish) -> (Int, Int)? {
   side = match wish.want {
     :avoids(_) | :overlies(_) => return none
     :adjoins(other) => {
-      opening = @doorways.inner[sketch.wished_door(wish, other)].opening
+      opening = @doorways.inner[sketch.wished_door(wish, other)]?.opening
+        else panic("rooms that adjoin are on one floor")
       return position(opening, opening.middle(), 0)
     }
     :faces_dock => sketch.brief.berth.dock
@@ -80,9 +81,10 @@ pub fn FloorPlan.draw(self, brief: Brief) -> Html {
     }
   }
 
+  doors = @doorways.inner.filter_map(doorway => doorway).map(draw_door)
   """
     {floors}<g fill='none' stroke='{ink}' stroke-linecap='round'>
-    {walls}{@draw_windows(brief)}{draw_door(@doorways.front)}{@doorways.inner.map(draw_door)}</g>
+    {walls}{@draw_windows(brief)}{draw_door(@doorways.front)}{doors}</g>
     {@labels.map(label => label.draw())}
     """
 }

@@ -98,6 +98,7 @@ fn describe_flaw(brief: Brief, flaw: Flaw) -> Text {
   match flaw {
     :missed(wish) => "it missed \"{brief.describe(brief.wishes[wish])}\""
     :entrance_off_dock => "{brief.rooms[brief.entrance].name} wasn't on the dock"
+    :no_place_for_stairs => "the stairs didn't fit"
     :too_narrow(room) => "{brief.rooms[room].name} was narrower than a door"
     :unreachable(room) => "{brief.rooms[room].name} couldn't be reached through shared rooms"
   }

@@ -2,6 +2,7 @@
 // search that proposes layouts doesn't have to be trusted.
 import ./brief { Brief, Wish, fulfills }
 import ./doors { Door, add_wished_doors, connect, fits, has_wished_door, is_reachable, reaches }
+import ./flight { flight_fits, has_place }
 import ./geometry { Rect, door_width, lies_along }
 import ./layout { Layout }
 
@@ -14,15 +15,20 @@ pub type Sketch {
 }
   claim @layout.rects.size == @brief.rooms.size and @verdicts.size == @brief.wishes.size
 
-  // Every room is there, and is at least as wide as a door.
+  // Every room is there, on its own floor, and is at least as wide as a door.
+  claim every room, rect in @layout.rects { rect.level == @brief.rooms[room].level }
   claim every rect in @layout.rects { rect.width() >= door_width and rect.height() >= door_width }
 
   // The entrance has a wall on the dock, for the front door.
   claim lies_along(@layout.rects[@brief.entrance], @layout.outline, @brief.berth.dock)
 
-  // Every room can be reached, through real doors, without passing through a private room.
+  // The stairs have a place that's inside both of their rooms.
+  claim not has_flaw(@brief, @layout, :no_place_for_stairs)
+
+  // Every room can be reached, by real doors and the stairs, without passing through a private
+  // room.
   claim every room in 0..@brief.rooms.size { reaches(@brief, @doors, room) }
-  claim every door in @doors { fits(door, @layout.rects) }
+  claim every door in @doors { fits(@brief, door, @layout.rects) }
 
   // Rooms that adjoin as was wished have a door between them.
   claim every wish in @brief.wishes { has_wished_door(wish, @layout.rects, @doors) }
@@ -34,7 +40,12 @@ pub type Sketch {
   claim every at, wish in @brief.wishes { @verdicts[at] == fulfills(@layout, @brief.berth, wish) }
 
 // A reason why a layout can't be offered. Each holds the position of its room or wish.
-pub type Flaw = too_narrow(Size) | entrance_off_dock | unreachable(Size) | missed(Size)
+pub type Flaw =
+  | too_narrow(Size)
+  | entrance_off_dock
+  | no_place_for_stairs
+  | unreachable(Size)
+  | missed(Size)
 
 pub data Rejection { flaws: List<Flaw> }
 
@@ -44,6 +55,10 @@ pub spec fn has_flaw(brief: Brief, layout: Layout, flaw: Flaw) -> Bool {
       and (rect.right - rect.left < door_width or rect.bottom - rect.top < door_width)
     :entrance_off_dock =>
       not fulfills(layout, brief.berth, Wish { room: brief.entrance, want: :faces_dock })
+    :no_place_for_stairs => brief.stairs is some(stairs)
+      and not (layout.rects.get(stairs.lower) is some(lower)
+        and layout.rects.get(stairs.upper) is some(upper)
+        and has_place(lower, upper))
     :unreachable(room) => room < layout.rects.size and not is_reachable(brief, layout.rects, room)
     :missed(at) => brief.wishes.get(at) is some(wish)
       and wish.is_essential
@@ -54,6 +69,7 @@ pub spec fn has_flaw(brief: Brief, layout: Layout, flaw: Flaw) -> Bool {
 // Whether a layout keeps every rule, given the right doors.
 pub spec fn is_flawless(brief: Brief, layout: Layout) -> Bool {
   not has_flaw(brief, layout, :entrance_off_dock)
+    and not has_flaw(brief, layout, :no_place_for_stairs)
     and (every at in 0..brief.wishes.size { not has_flaw(brief, layout, :missed(at)) })
     and every room in 0..layout.rects.size {
       not has_flaw(brief, layout, :too_narrow(room))
@@ -64,6 +80,7 @@ pub spec fn is_flawless(brief: Brief, layout: Layout) -> Bool {
 // Picks the layout's doors, or fails with all of its flaws.
 pub fn Sketch.new(brief: Brief, layout: Layout) -> Sketch {
   require layout.rects.size == brief.rooms.size
+  require every room, rect in layout.rects { rect.level == brief.rooms[room].level }
   claim if succeeds { result.brief == brief and result.layout == layout }
 
   // A good layout is never turned down, and each reason that's given for a bad one is true.
@@ -90,6 +107,7 @@ fn find_flaws(brief: Brief, layout: Layout, is_reached: [Bool], verdicts: [Bool]
       if wish.is_essential { verdicts[at] }
     })
       and lies_along(layout.rects[brief.entrance], layout.outline, brief.berth.dock)
+      and not has_flaw(brief, layout, :no_place_for_stairs)
       and every room, rect in layout.rects { is_reached[room] and not is_too_narrow(rect) }
   }
 
@@ -98,6 +116,7 @@ fn find_flaws(brief: Brief, layout: Layout, is_reached: [Bool], verdicts: [Bool]
       :too_narrow(room) => layout.rects.get(room) is some(rect) and is_too_narrow(rect)
       :entrance_off_dock =>
         not lies_along(layout.rects[brief.entrance], layout.outline, brief.berth.dock)
+      :no_place_for_stairs => has_flaw(brief, layout, flaw)
       :unreachable(room) => is_reached.get(room) == false
       :missed(at) => verdicts.get(at) == false and brief.wishes[at].is_essential
     }
@@ -110,6 +129,11 @@ fn find_flaws(brief: Brief, layout: Layout, is_reached: [Bool], verdicts: [Bool]
 
   if not lies_along(layout.rects[brief.entrance], layout.outline, brief.berth.dock) {
     flaws.push(:entrance_off_dock)
+  }
+
+  if brief.stairs is some(stairs)
+      and not flight_fits(layout.rects[stairs.lower], layout.rects[stairs.upper]) {
+    flaws.push(:no_place_for_stairs)
   }
 
   for room, rect in layout.rects {

@@ -1,5 +1,7 @@
 import ./brief { Wish }
-import ./samples { bedroom, deck, four_rooms, hall, kitchen, quarters }
+import ./samples {
+  bathroom, bedroom, deck, four_rooms, hall, kitchen, landing, quarters, stacked, two_floors,
+}
 
 test "a sketch may miss an ordinary wish, and says so" {
   brief = four_rooms([
@@ -30,5 +32,12 @@ test "a room that's narrower than a door is a flaw" {
   expect Sketch(four_rooms(), quarters(deck_depth: 8)).doors.size == 3
   expect Sketch(four_rooms(), quarters(deck_depth: 7)) fails Rejection {
     flaws: [:too_narrow(deck)],
+  }
+}
+
+test "a layout with no place for the stairs has just that flaw" {
+  expect Sketch(two_floors(), stacked(22, west: bathroom, east: landing)).doors.size == 5
+  expect Sketch(two_floors(), stacked(23, west: bathroom, east: landing)) fails Rejection {
+    flaws: [:no_place_for_stairs],
   }
 }

@@ -29,7 +29,7 @@ test "the faults are exactly the flaws that a sketch is refused for" (seed: u32)
     Wish { room: kitchen, want: :adjoins(deck), is_essential: true },
   ])
   for edit room in brief.rooms { room.square_meters = 1 + rng.below(20) }
-  layout = Slicing.random(4, edit rng).lay_out(brief, outline_for(brief))
+  layout = Slicing.random(brief, edit rng).lay_out(brief, outline_for(brief))
   var flaw_count = 0
   _ = Sketch(brief, layout) catch rejection { flaw_count = rejection.flaws.size }
   expect appraise(brief, layout).faults == flaw_count

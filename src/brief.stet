@@ -116,6 +116,11 @@ pub fn Berth.has_water_view(self, room: Rect, outline: Rect) -> Bool {
   @water.any(side => lies_along(room, outline, side))
 }
 
+// The total of one floor's rough sizes.
+pub fn Brief.square_meters_on(self, level: Level) -> Int {
+  @rooms.sum(room => if room.level == level { Int(room.square_meters) } else { 0 })
+}
+
 pub fn Brief.has_stairs_in(self, room: Size) -> Bool {
   @stairs is some(stairs) and (room == stairs.lower or room == stairs.upper)
 }

@@ -43,7 +43,7 @@ fn furthest_move(a: Rect, b: Rect) -> Int {
 fn layout_near(sizes: [Int], seed: u32, edit rng: Rng) -> Layout {
   var brief = four_rooms(), same_rng = random.new(seed)
   for at in 0..4 { brief.rooms[at].square_meters = sizes[at] + rng.below(10) }
-  Slicing.random(4, edit same_rng).lay_out(brief, outline_for(four_rooms()))
+  Slicing.random(brief, edit same_rng).lay_out(brief, outline_for(four_rooms()))
 }
 
 test "layouts whose walls are all within half a door of each other are one sketch" (seed: u32) {
@@ -150,7 +150,7 @@ fn differ_under_every_trade(brief: Brief, a: Layout, b: Layout) -> Bool {
 test "layouts are distinct just when trying every trade says so" (seed: u32) {
   var rng = random.new(seed)
   brief = random_home(edit rng)
-  var slicing = Slicing.random(brief.rooms.size, edit rng)
+  var slicing = Slicing.random(brief, edit rng)
   for _ in 0..10 {
     before = slicing.lay_out(brief, outline_for(brief))
     for _ in 0..rng.between(1, 3) { slicing.mutate(edit rng) }

@@ -123,7 +123,7 @@ fn anneal(
   priority: Priority,
   edit rng: Rng,
 ) -> Candidate {
-  var slicing = Slicing.random(brief.rooms.size, edit rng)
+  var slicing = Slicing.random(brief, edit rng)
   var best = evaluate(brief, precedents, slicing)
   var current = best.appraisal
   for step in 0..steps {

@@ -1,6 +1,6 @@
 import ./brief { Room, Want, Wish }
 import ./parse { parse }
-import ./samples { bedroom, deck, four_rooms, hall, kitchen }
+import ./samples { bathroom, bedroom, deck, four_rooms, hall, kitchen, two_floors }
 import ./sketch { Rejection }
 
 const quick = Plan { runs: 2, steps_per_room: 150 }
@@ -14,6 +14,16 @@ test "every wish is met when that's possible" {
   ])
   sketches = find_sketches(brief, Plan { ..quick, count: 2, seed: each(0..10) })
   expect sketches.map(sketch => sketch.wishes_met()) == [4, 4]
+}
+
+test "wishes across floors are met when that's possible" {
+  brief = two_floors([
+    Wish { room: bathroom, want: :overlies(kitchen), is_essential: true },
+    Wish { room: bedroom, want: :avoids(bathroom) },
+    Wish { room: bathroom, want: :faces_water },
+  ])
+  sketches = find_sketches(brief, Plan { ..quick, count: 2, seed: each(0..10) })
+  expect sketches.map(sketch => sketch.wishes_met()) == [3, 3]
 }
 
 test "an ordinary wish gives way to an essential one" {
@@ -62,7 +72,7 @@ fn brief_with_planted_answer(room_count: Size, edit rng: Rng) -> Brief {
     })
 
     brief = Brief { ..four_rooms(), rooms }
-    layout = Slicing.random(room_count, edit rng).lay_out(brief, outline_for(brief))
+    layout = Slicing.random(brief, edit rng).lay_out(brief, outline_for(brief))
     _ = Sketch(brief, layout) catch _ { continue }
 
     var wishes = List<Wish>()
@@ -88,7 +98,7 @@ test "a layout is found for a tight brief that's known to have one" {
 fn arrangements_by_chance(brief: Brief, edit rng: Rng) -> List<Layout> {
   var found = List<Layout>()
   for _ in 0..300 {
-    layout = Slicing.random(brief.rooms.size, edit rng).lay_out(brief, outline_for(brief))
+    layout = Slicing.random(brief, edit rng).lay_out(brief, outline_for(brief))
     _ = Sketch(brief, layout) catch _ { continue }
     if found.all(earlier => are_distinct(brief, earlier, layout)) { found.push(layout) }
   }

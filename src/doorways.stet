@@ -1,12 +1,17 @@
 // Decides where each door stands along its wall, and which way it swings. All of this is in pixels.
-import ./geometry { Rect, Wall, door_width, shared_wall }
+import ./geometry { Level, Rect, Wall, door_width, shared_wall }
 import ./sketch { Sketch }
 
-// The door's hinge is at one end of the opening, and it sweeps the square `swing`.
+// The door's hinge is at one end of the opening, and it sweeps the square `swing`, on its floor.
 pub data Doorway { opening: Wall, hinge: Size, swing: Rect }
 
 // `inner` has a doorway for each of the sketch's doors, in the same order, and none for the stairs.
 pub data Doorways { front: Doorway, inner: List<Doorway?> }
+
+// One floor's doorways, with the front door first if it's there.
+pub fn Doorways.on(self, level: Level) -> List<Doorway> {
+  ([@front] + @inner.filter_map(doorway => doorway)).filter(doorway => doorway.swing.level == level)
+}
 
 // Keeps each door clear of the labels and of the other doors, as far as the rooms allow.
 pub fn place(sketch: Sketch, scale: Size, labels: [Rect]) -> Doorways {
@@ -61,11 +66,11 @@ fn strip_inside(room: Rect, wall: Wall, depth: Size) -> Rect {
   match wall.axis {
     :horizontal => {
       top = if wall.at == room.top { wall.at } else { wall.at - depth }
-      Rect { left: wall.from, top, right: wall.to, bottom: top + depth }
+      Rect { ..room, left: wall.from, top, right: wall.to, bottom: top + depth }
     }
     :vertical => {
       left = if wall.at == room.left { wall.at } else { wall.at - depth }
-      Rect { left, top: wall.from, right: left + depth, bottom: wall.to }
+      Rect { ..room, left, top: wall.from, right: left + depth, bottom: wall.to }
     }
   }
 }
@@ -73,7 +78,7 @@ fn strip_inside(room: Rect, wall: Wall, depth: Size) -> Rect {
 fn common_area(a: Rect, b: Rect) -> Int {
   width = min(a.right, b.right) - max(a.left, b.left)
   height = min(a.bottom, b.bottom) - max(a.top, b.top)
-  if width > 0 and height > 0 { width * height } else { 0 }
+  if a.level == b.level and width > 0 and height > 0 { width * height } else { 0 }
 }
 
 // How far the open door reaches to the east or south of its wall. It's negative for west or north.

@@ -1,9 +1,9 @@
-// Draws the home itself, with its north-west corner at the origin.
+// Draws each floor of the home itself, with its north-west corner at the origin.
 import markup
 import random { Rng }
 import ./brief { Berth, Brief, Room, Wish, fulfills }
 import ./doorways { Doorway, Doorways }
-import ./geometry { Rect, Side, Wall, lies_along }
+import ./geometry { Level, Rect, Side, Wall, lies_along }
 import ./lettering { Label, fit_label }
 import ./sketch { Sketch }
 import ./surroundings
@@ -71,28 +71,31 @@ pub fn FloorPlan.mark_for(self, sketch: Sketch, wish: Wish) -> (Int, Int)? {
   surroundings.outside(@outline, side, @rects[wish.room].wall(side).middle(), 20)
 }
 
-pub fn FloorPlan.draw(self, brief: Brief) -> Html {
-  var floors = List<Html>(), walls = List<Html>(), hand = random.new(1)
+pub fn FloorPlan.draw(self, brief: Brief, level: Level) -> Html {
+  var floors = List<Html>(), walls = List<Html>(), names = List<Html>(), hand = random.new(1)
   for at, room in brief.rooms {
     rect = @rects[at]
+    if rect.level != level { continue }
     floors.push(draw_floor(room, rect))
+    names.push(@labels[at].draw())
     for side in Side.all {
       walls.push(draw_wall(rect.wall(side), room.is_outdoor, edit hand))
     }
   }
 
-  doors = @doorways.inner.filter_map(doorway => doorway).map(draw_door)
+  doors = @doorways.on(level).map(draw_door)
   """
     {floors}<g fill='none' stroke='{ink}' stroke-linecap='round'>
-    {walls}{@draw_windows(brief)}{draw_door(@doorways.front)}{doors}</g>
-    {@labels.map(label => label.draw())}
+    {walls}{@draw_windows(brief, level)}{doors}</g>
+    {names}
     """
 }
 
 // Each indoor room has a window in the middle half of any wall that faces the water.
-fn FloorPlan.draw_windows(self, brief: Brief) -> List<Html> {
+fn FloorPlan.draw_windows(self, brief: Brief, level: Level) -> List<Html> {
   var windows = List<Html>()
   for at, rect in @rects {
+    if rect.level != level { continue }
     for side in brief.berth.water {
       if brief.rooms[at].is_outdoor or not lies_along(rect, @outline, side) { continue }
       wall = rect.wall(side)

@@ -14,7 +14,7 @@ test "a wish is marked in its door, or outside its wall" {
 
 test "only indoor rooms on the water have windows" {
   plan = FloorPlan(Sketch(four_rooms(), quarters()))
-  expect plan.draw(four_rooms()).text().count("class='window'") == 1
+  expect plan.draw(four_rooms(), :lower).text().count("class='window'") == 1
 }
 
 test "a door's arc turns about its hinge" {

@@ -70,7 +70,13 @@ fn extent(lines: [Text], font_size: Int, is_turned: Bool) -> (Int, Int) {
 pub fn Label.bounds(self) -> Rect {
   (x, y) = @room.center()
   (width, height) = extent(@lines, @font_size, @is_turned)
-  Rect { left: x - width / 2, top: y - height / 2, right: x + width / 2, bottom: y + height / 2 }
+  Rect {
+    ..@room,
+    left: x - width / 2,
+    top: y - height / 2,
+    right: x + width / 2,
+    bottom: y + height / 2,
+  }
 }
 
 pub fn Label.draw(self) -> Html {

@@ -1,12 +1,15 @@
-// Draws a sketch as an SVG page, with its plan on the left and the list of wishes on the right.
+// Draws a sketch as an SVG page, with each floor's plan on the left and the list of wishes on the
+// right.
 import markup
 import ./floor_plan { Floor, FloorPlan, ink }
+import ./geometry { Level }
 import ./lettering { font, text_width, wrap }
 import ./sketch { Sketch }
 import ./surroundings
 
 const margin = 28
 const header_height = 96
+const caption_height = 30
 const footer_height = 64
 const wrap_width = 274
 const text_left = 56
@@ -24,9 +27,17 @@ pub fn svg(sketch: Sketch, number: Int) -> Text {
   border = surroundings.depth
   (list, list_width, list_height) = draw_wishes(sketch)
   title = sketch.brief.title
-  list_left = 2 * margin + 2 * border + plan.outline.width()
+  levels: List<Level> = if sketch.layout.has_upper_floor { [:lower, :upper] } else { [:lower] }
+  plans_top = header_height + if levels.size > 1 { caption_height } else { 0 }
+  var plans = List<Html>(), list_left = margin
+  for level in levels {
+    if levels.size > 1 { plans.push(draw_caption(level, list_left, plans_top - 10)) }
+    plans.push(draw_plan(sketch, plan, level, list_left + border, plans_top + border))
+    list_left += 2 * border + plan.outline.width() + margin
+  }
+
   width = max(list_left + list_width, margin + text_width(title, 26)) + margin
-  footer_top = header_height + max(2 * border + plan.outline.height(), list_height)
+  footer_top = plans_top + max(2 * border + plan.outline.height(), list_height)
   height = footer_top + footer_height
   page: Html = """
     <svg xmlns='http://www.w3.org/2000/svg' width='{width}' height='{height}' viewBox='0 0 {width} {height}' font-family='{font}' fill='{ink}'>
@@ -34,10 +45,7 @@ pub fn svg(sketch: Sketch, number: Int) -> Text {
     <rect width='{width}' height='{height}' fill='#fbf8f1'/>
     <text x='{margin}' y='48' font-size='26' font-weight='bold'>{title}</text>
     <text x='{margin}' y='74' font-size='16' fill='{faint}'>Sketch {number} {tally(sketch)}. Not to scale.</text>
-    <g transform='translate({margin + border} {header_height + border})'>
-    {surroundings.draw(sketch.brief.berth, plan.outline, plan.doorways.front.opening)}
-    {plan.draw(sketch.brief)}{draw_marks(sketch, plan)}</g>
-    <g transform='translate({list_left} {header_height})' font-size='15'>
+    {plans}<g transform='translate({list_left} {plans_top})' font-size='15'>
     {list}</g>
     <g transform='translate({margin} {footer_top + 36})' font-size='13'>
     {draw_key()}</g>
@@ -47,10 +55,27 @@ pub fn svg(sketch: Sketch, number: Int) -> Text {
   page.xml()
 }
 
+fn draw_caption(level: Level, x: Int, y: Int) -> Html {
+  caption = if level == :lower { "Lower floor" } else { "Upper floor" }
+  "<text x='{x}' y='{y}' font-size='18' font-weight='bold'>{caption}</text>\n"
+}
+
+// Draws one floor and what lies around it, with its north-west corner at (x, y).
+fn draw_plan(sketch: Sketch, plan: FloorPlan, level: Level, x: Int, y: Int) -> Html {
+  front_door = if level == :lower { plan.doorways.front.opening } else { none }
+  """
+    <g transform='translate({x} {y})'>
+    {surroundings.draw(sketch.brief.berth, plan.outline, front_door)}
+    {plan.draw(sketch.brief, level)}{draw_marks(sketch, plan, level)}</g>
+
+    """
+}
+
 // Puts the number of each wish that's met at the place that meets it.
-fn draw_marks(sketch: Sketch, plan: FloorPlan) -> List<Html> {
+fn draw_marks(sketch: Sketch, plan: FloorPlan, level: Level) -> List<Html> {
   var marks = List<Html>()
   for at, wish in sketch.brief.wishes {
+    if plan.rects[wish.room].level != level { continue }
     if sketch.verdicts[at] and plan.mark_for(sketch, wish) is some((x, y)) {
       marks.push("{draw_number(at + 1, true, x, y)}\n")
     }

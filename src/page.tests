@@ -1,6 +1,6 @@
 import ./brief { Brief, Wish }
 import ./picture { read_figures }
-import ./samples { bedroom, deck, four_rooms, hall, quarters }
+import ./samples { bedroom, deck, four_rooms, hall, quarters, stacked, two_floors }
 
 test "the page marks each wish as met or missed" {
   brief = four_rooms([
@@ -23,6 +23,24 @@ test "each room is drawn where the layout has it" {
 test "the front door is drawn, and a door to each other room" {
   expect svg(Sketch(four_rooms(), quarters()), 1).count("class='door'") == 4
 }
+
+test "two floors stand side by side, each under its caption, and only one has a front door" {
+  page = svg(Sketch(two_floors(), stacked()), 1)
+  [_, lower, upper] = page.split_text(" floor</text>").list() else panic("expected two captions")
+  expect lower.ends_with(">Upper") and page.contains(">Lower floor<")
+  expect lower.contains("translate(116 214)") and upper.contains("translate(920 214)")
+  for (part, below, above) in [
+    ("'room'", 4, 2),
+    ("'door'", 4, 1),
+    ("'window'", 1, 2),
+    ("<polygon", 1, 0),
+    (">DOCK<", 1, 1),
+  ] {
+    expect (lower.count(part), upper.count(part)) == (below, above)
+  }
+}
+
+expect not svg(Sketch(four_rooms(), quarters()), 1).contains(" floor<")
 
 test "names can't add markup" {
   var brief = four_rooms([Wish { room: hall, want: :faces_dock }])

@@ -10,7 +10,8 @@ pub const depth = 88
 // The water between the home and the dock or a neighbor.
 const gap = 42
 
-pub fn draw(berth: Berth, home: Rect, front_door: Wall) -> Html {
+// An upper floor has no `front_door`, and so no gangway.
+pub fn draw(berth: Berth, home: Rect, front_door: Wall?) -> Html {
   var sides = List<Html>()
   for side in Side.all {
     if side == berth.dock { continue }
@@ -74,7 +75,7 @@ fn draw_neighbor(home: Rect, side: Side) -> Html {
   "<path d='{hull}' fill='#dedcd6' stroke='#c2bfb7'/>{draw_caption(home, side, "NEIGHBOR", "#77716a")}"
 }
 
-fn draw_dock(home: Rect, side: Side, front_door: Wall) -> Html {
+fn draw_dock(home: Rect, side: Side, front_door: Wall?) -> Html {
   length = home.wall(side).length()
   var planks = box_path(home, side, (length / 2 - 42, gap), (length / 2 + 42, depth))
   for out in 42..length / 2 + depth by 14 {
@@ -83,15 +84,24 @@ fn draw_dock(home: Rect, side: Side, front_door: Wall) -> Html {
     planks.add(box_path(home, side, (length / 2 - out, gap), (length / 2 - end, depth)))
   }
 
-  gangway = box_path(home, side, (front_door.from, 0), (front_door.to, gap))
-  var arrow = ""
-  for (aside, out) in [(-8, 28), (0, 14), (8, 28)] {
-    (x, y) = outside(home, side, front_door.middle() + aside, out)
-    arrow.add("{x},{y} ")
+  var arrow: Html = ""
+  if front_door is some(door) {
+    planks.add(box_path(home, side, (door.from, 0), (door.to, gap)))
+    arrow = draw_arrow(home, side, door)
   }
 
   """
-    <path d='{planks}{gangway}' fill='#cfae80' stroke='#a9865a'/>
-    <polygon points='{arrow}' fill='#5a3f1e'/>{draw_caption(home, side, "DOCK", "#4a3215")}
+    <path d='{planks}' fill='#cfae80' stroke='#a9865a'/>
+    {arrow}{draw_caption(home, side, "DOCK", "#4a3215")}
     """
+}
+
+fn draw_arrow(home: Rect, side: Side, front_door: Wall) -> Html {
+  var points = ""
+  for (aside, out) in [(-8, 28), (0, 14), (8, 28)] {
+    (x, y) = outside(home, side, front_door.middle() + aside, out)
+    points.add("{x},{y} ")
+  }
+
+  "<polygon points='{points}' fill='#5a3f1e'/>"
 }

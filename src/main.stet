@@ -65,6 +65,8 @@ fn run(options: Options) {
   if sketches.size < options.count {
     Console.print("Found only {sketches.size.with_noun("distinct sketch", "distinct sketches")}.")
   }
+
+  if enlargement(brief) is some(line) { Console.print(line) }
 }
 
 fn read_brief(file: cli.File) -> Brief {
@@ -92,6 +94,16 @@ fn summary(sketch: Sketch, number: Int) -> Text {
   }
 
   text
+}
+
+// Says so if one floor totals less than three quarters of the other.
+fn enlargement(brief: Brief) -> Text? {
+  if brief.stairs is none { return none }
+
+  (lower, upper) = (brief.square_meters_on(:lower), brief.square_meters_on(:upper))
+  (name, from, to) = if upper < lower { ("upper", upper, lower) } else { ("lower", lower, upper) }
+  if 4 * from >= 3 * to { return none }
+  "The {name} floor's rooms are enlarged from {from} to {to} square meters."
 }
 
 fn describe_flaw(brief: Brief, flaw: Flaw) -> Text {

@@ -210,3 +210,117 @@ test "--runs that's out of range is told the limit, and no file is touched" with
     }
   })
 }
+
+test "a home with two floors meets its essential wishes within and across them" with scenarios {
+  set_time_limit(120s)
+  with_tool(() => {
+    wishes = """
+      title: Slip 9
+      shape: 2 by 3
+      dock: south
+      water: north, west
+      room: Hall, 9, entrance
+      room: Living room, 26
+      room: Kitchen, 13
+      room: Deck, 12, outdoor
+      room: Utility, 4, private
+      room: Landing, 9, upstairs
+      room: Main bedroom, 16, private, upstairs
+      room: Kids room, 11, private, upstairs
+      room: Bathroom, 6, private, upstairs
+      room: Roof deck, 16, outdoor, upstairs
+      stairs: Hall, Landing
+      must: Kitchen adjoins Deck
+      must: Living room faces water
+      must: Main bedroom faces water
+      must: Bathroom overlies Kitchen
+      must: Main bedroom avoids Utility
+      """
+    lines = [1, 2, 3, 4].map(number => "sketch-{number}.svg meets 5 of 5 wishes\n")
+    expect run_on(wishes) == CommandResult { stdout: lines.join("") }
+  })
+}
+
+// The upper floor totals exactly three quarters of the lower, so the summary doesn't mention it.
+test "a room with the stairs is alike to no other" with scenarios {
+  with_tool(() => {
+    wishes = """
+      room: Hall, 32, entrance
+      room: Landing, 12, upstairs
+      room: Study, medium, upstairs
+      stairs: Landing, Hall
+      wish: Study avoids Hall
+      wish: Study overlies Hall
+      """
+    expect run_on(wishes) == found_only(3, "1 of 2 wishes\n  missed: Study avoids Hall")
+  })
+}
+
+test "the summary's last line says which floor is enlarged" with scenarios {
+  set_time_limit(120s)
+  with_tool(() => {
+    wishes = """
+      room: Hall, huge, entrance
+      room: Landing, large, upstairs
+      room: Bedroom 1, medium, private, upstairs
+      room: Bedroom 2, medium, private, upstairs
+      stairs: Hall, Landing
+      """
+    enlarged = "The lower floor's rooms are enlarged from 30 to 44 square meters.\n"
+    expect run_on(wishes, "-n 20")
+      == CommandResult { stdout: found_only(9, "0 of 0 wishes").stdout + enlarged }
+
+    expect run_on(hall + "room: Loft, 14, upstairs\nstairs: Hall, Loft", "-n 1").stdout == """
+      sketch-1.svg meets 0 of 0 wishes
+      The upper floor's rooms are enlarged from 14 to 20 square meters.
+
+      """
+  })
+}
+
+test "walls that only line up let rooms on different floors avoid each other" with scenarios {
+  with_tool(() => {
+    wishes = """
+      room: Hall, large, entrance
+      room: Kitchen, 16
+      room: Landing, large, upstairs
+      room: Bedroom, 16, private, upstairs
+      stairs: Hall, Landing
+      must: Bedroom overlies Kitchen
+      must: Bedroom avoids Hall
+      """
+    expect run_on(wishes) == found_only(2, "2 of 2 wishes")
+  })
+}
+
+test "the flight may fill the whole outline, and the near miss says if it's too long"
+    with scenarios {
+  with_tool(() => {
+    rooms = "room: Hall, 2, entrance\nroom: Loft, 2, upstairs\nstairs: Hall, Loft\n"
+    expect run_on("shape: 3 by 1\n" + rooms) == CommandResult {
+      stdout: "sketch-1.svg meets 0 of 0 wishes\nFound only 1 distinct sketch.\n",
+    }
+
+    expect run_on("shape: 14 by 5\n" + rooms) == CommandResult {
+      exit_code: 1,
+      stderr: "sketches: found no sketch, so saved nothing. A near miss failed because the stairs didn't fit\n",
+    }
+  })
+}
+
+test "floors can't adjoin, and need stairs between them" with scenarios {
+  with_tool(() => {
+    expect run_on(
+      hall + "room: Landing, large, upstairs\nstairs: Hall, Landing\nwish: Hall adjoins Landing"
+    )
+      == CommandResult {
+        exit_code: 2,
+        stderr: "sketches: wishes:4: rooms on different floors can't adjoin\n",
+      }
+
+    expect run_on(hall + "room: Loft, large, upstairs") == CommandResult {
+      exit_code: 2,
+      stderr: "sketches: wishes:2: Loft is upstairs, so a stairs: line has to name a room on each floor\n",
+    }
+  })
+}

@@ -1,7 +1,7 @@
 // Reads a brief from lines such as "room: Hall, small, entrance" and "must: Kitchen adjoins Deck".
 // README.md describes the format.
 import unicode
-import ./brief { Amount, Berth, Brief, Room, Shape, Want, Wish }
+import ./brief { Amount, Berth, Brief, Room, Shape, Stairs, Want, Wish }
 import ./geometry { Side, opposite }
 
 // `line` is none if the mistake is something that's missing.
@@ -15,8 +15,8 @@ table RoughSize | square_meters: Amount {
   huge          | 30
 }
 
-type Key = title | shape | dock | water | room | must | wish
-type Verb = adjoins | avoids | faces
+type Key = title | shape | dock | water | room | stairs | must | wish
+type Verb = adjoins | avoids | overlies | faces
 
 // A line that isn't blank or a comment.
 data Entry { line: Int, key: Key, value: Text }
@@ -31,6 +31,7 @@ pub fn parse(text: Str) -> Brief {
     title: setting(entries, :title)?.value else "Floating home",
     shape: parse_shape(setting(entries, :shape)),
     berth: parse_berth(setting(entries, :dock), setting(entries, :water)),
+    stairs: parse_stairs(entries, rooms),
     wishes: parse_wishes(entries.filter(entry => entry.key is :must | :wish), rooms),
     rooms,
     entrance,
@@ -60,7 +61,7 @@ fn parse_entries(text: Str) -> List<Entry> {
     (word, rest) = content.cut(':')
     key = Key.from_name(word.trim().lower_ascii()) else fail Mistake {
       line,
-      message: "a line begins with title:, shape:, dock:, water:, room:, must: or wish:",
+      message: "a line begins with title:, shape:, dock:, water:, room:, stairs:, must: or wish:",
     }
 
     value = (rest else "").trim()
@@ -129,6 +130,7 @@ fn parse_rooms(entries: [Entry]) -> (List<Room>, Size) {
       }
 
       if room.is_private { fail entry.mistake("the entrance can't be private") }
+      if room.level == :upper { fail entry.mistake("the entrance can't be upstairs") }
       entrance = rooms.size
     }
 
@@ -167,12 +169,40 @@ fn parse_room(entry: Entry) -> (Room, Bool) {
     match word.lower_ascii() {
       "private" => room.is_private = true
       "outdoor" => room.is_outdoor = true
+      "upstairs" => room.level = :upper
       "entrance" => is_entrance = true
-      else => fail entry.mistake("\"{word}\" isn't private, outdoor or entrance")
+      else => fail entry.mistake("\"{word}\" isn't private, outdoor, upstairs or entrance")
     }
   }
 
   (room, is_entrance)
+}
+
+fn parse_stairs(entries: [Entry], rooms: [Room]) -> Stairs? {
+  entry = setting(entries, :stairs) else {
+    at = try rooms.find_where(room => room.level == :upper)
+    listing = entries.filter(entry => entry.key == :room)[at]
+    fail listing.mistake(
+      "{rooms[at].name} is upstairs, so a stairs: line has to name a room on each floor"
+    )
+  }
+
+  ends = entry.value.split(',').map(name => named_room(entry, rooms, name.trim()))
+  if ends.size != 2 or rooms[ends[0]].level == rooms[ends[1]].level {
+    fail entry.mistake("the stairs join one room on each floor, as in \"stairs: Hall, Landing\"")
+  }
+
+  if ends.first_where(end => rooms[end].is_private) is some(end) {
+    fail entry.mistake("{rooms[end].name} is private, so it can't have the stairs")
+  }
+
+  (lower, upper) = if rooms[ends[0]].level == :lower {
+    (ends[0], ends[1])
+  } else {
+    (ends[1], ends[0])
+  }
+
+  Stairs { lower, upper }
 }
 
 fn find_room(rooms: [Room], name: Str) -> Size? {
@@ -222,6 +252,7 @@ fn parse_wish(entry: Entry, rooms: [Room]) -> Wish {
     want: Want = match verb {
       :adjoins => :adjoins(named_room(entry, rooms, object))
       :avoids => :avoids(named_room(entry, rooms, object))
+      :overlies => :overlies(named_room(entry, rooms, object))
       :faces => match object.lower_ascii().trim_prefix("the ") {
         "water" | "open water" => :faces_water
         "dock" => :faces_dock
@@ -233,10 +264,23 @@ fn parse_wish(entry: Entry, rooms: [Room]) -> Wish {
       fail entry.mistake("this wish needs two different rooms")
     }
 
+    if want is :adjoins(other) and rooms[other].level != rooms[room].level {
+      fail entry.mistake("rooms on different floors can't adjoin")
+    }
+
+    if want is :overlies(other)
+        and (rooms[room].level, rooms[other].level) is not (:upper, :lower) {
+      fail entry.mistake(
+        "only an upstairs room overlies another, which has to be on the lower floor"
+      )
+    }
+
     return Wish { room, want, is_essential: entry.key == :must }
   }
 
-  fail entry.mistake("a wish says that a room adjoins or avoids another, or faces water or dock")
+  fail entry.mistake(
+    "a wish says that a room adjoins, avoids or overlies another, or faces water or dock"
+  )
 }
 
 fn named_room(entry: Entry, rooms: [Room], name: Str) -> Size {

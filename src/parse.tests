@@ -77,7 +77,7 @@ test "a mistake is reported with its line" {
     ("room: Loft", "3: a room needs a name and a size"),
     ("room: , small", "3: a room needs a name and a size"),
     ("room: Loft, 10000", "3: a size is"),
-    ("room: Loft, 9, privat", "3: \"privat\" isn't private, outdoor or entrance"),
+    ("room: Loft, 9, privat", "3: \"privat\" isn't private, outdoor, upstairs or entrance"),
     ("room: DEN, 9", "3: DEN was already listed on line 2"),
     ("room: Hall of Faces, 9", "3: a room's name can't have \"Faces\""),
     ("room: Loft, 9, entrance", "3: Hall is already the entrance"),
@@ -88,6 +88,46 @@ test "a mistake is reported with its line" {
     ("wish: Hall adjoins Den\nmust: Den adjoins Hall", "4: this was already asked for on line 3"),
   ] {
     expect complaint(lines).first_bytes(expected.size) == expected
+  }
+}
+
+const loft = "room: Loft, 9, Upstairs\n"
+
+test "the stairs name their rooms in either order, before or after they're listed" {
+  stairs = each("stairs: Den, Loft\n", "Stairs: LOFT ,den\n")
+  brief = parse(two_rooms + each(loft + stairs, stairs + loft) + "must: Loft overlies Hall")
+  expect brief.rooms.map(room => room.level) == [:lower, :lower, :upper]
+  expect brief.stairs == Stairs { lower: 1, upper: 2 }
+  expect brief.wishes == [Wish { room: 2, want: :overlies(0), is_essential: true }]
+}
+
+test "a mistake about the floors is reported with its line" {
+  joined = loft + "stairs: Hall, Loft\n"
+  for (lines, expected) in [
+    (loft, "3: Loft is upstairs, so a stairs: line"),
+    ("stairs: Hall, Den", "3: the stairs join one room on each floor"),
+    (loft + "stairs: Loft, Loft", "4: the stairs join one room on each floor"),
+    (loft + "stairs: Loft", "4: the stairs join one room on each floor"),
+    (loft + "stairs: Hall, Loft, Den", "4: the stairs join one room on each floor"),
+    (loft + "stairs: Hall, Attic", "4: no room is called \"Attic\""),
+    (loft + "room: WC, 3, private\nstairs: WC, Loft", "5: WC is private"),
+    ("room: WC, 3, private, upstairs\nstairs: Hall, WC", "4: WC is private"),
+    (joined + "stairs: Den, Loft", "5: stairs: was already given on line 4"),
+    (joined + "wish: Hall adjoins Loft", "5: rooms on different floors can't adjoin"),
+    (joined + "must: Loft adjoins Den", "5: rooms on different floors can't adjoin"),
+    (joined + "wish: Den overlies Loft", "5: only an upstairs room overlies"),
+    (joined + "wish: Loft overlies Loft", "5: only an upstairs room overlies"),
+    ("wish: Den overlies Hall", "3: only an upstairs room overlies"),
+    (joined + "wish: Loft overlies Den\nmust: Loft overlies Den", "6: this was already asked"),
+    (joined + "wish: Loft avoids Den\nwish: Den avoids Loft", "6: this was already asked"),
+    ("room: What Overlies, 9", "3: a room's name can't have \"Overlies\""),
+  ] {
+    expect complaint(lines).first_bytes(expected.size) == expected
+  }
+
+  expect parse("room: Den, 9\nroom: Loft, 9, entrance, upstairs\nstairs: Den, Loft") fails Mistake {
+    line: some(2),
+    message: "the entrance can't be upstairs",
   }
 }
 

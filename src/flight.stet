@@ -1,5 +1,6 @@
 // The stairs are one straight flight, which lies wholly inside a room on each floor.
-import ./geometry { Rect, common_part }
+import ./geometry { Rect, common_part, is_inside }
+import ./spots { spots }
 
 pub const flight_width = 8
 pub const flight_length = 24
@@ -14,13 +15,6 @@ pub spec fn is_flight_in(flight: Rect, a: Rect, b: Rect, scale: Int) -> Bool {
     and is_inside(flight, b)
 }
 
-spec fn is_inside(flight: Rect, room: Rect) -> Bool {
-  room.left <= flight.left
-    and flight.right <= room.right
-    and room.top <= flight.top
-    and flight.bottom <= room.bottom
-}
-
 pub spec fn has_place(a: Rect, b: Rect) -> Bool {
   any flight: Rect { is_flight_in(flight, a, b, 1) }
 }
@@ -31,4 +25,22 @@ pub fn flight_fits(a: Rect, b: Rect) -> Bool {
   well = common_part(a, b) else return false
   min(well.width(), well.height()) >= flight_width
     and max(well.width(), well.height()) >= flight_length
+}
+
+// The places to try for the flight in a picture, which include a clear one if there is any.
+pub fn places(a: Rect, b: Rect, scale: Size, obstacles: [Rect]) -> List<Rect> {
+  claim every flight in result { is_flight_in(flight, a, b, scale) }
+
+  well = common_part(a, b) else return []
+  (width, length) = (flight_width * scale, flight_length * scale)
+  spots(well, width, length, obstacles) + spots(well, length, width, obstacles)
+}
+
+// Whether one of the flight's long sides is against a wall of this room.
+pub fn runs_along_wall(flight: Rect, room: Rect) -> Bool {
+  if flight.width() < flight.height() {
+    flight.left == room.left or flight.right == room.right
+  } else {
+    flight.top == room.top or flight.bottom == room.bottom
+  }
 }

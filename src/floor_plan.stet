@@ -1,10 +1,11 @@
 // Draws each floor of the home itself, with its north-west corner at the origin.
 import markup
 import random { Rng }
-import ./brief { Berth, Brief, Room, Wish, fulfills }
+import ./brief { Berth, Brief, Room, Stairs, Wish, fulfills }
 import ./doorways { Doorway, Doorways }
-import ./geometry { Level, Rect, Side, Wall, lies_along }
-import ./lettering { Label, fit_label }
+import ./flight { is_flight_in, places, runs_along_wall }
+import ./geometry { Level, Rect, Side, Wall, common_area, lies_along }
+import ./lettering { Label, fit_label, fit_label_beside }
 import ./sketch { Sketch }
 import ./surroundings
 
@@ -22,9 +23,19 @@ fn floor_of(room: Room) -> Floor {
 }
 
 // Where everything goes, in pixels. `rects` and `labels` are in the order of the brief's rooms.
-pub data FloorPlan { outline: Rect, rects: List<Rect>, labels: List<Label>, doorways: Doorways }
+// There's one `flight`, for both floors.
+pub data FloorPlan {
+  scale: Size,
+  outline: Rect,
+  rects: List<Rect>,
+  labels: List<Label>,
+  doorways: Doorways,
+  flight: Rect? = none,
+}
 
 pub fn FloorPlan.new(sketch: Sketch) -> FloorPlan {
+  claim if sketch.brief.stairs is some(stairs) { result.has_flight_in(stairs) }
+
   outline = sketch.layout.outline
 
   // A large home gets a large picture, and a small one is magnified. So is one with a name that
@@ -34,7 +45,9 @@ pub fn FloorPlan.new(sketch: Sketch) -> FloorPlan {
     rects = sketch.layout.rects.map(rect => rect.scaled(scale))
     if fit_labels(sketch.brief.rooms, rects) is some(labels) {
       placed = doorways.place(sketch, scale, labels.map(label => label.bounds()))
-      return FloorPlan { outline: outline.scaled(scale), rects, labels, doorways: placed }
+      plan = FloorPlan { scale, outline: outline.scaled(scale), rects, labels, doorways: placed }
+      stairs = sketch.brief.stairs else return plan
+      return plan.with_flight(sketch, stairs)
     }
 
     scale += scale / 4
@@ -45,6 +58,80 @@ fn fit_labels(rooms: [Room], rects: [Rect]) -> List<Label>? {
   var labels = List<Label>()
   for at, room in rooms { labels.push(try fit_label(room.name, rects[at])) }
   labels
+}
+
+spec fn FloorPlan.has_flight_in(self, stairs: Stairs) -> Bool {
+  @flight is some(flight)
+    and @rects.get(stairs.lower) is some(lower)
+    and @rects.get(stairs.upper) is some(upper)
+    and is_flight_in(flight, lower, upper, @scale)
+}
+
+// Tries the flight in each of its places, with the names and doors moved out of its way. It keeps
+// the plan where they're least blocked, and then the one that's least awkward.
+fn FloorPlan.with_flight(self, sketch: Sketch, stairs: Stairs) -> FloorPlan {
+  claim result.has_flight_in(stairs)
+
+  flights = places(@rects[stairs.lower], @rects[stairs.upper], @scale, @obstacles())
+  var best: FloorPlan? = none, least = (Int.max_value(), 0)
+  for flight in flights.sorted_by(flight => @off_wall_cost(stairs, flight)) {
+    // A large room has many places, and none of the rest could do better.
+    if least <= (0, @off_wall_cost(stairs, flight)) { break }
+
+    plan = @cleared_for(sketch, stairs, flight)
+    clash = plan.clash_with(stairs, flight, @labels)
+    if clash < least {
+      best = plan
+      least = clash
+    }
+  }
+
+  best else panic("a sketch has a place for its stairs")
+}
+
+// What's best kept clear, on both floors.
+fn FloorPlan.obstacles(self) -> List<Rect> {
+  @labels.map(label => label.padded_bounds())
+    + @doorways.all().flat_map(doorway => [doorway.approach(), doorway.doorsteps()])
+}
+
+fn FloorPlan.cleared_for(self, sketch: Sketch, stairs: Stairs, flight: Rect) -> FloorPlan {
+  claim result.flight == flight and result.rects == @rects and result.scale == @scale
+
+  var labels = copy @labels
+  for room in [stairs.lower, stairs.upper] {
+    if common_area(labels[room].padded_bounds(), flight.on(@rects[room].level)) > 0
+        and fit_label_beside(sketch.brief.rooms[room].name, @rects[room], flight) is some(label) {
+      labels[room] = label
+    }
+  }
+
+  placed = doorways.place(sketch, @scale, labels.map(label => label.bounds()), flight)
+  FloorPlan { ..self, labels, doorways: placed, flight }
+}
+
+// Awkwardness is in square pixels of overlap, and these are worth as much.
+const shrunk_name_cost = 60
+
+fn FloorPlan.off_wall_cost(self, stairs: Stairs, flight: Rect) -> Int {
+  8 * @scale * @scale
+    * [stairs.lower, stairs.upper].count(room => not runs_along_wall(flight, @rects[room]))
+}
+
+// How much of the names and doors the flight covers, and how awkward it is otherwise. `centered`
+// has the labels as they'd be with no flight.
+fn FloorPlan.clash_with(self, stairs: Stairs, flight: Rect, centered: [Label]) -> (Int, Int) {
+  doors = @doorways.all()
+  var blocked = doors.sum(door => door.clash_with(flight).0)
+  var awkward = doors.sum(door => door.clash_with(flight).1) + @off_wall_cost(stairs, flight)
+  for room in [stairs.lower, stairs.upper] {
+    name = @labels[room].bounds()
+    blocked += common_area(name, flight.on(name.level))
+    awkward += doors.sum(door => common_area(name, door.swing))
+    awkward += shrunk_name_cost * (centered[room].font_size - @labels[room].font_size).pow(2)
+  }
+
+  (blocked, awkward)
 }
 
 // The first of the water's sides that a room lies along.
@@ -83,7 +170,9 @@ pub fn FloorPlan.draw(self, brief: Brief, level: Level) -> Html {
     }
   }
 
-  doors = @doorways.on(level).map(draw_door)
+  if @flight is some(flight) { floors.push(draw_flight(flight)) }
+
+  doors = @doorways.all().filter(doorway => doorway.swing.level == level).map(draw_door)
   """
     {floors}<g fill='none' stroke='{ink}' stroke-linecap='round'>
     {walls}{@draw_windows(brief, level)}{doors}</g>
@@ -118,6 +207,24 @@ fn draw_floor(room: Room, rect: Rect) -> Html {
   var planks = ""
   for y in rect.top + 12..rect.bottom by 12 { planks.add("M{rect.left} {y}H{rect.right}") }
   "{floor}<path d='{planks}' stroke='#c9a76a' opacity='0.45'/>\n"
+}
+
+const tread_count = 12
+
+fn draw_flight(flight: Rect) -> Html {
+  side = flight.wall(if flight.width() < flight.height() { :west } else { :north })
+  breadth = min(flight.width(), flight.height())
+  var treads = ""
+  for tread in 1..tread_count {
+    along = side.from + side.length() * tread / tread_count
+    treads.add("M{point(side, along, 0)}L{point(side, along, breadth)}")
+  }
+
+  """
+    <rect class='stairs' x='{flight.left}' y='{flight.top}' width='{flight.width()}' height='{flight.height()}' fill='#f1ede2' stroke='{ink}' stroke-width='1.2'/>
+    <path class='treads' d='{treads}' stroke='{ink}' stroke-width='0.8' opacity='0.6'/>
+
+    """
 }
 
 // Draws a line that bows and overshoots a little, so that nobody takes it for a measured plan.

@@ -1,4 +1,6 @@
-import ./samples { bedroom, deck, four_rooms, hall, kitchen, quarters }
+import ./samples {
+  bathroom, bedroom, deck, four_rooms, hall, kitchen, landing, quarters, stacked, two_floors,
+}
 
 test "a wish is marked in its door, or outside its wall" {
   wishes: List<Wish> = [
@@ -26,4 +28,22 @@ test "a door's arc turns about its hinge" {
   expect draw_door(Doorway { opening, hinge: 90, swing })
     .text()
     .contains("M20 100A70 70 0 0 0 90 170")
+}
+
+test "the flight takes its only place, and the names make way" {
+  plan = FloorPlan(Sketch(two_floors(), stacked(22, west: bathroom, east: landing)))
+  flight = plan.flight else panic("no flight")
+  expect (flight.left, flight.right, flight.height()) == (220, 300, 240)
+  for label in plan.labels {
+    expect common_area(label.bounds(), flight.on(label.bounds().level)) == 0
+  }
+}
+
+test "where there's space, the flight is along a wall and clear of the doors and names" {
+  plan = FloorPlan(Sketch(two_floors(), stacked()))
+  flight = plan.flight else panic("no flight")
+  expect runs_along_wall(flight, plan.rects[hall]) and runs_along_wall(flight, plan.rects[landing])
+  expect plan.doorways.all().all(door => door.clash_with(flight) == (0, 0))
+  expect plan.labels.all(label => label.font_size == 17)
+  expect plan.clash_with(Stairs { lower: hall, upper: landing }, flight, plan.labels).0 == 0
 }

@@ -30,6 +30,7 @@ pub table opposite(side: Side) -> Side {
 
 pub fn Rect.width(self) -> Size { @right - @left }
 pub fn Rect.height(self) -> Size { @bottom - @top }
+pub fn Rect.area(self) -> Int { Int(@width()) * @height() }
 pub fn Rect.is_empty(self) -> Bool { @left == @right or @top == @bottom }
 pub fn Rect.center(self) -> (Size, Size) { ((@left + @right) / 2, (@top + @bottom) / 2) }
 pub fn Wall.length(self) -> Size { @to - @from }
@@ -38,6 +39,12 @@ pub fn Wall.middle(self) -> Size { (@from + @to) / 2 }
 pub fn Rect.scaled(self, scale: Size) -> Rect {
   (left, right) = (@left * scale, @right * scale)
   Rect { left, top: @top * scale, right, bottom: @bottom * scale, level: @level }
+}
+
+// It stops at the grid's west and north edges.
+pub fn Rect.grown(self, across: Size, down: Size) -> Rect {
+  (left, top) = (max(@left - across, 0), max(@top - down, 0))
+  Rect { ..self, left, top, right: @right + across, bottom: @bottom + down }
 }
 
 pub fn Rect.on(self, level: Level) -> Rect { Rect { ..self, level } }
@@ -54,6 +61,14 @@ pub fn Rect.wall(self, side: Side) -> Wall {
 // Whether a rectangle has this cell, seen from above.
 pub spec fn covers(rect: Rect, x: Int, y: Int) -> Bool {
   rect.left <= x < rect.right and rect.top <= y < rect.bottom
+}
+
+// Whether all of `part` is within `whole`, seen from above.
+pub spec fn is_inside(part: Rect, whole: Rect) -> Bool {
+  whole.left <= part.left
+    and part.right <= whole.right
+    and whole.top <= part.top
+    and part.bottom <= whole.bottom
 }
 
 // Whether the two cells on either side of a wall, at one point along it, are one in each room.
@@ -88,6 +103,11 @@ pub fn common_part(a: Rect, b: Rect) -> Rect? {
   } else {
     none
   }
+}
+
+// How much two things on the same floor are in each other's way.
+pub fn common_area(a: Rect, b: Rect) -> Int {
+  if a.level == b.level and common_part(a, b) is some(part) { part.area() } else { 0 }
 }
 
 // Returns the wall between two rooms, or none if they're apart, on different floors, or only their

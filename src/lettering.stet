@@ -25,8 +25,8 @@ pub fn wrap(text: Str, width: Int, font_size: Int) -> List<Text> {
   wrapping.at_spaces(text, F64(width), word => F64(text_width(word, font_size)))
 }
 
-// A name in the middle of a room. One that's turned reads from the bottom up.
-pub type Label { lines: List<Text>, font_size: Int, is_turned: Bool, room: Rect }
+// A name in the middle of a room, or of a part of one. One that's turned reads from the bottom up.
+pub type Label { lines: List<Text>, pub readonly font_size: Int, is_turned: Bool, room: Rect }
   claim @font_size >= smallest_font_size and fits(extent(@lines, @font_size, @is_turned), @room)
 
 const largest_font_size = 17
@@ -39,6 +39,20 @@ pub fn fit_label(name: Str, room: Rect) -> Label? {
   turned = largest_label(name, room, is_turned: true)
   level = largest_label(name, room, is_turned: false) else return turned
   if turned is some(label) and label.font_size > level.font_size + 3 { label } else { level }
+}
+
+// Fits a name into whichever part of the room, to one side of an obstacle, takes the largest
+// letters.
+pub fn fit_label_beside(name: Str, room: Rect, obstacle: Rect) -> Label? {
+  parts = [
+    Rect { ..room, right: obstacle.left },
+    Rect { ..room, left: obstacle.right },
+    Rect { ..room, bottom: obstacle.top },
+    Rect { ..room, top: obstacle.bottom },
+  ]
+  parts
+    .filter_map(part => fit_label(name, part))
+    .max_by(label => (label.font_size, not label.is_turned, label.room.area()))
 }
 
 fn largest_label(name: Str, room: Rect, is_turned: Bool) -> Label? {
@@ -78,6 +92,9 @@ pub fn Label.bounds(self) -> Rect {
     bottom: y + height / 2,
   }
 }
+
+// The same, with the space that the label likes to have around it.
+pub fn Label.padded_bounds(self) -> Rect { @bounds().grown(padding, padding) }
 
 pub fn Label.draw(self) -> Html {
   (x, y) = @room.center()

@@ -140,7 +140,7 @@ fn FloorPlan.water_side(self, berth: Berth, room: Size) -> Side? {
 }
 
 // Where to mark a wish that's met: in the door between two rooms, or just outside the wall that
-// has the view. Rooms that avoid each other have nothing to mark.
+// has the view. Rooms that avoid each other have nothing to mark, and stack_marks has "overlies".
 pub fn FloorPlan.mark_for(self, sketch: Sketch, wish: Wish) -> (Int, Int)? {
   proved require sketch.brief.wishes.has(wish), fulfills(sketch.layout, sketch.brief.berth, wish)
 

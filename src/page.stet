@@ -5,6 +5,7 @@ import ./floor_plan { Floor, FloorPlan, ink }
 import ./geometry { Level }
 import ./lettering { font, text_width, wrap }
 import ./sketch { Sketch }
+import ./stack_marks
 import ./surroundings
 
 const margin = 28
@@ -79,6 +80,11 @@ fn draw_marks(sketch: Sketch, plan: FloorPlan, level: Level) -> List<Html> {
     if sketch.verdicts[at] and plan.mark_for(sketch, wish) is some((x, y)) {
       marks.push("{draw_number(at + 1, true, x, y)}\n")
     }
+  }
+
+  for mark in stack_marks.place(sketch, plan) {
+    (x, y) = mark.spot.center()
+    if mark.spot.level == level { marks.push("{draw_number(mark.wish + 1, true, x, y)}\n") }
   }
 
   marks

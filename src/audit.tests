@@ -1,22 +1,23 @@
 // Goes from a generated meeting's text to its SVG pages, and checks the spec's rules on what's
 // drawn. It judges only by what a buyer can see, and uses none of the program's geometry.
 import random
-import ./meetings { ListedRoom, Meeting, Request, random_meeting, sides }
+import ./meetings { ListedRoom, Meeting, Request, random_meeting, random_two_floor_meeting, sides }
 import ./page
 import ./parse { parse }
-import ./picture { Box, Figure, contact, overlap, read_figures }
+import ./picture { Box, Figure, common, contact, overlap, read_figures }
 import ./search { Plan, find_sketches }
 import ./sketch { Rejection }
 
 // `floors` has the floor that bears each of the meeting's names, and `rooms` has its extent. The
 // front door is the first of `doors`. `words` leaves out the numbers that are printed on discs.
+// `outlines` has the lower floor's, and then any upper floor's.
 data Drawing {
   meeting: Meeting,
   figures: List<Figure>,
   words: List<Figure>,
   floors: List<Figure>,
   rooms: List<Box>,
-  outline: Box,
+  outlines: List<Box>,
   doors: List<Figure>,
 }
 
@@ -30,16 +31,34 @@ fn Drawing.new(meeting: Meeting, svg: Str) -> Drawing {
 
   floors = meeting.rooms.map(room => unnamed[labels.find(room.name) else panic("no label")])
   rooms = floors.map(floor => floor.box())
-  var outline = rooms[0]
-  for room in rooms {
-    outline = Box.spanning(
-      (min(outline.left, room.left), min(outline.top, room.top)),
-      (max(outline.right, room.right), max(outline.bottom, room.bottom)),
-    )
+  var outlines = List<Box>()
+  for is_upstairs in [false, true] {
+    var outline: Box? = none
+    for at, room in rooms {
+      if meeting.rooms[at].is_upstairs == is_upstairs { outline = around(room, outline else room) }
+    }
+
+    if outline is some(box) { outlines.push(box) }
   }
 
   doors = figures.filter(figure => figure.get("class") == "door")
-  Drawing { meeting, figures, words, floors, rooms, outline, doors }
+  Drawing { meeting, figures, words, floors, rooms, outlines, doors }
+}
+
+fn around(a: Box, b: Box) -> Box {
+  Box.spanning(
+    (min(a.left, b.left), min(a.top, b.top)),
+    (max(a.right, b.right), max(a.bottom, b.bottom)),
+  )
+}
+
+fn Drawing.outline_of(self, part: Box) -> Box {
+  @outlines.first_where(outline => outline.holds(part)) else panic("it's on neither floor")
+}
+
+// Where part of either floor is in the home, measured from the north-west corner.
+fn Drawing.from_above(self, part: Box) -> Box {
+  part.moved(-@outline_of(part).left, -@outline_of(part).top)
 }
 
 // Reads the lines on a floor from the top down, or from the left if they're turned. No line may be
@@ -57,7 +76,7 @@ fn label_on(floor: Figure, words: [Figure]) -> Text {
 
 fn Drawing.door_width(self) -> Int { @doors[0].box().length() }
 fn Drawing.adjoin(self, a: Box, b: Box) -> Bool { contact(a, b) > @door_width() }
-fn Drawing.faces(self, room: Box, side: Str) -> Bool { @adjoin(room, @outline.edge(side)) }
+fn Drawing.faces(self, room: Box, side: Str) -> Bool { @adjoin(room, @outline_of(room).edge(side)) }
 fn Drawing.faces_water(self, room: Box) -> Bool { @meeting.water.any(side => @faces(room, side)) }
 
 fn Drawing.door_between(self, a: Box, b: Box) -> Box? {
@@ -65,16 +84,77 @@ fn Drawing.door_between(self, a: Box, b: Box) -> Box? {
 }
 
 fn Drawing.check_outline(self) {
-  expect @figures[0].box().holds(@outline)
-  expect @rooms.sum(room => room.area()) == @outline.area()
+  for outline in @outlines {
+    expect @figures[0].box().holds(outline)
+    expect @rooms.filter(room => outline.holds(room)).sum(room => room.area()) == outline.area()
+  }
+
   for at, room in @rooms {
     expect room.area() > 0 and not @rooms[..at].any(other => overlap(room, other))
   }
 
   // The outline has the meeting's shape, apart from rounding that's well under a door's width.
   (across, down) = @meeting.shape
-  skew = @outline.width() * down - @outline.height() * across
+  skew = @outlines[0].width() * down - @outlines[0].height() * across
   expect skew.abs() < max(across, down) * @door_width() / 4
+}
+
+// The floors are the same size and side by side, and each has its caption above it.
+fn Drawing.check_captions(self) {
+  captions = @words.filter(word => word.text.ends_with(" floor"))
+  [lower, upper] = @outlines else {
+    expect captions.is_empty()
+    return
+  }
+
+  expect upper == lower.moved(upper.left - lower.left, 0) and upper.left > lower.right + 2 * 88
+  expect captions.map(caption => caption.text) == ["Lower floor", "Upper floor"]
+  for at, caption in captions {
+    expect @beyond(@outlines[at], "north", 130).grown(88, 0).holds(caption.ink())
+    expect @words.count(word => overlap(word.ink(), caption.ink())) == 1
+  }
+}
+
+fn Drawing.flights(self) -> List<Figure> {
+  @figures.filter(figure => figure.get("class") == "stairs")
+}
+
+// Whether the stairs lead from one room to the other.
+fn Drawing.has_flight_between(self, a: Box, b: Box) -> Bool {
+  @flights() is [lower, upper] and a.holds(lower.box()) and b.holds(upper.box())
+}
+
+fn Drawing.check_flight(self) {
+  expect @flights().size == @meeting.stairs.size
+  [lower, upper] = @flights() else return
+  (a, b) = (@rooms[@meeting.stairs[0]], @rooms[@meeting.stairs[1]])
+  expect @has_flight_between(a, b) or @has_flight_between(b, a)
+  expect @from_above(lower.box()) == @from_above(upper.box())
+
+  // A door's opening is drawn 70 cm wide.
+  expect 7 * lower.box().length() == 24 * @door_width()
+  expect 3 * lower.box().area() == lower.box().length().pow(2)
+  for flight in [lower, upper] {
+    expect @floors.all(
+      floor => floor.layer < flight.layer or not overlap(floor.box(), flight.box())
+    )
+    treads = @figures[flight.layer + 1]
+    expect treads.get("d").count("M") >= 8 and flight.box().holds(treads.box())
+    expect 3 * treads.box().length() == flight.box().length()
+  }
+}
+
+// The names, the doors' openings and the squares that the doors sweep.
+fn Drawing.names_and_doors(self) -> List<Box> {
+  names = @words.filter(word => @rooms.any(room => room.holds(word.box()))).map(word => word.ink())
+  names + @doors.flat_map(door => {
+    opening = if door.box().height() == 0 { door.box().grown(0, 1) } else { door.box().grown(1, 0) }
+    [opening, around(door.box(), @figures[door.layer + 1].box())]
+  })
+}
+
+fn Drawing.is_flight_clear(self) -> Bool {
+  @names_and_doors().all(thing => @flights().all(flight => not overlap(thing, flight.box())))
 }
 
 // The color of the swatch that the page's key explains by this word.
@@ -126,8 +206,10 @@ fn Drawing.check_walls(self) {
 
     // A wall shows against every floor, and each door paints out the walls that it stands in.
     expect wall.get("stroke") == @figures[0].get("fill")
-    expect @floors.all(floor => floor.layer < wall.layer)
-    expect @doors.all(door => {
+    nearby = @outlines.first_where(outline => outline.grown(6, 6).holds(wall.box(end: 2)))
+      else panic("a stray wall")
+    expect @floors.all(floor => floor.layer < wall.layer or not nearby.holds(floor.box()))
+    expect @doors.filter(door => nearby.holds(door.box())).all(door => {
       door.layer > wall.layer
         and door.number("stroke-width") > wall.number("stroke-width")
         and door.get("stroke") == @key_color("shared")
@@ -137,7 +219,7 @@ fn Drawing.check_walls(self) {
 
 fn Drawing.check_doors(self) {
   front = @doors[0].box()
-  expect @outline.edge(@meeting.dock).holds(front) and @rooms[@meeting.entrance].holds(front)
+  expect @outlines[0].edge(@meeting.dock).holds(front) and @rooms[@meeting.entrance].holds(front)
   for door in @doors[1..] {
     expect door.box().length() == @door_width() and door.box().area() == 0
     expect @rooms.count(room => room.holds(door.box())) == 2
@@ -155,7 +237,7 @@ fn Drawing.check_doors(self) {
     for from, a in @rooms {
       if not reached.has(from) or @meeting.rooms[from].is_private { continue }
       for to, b in @rooms {
-        if @door_between(a, b) is not none { reached.add(to) }
+        if @door_between(a, b) is not none or @has_flight_between(a, b) { reached.add(to) }
       }
     }
   }
@@ -167,7 +249,11 @@ fn Drawing.meets(self, request: Request) -> Bool {
   room = @rooms[request.room]
   match request.ask {
     :adjoins(other) => @adjoin(room, @rooms[other])
+    :avoids(other) if @meeting.are_on_different_floors(request.room, other) =>
+      not overlap(@from_above(room), @from_above(@rooms[other]))
     :avoids(other) => contact(room, @rooms[other]) == 0
+    :overlies(other) => common(@from_above(room), @from_above(@rooms[other])) is some(both)
+      and min(both.width(), both.height()) > @door_width()
     :faces_water => @faces_water(room)
     :faces_dock => @faces(room, @meeting.dock)
   }
@@ -204,7 +290,10 @@ fn Drawing.check_wishes(self, number: Int) {
     lines = @figures[disc.layer + 3..].split_where(figure => figure.tag != "text")[0]
     expect lines.map(line => line.text).join(" ") == @meeting.words_for(request)
     expect lines.all(line => (line.get("font-weight") == "bold") == request.is_essential)
-    expect lines.all(line => is_reddish(line) == not is_met and line.box().left > @outline.right)
+    expect lines.all(
+      line => is_reddish(line) == not is_met
+        and @outlines.all(outline => line.box().left > outline.right)
+    )
     expect rows[..at].all(((_, earlier)) => earlier.box().top + 20 <= disc.box().top)
   }
 
@@ -216,23 +305,26 @@ fn Drawing.check_wishes(self, number: Int) {
 
 // The strip beyond one side of the outline that's level with a room, or with a door.
 fn Drawing.beyond(self, part: Box, side: Str, depth: Int) -> Box {
+  outline = @outline_of(part)
   match side {
-    "north" => Box { ..part, top: @outline.top - depth, bottom: @outline.top - 1 }
-    "south" => Box { ..part, top: @outline.bottom + 1, bottom: @outline.bottom + depth }
-    "west" => Box { ..part, left: @outline.left - depth, right: @outline.left - 1 }
-    else => Box { ..part, left: @outline.right + 1, right: @outline.right + depth }
+    "north" => Box { ..part, top: outline.top - depth, bottom: outline.top - 1 }
+    "south" => Box { ..part, top: outline.bottom + 1, bottom: outline.bottom + depth }
+    "west" => Box { ..part, left: outline.left - depth, right: outline.left - 1 }
+    else => Box { ..part, left: outline.right + 1, right: outline.right + depth }
   }
 }
 
-// The places where a wish that's met may have its number.
-fn Drawing.places_for(self, request: Request) -> List<Box> {
+// For each mark that a met wish has to have, the places where it may be.
+fn Drawing.places_for(self, request: Request) -> List<List<Box>> {
   room = @rooms[request.room]
   match request.ask {
-    :adjoins(other) => [@door_between(room, @rooms[other]) else panic("a wished door is missing")]
+    :adjoins(other) => [[@door_between(room, @rooms[other]) else panic("a wished door is missing")]]
     :avoids(_) => []
-    :faces_dock => [@beyond(room, @meeting.dock, 30)]
-    :faces_water =>
-      @meeting.water.filter(side => @faces(room, side)).map(side => @beyond(room, side, 30))
+    :overlies(other) => [[room.grown(-10, -10)], [@rooms[other].grown(-10, -10)]]
+    :faces_dock => [[@beyond(room, @meeting.dock, 30)]]
+    :faces_water => [
+      @meeting.water.filter(side => @faces(room, side)).map(side => @beyond(room, side, 30)),
+    ]
   }
 }
 
@@ -240,11 +332,23 @@ fn Drawing.check_marks(self) {
   marks = @discs(is_in_list: false)
   var marked = 0
   for at, request in @meeting.requests {
-    if not @meets(request) or request.ask is :avoids(_) { continue }
-    marked += 1
-    (_, disc) = marks.first_where(((label, _)) => label == "{at + 1}") else panic("no mark")
-    expect @places_for(request).any(place => place.holds(disc.box()))
-    expect @doors.all(door => door.layer < disc.layer)
+    if not @meets(request) { continue }
+    for places in @places_for(request) {
+      marked += 1
+      (_, disc) = marks.first_where(((label, disc)) => {
+        label == "{at + 1}" and places.any(place => place.holds(disc.box()))
+      }) else panic("no mark")
+
+      expect @doors.all(
+        door => door.layer < disc.layer
+          or not @outline_of(door.box()).grown(30, 30).holds(disc.box())
+      )
+      if request.ask is :overlies(_) {
+        expect marks.count(
+          ((_, other)) => overlap(other.box().grown(10, 10), disc.box().grown(10, 10))
+        ) == 1
+      }
+    }
   }
 
   expect marks.size == marked
@@ -260,8 +364,10 @@ fn Drawing.check_surroundings(self) {
       "NEIGHBOR"
     }
 
-    strip = @beyond(@outline, side, 88)
-    expect @words.filter(word => strip.holds(word.box())).map(word => word.text) == [caption]
+    for outline in @outlines {
+      strip = @beyond(outline, side, 88)
+      expect @words.filter(word => strip.holds(word.box())).map(word => word.text) == [caption]
+    }
   }
 
   [arrow] = @figures.filter(figure => figure.tag == "polygon") else panic("no single arrow")
@@ -296,14 +402,16 @@ fn Drawing.has_more_than(self, rooms: [Box], other: Drawing, twins: [Box]) -> Bo
   false
 }
 
-// Checks each page that a short search finds, and returns how many there were. So short a search
+// Checks each page that a short search finds, and returns them. So short a search
 // often finds its best sketch late, which puts their order to the test.
-fn audit_meeting(meeting: Meeting, seed: Int) -> Size {
+fn audit_meeting(meeting: Meeting, seed: Int) -> List<Drawing> {
   plan = Plan { count: 3, seed, runs: 1, steps_per_room: 20 }
-  sketches = find_sketches(parse(meeting.text()), plan) catch Rejection(_) { return 0 }
+  sketches = find_sketches(parse(meeting.text()), plan) catch Rejection(_) { return [] }
   drawings = List.filled_by(sketches.size, at => Drawing(meeting, page.svg(sketches[at], at + 1)))
   for at, drawing in drawings {
     drawing.check_outline()
+    drawing.check_captions()
+    drawing.check_flight()
     drawing.check_floors()
     drawing.check_walls()
     drawing.check_doors()
@@ -321,7 +429,7 @@ fn audit_meeting(meeting: Meeting, seed: Int) -> Size {
     }
   }
 
-  drawings.size
+  drawings
 }
 
 test "every page keeps the spec's rules, no two are alike, and the best is first" (seed: u32) {
@@ -335,7 +443,7 @@ test "most generated meetings do get sketches, and those are of every kind" {
   set_time_limit(120s)
   var rng = random.new(1)
   meetings = List.filled_by(40, _ => random_meeting(edit rng))
-  served = meetings.filter(meeting => audit_meeting(meeting, 1) > 0)
+  served = meetings.filter(meeting => audit_meeting(meeting, 1).size > 0)
   expect served.size >= 30
 
   for side in sides { expect served.any(meeting => meeting.dock == side) }
@@ -346,6 +454,32 @@ test "most generated meetings do get sketches, and those are of every kind" {
   expect served.any(meeting => meeting.rooms[meeting.entrance].is_outdoor)
   rooms = served.flat_map(meeting => meeting.rooms)
   expect Set.of(rooms.map(room => (room.is_private, room.is_outdoor))).size == 4
+}
+
+test "every page with two floors keeps the rules too" (seed: u32) {
+  var rng = random.new(seed)
+  _ = audit_meeting(random_two_floor_meeting(edit rng), seed)
+}
+
+test "most generated meetings with two floors get sketches, and these have space for the flight" {
+  set_time_limit(120s)
+  var rng = random.new(1)
+  audits = List.filled_by(40, _ => audit_meeting(random_two_floor_meeting(edit rng), 1))
+  served = audits.filter_map(drawings => drawings.first()?.meeting)
+  expect served.size >= 28
+  expect served.any(meeting => not meeting.stairs.has(meeting.entrance))
+  expect served.any(meeting => meeting.trades().size > 1)
+
+  pages = audits.flat_map(drawings => drawings)
+  expect pages.any(
+    page => page.meeting.requests.any(
+      request => request.ask is :overlies(_) and page.meets(request)
+    )
+  )
+  expect Set.of(
+    pages.map(page => page.flights()[0].box()).map(box => box.width() < box.height())
+  ).size == 2
+  expect pages.all(page => page.is_flight_clear())
 }
 
 test "a long word stays inside a small room of a large home" {
@@ -364,5 +498,5 @@ test "a long word stays inside a small room of a large home" {
     requests: [],
   }
 
-  expect audit_meeting(meeting, 1) > 0
+  expect audit_meeting(meeting, 1).size > 0
 }

@@ -2,14 +2,21 @@
 import random { Rng }
 import unicode
 
-pub data ListedRoom { name: Text, size: Int, is_private: Bool, is_outdoor: Bool }
+pub data ListedRoom {
+  name: Text,
+  size: Int,
+  is_private: Bool,
+  is_outdoor: Bool,
+  is_upstairs: Bool = false,
+}
 
 // Rooms are known by their positions in the meeting's list.
-pub type Ask = adjoins(Size) | avoids(Size) | faces_water | faces_dock
+pub type Ask = adjoins(Size) | avoids(Size) | overlies(Size) | faces_water | faces_dock
 
 pub data Request { is_essential: Bool, room: Size, ask: Ask }
 
-// `shape` is from west to east, and then from north to south.
+// `shape` is from west to east, and then from north to south. `stairs` has a room on each floor,
+// in either order, or is empty.
 pub data Meeting {
   title: Text,
   shape: (Int, Int),
@@ -18,6 +25,7 @@ pub data Meeting {
   rooms: List<ListedRoom>,
   entrance: Size,
   requests: List<Request>,
+  stairs: List<Size> = [],
 }
 
 pub const sides: List<Text> = ["north", "east", "south", "west"]
@@ -72,6 +80,38 @@ pub fn random_meeting(edit rng: Rng) -> Meeting {
   }
 }
 
+// Moves some of a meeting's rooms upstairs. A wish to adjoin across floors becomes one to overlie.
+pub fn random_two_floor_meeting(edit rng: Rng) -> Meeting {
+  loop {
+    var meeting = random_meeting(edit rng)
+    for at, edit room in meeting.rooms {
+      room.is_upstairs = at != meeting.entrance and rng.chance(0.6)
+    }
+
+    meeting.stairs = [rng.below(meeting.rooms.size), rng.below(meeting.rooms.size)]
+    if not meeting.are_on_different_floors(meeting.stairs[0], meeting.stairs[1]) { continue }
+    for room in copy meeting.stairs { meeting.rooms[room].is_private = false }
+
+    meeting.requests = meeting.requests.map(request => {
+      :adjoins(other) = request.ask else return request
+      if not meeting.are_on_different_floors(request.room, other) { return request }
+      (above, below) = if meeting.rooms[other].is_upstairs {
+        (other, request.room)
+      } else {
+        (request.room, other)
+      }
+
+      Request { ..request, room: above, ask: :overlies(below) }
+    })
+
+    return meeting
+  }
+}
+
+pub fn Meeting.are_on_different_floors(self, a: Size, b: Size) -> Bool {
+  @rooms[a].is_upstairs != @rooms[b].is_upstairs
+}
+
 fn random_requests(room_count: Size, edit rng: Rng) -> List<Request> {
   var requests = List<Request>()
   for room in 0..room_count {
@@ -102,6 +142,7 @@ pub fn Meeting.trades(self) -> List<List<Size>> {
     for place, other in @rooms {
       if ListedRoom { ..other, name: room.name } != room { continue }
       if (at == @entrance) != (place == @entrance) { continue }
+      if at != place and (@stairs.has(at) or @stairs.has(place)) { continue }
       for trade in trades {
         if not trade.has(place) { longer.push(trade + [place]) }
       }
@@ -120,7 +161,12 @@ pub fn Meeting.text(self) -> Text {
     text.add("room: {room.name}, {room.size}")
     if room.is_private { text.add(", private") }
     if room.is_outdoor { text.add(", outdoor") }
+    if room.is_upstairs { text.add(", upstairs") }
     text.add(if at == @entrance { ", entrance\n" } else { "\n" })
+  }
+
+  if @stairs is [first, second] {
+    text.add("stairs: {@rooms[first].name}, {@rooms[second].name}\n")
   }
 
   for request in @requests {
@@ -135,6 +181,7 @@ pub fn Meeting.words_for(self, request: Request) -> Text {
   match request.ask {
     :adjoins(other) => "{name} adjoins {@rooms[other].name}"
     :avoids(other) => "{name} avoids {@rooms[other].name}"
+    :overlies(other) => "{name} overlies {@rooms[other].name}"
     :faces_water => "{name} faces the water"
     :faces_dock => "{name} faces the dock"
   }

@@ -22,6 +22,10 @@ pub fn Box.grown(self, across: Int, down: Int) -> Box {
   Box { left: @left - across, top: @top - down, right: @right + across, bottom: @bottom + down }
 }
 
+pub fn Box.moved(self, across: Int, down: Int) -> Box {
+  Box { left: @left + across, top: @top + down, right: @right + across, bottom: @bottom + down }
+}
+
 pub fn Box.edge(self, side: Str) -> Box {
   match side {
     "north" => Box { ..self, bottom: @top }
@@ -32,7 +36,7 @@ pub fn Box.edge(self, side: Str) -> Box {
 }
 
 // The points that two boxes have in common, edges included.
-fn common(a: Box, b: Box) -> Box? {
+pub fn common(a: Box, b: Box) -> Box? {
   (left, right) = (max(a.left, b.left), min(a.right, b.right))
   (top, bottom) = (max(a.top, b.top), min(a.bottom, b.bottom))
   if left <= right and top <= bottom { Box { left, top, right, bottom } } else { none }

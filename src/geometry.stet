@@ -89,6 +89,11 @@ spec fn meet_at_a_corner(a: Rect, b: Rect) -> Bool {
   (a.right == b.left or b.right == a.left) and (a.bottom == b.top or b.bottom == a.top)
 }
 
+// How far two rectangles overlap from west to east, and from north to south. A gap is negative.
+pub fn common_extent(a: Rect, b: Rect) -> (Int, Int) {
+  (min(a.right, b.right) - max(a.left, b.left), min(a.bottom, b.bottom) - max(a.top, b.top))
+}
+
 // Returns the part of `a` that's over or under `b`, or none if they're apart or only line up.
 pub fn common_part(a: Rect, b: Rect) -> Rect? {
   claim (result is not none) == overlap(a, b)
@@ -126,12 +131,15 @@ pub fn shared_wall(a: Rect, b: Rect) -> Wall? {
     }
   }
 
-  if a.level != b.level or a.is_empty() or b.is_empty() { return none }
-
   left = max(a.left, b.left)
   right = min(a.right, b.right)
   top = max(a.top, b.top)
   bottom = min(a.bottom, b.bottom)
+
+  // The search spends much of its time here, and most pairs of rooms fail this one test.
+  if min(right - left, bottom - top) != 0 { return none }
+  if a.level != b.level or a.is_empty() or b.is_empty() { return none }
+
   if left == right and top < bottom {
     Wall { axis: :vertical, at: left, from: top, to: bottom }
   } else if top == bottom and left < right {

@@ -3,6 +3,7 @@ import parallel
 import random { Rng }
 import ./appraisal { Appraisal, Priority, appraise }
 import ./brief { Brief }
+import ./geometry { Rect }
 import ./layout { Layout }
 import ./repeats { are_distinct, differ, differ_is_mutual }
 import ./sketch { Sketch }
@@ -123,13 +124,14 @@ fn anneal(
   priority: Priority,
   edit rng: Rng,
 ) -> Candidate {
+  outline = outline_for(brief)
   var slicing = Slicing.random(brief, edit rng)
-  var best = evaluate(brief, precedents, slicing)
+  var best = evaluate(brief, outline, precedents, slicing)
   var current = best.appraisal
   for step in 0..steps {
     var changed = copy slicing
     changed.mutate(edit rng)
-    candidate = evaluate(brief, precedents, changed)
+    candidate = evaluate(brief, outline, precedents, changed)
     cooling = (last_temperature / first_temperature).pow(F64(step) / F64(steps))
     rise = F64(current.rise_to(candidate.appraisal, priority))
     if rng.float() < (-rise / (first_temperature * cooling)).exp() {
@@ -143,8 +145,8 @@ fn anneal(
   best
 }
 
-fn evaluate(brief: Brief, precedents: Precedents, slicing: Slicing) -> Candidate {
-  layout = slicing.lay_out(brief, outline_for(brief))
+fn evaluate(brief: Brief, outline: Rect, precedents: Precedents, slicing: Slicing) -> Candidate {
+  layout = slicing.lay_out(brief, outline)
   var appraisal = appraise(brief, layout)
   appraisal.cost += slicing.distortion() / 5
   precedents.penalize(layout, edit appraisal)

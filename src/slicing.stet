@@ -67,6 +67,8 @@ fn Slicing.slice_floor(self, tree: Tree, brief: Brief, edit layout: Layout) {
   claim layout.outline == (old layout).outline and layout.rects.size == (old layout).rects.size
 
   var parts = List<Part>(), cuts = List<(Part, Part, Axis)>()
+  parts.reserve(tree.cut_count() + 1)
+  cuts.reserve(tree.cut_count())
   for step in tree.steps {
     match step {
       :room(room) => {

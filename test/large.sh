@@ -27,6 +27,22 @@ for shape in '3 by 2' '24 by 1'; do
   test "$(grep -c "class='room'" cabins-out/sketch-4.svg)" = 24
 done
 
+# Two floors of alike cabins, and then the most places that a flight could have.
+printf 'room: Hall, large, entrance\nroom: Landing, large, upstairs\nstairs: Hall, Landing\n' > decks
+for number in $(seq 1 14); do
+  printf 'room: Cabin %s, medium\nroom: Loft %s, medium, upstairs\n' "$number" "$number"
+  echo "wish: Loft $number overlies Cabin $number"
+done >> decks
+"$PROGRAM" decks -o decks-out -n 2 --runs 4
+test "$(grep -c "class='room'" decks-out/sketch-2.svg)" = 30
+
+for shape in '1 by 1' '9999 by 1'; do
+  printf 'shape: %s\nroom: Hold, 9999, entrance\nroom: Roof, 9999, upstairs\n' "$shape" > barge
+  printf 'stairs: Hold, Roof\nmust: Roof overlies Hold\n' >> barge
+  "$PROGRAM" barge -o barge-out -n 1 --replace
+  test "$(grep -c "class='stairs'" barge-out/sketch-1.svg)" = 2
+done
+
 echo 'room: Hall, small, entrance' > studio
 summary=$("$PROGRAM" studio -o studio-out -n 1 --runs 10000)
 test "$summary" = 'sketch-1.svg meets 0 of 0 wishes'

@@ -19,3 +19,10 @@ if [ -w /dev/full ]; then
   test "$status" = 101
   test "$(cat unsummed/*.svg | cksum)" = "$(cat hasty/*.svg | cksum)"
 fi
+
+"$PROGRAM" "$(dirname "$0")/../examples/two-floors.txt" -o floors > summary
+for number in 1 2 3 4; do
+  grep -q "^sketch-$number.svg meets 8 of 8 wishes$" summary
+  test "$(grep -c "class='room'" "floors/sketch-$number.svg")" = 10
+  test "$(grep -c "class='stairs'" "floors/sketch-$number.svg")" = 2
+done

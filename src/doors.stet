@@ -102,6 +102,7 @@ fn update_offers(
   newest: Size,
   edit offers: List<Offer>,
 ) {
+  proved require is_reached.size == rects.size, newest < rects.size
   claim every offer in offers {
     (old offers).has(offer)
       or (offer.door.from == newest and leads_on(brief, rects, newest, offer.door.to))

@@ -23,6 +23,18 @@ pub fn flight_fits(a: Rect, b: Rect) -> Bool {
   claim result == has_place(a, b)
 
   well = common_part(a, b) else return false
+  spec corner = Rect {
+    ..well,
+    right: min(well.right, well.left + flight_length),
+    bottom: min(well.bottom, well.top + flight_length),
+  }
+
+  spec north_south = Rect { ..corner, right: min(well.right, well.left + flight_width) }
+  spec west_east = Rect { ..corner, bottom: min(well.bottom, well.top + flight_width) }
+
+  // If a flight fits anywhere, it fits in the north-west corner.
+  prove has_place(a, b) == (is_flight_in(north_south, a, b, 1) or is_flight_in(west_east, a, b, 1))
+
   min(well.width(), well.height()) >= flight_width
     and max(well.width(), well.height()) >= flight_length
 }

@@ -34,6 +34,8 @@ pub data FloorPlan {
 }
 
 pub fn FloorPlan.new(sketch: Sketch) -> FloorPlan {
+  claim result.scale > 0
+    and result.rects == sketch.layout.rects.map(rect => rect.scaled(result.scale))
   claim if sketch.brief.stairs is some(stairs) { result.has_flight_in(stairs) }
 
   outline = sketch.layout.outline
@@ -70,7 +72,7 @@ spec fn FloorPlan.has_flight_in(self, stairs: Stairs) -> Bool {
 // Tries the flight in each of its places, with the names and doors moved out of its way. It keeps
 // the plan where they're least blocked, and then the one that's least awkward.
 fn FloorPlan.with_flight(self, sketch: Sketch, stairs: Stairs) -> FloorPlan {
-  claim result.has_flight_in(stairs)
+  claim result.has_flight_in(stairs) and result.rects == @rects and result.scale == @scale
 
   flights = places(@rects[stairs.lower], @rects[stairs.upper], @scale, @obstacles())
   var best: FloorPlan? = none, least = (Int.max_value(), 0)

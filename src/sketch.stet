@@ -30,6 +30,11 @@ pub type Sketch {
   claim every room in 0..@brief.rooms.size { reaches(@brief, @doors, room) }
   claim every door in @doors { fits(@brief, door, @layout.rects) }
 
+  // No other door leads from one floor to the other.
+  claim every door in @doors {
+    door.is_stairs(@brief) or @brief.rooms.get(door.from)?.level == @brief.rooms.get(door.to)?.level
+  }
+
   // Rooms that adjoin as was wished have a door between them.
   claim every wish in @brief.wishes { has_wished_door(wish, @layout.rects, @doors) }
 

@@ -132,7 +132,9 @@ fn Original.finish_trade(
       }
     }
 
-    if fits(@survey.rooms[room], namesake, name, @order[..done], names)
+    // Alike rooms are on one floor, which is the quickest thing to rule out.
+    if brief.rooms[name].level == brief.rooms[room].level
+        and fits(@survey.rooms[room], namesake, name, @order[..done], names)
         and brief.are_alike(room, name) {
       names[room] = name
       if @finish_trade(brief, other, done + 1, edit names) { return true }

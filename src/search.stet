@@ -126,15 +126,25 @@ fn anneal(
 ) -> Candidate {
   outline = outline_for(brief)
   var slicing = Slicing.random(brief, edit rng)
-  var best = evaluate(brief, outline, precedents, slicing)
+  var best = evaluate(brief, outline, slicing)
+  precedents.penalize(best.layout, edit best.appraisal)
   var current = best.appraisal
   for step in 0..steps {
     var changed = copy slicing
     changed.mutate(edit rng)
-    candidate = evaluate(brief, outline, precedents, changed)
+    var candidate = evaluate(brief, outline, changed)
     cooling = (last_temperature / first_temperature).pow(F64(step) / F64(steps))
-    rise = F64(current.rise_to(candidate.appraisal, priority))
-    if rng.float() < (-rise / (first_temperature * cooling)).exp() {
+    (temperature, luck) = (first_temperature * cooling, rng.float())
+
+    // Comparing it with the earlier sketches is slow, and could only add to its cost and faults.
+    if priority == :balanced
+        and not is_taken(current.rise_to(candidate.appraisal, priority), temperature, luck)
+        and candidate.rank() >= best.rank() {
+      continue
+    }
+
+    precedents.penalize(candidate.layout, edit candidate.appraisal)
+    if is_taken(current.rise_to(candidate.appraisal, priority), temperature, luck) {
       slicing = changed
       current = candidate.appraisal
     }
@@ -145,10 +155,14 @@ fn anneal(
   best
 }
 
-fn evaluate(brief: Brief, outline: Rect, precedents: Precedents, slicing: Slicing) -> Candidate {
+// Whether a run moves on to a layout that's worse by `rise`. `luck` is a random number from 0 to 1.
+fn is_taken(rise: Int, temperature: F64, luck: F64) -> Bool {
+  luck < (-F64(rise) / temperature).exp()
+}
+
+fn evaluate(brief: Brief, outline: Rect, slicing: Slicing) -> Candidate {
   layout = slicing.lay_out(brief, outline)
   var appraisal = appraise(brief, layout)
   appraisal.cost += slicing.distortion() / 5
-  precedents.penalize(layout, edit appraisal)
   Candidate { layout, appraisal }
 }

@@ -54,6 +54,9 @@ pub fn Precedents.penalize(self, layout: Layout, edit appraisal: Appraisal) {
     == old appraisal.faults
       + if every earlier in @layouts() { differ(@brief, earlier, layout) } { 0 } else { 1 }
 
+  // The search relies on this, to skip layouts that are already too costly.
+  claim appraisal.cost >= old appraisal.cost
+
   if @chosen.is_empty() { return }
 
   census = Census(@questions, @brief.berth, layout)

@@ -1,5 +1,5 @@
 import random { Rng }
-import ./brief { Room }
+import ./brief { Room, Stairs }
 import ./geometry { Rect, door_width }
 import ./parse { parse }
 import ./samples {
@@ -107,6 +107,15 @@ fn random_home(edit rng: Rng) -> Brief {
   Brief { ..four_rooms(), rooms, entrance: rng.below(rooms.size) }
 }
 
+// The same, with the last of its rooms upstairs.
+fn random_two_floor_home(edit rng: Rng) -> Brief {
+  var brief = random_home(edit rng)
+  below = rng.between(1, brief.rooms.size - 1)
+  for edit room in brief.rooms[below..] { room.level = :upper }
+  stairs = Stairs { lower: rng.below(below), upper: rng.between(below, brief.rooms.size - 1) }
+  Brief { ..brief, entrance: rng.below(below), stairs }
+}
+
 fn every_ordering(count: Size) -> List<List<Size>> {
   if count == 0 { return [[]] }
   every_ordering(count - 1).flat_map(shorter => {
@@ -115,6 +124,7 @@ fn every_ordering(count: Size) -> List<List<Size>> {
 }
 
 // Whether `a` has a room on a side or beside another, where `b` has its twin clear of it.
+// A trade keeps each room on its floor, so the twins of neighbors are on one floor too.
 fn has_more(berth: Berth, a: Layout, rooms: [Size], b: Layout, twins: [Size]) -> Bool {
   for at, room in rooms {
     for want in [Want.faces_water, :faces_dock] {
@@ -139,8 +149,10 @@ fn has_more(berth: Berth, a: Layout, rooms: [Size], b: Layout, twins: [Size]) ->
 fn differ_under_every_trade(brief: Brief, a: Layout, b: Layout) -> Bool {
   rooms = List.filled_by(brief.rooms.size, at => Size(at))
   nameless = brief.rooms.map(room => Room { ..room, name: "" })
+  var fixed: List<Size> = [brief.entrance]
+  if brief.stairs is some(stairs) { fixed.extend([stairs.lower, stairs.upper]) }
   every_ordering(rooms.size)
-    .filter(twins => twins[brief.entrance] == brief.entrance)
+    .filter(twins => fixed.all(room => twins[room] == room))
     .filter(twins => twins.map(twin => nameless[twin]) == nameless)
     .all(twins => {
       has_more(brief.berth, a, rooms, b, twins) or has_more(brief.berth, b, twins, a, rooms)
@@ -149,7 +161,7 @@ fn differ_under_every_trade(brief: Brief, a: Layout, b: Layout) -> Bool {
 
 test "layouts are distinct just when trying every trade says so" (seed: u32) {
   var rng = random.new(seed)
-  brief = random_home(edit rng)
+  brief = if each(false, true) { random_two_floor_home(edit rng) } else { random_home(edit rng) }
   var slicing = Slicing.random(brief, edit rng)
   for _ in 0..10 {
     before = slicing.lay_out(brief, outline_for(brief))

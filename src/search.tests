@@ -1,4 +1,4 @@
-import ./brief { Room, Want, Wish }
+import ./brief { Room, Stairs, Want, Wish }
 import ./parse { parse }
 import ./samples { bathroom, bedroom, deck, four_rooms, hall, kitchen, two_floors }
 import ./sketch { Rejection }
@@ -92,6 +92,43 @@ test "a layout is found for a tight brief that's known to have one" {
   var rng = random.new(each(0..6))
   brief = brief_with_planted_answer(6, edit rng)
   expect find_sketches(brief, Plan { count: 1, runs: 4, steps_per_room: 500 }).size == 1
+}
+
+// The same with four rooms on each floor, where all that overlies is essential too.
+fn two_floors_with_planted_answer(edit rng: Rng) -> Brief {
+  loop {
+    rooms = List.filled_by(8, at => Room {
+      name: "{at}",
+      square_meters: rng.between(4, 25),
+      is_private: at % 2 == 1,
+      level: if at < 4 { :lower } else { :upper },
+    })
+
+    brief = Brief { ..four_rooms(), rooms, stairs: Stairs { lower: 2, upper: 4 } }
+    layout = Slicing.random(brief, edit rng).lay_out(brief, outline_for(brief))
+    _ = Sketch(brief, layout) catch _ { continue }
+
+    var wishes = List<Wish>()
+    for room in 0..8 {
+      for want in [Want.faces_water] + List.filled_by(room, other => {
+        if rooms[other].level == rooms[room].level {
+          Want.adjoins(other)
+        } else {
+          Want.overlies(other)
+        }
+      }) {
+        wishes.push(Wish { room, want, is_essential: true })
+      }
+    }
+
+    return Brief { ..brief, wishes: wishes.filter(wish => wish.is_met(brief.berth, layout)) }
+  }
+}
+
+test "a layout is found for a tight brief with two floors that's known to have one" {
+  set_time_limit(120s)
+  var rng = random.new(each(0..8))
+  expect find_sketches(two_floors_with_planted_answer(edit rng), Plan { count: 1 }).size == 1
 }
 
 // One layout for each arrangement that's found by trying slicings blindly.
@@ -227,6 +264,20 @@ test "a two-bedroom home gets four plans, and not two with the bedrooms' names s
     swapped = verdicts_with_swap(brief, sketch.layout, 2, 3)
     for earlier in sketches[..at] {
       expect verdicts_with_swap(brief, earlier.layout, 2, 2) != swapped
+    }
+  }
+}
+
+const two_floor_example: Str = embed "../examples/two-floors.txt"
+
+// The hall and the decks are left out, since they may be long at no cost.
+test "the rooms of a home with two floors are well shaped" {
+  set_time_limit(120s)
+  brief = parse(two_floor_example)
+  for sketch in find_sketches(brief, Plan { runs: 4, seed: each(1..=3) }) {
+    for at, rect in sketch.layout.rects {
+      if at == brief.entrance or brief.rooms[at].is_outdoor { continue }
+      expect 2 * max(rect.width(), rect.height()) <= 5 * min(rect.width(), rect.height())
     }
   }
 }

@@ -1,7 +1,10 @@
 # Notes
 
 ## Open questions
-None.
+- **Should the search make space around the flight?** It only insists that the flight fits. With
+  halls of 5 to 10 square meters and landings of 4 to 10, about one sketch in five has a door that
+  opens onto the flight, since no other place is free. A flight may also span its room from wall to
+  wall, and nothing keeps its foot or its head clear.
 
 ## Rules that must always hold
 1. Each floor's rooms fill the same outline, with no gap and no overlap, and every room that I listed
@@ -34,6 +37,8 @@ None.
   "adjoins" nor "avoids", and a corner meets "avoids".
 - The outline has the area of the floor whose rooms total more. Each room's size may be stretched by
   up to 15% either way before its floor's area is shared out. The flight takes no area.
+- Upstairs, doors lead from the stairs' room where they can, as they do from the entrance below.
+  Only the entrance and outdoor rooms may be long and thin at no cost, so a landing may not.
 - A near miss whose stairs didn't fit says so, and doesn't also call the upstairs rooms unreachable
   for that.
 - The flight is drawn clear of doors and names where there's space. Doors move along their walls for

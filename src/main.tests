@@ -293,18 +293,67 @@ test "walls that only line up let rooms on different floors avoid each other" wi
   })
 }
 
-test "the flight may fill the whole outline, and the near miss says if it's too long"
+const only_sketch = CommandResult {
+  stdout: "sketch-1.svg meets 0 of 0 wishes\nFound only 1 distinct sketch.\n",
+}
+
+const stairs_refused = CommandResult {
+  exit_code: 1,
+  stderr: "sketches: found no sketch, so saved nothing. A near miss failed because the stairs didn't fit\n",
+}
+
+fn hall_and_loft(shape: Str, size: Int) -> Text {
+  "shape: {shape}\nroom: Hall, {size}, entrance\nroom: Loft, {size}, upstairs\nstairs: Hall, Loft"
+}
+
+// The outlines are 400, 380, 240 and 230 cm long.
+test "the flight and its two squares may fill the outline's length, but need all of that"
     with scenarios {
   with_tool(() => {
-    rooms = "room: Hall, 2, entrance\nroom: Loft, 2, upstairs\nstairs: Hall, Loft\n"
-    expect run_on("shape: 3 by 1\n" + rooms) == CommandResult {
-      stdout: "sketch-1.svg meets 0 of 0 wishes\nFound only 1 distinct sketch.\n",
-    }
+    expect run_on(hall_and_loft("4 by 1", 4)) == only_sketch
+    expect run_on(hall_and_loft("19 by 5", 4)) == stairs_refused
+    expect run_on(hall_and_loft("3 by 1", 2)) == stairs_refused
+    expect run_on(hall_and_loft("14 by 5", 2)) == stairs_refused
+  })
+}
 
-    expect run_on("shape: 14 by 5\n" + rooms) == CommandResult {
-      exit_code: 1,
-      stderr: "sketches: found no sketch, so saved nothing. A near miss failed because the stairs didn't fit\n",
-    }
+// The hall has a door at each end, and is 160 cm wide and then 150.
+test "a way of exactly 80 cm leads past the flight, and a narrower one doesn't" with scenarios {
+  with_tool(() => {
+    rooms = """
+      dock: west
+      room: Hall, 8, entrance
+      room: Store, 2, private
+      room: Loft, 10, upstairs
+      stairs: Hall, Loft
+      """
+    expect run_on("shape: 15 by 4\n" + rooms) == only_sketch
+    refusal = run_on("shape: 13 by 3\n" + rooms)
+    expect refusal.exit_code == 1 and refusal.stderr.contains("found no sketch")
+  })
+}
+
+test "a small landing has to run the length of the home, on one side or the other" with scenarios {
+  with_tool(() => {
+    wishes = """
+      shape: 2 by 1
+      room: Hall, 18, entrance
+      room: Landing, 6, upstairs
+      room: Bedroom, 12, private, upstairs
+      stairs: Hall, Landing
+      """
+    expect run_on(wishes) == found_only(2, "0 of 0 wishes")
+  })
+}
+
+const two_floor_example: Str = embed "../examples/two-floors.txt"
+
+test "the example has space for its stairs even if every wish is essential" with scenarios {
+  set_time_limit(120s)
+  with_tool(() => {
+    lines = [1, 2, 3, 4].map(number => "sketch-{number}.svg meets 8 of 8 wishes\n")
+    expect run_on(two_floor_example.replace("wish:", "must:"))
+      == CommandResult { stdout: lines.join("") }
   })
 }
 

@@ -1,0 +1,63 @@
+// Tries the stairs on a page, by pushing an 80 cm square around their rooms 10 cm at a time. It
+// judges only by what's drawn, and uses none of the program's geometry.
+import ./page
+import ./parse { parse }
+import ./picture { Box, Figure, overlap, read_figures }
+import ./search { Plan, find_sketches }
+
+// Every place that a square can be pushed to from `start`, inside the room and clear of the flight.
+pub fn walk(start: Box, room: Box, flight: Box) -> Set<Box> {
+  step = start.width() / 8
+  var reached = Set<Box>(), pending: List<Box> = [start]
+  while pending.pop() is some(square) {
+    if reached.has(square) or not room.holds(square) or overlap(square, flight) { continue }
+    reached.add(square)
+    for (across, down) in [(step, 0), (-step, 0), (0, step), (0, -step)] {
+      pending.push(square.moved(across, down))
+    }
+  }
+
+  reached
+}
+
+// The squares that lie straight beyond a flight's two ends, with the west or north one first.
+pub fn squares_beyond(flight: Box) -> List<Box> {
+  width = min(flight.width(), flight.height())
+  first = Box { ..flight, right: flight.left + width, bottom: flight.top + width }
+  if flight.width() > width {
+    [first.moved(-width, 0), first.moved(flight.width(), 0)]
+  } else {
+    [first.moved(0, -width), first.moved(0, flight.height())]
+  }
+}
+
+fn boxes_of(figures: [Figure], class: Str) -> List<Box> {
+  figures
+    .filter(figure => figure.get("class") == class and figure.tag != "title")
+    .map(figure => figure.box())
+}
+
+// Whether I can stand on this square, and walk from it to each door of the flight's room.
+fn leads_to_every_door(figures: [Figure], flight: Box, start: Box) -> Bool {
+  room = boxes_of(figures, "room").first_where(room => room.holds(flight)) else return false
+  reached = walk(start, room, flight)
+  doors = boxes_of(figures, "door").filter(door => room.holds(door))
+  reached.has(start) and doors.all(door => reached.any(square => square.holds(door)))
+}
+
+// Whether one end of the flight will do as its foot, and the other as its head.
+pub fn has_usable_stairs(figures: [Figure]) -> Bool {
+  [lower, upper] = boxes_of(figures, "stairs") else return false
+  [0, 1].any(foot => {
+    leads_to_every_door(figures, lower, squares_beyond(lower)[foot])
+      and leads_to_every_door(figures, upper, squares_beyond(upper)[1 - foot])
+  })
+}
+
+const example: Str = embed "../examples/two-floors.txt"
+
+test "I can climb the example's stairs, and get from them to every door" {
+  set_time_limit(120s)
+  pages = find_sketches(parse(example), Plan {}).map(sketch => read_figures(page.svg(sketch, 1)))
+  expect pages.map(figures => has_usable_stairs(figures)) == [true, true, true, true]
+}

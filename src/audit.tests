@@ -1,6 +1,7 @@
 // Goes from a generated meeting's text to its SVG pages, and checks the spec's rules on what's
 // drawn. It judges only by what a buyer can see, and uses none of the program's geometry.
 import random
+import ./climbing { has_usable_stairs }
 import ./meetings { ListedRoom, Meeting, Request, random_meeting, random_two_floor_meeting, sides }
 import ./page
 import ./parse { parse }
@@ -130,6 +131,7 @@ fn Drawing.check_flight(self) {
   (a, b) = (@rooms[@meeting.stairs[0]], @rooms[@meeting.stairs[1]])
   expect @has_flight_between(a, b) or @has_flight_between(b, a)
   expect @from_above(lower.box()) == @from_above(upper.box())
+  expect has_usable_stairs(@figures)
 
   // A door's opening is drawn 70 cm wide.
   expect 7 * lower.box().length() == 24 * @door_width()

@@ -1,5 +1,6 @@
 // Tries the stairs on a page, by pushing an 80 cm square around their rooms 10 cm at a time. It
 // judges only by what's drawn, and uses none of the program's geometry.
+import random { Rng }
 import ./page
 import ./parse { parse }
 import ./picture { Box, Figure, overlap, read_figures }
@@ -59,5 +60,35 @@ const example: Str = embed "../examples/two-floors.txt"
 test "I can climb the example's stairs, and get from them to every door" {
   set_time_limit(120s)
   pages = find_sketches(parse(example), Plan {}).map(sketch => read_figures(page.svg(sketch, 1)))
+  expect pages.map(figures => has_usable_stairs(figures)) == [true, true, true, true]
+}
+
+// A home like those that the builder sees, with a hall of 6 to 12 square meters and a landing of 6
+// to 10.
+fn ordinary_home(edit rng: Rng) -> Text {
+  """
+    shape: {rng.between(2, 4)} by {rng.between(2, 4)}
+    room: Hall, {rng.between(6, 12)}, entrance
+    room: Living room, {rng.between(18, 30)}
+    room: Kitchen, {rng.between(9, 15)}
+    room: Deck, {rng.between(8, 14)}, outdoor
+    room: Landing, {rng.between(6, 10)}, upstairs
+    room: Main bedroom, {rng.between(13, 20)}, private, upstairs
+    room: Bedroom, {rng.between(9, 13)}, private, upstairs
+    room: Bathroom, {rng.between(4, 7)}, private, upstairs
+    stairs: Hall, Landing
+    must: Kitchen adjoins Deck
+    must: Main bedroom faces water
+    wish: Living room adjoins Hall
+    wish: Bathroom adjoins Landing
+    wish: Bathroom overlies Kitchen
+    """
+}
+
+test "an ordinary home gets four sketches, and I can use the stairs in each" (seed: u32) {
+  set_time_limit(120s)
+  var rng = random.new(seed)
+  sketches = find_sketches(parse(ordinary_home(edit rng)), Plan { runs: 2, steps_per_room: 500 })
+  pages = sketches.map(sketch => read_figures(page.svg(sketch, 1)))
   expect pages.map(figures => has_usable_stairs(figures)) == [true, true, true, true]
 }

@@ -1,0 +1,113 @@
+// Where I can walk in a room that has the flight in it.
+import ./geometry { Rect, Side, Wall, common_extent, door_width, is_inside, opposite }
+
+pub const way_width = 8
+
+// I step on or off the flight at its `start` side, by the square of floor that's straight beyond.
+pub data Ways { room: Rect, flight: Rect, start: Side }
+
+// Whether a piece of floor has all of that square.
+pub spec fn Ways.has_square(self, floor: Rect) -> Bool {
+  (left, top) = match @start {
+    :north => (@flight.left + 0, @flight.top - way_width)
+    :south => (@flight.left + 0, @flight.bottom + 0)
+    :west => (@flight.left - way_width, @flight.top + 0)
+    :east => (@flight.right + 0, @flight.top + 0)
+  }
+
+  floor.left <= left <= floor.right - way_width and floor.top <= top <= floor.bottom - way_width
+}
+
+// Whether the flight and its square are both inside the room.
+pub spec fn Ways.are_in_room(self) -> Bool {
+  not @flight.is_empty() and is_inside(@flight, @room) and @has_square(@room)
+}
+
+// A walk is a chain of rectangles of the room's floor that are clear of the flight. It begins on
+// the square, and is never narrower than a way, even where one leg leads into the next.
+spec fn Ways.is_walk(self, legs: [Rect]) -> Bool {
+  legs.size > 0
+    and @has_square(legs[0])
+    and (every leg in legs { @is_clear(leg) })
+    and every at in 1..legs.size { share_a_square(legs[at - 1], legs[at]) }
+}
+
+spec fn Ways.is_clear(self, leg: Rect) -> Bool {
+  (across, down) = common_extent(leg, @flight)
+  is_inside(leg, @room) and min(across, down) <= 0
+}
+
+spec fn share_a_square(a: Rect, b: Rect) -> Bool {
+  (across, down) = common_extent(a, b)
+  across >= way_width and down >= way_width
+}
+
+// Whether a door's width of a wall lies along a piece of floor.
+spec fn is_along(wall: Wall, floor: Rect) -> Bool {
+  match wall.axis {
+    :horizontal => (wall.at == floor.top or wall.at == floor.bottom)
+      and min(wall.to, floor.right) - max(wall.from, floor.left) >= door_width
+    :vertical => (wall.at == floor.left or wall.at == floor.right)
+      and min(wall.to, floor.bottom) - max(wall.from, floor.top) >= door_width
+  }
+}
+
+pub spec fn Ways.can_walk_to(self, wall: Wall) -> Bool {
+  any legs: List<Rect> { @is_walk(legs) and is_along(wall, legs[legs.size - 1]) }
+}
+
+// The distance from one side of the flight to that side of the room.
+pub fn Ways.gap(self, side: Side) -> Int {
+  match side {
+    :north => @flight.top - @room.top
+    :south => @room.bottom - @flight.bottom
+    :west => @flight.left - @room.left
+    :east => @room.right - @flight.right
+  }
+}
+
+// Whether I can get to the floor on one side of the flight. The far end takes a way past it.
+fn Ways.is_open(self, side: Side) -> Bool {
+  past = match @start {
+    :north | :south => max(@gap(:west), @gap(:east))
+    :west | :east => max(@gap(:north), @gap(:south))
+  }
+
+  @gap(side) >= way_width and (side != opposite(@start) or past >= way_width)
+}
+
+// All of the floor on one side of the flight, from wall to wall, if I can get to it.
+fn Ways.floor(self, side: Side) -> Rect? {
+  if not @is_open(side) { return none }
+
+  match side {
+    :north => Rect { ..@room, bottom: @flight.top }
+    :south => Rect { ..@room, top: @flight.bottom }
+    :west => Rect { ..@room, right: @flight.left }
+    :east => Rect { ..@room, left: @flight.right }
+  }
+}
+
+// The part of a wall where a door could open onto the floor on one side of the flight.
+pub fn Ways.stretch(self, wall: Wall, side: Side) -> Wall? {
+  floor = try @floor(side)
+  (near, far) = match wall.axis {
+    :horizontal => (floor.wall(:north), floor.wall(:south))
+    :vertical => (floor.wall(:west), floor.wall(:east))
+  }
+
+  (from, to) = (max(wall.from, near.from), min(wall.to, near.to))
+  if (wall.at == near.at or wall.at == far.at) and to - from >= door_width {
+    Wall { ..wall, from, to }
+  } else {
+    none
+  }
+}
+
+// Whether one of the room's walls, or a part of one, has a place for a door that I can walk to.
+pub fn Ways.lead_to(self, wall: Wall) -> Bool {
+  @stretch(wall, :north) is not none
+    or @stretch(wall, :south) is not none
+    or @stretch(wall, :west) is not none
+    or @stretch(wall, :east) is not none
+}

@@ -1,6 +1,7 @@
 // Picks the doors that connect a layout's rooms.
 import ./brief { Brief, Wish }
-import ./geometry { Rect, adjoin }
+import ./flight { Flight }
+import ./geometry { Rect, adjoin, shared_wall }
 
 // A door between two rooms. `from` is the one that a visitor comes to first. The stairs count as a
 // door, from their lower room to their upper one.
@@ -32,57 +33,73 @@ spec fn is_in_wall(door: Door, rects: [Rect]) -> Bool {
   door.from < rects.size and door.to < rects.size and adjoin(rects[door.from], rects[door.to])
 }
 
+// Whether I can walk to this door from the flight, if it's in a wall of one of the stairs' rooms.
+pub fn Door.is_clear_of(self, flight: Flight?, brief: Brief, rects: [Rect]) -> Bool {
+  placed = flight else return true
+  if not brief.has_stairs_in(@from) and not brief.has_stairs_in(@to) { return true }
+
+  (from, to) = (rects.get(@from) else return true, rects.get(@to) else return true)
+  wall = shared_wall(from, to) else return true
+  (not brief.has_stairs_in(@from) or placed.ways_in(from).lead_to(wall))
+    and (not brief.has_stairs_in(@to) or placed.ways_in(to).lead_to(wall))
+}
+
 // Whether the stairs have a place is left to the sketch module, so that it's one flaw if they
 // don't.
-pub spec fn fits(brief: Brief, door: Door, rects: [Rect]) -> Bool {
-  is_in_wall(door, rects)
+pub spec fn fits(brief: Brief, door: Door, rects: [Rect], flight: Flight?) -> Bool {
+  (is_in_wall(door, rects) and door.is_clear_of(flight, brief, rects))
     or (door.is_stairs(brief) and door.from < rects.size and door.to < rects.size)
 }
 
-pub spec fn all_fit(brief: Brief, doors: [Door], rects: [Rect]) -> Bool {
-  every door in doors { fits(brief, door, rects) }
+pub spec fn all_fit(brief: Brief, doors: [Door], rects: [Rect], flight: Flight?) -> Bool {
+  every door in doors { fits(brief, door, rects, flight) }
 }
 
 // Whether any choice of doors at all could give a route to this room.
-pub spec fn is_reachable(brief: Brief, rects: [Rect], room: Int) -> Bool {
-  any route: List<Door> { all_fit(brief, route, rects) and reaches(brief, route, room) }
+pub spec fn is_reachable(brief: Brief, rects: [Rect], flight: Flight?, room: Int) -> Bool {
+  any route: List<Door> {
+    all_fit(brief, route, rects, flight) and reaches(brief, route, room)
+  }
 }
 
 // `doors` has one door for each room that can be reached, apart from the entrance.
 pub data Access { doors: List<Door>, is_reached: List<Bool> }
 
 // Grows a tree of doors from the entrance, always adding the least awkward door to a new room.
-pub fn connect(brief: Brief, rects: [Rect]) -> Access {
+// With no `flight`, nothing stands in a door's way.
+pub fn connect(brief: Brief, rects: [Rect], flight: Flight? = none) -> Access {
   require rects.size == brief.rooms.size
   claim result.is_reached.size == rects.size
   claim every room in 0..rects.size {
     if result.is_reached[room] { reaches(brief, result.doors, room) }
   }
 
-  claim every door in result.doors { fits(brief, door, rects) }
+  claim every door in result.doors { fits(brief, door, rects, flight) }
 
   // It gives up on a room only if no other choice of doors would reach it.
-  claim every room in 0..rects.size { result.is_reached[room] == is_reachable(brief, rects, room) }
+  claim every room in 0..rects.size {
+    result.is_reached[room] == is_reachable(brief, rects, flight, room)
+  }
 
   var doors = List<Door>(), is_reached = List.filled(rects.size, false)
   var offers = List<Offer>(), newest = brief.entrance
   loop {
     // Every door on offer leads out of a room that has been reached, and isn't private.
-    invariant every offer in offers { can_add(brief, rects, doors, offer.door) }
-    invariant all_fit(brief, doors, rects) and reaches(brief, doors, newest)
+    invariant every offer in offers { can_add(brief, rects, flight, doors, offer.door) }
+    invariant all_fit(brief, doors, rects, flight) and reaches(brief, doors, newest)
 
     // Every room that's one door from those reached so far is on offer.
     invariant newest == brief.entrance or is_reached[brief.entrance]
     invariant every to in 0..rects.size {
-      if is_next(brief, rects, is_reached, to) { is_on_offer(offers, to) }
+      if is_next(brief, rects, flight, is_reached, to) { is_on_offer(offers, to) }
     }
 
     is_reached[newest] = true
-    update_offers(brief, rects, is_reached, newest, edit offers)
+    update_offers(brief, rects, flight, is_reached, newest, edit offers)
 
     best = offers.min_by(offer => offer.awkwardness) else {
-      prove every route: List<Door> { stays_within(brief, rects, route, is_reached) } by {
-        no_way_out(brief, rects, route, is_reached)
+      prove every route: List<Door> { stays_within(brief, rects, flight, route, is_reached) } by {
+        no_way_out(brief, rects, flight, route, is_reached)
       }
 
       return Access { doors, is_reached }
@@ -98,6 +115,7 @@ pub fn connect(brief: Brief, rects: [Rect]) -> Access {
 fn update_offers(
   brief: Brief,
   rects: [Rect],
+  flight: Flight?,
   is_reached: [Bool],
   newest: Size,
   edit offers: List<Offer>,
@@ -105,13 +123,13 @@ fn update_offers(
   proved require is_reached.size == rects.size, newest < rects.size
   claim every offer in offers {
     (old offers).has(offer)
-      or (offer.door.from == newest and leads_on(brief, rects, newest, offer.door.to))
+      or (offer.door.from == newest and leads_on(brief, rects, flight, newest, offer.door.to))
   }
 
   claim every to, was_reached in is_reached {
     if not was_reached
         and to != newest
-        and (is_on_offer(old offers, to) or leads_on(brief, rects, newest, to)) {
+        and (is_on_offer(old offers, to) or leads_on(brief, rects, flight, newest, to)) {
       is_on_offer(offers, to)
     }
   }
@@ -122,6 +140,7 @@ fn update_offers(
   for to, rect in rects {
     if not is_reached[to] and adjoin(rects[newest], rect) {
       door = Door { from: newest, to }
+      if not door.is_clear_of(flight, brief, rects) { continue }
       offers.push(Offer { door, awkwardness: awkwardness(brief, door) })
     }
   }
@@ -132,42 +151,63 @@ fn update_offers(
   }
 }
 
-spec fn leads_on(brief: Brief, rects: [Rect], from: Size, to: Size) -> Bool {
-  is_public(brief, from) and fits(brief, Door { from, to }, rects)
+spec fn leads_on(brief: Brief, rects: [Rect], flight: Flight?, from: Size, to: Size) -> Bool {
+  is_public(brief, from) and fits(brief, Door { from, to }, rects, flight)
 }
 
 // Whether a room hasn't been reached, but could be with one more door.
-spec fn is_next(brief: Brief, rects: [Rect], is_reached: [Bool], to: Size) -> Bool {
-  is_reached.get(to) == false
-    and any from in 0..is_reached.size { is_reached[from] and leads_on(brief, rects, from, to) }
+spec fn is_next(
+  brief: Brief,
+  rects: [Rect],
+  flight: Flight?,
+  is_reached: [Bool],
+  to: Size,
+) -> Bool {
+  is_reached.get(to) == false and any from in 0..is_reached.size {
+    is_reached[from] and leads_on(brief, rects, flight, from, to)
+  }
 }
 
 spec fn is_on_offer(offers: [Offer], room: Size) -> Bool {
   offers.any(offer => offer.door.to == room)
 }
 
-spec fn stays_within(brief: Brief, rects: [Rect], route: [Door], is_reached: [Bool]) -> Bool {
+spec fn stays_within(
+  brief: Brief,
+  rects: [Rect],
+  flight: Flight?,
+  route: [Door],
+  is_reached: [Bool],
+) -> Bool {
   every room, is_within in is_reached {
-    if all_fit(brief, route, rects) and reaches(brief, route, room) { is_within }
+    if all_fit(brief, route, rects, flight) and reaches(brief, route, room) { is_within }
   }
 }
 
 // If some rooms include the entrance, and no door could lead on from them, no route leaves them.
-proof fn no_way_out(brief: Brief, rects: [Rect], route: [Door], is_reached: [Bool]) {
+proof fn no_way_out(
+  brief: Brief,
+  rects: [Rect],
+  flight: Flight?,
+  route: [Door],
+  is_reached: [Bool],
+) {
   require is_reached.size == rects.size, rects.size == brief.rooms.size, is_reached[brief.entrance]
-  require every room in 0..rects.size { not is_next(brief, rects, is_reached, room) }
-  claim stays_within(brief, rects, route, is_reached)
+  require every room in 0..rects.size { not is_next(brief, rects, flight, is_reached, room) }
+  claim stays_within(brief, rects, flight, route, is_reached)
 
   if route.size > 0 {
-    no_way_out(brief, rects, route[..route.size - 1], is_reached)
+    no_way_out(brief, rects, flight, route[..route.size - 1], is_reached)
   }
 }
 
 // A door that could be added next.
 data Offer { door: Door, awkwardness: Int }
 
-spec fn can_add(brief: Brief, rects: [Rect], doors: [Door], door: Door) -> Bool {
-  fits(brief, door, rects) and is_public(brief, door.from) and reaches(brief, doors, door.from)
+spec fn can_add(brief: Brief, rects: [Rect], flight: Flight?, doors: [Door], door: Door) -> Bool {
+  fits(brief, door, rects, flight)
+    and is_public(brief, door.from)
+    and reaches(brief, doors, door.from)
 }
 
 // A room below this size is more of a closet than a passage.
@@ -195,14 +235,24 @@ pub spec fn has_wished_door(wish: Wish, rects: [Rect], doors: [Door]) -> Bool {
   }
 }
 
+// Whether I could walk from the flight to that door.
+pub fn has_clear_door(wish: Wish, flight: Flight?, brief: Brief, rects: [Rect]) -> Bool {
+  :adjoins(other) = wish.want else return true
+  Door { from: wish.room, to: other }.is_clear_of(flight, brief, rects)
+    or not adjoin(rects[wish.room], rects[other])
+}
+
 // Gives a door to any two rooms that adjoin as was wished, and don't have one yet.
 pub fn add_wished_doors(brief: Brief, rects: [Rect], edit doors: List<Door>) {
   claim every room: Int {
     if reaches(brief, old doors, room) { reaches(brief, doors, room) }
   }
 
-  claim if every door in old doors { fits(brief, door, rects) } {
-    every door in doors { fits(brief, door, rects) }
+  claim every flight: Flight? {
+    if all_fit(brief, old doors, rects, flight)
+        and every wish in brief.wishes { has_clear_door(wish, flight, brief, rects) } {
+      all_fit(brief, doors, rects, flight)
+    }
   }
 
   claim every wish in brief.wishes { has_wished_door(wish, rects, doors) }

@@ -49,3 +49,16 @@ test "no upstairs room is reached if the stairs are behind private rooms" {
   brief.rooms[kitchen].is_private = true
   expect connect(brief, stacked().rects).is_reached == [true, true, true, false, false, false]
 }
+
+// The flight is against the hall's north wall, and the bedroom ends 80 or 70 cm beyond its foot.
+test "a room whose wall the flight covers gets its door from another room" {
+  flight = Flight { bounds: Rect { left: 36, top: 60, right: 60, bottom: 68 }, head: :east }
+  var rects = stacked().rects.map(rect => rect.scaled(2))
+  for (left, from) in [(28, hall), (29, deck)] {
+    rects[bedroom].left = left
+    expect connect(two_floors(), rects, flight).doors.has(Door { from, to: bedroom })
+
+    wish = Wish { room: bedroom, want: :adjoins(hall) }
+    expect has_clear_door(wish, flight, two_floors(), rects) == (from == hall)
+  }
+}

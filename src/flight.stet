@@ -1,9 +1,18 @@
 // The stairs are one straight flight, which lies wholly inside a room on each floor.
-import ./geometry { Rect, common_part, is_inside }
+import ./geometry { Rect, Side, common_part, is_inside, opposite }
 import ./spots { spots }
+import ./ways { Ways }
 
 pub const flight_width = 8
 pub const flight_length = 24
+
+// The flight rises toward its `head`, and its foot is on the opposite side.
+pub data Flight { bounds: Rect, head: Side }
+
+// I leave the flight by its foot on the lower floor, and by its head on the upper one.
+pub fn Flight.ways_in(self, room: Rect) -> Ways {
+  Ways { room, flight: @bounds, start: if room.level == :upper { @head } else { opposite(@head) } }
+}
 
 // Whether this is a whole flight, running either way, that's inside both rooms. `scale` is the size
 // of a grid step.

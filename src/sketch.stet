@@ -28,7 +28,7 @@ pub type Sketch {
   // Every room can be reached, by real doors and the stairs, without passing through a private
   // room.
   claim every room in 0..@brief.rooms.size { reaches(@brief, @doors, room) }
-  claim every door in @doors { fits(@brief, door, @layout.rects) }
+  claim every door in @doors { fits(@brief, door, @layout.rects, none) }
 
   // No other door leads from one floor to the other.
   claim every door in @doors {
@@ -64,7 +64,7 @@ pub spec fn has_flaw(brief: Brief, layout: Layout, flaw: Flaw) -> Bool {
       and not (layout.rects.get(stairs.lower) is some(lower)
         and layout.rects.get(stairs.upper) is some(upper)
         and has_place(lower, upper))
-    :unreachable(room) => room < layout.rects.size and not is_reachable(brief, layout.rects, room)
+    :unreachable(room) => room < layout.rects.size and not is_reachable(brief, layout.rects, none, room)
     :missed(at) => brief.wishes.get(at) is some(wish)
       and wish.is_essential
       and not fulfills(layout, brief.berth, wish)

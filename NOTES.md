@@ -1,10 +1,7 @@
 # Notes
 
 ## Open questions
-- **Should the search make space around the flight?** It only insists that the flight fits. With
-  halls of 5 to 10 square meters and landings of 4 to 10, about one sketch in five has a door that
-  opens onto the flight, since no other place is free. A flight may also span its room from wall to
-  wall, and nothing keeps its foot or its head clear.
+None.
 
 ## Rules that must always hold
 1. Each floor's rooms fill the same outline, with no gap and no overlap, and every room that I listed
@@ -28,7 +25,15 @@
    changing places.
 9. A name means the same room whether its apostrophes are straight (') or curly (‘ and ’).
 10. The stairs are one straight flight of 80 by 240 cm. It's in the same place on both floors, wholly
-    inside both of its rooms. I'm never offered a layout that has no place for it.
+    inside both of its rooms.
+11. I can step onto the stairs at their foot, and off at their head, which is the opposite end. An
+    80 cm square of floor lies straight beyond the foot in the lower room, and another beyond the
+    head in the upper room.
+12. The flight never stands between me and a door, on either floor. In each of its rooms, a way at
+    least 80 cm wide leads from the square to each door, clear of the flight, and each door has
+    80 cm of wall along it. That includes the front door, and the door of any met "adjoins".
+13. I'm never offered a layout that has no such place for the stairs. One is turned down for its
+    stairs only if no place and no choice of doors would do, and exactly 80 cm is enough.
 
 ## Other rules
 - The builder enters the sides that face the dock and the water, and a run's sketches all share
@@ -39,6 +44,8 @@
   up to 15% either way before its floor's area is shared out. The flight takes no area.
 - Upstairs, doors lead from the stairs' room where they can, as they do from the entrance below.
   Only the entrance and outdoor rooms may be long and thin at no cost, so a landing may not.
+- If the flight would block a door, that room gets its door from another shared room where it can.
+  A wished door can't be left out, so the layout is turned down, even for an ordinary wish.
 - A near miss whose stairs didn't fit says so, and doesn't also call the upstairs rooms unreachable
   for that.
 - The flight is drawn clear of doors and names where there's space. Doors move along their walls for

@@ -2,10 +2,10 @@
 // find, but can't break a rule, since the sketch module has the last word.
 import ./brief { Brief, Room, Wish }
 import ./doors { connect, leads_indoors }
-import ./flight { flight_fits }
 import ./geometry { Rect, Side, common_extent, door_width, lies_along, shared_wall }
 import ./layout { Layout }
 import ./sketch { has_flaw, is_flawless }
+import ./stairway
 
 // `faults` counts what would keep a layout from being offered. `cost` is how unwelcome it is, with
 // its faults included.
@@ -55,12 +55,14 @@ pub fn appraise(brief: Brief, layout: Layout) -> Appraisal {
     appraisal.add_fault()
   }
 
-  if brief.stairs is some(stairs)
-      and not flight_fits(layout.rects[stairs.lower], layout.rects[stairs.upper]) {
-    appraisal.add_fault()
+  var access = connect(brief, layout.rects)
+  if brief.stairs is some(stairs) {
+    match stairway.find(brief, stairs, layout.rects, access) {
+      some(found) => access.doors = found.doors
+      none => appraisal.add_fault()
+    }
   }
 
-  access = connect(brief, layout.rects)
   appraisal.cost += open_air_route_cost * access.doors.count(door => leads_indoors(brief, door))
   spec earlier_faults = appraisal.faults
   for at, rect in layout.rects {

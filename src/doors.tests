@@ -52,7 +52,7 @@ test "no upstairs room is reached if the stairs are behind private rooms" {
 
 // The flight is against the hall's north wall, and the bedroom ends 80 or 70 cm beyond its foot.
 test "a room whose wall the flight covers gets its door from another room" {
-  flight = Flight { bounds: Rect { left: 36, top: 60, right: 60, bottom: 68 }, head: :east }
+  flight = Flight { bounds: Rect { left: 36, top: 52, right: 60, bottom: 60 }, head: :east }
   var rects = stacked().rects.map(rect => rect.scaled(2))
   for (left, from) in [(28, hall), (29, deck)] {
     rects[bedroom].left = left

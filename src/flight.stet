@@ -1,7 +1,7 @@
 // The stairs are one straight flight, which lies wholly inside a room on each floor.
 import ./geometry { Rect, Side, common_part, is_inside, opposite }
 import ./spots { spots }
-import ./ways { Ways }
+import ./ways { Ways, way_width }
 
 pub const flight_width = 8
 pub const flight_length = 24
@@ -14,44 +14,57 @@ pub fn Flight.ways_in(self, room: Rect) -> Ways {
   Ways { room, flight: @bounds, start: if room.level == :upper { @head } else { opposite(@head) } }
 }
 
-// Whether this is a whole flight, running either way, that's inside both rooms. `scale` is the size
-// of a grid step.
-pub spec fn is_flight_in(flight: Rect, a: Rect, b: Rect, scale: Int) -> Bool {
-  (across, down) = (flight.right - flight.left, flight.bottom - flight.top)
-  min(across, down) == flight_width * scale
-    and max(across, down) == flight_length * scale
-    and is_inside(flight, a)
-    and is_inside(flight, b)
+// Whether this is a whole flight that's inside the room, and so is the square beyond its end there.
+pub spec fn is_flight_in(flight: Flight, room: Rect) -> Bool {
+  (across, down) = (flight.bounds.width(), flight.bounds.height())
+  flight.ways_in(room).are_in_room() and match flight.head {
+    :north | :south => across == flight_width and down == flight_length
+    :west | :east => across == flight_length and down == flight_width
+  }
 }
 
-pub spec fn has_place(a: Rect, b: Rect) -> Bool {
-  any flight: Rect { is_flight_in(flight, a, b, 1) }
-}
+// The places that are worth trying for the flight, given all of the home's rooms.
+pub fn placements(lower: Rect, upper: Rect, rects: [Rect]) -> List<Flight> {
+  claim every flight in result { is_flight_in(flight, lower) and is_flight_in(flight, upper) }
 
-pub fn flight_fits(a: Rect, b: Rect) -> Bool {
-  claim result == has_place(a, b)
+  well = common_part(lower, upper) else return []
+  var flights = List<Flight>()
+  for head in Side.all {
+    (width, height) = match head {
+      :north | :south => (flight_width, flight_length)
+      :west | :east => (flight_length, flight_width)
+    }
 
-  well = common_part(a, b) else return false
-  spec corner = Rect {
-    ..well,
-    right: min(well.right, well.left + flight_length),
-    bottom: min(well.bottom, well.top + flight_length),
+    if well.width() < width or well.height() < height { continue }
+    lefts = stops(well.left, well.right - width, rects, rect => rect.left)
+    tops = stops(well.top, well.bottom - height, rects, rect => rect.top)
+    for left in lefts {
+      for top in tops {
+        bounds = Rect { left, top, right: left + width, bottom: top + height }
+        flight = Flight { bounds, head }
+        if flight.ways_in(lower).can_start() and flight.ways_in(upper).can_start() {
+          flights.push(flight)
+        }
+      }
+    }
   }
 
-  spec north_south = Rect { ..corner, right: min(well.right, well.left + flight_width) }
-  spec west_east = Rect { ..corner, bottom: min(well.bottom, well.top + flight_width) }
+  flights
+}
 
-  // If a flight fits anywhere, it fits in the north-west corner.
-  prove has_place(a, b) == (is_flight_in(north_south, a, b, 1) or is_flight_in(west_east, a, b, 1))
+// Sliding a flight west or north only takes space from those sides. It does no harm until it
+// leaves less than a way's width between the flight and where some room begins.
+fn stops(first: Size, last: Size, rects: [Rect], edge: fn(Rect) -> Size) -> List<Size> {
+  var found: List<Size> = [first]
+  for rect in rects {
+    if first < edge(rect) + way_width <= last { found.push_unique(edge(rect) + way_width) }
+  }
 
-  min(well.width(), well.height()) >= flight_width
-    and max(well.width(), well.height()) >= flight_length
+  found
 }
 
 // The places to try for the flight in a picture, which include a clear one if there is any.
 pub fn places(a: Rect, b: Rect, scale: Size, obstacles: [Rect]) -> List<Rect> {
-  claim every flight in result { is_flight_in(flight, a, b, scale) }
-
   well = common_part(a, b) else return []
   (width, length) = (flight_width * scale, flight_length * scale)
   spots(well, width, length, obstacles) + spots(well, length, width, obstacles)

@@ -1,14 +1,20 @@
-const hall = Rect { left: 10, top: 10, right: 50, bottom: 50 }
+import ./geometry { Level }
 
-test "a flight needs 80 by 240 cm within both rooms, running either way" {
-  for (across, down, fits) in [
-    (8, 24, true),
-    (24, 8, true),
-    (7, 40, false),
-    (23, 23, false),
-    (0, 40, false),
+fn passage(top: Size, bottom: Size, level: Level) -> Rect {
+  Rect { left: 0, top, right: 8, bottom, level }
+}
+
+test "a flight needs 80 by 240 cm in both rooms, and 80 cm more in each, at opposite ends" {
+  hall = passage(8, 40, :lower)
+  for (top, bottom, heads) in [
+    (0, 32, [Side.north][..]),
+    (16, 48, [Side.south][..]),
+    (1, 32, []),
+    (0, 31, []),
+    (8, 40, []),
+    (40, 80, []),
   ] {
-    landing = Rect { left: 0, top: 0, right: 10 + across, bottom: 10 + down, level: :upper }
-    expect flight_fits(hall, landing) == fits
+    landing = passage(top, bottom, :upper)
+    expect placements(hall, landing, [hall, landing]).map(flight => flight.head) == heads
   }
 }

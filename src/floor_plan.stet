@@ -3,8 +3,8 @@ import markup
 import random { Rng }
 import ./brief { Berth, Brief, Room, Stairs, Wish, fulfills }
 import ./doorways { Doorway, Doorways }
-import ./flight { is_flight_in, places, runs_along_wall }
-import ./geometry { Level, Rect, Side, Wall, common_area, lies_along }
+import ./flight { places, runs_along_wall }
+import ./geometry { Level, Rect, Side, Wall, common_area, is_inside, lies_along }
 import ./lettering { Label, fit_label, fit_label_beside }
 import ./sketch { Sketch }
 import ./surroundings
@@ -66,7 +66,8 @@ spec fn FloorPlan.has_flight_in(self, stairs: Stairs) -> Bool {
   @flight is some(flight)
     and @rects.get(stairs.lower) is some(lower)
     and @rects.get(stairs.upper) is some(upper)
-    and is_flight_in(flight, lower, upper, @scale)
+    and is_inside(flight, lower)
+    and is_inside(flight, upper)
 }
 
 // Tries the flight in each of its places, with the names and doors moved out of its way. It keeps

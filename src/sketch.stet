@@ -2,15 +2,18 @@
 // search that proposes layouts doesn't have to be trusted.
 import ./brief { Brief, Wish, fulfills }
 import ./doors { Door, add_wished_doors, connect, fits, has_wished_door, is_reachable, reaches }
-import ./flight { flight_fits, has_place }
+import ./flight { Flight }
 import ./geometry { Rect, door_width, lies_along }
 import ./layout { Layout }
+import ./stairway { has_place_for_stairs, has_space }
 
-// `verdicts` says, for each of the brief's wishes, whether it's met.
+// `verdicts` says, for each of the brief's wishes, whether it's met. `flight` is a place for the
+// stairs that suits these doors, though others may too.
 pub type Sketch {
   pub readonly brief: Brief,
   pub readonly layout: Layout,
   pub readonly doors: List<Door>,
+  pub readonly flight: Flight?,
   pub readonly verdicts: List<Bool>,
 }
   claim @layout.rects.size == @brief.rooms.size and @verdicts.size == @brief.wishes.size
@@ -22,13 +25,14 @@ pub type Sketch {
   // The entrance has a wall on the dock, for the front door.
   claim lies_along(@layout.rects[@brief.entrance], @layout.outline, @brief.berth.dock)
 
-  // The stairs have a place that's inside both of their rooms.
-  claim not has_flaw(@brief, @layout, :no_place_for_stairs)
+  // The flight and its two squares are inside its rooms, and I can walk to the front door.
+  claim (@flight is none) == (@brief.stairs is none)
+  claim if @flight is some(flight) { has_space(flight, @brief, @layout.rects) }
 
   // Every room can be reached, by real doors and the stairs, without passing through a private
-  // room.
+  // room. The flight is in the way of none of those doors.
   claim every room in 0..@brief.rooms.size { reaches(@brief, @doors, room) }
-  claim every door in @doors { fits(@brief, door, @layout.rects, none) }
+  claim every door in @doors { fits(@brief, door, @layout.rects, @flight) }
 
   // No other door leads from one floor to the other.
   claim every door in @doors {
@@ -60,11 +64,10 @@ pub spec fn has_flaw(brief: Brief, layout: Layout, flaw: Flaw) -> Bool {
       and (rect.right - rect.left < door_width or rect.bottom - rect.top < door_width)
     :entrance_off_dock =>
       not fulfills(layout, brief.berth, Wish { room: brief.entrance, want: :faces_dock })
-    :no_place_for_stairs => brief.stairs is some(stairs)
-      and not (layout.rects.get(stairs.lower) is some(lower)
-        and layout.rects.get(stairs.upper) is some(upper)
-        and has_place(lower, upper))
-    :unreachable(room) => room < layout.rects.size and not is_reachable(brief, layout.rects, none, room)
+    :no_place_for_stairs =>
+      brief.stairs is not none and not has_place_for_stairs(brief, layout.rects)
+    :unreachable(room) =>
+      room < layout.rects.size and not is_reachable(brief, layout.rects, none, room)
     :missed(at) => brief.wishes.get(at) is some(wish)
       and wish.is_essential
       and not fulfills(layout, brief.berth, wish)
@@ -82,7 +85,7 @@ pub spec fn is_flawless(brief: Brief, layout: Layout) -> Bool {
     }
 }
 
-// Picks the layout's doors, or fails with all of its flaws.
+// Picks the layout's doors and a place for its flight, or fails with all of its flaws.
 pub fn Sketch.new(brief: Brief, layout: Layout) -> Sketch {
   require layout.rects.size == brief.rooms.size
   require every room, rect in layout.rects { rect.level == brief.rooms[room].level }
@@ -96,23 +99,36 @@ pub fn Sketch.new(brief: Brief, layout: Layout) -> Sketch {
   }
 
   access = connect(brief, layout.rects)
+  found = if brief.stairs is some(stairs) {
+    stairway.find(brief, stairs, layout.rects, access)
+  } else {
+    none
+  }
+
+  stairs_fit = brief.stairs is none or found is not none
   verdicts = brief.wishes.map(wish => wish.is_met(brief.berth, layout))
-  flaws = find_flaws(brief, layout, access.is_reached, verdicts)
+  flaws = find_flaws(brief, layout, access.is_reached, verdicts, stairs_fit)
   if not flaws.is_empty() { fail Rejection { flaws } }
 
-  var doors = access.doors
+  var doors = found?.doors else access.doors
   add_wished_doors(brief, layout.rects, edit doors)
-  Sketch { brief, layout, doors, verdicts }
+  Sketch { brief, layout, doors, flight: found?.flight, verdicts }
 }
 
-fn find_flaws(brief: Brief, layout: Layout, is_reached: [Bool], verdicts: [Bool]) -> List<Flaw> {
+fn find_flaws(
+  brief: Brief,
+  layout: Layout,
+  is_reached: [Bool],
+  verdicts: [Bool],
+  stairs_fit: Bool,
+) -> List<Flaw> {
   require is_reached.size == layout.rects.size, verdicts.size == brief.wishes.size
   claim if result.is_empty() {
     (every at, wish in brief.wishes {
       if wish.is_essential { verdicts[at] }
     })
       and lies_along(layout.rects[brief.entrance], layout.outline, brief.berth.dock)
-      and not has_flaw(brief, layout, :no_place_for_stairs)
+      and stairs_fit
       and every room, rect in layout.rects { is_reached[room] and not is_too_narrow(rect) }
   }
 
@@ -121,7 +137,7 @@ fn find_flaws(brief: Brief, layout: Layout, is_reached: [Bool], verdicts: [Bool]
       :too_narrow(room) => layout.rects.get(room) is some(rect) and is_too_narrow(rect)
       :entrance_off_dock =>
         not lies_along(layout.rects[brief.entrance], layout.outline, brief.berth.dock)
-      :no_place_for_stairs => has_flaw(brief, layout, flaw)
+      :no_place_for_stairs => not stairs_fit
       :unreachable(room) => is_reached.get(room) == false
       :missed(at) => verdicts.get(at) == false and brief.wishes[at].is_essential
     }
@@ -136,10 +152,7 @@ fn find_flaws(brief: Brief, layout: Layout, is_reached: [Bool], verdicts: [Bool]
     flaws.push(:entrance_off_dock)
   }
 
-  if brief.stairs is some(stairs)
-      and not flight_fits(layout.rects[stairs.lower], layout.rects[stairs.upper]) {
-    flaws.push(:no_place_for_stairs)
-  }
+  if not stairs_fit { flaws.push(:no_place_for_stairs) }
 
   for room, rect in layout.rects {
     if is_too_narrow(rect) { flaws.push(:too_narrow(room)) }

@@ -57,7 +57,7 @@ pub spec fn Ways.can_walk_to(self, wall: Wall) -> Bool {
 }
 
 // The distance from one side of the flight to that side of the room.
-pub fn Ways.gap(self, side: Side) -> Int {
+fn Ways.gap(self, side: Side) -> Int {
   match side {
     :north => @flight.top - @room.top
     :south => @room.bottom - @flight.bottom
@@ -65,6 +65,9 @@ pub fn Ways.gap(self, side: Side) -> Int {
     :east => @room.right - @flight.right
   }
 }
+
+// Whether there's space for the square.
+pub fn Ways.can_start(self) -> Bool { @gap(@start) >= way_width }
 
 // Whether I can get to the floor on one side of the flight. The far end takes a way past it.
 fn Ways.is_open(self, side: Side) -> Bool {

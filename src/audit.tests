@@ -131,7 +131,7 @@ fn Drawing.check_flight(self) {
   (a, b) = (@rooms[@meeting.stairs[0]], @rooms[@meeting.stairs[1]])
   expect @has_flight_between(a, b) or @has_flight_between(b, a)
   expect @from_above(lower.box()) == @from_above(upper.box())
-  expect has_usable_stairs(@figures)
+  expect has_usable_stairs(@figures) and @is_flight_clear()
 
   // A door's opening is drawn 70 cm wide.
   expect 7 * lower.box().length() == 24 * @door_width()
@@ -463,7 +463,7 @@ test "every page with two floors keeps the rules too" (seed: u32) {
   _ = audit_meeting(random_two_floor_meeting(edit rng), seed)
 }
 
-test "most generated meetings with two floors get sketches, and these have space for the flight" {
+test "most generated meetings with two floors get sketches, and those are of every kind" {
   set_time_limit(120s)
   var rng = random.new(1)
   audits = List.filled_by(40, _ => audit_meeting(random_two_floor_meeting(edit rng), 1))
@@ -481,7 +481,6 @@ test "most generated meetings with two floors get sketches, and these have space
   expect Set.of(
     pages.map(page => page.flights()[0].box()).map(box => box.width() < box.height())
   ).size == 2
-  expect pages.all(page => page.is_flight_clear())
 }
 
 test "a long word stays inside a small room of a large home" {

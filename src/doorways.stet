@@ -1,5 +1,6 @@
 // Decides where each door stands along its wall, and which way it swings. All of this is in pixels.
-import ./geometry { Level, Rect, Wall, common_area, door_width, shared_wall }
+import ./flight { Flight }
+import ./geometry { Level, Rect, Side, Wall, common_area, door_width, shared_wall }
 import ./sketch { Sketch }
 
 // The door's hinge is at one end of the opening, and it sweeps the square `swing`, on its floor.
@@ -11,61 +12,69 @@ pub data Doorways { front: Doorway, inner: List<Doorway?> }
 // The doorways of both floors, with the front door first.
 pub fn Doorways.all(self) -> List<Doorway> { [@front] + @inner.filter_map(doorway => doorway) }
 
-// Keeps each door clear of the flight, the labels and the other doors, as far as the rooms allow.
-pub fn place(sketch: Sketch, scale: Size, labels: [Rect], flight: Rect? = none) -> Doorways {
-  rects = sketch.layout.rects.map(rect => rect.scaled(scale))
-  entrance = rects[sketch.brief.entrance]
+// Puts each door where I can walk to it from the `flight`, which is in grid steps. It's kept clear
+// of the labels, the flight's squares and the other doors, as far as the rooms allow.
+pub fn place(sketch: Sketch, scale: Size, labels: [Rect], flight: Flight? = none) -> Doorways {
+  (brief, rects) = (sketch.brief, sketch.layout.rects)
   var taken = copy labels, inner = List<Doorway?>()
-  front = place_one(entrance.wall(sketch.brief.berth.dock), [entrance], scale, flight, edit taken)
+  if flight is some(placed) and brief.stairs is some(stairs) {
+    for room in [stairs.lower, stairs.upper] {
+      taken.push(placed.ways_in(rects[room]).square().scaled(scale))
+    }
+  }
+
+  dock_wall = rects[brief.entrance].wall(brief.berth.dock)
+  front = place_one(sketch, dock_wall, [brief.entrance], scale, flight, edit taken)
   for door in sketch.doors {
-    if door.is_stairs(sketch.brief) {
+    if door.is_stairs(brief) {
       inner.push(none)
       continue
     }
 
-    (from, to) = (rects[door.from], rects[door.to])
-    wall = shared_wall(from, to) else panic("a sketch's doors stand in shared walls")
-    inner.push(place_one(wall, [to, from], scale, flight, edit taken))
+    wall = shared_wall(rects[door.from], rects[door.to])
+      else panic("a sketch's doors stand in shared walls")
+    inner.push(place_one(sketch, wall, [door.to, door.from], scale, flight, edit taken))
   }
 
   Doorways { front, inner }
 }
 
-// The door may swing into any of `rooms`. It prefers the first, and a place near a corner.
+// The parts of a wall of these rooms where a door may stand, in grid steps.
+fn stretches(sketch: Sketch, wall: Wall, rooms: [Size], flight: Flight?) -> List<Wall> {
+  placed = flight else return [wall]
+  room = rooms.first_where(room => sketch.brief.has_stairs_in(room)) else return [wall]
+  Side.all.filter_map(side => placed.ways_in(sketch.layout.rects[room]).stretch(wall, side))
+}
+
+// The door may swing into any of the rooms that it `serves`. It prefers the first, and a place near
+// a corner. `wall` is in grid steps.
 fn place_one(
+  sketch: Sketch,
   wall: Wall,
-  rooms: [Rect],
+  serves: [Size],
   scale: Size,
-  flight: Rect?,
+  flight: Flight?,
   edit taken: List<Rect>,
 ) -> Doorway {
-  require wall.length() >= door_width * scale
+  require wall.length() >= door_width
 
+  rooms = serves.map(room => sketch.layout.rects[room].scaled(scale))
   width = (door_width - 1) * scale
-  slack = wall.length() - width
-  jamb = min(slack / 2, 2 * scale)
-  var offsets: List<Int> = [jamb, slack - jamb, slack / 2]
-  if flight is some(rect) {
-    // It may also stand just before or just beyond the flight.
-    beside = rect.wall(if wall.axis == :horizontal { :north } else { :west })
-    for offset in [beside.from - width - wall.from, beside.to - wall.from] {
-      if scale / 2 <= offset <= slack - scale / 2 { offsets.push(offset) }
-    }
-  }
-
   var choices = List<Doorway>()
   for room in rooms {
-    for offset in offsets {
-      opening = Wall { ..wall, from: wall.from + offset, to: wall.from + offset + width }
-      hinge = if 2 * offset <= slack { opening.from } else { opening.to }
-      choices.push(Doorway { opening, hinge, swing: swing_into(room, opening) })
+    for stretch in stretches(sketch, wall, serves, flight).map(part => part.scaled(scale)) {
+      slack = stretch.length() - width
+      jamb = min(slack / 2, 2 * scale)
+      for offset in [jamb, slack - jamb, slack / 2] {
+        opening = Wall { ..stretch, from: stretch.from + offset, to: stretch.from + offset + width }
+        hinge = if 2 * offset <= slack { opening.from } else { opening.to }
+        choices.push(Doorway { opening, hinge, swing: swing_into(room, opening) })
+      }
     }
   }
 
-  best = choices.min_by(choice => {
-    (blocked, crowded) = flight.map(rect => choice.clash_with(rect)) else (0, 0)
-    (blocked, crowded + taken.sum(rect => common_area(rect, choice.swing)))
-  }) else panic("a door has a room to swing into")
+  best = choices.min_by(choice => taken.sum(rect => common_area(rect, choice.swing)))
+    else panic("a sketch's doors can all be walked to")
 
   taken.push(best.swing)
 
@@ -91,23 +100,14 @@ fn strip_inside(room: Rect, wall: Wall, depth: Size) -> Rect {
   }
 }
 
-// The floor that's within `depth` of the opening, on both sides.
-fn Doorway.front_and_back(self, depth: Size) -> Rect {
+// The floor that's just before the opening, on both sides.
+pub fn Doorway.doorsteps(self) -> Rect {
   Wall { axis, at, from, to } = @opening
+  depth = @opening.length() / 4
   match axis {
     :horizontal => Rect { ..@swing, left: from, top: at, right: to, bottom: at }.grown(0, depth)
     :vertical => Rect { ..@swing, left: at, top: from, right: at, bottom: to }.grown(depth, 0)
   }
-}
-
-pub fn Doorway.doorsteps(self) -> Rect { @front_and_back(@opening.length() / 4) }
-pub fn Doorway.approach(self) -> Rect { @front_and_back(@opening.length()) }
-
-// How much of the flight is where the door swings or on a doorstep, and how much is on the way to
-// it.
-pub fn Doorway.clash_with(self, flight: Rect) -> (Int, Int) {
-  here = flight.on(@swing.level)
-  (common_area(here, @swing) + common_area(here, @doorsteps()), common_area(here, @approach()))
 }
 
 // How far the open door reaches to the east or south of its wall. It's negative for west or north.

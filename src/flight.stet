@@ -1,6 +1,5 @@
 // The stairs are one straight flight, which lies wholly inside a room on each floor.
 import ./geometry { Rect, Side, common_part, is_inside, opposite }
-import ./spots { spots }
 import ./ways { Ways, way_width }
 
 pub const flight_width = 8
@@ -53,21 +52,16 @@ pub fn placements(lower: Rect, upper: Rect, rects: [Rect]) -> List<Flight> {
 }
 
 // Sliding a flight west or north only takes space from those sides. It does no harm until it
-// leaves less than a way's width between the flight and where some room begins.
+// leaves less than a way's width between the flight and where some room begins. The last stop is
+// only there so that the flight can be drawn against the far wall.
 fn stops(first: Size, last: Size, rects: [Rect], edge: fn(Rect) -> Size) -> List<Size> {
   var found: List<Size> = [first]
   for rect in rects {
     if first < edge(rect) + way_width <= last { found.push_unique(edge(rect) + way_width) }
   }
 
+  found.push_unique(last)
   found
-}
-
-// The places to try for the flight in a picture, which include a clear one if there is any.
-pub fn places(a: Rect, b: Rect, scale: Size, obstacles: [Rect]) -> List<Rect> {
-  well = common_part(a, b) else return []
-  (width, length) = (flight_width * scale, flight_length * scale)
-  spots(well, width, length, obstacles) + spots(well, length, width, obstacles)
 }
 
 // Whether one of the flight's long sides is against a wall of this room.

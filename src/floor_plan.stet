@@ -3,8 +3,8 @@ import markup
 import random { Rng }
 import ./brief { Berth, Brief, Room, Stairs, Wish, fulfills }
 import ./doorways { Doorway, Doorways }
-import ./flight { places, runs_along_wall }
-import ./geometry { Level, Rect, Side, Wall, common_area, is_inside, lies_along }
+import ./flight { Flight, runs_along_wall }
+import ./geometry { Level, Rect, Side, Wall, common_area, lies_along }
 import ./lettering { Label, fit_label, fit_label_beside }
 import ./sketch { Sketch }
 import ./surroundings
@@ -23,25 +23,27 @@ fn floor_of(room: Room) -> Floor {
 }
 
 // Where everything goes, in pixels. `rects` and `labels` are in the order of the brief's rooms.
-// There's one `flight`, for both floors.
+// There's one `flight`, for both floors, and it alone is in grid steps.
 pub data FloorPlan {
   scale: Size,
   outline: Rect,
   rects: List<Rect>,
   labels: List<Label>,
   doorways: Doorways,
-  flight: Rect? = none,
+  flight: Flight? = none,
 }
 
 pub fn FloorPlan.new(sketch: Sketch) -> FloorPlan {
   claim result.scale > 0
     and result.rects == sketch.layout.rects.map(rect => rect.scaled(result.scale))
-  claim if sketch.brief.stairs is some(stairs) { result.has_flight_in(stairs) }
+  claim if sketch.brief.stairs is not none {
+    result.flight is some(flight) and sketch.suits(flight)
+  }
 
   outline = sketch.layout.outline
 
   // A large home gets a large picture, and a small one is magnified. So is one with a name that
-  // doesn't fit in its room.
+  // doesn't fit in its room, or beside the flight.
   var scale: Size = max(6, 600 / max(outline.width(), outline.height()))
   loop {
     rects = sketch.layout.rects.map(rect => rect.scaled(scale))
@@ -49,7 +51,7 @@ pub fn FloorPlan.new(sketch: Sketch) -> FloorPlan {
       placed = doorways.place(sketch, scale, labels.map(label => label.bounds()))
       plan = FloorPlan { scale, outline: outline.scaled(scale), rects, labels, doorways: placed }
       stairs = sketch.brief.stairs else return plan
-      return plan.with_flight(sketch, stairs)
+      if plan.with_flight(sketch, stairs) is some(whole) { return whole }
     }
 
     scale += scale / 4
@@ -62,50 +64,42 @@ fn fit_labels(rooms: [Room], rects: [Rect]) -> List<Label>? {
   labels
 }
 
-spec fn FloorPlan.has_flight_in(self, stairs: Stairs) -> Bool {
-  @flight is some(flight)
-    and @rects.get(stairs.lower) is some(lower)
-    and @rects.get(stairs.upper) is some(upper)
-    and is_inside(flight, lower)
-    and is_inside(flight, upper)
-}
+// Tries the flight in each of its places, with the names and doors moved out of its way, and keeps
+// the plan that's least awkward. Returns none if it would always cover a name.
+fn FloorPlan.with_flight(self, sketch: Sketch, stairs: Stairs) -> FloorPlan? {
+  claim if result is some(plan) {
+    plan.flight is some(flight)
+      and sketch.suits(flight)
+      and plan.rects == @rects
+      and plan.scale == @scale
+  }
 
-// Tries the flight in each of its places, with the names and doors moved out of its way. It keeps
-// the plan where they're least blocked, and then the one that's least awkward.
-fn FloorPlan.with_flight(self, sketch: Sketch, stairs: Stairs) -> FloorPlan {
-  claim result.has_flight_in(stairs) and result.rects == @rects and result.scale == @scale
-
-  flights = places(@rects[stairs.lower], @rects[stairs.upper], @scale, @obstacles())
-  var best: FloorPlan? = none, least = (Int.max_value(), 0)
-  for flight in flights.sorted_by(flight => @off_wall_cost(stairs, flight)) {
+  var best: FloorPlan? = none, least = Int.max_value()
+  for flight in sketch.flights().sorted_by(flight => @off_wall_cost(stairs, flight)) {
     // A large room has many places, and none of the rest could do better.
-    if least <= (0, @off_wall_cost(stairs, flight)) { break }
+    if least <= @off_wall_cost(stairs, flight) { break }
 
-    plan = @cleared_for(sketch, stairs, flight)
-    clash = plan.clash_with(stairs, flight, @labels)
-    if clash < least {
+    plan = @cleared_for(sketch, stairs, flight) else continue
+    cost = plan.awkwardness(sketch, stairs, flight, @labels)
+    if cost < least {
       best = plan
-      least = clash
+      least = cost
     }
   }
 
-  best else panic("a sketch has a place for its stairs")
+  best
 }
 
-// What's best kept clear, on both floors.
-fn FloorPlan.obstacles(self) -> List<Rect> {
-  @labels.map(label => label.padded_bounds())
-    + @doorways.all().flat_map(doorway => [doorway.approach(), doorway.doorsteps()])
-}
-
-fn FloorPlan.cleared_for(self, sketch: Sketch, stairs: Stairs, flight: Rect) -> FloorPlan {
-  claim result.flight == flight and result.rects == @rects and result.scale == @scale
+fn FloorPlan.cleared_for(self, sketch: Sketch, stairs: Stairs, flight: Flight) -> FloorPlan? {
+  claim if result is some(plan) {
+    plan.flight == flight and plan.rects == @rects and plan.scale == @scale
+  }
 
   var labels = copy @labels
+  bounds = flight.bounds.scaled(@scale)
   for room in [stairs.lower, stairs.upper] {
-    if common_area(labels[room].padded_bounds(), flight.on(@rects[room].level)) > 0
-        and fit_label_beside(sketch.brief.rooms[room].name, @rects[room], flight) is some(label) {
-      labels[room] = label
+    if common_area(labels[room].padded_bounds(), bounds.on(@rects[room].level)) > 0 {
+      labels[room] = try fit_label_beside(sketch.brief.rooms[room].name, @rects[room], bounds)
     }
   }
 
@@ -116,25 +110,30 @@ fn FloorPlan.cleared_for(self, sketch: Sketch, stairs: Stairs, flight: Rect) -> 
 // Awkwardness is in square pixels of overlap, and these are worth as much.
 const shrunk_name_cost = 60
 
-fn FloorPlan.off_wall_cost(self, stairs: Stairs, flight: Rect) -> Int {
+fn FloorPlan.off_wall_cost(self, stairs: Stairs, flight: Flight) -> Int {
+  bounds = flight.bounds.scaled(@scale)
   8 * @scale * @scale
-    * [stairs.lower, stairs.upper].count(room => not runs_along_wall(flight, @rects[room]))
+    * [stairs.lower, stairs.upper].count(room => not runs_along_wall(bounds, @rects[room]))
 }
 
-// How much of the names and doors the flight covers, and how awkward it is otherwise. `centered`
-// has the labels as they'd be with no flight.
-fn FloorPlan.clash_with(self, stairs: Stairs, flight: Rect, centered: [Label]) -> (Int, Int) {
+// `centered` has the labels as they'd be with no flight.
+fn FloorPlan.awkwardness(
+  self,
+  sketch: Sketch,
+  stairs: Stairs,
+  flight: Flight,
+  centered: [Label],
+) -> Int {
   doors = @doorways.all()
-  var blocked = doors.sum(door => door.clash_with(flight).0)
-  var awkward = doors.sum(door => door.clash_with(flight).1) + @off_wall_cost(stairs, flight)
+  var cost = @off_wall_cost(stairs, flight)
   for room in [stairs.lower, stairs.upper] {
     name = @labels[room].bounds()
-    blocked += common_area(name, flight.on(name.level))
-    awkward += doors.sum(door => common_area(name, door.swing))
-    awkward += shrunk_name_cost * (centered[room].font_size - @labels[room].font_size).pow(2)
+    square = flight.ways_in(sketch.layout.rects[room]).square().scaled(@scale)
+    cost += doors.sum(door => common_area(name, door.swing) + common_area(square, door.swing))
+    cost += shrunk_name_cost * (centered[room].font_size - @labels[room].font_size).pow(2)
   }
 
-  (blocked, awkward)
+  cost
 }
 
 // The first of the water's sides that a room lies along.
@@ -173,7 +172,7 @@ pub fn FloorPlan.draw(self, brief: Brief, level: Level) -> Html {
     }
   }
 
-  if @flight is some(flight) { floors.push(draw_flight(flight)) }
+  if @flight is some(flight) { floors.push(draw_flight(flight.bounds.scaled(@scale))) }
 
   doors = @doorways.all().filter(doorway => doorway.swing.level == level).map(draw_door)
   """

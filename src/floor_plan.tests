@@ -32,7 +32,7 @@ test "a door's arc turns about its hinge" {
 
 test "the flight takes its only place, and the names make way" {
   plan = FloorPlan(Sketch(two_floors(), stacked(22, west: bathroom, east: landing)))
-  flight = plan.flight else panic("no flight")
+  flight = plan.flight?.bounds.scaled(plan.scale) else panic("no flight")
   expect (flight.left, flight.right, flight.height()) == (220, 300, 240)
   for label in plan.labels {
     expect common_area(label.bounds(), flight.on(label.bounds().level)) == 0
@@ -41,9 +41,20 @@ test "the flight takes its only place, and the names make way" {
 
 test "where there's space, the flight is along a wall and clear of the doors and names" {
   plan = FloorPlan(Sketch(two_floors(), stacked()))
-  flight = plan.flight else panic("no flight")
+  flight = plan.flight?.bounds.scaled(plan.scale) else panic("no flight")
   expect runs_along_wall(flight, plan.rects[hall]) and runs_along_wall(flight, plan.rects[landing])
-  expect plan.doorways.all().all(door => door.clash_with(flight) == (0, 0))
+  for thing in plan.labels.map(label => label.bounds())
+      + plan.doorways.all().flat_map(door => [door.swing, door.doorsteps()]) {
+    expect common_area(thing, flight.on(thing.level)) == 0
+  }
+
   expect plan.labels.all(label => label.font_size == 17)
-  expect plan.clash_with(Stairs { lower: hall, upper: landing }, flight, plan.labels).0 == 0
+}
+
+test "a name that only fits across the flight makes the whole plan larger" {
+  var brief = two_floors()
+  brief.rooms[hall].name = "Washer/dryer/water-heater/workbench/".repeat(4)
+  plan = FloorPlan(Sketch(brief, stacked()))
+  flight = plan.flight?.bounds.scaled(plan.scale) else panic("no flight")
+  expect plan.scale > 10 and common_area(plan.labels[hall].bounds(), flight) == 0
 }

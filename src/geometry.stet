@@ -41,6 +41,10 @@ pub fn Rect.scaled(self, scale: Size) -> Rect {
   Rect { left, top: @top * scale, right, bottom: @bottom * scale, level: @level }
 }
 
+pub fn Wall.scaled(self, scale: Size) -> Wall {
+  Wall { axis: @axis, at: @at * scale, from: @from * scale, to: @to * scale }
+}
+
 // It stops at the grid's west and north edges.
 pub fn Rect.grown(self, across: Size, down: Size) -> Rect {
   (left, top) = (max(@left - across, 0), max(@top - down, 0))

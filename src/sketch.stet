@@ -1,11 +1,13 @@
 // A layout with its doors, that's fit to show to the buyers. Only a Sketch can be drawn, so the
 // search that proposes layouts doesn't have to be trusted.
 import ./brief { Brief, Wish, fulfills }
-import ./doors { Door, add_wished_doors, connect, fits, has_wished_door, is_reachable, reaches }
-import ./flight { Flight }
+import ./doors {
+  Door, add_wished_doors, all_fit, connect, fits, has_wished_door, is_reachable, reaches,
+}
+import ./flight { Flight, placements }
 import ./geometry { Rect, door_width, lies_along }
 import ./layout { Layout }
-import ./stairway { has_place_for_stairs, has_space }
+import ./stairway { clears_fixed_doors, has_place_for_stairs, has_space }
 
 // `verdicts` says, for each of the brief's wishes, whether it's met. `flight` is a place for the
 // stairs that suits these doors, though others may too.
@@ -163,6 +165,25 @@ fn find_flaws(
 }
 
 fn is_too_narrow(rect: Rect) -> Bool { min(rect.width(), rect.height()) < door_width }
+
+// Whether I could climb this flight, and walk from it to each of the doors in its rooms.
+pub spec fn Sketch.suits(self, flight: Flight) -> Bool {
+  has_space(flight, @brief, @layout.rects) and all_fit(@brief, @doors, @layout.rects, flight)
+}
+
+// The places that the drawing may choose among.
+pub fn Sketch.flights(self) -> List<Flight> {
+  claim every flight in result { @suits(flight) }
+  claim result.is_empty() == (@brief.stairs is none)
+
+  (some(stairs), some(first)) = (@brief.stairs, @flight) else return []
+  rects = @layout.rects
+  [first] + placements(rects[stairs.lower], rects[stairs.upper], rects).filter(flight => {
+    flight != first
+      and clears_fixed_doors(flight, @brief, rects)
+      and @doors.all(door => door.is_clear_of(flight, @brief, rects))
+  })
+}
 
 pub fn Sketch.wishes_met(self) -> Size {
   claim result == @brief.wishes.count(wish => fulfills(@layout, @brief.berth, wish))

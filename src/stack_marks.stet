@@ -32,7 +32,9 @@ fn clearest_spot(plan: FloorPlan, room: Rect, partner: Rect, earlier: [Rect]) ->
   numbers = doors.map(door => door.doorsteps()) + earlier
   names = plan.labels.map(label => label.bounds())
   var fittings = doors.map(door => door.swing)
-  if plan.flight is some(flight) { fittings.push(flight.on(room.level)) }
+  if plan.flight is some(flight) {
+    fittings.push(flight.bounds.scaled(plan.scale).on(room.level))
+  }
 
   obstacles = (numbers + names + fittings).filter(rect => rect.level == room.level)
   stack = common_part(room, partner) else panic("the wish is met")

@@ -69,6 +69,16 @@ fn Ways.gap(self, side: Side) -> Int {
 // Whether there's space for the square.
 pub fn Ways.can_start(self) -> Bool { @gap(@start) >= way_width }
 
+pub fn Ways.square(self) -> Rect {
+  Rect { left, top, right, bottom, .. } = @flight
+  match @start {
+    :north => Rect { ..@room, left, right, top: top - way_width, bottom: top }
+    :south => Rect { ..@room, left, right, top: bottom, bottom: bottom + way_width }
+    :west => Rect { ..@room, top, bottom, left: left - way_width, right: left }
+    :east => Rect { ..@room, top, bottom, left: right, right: right + way_width }
+  }
+}
+
 // Whether I can get to the floor on one side of the flight. The far end takes a way past it.
 fn Ways.is_open(self, side: Side) -> Bool {
   past = match @start {

@@ -28,7 +28,7 @@ None.
     inside both of its rooms.
 11. I can step onto the stairs at their foot, and off at their head, which is the opposite end. An
     80 cm square of floor lies straight beyond the foot in the lower room, and another beyond the
-    head in the upper room.
+    head in the upper room. On both floors, an arrow on the flight points from foot to head.
 12. The flight never stands between me and a door, on either floor. In each of its rooms, a way at
     least 80 cm wide leads from the square to each door, clear of the flight, and each door has
     80 cm of wall along it. That includes the front door, and the door of any met "adjoins".

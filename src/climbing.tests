@@ -3,7 +3,7 @@
 import random { Rng }
 import ./page
 import ./parse { parse }
-import ./picture { Box, Figure, overlap, read_figures }
+import ./picture { Box, Figure, common, overlap, read_figures }
 import ./search { Plan, find_sketches }
 
 // Every place that a square can be pushed to from `start`, inside the room and clear of the flight.
@@ -46,13 +46,28 @@ fn leads_to_every_door(figures: [Figure], flight: Box, start: Box) -> Bool {
   reached.has(start) and doors.all(door => reached.any(square => square.holds(door)))
 }
 
-// Whether one end of the flight will do as its foot, and the other as its head.
+// The end of a flight that its arrow points to, which is 0 for the west or north one and 1 for the
+// other. The arrow has to run most of the flight's length, and its head has to narrow to that end.
+fn end_pointed_to(figures: [Figure], flight: Box) -> Size {
+  [shaft, head] = figures.filter(
+    figure => figure.get("class").starts_with("arrow") and flight.holds(figure.box())
+  ) else panic("a flight has one arrow")
+  expect shaft.box().area() == 0 and 4 * shaft.box().length() >= 3 * flight.length()
+
+  [(tail_x, tail_y), (tip_x, tip_y)] = shaft.points() else panic("a shaft is one line")
+  expect head.points()[1] == (tip_x, tip_y) and flight.holds(head.box(end: 2))
+  expect common(head.box(end: 2), shaft.box()) is not none
+  Int(tip_x + tip_y > tail_x + tail_y)
+}
+
+// Whether both floors' arrows point the same way, and I can use the foot and the head that they
+// show.
 pub fn has_usable_stairs(figures: [Figure]) -> Bool {
   [lower, upper] = boxes_of(figures, "stairs") else return false
-  [0, 1].any(foot => {
-    leads_to_every_door(figures, lower, squares_beyond(lower)[foot])
-      and leads_to_every_door(figures, upper, squares_beyond(upper)[1 - foot])
-  })
+  head = end_pointed_to(figures, lower)
+  end_pointed_to(figures, upper) == head
+    and leads_to_every_door(figures, lower, squares_beyond(lower)[1 - head])
+    and leads_to_every_door(figures, upper, squares_beyond(upper)[head])
 }
 
 const example: Str = embed "../examples/two-floors.txt"

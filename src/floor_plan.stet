@@ -4,7 +4,7 @@ import random { Rng }
 import ./brief { Berth, Brief, Room, Stairs, Wish, fulfills }
 import ./doorways { Doorway, Doorways }
 import ./flight { Flight, runs_along_wall }
-import ./geometry { Level, Rect, Side, Wall, common_area, lies_along }
+import ./geometry { Level, Rect, Side, Wall, common_area, lies_along, opposite }
 import ./lettering { Label, fit_label, fit_label_beside }
 import ./sketch { Sketch }
 import ./surroundings
@@ -172,7 +172,10 @@ pub fn FloorPlan.draw(self, brief: Brief, level: Level) -> Html {
     }
   }
 
-  if @flight is some(flight) { floors.push(draw_flight(flight.bounds.scaled(@scale))) }
+  if @flight is some(flight) {
+    bounds = flight.bounds.scaled(@scale)
+    floors.push("{draw_flight(bounds)}{draw_arrow(bounds, flight.head)}")
+  }
 
   doors = @doorways.all().filter(doorway => doorway.swing.level == level).map(draw_door)
   """
@@ -225,6 +228,20 @@ fn draw_flight(flight: Rect) -> Html {
   """
     <rect class='stairs' x='{flight.left}' y='{flight.top}' width='{flight.width()}' height='{flight.height()}' fill='#f1ede2' stroke='{ink}' stroke-width='1.2'/>
     <path class='treads' d='{treads}' stroke='{ink}' stroke-width='0.8' opacity='0.6'/>
+
+    """
+}
+
+// Points up the middle of the flight, from its first tread to its last.
+fn draw_arrow(flight: Rect, head: Side) -> Html {
+  (top_edge, foot_edge) = (flight.wall(head), flight.wall(opposite(head)))
+  (middle, unit) = (top_edge.middle(), top_edge.length() / 8)
+  inward = (foot_edge.at - top_edge.at).sign() * unit
+  (tail, tip) = (point(foot_edge, middle, -inward), point(top_edge, middle, inward))
+  barbs = [middle - 2 * unit, middle + 2 * unit].map(along => point(top_edge, along, 4 * inward))
+  """
+    <path class='arrow' d='M{tail}L{tip}' stroke='{ink}' stroke-width='1.8'/>
+    <path class='arrowhead' d='M{barbs[0]}L{tip} {barbs[1]}' fill='none' stroke='{ink}' stroke-width='1.8'/>
 
     """
 }

@@ -112,6 +112,11 @@ fn Figure.pixels(self, name: Str) -> Int { @get(name).to_int() else 0 }
 
 pub fn Figure.anchor(self) -> (Int, Int) { @on_page(@pixels("x"), @pixels("y")) }
 
+// The points of a path that's made of straight lines.
+pub fn Figure.points(self) -> List<(Int, Int)> {
+  numbers(@get("d")).chunks(2).map(pair => @on_page(pair[0], pair[1]))
+}
+
 // The extent of a rectangle, the center of a circle, the anchor of a text, or the box from a path's
 // first point to the one that's `end` points later.
 pub fn Figure.box(self, end: Size = 1) -> Box {

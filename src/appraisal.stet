@@ -1,10 +1,10 @@
 // Scores a layout, to steer the search. A mistake here can make the sketches worse or harder to
 // find, but can't break a rule, since the sketch module has the last word.
 import ./brief { Brief, Room, Wish }
-import ./doors { connect, leads_indoors }
+import ./doors { Access, connect, open_air_routes }
 import ./geometry { Rect, Side, common_extent, door_width, lies_along, shared_wall }
 import ./layout { Layout }
-import ./sketch { has_flaw, is_flawless }
+import ./sketch { has_flaw, has_flawless_rooms }
 import ./stairway
 
 // `faults` counts what would keep a layout from being offered. `cost` is how unwelcome it is, with
@@ -37,9 +37,11 @@ pub fn Appraisal.rise_to(self, next: Appraisal, priority: Priority) -> Int {
   }
 }
 
-pub fn appraise(brief: Brief, layout: Layout) -> Appraisal {
+// Scores all but the stairs. It also returns the doors that it picked, for `penalize_stairs`.
+pub fn appraise_rooms(brief: Brief, layout: Layout) -> (Appraisal, Access) {
   // The search puts any layout without faults first, so it mustn't see one that isn't there.
-  claim (result.faults == 0) == is_flawless(brief, layout)
+  claim (result.0.faults == 0) == has_flawless_rooms(brief, layout)
+  claim result.1 == connect(brief, layout.rects)
 
   var appraisal = Appraisal {}
   for at, wish in brief.wishes {
@@ -55,15 +57,8 @@ pub fn appraise(brief: Brief, layout: Layout) -> Appraisal {
     appraisal.add_fault()
   }
 
-  var access = connect(brief, layout.rects)
-  if brief.stairs is some(stairs) {
-    match stairway.find(brief, stairs, layout.rects, access) {
-      some(found) => access.doors = found.doors
-      none => appraisal.add_fault()
-    }
-  }
-
-  appraisal.cost += open_air_route_cost * access.doors.count(door => leads_indoors(brief, door))
+  access = connect(brief, layout.rects)
+  appraisal.cost += open_air_route_cost * open_air_routes(brief, access.doors)
   spec earlier_faults = appraisal.faults
   for at, rect in layout.rects {
     invariant (appraisal.faults == earlier_faults) == every room in 0..at {
@@ -78,7 +73,25 @@ pub fn appraise(brief: Brief, layout: Layout) -> Appraisal {
     appraisal.cost += sliver_cost * layout.rects[..at].count(other => share_a_sliver(rect, other))
   }
 
-  appraisal
+  (appraisal, access)
+}
+
+pub fn penalize_stairs(brief: Brief, layout: Layout, free: Access, edit appraisal: Appraisal) {
+  proved require layout.rects.size == brief.rooms.size, free == connect(brief, layout.rects)
+  claim appraisal.faults
+    == old appraisal.faults + if has_flaw(brief, layout, :no_place_for_stairs) { 1 } else { 0 }
+
+  // The search relies on this, to skip layouts that are already too costly.
+  claim appraisal.cost >= old appraisal.cost
+
+  stairs = brief.stairs else return
+  found = stairway.find(brief, stairs, layout.rects, free) else {
+    appraisal.add_fault()
+    return
+  }
+
+  extra_routes = open_air_routes(brief, found.doors) - open_air_routes(brief, free.doors)
+  appraisal.cost += open_air_route_cost * max(extra_routes, 0)
 }
 
 // Draws together two rooms that ought to adjoin, by the gap between them as a share of the outline.

@@ -5,6 +5,13 @@ import ./samples {
 import ./sketch { Sketch }
 import ./slicing { Slicing, outline_for }
 
+fn appraise(brief: Brief, layout: Layout) -> Appraisal {
+  (rooms, access) = appraise_rooms(brief, layout)
+  var appraisal = rooms
+  penalize_stairs(brief, layout, access, edit appraisal)
+  appraisal
+}
+
 expect appraise(four_rooms(), quarters()) == Appraisal { faults: 0, cost: 0 }
 
 test "only an essential wish is a fault when it's missed" {

@@ -223,8 +223,12 @@ fn awkwardness(brief: Brief, door: Door) -> Int {
 }
 
 // Whether a visitor would have to cross the open air to get to this door's indoor room.
-pub fn leads_indoors(brief: Brief, door: Door) -> Bool {
+fn leads_indoors(brief: Brief, door: Door) -> Bool {
   brief.rooms[door.from].is_outdoor and not brief.rooms[door.to].is_outdoor
+}
+
+pub fn open_air_routes(brief: Brief, doors: [Door]) -> Size {
+  doors.count(door => leads_indoors(brief, door))
 }
 
 // Whether there's a door for this wish, if it asks for two rooms to adjoin and they do.

@@ -1,8 +1,9 @@
 // Searches the ways of slicing the outline, by simulated annealing.
 import parallel
 import random { Rng }
-import ./appraisal { Appraisal, Priority, appraise }
+import ./appraisal { Appraisal, Priority, appraise_rooms, penalize_stairs }
 import ./brief { Brief }
+import ./doors { Access, connect }
 import ./geometry { Rect }
 import ./layout { Layout }
 import ./repeats { are_distinct, differ, differ_is_mutual }
@@ -92,7 +93,7 @@ spec fn is_best_first(sketches: [Sketch]) -> Bool {
   }
 }
 
-data Candidate { layout: Layout, appraisal: Appraisal }
+data Candidate { layout: Layout, access: Access, appraisal: Appraisal }
 
 // Any layout that can be offered comes before any that can't.
 fn Candidate.rank(self) -> (Int, Int) { (@appraisal.faults, @appraisal.cost) }
@@ -127,7 +128,7 @@ fn anneal(
   outline = outline_for(brief)
   var slicing = Slicing.random(brief, edit rng)
   var best = evaluate(brief, outline, slicing)
-  precedents.penalize(best.layout, edit best.appraisal)
+  best.finish_appraisal(brief, precedents)
   var current = best.appraisal
   for step in 0..steps {
     var changed = copy slicing
@@ -136,14 +137,14 @@ fn anneal(
     cooling = (last_temperature / first_temperature).pow(F64(step) / F64(steps))
     (temperature, luck) = (first_temperature * cooling, rng.float())
 
-    // Comparing it with the earlier sketches is slow, and could only add to its cost and faults.
+    // The rest of its appraisal is slow, and could only add to its cost and faults.
     if priority == :balanced
         and not is_taken(current.rise_to(candidate.appraisal, priority), temperature, luck)
         and candidate.rank() >= best.rank() {
       continue
     }
 
-    precedents.penalize(candidate.layout, edit candidate.appraisal)
+    candidate.finish_appraisal(brief, precedents)
     if is_taken(current.rise_to(candidate.appraisal, priority), temperature, luck) {
       slicing = changed
       current = candidate.appraisal
@@ -162,7 +163,15 @@ fn is_taken(rise: Int, temperature: F64, luck: F64) -> Bool {
 
 fn evaluate(brief: Brief, outline: Rect, slicing: Slicing) -> Candidate {
   layout = slicing.lay_out(brief, outline)
-  var appraisal = appraise(brief, layout)
-  appraisal.cost += slicing.distortion() / 5
-  Candidate { layout, appraisal }
+  (rooms, access) = appraise_rooms(brief, layout)
+  appraisal = Appraisal { ..rooms, cost: rooms.cost + slicing.distortion() / 5 }
+  Candidate { layout, access, appraisal }
+}
+
+// Looks for a place for the stairs, and compares the layout with the earlier sketches.
+fn Candidate.finish_appraisal(edit self, brief: Brief, precedents: Precedents) {
+  proved require @layout.rects.size == brief.rooms.size, @access == connect(brief, @layout.rects)
+
+  penalize_stairs(brief, @layout, @access, edit @appraisal)
+  precedents.penalize(@layout, edit @appraisal)
 }

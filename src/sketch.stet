@@ -77,9 +77,13 @@ pub spec fn has_flaw(brief: Brief, layout: Layout, flaw: Flaw) -> Bool {
 }
 
 // Whether a layout keeps every rule, given the right doors.
-pub spec fn is_flawless(brief: Brief, layout: Layout) -> Bool {
+spec fn is_flawless(brief: Brief, layout: Layout) -> Bool {
+  has_flawless_rooms(brief, layout) and not has_flaw(brief, layout, :no_place_for_stairs)
+}
+
+// The same, apart from the stairs.
+pub spec fn has_flawless_rooms(brief: Brief, layout: Layout) -> Bool {
   not has_flaw(brief, layout, :entrance_off_dock)
-    and not has_flaw(brief, layout, :no_place_for_stairs)
     and (every at in 0..brief.wishes.size { not has_flaw(brief, layout, :missed(at)) })
     and every room in 0..layout.rects.size {
       not has_flaw(brief, layout, :too_narrow(room))

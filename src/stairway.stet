@@ -1,6 +1,6 @@
 // Picks the flight's place and the doors together, since each limits where the other can be.
 import ./brief { Brief, Stairs }
-import ./doors { Access, Door, connect, has_clear_door, is_reachable, leads_indoors }
+import ./doors { Access, Door, connect, has_clear_door, is_reachable, open_air_routes }
 import ./flight { Flight, is_flight_in, placements }
 import ./geometry { Rect }
 
@@ -41,12 +41,14 @@ pub data Stairway { flight: Flight, doors: List<Door> }
 // `free` has the doors that would be picked if the flight took no space. They're kept if any place
 // allows it, and otherwise as few routes as possible are sent through the open air.
 pub fn find(brief: Brief, stairs: Stairs, rects: [Rect], free: Access) -> Stairway? {
-  var flights = placements(rects[stairs.lower], rects[stairs.upper], rects)
-  flights.retain(flight => clears_fixed_doors(flight, brief, rects))
-  for flight in flights {
+  var flights = List<Flight>()
+  for flight in placements(rects[stairs.lower], rects[stairs.upper], rects) {
+    if not clears_fixed_doors(flight, brief, rects) { continue }
     if free.doors.all(door => door.is_clear_of(flight, brief, rects)) {
       return Stairway { flight, doors: free.doors }
     }
+
+    flights.push(flight)
   }
 
   var detours = List<Stairway>()
@@ -57,5 +59,5 @@ pub fn find(brief: Brief, stairs: Stairs, rects: [Rect], free: Access) -> Stairw
     }
   }
 
-  detours.min_by(detour => detour.doors.count(door => leads_indoors(brief, door)))
+  detours.min_by(detour => open_air_routes(brief, detour.doors))
 }

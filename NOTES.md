@@ -43,7 +43,7 @@ None.
 - The outline has the area of the floor whose rooms total more. Each room's size may be stretched by
   up to 15% either way before its floor's area is shared out. The flight takes no area.
 - Upstairs, doors lead from the stairs' room where they can, as they do from the entrance below.
-  Only the entrance and outdoor rooms may be long and thin at no cost, so a landing may not.
+  Only the entrance, the stairs' rooms and outdoor rooms may be long and thin at no cost.
 - If the flight would block a door, that room gets its door from another shared room where it can.
   A wished door can't be left out, so the layout is turned down, even for an ordinary wish.
 - A near miss whose stairs didn't fit says so, and doesn't also call the upstairs rooms unreachable

@@ -2,6 +2,7 @@
 // find, but can't break a rule, since the sketch module has the last word.
 import ./brief { Brief, Room, Wish }
 import ./doors { Access, connect, open_air_routes }
+import ./flight { flight_length, flight_width }
 import ./geometry { Rect, Side, common_extent, door_width, lies_along, shared_wall }
 import ./layout { Layout }
 import ./sketch { has_flaw, has_flawless_rooms }
@@ -17,6 +18,10 @@ const open_air_route_cost = 130
 const enclosed_deck_cost = 90
 const windowless_cost = 25
 const sliver_cost = 10
+
+// Most changes to either floor lose the flight its place, so a run has to be able to pass through
+// such layouts. Costing less than other faults also makes them the likeliest near miss.
+const stairs_fault_cost = 100
 
 pub fn Appraisal.add_fault(edit self) {
   @faults += 1
@@ -68,7 +73,7 @@ pub fn appraise_rooms(brief: Brief, layout: Layout) -> (Appraisal, Access) {
 
     if not access.is_reached[at] { appraisal.add_fault() }
     if min(rect.width(), rect.height()) < door_width { appraisal.add_fault() }
-    appraisal.cost += narrowness(rect, brief.rooms[at].is_outdoor or at == brief.entrance)
+    appraisal.cost += narrowness(rect, may_be_long(brief, at))
     appraisal.cost += enclosure(brief.rooms[at], rect, layout.outline)
     appraisal.cost += sliver_cost * layout.rects[..at].count(other => share_a_sliver(rect, other))
   }
@@ -86,7 +91,9 @@ pub fn penalize_stairs(brief: Brief, layout: Layout, free: Access, edit appraisa
 
   stairs = brief.stairs else return
   found = stairway.find(brief, stairs, layout.rects, free) else {
-    appraisal.add_fault()
+    appraisal.faults += 1
+    appraisal.cost += stairs_fault_cost
+      + stairs_shortfall(layout.rects[stairs.lower], layout.rects[stairs.upper])
     return
   }
 
@@ -101,12 +108,23 @@ fn shortfall(wish: Wish, layout: Layout) -> Int {
   60 * (max(-across, 0) + max(-down, 0)) / (layout.outline.width() + layout.outline.height())
 }
 
-// A room can be half again as long as it's wide at no cost, and a deck or a hall three times.
-fn narrowness(rect: Rect, may_be_long: Bool) -> Int {
+// Draws the stairs' rooms over each other, by how far their overlap is from holding a flight.
+fn stairs_shortfall(lower: Rect, upper: Rect) -> Size {
+  (across, down) = common_extent(lower, upper)
+  missing = max(flight_width - min(across, down), 0) + max(flight_length - max(across, down), 0)
+  min(2 * missing, 100)
+}
+
+fn may_be_long(brief: Brief, room: Size) -> Bool {
+  brief.rooms[room].is_outdoor or room == brief.entrance or brief.has_stairs_in(room)
+}
+
+// A room can be half again as long as it's wide at no cost, and a deck or a passage three times.
+fn narrowness(rect: Rect, can_be_long: Bool) -> Int {
   (short, long) = (min(rect.width(), rect.height()), max(rect.width(), rect.height()))
   if short == 0 { return fault_cost }
 
-  excess_tenths = max(10 * long / short - if may_be_long { 30 } else { 15 }, 0)
+  excess_tenths = max(10 * long / short - if can_be_long { 30 } else { 15 }, 0)
   min(excess_tenths * excess_tenths / 3, 6 * excess_tenths) + excess_tenths
 }
 

@@ -25,6 +25,18 @@ test "stairs that don't fit are one fault" {
   expect appraise(two_floors(), stacked(west: bathroom, east: landing)).faults == 1
 }
 
+test "stairs that don't fit cost less as their rooms come closer to holding them" {
+  (near, far) =
+    (stacked(25, west: bathroom, east: landing), stacked(35, west: bathroom, east: landing))
+  expect appraise(two_floors(), near).cost - appraise_rooms(two_floors(), near).0.cost
+    < appraise(two_floors(), far).cost - appraise_rooms(two_floors(), far).0.cost
+}
+
+// The landing is 2 by 6 meters, and the bathroom 4 by 6.
+test "the stairs' rooms may be as long and thin as the entrance at no cost" {
+  expect appraise(two_floors(), stacked(wall_at: 20)) == Appraisal { faults: 0, cost: 0 }
+}
+
 test "a thin room costs more than a missed wish" {
   expect appraise(four_rooms(), quarters(deck_depth: 52)).cost > missed_wish_cost
 }

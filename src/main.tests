@@ -328,8 +328,7 @@ test "a way of exactly 80 cm leads past the flight, and a narrower one doesn't" 
       stairs: Hall, Loft
       """
     expect run_on("shape: 15 by 4\n" + rooms) == only_sketch
-    refusal = run_on("shape: 13 by 3\n" + rooms)
-    expect refusal.exit_code == 1 and refusal.stderr.contains("found no sketch")
+    expect run_on("shape: 13 by 3\n" + rooms) == stairs_refused
   })
 }
 

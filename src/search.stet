@@ -105,7 +105,9 @@ fn best_layout(
   priority: Priority,
   seed: u64,
 ) -> Layout {
-  steps = plan.steps_per_room * brief.rooms.size
+  // Fewer layouts will do when the stairs need space, so those runs are a little longer.
+  extra_rooms = if brief.stairs is none { 0 } else { brief.rooms.size / 5 }
+  steps = plan.steps_per_room * (brief.rooms.size + extra_rooms)
   candidates = parallel.filled_by(plan.runs, run => {
     var rng = random.stream(seed, run)
     anneal(brief, precedents, steps, priority, edit rng)
@@ -114,9 +116,12 @@ fn best_layout(
   (candidates.min_by(candidate => candidate.rank()) else panic("there's always a run")).layout
 }
 
-// These are in units of cost. A run begins by giving up wishes freely, and ends by tidying walls.
-const first_temperature = 120.0
-const last_temperature = 4.0
+// A run's first and last temperatures, in units of cost. It begins by giving up wishes freely, and
+// ends by tidying walls. With stairs, it spends more of its time in between, where the two floors
+// are brought into line.
+fn temperatures(brief: Brief) -> (F64, F64) {
+  if brief.stairs is none { (120.0, 4.0) } else { (70.0, 8.0) }
+}
 
 fn anneal(
   brief: Brief,
@@ -126,6 +131,7 @@ fn anneal(
   edit rng: Rng,
 ) -> Candidate {
   outline = outline_for(brief)
+  (first_temperature, last_temperature) = temperatures(brief)
   var slicing = Slicing.random(brief, edit rng)
   var best = evaluate(brief, outline, slicing)
   best.finish_appraisal(brief, precedents)

@@ -270,13 +270,13 @@ test "a two-bedroom home gets four plans, and not two with the bedrooms' names s
 
 const two_floor_example: Str = embed "../examples/two-floors.txt"
 
-// The hall and the decks are left out, since they may be long at no cost.
+// The hall, the landing and the decks are left out, since they may be long at no cost.
 test "the rooms of a home with two floors are well shaped" {
   set_time_limit(120s)
   brief = parse(two_floor_example)
   for sketch in find_sketches(brief, Plan { runs: 4, seed: each(1..=3) }) {
     for at, rect in sketch.layout.rects {
-      if at == brief.entrance or brief.rooms[at].is_outdoor { continue }
+      if brief.has_stairs_in(at) or brief.rooms[at].is_outdoor { continue }
       expect 2 * max(rect.width(), rect.height()) <= 5 * min(rect.width(), rect.height())
     }
   }

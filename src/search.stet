@@ -135,6 +135,8 @@ fn anneal(
   var slicing = Slicing.random(brief, edit rng)
   var best = evaluate(brief, outline, slicing)
   best.finish_appraisal(brief, precedents)
+  if slicing.is_fixed() { return best }
+
   var current = best.appraisal
   for step in 0..steps {
     var changed = copy slicing

@@ -93,9 +93,12 @@ fn Slicing.slice_floor(self, tree: Tree, brief: Brief, edit layout: Layout) {
 // How far the rooms are from their given sizes, as a sum of percentages.
 pub fn Slicing.distortion(self) -> Int { @stretches.sum(stretch => (stretch - 100).abs()) }
 
+// Whether each floor is a single room, so that there's nothing to change.
+pub fn Slicing.is_fixed(self) -> Bool { @cut_count() == 0 }
+
 // Makes one small change at random.
 pub fn Slicing.mutate(edit self, edit rng: Rng) {
-  if @cut_count() == 0 { return }
+  if @is_fixed() { return }
 
   // A floor is picked by one of its cuts, so one that's a single room is left alone.
   is_upstairs = @upper is not none and rng.below(@cut_count()) >= @lower.cut_count()

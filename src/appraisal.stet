@@ -46,7 +46,7 @@ pub fn Appraisal.rise_to(self, next: Appraisal, priority: Priority) -> Int {
 pub fn appraise_rooms(brief: Brief, layout: Layout) -> (Appraisal, Access) {
   // The search puts any layout without faults first, so it mustn't see one that isn't there.
   claim (result.0.faults == 0) == has_flawless_rooms(brief, layout)
-  claim result.1 == connect(brief, layout.rects)
+  claim result.1.is_free_in(brief, layout.rects)
 
   var appraisal = Appraisal {}
   for at, wish in brief.wishes {
@@ -82,7 +82,7 @@ pub fn appraise_rooms(brief: Brief, layout: Layout) -> (Appraisal, Access) {
 }
 
 pub fn penalize_stairs(brief: Brief, layout: Layout, free: Access, edit appraisal: Appraisal) {
-  proved require layout.rects.size == brief.rooms.size, free == connect(brief, layout.rects)
+  proved require free.is_free_in(brief, layout.rects)
   claim appraisal.faults
     == old appraisal.faults + if has_flaw(brief, layout, :no_place_for_stairs) { 1 } else { 0 }
 

@@ -65,6 +65,17 @@ pub spec fn is_reachable(brief: Brief, rects: [Rect], flight: Flight?, room: Int
 // `doors` has one door for each room that can be reached, apart from the entrance.
 pub data Access { doors: List<Door>, is_reached: List<Bool> }
 
+// Whether this has all that `connect` claims, when it's given no flight.
+pub spec fn Access.is_free_in(self, brief: Brief, rects: [Rect]) -> Bool {
+  rects.size == brief.rooms.size
+    and @is_reached.size == rects.size
+    and all_fit(brief, @doors, rects, none)
+    and every room, is_reached in @is_reached {
+      is_reached == is_reachable(brief, rects, none, room)
+        and (not is_reached or reaches(brief, @doors, room))
+    }
+}
+
 // Grows a tree of doors from the entrance, always adding the least awkward door to a new room.
 // With no `flight`, nothing stands in a door's way.
 pub fn connect(brief: Brief, rects: [Rect], flight: Flight? = none) -> Access {

@@ -3,7 +3,7 @@ import parallel
 import random { Rng }
 import ./appraisal { Appraisal, Priority, appraise_rooms, penalize_stairs }
 import ./brief { Brief }
-import ./doors { Access, connect }
+import ./doors { Access }
 import ./geometry { Rect }
 import ./layout { Layout }
 import ./repeats { are_distinct, differ, differ_is_mutual }
@@ -178,7 +178,7 @@ fn evaluate(brief: Brief, outline: Rect, slicing: Slicing) -> Candidate {
 
 // Looks for a place for the stairs, and compares the layout with the earlier sketches.
 fn Candidate.finish_appraisal(edit self, brief: Brief, precedents: Precedents) {
-  proved require @layout.rects.size == brief.rooms.size, @access == connect(brief, @layout.rects)
+  proved require @access.is_free_in(brief, @layout.rects)
 
   penalize_stairs(brief, @layout, @access, edit @appraisal)
   precedents.penalize(@layout, edit @appraisal)

@@ -5,9 +5,10 @@ import ./doors {
   Door, add_wished_doors, all_fit, connect, fits, has_wished_door, is_reachable, reaches,
 }
 import ./flight { Flight, placements }
-import ./geometry { Rect, door_width, lies_along }
+import ./geometry { Rect, Wall, door_width, lies_along, shared_wall }
 import ./layout { Layout }
 import ./stairway { clears_fixed_doors, has_place_for_stairs, has_space }
+import ./ways { is_on_edge, lead_to_what_walks_do }
 
 // `verdicts` says, for each of the brief's wishes, whether it's met. `flight` is a place for the
 // stairs that suits these doors, though others may too.
@@ -173,6 +174,31 @@ fn is_too_narrow(rect: Rect) -> Bool { min(rect.width(), rect.height()) < door_w
 // Whether I could climb this flight, and walk from it to each of the doors in its rooms.
 pub spec fn Sketch.suits(self, flight: Flight) -> Bool {
   has_space(flight, @brief, @layout.rects) and all_fit(@brief, @doors, @layout.rects, flight)
+}
+
+// The flight never stands between me and a door: from its square in each room, there's a walk to
+// a door's width of each wall that has one.
+pub proof fn no_door_is_blocked(sketch: Sketch, flight: Flight, room: Size) {
+  require sketch.suits(flight), sketch.brief.has_stairs_in(room)
+
+  spec rects = sketch.layout.rects
+  spec ways = flight.ways_in(rects[room])
+  claim ways.are_in_room()
+  claim if room == sketch.brief.entrance {
+    ways.can_walk_to(rects[room].wall(sketch.brief.berth.dock))
+  }
+
+  claim every door in sketch.doors {
+    if (door.from == room or door.to == room) and not door.is_stairs(sketch.brief) {
+      shared_wall(rects[door.from], rects[door.to]) is some(wall) and ways.can_walk_to(wall)
+    }
+  }
+
+  prove every wall: Wall {
+    if is_on_edge(wall, rects[room]) and ways.lead_to(wall) { ways.can_walk_to(wall) }
+  } by {
+    lead_to_what_walks_do(ways, wall)
+  }
 }
 
 // The places that the drawing may choose among.

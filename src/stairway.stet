@@ -1,8 +1,14 @@
 // Picks the flight's place and the doors together, since each limits where the other can be.
+part proofs/stairway
+
 import ./brief { Brief, Stairs }
-import ./doors { Access, Door, connect, has_clear_door, is_reachable, open_air_routes }
-import ./flight { Flight, is_flight_in, placements }
-import ./geometry { Rect }
+import ./doors {
+  Access, Door, all_fit, connect, fits, has_clear_door, is_reachable, open_air_routes, reaches,
+}
+import ./flight {
+  Flight, is_at_stops, is_flight_in, is_slid_from, placements, slid, sliding_keeps_ways,
+}
+import ./geometry { Rect, shared_wall }
 
 // Whether a flight is inside both of its rooms with its two squares, and leaves a way to the doors
 // that there's no choice about: the front door, and those that were wished for.
@@ -38,13 +44,47 @@ pub spec fn has_place_for_stairs(brief: Brief, rects: [Rect]) -> Bool {
 
 pub data Stairway { flight: Flight, doors: List<Door> }
 
+// Whether I can get from the flight to each door, and the doors reach every room that `free` does.
+pub spec fn Stairway.serves(self, brief: Brief, rects: [Rect], free: Access) -> Bool {
+  has_space(@flight, brief, rects)
+    and all_fit(brief, @doors, rects, @flight)
+    and every room, is_reached in free.is_reached {
+      if is_reached { reaches(brief, @doors, room) }
+    }
+}
+
 // `free` has the doors that would be picked if the flight took no space. They're kept if any place
 // allows it, and otherwise as few routes as possible are sent through the open air.
 pub fn find(brief: Brief, stairs: Stairs, rects: [Rect], free: Access) -> Stairway? {
+  proved require brief.stairs == stairs, free.is_free_in(brief, rects)
+  claim if result is some(found) { found.serves(brief, rects, free) }
+
+  // It gives up only if no place at all would do, with any choice of doors.
+  claim (result is not none) == has_place_for_stairs(brief, rects)
+
+  (lower, upper) = (rects[stairs.lower], rects[stairs.upper])
+  places = placements(lower, upper, rects)
+  prove every flight: Flight {
+    if is_usable(flight, brief, rects) {
+      any place in places { is_usable(place, brief, rects) }
+    }
+  } by {
+    spec moved = slid(flight, lower, upper, rects)
+    sliding_keeps_use(moved, flight, brief, rects)
+    prove places.has(moved)
+  }
+
   var flights = List<Flight>()
-  for flight in placements(rects[stairs.lower], rects[stairs.upper], rects) {
+  for at, flight in places {
+    invariant every kept in flights { has_space(kept, brief, rects) }
+    invariant every place in places[..at] {
+      if has_space(place, brief, rects) { flights.has(place) }
+    }
+
     if not clears_fixed_doors(flight, brief, rects) { continue }
     if free.doors.all(door => door.is_clear_of(flight, brief, rects)) {
+      prove all_fit(brief, free.doors, rects, flight)
+      prove is_usable(flight, brief, rects)
       return Stairway { flight, doors: free.doors }
     }
 
@@ -52,8 +92,25 @@ pub fn find(brief: Brief, stairs: Stairs, rects: [Rect], free: Access) -> Stairw
   }
 
   var detours = List<Stairway>()
-  for flight in flights {
+  for at, flight in flights {
+    invariant every detour in detours {
+      detour.serves(brief, rects, free) and is_usable(detour.flight, brief, rects)
+    }
+
+    invariant if detours.is_empty() {
+      every tried in flights[..at] { not is_usable(tried, brief, rects) }
+    }
+
     access = connect(brief, rects, flight)
+    prove every route: List<Door> {
+      if all_fit(brief, route, rects, flight) { all_fit(brief, route, rects, none) }
+    }
+
+    prove every room in 0..rects.size {
+      if access.is_reached[room] { free.is_reached[room] }
+    }
+
+    prove (access.is_reached == free.is_reached) == is_usable(flight, brief, rects)
     if access.is_reached == free.is_reached {
       detours.push(Stairway { flight, doors: access.doors })
     }

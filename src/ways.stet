@@ -1,4 +1,6 @@
 // Where I can walk in a room that has the flight in it.
+part proofs/ways
+
 import ./geometry { Rect, Side, Wall, common_extent, door_width, is_inside, opposite }
 
 pub const way_width = 8
@@ -20,7 +22,9 @@ pub spec fn Ways.has_square(self, floor: Rect) -> Bool {
 
 // Whether the flight and its square are both inside the room.
 pub spec fn Ways.are_in_room(self) -> Bool {
-  not @flight.is_empty() and is_inside(@flight, @room) and @has_square(@room)
+  min(@flight.width(), @flight.height()) >= way_width
+    and is_inside(@flight, @room)
+    and @has_square(@room)
 }
 
 // A walk is a chain of rectangles of the room's floor that are clear of the flight. It begins on
@@ -49,6 +53,13 @@ spec fn is_along(wall: Wall, floor: Rect) -> Bool {
       and min(wall.to, floor.right) - max(wall.from, floor.left) >= door_width
     :vertical => (wall.at == floor.left or wall.at == floor.right)
       and min(wall.to, floor.bottom) - max(wall.from, floor.top) >= door_width
+  }
+}
+
+pub spec fn is_on_edge(wall: Wall, room: Rect) -> Bool {
+  match wall.axis {
+    :horizontal => wall.at == room.top or wall.at == room.bottom
+    :vertical => wall.at == room.left or wall.at == room.right
   }
 }
 

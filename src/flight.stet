@@ -57,11 +57,6 @@ fn add_placements(head: Side, lower: Rect, upper: Rect, rects: [Rect], edit flig
   lefts = stops(well.left, well.right - width, rects, :west)
   tops = stops(well.top, well.bottom - height, rects, :north)
   for column, left in lefts {
-    invariant every flight in flights {
-      (old flights).has(flight) or (is_flight_in(flight, lower) and is_flight_in(flight, upper))
-    }
-
-    invariant every flight in old flights { flights.has(flight) }
     invariant every flight: Flight {
       if flight.head == head
           and is_at_stops(flight, lower, upper, rects)
@@ -75,7 +70,6 @@ fn add_placements(head: Side, lower: Rect, upper: Rect, rects: [Rect], edit flig
         (old flights).has(flight) or (is_flight_in(flight, lower) and is_flight_in(flight, upper))
       }
 
-      invariant every flight in old flights { flights.has(flight) }
       invariant every flight: Flight {
         if flight.head == head
             and is_at_stops(flight, lower, upper, rects)

@@ -71,7 +71,6 @@ pub fn find(brief: Brief, stairs: Stairs, rects: [Rect], free: Access) -> Stairw
   } by {
     spec moved = slid(flight, lower, upper, rects)
     sliding_keeps_use(moved, flight, brief, rects)
-    prove places.has(moved)
   }
 
   var flights = List<Flight>()
@@ -84,7 +83,6 @@ pub fn find(brief: Brief, stairs: Stairs, rects: [Rect], free: Access) -> Stairw
     if not clears_fixed_doors(flight, brief, rects) { continue }
     if free.doors.all(door => door.is_clear_of(flight, brief, rects)) {
       prove all_fit(brief, free.doors, rects, flight)
-      prove is_usable(flight, brief, rects)
       return Stairway { flight, doors: free.doors }
     }
 

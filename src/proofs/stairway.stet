@@ -40,9 +40,4 @@ proof fn sliding_keeps_use(moved: Flight, flight: Flight, brief: Brief, rects: [
   if brief.has_stairs_in(brief.entrance) and rects.get(brief.entrance) is some(entrance) {
     sliding_keeps_ways(moved, flight, entrance, entrance.wall(brief.berth.dock), rects)
   }
-
-  prove has_space(moved, brief, rects)
-  prove every route: List<Door> {
-    if all_fit(brief, route, rects, flight) { all_fit(brief, route, rects, moved) }
-  }
 }

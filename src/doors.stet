@@ -94,6 +94,8 @@ pub fn connect(brief: Brief, rects: [Rect], flight: Flight? = none) -> Access {
 
   var doors = List<Door>(), is_reached = List.filled(rects.size, false)
   var offers = List<Offer>(), newest = brief.entrance
+  doors.reserve(rects.size)
+  offers.reserve(rects.size)
   loop {
     // Every door on offer leads out of a room that has been reached, and isn't private.
     invariant every offer in offers { can_add(brief, rects, flight, doors, offer.door) }

@@ -48,9 +48,9 @@ None.
   A wished door can't be left out, so the layout is turned down, even for an ordinary wish.
 - A near miss whose stairs didn't fit says so, and doesn't also call the upstairs rooms unreachable
   for that.
-- The flight is drawn along a wall where it can be, and never under a name or a door's swing. A name
-  moves to the part of its room that's beside it, and if it doesn't fit there, the whole plan is
-  drawn larger. A door may swing over the square at the foot or the head, if it has to.
+- The flight is never drawn under a name or a door's swing. A name moves to the part of its room
+  that's beside it, and if it doesn't fit there, the whole plan is drawn larger. The drawing prefers,
+  but doesn't insist on, a flight that's along a wall, and no door swinging over its two squares.
 - A met "overlies" has its number in both rooms, as near to where they overlap as is clear.
 - Rooms that adjoin as was wished always get a door between them, even if both are private.
 - A room that's both private and outdoor has the private color, and a deck's planks and railing.

@@ -3,12 +3,13 @@ part proofs/stairway
 
 import ./brief { Brief, Stairs }
 import ./doors {
-  Access, Door, all_fit, connect, fits, has_clear_door, is_reachable, open_air_routes, reaches,
+  Access, Door, all_fit, connect, has_clear_door, is_reachable, open_air_routes, reaches,
 }
 import ./flight {
   Flight, is_at_stops, is_flight_in, is_slid_from, placements, slid, sliding_keeps_ways,
 }
-import ./geometry { Rect, shared_wall }
+import ./geometry { Rect, Wall, adjoin, shared_wall }
+import ./ways { Ways, is_on_edge, lead_to_what_walks_do }
 
 // Whether a flight is inside both of its rooms with its two squares, and leaves a way to the doors
 // that there's no choice about: the front door, and those that were wished for.

@@ -41,3 +41,44 @@ proof fn sliding_keeps_use(moved: Flight, flight: Flight, brief: Brief, rects: [
     sliding_keeps_ways(moved, flight, entrance, entrance.wall(brief.berth.dock), rects)
   }
 }
+
+spec fn can_walk_to_door(door: Door, flight: Flight, brief: Brief, rects: [Rect]) -> Bool {
+  some(from) = rects.get(door.from) else return true
+  some(to) = rects.get(door.to) else return true
+  wall = shared_wall(from, to) else return true
+  (not brief.has_stairs_in(door.from) or flight.ways_in(from).can_walk_to(wall))
+    and (not brief.has_stairs_in(door.to) or flight.ways_in(to).can_walk_to(wall))
+}
+
+// The tests that `has_place_for_stairs` shares with the code are no stricter than walking is.
+pub proof fn only_blocked_doors_count(flight: Flight, brief: Brief, rects: [Rect]) {
+  require rects.size == brief.rooms.size
+  require every room, rect in rects {
+    if brief.has_stairs_in(room) { is_flight_in(flight, rect) }
+  }
+
+  claim every door: Door {
+    door.is_clear_of(flight, brief, rects) == can_walk_to_door(door, flight, brief, rects)
+  }
+
+  spec entrance = rects[brief.entrance]
+  claim clears_fixed_doors(flight, brief, rects)
+    == ((not brief.has_stairs_in(brief.entrance)
+        or flight.ways_in(entrance).can_walk_to(entrance.wall(brief.berth.dock)))
+      and every wish in brief.wishes {
+        if wish.want is :adjoins(other)
+            and rects.get(wish.room) is some(a)
+            and rects.get(other) is some(b)
+            and adjoin(a, b) {
+          Door { from: wish.room, to: other }.is_clear_of(flight, brief, rects)
+        }
+      })
+
+  prove every ways: Ways, wall: Wall {
+    if ways.are_in_room() and is_on_edge(wall, ways.room) {
+      ways.lead_to(wall) == ways.can_walk_to(wall)
+    }
+  } by {
+    lead_to_what_walks_do(ways, wall)
+  }
+}

@@ -34,12 +34,14 @@ None.
     80 cm of wall along it. That includes the front door, and the door of any met "adjoins".
 13. I'm never offered a layout that has no such place for the stairs. One is turned down for its
     stairs only if no place and no choice of doors would do, and exactly 80 cm is enough.
+14. Where a sketch says that one room backs onto another, they share at least 80 cm of wall, and
+    there's no door in it.
 
 ## Other rules
 - The builder enters the sides that face the dock and the water, and a run's sketches all share
   them.
-- A door's width is 80 cm of the rough sizes. A shorter stretch of shared wall meets neither
-  "adjoins" nor "avoids", and a corner meets "avoids".
+- A door's width is 80 cm of the rough sizes. A shorter stretch of shared wall meets none of
+  "adjoins", "backs onto" and "avoids", and a corner meets "avoids".
 - The outline has the area of the floor whose rooms total more. Each room's size may be stretched by
   up to 15% either way before its floor's area is shared out. The flight takes no area.
 - Upstairs, doors lead from the stairs' room where they can, as they do from the entrance below.
@@ -53,6 +55,13 @@ None.
   but doesn't insist on, a flight that's along a wall, and no door swinging over its two squares.
 - A met "overlies" has its number in both rooms, as near to where they overlap as is clear.
 - Rooms that adjoin as was wished always get a door between them, even if both are private.
+- The wall of an ordinary "backs onto" gets a door only if some room couldn't be reached otherwise,
+  or not past the flight (rules 3, 12 and 13). The wish is then missed, and as few such walls are
+  opened as can be. A longer way round is taken first, even through the open air.
+- The wall of an essential "backs onto" never gets a door. A near miss in which that wall cuts off a
+  room says that the room couldn't be reached, and names the wish.
+- Rooms that back onto each other count as adjoining in rule 6: a door doesn't make a new sketch.
+- A met "backs onto" has its number as near to the middle of the shared wall as is clear.
 - A room that's both private and outdoor has the private color, and a deck's planks and railing.
 - A name is wrapped, shrunk or turned to fit its room. If it still doesn't fit, the whole plan is
   drawn larger.
@@ -67,10 +76,11 @@ None.
 - `--runs` is from 1 to 10000. Any other number is refused before a file is touched.
 - The same wishes and options give the same sketches.
 - Room names are matched without regard to case, extra spaces or invisible characters. They can't
-  have a comma, or the word "adjoins", "avoids", "overlies" or "faces". Sketches and summaries show
-  a name as its `room:` line spelled it.
+  have a comma, the word "adjoins", "avoids", "overlies" or "faces", or the words "backs onto"
+  together. Sketches and summaries show a name as its `room:` line spelled it.
 - Any of Unicode's line breaks ends a line of the wishes, as they may in pasted text.
-- A repeated room, wish or setting is refused, and so is a private entrance.
+- A repeated room, wish or setting is refused, and so is a private entrance. So is a pair that's
+  wished both to adjoin and to back onto each other, but either may go with "avoids".
 - An upstairs room with no `stairs:` line is reported at the first such room's line.
 - Finding fewer sketches than were asked for is a success. Finding none leaves the folder as it was,
   even with `--replace`.

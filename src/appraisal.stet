@@ -48,12 +48,13 @@ pub fn appraise_rooms(brief: Brief, layout: Layout) -> (Appraisal, Access) {
   claim (result.0.faults == 0) == has_flawless_rooms(brief, layout)
   claim result.1.is_free_in(brief, layout.rects)
 
+  access = connect(brief, layout.rects)
   var appraisal = Appraisal {}
   for at, wish in brief.wishes {
     invariant (appraisal.faults == 0)
       == every done in 0..at { not has_flaw(brief, layout, :missed(done)) }
 
-    if wish.is_met(brief.berth, layout) { continue }
+    if wish.is_met(brief.berth, layout, access.doors) { continue }
     if wish.is_essential { appraisal.add_fault() } else { appraisal.cost += missed_wish_cost }
     appraisal.cost += shortfall(wish, layout)
   }
@@ -62,7 +63,6 @@ pub fn appraise_rooms(brief: Brief, layout: Layout) -> (Appraisal, Access) {
     appraisal.add_fault()
   }
 
-  access = connect(brief, layout.rects)
   appraisal.cost += open_air_route_cost * open_air_routes(brief, access.doors)
   spec earlier_faults = appraisal.faults
   for at, rect in layout.rects {
@@ -81,8 +81,14 @@ pub fn appraise_rooms(brief: Brief, layout: Layout) -> (Appraisal, Access) {
   (appraisal, access)
 }
 
-pub fn penalize_stairs(brief: Brief, layout: Layout, free: Access, edit appraisal: Appraisal) {
-  proved require free.is_free_in(brief, layout.rects)
+// It also moves any of the doors that the flight would block.
+pub fn penalize_stairs(
+  brief: Brief,
+  layout: Layout,
+  edit access: Access,
+  edit appraisal: Appraisal,
+) {
+  proved require access.is_free_in(brief, layout.rects)
   claim appraisal.faults
     == old appraisal.faults + if has_flaw(brief, layout, :no_place_for_stairs) { 1 } else { 0 }
 
@@ -90,15 +96,16 @@ pub fn penalize_stairs(brief: Brief, layout: Layout, free: Access, edit appraisa
   claim appraisal.cost >= old appraisal.cost
 
   stairs = brief.stairs else return
-  found = stairway.find(brief, stairs, layout.rects, free) else {
+  found = stairway.find(brief, stairs, layout.rects, access) else {
     appraisal.faults += 1
     appraisal.cost += stairs_fault_cost
       + stairs_shortfall(layout.rects[stairs.lower], layout.rects[stairs.upper])
     return
   }
 
-  extra_routes = open_air_routes(brief, found.doors) - open_air_routes(brief, free.doors)
+  extra_routes = open_air_routes(brief, found.doors) - open_air_routes(brief, access.doors)
   appraisal.cost += open_air_route_cost * max(extra_routes, 0)
+  access.doors = found.doors
 }
 
 // Draws together two rooms that ought to adjoin, by the gap between them as a share of the outline.

@@ -6,9 +6,9 @@ import ./sketch { Sketch }
 import ./slicing { Slicing, outline_for }
 
 fn appraise(brief: Brief, layout: Layout) -> Appraisal {
-  (rooms, access) = appraise_rooms(brief, layout)
-  var appraisal = rooms
-  penalize_stairs(brief, layout, access, edit appraisal)
+  (rooms, free) = appraise_rooms(brief, layout)
+  var appraisal = rooms, access = free
+  penalize_stairs(brief, layout, edit access, edit appraisal)
   appraisal
 }
 

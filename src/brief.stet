@@ -1,4 +1,5 @@
 // What the buyers and the builder said at their meeting, and what it takes to meet each wish.
+import ./doors { Door }
 import ./geometry { Level, Rect, Side, adjoin, common_part, door_width, lies_along, shared_wall }
 import ./layout { Layout }
 
@@ -43,7 +44,7 @@ pub data Brief {
 
 // What each wish means, in bare coordinates, so that it shares nothing with the code that judges
 // it.
-pub spec fn fulfills(layout: Layout, berth: Berth, wish: Wish) -> Bool {
+pub spec fn fulfills(layout: Layout, doors: [Door], berth: Berth, wish: Wish) -> Bool {
   room = layout.rects.get(wish.room) else return false
   match wish.want {
     :adjoins(other) =>
@@ -88,8 +89,8 @@ spec fn frontage(room: Rect, outline: Rect, side: Side) -> Int {
   }
 }
 
-pub fn Wish.is_met(self, berth: Berth, layout: Layout) -> Bool {
-  claim result == fulfills(layout, berth, self)
+pub fn Wish.is_met(self, berth: Berth, layout: Layout, doors: [Door]) -> Bool {
+  claim result == fulfills(layout, doors, berth, self)
 
   room = layout.rects[@room]
   match @want {

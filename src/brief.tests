@@ -3,7 +3,7 @@ import ./samples {
 }
 
 fn is_met(room: Size, want: Want, layout: Layout = quarters()) -> Bool {
-  Wish { room, want }.is_met(four_rooms().berth, layout)
+  Wish { room, want }.is_met(four_rooms().berth, layout, [])
 }
 
 test "rooms with a wall between them adjoin, and don't avoid each other" {
@@ -28,8 +28,8 @@ test "a room faces only the sides that it lies along" {
 
 test "any of the water's sides gives a view" {
   corner_berth = Berth { dock: :south, water: [:north, :east] }
-  expect Wish { room: kitchen, want: :faces_water }.is_met(corner_berth, quarters())
-  expect not Wish { room: hall, want: :faces_water }.is_met(corner_berth, quarters())
+  expect Wish { room: kitchen, want: :faces_water }.is_met(corner_berth, quarters(), [])
+  expect not Wish { room: hall, want: :faces_water }.is_met(corner_berth, quarters(), [])
 }
 
 expect four_rooms().describe(Wish { room: kitchen, want: :adjoins(deck) }) == "Kitchen adjoins Deck"

@@ -45,7 +45,7 @@ pub fn find_sketches(brief: Brief, plan: Plan) -> List<Sketch> {
     }
 
     if add_if_new(brief, sketch, edit sketches) {
-      precedents.add(layout)
+      precedents.add(layout, sketch.doors)
       failures = 0
     }
   }
@@ -180,6 +180,6 @@ fn evaluate(brief: Brief, outline: Rect, slicing: Slicing) -> Candidate {
 fn Candidate.finish_appraisal(edit self, brief: Brief, precedents: Precedents) {
   proved require @access.is_free_in(brief, @layout.rects)
 
-  penalize_stairs(brief, @layout, @access, edit @appraisal)
-  precedents.penalize(@layout, edit @appraisal)
+  penalize_stairs(brief, @layout, edit @access, edit @appraisal)
+  precedents.penalize(@layout, @access.doors, edit @appraisal)
 }

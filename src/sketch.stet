@@ -47,9 +47,11 @@ pub type Sketch {
 
   // No essential wish is missed, and no verdict is wrong.
   claim every wish in @brief.wishes {
-    if wish.is_essential { fulfills(@layout, @brief.berth, wish) }
+    if wish.is_essential { fulfills(@layout, @doors, @brief.berth, wish) }
   }
-  claim every at, wish in @brief.wishes { @verdicts[at] == fulfills(@layout, @brief.berth, wish) }
+  claim every at, wish in @brief.wishes {
+    @verdicts[at] == fulfills(@layout, @doors, @brief.berth, wish)
+  }
 
 // A reason why a layout can't be offered. Each holds the position of its room or wish.
 pub type Flaw =
@@ -66,14 +68,14 @@ pub spec fn has_flaw(brief: Brief, layout: Layout, flaw: Flaw) -> Bool {
     :too_narrow(room) => layout.rects.get(room) is some(rect)
       and (rect.right - rect.left < door_width or rect.bottom - rect.top < door_width)
     :entrance_off_dock =>
-      not fulfills(layout, brief.berth, Wish { room: brief.entrance, want: :faces_dock })
+      not fulfills(layout, [], brief.berth, Wish { room: brief.entrance, want: :faces_dock })
     :no_place_for_stairs =>
       brief.stairs is not none and not has_place_for_stairs(brief, layout.rects)
     :unreachable(room) =>
       room < layout.rects.size and not is_reachable(brief, layout.rects, none, room)
     :missed(at) => brief.wishes.get(at) is some(wish)
       and wish.is_essential
-      and not fulfills(layout, brief.berth, wish)
+      and not fulfills(layout, [], brief.berth, wish)
   }
 }
 
@@ -112,13 +114,14 @@ pub fn Sketch.new(brief: Brief, layout: Layout) -> Sketch {
     none
   }
 
+  var doors = found?.doors else access.doors
+  add_wished_doors(brief, layout.rects, edit doors)
+
   stairs_fit = brief.stairs is none or found is not none
-  verdicts = brief.wishes.map(wish => wish.is_met(brief.berth, layout))
+  verdicts = brief.wishes.map(wish => wish.is_met(brief.berth, layout, doors))
   flaws = find_flaws(brief, layout, access.is_reached, verdicts, stairs_fit)
   if not flaws.is_empty() { fail Rejection { flaws } }
 
-  var doors = found?.doors else access.doors
-  add_wished_doors(brief, layout.rects, edit doors)
   Sketch { brief, layout, doors, flight: found?.flight, verdicts }
 }
 
@@ -216,7 +219,7 @@ pub fn Sketch.flights(self) -> List<Flight> {
 }
 
 pub fn Sketch.wishes_met(self) -> Size {
-  claim result == @brief.wishes.count(wish => fulfills(@layout, @brief.berth, wish))
+  claim result == @brief.wishes.count(wish => fulfills(@layout, @doors, @brief.berth, wish))
 
   @verdicts.count(is_met => is_met)
 }
@@ -224,7 +227,7 @@ pub fn Sketch.wishes_met(self) -> Size {
 // The position of the door between the two rooms of a wish to adjoin that's met.
 pub fn Sketch.wished_door(self, wish: Wish, other: Size) -> Size {
   proved require @brief.wishes.has(wish), wish.want == :adjoins(other)
-  proved require fulfills(@layout, @brief.berth, wish)
+  proved require fulfills(@layout, @doors, @brief.berth, wish)
   claim never panics
   claim result < @doors.size and @doors[result].joins(wish.room, other)
 

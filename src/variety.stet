@@ -5,6 +5,7 @@ import ./census {
   Census, Question, agree, are_questions_for, count_differences, is_census_of, questions,
   repeats_agree,
 }
+import ./doors { Door }
 import ./layout { Layout }
 import ./repeats { Original, differ, is_survey_for }
 import ./verdict { Survey }
@@ -31,13 +32,13 @@ pub fn Precedents.new(brief: Brief) -> Precedents {
   Precedents { brief, questions: questions(brief), neglected: brief.wishes }
 }
 
-pub fn Precedents.add(edit self, layout: Layout) {
+pub fn Precedents.add(edit self, layout: Layout, doors: [Door]) {
   require layout.rects.size == @brief.rooms.size
   claim @layouts() == (old self).layouts() + [layout]
 
   census = Census(@questions, @brief.berth, layout)
   @chosen.push(Precedent { original: Original(@brief, layout), census })
-  @neglected = @neglected.filter(wish => not wish.is_met(@brief.berth, layout))
+  @neglected = @neglected.filter(wish => not wish.is_met(@brief.berth, layout, doors))
 }
 
 spec fn Precedents.layouts(self) -> [Layout] { @chosen.map(earlier => earlier.layout()) }
@@ -48,7 +49,7 @@ const neglect_cost = 2 * missed_wish_cost
 
 // A repeat is a fault. A likeness costs less than a missed wish, so that variety isn't bought with
 // the buyers' wishes.
-pub fn Precedents.penalize(self, layout: Layout, edit appraisal: Appraisal) {
+pub fn Precedents.penalize(self, layout: Layout, doors: [Door], edit appraisal: Appraisal) {
   require layout.rects.size == @brief.rooms.size
   claim appraisal.faults
     == old appraisal.faults
@@ -77,7 +78,8 @@ pub fn Precedents.penalize(self, layout: Layout, edit appraisal: Appraisal) {
 
   if fewest == 0 and @is_repeat(layout, census) { appraisal.add_fault() }
   appraisal.cost += (missed_wish_cost - 10) * (enough - fewest) / enough
-  appraisal.cost += neglect_cost * @neglected.count(wish => not wish.is_met(@brief.berth, layout))
+  appraisal.cost += neglect_cost
+    * @neglected.count(wish => not wish.is_met(@brief.berth, layout, doors))
 }
 
 // Only a precedent whose census agrees has to be searched for a trade of names.

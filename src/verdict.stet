@@ -1,4 +1,5 @@
-// How close a layout is to meeting a wish, whether or not the buyers asked for it.
+// How close a layout is to meeting a wish, whether or not the buyers asked for it. Only its
+// walls count here, so it's judged as if it had no doors.
 import ./brief { Berth, Wish, common_wall, fulfills }
 import ./geometry { door_width, shared_wall }
 import ./layout { Layout }
@@ -14,12 +15,12 @@ pub spec fn is_far_from(layout: Layout, berth: Berth, wish: Wish) -> Bool {
       and layout.rects.get(other) is some(rect)
       and common_wall(room, rect) <= 0
     :avoids(_) | :overlies(_) => false
-    :faces_water | :faces_dock => not fulfills(layout, berth, wish)
+    :faces_water | :faces_dock => not fulfills(layout, [], berth, wish)
   }
 }
 
 pub spec fn verdict_on(layout: Layout, berth: Berth, wish: Wish) -> Verdict {
-  if fulfills(layout, berth, wish) { return :met }
+  if fulfills(layout, [], berth, wish) { return :met }
   if is_far_from(layout, berth, wish) { :far } else { :near }
 }
 
@@ -31,8 +32,8 @@ pub fn judge(layout: Layout, berth: Berth, wish: Wish) -> Verdict {
       wall = shared_wall(layout.rects[wish.room], layout.rects[other]) else return :far
       if wall.length() >= door_width { :met } else { :near }
     }
-    :avoids(_) | :overlies(_) => if wish.is_met(berth, layout) { :met } else { :near }
-    :faces_water | :faces_dock => if wish.is_met(berth, layout) { :met } else { :far }
+    :avoids(_) | :overlies(_) => if wish.is_met(berth, layout, []) { :met } else { :near }
+    :faces_water | :faces_dock => if wish.is_met(berth, layout, []) { :met } else { :far }
   }
 }
 

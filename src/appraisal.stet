@@ -108,9 +108,9 @@ pub fn penalize_stairs(
   access.doors = found.doors
 }
 
-// Draws together two rooms that ought to adjoin, by the gap between them as a share of the outline.
+// Draws together two rooms that ought to touch, by the gap between them as a share of the outline.
 fn shortfall(wish: Wish, layout: Layout) -> Int {
-  :adjoins(other) = wish.want else return 0
+  :adjoins(other) | :backs_onto(other) = wish.want else return 0
   (across, down) = common_extent(layout.rects[wish.room], layout.rects[other])
   60 * (max(-across, 0) + max(-down, 0)) / (layout.outline.width() + layout.outline.height())
 }

@@ -15,7 +15,13 @@ pub data Room {
 }
 
 // What a wish asks of its room. Rooms are known by their positions in the brief.
-pub type Want = adjoins(Size) | avoids(Size) | overlies(Size) | faces_water | faces_dock
+pub type Want =
+  | adjoins(Size)
+  | backs_onto(Size)
+  | avoids(Size)
+  | overlies(Size)
+  | faces_water
+  | faces_dock
 
 // One room overlies another if a square this wide fits within both, which is enough for plumbing.
 pub const stack_width = 8
@@ -49,6 +55,12 @@ pub spec fn fulfills(layout: Layout, doors: [Door], berth: Berth, wish: Wish) ->
   match wish.want {
     :adjoins(other) =>
       layout.rects.get(other) is some(rect) and common_wall(room, rect) >= door_width
+    :backs_onto(other) => layout.rects.get(other) is some(rect)
+      and common_wall(room, rect) >= door_width
+      and every door in doors {
+        (door.from != wish.room or door.to != other)
+          and (door.from != other or door.to != wish.room)
+      }
     :avoids(other) => layout.rects.get(other) is some(rect)
       and if room.level == rect.level {
         common_wall(room, rect) <= 0
@@ -95,6 +107,8 @@ pub fn Wish.is_met(self, berth: Berth, layout: Layout, doors: [Door]) -> Bool {
   room = layout.rects[@room]
   match @want {
     :adjoins(other) => adjoin(room, layout.rects[other])
+    :backs_onto(other) =>
+      adjoin(room, layout.rects[other]) and not doors.any(door => door.joins(@room, other))
     :avoids(other) => avoid(room, layout.rects[other])
     :overlies(other) => overlies(room, layout.rects[other])
     :faces_water => berth.has_water_view(room, layout.outline)
@@ -150,6 +164,7 @@ pub fn Brief.describe(self, wish: Wish) -> Text {
   name = @rooms[wish.room].name
   match wish.want {
     :adjoins(other) => "{name} adjoins {@rooms[other].name}"
+    :backs_onto(other) => "{name} backs onto {@rooms[other].name}"
     :avoids(other) => "{name} avoids {@rooms[other].name}"
     :overlies(other) => "{name} overlies {@rooms[other].name}"
     :faces_water => "{name} faces the water"

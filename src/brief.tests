@@ -21,6 +21,21 @@ test "a sliver of shared wall meets neither wish" {
   expect not is_met(hall, :avoids(deck), quarters(deck_depth: 33))
 }
 
+test "a room backs onto another along 80 cm of wall, and no less" {
+  (room, other) = each((hall, deck), (deck, hall))
+  expect is_met(room, :backs_onto(other), quarters(deck_depth: 38))
+  expect not is_met(room, :backs_onto(other), quarters(deck_depth: each(20, 30, 37)))
+  expect not is_met(bathroom, :backs_onto(hall), stacked())
+}
+
+test "a room doesn't back onto another if there's a door between them, either way" {
+  wish = Wish { room: kitchen, want: :backs_onto(deck) }
+  berth = four_rooms().berth
+  expect wish.is_met(berth, quarters(), [Door { from: hall, to: kitchen }])
+  expect not wish.is_met(berth, quarters(), [Door { from: deck, to: kitchen }])
+  expect not wish.is_met(berth, quarters(), [Door { from: kitchen, to: deck }])
+}
+
 test "a room faces only the sides that it lies along" {
   expect is_met(bedroom, :faces_water) and not is_met(bedroom, :faces_dock)
   expect is_met(kitchen, :faces_dock) and not is_met(kitchen, :faces_water)

@@ -61,7 +61,7 @@ fn telling_wishes(room_count: Size) -> List<Wish> {
 spec fn is_telling(wish: Wish, room_count: Int) -> Bool {
   wish.room < room_count and not wish.is_essential and match wish.want {
     :adjoins(other) => other < wish.room
-    :avoids(_) | :overlies(_) => false
+    :backs_onto(_) | :avoids(_) | :overlies(_) => false
     :faces_water | :faces_dock => true
   }
 }

@@ -148,7 +148,7 @@ pub fn FloorPlan.mark_for(self, sketch: Sketch, wish: Wish) -> (Int, Int)? {
   proved require fulfills(sketch.layout, sketch.doors, sketch.brief.berth, wish)
 
   side = match wish.want {
-    :avoids(_) | :overlies(_) => return none
+    :backs_onto(_) | :avoids(_) | :overlies(_) => return none
     :adjoins(other) => {
       opening = @doorways.inner[sketch.wished_door(wish, other)]?.opening
         else panic("rooms that adjoin are on one floor")

@@ -238,6 +238,7 @@ fn ask_the_same(a: Wish, b: Wish) -> Bool {
   if a.room == b.room { return a.want == b.want }
   match a.want {
     :adjoins(other) => other == b.room and b.want == :adjoins(a.room)
+    :backs_onto(other) => other == b.room and b.want == :backs_onto(a.room)
     :avoids(other) => other == b.room and b.want == :avoids(a.room)
     :overlies(_) | :faces_water | :faces_dock => false
   }

@@ -34,6 +34,7 @@ spec fn tells_apart(wish: Wish, names: [Size], berth: Berth, a: Layout, b: Layou
 pub spec fn renamed(wish: Wish, names: [Size]) -> Wish {
   want: Want = match wish.want {
     :adjoins(other) => :adjoins(names.get(other) else other)
+    :backs_onto(other) => :backs_onto(names.get(other) else other)
     :avoids(other) => :avoids(names.get(other) else other)
     :overlies(other) => :overlies(names.get(other) else other)
     :faces_water | :faces_dock => wish.want

@@ -8,13 +8,13 @@ import ./layout { Layout }
 pub type Verdict = met | near | far
 
 // Whether it would take more than a nudge to a wall for a layout to meet a wish. No layout is
-// far from avoiding or overlying, so those never tell two sketches apart.
+// far from backing onto, avoiding or overlying, so those never tell two sketches apart.
 pub spec fn is_far_from(layout: Layout, berth: Berth, wish: Wish) -> Bool {
   match wish.want {
     :adjoins(other) => layout.rects.get(wish.room) is some(room)
       and layout.rects.get(other) is some(rect)
       and common_wall(room, rect) <= 0
-    :avoids(_) | :overlies(_) => false
+    :backs_onto(_) | :avoids(_) | :overlies(_) => false
     :faces_water | :faces_dock => not fulfills(layout, [], berth, wish)
   }
 }
@@ -32,7 +32,11 @@ pub fn judge(layout: Layout, berth: Berth, wish: Wish) -> Verdict {
       wall = shared_wall(layout.rects[wish.room], layout.rects[other]) else return :far
       if wall.length() >= door_width { :met } else { :near }
     }
-    :avoids(_) | :overlies(_) => if wish.is_met(berth, layout, []) { :met } else { :near }
+    :backs_onto(_) | :avoids(_) | :overlies(_) => if wish.is_met(berth, layout, []) {
+      :met
+    } else {
+      :near
+    }
     :faces_water | :faces_dock => if wish.is_met(berth, layout, []) { :met } else { :far }
   }
 }

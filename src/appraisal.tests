@@ -20,6 +20,13 @@ test "only an essential wish is a fault when it's missed" {
   expect appraise(four_rooms([Wish { ..wish, is_essential: true }]), quarters()).faults == 1
 }
 
+test "a door in a wall that's wished solid costs as much as any missed wish" {
+  expect appraise(four_rooms([Wish { room: deck, want: :backs_onto(bedroom) }]), quarters())
+    == Appraisal {}
+  expect appraise(four_rooms([Wish { room: deck, want: :backs_onto(kitchen) }]), quarters())
+    == Appraisal { cost: missed_wish_cost }
+}
+
 test "stairs that don't fit are one fault" {
   expect appraise(two_floors(), stacked()).faults == 0
   expect appraise(two_floors(), stacked(west: bathroom, east: landing)).faults == 1

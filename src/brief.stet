@@ -46,7 +46,15 @@ pub data Brief {
   entrance: Size,
   wishes: List<Wish>,
   stairs: Stairs? = none,
-} where entrance < rooms.size
+} where entrance < rooms.size, are_solid_walls_undisputed(wishes)
+
+// Whether each wish to back onto a room is the only one about that wall.
+fn are_solid_walls_undisputed(wishes: [Wish]) -> Bool {
+  wishes.all(wish => {
+    :backs_onto(other) = wish.want else return true
+    wishes.all(rival => rival == wish or not rival.is_about_wall(wish.room, other))
+  })
+}
 
 // What each wish means, in bare coordinates, so that it shares nothing with the code that judges
 // it.
@@ -154,10 +162,29 @@ pub fn Brief.are_alike(self, a: Size, b: Size) -> Bool {
     and (a == b or not (@has_stairs_in(a) or @has_stairs_in(b)))
 }
 
-pub fn Brief.wishes_to_adjoin(self, a: Size, b: Size) -> Bool {
-  @wishes.any(wish => {
-    (wish.room == a and wish.want == :adjoins(b)) or (wish.room == b and wish.want == :adjoins(a))
-  })
+// Whether this wish has a say in whether there's a door between two rooms.
+pub fn Wish.is_about_wall(self, a: Size, b: Size) -> Bool {
+  :adjoins(other) | :backs_onto(other) = @want else return false
+  (@room == a and other == b) or (@room == b and other == a)
+}
+
+// What the buyers want of the wall between two rooms, should they share one.
+pub type WallWish = indifferent | door | solid_if_possible | solid
+
+pub fn Brief.wall_wish(self, a: Size, b: Size) -> WallWish {
+  claim (result == :solid) == @forbids_door(a, b)
+
+  wish = @wishes.first_where(wish => wish.is_about_wall(a, b)) else return :indifferent
+  if wish.want is :adjoins(_) { return :door }
+  if wish.is_essential { :solid } else { :solid_if_possible }
+}
+
+pub spec fn Brief.forbids_door(self, a: Size, b: Size) -> Bool {
+  any wish in @wishes {
+    wish.is_essential
+      and ((wish.room == a and wish.want == :backs_onto(b))
+        or (wish.room == b and wish.want == :backs_onto(a)))
+  }
 }
 
 pub fn Brief.describe(self, wish: Wish) -> Text {

@@ -1,5 +1,5 @@
 // Picks the doors that connect a layout's rooms.
-import ./brief { Brief, Wish }
+import ./brief { Brief, WallWish, Wish }
 import ./flight { Flight }
 import ./geometry { Rect, adjoin, shared_wall }
 
@@ -47,6 +47,7 @@ pub fn Door.is_clear_of(self, flight: Flight?, brief: Brief, rects: [Rect]) -> B
 // Whether the stairs have a place is left to the sketch module, so that it's one flaw if they
 // don't.
 pub spec fn fits(brief: Brief, door: Door, rects: [Rect], flight: Flight?) -> Bool {
+  if brief.forbids_door(door.from, door.to) { return false }
   (is_in_wall(door, rects) and door.is_clear_of(flight, brief, rects))
     or (door.is_stairs(brief) and door.from < rects.size and door.to < rects.size)
 }
@@ -153,14 +154,19 @@ fn update_offers(
   for to, rect in rects {
     if not is_reached[to] and adjoin(rects[newest], rect) {
       door = Door { from: newest, to }
-      if not door.is_clear_of(flight, brief, rects) { continue }
-      offers.push(Offer { door, awkwardness: awkwardness(brief, door) })
+      if door.is_clear_of(flight, brief, rects) { offer_if_allowed(brief, door, edit offers) }
     }
   }
 
   if brief.stairs is some(stairs) and stairs.lower == newest and not is_reached[stairs.upper] {
-    door = Door { from: newest, to: stairs.upper }
-    offers.push(Offer { door, awkwardness: awkwardness(brief, door) })
+    offer_if_allowed(brief, Door { from: newest, to: stairs.upper }, edit offers)
+  }
+}
+
+fn offer_if_allowed(brief: Brief, door: Door, edit offers: List<Offer>) {
+  wish = brief.wall_wish(door.from, door.to)
+  if wish != :solid {
+    offers.push(Offer { door, awkwardness: awkwardness(brief, door, wish) })
   }
 }
 
@@ -226,9 +232,14 @@ spec fn can_add(brief: Brief, rects: [Rect], flight: Flight?, doors: [Door], doo
 // A room below this size is more of a closet than a passage.
 const passage_square_meters = 5
 
-fn awkwardness(brief: Brief, door: Door) -> Int {
+fn awkwardness(brief: Brief, door: Door, wish: WallWish) -> Int {
+  // This is the last resort. A shared room goes first, since it may lead on to the private one.
+  if wish == :solid_if_possible {
+    return if brief.rooms[door.to].is_private { 7 } else { 6 }
+  }
+
   if leads_indoors(brief, door) { return 5 }
-  if brief.wishes_to_adjoin(door.from, door.to) { return 0 }
+  if wish == :door { return 0 }
 
   // The head of the stairs is the upper floor's entrance.
   if door.from == brief.entrance or brief.stairs?.upper == door.from { return 1 }

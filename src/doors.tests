@@ -62,3 +62,22 @@ test "a room whose wall the flight covers gets its door from another room" {
     expect has_clear_door(wish, flight, two_floors(), rects) == (from == hall)
   }
 }
+
+test "a wall that's wished solid is left so, even if the way round is through the open air" {
+  (room, other) = each((hall, bedroom), (bedroom, hall))
+  brief = four_rooms([Wish { room, want: :backs_onto(other), is_essential: each(false, true) }])
+  expect connect(brief, quarters().rects).doors == [
+    Door { from: hall, to: kitchen },
+    Door { from: kitchen, to: deck },
+    Door { from: deck, to: bedroom },
+  ]
+}
+
+test "only one of two solid walls is opened, if the other room can be reached through it" {
+  var brief = four_rooms([kitchen, bedroom].map(room => Wish { room, want: :backs_onto(hall) }))
+  (passage, cabin) = each((kitchen, bedroom), (bedroom, kitchen))
+  brief.rooms[passage].is_private = false
+  brief.rooms[cabin].is_private = true
+  expect connect(brief, quarters().rects).doors.filter(door => door.from == hall)
+    == [Door { from: hall, to: passage }]
+}

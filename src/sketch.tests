@@ -41,3 +41,12 @@ test "a layout with no place for the stairs has just that flaw" {
     flaws: [:no_place_for_stairs],
   }
 }
+
+test "a room's only way in is opened against an ordinary wish, but not an essential one" {
+  wish = Wish { room: deck, want: :backs_onto(kitchen) }
+  sketch = Sketch(four_rooms([wish]), quarters())
+  expect sketch.doors.has(Door { from: kitchen, to: deck }) and sketch.verdicts == [false]
+  expect Sketch(four_rooms([Wish { ..wish, is_essential: true }]), quarters()) fails Rejection {
+    flaws: [:unreachable(deck)],
+  }
+}

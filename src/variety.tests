@@ -2,7 +2,7 @@ import random
 import ./geometry { Axis, Rect }
 import ./meetings { random_meeting }
 import ./parse { parse }
-import ./samples { four_rooms, mirrored_quarters, quarters, row }
+import ./samples { deck, four_rooms, kitchen, mirrored_quarters, quarters, row }
 
 test "a repeat is a fault, and a likeness only a cost" {
   var precedents = Precedents(four_rooms()), repeat = Appraisal {}, likeness = Appraisal {}
@@ -11,6 +11,16 @@ test "a repeat is a fault, and a likeness only a cost" {
   precedents.penalize(quarters(deck_depth: 40), [], edit likeness)
   expect repeat.faults == 1
   expect likeness.faults == 0 and 0 < likeness.cost < missed_wish_cost
+}
+
+test "a wish that an earlier sketch missed for a door is neglected until that door is gone" {
+  brief = four_rooms([Wish { room: deck, want: :backs_onto(kitchen) }])
+  door = Door { from: kitchen, to: deck }
+  var precedents = Precedents(brief), opened = Appraisal {}, solid = Appraisal {}
+  precedents.add(quarters(), [door])
+  precedents.penalize(quarters(deck_depth: 40), [door], edit opened)
+  precedents.penalize(quarters(deck_depth: 40), [], edit solid)
+  expect opened.cost == solid.cost + neglect_cost
 }
 
 fn cost_after(brief: Brief, earlier: Layout, layout: Layout) -> Appraisal {

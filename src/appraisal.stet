@@ -1,7 +1,7 @@
 // Scores a layout, to steer the search. A mistake here can make the sketches worse or harder to
 // find, but can't break a rule, since the sketch module has the last word.
 import ./brief { Brief, Room, Wish }
-import ./doors { Access, connect, open_air_routes }
+import ./doors { Access, connect, open_air_routes, unwanted_doors }
 import ./flight { flight_length, flight_width }
 import ./geometry { Rect, Side, common_extent, door_width, lies_along, shared_wall }
 import ./layout { Layout }
@@ -105,6 +105,8 @@ pub fn penalize_stairs(
 
   extra_routes = open_air_routes(brief, found.doors) - open_air_routes(brief, access.doors)
   appraisal.cost += open_air_route_cost * max(extra_routes, 0)
+  extra_misses = unwanted_doors(brief, found.doors) - unwanted_doors(brief, access.doors)
+  appraisal.cost += missed_wish_cost * max(extra_misses, 0)
   access.doors = found.doors
 }
 

@@ -39,6 +39,20 @@ test "stairs that don't fit cost less as their rooms come closer to holding them
     < appraise(two_floors(), far).cost - appraise_rooms(two_floors(), far).0.cost
 }
 
+// The flight runs along all of the wall between the hall and the deck.
+test "a wish that's only lost to a door that the flight moves costs as much" {
+  var layout = Layout(quarters().outline, 6, bedroom)
+  layout.slice(bedroom, deck, :vertical, 30)
+  layout.slice(bedroom, hall, :horizontal, 26)
+  layout.slice(deck, kitchen, :horizontal, 40)
+  layout.add_upper_floor(bathroom)
+  layout.slice(bathroom, landing, :vertical, 22)
+  brief = two_floors([Wish { room: kitchen, want: :backs_onto(deck) }])
+  expect appraise_rooms(brief, layout).0 == appraise_rooms(two_floors(), layout).0
+  expect appraise(brief, layout)
+    == Appraisal { cost: appraise(two_floors(), layout).cost + missed_wish_cost }
+}
+
 // The landing is 2 by 6 meters, and the bathroom 4 by 6.
 test "the stairs' rooms may be as long and thin as the entrance at no cost" {
   expect appraise(two_floors(), stacked(wall_at: 20)) == Appraisal { faults: 0, cost: 0 }

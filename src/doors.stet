@@ -255,6 +255,13 @@ pub fn open_air_routes(brief: Brief, doors: [Door]) -> Size {
   doors.count(door => leads_indoors(brief, door))
 }
 
+// How many of these doors are in walls that were wished solid.
+pub fn unwanted_doors(brief: Brief, doors: [Door]) -> Size {
+  brief.wishes.count(wish => {
+    wish.want is :backs_onto(other) and doors.any(door => door.joins(wish.room, other))
+  })
+}
+
 // Whether there's a door for this wish, if it asks for two rooms to adjoin and they do.
 pub spec fn has_wished_door(wish: Wish, rects: [Rect], doors: [Door]) -> Bool {
   :adjoins(other) = wish.want else return true

@@ -4,6 +4,7 @@ part proofs/stairway
 import ./brief { Brief, Stairs }
 import ./doors {
   Access, Door, all_fit, connect, has_clear_door, is_reachable, open_air_routes, reaches,
+  unwanted_doors,
 }
 import ./flight {
   Flight, is_at_stops, is_flight_in, is_slid_from, placements, slid, sliding_keeps_ways,
@@ -55,7 +56,8 @@ pub spec fn Stairway.serves(self, brief: Brief, rects: [Rect], free: Access) -> 
 }
 
 // `free` has the doors that would be picked if the flight took no space. They're kept if any place
-// allows it, and otherwise as few routes as possible are sent through the open air.
+// allows it, and otherwise it opens the fewest walls that were wished solid, and then sends the
+// fewest routes through the open air.
 pub fn find(brief: Brief, stairs: Stairs, rects: [Rect], free: Access) -> Stairway? {
   proved require brief.stairs == stairs, free.is_free_in(brief, rects)
   claim if result is some(found) { found.serves(brief, rects, free) }
@@ -115,5 +117,7 @@ pub fn find(brief: Brief, stairs: Stairs, rects: [Rect], free: Access) -> Stairw
     }
   }
 
-  detours.min_by(detour => open_air_routes(brief, detour.doors))
+  detours.min_by(detour => {
+    (unwanted_doors(brief, detour.doors), open_air_routes(brief, detour.doors))
+  })
 }

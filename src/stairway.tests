@@ -4,6 +4,7 @@ import ./geometry { Side }
 import ./samples {
   bathroom, bedroom, deck, four_rooms, hall, kitchen, landing, stacked, two_floors,
 }
+import ./sketch { Sketch }
 import ./slicing { Slicing, outline_for }
 
 fn find_in(brief: Brief, rects: [Rect]) -> Stairway? {
@@ -27,6 +28,14 @@ test "a door that the flight would block is moved to another room, unless it was
 
   brief.wishes.push(Wish { room: kitchen, want: :adjoins(hall) })
   expect find_in(brief, rects) is none
+}
+
+test "a door that the flight would block may move to a wall that's wished solid, unless it must be" {
+  wish = Wish { room: kitchen, want: :backs_onto(deck), is_essential: each(false, true) }
+  var brief = two_floors([wish])
+  brief.rooms[bedroom].is_private = false
+  opened = find_in(brief, kitchen_behind_flight()).map(found => unwanted_doors(brief, found.doors))
+  expect opened == if wish.is_essential { none } else { 1 }
 }
 
 test "a room that's out of reach anyway isn't blamed on the stairs" {
@@ -81,5 +90,38 @@ test "a place is found whenever trying every position finds one" (seed: u32) {
         clears_fixed_doors(flight, brief, rects)
           and connect(brief, rects, flight).is_reached == connect(brief, rects).is_reached
       })
+  }
+}
+
+// Each set of the wishes is made essential in turn, which finds the most that any doors can meet.
+test "as few walls that were wished solid are opened as any doors and flight allow" (seed: u32) {
+  var rng = random.new(seed)
+  for _ in 0..100 {
+    home = Brief { ..crowded_home(edit rng), wishes: [] }
+    layout = Slicing.random(home, edit rng).lay_out(home, outline_for(home))
+    _ = Sketch(home, layout) catch _ { continue }
+
+    var walls = List<Wish>()
+    for room in 0..8 {
+      for other in 0..room {
+        wish = Wish { room, want: :backs_onto(other) }
+        if adjoin(layout.rects[room], layout.rects[other]) { walls.push(wish) }
+      }
+    }
+
+    rng.shuffle(edit walls)
+    walls.truncate(6)
+    var sets: List<List<Wish>> = [[]]
+    for wish in walls {
+      sets += sets.map(set => set + [Wish { ..wish, is_essential: true }])
+    }
+
+    var most = 0
+    for wishes in sets {
+      _ = Sketch(Brief { ..home, wishes }, layout) catch _ { continue }
+      most = max(most, wishes.size)
+    }
+
+    expect Sketch(Brief { ..home, wishes: walls }, layout).wishes_met() == most
   }
 }

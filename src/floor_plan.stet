@@ -142,7 +142,7 @@ fn FloorPlan.water_side(self, berth: Berth, room: Size) -> Side? {
 }
 
 // Where to mark a wish that's met: in the door between two rooms, or just outside the wall that
-// has the view. Rooms that avoid each other have nothing to mark, and stack_marks has "overlies".
+// has the view. Rooms that avoid each other have nothing to mark, and inner_marks has the rest.
 pub fn FloorPlan.mark_for(self, sketch: Sketch, wish: Wish) -> (Int, Int)? {
   proved require sketch.brief.wishes.has(wish)
   proved require fulfills(sketch.layout, sketch.doors, sketch.brief.berth, wish)

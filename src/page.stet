@@ -5,7 +5,7 @@ import ./floor_plan { Floor, FloorPlan, ink }
 import ./geometry { Level }
 import ./lettering { font, text_width, wrap }
 import ./sketch { Sketch }
-import ./stack_marks
+import ./inner_marks
 import ./surroundings
 
 const margin = 28
@@ -82,7 +82,7 @@ fn draw_marks(sketch: Sketch, plan: FloorPlan, level: Level) -> List<Html> {
     }
   }
 
-  for mark in stack_marks.place(sketch, plan) {
+  for mark in inner_marks.place(sketch, plan) {
     (x, y) = mark.spot.center()
     if mark.spot.level == level { marks.push("{draw_number(mark.wish + 1, true, x, y)}\n") }
   }

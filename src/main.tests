@@ -372,3 +372,110 @@ test "floors can't adjoin, and need stairs between them" with scenarios {
     }
   })
 }
+
+test "a bathroom backs onto the kitchen, and a nursery onto the bedroom" with scenarios {
+  set_time_limit(120s)
+  with_tool(() => {
+    wishes = """
+      title: Slip 4
+      shape: 2 by 3
+      water: north, west
+      room: Hall, 12, entrance
+      room: Living room, 26
+      room: Kitchen, 13
+      room: Deck, 12, outdoor
+      room: Main bedroom, 15, private
+      room: Nursery, 8, private
+      room: Bathroom, 6, private
+      must: Kitchen adjoins Hall
+      must: Bathroom adjoins Hall
+      must: Deck faces water
+      must: Bathroom backs onto Kitchen
+      must: Nursery backs onto Main bedroom
+      """
+    lines = [1, 2, 3, 4].map(number => "sketch-{number}.svg meets 5 of 5 wishes\n")
+    expect run_on(wishes) == CommandResult { stdout: lines.join("") }
+  })
+}
+
+test "each arrangement with an essential solid wall is found, on either floor" with scenarios {
+  set_time_limit(120s)
+  with_tool(() => {
+    below = """
+      room: Kitchen, 16
+      room: Bathroom, 9, private
+      must: Kitchen adjoins Hall
+      must: Bathroom adjoins Hall
+      must: Bathroom backs onto Kitchen
+      """
+    expect run_on(hall + below, "-n 20") == found_only(7, "3 of 3 wishes")
+
+    above = """
+      room: Hall, 44, entrance
+      room: Landing, large, upstairs
+      room: Bedroom, 15, private, upstairs
+      room: Nursery, 9, private, upstairs
+      stairs: Hall, Landing
+      must: Nursery backs onto Bedroom
+      """
+    expect run_on(above, "-n 20") == found_only(12, "1 of 1 wish")
+  })
+}
+
+test "the summary words a missed wish to back onto a room" with scenarios {
+  set_time_limit(120s)
+  with_tool(() => {
+    wishes = """
+      room: Back bedroom, 16, private
+      room: Nursery, 9, private
+      wish: nursery  BACKS  Onto back bedroom
+      """
+    met = List.filled_by(7, at => "sketch-{at + 1}.svg meets 1 of 1 wish\n")
+    rest = """
+      sketch-8.svg meets 0 of 1 wish
+        missed: Nursery backs onto Back bedroom
+      Found only 8 distinct sketches.
+
+      """
+    expect run_on(hall + wishes, "-n 20") == CommandResult { stdout: met.join("") + rest }
+  })
+}
+
+const nursery_home = hall + "room: Bedroom, 16, private\nroom: Nursery, 9, private\n"
+
+test "rooms that must both back onto and avoid each other get no sketch" with scenarios {
+  with_tool(() => {
+    wishes = "must: Nursery backs onto Bedroom\nmust: Nursery avoids Bedroom"
+    outcome = run_on(nursery_home + wishes)
+    expect outcome.exit_code == 1 and outcome.stdout == ""
+    expect outcome.stderr.contains("found no sketch")
+  })
+}
+
+test "a solid wall can't be between floors, be asked for twice, or have a door" with scenarios {
+  with_tool(() => {
+    wished = nursery_home + "wish: Nursery backs onto Bedroom\n"
+    for (wishes, message) in [
+      (
+        hall
+          + "room: Landing, large, upstairs\nstairs: Hall, Landing\nwish: Landing backs onto Hall",
+        "4: rooms on different floors can't back onto each other",
+      ),
+      (wished + "must: Bedroom backs onto Nursery", "5: this was already asked for on line 4"),
+      (
+        wished + "wish: Bedroom adjoins Nursery",
+        "5: these rooms can't both adjoin and back onto each other (see line 4)",
+      ),
+    ] {
+      expect run_on(wishes)
+        == CommandResult { exit_code: 2, stderr: "sketches: wishes:{message}\n" }
+    }
+  })
+}
+
+test "an ordinary wish for a solid wall doesn't cost the buyers their sketches" with scenarios {
+  with_tool(() => {
+    expect run_on(hall + "room: Den, 12\nwish: Den backs onto Hall")
+      == found_only(2, "0 of 1 wish\n  missed: Den backs onto Hall")
+  })
+}

@@ -16,7 +16,17 @@ table RoughSize | square_meters: Amount {
 }
 
 type Key = title | shape | dock | water | room | stairs | must | wish
-type Verb = adjoins | avoids | overlies | faces
+
+table Verb   | phrase: Str {
+  adjoins    | "adjoins"
+  backs_onto | "backs onto"
+  avoids     | "avoids"
+  overlies   | "overlies"
+  faces      | "faces"
+}
+
+// Some words, cut around their first verb. `typed` is that verb as it was spelled.
+data Clause { subject: Text, verb: Verb, typed: Text, object: Text }
 
 // A line that isn't blank or a comment.
 data Entry { line: Int, key: Key, value: Text }
@@ -153,8 +163,11 @@ fn parse_room(entry: Entry) -> (Room, Bool) {
   }
 
   name = parts[0]
-  if name.words().first_where(word => parse_verb(word) is not none) is some(word) {
-    fail entry.mistake("a room's name can't have \"{word}\" in it, since wishes use that word")
+  if parse_clause(name) is some(clause) {
+    words = if clause.typed.has(' ') { "those words" } else { "that word" }
+    fail entry.mistake(
+      "a room's name can't have \"{clause.typed}\" in it, since wishes use {words}"
+    )
   }
 
   size = parts[1].lower_ascii()
@@ -218,7 +231,25 @@ fn name_key(name: Str) -> Text {
   unicode.name_key(unicode.words(straight).join(" "))
 }
 
-fn parse_verb(word: Str) -> Verb? { Verb.from_name(word.lower_ascii()) }
+fn parse_clause(text: Str) -> Clause? {
+  words = text.words().list()
+  for at in 0..words.size {
+    for verb in Verb.all {
+      end = min(at + verb.phrase.words().count(), words.size)
+      typed = words[at..end].join(" ")
+      if typed.equals_no_case_ascii(verb.phrase) {
+        return Clause {
+          subject: words[..at].join(" "),
+          verb,
+          typed,
+          object: words[end..].join(" "),
+        }
+      }
+    }
+  }
+
+  none
+}
 
 fn parse_wishes(entries: [Entry], rooms: [Room]) -> List<Wish> {
   var wishes = List<Wish>()
@@ -226,6 +257,13 @@ fn parse_wishes(entries: [Entry], rooms: [Room]) -> List<Wish> {
     wish = parse_wish(entry, rooms)
     if wishes.find_where(other => ask_the_same(wish, other)) is some(earlier) {
       fail entry.mistake("this was already asked for on line {entries[earlier].line}")
+    }
+
+    if wish.want is :adjoins(other) | :backs_onto(other)
+        and wishes.find_where(rival => rival.is_about_wall(wish.room, other)) is some(earlier) {
+      fail entry.mistake(
+        "these rooms can't both adjoin and back onto each other (see line {entries[earlier].line})"
+      )
     }
 
     wishes.push(wish)
@@ -245,43 +283,40 @@ fn ask_the_same(a: Wish, b: Wish) -> Bool {
 }
 
 fn parse_wish(entry: Entry, rooms: [Room]) -> Wish {
-  words = entry.value.words().list()
-  for at, word in words {
-    verb = parse_verb(word) else continue
-    room = named_room(entry, rooms, words[..at].join(" "))
-    object = words[at + 1..].join(" ")
-    want: Want = match verb {
-      :adjoins => :adjoins(named_room(entry, rooms, object))
-      :avoids => :avoids(named_room(entry, rooms, object))
-      :overlies => :overlies(named_room(entry, rooms, object))
-      :faces => match object.lower_ascii().trim_prefix("the ") {
-        "water" | "open water" => :faces_water
-        "dock" => :faces_dock
-        else => fail entry.mistake("a room faces the water or the dock")
-      }
-    }
+  Clause { subject, verb, object, .. } = parse_clause(entry.value) else fail entry.mistake(
+    "a wish says that a room adjoins, backs onto, avoids or overlies another, or faces water or dock"
+  )
 
-    if want == :adjoins(room) or want == :avoids(room) {
-      fail entry.mistake("this wish needs two different rooms")
+  room = named_room(entry, rooms, subject)
+  want: Want = match verb {
+    :adjoins => :adjoins(named_room(entry, rooms, object))
+    :backs_onto => :backs_onto(named_room(entry, rooms, object))
+    :avoids => :avoids(named_room(entry, rooms, object))
+    :overlies => :overlies(named_room(entry, rooms, object))
+    :faces => match object.lower_ascii().trim_prefix("the ") {
+      "water" | "open water" => :faces_water
+      "dock" => :faces_dock
+      else => fail entry.mistake("a room faces the water or the dock")
     }
-
-    if want is :adjoins(other) and rooms[other].level != rooms[room].level {
-      fail entry.mistake("rooms on different floors can't adjoin")
-    }
-
-    if want is :overlies(other)
-        and (rooms[room].level, rooms[other].level) is not (:upper, :lower) {
-      fail entry.mistake(
-        "only an upstairs room overlies another, which has to be on the lower floor"
-      )
-    }
-
-    return Wish { room, want, is_essential: entry.key == :must }
   }
 
-  fail entry.mistake(
-    "a wish says that a room adjoins, avoids or overlies another, or faces water or dock"
-  )
+  if want == :adjoins(room) or want == :backs_onto(room) or want == :avoids(room) {
+    fail entry.mistake("this wish needs two different rooms")
+  }
+
+  if want is :adjoins(other) and rooms[other].level != rooms[room].level {
+    fail entry.mistake("rooms on different floors can't adjoin")
+  }
+
+  if want is :backs_onto(other) and rooms[other].level != rooms[room].level {
+    fail entry.mistake("rooms on different floors can't back onto each other")
+  }
+
+  if want is :overlies(other) and (rooms[room].level, rooms[other].level) is not (:upper, :lower) {
+    fail entry.mistake("only an upstairs room overlies another, which has to be on the lower floor")
+  }
+
+  Wish { room, want, is_essential: entry.key == :must }
 }
 
 fn named_room(entry: Entry, rooms: [Room], name: Str) -> Size {

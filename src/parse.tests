@@ -131,6 +131,43 @@ test "a mistake about the floors is reported with its line" {
   }
 }
 
+test "a room backs onto another in any case and spacing, and a name may have either word" {
+  brief = parse("""
+    {two_rooms}
+    room: Chair backs, 9
+    room: Onto the backs_onto, 9
+    must: Chair backs {each("backs onto", "BACKS \t Onto")} onto the backs_onto
+    wish: Hall backs onto Den
+    wish: Hall avoids Den
+    """)
+  expect brief.wishes == [
+    Wish { room: 2, want: :backs_onto(3), is_essential: true },
+    Wish { room: 0, want: :backs_onto(1) },
+    Wish { room: 0, want: :avoids(1) },
+  ]
+}
+
+test "a mistake about backing onto a room is reported with its line" {
+  (a, b) = each(("Hall", "Den"), ("Den", "Hall"))
+  clash = "4: these rooms can't both adjoin and back onto each other (see line 3)"
+  for (lines, expected) in [
+    ("wish: Den backs onto den", "3: this wish needs two different rooms"),
+    ("wish: Den backs Hall", "3: a wish says that a room adjoins, backs onto,"),
+    ("wish: Den backs", "3: a wish says"),
+    ("wish: Den backs onto", "3: no room is called \"\""),
+    (loft + "stairs: Hall, Loft\nwish: Den backs onto Loft", "5: rooms on different floors"),
+    (
+      "wish: Hall backs onto Den\nmust: {a} backs onto {b}",
+      "4: this was already asked for on line 3",
+    ),
+    ("wish: Hall backs onto Den\nmust: {a} adjoins {b}", clash),
+    ("must: Hall adjoins Den\nwish: {a} backs onto {b}", clash),
+    ("room: It Backs  ONTO us, 9", "3: a room's name can't have \"Backs ONTO\""),
+  ] {
+    expect complaint(lines).first_bytes(expected.size) == expected
+  }
+}
+
 test "there has to be an entrance, and it can't be private" {
   expect parse(each("", "room: Den, 9")) fails Mistake { line: none, .. }
   expect parse("room: Den, 9, private, entrance") fails Mistake { line: some(1), .. }

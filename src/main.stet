@@ -109,6 +109,7 @@ fn enlargement(brief: Brief) -> Text? {
 fn describe_flaw(brief: Brief, flaw: Flaw) -> Text {
   match flaw {
     :missed(wish) => "it missed \"{brief.describe(brief.wishes[wish])}\""
+    :walled_off(wish) => "\"{brief.describe(brief.wishes[wish])}\" ruled out a way in"
     :entrance_off_dock => "{brief.rooms[brief.entrance].name} wasn't on the dock"
     :no_place_for_stairs => "the stairs didn't fit"
     :too_narrow(room) => "{brief.rooms[room].name} was narrower than a door"

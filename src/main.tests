@@ -479,3 +479,13 @@ test "an ordinary wish for a solid wall doesn't cost the buyers their sketches" 
       == found_only(2, "0 of 1 wish\n  missed: Den backs onto Hall")
   })
 }
+
+test "a near miss names the solid wall that cut a room off" with scenarios {
+  wish = each("Den backs onto Hall", "Hall backs onto Den")
+  with_tool(() => {
+    expect run_on(hall + "room: Den, 12\nmust: {wish}") == CommandResult {
+      exit_code: 1,
+      stderr: "sketches: found no sketch, so saved nothing. A near miss failed because Den couldn't be reached through shared rooms; \"{wish}\" ruled out a way in\n",
+    }
+  })
+}

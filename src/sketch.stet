@@ -60,6 +60,7 @@ pub type Flaw =
   | no_place_for_stairs
   | unreachable(Size)
   | missed(Size)
+  | walled_off(Size)
 
 pub data Rejection { flaws: List<Flaw> }
 
@@ -76,7 +77,20 @@ pub spec fn has_flaw(brief: Brief, layout: Layout, flaw: Flaw) -> Bool {
     :missed(at) => brief.wishes.get(at) is some(wish)
       and wish.is_essential
       and not fulfills(layout, [], brief.berth, wish)
+    :walled_off(at) => brief.wishes.get(at) is some(wish)
+      and wish.is_essential
+      and wish.want is :backs_onto(other)
+      and fulfills(layout, [], brief.berth, wish)
+      and (needs_door(brief, layout, wish.room, other)
+        or needs_door(brief, layout, other, wish.room))
   }
+}
+
+// Whether one room is out of reach, while I can get to the other and may pass through it.
+spec fn needs_door(brief: Brief, layout: Layout, from: Size, to: Size) -> Bool {
+  brief.rooms.get(from)?.is_private == false
+    and is_reachable(brief, layout.rects, none, from)
+    and not is_reachable(brief, layout.rects, none, to)
 }
 
 // Whether a layout keeps every rule, given the right doors.
@@ -150,6 +164,8 @@ fn find_flaws(
       :no_place_for_stairs => not stairs_fit
       :unreachable(room) => is_reached.get(room) == false
       :missed(at) => verdicts.get(at) == false and brief.wishes[at].is_essential
+      :walled_off(at) =>
+        verdicts.get(at) == true and bars_the_way(brief, brief.wishes[at], is_reached)
     }
   }
 
@@ -169,7 +185,18 @@ fn find_flaws(
     if not is_reached[room] { flaws.push(:unreachable(room)) }
   }
 
+  for at, wish in brief.wishes {
+    if verdicts[at] and bars_the_way(brief, wish, is_reached) { flaws.push(:walled_off(at)) }
+  }
+
   flaws
+}
+
+// Whether a wish that's met forbids a door that would lead on to a room that's out of reach.
+fn bars_the_way(brief: Brief, wish: Wish, is_reached: [Bool]) -> Bool {
+  :backs_onto(other) = wish.want else return false
+  (from, to) = if is_reached[other] { (other, wish.room) } else { (wish.room, other) }
+  wish.is_essential and is_reached[from] and not is_reached[to] and not brief.rooms[from].is_private
 }
 
 fn is_too_narrow(rect: Rect) -> Bool { min(rect.width(), rect.height()) < door_width }

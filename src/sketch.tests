@@ -47,6 +47,12 @@ test "a room's only way in is opened against an ordinary wish, but not an essent
   sketch = Sketch(four_rooms([wish]), quarters())
   expect sketch.doors.has(Door { from: kitchen, to: deck }) and sketch.verdicts == [false]
   expect Sketch(four_rooms([Wish { ..wish, is_essential: true }]), quarters()) fails Rejection {
-    flaws: [:unreachable(deck)],
+    flaws: [:unreachable(deck), :walled_off(0)],
   }
+}
+
+test "a solid wall isn't blamed if a door in it would only lead out of a private room" {
+  var brief = four_rooms([Wish { room: deck, want: :backs_onto(kitchen), is_essential: true }])
+  brief.rooms[kitchen].is_private = true
+  expect Sketch(brief, quarters()) fails Rejection { flaws: [:unreachable(deck)] }
 }

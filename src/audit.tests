@@ -2,7 +2,10 @@
 // drawn. It judges only by what a buyer can see, and uses none of the program's geometry.
 import random
 import ./climbing { has_usable_stairs }
-import ./meetings { ListedRoom, Meeting, Request, random_meeting, random_two_floor_meeting, sides }
+import ./meetings {
+  ListedRoom, Meeting, Request, random_meeting, random_solid_wall_meeting, random_two_floor_meeting,
+  sides,
+}
 import ./page
 import ./parse { parse }
 import ./picture { Box, Figure, common, contact, overlap, read_figures }
@@ -251,6 +254,8 @@ fn Drawing.meets(self, request: Request) -> Bool {
   room = @rooms[request.room]
   match request.ask {
     :adjoins(other) => @adjoin(room, @rooms[other])
+    :backs_onto(other) =>
+      @adjoin(room, @rooms[other]) and @door_between(room, @rooms[other]) is none
     :avoids(other) if @meeting.are_on_different_floors(request.room, other) =>
       not overlap(@from_above(room), @from_above(@rooms[other]))
     :avoids(other) => contact(room, @rooms[other]) == 0
@@ -321,6 +326,7 @@ fn Drawing.places_for(self, request: Request) -> List<List<Box>> {
   room = @rooms[request.room]
   match request.ask {
     :adjoins(other) => [[@door_between(room, @rooms[other]) else panic("a wished door is missing")]]
+    :backs_onto(other) => [[common(room, @rooms[other]) else panic("the rooms don't touch")]]
     :avoids(_) => []
     :overlies(other) => [[room.grown(-10, -10)], [@rooms[other].grown(-10, -10)]]
     :faces_dock => [[@beyond(room, @meeting.dock, 30)]]
@@ -345,7 +351,7 @@ fn Drawing.check_marks(self) {
         door => door.layer < disc.layer
           or not @outline_of(door.box()).grown(30, 30).holds(disc.box())
       )
-      if request.ask is :overlies(_) {
+      if request.ask is :backs_onto(_) | :overlies(_) {
         expect marks.count(
           ((_, other)) => overlap(other.box().grown(10, 10), disc.box().grown(10, 10))
         ) == 1
@@ -481,6 +487,27 @@ test "most generated meetings with two floors get sketches, and those are of eve
   expect Set.of(
     pages.map(page => page.flights()[0].box()).map(box => box.width() < box.height())
   ).size == 2
+}
+
+test "every page with solid walls keeps the rules too" (seed: u32) {
+  var rng = random.new(seed)
+  _ = audit_meeting(random_solid_wall_meeting(edit rng), seed)
+}
+
+test "on both floors, generated pages have solid walls, opened ones, and rooms that are apart" {
+  set_time_limit(120s)
+  var rng = random.new(1), outcomes = Set<(Bool, Bool, Bool)>()
+  for _ in 0..80 {
+    for page in audit_meeting(random_solid_wall_meeting(edit rng), 1) {
+      for request in page.meeting.requests {
+        :backs_onto(other) = request.ask else continue
+        has_wall = page.adjoin(page.rooms[request.room], page.rooms[other])
+        outcomes.add((page.meeting.rooms[other].is_upstairs, has_wall, page.meets(request)))
+      }
+    }
+  }
+
+  expect outcomes.size == 6
 }
 
 test "a long word stays inside a small room of a large home" {

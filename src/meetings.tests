@@ -11,7 +11,13 @@ pub data ListedRoom {
 }
 
 // Rooms are known by their positions in the meeting's list.
-pub type Ask = adjoins(Size) | avoids(Size) | overlies(Size) | faces_water | faces_dock
+pub type Ask =
+  | adjoins(Size)
+  | backs_onto(Size)
+  | avoids(Size)
+  | overlies(Size)
+  | faces_water
+  | faces_dock
 
 pub data Request { is_essential: Bool, room: Size, ask: Ask }
 
@@ -108,6 +114,36 @@ pub fn random_two_floor_meeting(edit rng: Rng) -> Meeting {
   }
 }
 
+// A meeting with one floor or two, in which many of the rooms are to back onto each other.
+pub fn random_solid_wall_meeting(edit rng: Rng) -> Meeting {
+  var meeting = if rng.chance(0.3) {
+    random_meeting(edit rng)
+  } else {
+    random_two_floor_meeting(edit rng)
+  }
+
+  for a in 0..meeting.rooms.size {
+    for b in 0..a {
+      if meeting.are_on_different_floors(a, b) or rng.chance(0.4) { continue }
+      if meeting.asks(a, :adjoins(b)) or meeting.asks(b, :adjoins(a)) { continue }
+
+      (room, other) = if rng.chance(0.5) { (a, b) } else { (b, a) }
+      meeting.requests.push(Request {
+        is_essential: rng.chance(0.2),
+        room,
+        ask: :backs_onto(other),
+      })
+    }
+  }
+
+  rng.shuffle(edit meeting.requests)
+  meeting
+}
+
+fn Meeting.asks(self, room: Size, ask: Ask) -> Bool {
+  @requests.any(request => request.room == room and request.ask == ask)
+}
+
 pub fn Meeting.are_on_different_floors(self, a: Size, b: Size) -> Bool {
   @rooms[a].is_upstairs != @rooms[b].is_upstairs
 }
@@ -180,6 +216,7 @@ pub fn Meeting.words_for(self, request: Request) -> Text {
   name = @rooms[request.room].name
   match request.ask {
     :adjoins(other) => "{name} adjoins {@rooms[other].name}"
+    :backs_onto(other) => "{name} backs onto {@rooms[other].name}"
     :avoids(other) => "{name} avoids {@rooms[other].name}"
     :overlies(other) => "{name} overlies {@rooms[other].name}"
     :faces_water => "{name} faces the water"

@@ -43,6 +43,15 @@ for shape in '1 by 1' '9999 by 1'; do
   test "$(grep -c "class='stairs'" barge-out/sketch-1.svg)" = 2
 done
 
+# Every pair of thirty rooms is wished a solid wall, so each inner door goes against a wish.
+echo 'room: Room 0, large, entrance' > walled
+for number in $(seq 1 29); do
+  echo "room: Room $number, $((4 + number * 7 % 20))"
+  for other in $(seq 0 $((number - 1))); do echo "wish: Room $number backs onto Room $other"; done
+done >> walled
+"$PROGRAM" walled -o walled-out -n 1 --runs 4 > summary
+test "$(grep -c "class='door'" walled-out/sketch-1.svg)" = 30
+
 echo 'room: Hall, small, entrance' > studio
 summary=$("$PROGRAM" studio -o studio-out -n 1 --runs 10000)
 test "$summary" = 'sketch-1.svg meets 0 of 0 wishes'

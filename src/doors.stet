@@ -151,7 +151,20 @@ fn update_offers(
   offers.retain(offer => offer.door.to != newest)
   if brief.rooms[newest].is_private { return }
 
+  spec kept = offers
   for to, rect in rects {
+    invariant every room in 0..rects.size {
+      if is_on_offer(kept, room) { is_on_offer(offers, room) }
+    }
+
+    invariant every room in 0..to {
+      if not is_reached[room]
+          and adjoin(rects[newest], rects[room])
+          and Door { from: newest, to: room }.is_clear_of(flight, brief, rects) {
+        brief.forbids_door(newest, room) or is_on_offer(offers, room)
+      }
+    }
+
     if not is_reached[to] and adjoin(rects[newest], rect) {
       door = Door { from: newest, to }
       if door.is_clear_of(flight, brief, rects) { offer_if_allowed(brief, door, edit offers) }
@@ -164,6 +177,16 @@ fn update_offers(
 }
 
 fn offer_if_allowed(brief: Brief, door: Door, edit offers: List<Offer>) {
+  claim every offer in offers {
+    (old offers).has(offer) or (offer.door == door and not brief.forbids_door(door.from, door.to))
+  }
+
+  claim every room: Size {
+    if is_on_offer(old offers, room) { is_on_offer(offers, room) }
+  }
+
+  claim brief.forbids_door(door.from, door.to) or is_on_offer(offers, door.to)
+
   wish = brief.wall_wish(door.from, door.to)
   if wish != :solid {
     offers.push(Offer { door, awkwardness: awkwardness(brief, door, wish) })

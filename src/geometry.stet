@@ -85,7 +85,7 @@ pub spec fn separates(axis: Axis, at: Int, along: Int, a: Rect, b: Rect) -> Bool
   }
 }
 
-spec fn overlap(a: Rect, b: Rect) -> Bool {
+pub spec fn overlap(a: Rect, b: Rect) -> Bool {
   max(a.left, b.left) < min(a.right, b.right) and max(a.top, b.top) < min(a.bottom, b.bottom)
 }
 

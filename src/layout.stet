@@ -1,6 +1,8 @@
 // An outline that's divided among numbered rooms. On each floor one room starts with all of it, and
 // the only way to change that is to slice a piece off a room, so there's never a gap or an overlap.
-import ./geometry { Axis, Level, Rect, covers }
+part proofs/layout
+
+import ./geometry { Axis, Level, Rect, covers, overlap, separates }
 
 // A room that hasn't been given any space yet has an empty rectangle.
 pub type Layout {

@@ -5,8 +5,8 @@ import ./doors {
   Door, add_wished_doors, all_fit, connect, fits, has_wished_door, is_reachable, reaches,
 }
 import ./flight { Flight, placements }
-import ./geometry { Rect, Wall, door_width, lies_along, shared_wall }
-import ./layout { Layout }
+import ./geometry { Axis, Rect, Wall, door_width, lies_along, separates, shared_wall }
+import ./layout { Layout, wall_has_one_pair }
 import ./stairway { clears_fixed_doors, has_place_for_stairs, has_space }
 import ./ways { is_on_edge, lead_to_what_walks_do }
 
@@ -195,8 +195,11 @@ fn find_flaws(
 // Whether a wish that's met forbids a door that would lead on to a room that's out of reach.
 fn bars_the_way(brief: Brief, wish: Wish, is_reached: [Bool]) -> Bool {
   :backs_onto(other) = wish.want else return false
-  (from, to) = if is_reached[other] { (other, wish.room) } else { (wish.room, other) }
-  wish.is_essential and is_reached[from] and not is_reached[to] and not brief.rooms[from].is_private
+  (from, to) = if is_reached.get(other) == true { (other, wish.room) } else { (wish.room, other) }
+  wish.is_essential
+    and is_reached.get(from) == true
+    and is_reached.get(to) == false
+    and brief.rooms.get(from)?.is_private == false
 }
 
 fn is_too_narrow(rect: Rect) -> Bool { min(rect.width(), rect.height()) < door_width }
@@ -228,6 +231,25 @@ pub proof fn no_door_is_blocked(sketch: Sketch, flight: Flight, room: Size) {
     if is_on_edge(wall, rects[room]) and ways.lead_to(wall) { ways.can_walk_to(wall) }
   } by {
     lead_to_what_walks_do(ways, wall)
+  }
+}
+
+// Where a sketch says that one room backs onto another, they share 80 cm of wall, and no part of it
+// belongs to a wall that has a door, whichever rooms that door is for.
+pub proof fn backing_wall_is_solid(sketch: Sketch, at: Size, other: Size) {
+  require sketch.verdicts.get(at) == true, sketch.brief.wishes[at].want == :backs_onto(other)
+
+  spec rects = sketch.layout.rects
+  spec room = sketch.brief.wishes[at].room
+  claim shared_wall(rects[room], rects[other]) is some(wall) and wall.length() >= 8
+  claim every door in sketch.doors {
+    every axis: Axis, line: Int, along: Int {
+      rects[door.from].level != rects[room].level
+        or not separates(axis, line, along, rects[room], rects[other])
+        or not separates(axis, line, along, rects[door.from], rects[door.to])
+    }
+  } by {
+    wall_has_one_pair(sketch.layout, room, other, door.from, door.to, axis, line, along)
   }
 }
 

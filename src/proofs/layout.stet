@@ -10,15 +10,7 @@ proof fn rooms_are_apart(layout: Layout, a: Size, b: Size) {
   spec x = max(rects[a].left, rects[b].left)
   spec y = max(rects[a].top, rects[b].top)
   spec level = rects[a].level
-  spec later = max(a, b)
   prove rects.count(rect => rect.level == level and covers(rect, x, y)) <= 1
-  if a != b and level == rects[b].level and overlap(rects[a], rects[b]) {
-    prove rects[..later][min(a, b)] == rects[min(a, b)] and rects[later..][0] == rects[later]
-    prove rects[..later].count(rect => rect.level == level and covers(rect, x, y)) >= 1
-    prove rects[later..].count(rect => rect.level == level and covers(rect, x, y)) >= 1
-    prove rects[..later] + rects[later..] == rects
-    count_join(rects[..later], rects[later..], rect => rect.level == level and covers(rect, x, y))
-  }
 }
 
 // On one floor, the same stretch of wall is never between two different pairs of rooms.

@@ -94,7 +94,35 @@ test "a layout is found for a tight brief that's known to have one" {
   expect find_sketches(brief, Plan { count: 1, runs: 4, steps_per_room: 500 }).size == 1
 }
 
-// The same with four rooms on each floor, where all that overlies is essential too.
+// Makes up a sketch, and makes each of its doors and each of its solid walls essential.
+fn brief_with_planted_walls(edit rng: Rng) -> Brief {
+  brief = Brief { ..brief_with_planted_answer(7, edit rng), wishes: [] }
+  loop {
+    layout = Slicing.random(brief, edit rng).lay_out(brief, outline_for(brief))
+    sketch = Sketch(brief, layout) catch _ { continue }
+    var wishes = sketch.doors.map(door => {
+      Wish { room: door.from, want: :adjoins(door.to), is_essential: true }
+    })
+
+    for room in 0..brief.rooms.size {
+      for other in 0..room {
+        wish = Wish { room, want: :backs_onto(other), is_essential: true }
+        if wish.is_met(brief.berth, layout, sketch.doors) { wishes.push(wish) }
+      }
+    }
+
+    return Brief { ..brief, wishes }
+  }
+}
+
+test "a layout is found for a tight brief with solid walls that's known to have one" {
+  set_time_limit(120s)
+  var rng = random.new(each(0..6))
+  expect find_sketches(brief_with_planted_walls(edit rng), Plan { count: 1, runs: 4 }).size == 1
+}
+
+// Like `brief_with_planted_answer`, with four rooms on each floor, where all that overlies is
+// essential too.
 fn two_floors_with_planted_answer(edit rng: Rng) -> Brief {
   loop {
     rooms = List.filled_by(8, at => Room {

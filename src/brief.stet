@@ -109,7 +109,7 @@ spec fn frontage(room: Rect, outline: Rect, side: Side) -> Int {
   }
 }
 
-pub fn Wish.is_met(self, berth: Berth, layout: Layout, doors: [Door]) -> Bool {
+pub inline fn Wish.is_met(self, berth: Berth, layout: Layout, doors: [Door]) -> Bool {
   claim result == fulfills(layout, doors, berth, self)
 
   room = layout.rects[@room]
@@ -164,8 +164,10 @@ pub fn Brief.are_alike(self, a: Size, b: Size) -> Bool {
 
 // Whether this wish has a say in whether there's a door between two rooms.
 pub fn Wish.is_about_wall(self, a: Size, b: Size) -> Bool {
-  :adjoins(other) | :backs_onto(other) = @want else return false
-  (@room == a and other == b) or (@room == b and other == a)
+  // The search asks this for every door that it considers, and most wishes fail this one test.
+  if @room != a and @room != b { return false }
+
+  @want is :adjoins(other) | :backs_onto(other) and other == if @room == a { b } else { a }
 }
 
 // What the buyers want of the wall between two rooms, should they share one.

@@ -72,3 +72,71 @@
   `--replace`, 20 times over. No folder mixed two runs, and no link's target was changed.
 - **Limits:** sizes and shapes of 1 and 9999, the largest `-n` and `--runs`, and 24 alike rooms. 30 rooms
   took 5 s, and 60 on two floors took 39 s. Nothing panicked.
+
+## 2027-01-07, at 8f7136e
+
+**I found no bug,** looking where the review above didn't. Its five questions are still open, and
+here are four more.
+
+### For the owner to decide, worst first
+
+1. **Should "found no sketch" suggest more runs?** This home gets no sketch on 8 of the seeds 1 to 10,
+   and the message blames "Dining room faces the dock". With `--runs 100` it gets one that meets every
+   wish. README.md warns of this, but the message doesn't, so a builder may tell the buyers to give up
+   an essential wish. It's rare: one of the 150 tight homes below.
+
+       shape: 1 by 4
+       dock: north
+       water: west, east
+       room: Hall, 6, entrance
+       room: Guest room, 20, private
+       room: Pantry, 3, private
+       room: WC, 3
+       room: Walk-in closet, 3
+       room: Sun deck, 20, outdoor
+       room: Dining room, 20
+       must: Sun deck backs onto Guest room
+       must: Guest room backs onto Hall
+       must: Walk-in closet faces water
+       must: Dining room faces dock
+       must: Hall avoids WC
+       must: Guest room faces dock
+       must: Hall faces dock
+       must: Dining room avoids Hall
+       must: Sun deck faces dock
+       must: Hall avoids Pantry
+
+2. **Is 40 s acceptable for 30 rooms?** README.md says about 10 s, on one floor or two. With
+   `shape: 3 by 1`, the stairs between a Hall and a Landing of 20 square meters each, 14 private cabins
+   of 9 on each floor and no wishes, two runs took 39 s and 49 s on four cores. With cabins that aren't
+   alike, it took 29 s.
+
+3. **May a wish's number cover part of a room's name?** It did on 47 of the 2239 pages below, always
+   in a room of 1 square meter. For a mild case, rename the Bathroom of examples/two-floors.txt to
+   "Mechanical room" and give it a size of 1: in sketch-1.svg, the 4 clips the M. Another home had two
+   `overlies` for that room, and its name read "echanic room".
+
+4. **Should an invisible direction mark be refused?** A Hebrew name with U+200F before it, as pasted
+   text may have, gets exit 2 and "there's a control character in this line". There's nothing to see
+   on that line, and NOTES.md says that names are matched without regard to invisible characters.
+
+### What I tried
+
+- **"Homes without such a wish keep their files and their speed":** 120 generated homes, through this
+  build and that of cc8b445. Every file, message and exit code was the same, in 44.7 s against 44.3 s.
+- **400 more homes,** with rooms as small as 1 square meter, and their 2239 pages read back. No sketch
+  repeated another under any trade of alike names, and no room was far from its share of the floor.
+  On one floor, no smaller choice of opened `backs onto` walls would have reached every room.
+- **What the search misses:** 43 small homes that ran out of sketches had just as many with
+  `--runs 200` and another seed, and without their ordinary wishes. Of 150 homes with mostly essential
+  wishes, 127 got all four sketches and 23 got none. `--runs 300` helped only the one in question 1.
+- **Interruptions:** SIGINT, SIGTERM, SIGHUP and SIGKILL during a search with `--replace`, and SIGINT
+  while waiting for a locked folder. Each stopped at once, and left the earlier sketches. One core
+  gave the same files as four.
+- **Paths and options:** an empty `-o`, the wishes' own file or folder as `-o`, names that aren't UTF-8,
+  files named nearly like sketches, and the extremes of `--seed`.
+- **Text:** decimal sizes, comments after a line, negated and contradictory wishes, accents typed two
+  ways, and U+FFFF. In Chromium, I measured Arabic, Hebrew, Russian, Greek, Armenian, Georgian and
+  German names. Only a made-up one of Arabic's widest letters crossed a wall.
+- **Limits:** `-n 200` for the Okafors took 24 s, and 60 rooms on two floors, 58 of them in two alike
+  sets, took 65 s.

@@ -489,3 +489,52 @@ test "a near miss names the solid wall that cut a room off" with scenarios {
     }
   })
 }
+
+// In this home's only layout, the flight runs along all of the wall between the hall and kitchen.
+const small_hall = """
+  shape: 1 by 2
+  room: Hall, 4, entrance
+  room: Living room, 12
+  room: Kitchen, 14
+  room: Loft, 30, upstairs
+  stairs: Hall, Loft
+  must: Living room faces dock
+
+  """
+
+test "an ordinary wish whose door the flight would block is missed, and the sketch is kept"
+    with scenarios {
+  (wishes, summary) = each(
+    ("wish: Hall adjoins Kitchen", "1 of 2 wishes\n  missed: Hall adjoins Kitchen"),
+    (
+      "wish: Hall adjoins Kitchen\nwish: Hall adjoins Living room",
+      "2 of 3 wishes\n  missed: Hall adjoins Kitchen",
+    ),
+    (
+      "wish: Kitchen adjoins Hall\nwish: Kitchen backs onto Living room",
+      "1 of 3 wishes\n  missed: Kitchen adjoins Hall\n  missed: Kitchen backs onto Living room",
+    ),
+  )
+  set_time_limit(120s)
+  with_tool(() => {
+    expect run_on(small_hall + wishes)
+      == CommandResult { stdout: "sketch-1.svg meets {summary}\nFound only 1 distinct sketch.\n" }
+    expect saved_sketches() is [svg] and svg.count("class='missed'") == summary.count("missed")
+  })
+}
+
+test "a wished door is kept where a way of exactly 80 cm leads to it" with scenarios {
+  with_tool(() => {
+    wishes = """
+      shape: 15 by 4
+      dock: west
+      room: Hall, 8, entrance
+      room: Store, 2, private
+      room: Loft, 10, upstairs
+      stairs: Hall, Loft
+      wish: Hall adjoins Store
+      """
+    expect run_on(wishes)
+      == CommandResult { stdout: "sketch-1.svg meets 1 of 1 wish\nFound only 1 distinct sketch.\n" }
+  })
+}

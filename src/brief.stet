@@ -189,6 +189,16 @@ pub spec fn Brief.forbids_door(self, a: Size, b: Size) -> Bool {
   }
 }
 
+// Whether two briefs are for the same home, and have the same essential wishes.
+pub spec fn Brief.has_same_essentials(self, other: Brief) -> Bool {
+  @berth == other.berth
+    and @rooms == other.rooms
+    and @entrance == other.entrance
+    and @stairs == other.stairs
+    and (every wish in @wishes { not wish.is_essential or other.wishes.has(wish) })
+    and every wish in other.wishes { not wish.is_essential or @wishes.has(wish) }
+}
+
 pub fn Brief.describe(self, wish: Wish) -> Text {
   name = @rooms[wish.room].name
   match wish.want {

@@ -139,6 +139,12 @@ pub fn Sketch.new(brief: Brief, layout: Layout) -> Sketch {
   Sketch { brief, layout, doors, flight: found?.flight, verdicts }
 }
 
+// A layout that can be offered stays so, whatever ordinary wishes are added or dropped.
+pub proof fn ordinary_wishes_cost_no_layout(brief: Brief, changed: Brief, layout: Layout) {
+  require brief.has_same_essentials(changed)
+  claim if is_flawless(brief, layout) { is_flawless(changed, layout) }
+}
+
 fn find_flaws(
   brief: Brief,
   layout: Layout,

@@ -1,9 +1,11 @@
 import random { Rng }
-import ./brief { Room, Wish }
+import ./brief { Room, Want, Wish }
 import ./geometry { Side }
+import ./layout { Layout }
 import ./samples {
   bathroom, bedroom, deck, four_rooms, hall, kitchen, landing, stacked, two_floors,
 }
+import ./search { Plan, find_sketches }
 import ./sketch { Sketch }
 import ./slicing { Slicing, outline_for }
 
@@ -93,35 +95,54 @@ test "a place is found whenever trying every position finds one" (seed: u32) {
   }
 }
 
-// Each set of the wishes is made essential in turn, which finds the most that any doors can meet.
-test "as few walls that were wished solid are opened as any doors and flight allow" (seed: u32) {
-  var rng = random.new(seed)
-  for _ in 0..100 {
+// Hardly any slicing of so crowded a home can be offered, so a short search looks for one.
+fn crowded_sketch(edit rng: Rng) -> Sketch {
+  loop {
     home = Brief { ..crowded_home(edit rng), wishes: [] }
-    layout = Slicing.random(home, edit rng).lay_out(home, outline_for(home))
-    _ = Sketch(home, layout) catch _ { continue }
+    plan = Plan { count: 1, seed: rng.below(1000), runs: 1, steps_per_room: 50 }
+    return (find_sketches(home, plan) catch _ { continue })[0]
+  }
+}
 
-    var walls = List<Wish>()
-    for room in 0..8 {
-      for other in 0..room {
-        wish = Wish { room, want: :backs_onto(other) }
-        if adjoin(layout.rects[room], layout.rects[other]) { walls.push(wish) }
-      }
+// Ordinary wishes for up to six of a layout's walls, each to have a door or to be solid.
+fn wishes_for_walls(rects: [Rect], share_of_doors: F64, edit rng: Rng) -> List<Wish> {
+  var wishes = List<Wish>()
+  for room in 0..rects.size {
+    for other in 0..room {
+      want: Want = if rng.chance(share_of_doors) { :adjoins(other) } else { :backs_onto(other) }
+      if adjoin(rects[room], rects[other]) { wishes.push(Wish { room, want }) }
     }
+  }
 
-    rng.shuffle(edit walls)
-    walls.truncate(6)
-    var sets: List<List<Wish>> = [[]]
-    for wish in walls {
-      sets += sets.map(set => set + [Wish { ..wish, is_essential: true }])
+  rng.shuffle(edit wishes)
+  wishes.truncate(6)
+  wishes
+}
+
+// Each set of the wishes is made essential in turn, which finds the most that any doors can meet.
+fn most_that_can_be_met(brief: Brief, layout: Layout) -> Size {
+  var sets: List<List<Wish>> = [[]]
+  for wish in brief.wishes {
+    sets += sets.map(set => set + [Wish { ..wish, is_essential: true }])
+  }
+
+  var most: Size = 0
+  for wishes in sets {
+    _ = Sketch(Brief { ..brief, wishes }, layout) catch _ { continue }
+    most = max(most, wishes.size)
+  }
+
+  most
+}
+
+test "ordinary wishes cost no layout, and as few are given up as can be" (seed: u32) {
+  var rng = random.new(seed)
+  for _ in 0..10 {
+    plain = crowded_sketch(edit rng)
+    for share_of_doors in [0.0, 0.5, 1.0] {
+      wishes = wishes_for_walls(plain.layout.rects, share_of_doors, edit rng)
+      brief = Brief { ..plain.brief, wishes }
+      expect Sketch(brief, plain.layout).wishes_met() == most_that_can_be_met(brief, plain.layout)
     }
-
-    var most = 0
-    for wishes in sets {
-      _ = Sketch(Brief { ..home, wishes }, layout) catch _ { continue }
-      most = max(most, wishes.size)
-    }
-
-    expect Sketch(Brief { ..home, wishes: walls }, layout).wishes_met() == most
   }
 }

@@ -12,7 +12,7 @@ None.
    one. That goes for a bathroom too, so it's never reached only through a private bedroom. The
    stairs count as a door, and are the only way between floors.
 4. I'm never offered a sketch that misses an essential wish.
-5. A sketch tells the truth about which wishes it meets.
+5. A sketch tells the truth about which wishes it meets. A met "adjoins" has its door.
 6. Any two sketches that I'm offered differ in which rooms adjoin, or face the water or the dock.
    Moving a wall by less than a door's width doesn't make a new sketch, and nor does any trade of
    names among alike rooms: those of the same square meters and marks, whatever is wished for them.
@@ -36,6 +36,7 @@ None.
     stairs only if no place and no choice of doors would do, and exactly 80 cm is enough.
 14. Where a sketch says that one room backs onto another, they share at least 80 cm of wall, and
     there's no door in it.
+15. A layout that could be offered without an ordinary wish can be offered with it.
 
 ## Other rules
 - The builder enters the sides that face the dock and the water, and a run's sketches all share
@@ -47,20 +48,22 @@ None.
 - Upstairs, doors lead from the stairs' room where they can, as they do from the entrance below.
   Only the entrance, the stairs' rooms and outdoor rooms may be long and thin at no cost.
 - If the flight would block a door, that room gets its door from another shared room where it can.
-  A wished door can't be left out, so the layout is turned down, even for an ordinary wish.
+- On either floor, the door of an ordinary "adjoins" is left out if the flight leaves no way to it,
+  and the wish is missed. The flight goes where the fewest ordinary wishes are given up, counting
+  "adjoins" and "backs onto" together.
 - A near miss whose stairs didn't fit says so, and doesn't also call the upstairs rooms unreachable
   for that.
 - The flight is never drawn under a name or a door's swing. A name moves to the part of its room
   that's beside it, and if it doesn't fit there, the whole plan is drawn larger. The drawing prefers,
   but doesn't insist on, a flight that's along a wall, and no door swinging over its two squares.
 - A met "overlies" has its number in both rooms, as near to where they overlap as is clear.
-- Rooms that adjoin as was wished always get a door between them, even if both are private.
+- Rooms that adjoin as was wished get a door between them even if both are private.
 - The wall of an ordinary "backs onto" gets a door only if some room couldn't be reached otherwise,
-  or not past the flight (rules 3, 12 and 13). The wish is then missed, and as few such walls are
-  opened as can be. A longer way round is taken first, even through the open air.
+  or not past the flight (rules 3, 12 and 13). The wish is then missed, and as few wishes are given
+  up as can be. A longer way round is taken first, even through the open air.
 - The wall of an essential "backs onto" never gets a door. A near miss in which that wall cuts off a
   room says that the room couldn't be reached, and names the wish.
-- Rooms that back onto each other count as adjoining in rule 6: a door doesn't make a new sketch.
+- Rooms that share 80 cm of wall count as adjoining in rule 6: a door doesn't make a new sketch.
 - A met "backs onto" has its number as near to the middle of the shared wall as is clear.
 - A room that's both private and outdoor has the private color, and a deck's planks and railing.
 - A name is wrapped, shrunk or turned to fit its room. If it still doesn't fit, the whole plan is

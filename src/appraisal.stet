@@ -1,8 +1,8 @@
 // Scores a layout, to steer the search. A mistake here can make the sketches worse or harder to
 // find, but can't break a rule, since the sketch module has the last word.
 import ./brief { Brief, Room, Wish }
-import ./doors { Access, connect, open_air_routes, unwanted_doors }
-import ./flight { flight_length, flight_width }
+import ./doors { Access, Door, connect, has_clear_door, open_air_routes, unwanted_doors }
+import ./flight { Flight, flight_length, flight_width }
 import ./geometry { Rect, Side, common_extent, door_width, lies_along, shared_wall }
 import ./layout { Layout }
 import ./sketch { has_flaw, has_flawless_rooms }
@@ -42,6 +42,20 @@ pub fn Appraisal.rise_to(self, next: Appraisal, priority: Priority) -> Int {
   }
 }
 
+// The search saves time by not adding the wished doors to `doors`. This judges as if it had.
+pub inline fn will_be_met(
+  wish: Wish,
+  brief: Brief,
+  layout: Layout,
+  doors: [Door],
+  flight: Flight?,
+) -> Bool {
+  if wish.want is not :adjoins(_) { return wish.is_met(brief.berth, layout, doors) }
+
+  wish.has_its_walls(brief.berth, layout)
+    and (flight is none or has_clear_door(wish, flight, brief, layout.rects))
+}
+
 // Scores all but the stairs. It also returns the doors that it picked, for `penalize_stairs`.
 pub fn appraise_rooms(brief: Brief, layout: Layout) -> (Appraisal, Access) {
   // The search puts any layout without faults first, so it mustn't see one that isn't there.
@@ -54,7 +68,7 @@ pub fn appraise_rooms(brief: Brief, layout: Layout) -> (Appraisal, Access) {
     invariant (appraisal.faults == 0)
       == every done in 0..at { not has_flaw(brief, layout, :missed(done)) }
 
-    if wish.is_met(brief.berth, layout, access.doors) { continue }
+    if will_be_met(wish, brief, layout, access.doors, none) { continue }
     if wish.is_essential { appraisal.add_fault() } else { appraisal.cost += missed_wish_cost }
     appraisal.cost += shortfall(wish, layout)
   }
@@ -81,13 +95,13 @@ pub fn appraise_rooms(brief: Brief, layout: Layout) -> (Appraisal, Access) {
   (appraisal, access)
 }
 
-// It also moves any of the doors that the flight would block.
+// It also moves any of the doors that the flight would block, and returns the flight.
 pub fn penalize_stairs(
   brief: Brief,
   layout: Layout,
   edit access: Access,
   edit appraisal: Appraisal,
-) {
+) -> Flight? {
   proved require access.is_free_in(brief, layout.rects)
   claim appraisal.faults
     == old appraisal.faults + if has_flaw(brief, layout, :no_place_for_stairs) { 1 } else { 0 }
@@ -95,19 +109,20 @@ pub fn penalize_stairs(
   // The search relies on this, to skip layouts that are already too costly.
   claim appraisal.cost >= old appraisal.cost
 
-  stairs = brief.stairs else return
+  stairs = try brief.stairs
   found = stairway.find(brief, stairs, layout.rects, access) else {
     appraisal.faults += 1
     appraisal.cost += stairs_fault_cost
       + stairs_shortfall(layout.rects[stairs.lower], layout.rects[stairs.upper])
-    return
+    return none
   }
 
   extra_routes = open_air_routes(brief, found.doors) - open_air_routes(brief, access.doors)
   appraisal.cost += open_air_route_cost * max(extra_routes, 0)
-  extra_misses = unwanted_doors(brief, found.doors) - unwanted_doors(brief, access.doors)
+  extra_misses = found.wishes_given_up(brief, layout.rects) - unwanted_doors(brief, access.doors)
   appraisal.cost += missed_wish_cost * max(extra_misses, 0)
   access.doors = found.doors
+  found.flight
 }
 
 // Draws together two rooms that ought to touch, by the gap between them as a share of the outline.

@@ -1,4 +1,5 @@
 import random
+import ./brief { Want }
 import ./samples {
   bathroom, bedroom, deck, four_rooms, hall, kitchen, landing, quarters, stacked, two_floors,
 }
@@ -8,7 +9,7 @@ import ./slicing { Slicing, outline_for }
 fn appraise(brief: Brief, layout: Layout) -> Appraisal {
   (rooms, free) = appraise_rooms(brief, layout)
   var appraisal = rooms, access = free
-  penalize_stairs(brief, layout, edit access, edit appraisal)
+  _ = penalize_stairs(brief, layout, edit access, edit appraisal)
   appraisal
 }
 
@@ -40,14 +41,9 @@ test "stairs that don't fit cost less as their rooms come closer to holding them
 }
 
 // The flight runs along all of the wall between the hall and the deck.
-test "a wish that's only lost to a door that the flight moves costs as much" {
-  var layout = Layout(quarters().outline, 6, bedroom)
-  layout.slice(bedroom, deck, :vertical, 30)
-  layout.slice(bedroom, hall, :horizontal, 26)
-  layout.slice(deck, kitchen, :horizontal, 40)
-  layout.add_upper_floor(bathroom)
-  layout.slice(bathroom, landing, :vertical, 22)
-  brief = two_floors([Wish { room: kitchen, want: :backs_onto(deck) }])
+test "a wish that's only lost to a door that the flight moves or blocks costs as much" {
+  layout = stacked(22, west: bathroom, east: landing, deck_depth: 40)
+  brief = two_floors([Wish { room: deck, want: each(Want.backs_onto(kitchen), :adjoins(hall)) }])
   expect appraise_rooms(brief, layout).0 == appraise_rooms(two_floors(), layout).0
   expect appraise(brief, layout)
     == Appraisal { cost: appraise(two_floors(), layout).cost + missed_wish_cost }

@@ -1,7 +1,7 @@
 // Goes from a generated meeting's text to its SVG pages, and checks the spec's rules on what's
 // drawn. It judges only by what a buyer can see, and uses none of the program's geometry.
 import random
-import ./climbing { has_usable_stairs }
+import ./climbing { can_walk_to, has_usable_stairs }
 import ./meetings {
   ListedRoom, Meeting, Request, random_meeting, random_solid_wall_meeting, random_two_floor_meeting,
   sides,
@@ -253,7 +253,8 @@ fn Drawing.check_doors(self) {
 fn Drawing.meets(self, request: Request) -> Bool {
   room = @rooms[request.room]
   match request.ask {
-    :adjoins(other) => @adjoin(room, @rooms[other])
+    :adjoins(other) =>
+      @adjoin(room, @rooms[other]) and @door_between(room, @rooms[other]) is not none
     :backs_onto(other) =>
       @adjoin(room, @rooms[other]) and @door_between(room, @rooms[other]) is none
     :avoids(other) if @meeting.are_on_different_floors(request.room, other) =>
@@ -288,6 +289,13 @@ fn Drawing.check_wishes(self, number: Int) {
     (label, disc) = rows[at]
     is_met = @meets(request)
     expect is_met or not request.is_essential
+
+    // Only the flight can keep a wished door out of a shared wall.
+    if request.ask is :adjoins(other) and @adjoin(@rooms[request.room], @rooms[other]) {
+      wall = common(@rooms[request.room], @rooms[other]) else panic("the rooms don't touch")
+      expect is_met == can_walk_to(@figures, wall)
+    }
+
     expect label == "{at + 1}" and (disc.get("class") == "met") == is_met
     expect is_reddish(disc) == not is_met
 
@@ -508,6 +516,30 @@ test "on both floors, generated pages have solid walls, opened ones, and rooms t
   }
 
   expect outcomes.size == 6
+}
+
+test "on either floor, a page leaves out just the wished door that the flight blocks" {
+  is_upstairs = each(false, true)
+  room = ListedRoom { name: "Hall", size: 4, is_private: false, is_outdoor: false, is_upstairs }
+  meeting = Meeting {
+    title: "Ark",
+    shape: (1, 2),
+    dock: "south",
+    water: ["north"],
+    rooms: [
+      room,
+      ListedRoom { ..room, name: "Living room", size: 12 },
+      ListedRoom { ..room, name: "Kitchen", size: 14 },
+      ListedRoom { ..room, name: "Studio", size: 30, is_upstairs: not is_upstairs },
+    ],
+    entrance: if is_upstairs { 3 } else { 0 },
+    stairs: [0, 3],
+    requests: [1, 2].map(other => Request { is_essential: false, room: 0, ask: :adjoins(other) }),
+  }
+
+  expect [1, 2, 3, 4, 5].flat_map(seed => audit_meeting(meeting, seed)).any(page => {
+    page.wishes_met() == 1 and [1, 2].all(other => page.adjoin(page.rooms[0], page.rooms[other]))
+  })
 }
 
 test "a long word stays inside a small room of a large home" {

@@ -59,16 +59,25 @@ fn are_solid_walls_undisputed(wishes: [Wish]) -> Bool {
 // What each wish means, in bare coordinates, so that it shares nothing with the code that judges
 // it.
 pub spec fn fulfills(layout: Layout, doors: [Door], berth: Berth, wish: Wish) -> Bool {
+  walls_allow(layout, berth, wish) and match wish.want {
+    :adjoins(other) => has_door(doors, wish.room, other)
+    :backs_onto(other) => not has_door(doors, wish.room, other)
+    else => true
+  }
+}
+
+pub spec fn has_door(doors: [Door], a: Size, b: Size) -> Bool {
+  any door in doors {
+    (door.from == a and door.to == b) or (door.from == b and door.to == a)
+  }
+}
+
+// Whether a layout would meet a wish, given the right doors.
+pub spec fn walls_allow(layout: Layout, berth: Berth, wish: Wish) -> Bool {
   room = layout.rects.get(wish.room) else return false
   match wish.want {
-    :adjoins(other) =>
+    :adjoins(other) | :backs_onto(other) =>
       layout.rects.get(other) is some(rect) and common_wall(room, rect) >= door_width
-    :backs_onto(other) => layout.rects.get(other) is some(rect)
-      and common_wall(room, rect) >= door_width
-      and every door in doors {
-        (door.from != wish.room or door.to != other)
-          and (door.from != other or door.to != wish.room)
-      }
     :avoids(other) => layout.rects.get(other) is some(rect)
       and if room.level == rect.level {
         common_wall(room, rect) <= 0
@@ -112,11 +121,19 @@ spec fn frontage(room: Rect, outline: Rect, side: Side) -> Int {
 pub inline fn Wish.is_met(self, berth: Berth, layout: Layout, doors: [Door]) -> Bool {
   claim result == fulfills(layout, doors, berth, self)
 
+  @has_its_walls(berth, layout) and match @want {
+    :adjoins(other) => doors.any(door => door.joins(@room, other))
+    :backs_onto(other) => not doors.any(door => door.joins(@room, other))
+    else => true
+  }
+}
+
+pub inline fn Wish.has_its_walls(self, berth: Berth, layout: Layout) -> Bool {
+  claim result == walls_allow(layout, berth, self)
+
   room = layout.rects[@room]
   match @want {
-    :adjoins(other) => adjoin(room, layout.rects[other])
-    :backs_onto(other) =>
-      adjoin(room, layout.rects[other]) and not doors.any(door => door.joins(@room, other))
+    :adjoins(other) | :backs_onto(other) => adjoin(room, layout.rects[other])
     :avoids(other) => avoid(room, layout.rects[other])
     :overlies(other) => overlies(room, layout.rects[other])
     :faces_water => berth.has_water_view(room, layout.outline)

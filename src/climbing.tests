@@ -3,7 +3,7 @@
 import random { Rng }
 import ./page
 import ./parse { parse }
-import ./picture { Box, Figure, common, overlap, read_figures }
+import ./picture { Box, Figure, common, contact, overlap, read_figures }
 import ./search { Plan, find_sketches }
 
 // Every place that a square can be pushed to from `start`, inside the room and clear of the flight.
@@ -68,6 +68,19 @@ pub fn has_usable_stairs(figures: [Figure]) -> Bool {
   end_pointed_to(figures, upper) == head
     and leads_to_every_door(figures, lower, squares_beyond(lower)[1 - head])
     and leads_to_every_door(figures, upper, squares_beyond(upper)[head])
+}
+
+// Whether I can get to 80 cm of a wall. Only in one of the stairs' rooms can anything be in my way.
+pub fn can_walk_to(figures: [Figure], wall: Box) -> Bool {
+  for floor, flight in boxes_of(figures, "stairs") {
+    room = boxes_of(figures, "room").first_where(room => room.holds(flight) and room.holds(wall))
+      else continue
+    head = end_pointed_to(figures, flight)
+    start = squares_beyond(flight)[if floor == 0 { 1 - head } else { head }]
+    return walk(start, room, flight).any(square => contact(square, wall) == square.width())
+  }
+
+  true
 }
 
 const example: Str = embed "../examples/two-floors.txt"

@@ -1,5 +1,5 @@
 // Picks the doors that connect a layout's rooms.
-import ./brief { Brief, WallWish, Wish }
+import ./brief { Brief, WallWish, Wish, has_door }
 import ./flight { Flight }
 import ./geometry { Rect, adjoin, shared_wall }
 
@@ -285,12 +285,10 @@ pub fn unwanted_doors(brief: Brief, doors: [Door]) -> Size {
   })
 }
 
-// Whether there's a door for this wish, if it asks for two rooms to adjoin and they do.
+// Whether there's a door for this wish, if it asks for two rooms to adjoin and they share a wall.
 pub spec fn has_wished_door(wish: Wish, rects: [Rect], doors: [Door]) -> Bool {
   :adjoins(other) = wish.want else return true
-  not is_in_wall(Door { from: wish.room, to: other }, rects) or any door in doors {
-    (door.from == wish.room and door.to == other) or (door.from == other and door.to == wish.room)
-  }
+  not is_in_wall(Door { from: wish.room, to: other }, rects) or has_door(doors, wish.room, other)
 }
 
 // Whether I could walk from the flight to that door.
@@ -300,24 +298,29 @@ pub fn has_clear_door(wish: Wish, flight: Flight?, brief: Brief, rects: [Rect]) 
     or not adjoin(rects[wish.room], rects[other])
 }
 
-// Gives a door to any two rooms that adjoin as was wished, and don't have one yet.
-pub fn add_wished_doors(brief: Brief, rects: [Rect], edit doors: List<Door>) {
+// How many wished doors have to be left out, because the flight leaves no way to them.
+pub fn blocked_doors(flight: Flight, brief: Brief, rects: [Rect]) -> Size {
+  brief.wishes.count(wish => not has_clear_door(wish, flight, brief, rects))
+}
+
+// Adds each wished door that isn't there yet, if its rooms share a wall that I can walk to.
+pub fn add_wished_doors(brief: Brief, rects: [Rect], flight: Flight?, edit doors: List<Door>) {
   claim every room: Int {
     if reaches(brief, old doors, room) { reaches(brief, doors, room) }
   }
 
-  claim every flight: Flight? {
-    if all_fit(brief, old doors, rects, flight)
-        and every wish in brief.wishes { has_clear_door(wish, flight, brief, rects) } {
-      all_fit(brief, doors, rects, flight)
-    }
+  claim if all_fit(brief, old doors, rects, flight) { all_fit(brief, doors, rects, flight) }
+  claim every wish in brief.wishes {
+    if has_clear_door(wish, flight, brief, rects) { has_wished_door(wish, rects, doors) }
   }
-
-  claim every wish in brief.wishes { has_wished_door(wish, rects, doors) }
 
   for wish in brief.wishes {
     :adjoins(other) = wish.want else continue
     if doors.any(door => door.joins(wish.room, other)) { continue }
-    if adjoin(rects[wish.room], rects[other]) { doors.push(Door { from: wish.room, to: other }) }
+
+    door = Door { from: wish.room, to: other }
+    if adjoin(rects[wish.room], rects[other]) and door.is_clear_of(flight, brief, rects) {
+      doors.push(door)
+    }
   }
 }

@@ -24,7 +24,7 @@ test "an indoor room is reached indoors, even if it's wished next to the deck" {
   var doors = connect(brief, quarters().rects).doors
   expect doors.filter(door => door.to == bedroom) == [Door { from: hall, to: bedroom }]
 
-  add_wished_doors(brief, quarters().rects, edit doors)
+  add_wished_doors(brief, quarters().rects, none, edit doors)
   expect doors[3..] == [Door { from: bedroom, to: deck }]
 }
 
@@ -34,7 +34,7 @@ test "a wish adds no door where there is one, or where there's no wall" {
     Wish { room: deck, want: :adjoins(hall) },
   ])
   var doors = connect(brief, quarters().rects).doors
-  add_wished_doors(brief, quarters().rects, edit doors)
+  add_wished_doors(brief, quarters().rects, none, edit doors)
   expect doors.size == 3
 }
 

@@ -5,7 +5,7 @@
 // A trade is a list, in which each room takes the name of room `names[room]`.
 part proofs/repeats
 
-import ./brief { Berth, Brief, Want, Wish, fulfills }
+import ./brief { Berth, Brief, Want, Wish, walls_allow }
 import ./layout { Layout }
 import ./verdict { Place, Survey, are_opposed, is_far_from }
 
@@ -27,8 +27,8 @@ pub spec fn is_trade(brief: Brief, names: [Size]) -> Bool {
 
 // Whether one of the layouts meets a wish, and the other is far from it.
 spec fn tells_apart(wish: Wish, names: [Size], berth: Berth, a: Layout, b: Layout) -> Bool {
-  (fulfills(a, [], berth, wish) and is_far_from(b, berth, renamed(wish, names)))
-    or (fulfills(b, [], berth, renamed(wish, names)) and is_far_from(a, berth, wish))
+  (walls_allow(a, berth, wish) and is_far_from(b, berth, renamed(wish, names)))
+    or (walls_allow(b, berth, renamed(wish, names)) and is_far_from(a, berth, wish))
 }
 
 pub spec fn renamed(wish: Wish, names: [Size]) -> Wish {

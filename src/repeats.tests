@@ -128,15 +128,15 @@ fn every_ordering(count: Size) -> List<List<Size>> {
 fn has_more(berth: Berth, a: Layout, rooms: [Size], b: Layout, twins: [Size]) -> Bool {
   for at, room in rooms {
     for want in [Want.faces_water, :faces_dock] {
-      if Wish { room, want }.is_met(berth, a, [])
-          and not Wish { room: twins[at], want }.is_met(berth, b, []) {
+      if Wish { room, want }.has_its_walls(berth, a)
+          and not Wish { room: twins[at], want }.has_its_walls(berth, b) {
         return true
       }
     }
 
     for next in 0..at {
-      if Wish { room, want: :adjoins(rooms[next]) }.is_met(berth, a, [])
-          and Wish { room: twins[at], want: :avoids(twins[next]) }.is_met(berth, b, []) {
+      if Wish { room, want: :adjoins(rooms[next]) }.has_its_walls(berth, a)
+          and Wish { room: twins[at], want: :avoids(twins[next]) }.has_its_walls(berth, b) {
         return true
       }
     }

@@ -71,11 +71,16 @@ pub fn two_floors(wishes: List<Wish> = []) -> Brief {
 
 // The quarters, under a floor that has one wall, `wall_at` from the west side. The hall and the
 // kitchen are a little deeper, to make space for the stairs.
-pub fn stacked(wall_at: Size = 30, west: Size = landing, east: Size = bathroom) -> Layout {
+pub fn stacked(
+  wall_at: Size = 30,
+  west: Size = landing,
+  east: Size = bathroom,
+  deck_depth: Size = 26,
+) -> Layout {
   var layout = Layout(quarters().outline, 6, bedroom)
   layout.slice(bedroom, deck, :vertical, 30)
   layout.slice(bedroom, hall, :horizontal, 26)
-  layout.slice(deck, kitchen, :horizontal, 26)
+  layout.slice(deck, kitchen, :horizontal, deck_depth)
   layout.add_upper_floor(west)
   layout.slice(west, east, :vertical, wall_at)
   layout

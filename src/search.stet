@@ -180,6 +180,6 @@ fn evaluate(brief: Brief, outline: Rect, slicing: Slicing) -> Candidate {
 fn Candidate.finish_appraisal(edit self, brief: Brief, precedents: Precedents) {
   proved require @access.is_free_in(brief, @layout.rects)
 
-  penalize_stairs(brief, @layout, edit @access, edit @appraisal)
-  precedents.penalize(@layout, @access.doors, edit @appraisal)
+  flight = penalize_stairs(brief, @layout, edit @access, edit @appraisal)
+  precedents.penalize(@layout, @access.doors, flight, edit @appraisal)
 }

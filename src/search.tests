@@ -83,7 +83,7 @@ fn brief_with_planted_answer(room_count: Size, edit rng: Rng) -> Brief {
       }
     }
 
-    return Brief { ..brief, wishes: wishes.filter(wish => wish.is_met(brief.berth, layout, [])) }
+    return Brief { ..brief, wishes: wishes.filter(wish => wish.has_its_walls(brief.berth, layout)) }
   }
 }
 
@@ -149,7 +149,7 @@ fn two_floors_with_planted_answer(edit rng: Rng) -> Brief {
       }
     }
 
-    return Brief { ..brief, wishes: wishes.filter(wish => wish.is_met(brief.berth, layout, [])) }
+    return Brief { ..brief, wishes: wishes.filter(wish => wish.has_its_walls(brief.berth, layout)) }
   }
 }
 
@@ -271,7 +271,7 @@ fn verdicts_with_swap(brief: Brief, layout: Layout, first: Size, second: Size) -
   names.swap(first, second)
   wishing_for_everything(brief).wishes.map(wish => {
     want = if wish.want is :adjoins(other) { Want.adjoins(names[other]) } else { wish.want }
-    Wish { room: names[wish.room], want }.is_met(brief.berth, layout, [])
+    Wish { room: names[wish.room], want }.has_its_walls(brief.berth, layout)
   })
 }
 

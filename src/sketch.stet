@@ -1,8 +1,9 @@
 // A layout with its doors, that's fit to show to the buyers. Only a Sketch can be drawn, so the
 // search that proposes layouts doesn't have to be trusted.
-import ./brief { Brief, Wish, fulfills }
+import ./brief { Brief, Wish, fulfills, walls_allow }
 import ./doors {
-  Door, add_wished_doors, all_fit, connect, fits, has_wished_door, is_reachable, reaches,
+  Door, add_wished_doors, all_fit, connect, fits, has_clear_door, has_wished_door, is_reachable,
+  reaches,
 }
 import ./flight { Flight, placements }
 import ./geometry { Axis, Rect, Wall, door_width, lies_along, separates, shared_wall }
@@ -42,8 +43,12 @@ pub type Sketch {
     door.is_stairs(@brief) or @brief.rooms.get(door.from)?.level == @brief.rooms.get(door.to)?.level
   }
 
-  // Rooms that adjoin as was wished have a door between them.
-  claim every wish in @brief.wishes { has_wished_door(wish, @layout.rects, @doors) }
+  // A wished door is left out of a shared wall only if the flight leaves no way to it.
+  claim every wish in @brief.wishes {
+    if has_clear_door(wish, @flight, @brief, @layout.rects) {
+      has_wished_door(wish, @layout.rects, @doors)
+    }
+  }
 
   // No essential wish is missed, and no verdict is wrong.
   claim every wish in @brief.wishes {
@@ -69,18 +74,18 @@ pub spec fn has_flaw(brief: Brief, layout: Layout, flaw: Flaw) -> Bool {
     :too_narrow(room) => layout.rects.get(room) is some(rect)
       and (rect.right - rect.left < door_width or rect.bottom - rect.top < door_width)
     :entrance_off_dock =>
-      not fulfills(layout, [], brief.berth, Wish { room: brief.entrance, want: :faces_dock })
+      not walls_allow(layout, brief.berth, Wish { room: brief.entrance, want: :faces_dock })
     :no_place_for_stairs =>
       brief.stairs is not none and not has_place_for_stairs(brief, layout.rects)
     :unreachable(room) =>
       room < layout.rects.size and not is_reachable(brief, layout.rects, none, room)
     :missed(at) => brief.wishes.get(at) is some(wish)
       and wish.is_essential
-      and not fulfills(layout, [], brief.berth, wish)
+      and not walls_allow(layout, brief.berth, wish)
     :walled_off(at) => brief.wishes.get(at) is some(wish)
       and wish.is_essential
       and wish.want is :backs_onto(other)
-      and fulfills(layout, [], brief.berth, wish)
+      and walls_allow(layout, brief.berth, wish)
       and (needs_door(brief, layout, wish.room, other)
         or needs_door(brief, layout, other, wish.room))
   }
@@ -129,7 +134,7 @@ pub fn Sketch.new(brief: Brief, layout: Layout) -> Sketch {
   }
 
   var doors = found?.doors else access.doors
-  add_wished_doors(brief, layout.rects, edit doors)
+  add_wished_doors(brief, layout.rects, found?.flight, edit doors)
 
   stairs_fit = brief.stairs is none or found is not none
   verdicts = brief.wishes.map(wish => wish.is_met(brief.berth, layout, doors))
@@ -287,5 +292,5 @@ pub fn Sketch.wished_door(self, wish: Wish, other: Size) -> Size {
   claim result < @doors.size and @doors[result].joins(wish.room, other)
 
   @doors.find_where(door => door.joins(wish.room, other))
-    else panic("rooms that adjoin as was wished have a door")
+    else panic("a wish to adjoin is only met by a door")
 }

@@ -3,8 +3,8 @@ part proofs/stairway
 
 import ./brief { Brief, Stairs }
 import ./doors {
-  Access, Door, all_fit, connect, has_clear_door, is_reachable, open_air_routes, reaches,
-  unwanted_doors,
+  Access, Door, all_fit, blocked_doors, connect, has_clear_door, is_reachable, open_air_routes,
+  reaches, unwanted_doors,
 }
 import ./flight {
   Flight, is_at_stops, is_flight_in, is_slid_from, placements, slid, sliding_keeps_ways,
@@ -13,7 +13,7 @@ import ./geometry { Rect, Wall, adjoin, shared_wall }
 import ./ways { Ways, is_on_edge, lead_to_what_walks_do }
 
 // Whether a flight is inside both of its rooms with its two squares, and leaves a way to the doors
-// that there's no choice about: the front door, and those that were wished for.
+// that there's no choice about: the front door, and those of essential wishes.
 pub spec fn has_space(flight: Flight, brief: Brief, rects: [Rect]) -> Bool {
   brief.stairs is some(stairs)
     and rects.get(stairs.lower) is some(lower)
@@ -30,7 +30,7 @@ pub fn clears_fixed_doors(flight: Flight, brief: Brief, rects: [Rect]) -> Bool {
     return false
   }
 
-  brief.wishes.all(wish => has_clear_door(wish, flight, brief, rects))
+  brief.wishes.all(wish => not wish.is_essential or has_clear_door(wish, flight, brief, rects))
 }
 
 // A room that's out of reach anyway isn't held against the flight, since that's another flaw.
@@ -55,9 +55,15 @@ pub spec fn Stairway.serves(self, brief: Brief, rects: [Rect], free: Access) -> 
     }
 }
 
+// How many wishes are missed although their rooms share a wall: for want of a door, or because of
+// one.
+pub fn Stairway.wishes_given_up(self, brief: Brief, rects: [Rect]) -> Int {
+  blocked_doors(@flight, brief, rects) + unwanted_doors(brief, @doors)
+}
+
 // `free` has the doors that would be picked if the flight took no space. They're kept if any place
-// allows it, and otherwise it opens the fewest walls that were wished solid, and then sends the
-// fewest routes through the open air.
+// allows both them and every wished door. Otherwise it gives up the fewest wishes, and then sends
+// the fewest routes through the open air.
 pub fn find(brief: Brief, stairs: Stairs, rects: [Rect], free: Access) -> Stairway? {
   proved require brief.stairs == stairs, free.is_free_in(brief, rects)
   claim if result is some(found) { found.serves(brief, rects, free) }
@@ -76,31 +82,38 @@ pub fn find(brief: Brief, stairs: Stairs, rects: [Rect], free: Access) -> Stairw
     sliding_keeps_use(moved, flight, brief, rects)
   }
 
-  var flights = List<Flight>()
+  // Each place is listed with the number of wished doors that it blocks.
+  var flights = List<(Size, Flight)>()
   for at, flight in places {
-    invariant every kept in flights { has_space(kept, brief, rects) }
+    invariant every kept in flights { has_space(kept.1, brief, rects) }
     invariant every place in places[..at] {
-      if has_space(place, brief, rects) { flights.has(place) }
+      if has_space(place, brief, rects) { flights.any(kept => kept.1 == place) }
     }
 
     if not clears_fixed_doors(flight, brief, rects) { continue }
-    if free.doors.all(door => door.is_clear_of(flight, brief, rects)) {
+
+    blocked = blocked_doors(flight, brief, rects)
+    if blocked == 0 and free.doors.all(door => door.is_clear_of(flight, brief, rects)) {
       prove all_fit(brief, free.doors, rects, flight)
       return Stairway { flight, doors: free.doors }
     }
 
-    flights.push(flight)
+    flights.push((blocked, flight))
   }
 
-  var detours = List<Stairway>()
-  for at, flight in flights {
-    invariant every detour in detours {
-      detour.serves(brief, rects, free) and is_usable(detour.flight, brief, rects)
+  flights.sort_by(((blocked, _)) => blocked)
+  var best: Stairway? = none, least = (0, 0)
+  for at, (blocked, flight) in flights {
+    invariant if best is some(found) {
+      found.serves(brief, rects, free) and is_usable(found.flight, brief, rects)
     }
 
-    invariant if detours.is_empty() {
-      every tried in flights[..at] { not is_usable(tried, brief, rects) }
+    invariant if best is none {
+      every tried in flights[..at] { not is_usable(tried.1, brief, rects) }
     }
+
+    // Picking doors is slow, and a flight can't save a wall that had to be opened without it.
+    if best is not none and least <= (blocked + unwanted_doors(brief, free.doors), 0) { break }
 
     access = connect(brief, rects, flight)
     prove every route: List<Door> {
@@ -112,12 +125,15 @@ pub fn find(brief: Brief, stairs: Stairs, rects: [Rect], free: Access) -> Stairw
     }
 
     prove (access.is_reached == free.is_reached) == is_usable(flight, brief, rects)
-    if access.is_reached == free.is_reached {
-      detours.push(Stairway { flight, doors: access.doors })
+    if access.is_reached != free.is_reached { continue }
+
+    detour = Stairway { flight, doors: access.doors }
+    cost = (detour.wishes_given_up(brief, rects), Int(open_air_routes(brief, detour.doors)))
+    if best is none or cost < least {
+      best = detour
+      least = cost
     }
   }
 
-  detours.min_by(detour => {
-    (unwanted_doors(brief, detour.doors), open_air_routes(brief, detour.doors))
-  })
+  best
 }

@@ -21,7 +21,7 @@ fn kitchen_behind_flight() -> List<Rect> {
   rects
 }
 
-test "a door that the flight would block is moved to another room, unless it was wished for" {
+test "a door that the flight would block is moved to another room, unless it's essential" {
   rects = kitchen_behind_flight()
   var brief = two_floors()
   brief.rooms[bedroom].is_private = false
@@ -29,6 +29,9 @@ test "a door that the flight would block is moved to another room, unless it was
   expect find_in(brief, rects) is some(found) and found.doors.has(Door { from: deck, to: kitchen })
 
   brief.wishes.push(Wish { room: kitchen, want: :adjoins(hall) })
+  expect find_in(brief, rects)?.wishes_given_up(brief, rects) == 1
+
+  brief.wishes[0].is_essential = true
   expect find_in(brief, rects) is none
 }
 
@@ -73,7 +76,10 @@ fn crowded_home(edit rng: Rng) -> Brief {
     level: if at < 4 { :lower } else { :upper },
   })
 
-  wishes = [Wish { room: 1, want: :adjoins(0) }, Wish { room: 4, want: :adjoins(5) }]
+  wishes = [(1, 0), (4, 5)].map(((room, other)) => {
+    Wish { room, want: :adjoins(other), is_essential: rng.chance(0.7) }
+  })
+
   Brief {
     ..four_rooms(wishes),
     rooms,

@@ -1,11 +1,12 @@
 // Steers the search away from the sketches that it has already found.
-import ./appraisal { Appraisal, missed_wish_cost }
+import ./appraisal { Appraisal, missed_wish_cost, will_be_met }
 import ./brief { Brief, Wish }
 import ./census {
   Census, Question, agree, are_questions_for, count_differences, is_census_of, questions,
   repeats_agree,
 }
 import ./doors { Door }
+import ./flight { Flight }
 import ./layout { Layout }
 import ./repeats { Original, differ, is_survey_for }
 import ./verdict { Survey }
@@ -49,7 +50,13 @@ const neglect_cost = 2 * missed_wish_cost
 
 // A repeat is a fault. A likeness costs less than a missed wish, so that variety isn't bought with
 // the buyers' wishes.
-pub fn Precedents.penalize(self, layout: Layout, doors: [Door], edit appraisal: Appraisal) {
+pub fn Precedents.penalize(
+  self,
+  layout: Layout,
+  doors: [Door],
+  flight: Flight?,
+  edit appraisal: Appraisal,
+) {
   require layout.rects.size == @brief.rooms.size
   claim appraisal.faults
     == old appraisal.faults
@@ -79,7 +86,7 @@ pub fn Precedents.penalize(self, layout: Layout, doors: [Door], edit appraisal: 
   if fewest == 0 and @is_repeat(layout, census) { appraisal.add_fault() }
   appraisal.cost += (missed_wish_cost - 10) * (enough - fewest) / enough
   appraisal.cost += neglect_cost
-    * @neglected.count(wish => not wish.is_met(@brief.berth, layout, doors))
+    * @neglected.count(wish => not will_be_met(wish, @brief, layout, doors, flight))
 }
 
 // Only a precedent whose census agrees has to be searched for a trade of names.

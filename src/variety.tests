@@ -2,13 +2,15 @@ import random
 import ./geometry { Axis, Rect }
 import ./meetings { random_meeting }
 import ./parse { parse }
-import ./samples { deck, four_rooms, kitchen, mirrored_quarters, quarters, row }
+import ./samples {
+  deck, four_rooms, hall, kitchen, mirrored_quarters, quarters, row, stacked, two_floors,
+}
 
 test "a repeat is a fault, and a likeness only a cost" {
   var precedents = Precedents(four_rooms()), repeat = Appraisal {}, likeness = Appraisal {}
   precedents.add(quarters(), [])
-  precedents.penalize(mirrored_quarters(), [], edit repeat)
-  precedents.penalize(quarters(deck_depth: 40), [], edit likeness)
+  precedents.penalize(mirrored_quarters(), [], none, edit repeat)
+  precedents.penalize(quarters(deck_depth: 40), [], none, edit likeness)
   expect repeat.faults == 1
   expect likeness.faults == 0 and 0 < likeness.cost < missed_wish_cost
 }
@@ -18,15 +20,29 @@ test "a wish that an earlier sketch missed for a door is neglected until that do
   door = Door { from: kitchen, to: deck }
   var precedents = Precedents(brief), opened = Appraisal {}, solid = Appraisal {}
   precedents.add(quarters(), [door])
-  precedents.penalize(quarters(deck_depth: 40), [door], edit opened)
-  precedents.penalize(quarters(deck_depth: 40), [], edit solid)
+  precedents.penalize(quarters(deck_depth: 40), [door], none, edit opened)
+  precedents.penalize(quarters(deck_depth: 40), [], none, edit solid)
   expect opened.cost == solid.cost + neglect_cost
+}
+
+test "a wished door that an earlier sketch left out is neglected while the flight blocks it" {
+  layout = stacked(deck_depth: 40)
+  var precedents = Precedents(two_floors([Wish { room: deck, want: :adjoins(hall) }]))
+  precedents.add(layout, [])
+  costs = [22, 0].map(left => {
+    flight = Flight { bounds: Rect { left, top: 26, right: left + 8, bottom: 50 }, head: :north }
+    var appraisal = Appraisal {}
+    precedents.penalize(layout, [], flight, edit appraisal)
+    appraisal.cost
+  })
+
+  expect costs[0] == costs[1] + neglect_cost
 }
 
 fn cost_after(brief: Brief, earlier: Layout, layout: Layout) -> Appraisal {
   var precedents = Precedents(brief), appraisal = Appraisal {}
   precedents.add(earlier, [])
-  precedents.penalize(layout, [], edit appraisal)
+  precedents.penalize(layout, [], none, edit appraisal)
   appraisal
 }
 

@@ -1,6 +1,6 @@
 // How close a layout is to meeting a wish, whether or not the buyers asked for it. Only its
-// walls count here, so it's judged as if it had no doors.
-import ./brief { Berth, Wish, common_wall, fulfills }
+// walls count here, and not its doors.
+import ./brief { Berth, Wish, common_wall, walls_allow }
 import ./geometry { door_width, shared_wall }
 import ./layout { Layout }
 
@@ -15,12 +15,12 @@ pub spec fn is_far_from(layout: Layout, berth: Berth, wish: Wish) -> Bool {
       and layout.rects.get(other) is some(rect)
       and common_wall(room, rect) <= 0
     :backs_onto(_) | :avoids(_) | :overlies(_) => false
-    :faces_water | :faces_dock => not fulfills(layout, [], berth, wish)
+    :faces_water | :faces_dock => not walls_allow(layout, berth, wish)
   }
 }
 
 pub spec fn verdict_on(layout: Layout, berth: Berth, wish: Wish) -> Verdict {
-  if fulfills(layout, [], berth, wish) { return :met }
+  if walls_allow(layout, berth, wish) { return :met }
   if is_far_from(layout, berth, wish) { :far } else { :near }
 }
 
@@ -32,12 +32,12 @@ pub fn judge(layout: Layout, berth: Berth, wish: Wish) -> Verdict {
       wall = shared_wall(layout.rects[wish.room], layout.rects[other]) else return :far
       if wall.length() >= door_width { :met } else { :near }
     }
-    :backs_onto(_) | :avoids(_) | :overlies(_) => if wish.is_met(berth, layout, []) {
+    :backs_onto(_) | :avoids(_) | :overlies(_) => if wish.has_its_walls(berth, layout) {
       :met
     } else {
       :near
     }
-    :faces_water | :faces_dock => if wish.is_met(berth, layout, []) { :met } else { :far }
+    :faces_water | :faces_dock => if wish.has_its_walls(berth, layout) { :met } else { :far }
   }
 }
 

@@ -66,7 +66,8 @@ pub proof fn only_blocked_doors_count(flight: Flight, brief: Brief, rects: [Rect
     == ((not brief.has_stairs_in(brief.entrance)
         or flight.ways_in(entrance).can_walk_to(entrance.wall(brief.berth.dock)))
       and every wish in brief.wishes {
-        if wish.want is :adjoins(other)
+        if wish.is_essential
+            and wish.want is :adjoins(other)
             and rects.get(wish.room) is some(a)
             and rects.get(other) is some(b)
             and adjoin(a, b) {

@@ -1,5 +1,7 @@
 // These tests run the real main on a simulated machine.
-import server/scenarios { CommandResult, check_concurrent, read_file, run_command, write_file }
+import server/scenarios {
+  CommandResult, check_concurrent, main_host, read_file, run_command, write_file,
+}
 
 const cabin = """
   room: Hall, small, entrance
@@ -536,5 +538,17 @@ test "a wished door is kept where a way of exactly 80 cm leads to it" with scena
       """
     expect run_on(wishes)
       == CommandResult { stdout: "sketch-1.svg meets 1 of 1 wish\nFound only 1 distinct sketch.\n" }
+  })
+}
+
+test "a full disk leaves the earlier sketches, even with --replace" with scenarios {
+  with_tool(() => {
+    expect run_command("cabin -o out --runs 1").exit_code == 0
+    earlier = saved_sketches()
+    main_host().edit_disk(disk => disk.max_file_size = 2048)
+    expect run_command("cabin -o out --runs 1 --replace")
+      == CommandResult { exit_code: 3, stderr: "sketches: \"out/sketch-1.svg\": it's too large\n" }
+
+    expect earlier.size == 2 and saved_sketches() == earlier
   })
 }

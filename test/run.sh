@@ -26,3 +26,10 @@ for number in 1 2 3 4; do
   test "$(grep -c "class='room'" "floors/sketch-$number.svg")" = 10
   test "$(grep -c "class='stairs'" "floors/sketch-$number.svg")" = 2
 done
+
+# Where no file may be as large as a sketch, --replace leaves the folder as it was.
+cp -R out kept
+status=0
+(trap '' XFSZ; ulimit -f 2; "$PROGRAM" "$(dirname "$0")/../examples/okafors.txt" -o out --runs 1 --replace) 2> complaint || status=$?
+test "$status" = 3
+diff -r kept out

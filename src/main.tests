@@ -552,3 +552,101 @@ test "a full disk leaves the earlier sketches, even with --replace" with scenari
     expect earlier.size == 2 and saved_sketches() == earlier
   })
 }
+
+// Every file in the folder, hidden or not, with what it holds.
+fn folder_contents() -> Map<Text, List<u8>> {
+  var contents = Map<Text, List<u8>>()
+  main_host().edit_disk(
+    disk => for path, bytes in disk.files {
+      if path.strip_prefix("out/") is some(name) { contents[name] = bytes }
+    }
+  )
+
+  contents
+}
+
+const replacing = "cabin -o out --runs 1 --replace"
+
+// Fills the folder with other files and `count` sketches. Returns what it holds, and what it would
+// once they'd been replaced.
+fn before_and_after(count: Size) -> (Map<Text, List<u8>>, Map<Text, List<u8>>) {
+  for name in ["notes.txt", ".sketch-1.svg", "sketch-1.svg.tmp", "sketch-1.svg.new"] {
+    write_file("out/{name}", "mine")
+  }
+
+  expect run_command(replacing).exit_code == 0
+  after = folder_contents()
+  main_host()
+    .edit_disk(disk => disk.files.retain((path, _) => not is_like_sketch(path.trim_prefix("out/"))))
+  for number in 1..=count { write_file("out/sketch-{number}.svg", "earlier") }
+  (folder_contents(), after)
+}
+
+fn is_like_sketch(name: Str) -> Bool { name.starts_with("sketch-") and name.ends_with(".svg") }
+
+test "however little space there is, I get all of the new sketches or keep the folder as it was"
+    with scenarios {
+  with_tool(() => {
+    (before, after) = before_and_after(each(0, 3))
+    (space, needed) = (each(0..=8), after.values().sum(bytes => bytes.size))
+    main_host().edit_disk(disk => disk.free_bytes = needed * space / 7)
+    exit_code = run_command(replacing).exit_code
+    expect (exit_code, folder_contents() == before, folder_contents() == after)
+      == if space >= 7 { (0, false, true) } else { (3, true, false) }
+  })
+}
+
+test "whichever change to the disk fails, the folder is as it was unless I'm told what's gone"
+    with scenarios {
+  with_tool(() => {
+    (before, after) = before_and_after(each(0, 1, 3))
+    failing = each(0..30)
+    main_host().edit_disk(disk => disk.failing_changes = [failing])
+    outcome = run_command(replacing)
+    now = folder_contents()
+    if outcome.exit_code == 0 {
+      expect now == after
+      return
+    }
+
+    is_any_gone = before.any((name, bytes) => now.get(name) != bytes)
+    expect outcome.exit_code == 3 and failing < 29
+    expect outcome.stderr.contains("earlier sketches are gone") == is_any_gone
+    expect is_any_gone or now == before
+  })
+}
+
+test "a run that's cut off leaves one run's whole sketches and my files, and the next one works"
+    with scenarios {
+  set_time_limit(120s)
+  with_tool(() => {
+    (before, after) = before_and_after(3)
+    outcome = simulate(() => run_command(replacing))
+    now = folder_contents()
+    expect [before, after].any(run => {
+      now.all((name, bytes) => not is_like_sketch(name) or run.get(name) == bytes)
+    })
+
+    expect before.all((name, bytes) => is_like_sketch(name) or now.get(name) == bytes)
+
+    // Unless I'm told otherwise, one run's sketches are all on the disk, under whatever names.
+    expect outcome.stderr.contains("earlier sketches are gone")
+      or before.all((name, bytes) => now.get(name) == bytes)
+      or after.values().all(bytes => now.values().has(bytes))
+
+    expect run_command(replacing).exit_code == 0 and folder_contents() == after
+  })
+}
+
+// A Mac's disk takes Sketch-2.svg for sketch-2.svg.
+test "something of mine that's in a sketch's way stops the run before any sketch is gone"
+    with scenarios {
+  obstacle = each("Sketch-2.svg", "sketch-2.svg/notes.txt", "sketch-9.svg/notes.txt")
+  with_tool(() => {
+    main_host().edit_disk(disk => disk.ignores_case = true)
+    write_file("out/sketch-1.svg", "earlier")
+    write_file("out/{obstacle}", "mine")
+    before = folder_contents()
+    expect run_command(replacing).exit_code == 3 and folder_contents() == before
+  })
+}

@@ -37,6 +37,7 @@ None.
 14. Where a sketch says that one room backs onto another, they share at least 80 cm of wall, and
     there's no door in it.
 15. A layout that could be offered without an ordinary wish can be offered with it.
+16. If the new sketches can't be written, I still have the earlier ones.
 
 ## Other rules
 - The builder enters the sides that face the dock and the water, and a run's sketches all share
@@ -87,7 +88,13 @@ None.
 - An upstairs room with no `stairs:` line is reported at the first such room's line.
 - Finding fewer sketches than were asked for is a success. Finding none leaves the folder as it was,
   even with `--replace`.
-- `--replace` removes only files named `sketch-N.svg`, and removes them all before it saves any. A
-  run that's interrupted may leave only some of one run's sketches, but never a mix of two runs'.
-- No file is overwritten. On a disk that ignores case, a `Sketch-2.svg` stops the run when it comes
-  to save `sketch-2.svg`, even with `--replace`.
+- New sketches are first written as hidden drafts, `.room-adjacency-draft-N.tmp`. Any such files that
+  an interrupted run left are removed by the next one that saves.
+- `--replace` removes only files named `sketch-N.svg`, and removes them all before any draft gets its
+  name. A run that's killed just then may leave only some of one run's sketches, but never a mix of
+  two runs'.
+- If saving fails before any earlier sketch is gone, none of the new ones is left. A folder that had
+  to be made stays, empty.
+- No file is overwritten. On a disk that ignores case, a `Sketch-2.svg` stops a run that would
+  save `sketch-2.svg`, even with `--replace`. So does a folder with a sketch's name and files in it.
+  Both are found before anything is changed.

@@ -45,3 +45,9 @@ test "a sketch that was renamed with a capital letter isn't overwritten" {
   expect io.read_text("out/Sketch-1.svg") == "the buyers' favorite"
   expect is_refused
 }
+
+test "drafts that were left behind don't stop a run that may replace nothing, and are removed" {
+  for number in [1, 7] { Fs.write_file("out/{draft_name(number)}", "<svg") }
+  save("out", run_titled("Later", 1), may_replace: false)
+  expect io.list_names("out") == ["sketch-1.svg"] and holds_only(run_titled("Later", 1))
+}

@@ -82,6 +82,7 @@ fn save(options: Options, sketches: [Sketch]) {
     fail Failure.not_saved(match e {
       folder.HasSketches(_) =>
         "{options.out.text()} already has sketches. Pass --replace to discard them"
+      folder.LostSketches(loss) => "{loss.cause}. {if loss.are_all_gone { "The" } else { "Some of the" }} earlier sketches are gone"
       io.Error(reason) => "{reason}"
     })
   }

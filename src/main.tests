@@ -598,6 +598,7 @@ test "however little space there is, I get all of the new sketches or keep the f
 
 test "whichever change to the disk fails, the folder is as it was unless I'm told what's gone"
     with scenarios {
+  set_time_limit(120s)
   with_tool(() => {
     (before, after) = before_and_after(each(0, 1, 3))
     failing = each(0..30)
@@ -613,6 +614,8 @@ test "whichever change to the disk fails, the folder is as it was unless I'm tol
     expect outcome.exit_code == 3 and failing < 29
     expect outcome.stderr.contains("earlier sketches are gone") == is_any_gone
     expect is_any_gone or now == before
+    expect outcome.stderr.contains("Some of")
+      == (is_any_gone and now.values().has(copy "earlier".bytes))
   })
 }
 

@@ -653,3 +653,32 @@ test "something of mine that's in a sketch's way stops the run before any sketch
     expect run_command(replacing).exit_code == 3 and folder_contents() == before
   })
 }
+
+const no_stairs =
+  "found no sketch, so saved nothing. A near miss failed because the stairs didn't fit"
+
+test "a near miss names the essential wish that leaves the stairs no place" with scenarios {
+  set_time_limit(120s)
+  with_tool(() => {
+    wishes = """
+      shape: 1 by 2
+      room: Hall, 4, entrance
+      room: Kitchen, 20
+      room: Living room, 6
+      room: Loft, 30, upstairs
+      stairs: Hall, Loft
+
+      """
+    expect run_on(wishes) == found_only(2, "0 of 0 wishes")
+    for (home, wish) in [
+      (wishes, "Hall backs onto Kitchen"),
+      (small_hall, "Hall adjoins Kitchen"),
+    ] {
+      outcome = run_on(home + "must: {wish}")
+      expect outcome.exit_code == 1 and outcome.stdout == ""
+      expect outcome.stderr.starts_with(
+        "sketches: {no_stairs}. These essential wishes limit the doors by the stairs: \"{wish}\"."
+      )
+    }
+  })
+}

@@ -1,7 +1,9 @@
 // These tests run the real main on a simulated machine.
+import random
 import server/scenarios {
   CommandResult, check_concurrent, main_host, read_file, run_command, write_file,
 }
+import ./meetings { Meeting, random_solid_wall_meeting }
 
 const cabin = """
   room: Hall, small, entrance
@@ -680,5 +682,47 @@ test "a near miss names the essential wish that leaves the stairs no place" with
         "sketches: {no_stairs}. These essential wishes limit the doors by the stairs: \"{wish}\"."
       )
     }
+  })
+}
+
+// Generated meetings that get no sketch, each with its message. Their rooms are small, and their
+// wishes often essential, so that they fail in every way.
+fn refusals() -> List<(Meeting, Text)> {
+  var rng = random.new(1), refused = List<(Meeting, Text)>()
+  while refused.size < 40 {
+    var meeting = random_solid_wall_meeting(edit rng)
+    for edit room in meeting.rooms { room.size = rng.between(1, 5) }
+    for edit request in meeting.requests { request.is_essential = rng.chance(0.5) }
+    outcome = run_on(meeting.text(), "--runs 1 -n 1")
+    if outcome.exit_code == 1 { refused.push((meeting, outcome.stderr)) }
+  }
+
+  refused
+}
+
+test "just when the stairs didn't fit, every essential wish for their rooms' walls is listed"
+    with scenarios {
+  set_time_limit(120s)
+  with_tool(() => {
+    var kinds = Set<(Bool, Int)>()
+    for (meeting, message) in refusals() {
+      suspects = meeting.requests.filter_map(request => {
+        :adjoins(other) | :backs_onto(other) = request.ask else return none
+        is_by_stairs = meeting.stairs.has(request.room) or meeting.stairs.has(other)
+        if request.is_essential and is_by_stairs {
+          "\"{meeting.words_for(request)}\""
+        } else {
+          none
+        }
+      })
+
+      are_stairs_blamed = message.contains("the stairs didn't fit")
+      kinds.add((are_stairs_blamed, min(suspects.size, 2)))
+      rest = message.cut_text(". These essential wishes limit the doors by the stairs: ").1
+      expect (rest is not none) == (are_stairs_blamed and not suspects.is_empty())
+      if rest is some(list) { expect list.starts_with(suspects.join(", ") + ".") }
+    }
+
+    expect kinds.size == 6
   })
 }

@@ -53,7 +53,7 @@ None.
   and the wish is missed. The flight goes where the fewest ordinary wishes are given up, counting
   "adjoins" and "backs onto" together.
 - A near miss whose stairs didn't fit says so, and doesn't also call the upstairs rooms unreachable
-  for that.
+  for that. Its suspects are listed in the order written, even those that it missed.
 - The flight is never drawn under a name or a door's swing. A name moves to the part of its room
   that's beside it, and if it doesn't fit there, the whole plan is drawn larger. The drawing prefers,
   but doesn't insist on, a flight that's along a wall, and no door swinging over its two squares.

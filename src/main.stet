@@ -2,7 +2,7 @@
 import cli
 import io
 import system
-import ./brief { Brief }
+import ./brief { Brief, Wish }
 import ./folder
 import ./page
 import ./parse { parse }
@@ -56,8 +56,7 @@ fn run(options: Options) {
   brief = read_brief(options.wishes)
   plan = Plan { count: options.count, seed: options.seed, runs: options.runs }
   sketches = find_sketches(brief, plan) catch rejection {
-    flaws = rejection.flaws.map(flaw => describe_flaw(brief, flaw)).join("; ")
-    fail Failure.no_sketch("found no sketch, so saved nothing. A near miss failed because {flaws}")
+    fail Failure.no_sketch(no_sketch_message(brief, rejection.flaws))
   }
 
   save(options, sketches)
@@ -105,6 +104,24 @@ fn enlargement(brief: Brief) -> Text? {
   (name, from, to) = if upper < lower { ("upper", upper, lower) } else { ("lower", lower, upper) }
   if 4 * from >= 3 * to { return none }
   "The {name} floor's rooms are enlarged from {from} to {to} square meters."
+}
+
+fn no_sketch_message(brief: Brief, flaws: [Flaw]) -> Text {
+  reasons = flaws.map(flaw => describe_flaw(brief, flaw)).join("; ")
+  finding = "found no sketch, so saved nothing. A near miss failed because {reasons}"
+  var advice = List<Text>()
+  suspects = brief.wishes.filter(wish => limits_doors_by_stairs(brief, wish))
+  if flaws.has(:no_place_for_stairs) and not suspects.is_empty() {
+    list = suspects.map(wish => "\"{brief.describe(wish)}\"").join(", ")
+    advice.push("These essential wishes limit the doors by the stairs: {list}.")
+  }
+
+  if advice.is_empty() { finding } else { "{finding}. {advice.join(" ")}" }
+}
+
+fn limits_doors_by_stairs(brief: Brief, wish: Wish) -> Bool {
+  :adjoins(other) | :backs_onto(other) = wish.want else return false
+  wish.is_essential and (brief.has_stairs_in(wish.room) or brief.has_stairs_in(other))
 }
 
 fn describe_flaw(brief: Brief, flaw: Flaw) -> Text {

@@ -726,3 +726,14 @@ test "just when the stairs didn't fit, every essential wish for their rooms' wal
     expect kinds.size == 6
   })
 }
+
+const more_runs = ". The search can miss a layout, so try more --runs.\n"
+
+test "finding no sketch doesn't sound final" with scenarios {
+  with_tool(() => {
+    expect run_on(hall + "room: Bedroom, 16, private\nmust: Bedroom avoids Hall") == CommandResult {
+      exit_code: 1,
+      stderr: "sketches: found no sketch, so saved nothing. A near miss failed because it missed \"Bedroom avoids Hall\"{more_runs}",
+    }
+  })
+}

@@ -737,3 +737,18 @@ test "finding no sketch doesn't sound final" with scenarios {
     }
   })
 }
+
+test "whatever a near miss's flaws, the message ends by suggesting more runs" with scenarios {
+  set_time_limit(120s)
+  with_tool(() => for (_, message) in refusals() { expect message.ends_with(more_runs) })
+}
+
+test "more runs are suggested just when there can be more" with scenarios {
+  set_time_limit(120s)
+  with_tool(() => {
+    for (runs, ending) in [(1, more_runs), (9999, more_runs), (10000, "\n")] {
+      expect run_on(hall_and_loft("3 by 1", 2), "--runs {runs}")
+        == CommandResult { exit_code: 1, stderr: "sketches: {no_stairs}{ending}" }
+    }
+  })
+}

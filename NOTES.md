@@ -78,6 +78,7 @@ None.
   from them in many ways, and for that alike rooms are counted together: it matters how many cabins
   face the water or adjoin the hall, and not which.
 - `--runs` is from 1 to 10000. Any other number is refused before a file is touched.
+- Unless `--runs` is 10000, every "found no sketch" message ends by suggesting more.
 - The same wishes and options give the same sketches.
 - Room names are matched without regard to case, extra spaces or invisible characters. They can't
   have a comma, the word "adjoins", "avoids", "overlies" or "faces", or the words "backs onto"

@@ -56,7 +56,7 @@ fn run(options: Options) {
   brief = read_brief(options.wishes)
   plan = Plan { count: options.count, seed: options.seed, runs: options.runs }
   sketches = find_sketches(brief, plan) catch rejection {
-    fail Failure.no_sketch(no_sketch_message(brief, rejection.flaws))
+    fail Failure.no_sketch(no_sketch_message(brief, rejection.flaws, options.runs))
   }
 
   save(options, sketches)
@@ -106,7 +106,7 @@ fn enlargement(brief: Brief) -> Text? {
   "The {name} floor's rooms are enlarged from {from} to {to} square meters."
 }
 
-fn no_sketch_message(brief: Brief, flaws: [Flaw]) -> Text {
+fn no_sketch_message(brief: Brief, flaws: [Flaw], runs: Runs) -> Text {
   reasons = flaws.map(flaw => describe_flaw(brief, flaw)).join("; ")
   finding = "found no sketch, so saved nothing. A near miss failed because {reasons}"
   var advice = List<Text>()
@@ -114,6 +114,10 @@ fn no_sketch_message(brief: Brief, flaws: [Flaw]) -> Text {
   if flaws.has(:no_place_for_stairs) and not suspects.is_empty() {
     list = suspects.map(wish => "\"{brief.describe(wish)}\"").join(", ")
     advice.push("These essential wishes limit the doors by the stairs: {list}.")
+  }
+
+  if runs < max_runs {
+    advice.push("The search can miss a layout, so try more --runs.")
   }
 
   if advice.is_empty() { finding } else { "{finding}. {advice.join(" ")}" }

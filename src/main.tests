@@ -12,6 +12,8 @@ const cabin = """
 
   """
 
+const more_runs = ". The search can miss a layout, so try more --runs.\n"
+
 fn with_tool(scene: fn()) {
   scenarios.run(main, autostart: false, files: [("cabin", cabin)], scene)
 }
@@ -43,7 +45,7 @@ test "nothing is saved if an essential wish can't be met" with scenarios {
     write_file("apart", cabin + "must: Den avoids Hall")
     expect run_command("apart -o out --runs 1") == CommandResult {
       exit_code: 1,
-      stderr: "sketches: found no sketch, so saved nothing. A near miss failed because it missed \"Den avoids Hall\"\n",
+      stderr: "sketches: found no sketch, so saved nothing. A near miss failed because it missed \"Den avoids Hall\"{more_runs}",
     }
 
     expect read_file("out/sketch-1.svg") is none
@@ -65,7 +67,7 @@ test "a near miss names each rule that it broke" with scenarios {
     write_file("thin", "shape: 1 by 9999\nroom: Den, 1\nroom: Hall, 1, entrance")
     expect run_command("thin -o out --runs 1") == CommandResult {
       exit_code: 1,
-      stderr: "sketches: found no sketch, so saved nothing. A near miss failed because Hall wasn't on the dock; Den was narrower than a door; Den couldn't be reached through shared rooms; Hall was narrower than a door\n",
+      stderr: "sketches: found no sketch, so saved nothing. A near miss failed because Hall wasn't on the dock; Den was narrower than a door; Den couldn't be reached through shared rooms; Hall was narrower than a door{more_runs}",
     }
   })
 }
@@ -301,10 +303,10 @@ const only_sketch = CommandResult {
   stdout: "sketch-1.svg meets 0 of 0 wishes\nFound only 1 distinct sketch.\n",
 }
 
-const stairs_refused = CommandResult {
-  exit_code: 1,
-  stderr: "sketches: found no sketch, so saved nothing. A near miss failed because the stairs didn't fit\n",
-}
+const no_stairs =
+  "found no sketch, so saved nothing. A near miss failed because the stairs didn't fit"
+
+const stairs_refused = CommandResult { exit_code: 1, stderr: "sketches: {no_stairs}{more_runs}" }
 
 fn hall_and_loft(shape: Str, size: Int) -> Text {
   "shape: {shape}\nroom: Hall, {size}, entrance\nroom: Loft, {size}, upstairs\nstairs: Hall, Loft"
@@ -489,7 +491,7 @@ test "a near miss names the solid wall that cut a room off" with scenarios {
   with_tool(() => {
     expect run_on(hall + "room: Den, 12\nmust: {wish}") == CommandResult {
       exit_code: 1,
-      stderr: "sketches: found no sketch, so saved nothing. A near miss failed because Den couldn't be reached through shared rooms; \"{wish}\" ruled out a way in\n",
+      stderr: "sketches: found no sketch, so saved nothing. A near miss failed because Den couldn't be reached through shared rooms; \"{wish}\" ruled out a way in{more_runs}",
     }
   })
 }
@@ -656,9 +658,6 @@ test "something of mine that's in a sketch's way stops the run before any sketch
   })
 }
 
-const no_stairs =
-  "found no sketch, so saved nothing. A near miss failed because the stairs didn't fit"
-
 test "a near miss names the essential wish that leaves the stairs no place" with scenarios {
   set_time_limit(120s)
   with_tool(() => {
@@ -676,11 +675,10 @@ test "a near miss names the essential wish that leaves the stairs no place" with
       (wishes, "Hall backs onto Kitchen"),
       (small_hall, "Hall adjoins Kitchen"),
     ] {
-      outcome = run_on(home + "must: {wish}")
-      expect outcome.exit_code == 1 and outcome.stdout == ""
-      expect outcome.stderr.starts_with(
-        "sketches: {no_stairs}. These essential wishes limit the doors by the stairs: \"{wish}\"."
-      )
+      expect run_on(home + "must: {wish}") == CommandResult {
+        exit_code: 1,
+        stderr: "sketches: {no_stairs}. These essential wishes limit the doors by the stairs: \"{wish}\"{more_runs}",
+      }
     }
   })
 }
@@ -720,14 +718,12 @@ test "just when the stairs didn't fit, every essential wish for their rooms' wal
       kinds.add((are_stairs_blamed, min(suspects.size, 2)))
       rest = message.cut_text(". These essential wishes limit the doors by the stairs: ").1
       expect (rest is not none) == (are_stairs_blamed and not suspects.is_empty())
-      if rest is some(list) { expect list.starts_with(suspects.join(", ") + ".") }
+      if rest is some(list) { expect list == suspects.join(", ") + more_runs }
     }
 
     expect kinds.size == 6
   })
 }
-
-const more_runs = ". The search can miss a layout, so try more --runs.\n"
 
 test "finding no sketch doesn't sound final" with scenarios {
   with_tool(() => {

@@ -8,7 +8,7 @@ import ./meetings {
 }
 import ./page
 import ./parse { parse }
-import ./picture { Box, Figure, common, contact, overlap, read_figures }
+import ./picture { Box, Figure, around, common, contact, overlap, read_figures }
 import ./search { Plan, find_sketches }
 import ./sketch { Rejection }
 
@@ -47,13 +47,6 @@ fn Drawing.new(meeting: Meeting, svg: Str) -> Drawing {
 
   doors = figures.filter(figure => figure.get("class") == "door")
   Drawing { meeting, figures, words, floors, rooms, outlines, doors }
-}
-
-fn around(a: Box, b: Box) -> Box {
-  Box.spanning(
-    (min(a.left, b.left), min(a.top, b.top)),
-    (max(a.right, b.right), max(a.bottom, b.bottom)),
-  )
 }
 
 fn Drawing.outline_of(self, part: Box) -> Box {

@@ -4,6 +4,7 @@ import server/scenarios {
   CommandResult, check_concurrent, main_host, read_file, run_command, write_file,
 }
 import ./meetings { Meeting, random_solid_wall_meeting }
+import ./picture { hidden_by_numbers, read_figures }
 
 const cabin = """
   room: Hall, small, entrance
@@ -746,5 +747,29 @@ test "more runs are suggested just when there can be more" with scenarios {
       expect run_on(hall_and_loft("3 by 1", 2), "--runs {runs}")
         == CommandResult { exit_code: 1, stderr: "sketches: {no_stairs}{ending}" }
     }
+  })
+}
+
+test "a tiny room's two numbers leave its name clear" with scenarios {
+  set_time_limit(120s)
+  with_tool(() => {
+    wishes = """
+      shape: 2 by 3
+      room: Hall, 10, entrance
+      room: Living room, 20
+      room: Kitchen, 12
+      room: Utility, 4, private
+      room: Landing, 10, upstairs
+      room: Bedroom, 18, private, upstairs
+      room: Study, 10, private, upstairs
+      room: Bathroom, 5, private, upstairs
+      room: Mechanical room, 1, private, upstairs
+      stairs: Hall, Landing
+      must: Mechanical room overlies Kitchen
+      must: Mechanical room overlies Utility
+      """
+    lines = [1, 2, 3, 4].map(number => "sketch-{number}.svg meets 2 of 2 wishes\n")
+    expect run_on(wishes) == CommandResult { stdout: lines.join("") }
+    expect saved_sketches().map(svg => hidden_by_numbers(read_figures(svg))) == [[], [], [], []]
   })
 }

@@ -42,6 +42,13 @@ pub fn common(a: Box, b: Box) -> Box? {
   if left <= right and top <= bottom { Box { left, top, right, bottom } } else { none }
 }
 
+pub fn around(a: Box, b: Box) -> Box {
+  Box.spanning(
+    (min(a.left, b.left), min(a.top, b.top)),
+    (max(a.right, b.right), max(a.bottom, b.bottom)),
+  )
+}
+
 pub fn overlap(a: Box, b: Box) -> Bool { common(a, b) is some(both) and both.area() > 0 }
 
 // The length of the line along which two boxes touch.
@@ -165,4 +172,28 @@ pub fn Figure.ink(self) -> Box {
     @on_page(left, baseline - size * 3 / 4),
     @on_page(left + length, baseline + size / 4),
   )
+}
+
+// The words and the other numbers that a wish's number is in the way of. Each number is a disc, and
+// then the digits on it.
+pub fn hidden_by_numbers(figures: [Figure]) -> List<Text> {
+  var words = List<(Text, Box)>(), numbers = List<Size>()
+  for word in figures.filter(figure => figure.tag == "text") {
+    disc = figures[word.layer - 1]
+    if disc.tag == "circle" {
+      numbers.push(words.size)
+      words.push(
+        (word.text, around(word.ink(), disc.box().grown(disc.pixels("r"), disc.pixels("r"))))
+      )
+    } else {
+      words.push((word.text, word.ink()))
+    }
+  }
+
+  var hidden = List<Text>()
+  for at, (text, box) in words {
+    if numbers.any(number => number != at and overlap(words[number].1, box)) { hidden.push(text) }
+  }
+
+  hidden
 }

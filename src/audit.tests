@@ -3,12 +3,12 @@
 import random
 import ./climbing { can_walk_to, has_usable_stairs }
 import ./meetings {
-  ListedRoom, Meeting, Request, random_meeting, random_solid_wall_meeting, random_two_floor_meeting,
-  sides,
+  Ask, ListedRoom, Meeting, Request, random_crowded_meeting, random_meeting,
+  random_solid_wall_meeting, random_two_floor_meeting, sides,
 }
 import ./page
 import ./parse { parse }
-import ./picture { Box, Figure, around, common, contact, overlap, read_figures }
+import ./picture { Box, Figure, around, common, contact, hidden_by_numbers, overlap, read_figures }
 import ./search { Plan, find_sketches }
 import ./sketch { Rejection }
 
@@ -361,6 +361,7 @@ fn Drawing.check_marks(self) {
   }
 
   expect marks.size == marked
+  expect hidden_by_numbers(@figures) == []
 }
 
 fn Drawing.check_surroundings(self) {
@@ -509,6 +510,29 @@ test "on both floors, generated pages have solid walls, opened ones, and rooms t
   }
 
   expect outcomes.size == 6
+}
+
+test "every page with many numbers in tiny rooms keeps the rules too" (seed: u32) {
+  var rng = random.new(seed)
+  _ = audit_meeting(random_crowded_meeting(edit rng), seed)
+}
+
+test "generated pages have each kind of number at a tiny room" {
+  set_time_limit(120s)
+  var rng = random.new(1), asks = List<Ask>()
+  for _ in 0..40 {
+    for page in audit_meeting(random_crowded_meeting(edit rng), 1) {
+      for request in page.meeting.requests {
+        if page.meeting.rooms[request.room].size == 1 and page.meets(request) {
+          asks.push(request.ask)
+        }
+      }
+    }
+  }
+
+  expect asks.count(ask => ask is :adjoins(_)) >= 5
+  expect asks.count(ask => ask is :backs_onto(_)) >= 5
+  expect asks.count(ask => ask is :overlies(_)) >= 5
 }
 
 test "on either floor, a page leaves out just the wished door that the flight blocks" {

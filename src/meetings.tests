@@ -140,6 +140,26 @@ pub fn random_solid_wall_meeting(edit rng: Rng) -> Meeting {
   meeting
 }
 
+// A meeting with many numbers to draw in little space. Some rooms are of 1 square meter, and each
+// upstairs room is wished over every room below.
+pub fn random_crowded_meeting(edit rng: Rng) -> Meeting {
+  var meeting = random_solid_wall_meeting(edit rng)
+  for at, edit room in meeting.rooms {
+    if not meeting.stairs.has(at) and rng.chance(0.4) { room.size = 1 }
+  }
+
+  for edit request in meeting.requests { request.is_essential = false }
+  for room in 0..meeting.rooms.size {
+    for other in 0..meeting.rooms.size {
+      if not meeting.rooms[room].is_upstairs or meeting.rooms[other].is_upstairs { continue }
+      if meeting.asks(room, :overlies(other)) { continue }
+      meeting.requests.push(Request { is_essential: false, room, ask: :overlies(other) })
+    }
+  }
+
+  meeting
+}
+
 fn Meeting.asks(self, room: Size, ask: Ask) -> Bool {
   @requests.any(request => request.room == room and request.ask == ask)
 }

@@ -38,6 +38,7 @@ None.
     there's no door in it.
 15. A layout that could be offered without an ordinary wish can be offered with it.
 16. If the new sketches can't be written, I still have the earlier ones.
+17. No wish's number covers a room's name, or another number.
 
 ## Other rules
 - The builder enters the sides that face the dock and the water, and a run's sketches all share
@@ -68,7 +69,7 @@ None.
 - A met "backs onto" has its number as near to the middle of the shared wall as is clear.
 - A room that's both private and outdoor has the private color, and a deck's planks and railing.
 - A name is wrapped, shrunk or turned to fit its room. If it still doesn't fit, the whole plan is
-  drawn larger.
+  drawn larger. So it is if a number would cover another, or any of the rectangle around a name.
 - The search prefers, but doesn't insist on: rooms that aren't thin, outdoor rooms and larger rooms
   on an outside wall, and indoor routes to indoor rooms. It may give up an ordinary wish for those,
   on either floor.

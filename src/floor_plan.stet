@@ -25,7 +25,7 @@ fn floor_of(room: Room) -> Floor {
 // Where everything goes, in pixels. `rects` and `labels` are in the order of the brief's rooms.
 // There's one `flight`, for both floors, and it alone is in grid steps.
 pub data FloorPlan {
-  scale: Size,
+  scale: Scale,
   outline: Rect,
   rects: List<Rect>,
   labels: List<Label>,
@@ -33,7 +33,12 @@ pub data FloorPlan {
   flight: Flight? = none,
 }
 
-pub fn FloorPlan.new(sketch: Sketch) -> FloorPlan {
+// The number of pixels for each grid step.
+pub type Scale = Size where it >= 6
+
+pub fn next_scale(scale: Scale) -> Scale { scale + scale / 4 }
+
+pub fn FloorPlan.new(sketch: Sketch, least_scale: Scale = 6) -> FloorPlan {
   claim result.scale > 0
     and result.rects == sketch.layout.rects.map(rect => rect.scaled(result.scale))
   claim if sketch.brief.stairs is not none {
@@ -44,7 +49,7 @@ pub fn FloorPlan.new(sketch: Sketch) -> FloorPlan {
 
   // A large home gets a large picture, and a small one is magnified. So is one with a name that
   // doesn't fit in its room, or beside the flight.
-  var scale: Size = max(6, 600 / max(outline.width(), outline.height()))
+  var scale: Scale = max(least_scale, 600 / max(outline.width(), outline.height()))
   loop {
     rects = sketch.layout.rects.map(rect => rect.scaled(scale))
     if fit_labels(sketch.brief.rooms, rects) is some(labels) {
@@ -54,7 +59,7 @@ pub fn FloorPlan.new(sketch: Sketch) -> FloorPlan {
       if plan.with_flight(sketch, stairs) is some(whole) { return whole }
     }
 
-    scale += scale / 4
+    scale = next_scale(scale)
   }
 }
 

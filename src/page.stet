@@ -1,11 +1,11 @@
 // Draws a sketch as an SVG page, with each floor's plan on the left and the list of wishes on the
 // right.
 import markup
-import ./floor_plan { Floor, FloorPlan, ink }
+import ./floor_plan { Floor, ink }
 import ./geometry { Level }
 import ./lettering { font, text_width, wrap }
+import ./numbering { NumberedPlan, disc_radius }
 import ./sketch { Sketch }
-import ./inner_marks
 import ./surroundings
 
 const margin = 28
@@ -24,7 +24,8 @@ pub fn tally(sketch: Sketch) -> Text {
 }
 
 pub fn svg(sketch: Sketch, number: Int) -> Text {
-  plan = FloorPlan(sketch)
+  numbered = NumberedPlan(sketch)
+  plan = numbered.plan
   border = surroundings.depth
   (list, list_width, list_height) = draw_wishes(sketch)
   title = sketch.brief.title
@@ -33,7 +34,7 @@ pub fn svg(sketch: Sketch, number: Int) -> Text {
   var plans = List<Html>(), list_left = margin
   for level in levels {
     if levels.size > 1 { plans.push(draw_caption(level, list_left, plans_top - 10)) }
-    plans.push(draw_plan(sketch, plan, level, list_left + border, plans_top + border))
+    plans.push(draw_plan(sketch, numbered, level, list_left + border, plans_top + border))
     list_left += 2 * border + plan.outline.width() + margin
   }
 
@@ -62,32 +63,20 @@ fn draw_caption(level: Level, x: Int, y: Int) -> Html {
 }
 
 // Draws one floor and what lies around it, with its north-west corner at (x, y).
-fn draw_plan(sketch: Sketch, plan: FloorPlan, level: Level, x: Int, y: Int) -> Html {
+fn draw_plan(sketch: Sketch, numbered: NumberedPlan, level: Level, x: Int, y: Int) -> Html {
+  plan = numbered.plan
   front_door = if level == :lower { plan.doorways.front.opening } else { none }
+  var numbers = List<Html>()
+  for number in numbered.numbers.filter(number => number.level == level) {
+    numbers.push("{draw_number(number.wish + 1, true, number.x, number.y)}\n")
+  }
+
   """
     <g transform='translate({x} {y})'>
     {surroundings.draw(sketch.brief.berth, plan.outline, front_door)}
-    {plan.draw(sketch.brief, level)}{draw_marks(sketch, plan, level)}</g>
+    {plan.draw(sketch.brief, level)}{numbers}</g>
 
     """
-}
-
-// Puts the number of each wish that's met at the place that meets it.
-fn draw_marks(sketch: Sketch, plan: FloorPlan, level: Level) -> List<Html> {
-  var marks = List<Html>()
-  for at, wish in sketch.brief.wishes {
-    if plan.rects[wish.room].level != level { continue }
-    if sketch.verdicts[at] and plan.mark_for(sketch, wish) is some((x, y)) {
-      marks.push("{draw_number(at + 1, true, x, y)}\n")
-    }
-  }
-
-  for mark in inner_marks.place(sketch, plan) {
-    (x, y) = mark.spot.center()
-    if mark.spot.level == level { marks.push("{draw_number(mark.wish + 1, true, x, y)}\n") }
-  }
-
-  marks
 }
 
 // Returns the list, its width and its height. A word that's too long to wrap makes it wider.
@@ -115,7 +104,7 @@ fn draw_wishes(sketch: Sketch) -> (List<Html>, Int, Int) {
 
 fn draw_number(number: Int, is_met: Bool, x: Int, y: Int) -> Html {
   (disc, digits) = if is_met { (met_color, "#fff") } else { ("#f3ddd6", missed_color) }
-  "<circle cx='{x}' cy='{y}' r='10' fill='{disc}'/><text x='{x}' y='{y + 4}' font-size='12' font-weight='bold' text-anchor='middle' fill='{digits}'>{number}</text>"
+  "<circle cx='{x}' cy='{y}' r='{disc_radius}' fill='{disc}'/><text x='{x}' y='{y + 4}' font-size='12' font-weight='bold' text-anchor='middle' fill='{digits}'>{number}</text>"
 }
 
 // A tick or a cross, so that the verdict survives a black-and-white printer.

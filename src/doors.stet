@@ -71,6 +71,7 @@ pub spec fn Access.is_free_in(self, brief: Brief, rects: [Rect]) -> Bool {
   rects.size == brief.rooms.size
     and @is_reached.size == rects.size
     and all_fit(brief, @doors, rects, none)
+    and (every door in @doors { @is_reached[door.to] })
     and every room, is_reached in @is_reached {
       is_reached == is_reachable(brief, rects, none, room)
         and (not is_reached or reaches(brief, @doors, room))
@@ -86,7 +87,9 @@ pub fn connect(brief: Brief, rects: [Rect], flight: Flight? = none) -> Access {
     if result.is_reached[room] { reaches(brief, result.doors, room) }
   }
 
-  claim every door in result.doors { fits(brief, door, rects, flight) }
+  claim every door in result.doors {
+    fits(brief, door, rects, flight) and result.is_reached[door.to]
+  }
 
   // It gives up on a room only if no other choice of doors would reach it.
   claim every room in 0..rects.size {
@@ -101,6 +104,7 @@ pub fn connect(brief: Brief, rects: [Rect], flight: Flight? = none) -> Access {
     // Every door on offer leads out of a room that has been reached, and isn't private.
     invariant every offer in offers { can_add(brief, rects, flight, doors, offer.door) }
     invariant all_fit(brief, doors, rects, flight) and reaches(brief, doors, newest)
+    invariant every door in doors { door.to == newest or is_reached[door.to] }
 
     // Every room that's one door from those reached so far is on offer.
     invariant newest == brief.entrance or is_reached[brief.entrance]

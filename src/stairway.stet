@@ -82,38 +82,40 @@ pub fn find(brief: Brief, stairs: Stairs, rects: [Rect], free: Access) -> Stairw
     sliding_keeps_use(moved, flight, brief, rects)
   }
 
-  // Each place is listed with the number of wished doors that it blocks.
-  var flights = List<(Size, Flight)>()
+  var flights = List<Flight>()
   for at, flight in places {
-    invariant every kept in flights { has_space(kept.1, brief, rects) }
+    invariant every kept in flights { has_space(kept, brief, rects) }
     invariant every place in places[..at] {
-      if has_space(place, brief, rects) { flights.any(kept => kept.1 == place) }
+      if has_space(place, brief, rects) { flights.has(place) }
     }
 
     if not clears_fixed_doors(flight, brief, rects) { continue }
-
-    blocked = blocked_doors(flight, brief, rects)
-    if blocked == 0 and free.doors.all(door => door.is_clear_of(flight, brief, rects)) {
+    if free.doors.all(door => door.is_clear_of(flight, brief, rects))
+        and blocked_doors(flight, brief, rects) == 0 {
       prove all_fit(brief, free.doors, rects, flight)
       return Stairway { flight, doors: free.doors }
     }
 
-    flights.push((blocked, flight))
+    flights.push(flight)
   }
 
-  flights.sort_by(((blocked, _)) => blocked)
   var best: Stairway? = none, least = (0, 0)
-  for at, (blocked, flight) in flights {
+  for at, flight in flights {
     invariant if best is some(found) {
       found.serves(brief, rects, free) and is_usable(found.flight, brief, rects)
     }
 
     invariant if best is none {
-      every tried in flights[..at] { not is_usable(tried.1, brief, rects) }
+      every tried in flights[..at] { not is_usable(tried, brief, rects) }
     }
 
-    // Picking doors is slow, and a flight can't save a wall that had to be opened without it.
-    if best is not none and least <= (blocked + unwanted_doors(brief, free.doors), 0) { break }
+    if shuts_in_a_room(flight, brief, rects, free) { continue }
+
+    // No flight can save a wall that had to be opened without it.
+    if best is not none
+        and least <= (blocked_doors(flight, brief, rects) + unwanted_doors(brief, free.doors), 0) {
+      continue
+    }
 
     access = connect(brief, rects, flight)
     prove every route: List<Door> {
@@ -136,4 +138,33 @@ pub fn find(brief: Brief, stairs: Stairs, rects: [Rect], free: Access) -> Stairw
   }
 
   best
+}
+
+// Whether the flight blocks a room's door, and leaves it no other wall to be entered by. That's why
+// most places fail, and it's quicker to tell than by picking all of the doors again.
+fn shuts_in_a_room(flight: Flight, brief: Brief, rects: [Rect], free: Access) -> Bool {
+  proved require free.is_free_in(brief, rects)
+  claim if result { not is_usable(flight, brief, rects) }
+
+  free.doors.any(door => {
+    not door.is_clear_of(flight, brief, rects) and not has_way_in(door.to, flight, brief, rects)
+  })
+}
+
+fn has_way_in(to: Size, flight: Flight, brief: Brief, rects: [Rect]) -> Bool {
+  proved require rects.size == brief.rooms.size, to < rects.size
+  claim if is_reachable(brief, rects, flight, to) { result } by {
+    prove every route: List<Door> {
+      if reaches(brief, route, to) { has_last_door(brief, route, to) }
+    } by {
+      route_has_last_door(brief, route, to)
+    }
+  }
+
+  for from, rect in rects {
+    if brief.rooms[from].is_private or not adjoin(rect, rects[to]) { continue }
+    if Door { from, to }.is_clear_of(flight, brief, rects) { return true }
+  }
+
+  to == brief.entrance or brief.stairs?.upper == to
 }

@@ -83,3 +83,15 @@ pub proof fn only_blocked_doors_count(flight: Flight, brief: Brief, rects: [Rect
     lead_to_what_walks_do(ways, wall)
   }
 }
+
+spec fn has_last_door(brief: Brief, route: [Door], room: Size) -> Bool {
+  room == brief.entrance or any door in route {
+    door.to == room and brief.rooms.get(door.from)?.is_private == false
+  }
+}
+
+proof fn route_has_last_door(brief: Brief, route: [Door], room: Size) {
+  claim if reaches(brief, route, room) { has_last_door(brief, route, room) }
+
+  if route.size > 0 { route_has_last_door(brief, route[..route.size - 1], room) }
+}

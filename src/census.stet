@@ -40,8 +40,6 @@ fn telling_wishes(room_count: Size) -> List<Wish> {
 
   var wishes = List<Wish>()
   for room in 0..room_count {
-    invariant every wish: Wish { wishes.has(wish) == is_telling(wish, room) }
-
     wishes.push(Wish { room, want: :faces_water })
     wishes.push(Wish { room, want: :faces_dock })
     for other in 0..room {

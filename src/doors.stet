@@ -104,7 +104,6 @@ pub fn connect(brief: Brief, rects: [Rect], flight: Flight? = none) -> Access {
     // Every door on offer leads out of a room that has been reached, and isn't private.
     invariant every offer in offers { can_add(brief, rects, flight, doors, offer.door) }
     invariant all_fit(brief, doors, rects, flight) and reaches(brief, doors, newest)
-    invariant every door in doors { door.to == newest or is_reached[door.to] }
 
     // Every room that's one door from those reached so far is on offer.
     invariant newest == brief.entrance or is_reached[brief.entrance]

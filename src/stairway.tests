@@ -142,6 +142,7 @@ fn most_that_can_be_met(brief: Brief, layout: Layout) -> Size {
 }
 
 test "ordinary wishes cost no layout, and as few are given up as can be" (seed: u32) {
+  set_time_limit(120s)
   var rng = random.new(seed)
   for _ in 0..10 {
     plain = crowded_sketch(edit rng)

@@ -1,7 +1,9 @@
 # Notes
 
 ## Open questions
-None.
+- Is it enough that an interrupted run's *unfinished* files aren't named like sketches? Several files
+  can't get their names at once, so a run that's killed in that instant leaves some whole sketches,
+  and the next run then needs `--replace`.
 
 ## Rules that must always hold
 1. Each floor's rooms fill the same outline, with no gap and no overlap, and every room that I listed

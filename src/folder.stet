@@ -92,7 +92,8 @@ fn check_for_obstacles(folder: Path, earlier: [Text], count: Size) {
 
 fn write_drafts(folder: Path, sketches: [Sketch]) {
   claim if succeeds {
-    io.File.sync.calls.size == sketches.size
+    io.File.add.calls.size == sketches.size
+      and io.File.sync.calls.size == sketches.size
       and io.File.add never failed _
       and io.File.sync never failed _
   }

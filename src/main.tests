@@ -481,18 +481,25 @@ test "a solid wall can't be between floors, be asked for twice, or have a door" 
 }
 
 test "an ordinary wish for a solid wall doesn't cost the buyers their sketches" with scenarios {
+  (rooms, wish) = each(
+    (hall + "room: Den, 12", "Den backs onto Hall"),
+    ("room: Hall, 14, entrance\nroom: Workshop, 10", "Workshop backs onto Hall"),
+  )
   with_tool(() => {
-    expect run_on(hall + "room: Den, 12\nwish: Den backs onto Hall")
-      == found_only(2, "0 of 1 wish\n  missed: Den backs onto Hall")
+    expect run_on("{rooms}\nwish: {wish}") == found_only(2, "0 of 1 wish\n  missed: {wish}")
   })
 }
 
 test "a near miss names the solid wall that cut a room off" with scenarios {
-  wish = each("Den backs onto Hall", "Hall backs onto Den")
+  (rooms, room, wish) = each(
+    (hall + "room: Den, 12", "Den", "Den backs onto Hall"),
+    (hall + "room: Den, 12", "Den", "Hall backs onto Den"),
+    ("room: Hall, 14, entrance\nroom: Workshop, 10", "Workshop", "Workshop backs onto Hall"),
+  )
   with_tool(() => {
-    expect run_on(hall + "room: Den, 12\nmust: {wish}") == CommandResult {
+    expect run_on("{rooms}\nmust: {wish}") == CommandResult {
       exit_code: 1,
-      stderr: "sketches: found no sketch, so saved nothing. A near miss failed because Den couldn't be reached through shared rooms; \"{wish}\" ruled out a way in{more_runs}",
+      stderr: "sketches: found no sketch, so saved nothing. A near miss failed because {room} couldn't be reached through shared rooms; \"{wish}\" ruled out a way in{more_runs}",
     }
   })
 }
@@ -771,5 +778,87 @@ test "a tiny room's two numbers leave its name clear" with scenarios {
     lines = [1, 2, 3, 4].map(number => "sketch-{number}.svg meets 2 of 2 wishes\n")
     expect run_on(wishes) == CommandResult { stdout: lines.join("") }
     expect saved_sketches().map(svg => hidden_by_numbers(read_figures(svg))) == [[], [], [], []]
+  })
+}
+
+const studio = "room: Studio, huge, entrance\nmust: Studio faces water\n"
+
+const studio_saved = CommandResult {
+  stdout: "sketch-1.svg meets 1 of 1 wish\nFound only 1 distinct sketch.\n",
+}
+
+test "an earlier sketch of any number needs --replace, which then removes it" with scenarios {
+  with_tool(() => {
+    write_file("studio", studio)
+    write_file("out/sketch-3.svg", "earlier\n")
+    write_file("out/notes.txt", "mine\n")
+    before = folder_contents()
+    outcome = run_command("studio -o out")
+    expect outcome.exit_code == 3 and outcome.stdout == "" and outcome.stderr.contains("--replace")
+    expect folder_contents() == before
+
+    expect run_command("studio -o out --replace") == studio_saved
+    expect folder_contents().keys().sorted() == ["notes.txt", "sketch-1.svg"]
+    expect read_file("out/notes.txt") == "mine\n"
+  })
+}
+
+test "a leftover draft is removed, and my files that are named nearly like sketches aren't"
+    with scenarios {
+  with_tool(() => {
+    write_file("studio", studio)
+    write_file("out/.room-adjacency-draft-1.tmp", "<svg")
+    mine: List<Text> = ["sketch-01.svg", "sketch-1 copy.svg"]
+    for name in mine { write_file("out/{name}", "mine\n") }
+    expect run_command("studio -o out") == studio_saved
+    expect folder_contents().keys().sorted() == mine + ["sketch-1.svg"]
+    for name in mine { expect read_file("out/{name}") == "mine\n" }
+  })
+}
+
+test "pasted wishes may come before their rooms, and are summed up in the usual words"
+    with scenarios {
+  with_tool(() => {
+    wishes = """
+      # Pasted from an email
+      wish: hall faces open water
+      wish: Bedroom faces the dock
+
+      dock: west
+      room: Hall, medium, entrance
+      room: Bedroom, 12, private
+
+      """
+    expect run_on(wishes.replace("\n", "\r\n")) == CommandResult {
+      stdout: """
+        sketch-1.svg meets 2 of 2 wishes
+        sketch-2.svg meets 0 of 2 wishes
+          missed: Hall faces the water
+          missed: Bedroom faces the dock
+        Found only 2 distinct sketches.
+
+        """,
+    }
+  })
+}
+
+test "a floor that totals just under three quarters of the other is said to be enlarged"
+    with scenarios {
+  with_tool(() => {
+    wishes = """
+      room: Hall, 40, entrance
+      room: Loft, 29, upstairs
+      stairs: Loft, Hall
+      must: Loft overlies Hall
+      """
+    enlarged = "The upper floor's rooms are enlarged from 29 to 40 square meters.\n"
+    expect run_on(wishes) == CommandResult { stdout: studio_saved.stdout + enlarged }
+  })
+}
+
+test "the dock can't be on the water's side" with scenarios {
+  with_tool(() => {
+    outcome = run_on(hall + "dock: east\nwater: north, east\n")
+    expect outcome.exit_code == 2 and outcome.stdout == "" and outcome.stderr.contains("wishes:3:")
   })
 }

@@ -322,7 +322,7 @@ fn Drawing.beyond(self, part: Box, side: Str, depth: Int) -> Box {
   }
 }
 
-// For each mark that a met wish has to have, the places where it may be.
+// For each number that a met wish has to have, the places where it may be.
 fn Drawing.places_for(self, request: Request) -> List<List<Box>> {
   room = @rooms[request.room]
   match request.ask {
@@ -337,30 +337,30 @@ fn Drawing.places_for(self, request: Request) -> List<List<Box>> {
   }
 }
 
-fn Drawing.check_marks(self) {
-  marks = @discs(is_in_list: false)
-  var marked = 0
+fn Drawing.check_numbers(self) {
+  numbers = @discs(is_in_list: false)
+  var numbered = 0
   for at, request in @meeting.requests {
     if not @meets(request) { continue }
     for places in @places_for(request) {
-      marked += 1
-      (_, disc) = marks.first_where(((label, disc)) => {
+      numbered += 1
+      (_, disc) = numbers.first_where(((label, disc)) => {
         label == "{at + 1}" and places.any(place => place.holds(disc.box()))
-      }) else panic("no mark")
+      }) else panic("no number")
 
       expect @doors.all(
         door => door.layer < disc.layer
           or not @outline_of(door.box()).grown(30, 30).holds(disc.box())
       )
       if request.ask is :backs_onto(_) | :overlies(_) {
-        expect marks.count(
+        expect numbers.count(
           ((_, other)) => overlap(other.box().grown(10, 10), disc.box().grown(10, 10))
         ) == 1
       }
     }
   }
 
-  expect marks.size == marked
+  expect numbers.size == numbered
   expect hidden_by_numbers(@figures) == []
 }
 
@@ -426,7 +426,7 @@ fn audit_meeting(meeting: Meeting, seed: Int) -> List<Drawing> {
     drawing.check_walls()
     drawing.check_doors()
     drawing.check_wishes(at + 1)
-    drawing.check_marks()
+    drawing.check_numbers()
     drawing.check_surroundings()
     for earlier in drawings[..at] {
       for trade in meeting.trades() {

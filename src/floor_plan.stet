@@ -1,13 +1,12 @@
 // Draws each floor of the home itself, with its north-west corner at the origin.
 import markup
 import random { Rng }
-import ./brief { Berth, Brief, Room, Stairs, Wish, fulfills }
+import ./brief { Brief, Room, Stairs }
 import ./doorways { Doorway, Doorways }
 import ./flight { Flight, runs_along_wall }
 import ./geometry { Level, Rect, Side, Wall, common_area, lies_along, opposite }
 import ./lettering { Label, fit_label, fit_label_beside }
 import ./sketch { Sketch }
-import ./surroundings
 
 pub const ink = "#33302b"
 
@@ -141,31 +140,6 @@ fn FloorPlan.awkwardness(
   cost
 }
 
-// The first of the water's sides that a room lies along.
-fn FloorPlan.water_side(self, berth: Berth, room: Size) -> Side? {
-  berth.water.filter(side => lies_along(@rects[room], @outline, side)).first()
-}
-
-// Where to mark a wish that's met: in the door between two rooms, or just outside the wall that
-// has the view. Rooms that avoid each other have nothing to mark, and inner_marks has the rest.
-pub fn FloorPlan.mark_for(self, sketch: Sketch, wish: Wish) -> (Int, Int)? {
-  proved require sketch.brief.wishes.has(wish)
-  proved require fulfills(sketch.layout, sketch.doors, sketch.brief.berth, wish)
-
-  side = match wish.want {
-    :backs_onto(_) | :avoids(_) | :overlies(_) => return none
-    :adjoins(other) => {
-      opening = @doorways.inner[sketch.wished_door(wish, other)]?.opening
-        else panic("rooms that adjoin are on one floor")
-      return position(opening, opening.middle(), 0)
-    }
-    :faces_dock => sketch.brief.berth.dock
-    :faces_water => @water_side(sketch.brief.berth, wish.room) else panic("the wish is met")
-  }
-
-  surroundings.outside(@outline, side, @rects[wish.room].wall(side).middle(), 20)
-}
-
 pub fn FloorPlan.draw(self, brief: Brief, level: Level) -> Html {
   var floors = List<Html>(), walls = List<Html>(), names = List<Html>(), hand = random.new(1)
   for at, room in brief.rooms {
@@ -276,16 +250,8 @@ fn draw_door(doorway: Doorway) -> Html {
     """
 }
 
-// The point that's level with `along`, and `aside` to the east or south of a wall.
-fn position(wall: Wall, along: Int, aside: Int) -> (Int, Int) {
-  match wall.axis {
-    :horizontal => (along, wall.at + aside)
-    :vertical => (wall.at + aside, along)
-  }
-}
-
-// The same point, as it's written in a path.
+// A point beside a wall, as it's written in a path.
 fn point(wall: Wall, along: Int, aside: Int) -> Text {
-  (x, y) = position(wall, along, aside)
+  (x, y) = wall.point(along, aside)
   "{x} {y}"
 }

@@ -45,6 +45,14 @@ pub fn Wall.scaled(self, scale: Size) -> Wall {
   Wall { axis: @axis, at: @at * scale, from: @from * scale, to: @to * scale }
 }
 
+// The point that's level with `along`, and `aside` to the east or south of the wall.
+pub fn Wall.point(self, along: Int, aside: Int) -> (Int, Int) {
+  match @axis {
+    :horizontal => (along, @at + aside)
+    :vertical => (@at + aside, along)
+  }
+}
+
 // It stops at the grid's west and north edges.
 pub fn Rect.grown(self, across: Size, down: Size) -> Rect {
   (left, top) = (max(@left - across, 0), max(@top - down, 0))

@@ -1,8 +1,12 @@
 // Puts the number of each wish that's met at the place that meets it. This is in pixels.
+import ./brief { Wish, fulfills }
 import ./floor_plan { FloorPlan }
-import ./geometry { Level, Rect }
-import ./inner_marks
+import ./geometry {
+  Level, Rect, Side, common_area, common_part, door_width, lies_along, shared_wall,
+}
 import ./sketch { Sketch }
+import ./spots { spots }
+import ./surroundings
 
 pub const disc_radius = 10
 
@@ -23,20 +27,116 @@ pub fn NumberedPlan.new(sketch: Sketch) -> NumberedPlan {
   }
 }
 
+// The numbers with the least choice of place go first. Rooms that avoid each other get none.
 fn place(sketch: Sketch, plan: FloorPlan) -> List<Number> {
-  var numbers = List<Number>()
+  var fixed = List<Number>(), movable = List<Number>()
   for at, wish in sketch.brief.wishes {
-    if sketch.verdicts[at] and plan.mark_for(sketch, wish) is some((x, y)) {
-      numbers.push(Number { wish: at, level: plan.rects[wish.room].level, x, y })
+    if sketch.verdicts[at] and fixed_center(sketch, plan, wish) is some((x, y)) {
+      fixed.push(Number { wish: at, level: plan.rects[wish.room].level, x, y })
     }
   }
 
-  for mark in inner_marks.place(sketch, plan) {
-    (x, y) = mark.spot.center()
-    numbers.push(Number { wish: mark.wish, level: mark.spot.level, x, y })
+  // A "backs onto" may be anywhere along its wall.
+  for at, wish in sketch.brief.wishes {
+    :backs_onto(other) = wish.want else continue
+    if not sketch.verdicts[at] { continue }
+
+    strip = strip_between(plan.rects[wish.room], plan.rects[other], plan.scale)
+    movable.push(Number.in_spot(at, clearest_spot(plan, strip, strip, movable)))
   }
 
-  numbers
+  // An "overlies" is in both of its rooms, and may be anywhere in each.
+  for at, wish in sketch.brief.wishes {
+    :overlies(other) = wish.want else continue
+    if not sketch.verdicts[at] { continue }
+
+    (above, below) = (plan.rects[wish.room], plan.rects[other])
+    for (room, partner) in [(above, below), (below, above)] {
+      stack = common_part(room, partner) else panic("the wish is met")
+      movable.push(Number.in_spot(at, clearest_spot(plan, room, stack, movable)))
+    }
+  }
+
+  fixed + movable
+}
+
+// An "adjoins" has its number in its door, and a "faces" just outside the wall that has the view.
+fn fixed_center(sketch: Sketch, plan: FloorPlan, wish: Wish) -> (Int, Int)? {
+  proved require sketch.brief.wishes.has(wish)
+  proved require fulfills(sketch.layout, sketch.doors, sketch.brief.berth, wish)
+
+  (berth, room) = (sketch.brief.berth, plan.rects[wish.room])
+  match wish.want {
+    :adjoins(other) => {
+      opening = plan.doorways.inner[sketch.wished_door(wish, other)]?.opening
+        else panic("rooms that adjoin are on one floor")
+      opening.point(opening.middle(), 0)
+    }
+    :faces_dock => outside_wall(plan, room, berth.dock)
+    :faces_water => {
+      side = berth.water.first_where(side => lies_along(room, plan.outline, side))
+        else panic("the wish is met")
+      outside_wall(plan, room, side)
+    }
+    :backs_onto(_) | :avoids(_) | :overlies(_) => none
+  }
+}
+
+fn outside_wall(plan: FloorPlan, room: Rect, side: Side) -> (Int, Int) {
+  surroundings.outside(plan.outline, side, room.wall(side).middle(), 20)
+}
+
+// A number that can move is in the middle of a square of this size, which is its spot.
+const spot_size = 26
+
+fn Number.in_spot(wish: Size, spot: Rect) -> Number {
+  (x, y) = spot.center()
+  Number { wish, level: spot.level, x, y }
+}
+
+fn Number.spot(self) -> Rect {
+  Rect { left: @x, top: @y, right: @x, bottom: @y, level: @level }.grown(
+    spot_size / 2,
+    spot_size / 2,
+  )
+}
+
+// Where a spot may be, to have its middle on the wall between two rooms. That's at least half a
+// door from either end, so it can't be taken for another wall's, or hide one that is.
+fn strip_between(a: Rect, b: Rect, scale: Size) -> Rect {
+  wall = shared_wall(a, b) else panic("the wish is met")
+  inset = door_width * scale / 2
+  (from, to) = (wall.from + inset, wall.to - inset)
+  middles = match wall.axis {
+    :horizontal => Rect { ..a, left: from, top: wall.at, right: to, bottom: wall.at }
+    :vertical => Rect { ..a, left: wall.at, top: from, right: wall.at, bottom: to }
+  }
+
+  middles.grown(spot_size / 2, spot_size / 2)
+}
+
+// The nearest clear spot in `bounds` to the middle of `target`. If none is clear, it's worst to
+// hide another number, as a doorstep may have, and then the room's name.
+fn clearest_spot(plan: FloorPlan, bounds: Rect, target: Rect, earlier: [Number]) -> Rect {
+  doors = plan.doorways.all()
+  numbers = doors.map(door => door.doorsteps()) + earlier.map(number => number.spot())
+  names = plan.labels.map(label => label.bounds())
+  var fittings = doors.map(door => door.swing)
+  if plan.flight is some(flight) {
+    fittings.push(flight.bounds.scaled(plan.scale).on(bounds.level))
+  }
+
+  obstacles = (numbers + names + fittings).filter(rect => rect.level == bounds.level)
+  choices = [target, bounds].flat_map(area => spots(area, spot_size, spot_size, obstacles))
+  choices.min_by(spot => {
+    (hidden(numbers, spot), hidden(names, spot), hidden(fittings, spot), distance(spot, target))
+  }) else panic("a room or a strip has space for a number")
+}
+
+fn hidden(things: [Rect], spot: Rect) -> Int { things.sum(thing => common_area(thing, spot)) }
+
+fn distance(a: Rect, b: Rect) -> Int {
+  (a.center().0 - b.center().0).abs() + (a.center().1 - b.center().1).abs()
 }
 
 fn are_clear(numbers: [Number], plan: FloorPlan) -> Bool {

@@ -94,8 +94,8 @@ fn draw_wishes(sketch: Sketch) -> (List<Html>, Int, Int) {
     is_met = sketch.verdicts[at]
     (class, color) = if is_met { ("met", ink) } else { ("missed", missed_color) }
     weight = if wish.is_essential { "bold" } else { "normal" }
-    marks: Html = "{draw_number(at + 1, is_met, 12, top)}{draw_verdict(is_met, 32, top)}"
-    rows.push("<g class='{class}' fill='{color}' font-weight='{weight}'>{marks}{lines}</g>\n")
+    badge: Html = "{draw_number(at + 1, is_met, 12, top)}{draw_verdict(is_met, 32, top)}"
+    rows.push("<g class='{class}' fill='{color}' font-weight='{weight}'>{badge}{lines}</g>\n")
     y += 12
   }
 

@@ -2,7 +2,7 @@ import ./brief { Brief, Wish }
 import ./picture { read_figures }
 import ./samples { bedroom, deck, four_rooms, hall, quarters, stacked, two_floors }
 
-test "the page marks each wish as met or missed" {
+test "the page shows each wish as met or missed" {
   brief = four_rooms([
     Wish { room: bedroom, want: :faces_water, is_essential: true },
     Wish { room: hall, want: :adjoins(deck) },

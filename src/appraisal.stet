@@ -1,12 +1,13 @@
 // Scores a layout, to steer the search. A mistake here can make the sketches worse or harder to
 // find, but can't break a rule, since the sketch module has the last word.
 import ./brief { Brief, Room, Wish }
-import ./doors { Access, Door, connect, has_clear_door, open_air_routes, unwanted_doors }
+import ./doors { Access, connect, open_air_routes }
 import ./flight { Flight, flight_length, flight_width }
 import ./geometry { Rect, Side, common_extent, door_width, lies_along, shared_wall }
 import ./layout { Layout }
 import ./sketch { has_flaw, has_flawless_rooms }
 import ./stairway
+import ./wished_doors { count_given_up, will_be_met }
 
 // `faults` counts what would keep a layout from being offered. `cost` is how unwelcome it is, with
 // its faults included.
@@ -40,20 +41,6 @@ pub fn Appraisal.rise_to(self, next: Appraisal, priority: Priority) -> Int {
   } else {
     next.cost - @cost
   }
-}
-
-// The search saves time by not adding the wished doors to `doors`. This judges as if it had.
-pub inline fn will_be_met(
-  wish: Wish,
-  brief: Brief,
-  layout: Layout,
-  doors: [Door],
-  flight: Flight?,
-) -> Bool {
-  if wish.want is not :adjoins(_) { return wish.is_met(brief.berth, layout, doors) }
-
-  wish.has_its_walls(brief.berth, layout)
-    and (flight is none or has_clear_door(wish, flight, brief, layout.rects))
 }
 
 // Scores all but the stairs. It also returns the doors that it picked, for `penalize_stairs`.
@@ -119,7 +106,8 @@ pub fn penalize_stairs(
 
   extra_routes = open_air_routes(brief, found.doors) - open_air_routes(brief, access.doors)
   appraisal.cost += open_air_route_cost * max(extra_routes, 0)
-  extra_misses = found.wishes_given_up(brief, layout.rects) - unwanted_doors(brief, access.doors)
+  extra_misses = count_given_up(brief, layout.rects, found.doors, found.flight)
+    - count_given_up(brief, layout.rects, access.doors, none)
   appraisal.cost += missed_wish_cost * max(extra_misses, 0)
   access.doors = found.doors
   found.flight

@@ -1,5 +1,4 @@
-// What the buyers and the builder said at their meeting, and what it takes to meet each wish.
-import ./doors { Door }
+// What the buyers and the builder said at their meeting, and the walls that each wish needs.
 import ./geometry { Level, Rect, Side, adjoin, common_part, door_width, lies_along, shared_wall }
 import ./layout { Layout }
 
@@ -56,23 +55,8 @@ fn are_solid_walls_undisputed(wishes: [Wish]) -> Bool {
   })
 }
 
-// What each wish means, in bare coordinates, so that it shares nothing with the code that judges
-// it.
-pub spec fn fulfills(layout: Layout, doors: [Door], berth: Berth, wish: Wish) -> Bool {
-  walls_allow(layout, berth, wish) and match wish.want {
-    :adjoins(other) => has_door(doors, wish.room, other)
-    :backs_onto(other) => not has_door(doors, wish.room, other)
-    else => true
-  }
-}
-
-pub spec fn has_door(doors: [Door], a: Size, b: Size) -> Bool {
-  any door in doors {
-    (door.from == a and door.to == b) or (door.from == b and door.to == a)
-  }
-}
-
-// Whether a layout would meet a wish, given the right doors.
+// Whether a layout would meet a wish, given the right doors. It's in bare coordinates, so that it
+// shares nothing with the code that judges it.
 pub spec fn walls_allow(layout: Layout, berth: Berth, wish: Wish) -> Bool {
   room = layout.rects.get(wish.room) else return false
   match wish.want {
@@ -115,16 +99,6 @@ spec fn frontage(room: Rect, outline: Rect, side: Side) -> Int {
     :west if room.left == outline.left => room.bottom - room.top
     :east if room.right == outline.right => room.bottom - room.top
     else => 0
-  }
-}
-
-pub inline fn Wish.is_met(self, berth: Berth, layout: Layout, doors: [Door]) -> Bool {
-  claim result == fulfills(layout, doors, berth, self)
-
-  @has_its_walls(berth, layout) and match @want {
-    :adjoins(other) => doors.any(door => door.joins(@room, other))
-    :backs_onto(other) => not doors.any(door => door.joins(@room, other))
-    else => true
   }
 }
 

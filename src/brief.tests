@@ -28,22 +28,6 @@ test "a room backs onto another along 80 cm of wall, and no less" {
   expect not allows(bathroom, :backs_onto(hall), stacked())
 }
 
-test "a room doesn't back onto another if there's a door between them, either way" {
-  wish = Wish { room: kitchen, want: :backs_onto(deck) }
-  berth = four_rooms().berth
-  expect wish.is_met(berth, quarters(), [Door { from: hall, to: kitchen }])
-  expect not wish.is_met(berth, quarters(), [Door { from: deck, to: kitchen }])
-  expect not wish.is_met(berth, quarters(), [Door { from: kitchen, to: deck }])
-}
-
-test "a wish to adjoin is met only with a door between its rooms, either way" {
-  wish = Wish { room: kitchen, want: :adjoins(deck) }
-  berth = four_rooms().berth
-  expect not wish.is_met(berth, quarters(), [Door { from: hall, to: kitchen }])
-  expect wish.is_met(berth, quarters(), [Door { from: deck, to: kitchen }])
-  expect wish.is_met(berth, quarters(), [Door { from: kitchen, to: deck }])
-}
-
 test "a room faces only the sides that it lies along" {
   expect allows(bedroom, :faces_water) and not allows(bedroom, :faces_dock)
   expect allows(kitchen, :faces_dock) and not allows(kitchen, :faces_water)

@@ -1,5 +1,5 @@
 // Picks the doors that connect a layout's rooms.
-import ./brief { Brief, WallWish, Wish, has_door }
+import ./brief { Brief, WallWish }
 import ./flight { Flight }
 import ./geometry { Rect, adjoin, shared_wall }
 
@@ -29,7 +29,7 @@ pub fn Door.is_stairs(self, brief: Brief) -> Bool {
 }
 
 // Whether a door stands in a wall that its two rooms share, and that's long enough for it.
-spec fn is_in_wall(door: Door, rects: [Rect]) -> Bool {
+pub spec fn is_in_wall(door: Door, rects: [Rect]) -> Bool {
   door.from < rects.size and door.to < rects.size and adjoin(rects[door.from], rects[door.to])
 }
 
@@ -279,51 +279,4 @@ fn leads_indoors(brief: Brief, door: Door) -> Bool {
 
 pub fn open_air_routes(brief: Brief, doors: [Door]) -> Size {
   doors.count(door => leads_indoors(brief, door))
-}
-
-// How many of these doors are in walls that were wished solid.
-pub fn unwanted_doors(brief: Brief, doors: [Door]) -> Size {
-  brief.wishes.count(wish => {
-    wish.want is :backs_onto(other) and doors.any(door => door.joins(wish.room, other))
-  })
-}
-
-// Whether there's a door for this wish, if it asks for two rooms to adjoin and they share a wall.
-pub spec fn has_wished_door(wish: Wish, rects: [Rect], doors: [Door]) -> Bool {
-  :adjoins(other) = wish.want else return true
-  not is_in_wall(Door { from: wish.room, to: other }, rects) or has_door(doors, wish.room, other)
-}
-
-// Whether I could walk from the flight to that door.
-pub fn has_clear_door(wish: Wish, flight: Flight?, brief: Brief, rects: [Rect]) -> Bool {
-  :adjoins(other) = wish.want else return true
-  Door { from: wish.room, to: other }.is_clear_of(flight, brief, rects)
-    or not adjoin(rects[wish.room], rects[other])
-}
-
-// How many wished doors have to be left out, because the flight leaves no way to them.
-pub fn blocked_doors(flight: Flight, brief: Brief, rects: [Rect]) -> Size {
-  brief.wishes.count(wish => not has_clear_door(wish, flight, brief, rects))
-}
-
-// Adds each wished door that isn't there yet, if its rooms share a wall that I can walk to.
-pub fn add_wished_doors(brief: Brief, rects: [Rect], flight: Flight?, edit doors: List<Door>) {
-  claim every room: Int {
-    if reaches(brief, old doors, room) { reaches(brief, doors, room) }
-  }
-
-  claim if all_fit(brief, old doors, rects, flight) { all_fit(brief, doors, rects, flight) }
-  claim every wish in brief.wishes {
-    if has_clear_door(wish, flight, brief, rects) { has_wished_door(wish, rects, doors) }
-  }
-
-  for wish in brief.wishes {
-    :adjoins(other) = wish.want else continue
-    if doors.any(door => door.joins(wish.room, other)) { continue }
-
-    door = Door { from: wish.room, to: other }
-    if adjoin(rects[wish.room], rects[other]) and door.is_clear_of(flight, brief, rects) {
-      doors.push(door)
-    }
-  }
 }

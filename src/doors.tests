@@ -2,6 +2,7 @@ import ./brief { Stairs, Wish }
 import ./samples {
   bathroom, bedroom, deck, four_rooms, hall, kitchen, landing, quarters, stacked, two_floors,
 }
+import ./wished_doors { add_wished_doors, is_door_blocked }
 
 test "the way to the deck goes around the private bedroom" {
   expect connect(four_rooms(), quarters().rects).doors == [
@@ -28,16 +29,6 @@ test "an indoor room is reached indoors, even if it's wished next to the deck" {
   expect doors[3..] == [Door { from: bedroom, to: deck }]
 }
 
-test "a wish adds no door where there is one, or where there's no wall" {
-  brief = four_rooms([
-    Wish { room: deck, want: :adjoins(kitchen) },
-    Wish { room: deck, want: :adjoins(hall) },
-  ])
-  var doors = connect(brief, quarters().rects).doors
-  add_wished_doors(brief, quarters().rects, none, edit doors)
-  expect doors.size == 3
-}
-
 test "the stairs are the only way up" {
   doors = connect(two_floors(), stacked().rects).doors
   expect doors.filter(door => door.to >= landing)
@@ -59,7 +50,7 @@ test "a room whose wall the flight covers gets its door from another room" {
     expect connect(two_floors(), rects, flight).doors.has(Door { from, to: bedroom })
 
     wish = Wish { room: bedroom, want: :adjoins(hall) }
-    expect has_clear_door(wish, flight, two_floors(), rects) == (from == hall)
+    expect is_door_blocked(wish, flight, two_floors(), rects) == (from != hall)
   }
 }
 

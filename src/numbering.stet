@@ -1,5 +1,5 @@
 // Puts the number of each wish that's met at the place that meets it. This is in pixels.
-import ./brief { Wish, fulfills }
+import ./brief { Wish }
 import ./floor_plan { FloorPlan }
 import ./geometry {
   Level, Rect, Side, common_area, common_part, door_width, lies_along, shared_wall,
@@ -7,6 +7,7 @@ import ./geometry {
 import ./sketch { Sketch }
 import ./spots { spots }
 import ./surroundings
+import ./wished_doors { fulfills }
 
 pub const disc_radius = 10
 

@@ -2,6 +2,7 @@ import ./brief { Room, Stairs, Want, Wish }
 import ./parse { parse }
 import ./samples { bathroom, bedroom, deck, four_rooms, hall, kitchen, two_floors }
 import ./sketch { Rejection }
+import ./wished_doors { is_met }
 
 const quick = Plan { runs: 2, steps_per_room: 150 }
 
@@ -107,7 +108,7 @@ fn brief_with_planted_walls(edit rng: Rng) -> Brief {
     for room in 0..brief.rooms.size {
       for other in 0..room {
         wish = Wish { room, want: :backs_onto(other), is_essential: true }
-        if wish.is_met(brief.berth, layout, sketch.doors) { wishes.push(wish) }
+        if is_met(wish, brief.berth, layout, sketch.doors) { wishes.push(wish) }
       }
     }
 

@@ -1,15 +1,13 @@
 // A layout with its doors, that's fit to show to the buyers. Only a Sketch can be drawn, so the
 // search that proposes layouts doesn't have to be trusted.
-import ./brief { Brief, Wish, fulfills, walls_allow }
-import ./doors {
-  Door, add_wished_doors, all_fit, connect, fits, has_clear_door, has_wished_door, is_reachable,
-  reaches,
-}
+import ./brief { Brief, Wish, walls_allow }
+import ./doors { Door, all_fit, connect, fits, is_reachable, reaches }
 import ./flight { Flight, placements }
 import ./geometry { Axis, Rect, Wall, door_width, lies_along, separates, shared_wall }
 import ./layout { Layout, wall_has_one_pair }
 import ./stairway { clears_fixed_doors, has_place_for_stairs, has_space }
 import ./ways { is_on_edge, lead_to_what_walks_do }
+import ./wished_doors { add_wished_doors, fulfills, is_door_blocked, is_door_left_out, is_met }
 
 // `verdicts` says, for each of the brief's wishes, whether it's met. `flight` is a place for the
 // stairs that suits these doors, though others may too.
@@ -45,8 +43,8 @@ pub type Sketch {
 
   // A wished door is left out of a shared wall only if the flight leaves no way to it.
   claim every wish in @brief.wishes {
-    if has_clear_door(wish, @flight, @brief, @layout.rects) {
-      has_wished_door(wish, @layout.rects, @doors)
+    if is_door_left_out(wish, @layout.rects, @doors) {
+      is_door_blocked(wish, @flight, @brief, @layout.rects)
     }
   }
 
@@ -137,7 +135,7 @@ pub fn Sketch.new(brief: Brief, layout: Layout) -> Sketch {
   add_wished_doors(brief, layout.rects, found?.flight, edit doors)
 
   stairs_fit = brief.stairs is none or found is not none
-  verdicts = brief.wishes.map(wish => wish.is_met(brief.berth, layout, doors))
+  verdicts = brief.wishes.map(wish => is_met(wish, brief.berth, layout, doors))
   flaws = find_flaws(brief, layout, access.is_reached, verdicts, stairs_fit)
   if not flaws.is_empty() { fail Rejection { flaws } }
 
@@ -281,7 +279,7 @@ pub fn Sketch.flights(self) -> List<Flight> {
 pub fn Sketch.wishes_met(self) -> Size {
   claim result == @brief.wishes.count(wish => fulfills(@layout, @doors, @brief.berth, wish))
 
-  @verdicts.count(is_met => is_met)
+  @verdicts.count(verdict => verdict)
 }
 
 // The position of the door between the two rooms of a wish to adjoin that's met.

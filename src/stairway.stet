@@ -2,15 +2,13 @@
 part proofs/stairway
 
 import ./brief { Brief, Stairs }
-import ./doors {
-  Access, Door, all_fit, blocked_doors, connect, has_clear_door, is_reachable, open_air_routes,
-  reaches, unwanted_doors,
-}
+import ./doors { Access, Door, all_fit, connect, is_reachable, open_air_routes, reaches }
 import ./flight {
   Flight, is_at_stops, is_flight_in, is_slid_from, placements, slid, sliding_keeps_ways,
 }
 import ./geometry { Rect, Wall, adjoin, shared_wall }
 import ./ways { Ways, is_on_edge, lead_to_what_walks_do }
+import ./wished_doors { count_given_up, is_door_blocked }
 
 // Whether a flight is inside both of its rooms with its two squares, and leaves a way to the doors
 // that there's no choice about: the front door, and those of essential wishes.
@@ -30,7 +28,7 @@ pub fn clears_fixed_doors(flight: Flight, brief: Brief, rects: [Rect]) -> Bool {
     return false
   }
 
-  brief.wishes.all(wish => not wish.is_essential or has_clear_door(wish, flight, brief, rects))
+  not brief.wishes.any(wish => wish.is_essential and is_door_blocked(wish, flight, brief, rects))
 }
 
 // A room that's out of reach anyway isn't held against the flight, since that's another flaw.
@@ -53,12 +51,6 @@ pub spec fn Stairway.serves(self, brief: Brief, rects: [Rect], free: Access) -> 
     and every room, is_reached in free.is_reached {
       if is_reached { reaches(brief, @doors, room) }
     }
-}
-
-// How many wishes are missed although their rooms share a wall: for want of a door, or because of
-// one.
-pub fn Stairway.wishes_given_up(self, brief: Brief, rects: [Rect]) -> Int {
-  blocked_doors(@flight, brief, rects) + unwanted_doors(brief, @doors)
 }
 
 // `free` has the doors that would be picked if the flight took no space. They're kept if any place
@@ -91,7 +83,7 @@ pub fn find(brief: Brief, stairs: Stairs, rects: [Rect], free: Access) -> Stairw
 
     if not clears_fixed_doors(flight, brief, rects) { continue }
     if free.doors.all(door => door.is_clear_of(flight, brief, rects))
-        and blocked_doors(flight, brief, rects) == 0 {
+        and not brief.wishes.any(wish => is_door_blocked(wish, flight, brief, rects)) {
       prove all_fit(brief, free.doors, rects, flight)
       return Stairway { flight, doors: free.doors }
     }
@@ -112,8 +104,7 @@ pub fn find(brief: Brief, stairs: Stairs, rects: [Rect], free: Access) -> Stairw
     if shuts_in_a_room(flight, brief, rects, free) { continue }
 
     // No flight can save a wall that had to be opened without it.
-    if best is not none
-        and least <= (blocked_doors(flight, brief, rects) + unwanted_doors(brief, free.doors), 0) {
+    if best is not none and least <= (Int(count_given_up(brief, rects, free.doors, flight)), 0) {
       continue
     }
 
@@ -130,7 +121,10 @@ pub fn find(brief: Brief, stairs: Stairs, rects: [Rect], free: Access) -> Stairw
     if access.is_reached != free.is_reached { continue }
 
     detour = Stairway { flight, doors: access.doors }
-    cost = (detour.wishes_given_up(brief, rects), Int(open_air_routes(brief, detour.doors)))
+    cost = (
+      Int(count_given_up(brief, rects, detour.doors, flight)),
+      Int(open_air_routes(brief, detour.doors)),
+    )
     if best is none or cost < least {
       best = detour
       least = cost

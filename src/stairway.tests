@@ -13,6 +13,10 @@ fn find_in(brief: Brief, rects: [Rect]) -> Stairway? {
   find(brief, brief.stairs else panic("it has one floor"), rects, connect(brief, rects))
 }
 
+fn wishes_given_up(brief: Brief, rects: [Rect]) -> Size? {
+  find_in(brief, rects).map(found => count_given_up(brief, rects, found.doors, found.flight))
+}
+
 // The flight has to lie along the hall's east wall, and the kitchen is only beside its steps.
 fn kitchen_behind_flight() -> List<Rect> {
   var rects = stacked(22, west: bathroom, east: landing).rects
@@ -29,7 +33,7 @@ test "a door that the flight would block is moved to another room, unless it's e
   expect find_in(brief, rects) is some(found) and found.doors.has(Door { from: deck, to: kitchen })
 
   brief.wishes.push(Wish { room: kitchen, want: :adjoins(hall) })
-  expect find_in(brief, rects)?.wishes_given_up(brief, rects) == 1
+  expect wishes_given_up(brief, rects) == 1
 
   brief.wishes[0].is_essential = true
   expect find_in(brief, rects) is none
@@ -39,8 +43,7 @@ test "a door that the flight would block may move to a wall that's wished solid,
   wish = Wish { room: kitchen, want: :backs_onto(deck), is_essential: each(false, true) }
   var brief = two_floors([wish])
   brief.rooms[bedroom].is_private = false
-  opened = find_in(brief, kitchen_behind_flight()).map(found => unwanted_doors(brief, found.doors))
-  expect opened == if wish.is_essential { none } else { 1 }
+  expect wishes_given_up(brief, kitchen_behind_flight()) == if wish.is_essential { none } else { 1 }
 }
 
 test "a room that's out of reach anyway isn't blamed on the stairs" {

@@ -1,5 +1,5 @@
 // Steers the search away from the sketches that it has already found.
-import ./appraisal { Appraisal, missed_wish_cost, will_be_met }
+import ./appraisal { Appraisal, missed_wish_cost }
 import ./brief { Brief, Wish }
 import ./census {
   Census, Question, agree, are_questions_for, count_differences, is_census_of, questions,
@@ -10,6 +10,7 @@ import ./flight { Flight }
 import ./layout { Layout }
 import ./repeats { Original, differ, is_survey_for }
 import ./verdict { Survey }
+import ./wished_doors { is_met, will_be_met }
 
 data Precedent { original: Original, census: Census }
 
@@ -39,7 +40,7 @@ pub fn Precedents.add(edit self, layout: Layout, doors: [Door]) {
 
   census = Census(@questions, @brief.berth, layout)
   @chosen.push(Precedent { original: Original(@brief, layout), census })
-  @neglected = @neglected.filter(wish => not wish.is_met(@brief.berth, layout, doors))
+  @neglected = @neglected.filter(wish => not is_met(wish, @brief.berth, layout, doors))
 }
 
 spec fn Precedents.layouts(self) -> [Layout] { @chosen.map(earlier => earlier.layout()) }

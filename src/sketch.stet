@@ -29,7 +29,9 @@ pub type Sketch {
 
   // The flight and its two squares are inside its rooms, and I can walk to the front door.
   claim (@flight is none) == (@brief.stairs is none)
-  claim if @flight is some(flight) { has_space(flight, @brief, @layout.rects) }
+  claim if @flight is some(flight) {
+    has_space(flight, @brief, @layout.rects) and clears_fixed_doors(flight, @brief, @layout.rects)
+  }
 
   // Every room can be reached, by real doors and the stairs, without passing through a private
   // room. The flight is in the way of none of those doors.
@@ -215,7 +217,9 @@ fn is_too_narrow(rect: Rect) -> Bool { min(rect.width(), rect.height()) < door_w
 
 // Whether I could climb this flight, and walk from it to each of the doors in its rooms.
 pub spec fn Sketch.suits(self, flight: Flight) -> Bool {
-  has_space(flight, @brief, @layout.rects) and all_fit(@brief, @doors, @layout.rects, flight)
+  has_space(flight, @brief, @layout.rects)
+    and clears_fixed_doors(flight, @brief, @layout.rects)
+    and all_fit(@brief, @doors, @layout.rects, flight)
 }
 
 // The flight never stands between me and a door: from its square in each room, there's a walk to

@@ -10,32 +10,37 @@ import ./geometry { Rect, Wall, adjoin, shared_wall }
 import ./ways { Ways, is_on_edge, lead_to_what_walks_do }
 import ./wished_doors { count_given_up, is_door_blocked }
 
-// Whether a flight is inside both of its rooms with its two squares, and leaves a way to the doors
-// that there's no choice about: the front door, and those of essential wishes.
+// Whether a flight is inside both of its rooms, with its two squares.
 pub spec fn has_space(flight: Flight, brief: Brief, rects: [Rect]) -> Bool {
   brief.stairs is some(stairs)
     and rects.get(stairs.lower) is some(lower)
     and rects.get(stairs.upper) is some(upper)
     and is_flight_in(flight, lower)
     and is_flight_in(flight, upper)
-    and clears_fixed_doors(flight, brief, rects)
 }
 
+// Whether it leaves a way to the doors that there's no choice about: the front door, and those of
+// essential wishes.
 pub fn clears_fixed_doors(flight: Flight, brief: Brief, rects: [Rect]) -> Bool {
-  if brief.has_stairs_in(brief.entrance)
-      and rects.get(brief.entrance) is some(entrance)
-      and not flight.ways_in(entrance).lead_to(entrance.wall(brief.berth.dock)) {
-    return false
-  }
+  clears_front_door(flight, brief, rects) and not brief.wishes.any(wish => {
+    wish.is_essential and is_door_blocked(wish, flight, brief, rects)
+  })
+}
 
-  not brief.wishes.any(wish => wish.is_essential and is_door_blocked(wish, flight, brief, rects))
+fn clears_front_door(flight: Flight, brief: Brief, rects: [Rect]) -> Bool {
+  if not brief.has_stairs_in(brief.entrance) { return true }
+
+  entrance = rects.get(brief.entrance) else return true
+  flight.ways_in(entrance).lead_to(entrance.wall(brief.berth.dock))
 }
 
 // A room that's out of reach anyway isn't held against the flight, since that's another flaw.
 spec fn is_usable(flight: Flight, brief: Brief, rects: [Rect]) -> Bool {
-  has_space(flight, brief, rects) and every room in 0..rects.size {
-    if is_reachable(brief, rects, none, room) { is_reachable(brief, rects, flight, room) }
-  }
+  has_space(flight, brief, rects)
+    and clears_fixed_doors(flight, brief, rects)
+    and every room in 0..rects.size {
+      if is_reachable(brief, rects, none, room) { is_reachable(brief, rects, flight, room) }
+    }
 }
 
 pub spec fn has_place_for_stairs(brief: Brief, rects: [Rect]) -> Bool {
@@ -47,6 +52,7 @@ pub data Stairway { flight: Flight, doors: List<Door> }
 // Whether I can get from the flight to each door, and the doors reach every room that `free` does.
 pub spec fn Stairway.serves(self, brief: Brief, rects: [Rect], free: Access) -> Bool {
   has_space(@flight, brief, rects)
+    and clears_fixed_doors(@flight, brief, rects)
     and all_fit(brief, @doors, rects, @flight)
     and every room, is_reached in free.is_reached {
       if is_reached { reaches(brief, @doors, room) }
@@ -54,8 +60,7 @@ pub spec fn Stairway.serves(self, brief: Brief, rects: [Rect], free: Access) -> 
 }
 
 // `free` has the doors that would be picked if the flight took no space. They're kept if any place
-// allows both them and every wished door. Otherwise it gives up the fewest wishes, and then sends
-// the fewest routes through the open air.
+// allows both them and every wished door. Otherwise the doors are picked again, around the flight.
 pub fn find(brief: Brief, stairs: Stairs, rects: [Rect], free: Access) -> Stairway? {
   proved require brief.stairs == stairs, free.is_free_in(brief, rects)
   claim if result is some(found) { found.serves(brief, rects, free) }
@@ -74,64 +79,99 @@ pub fn find(brief: Brief, stairs: Stairs, rects: [Rect], free: Access) -> Stairw
     sliding_keeps_use(moved, flight, brief, rects)
   }
 
-  var flights = List<Flight>()
-  for at, flight in places {
-    invariant every kept in flights { has_space(kept, brief, rects) }
-    invariant every place in places[..at] {
-      if has_space(place, brief, rects) { flights.has(place) }
-    }
+  keep_doors(places, brief, rects, free) else move_doors(places, brief, rects, free)
+}
 
-    if not clears_fixed_doors(flight, brief, rects) { continue }
+// Takes the first place that's in no door's way.
+fn keep_doors(places: [Flight], brief: Brief, rects: [Rect], free: Access) -> Stairway? {
+  proved require free.is_free_in(brief, rects)
+  proved require every place in places { has_space(place, brief, rects) }
+  claim if result is some(found) {
+    found.serves(brief, rects, free) and is_usable(found.flight, brief, rects)
+  }
+
+  for flight in places {
     if free.doors.all(door => door.is_clear_of(flight, brief, rects))
-        and not brief.wishes.any(wish => is_door_blocked(wish, flight, brief, rects)) {
+        and not brief.wishes.any(wish => is_door_blocked(wish, flight, brief, rects))
+        and clears_front_door(flight, brief, rects) {
       prove all_fit(brief, free.doors, rects, flight)
       return Stairway { flight, doors: free.doors }
     }
-
-    flights.push(flight)
   }
 
-  var best: Stairway? = none, least = (0, 0)
-  for at, flight in flights {
-    invariant if best is some(found) {
+  none
+}
+
+// Costs are compared by their wishes first.
+data Cost { wishes_given_up: Size, open_air_routes: Size }
+
+Cost is Ordered
+
+data Detour { stairway: Stairway, cost: Cost }
+
+// Takes the first of the places whose doors cost least.
+fn move_doors(places: [Flight], brief: Brief, rects: [Rect], free: Access) -> Stairway? {
+  proved require free.is_free_in(brief, rects)
+  proved require every place in places { has_space(place, brief, rects) }
+  claim match result {
+    some(found) => found.serves(brief, rects, free) and is_usable(found.flight, brief, rects)
+    none => every place in places { not is_usable(place, brief, rects) }
+  }
+
+  var best: Detour? = none
+  for at, flight in places {
+    invariant if best?.stairway is some(found) {
       found.serves(brief, rects, free) and is_usable(found.flight, brief, rects)
     }
 
     invariant if best is none {
-      every tried in flights[..at] { not is_usable(tried, brief, rects) }
+      every tried in places[..at] { not is_usable(tried, brief, rects) }
     }
 
+    if not clears_fixed_doors(flight, brief, rects) { continue }
     if shuts_in_a_room(flight, brief, rects, free) { continue }
+    if best is some(rival) and rival.cost <= least_cost(flight, brief, rects, free) { continue }
 
-    // No flight can save a wall that had to be opened without it.
-    if best is not none and least <= (Int(count_given_up(brief, rects, free.doors, flight)), 0) {
-      continue
-    }
-
-    access = connect(brief, rects, flight)
-    prove every route: List<Door> {
-      if all_fit(brief, route, rects, flight) { all_fit(brief, route, rects, none) }
-    }
-
-    prove every room in 0..rects.size {
-      if access.is_reached[room] { free.is_reached[room] }
-    }
-
-    prove (access.is_reached == free.is_reached) == is_usable(flight, brief, rects)
-    if access.is_reached != free.is_reached { continue }
-
-    detour = Stairway { flight, doors: access.doors }
-    cost = (
-      Int(count_given_up(brief, rects, detour.doors, flight)),
-      Int(open_air_routes(brief, detour.doors)),
-    )
-    if best is none or cost < least {
-      best = detour
-      least = cost
-    }
+    detour = detour_around(flight, brief, rects, free) else continue
+    if best is some(rival) and rival.cost <= detour.cost { continue }
+    best = detour
   }
 
-  best
+  best?.stairway
+}
+
+// Picks the doors again, or returns none if the flight cuts off a room.
+fn detour_around(flight: Flight, brief: Brief, rects: [Rect], free: Access) -> Detour? {
+  proved require free.is_free_in(brief, rects)
+  proved require has_space(flight, brief, rects), clears_fixed_doors(flight, brief, rects)
+  claim (result is not none) == is_usable(flight, brief, rects)
+  claim if result?.stairway is some(found) {
+    found.flight == flight and found.serves(brief, rects, free)
+  }
+
+  access = connect(brief, rects, flight)
+  prove every route: List<Door> {
+    if all_fit(brief, route, rects, flight) { all_fit(brief, route, rects, none) }
+  }
+
+  prove every room in 0..rects.size {
+    if access.is_reached[room] { free.is_reached[room] }
+  }
+
+  prove (access.is_reached == free.is_reached) == is_usable(flight, brief, rects)
+  if access.is_reached != free.is_reached { return none }
+
+  cost = Cost {
+    wishes_given_up: count_given_up(brief, rects, access.doors, flight),
+    open_air_routes: open_air_routes(brief, access.doors),
+  }
+
+  Detour { stairway: Stairway { flight, doors: access.doors }, cost }
+}
+
+// No detour around this flight costs less, since it can't save a wall that had to be opened anyway.
+fn least_cost(flight: Flight, brief: Brief, rects: [Rect], free: Access) -> Cost {
+  Cost { wishes_given_up: count_given_up(brief, rects, free.doors, flight), open_air_routes: 0 }
 }
 
 // Whether the flight blocks a room's door, and leaves it no other wall to be entered by. That's why

@@ -40,6 +40,8 @@ pub inline fn will_be_met(
   doors: [Door],
   flight: Flight?,
 ) -> Bool {
+  if wish.want is not :adjoins(_) { return is_met(wish, brief.berth, layout, doors) }
+
   wish.has_its_walls(brief.berth, layout)
     and not is_given_up(wish, brief, layout.rects, doors, flight)
 }

@@ -9,26 +9,59 @@ pub type HasSketches {}
 // Saving failed after some of the earlier sketches had been discarded.
 pub data LostSketches { cause: io.Error, are_all_gone: Bool }
 
-pub fn file_name(number: Int) -> Text { "sketch-{number}.svg" }
+pub type FileNumber = Int where it >= 1
 
-fn is_sketch_name(name: Str) -> Bool {
-  digits = name.trim_prefix("sketch-").trim_suffix(".svg")
-  digits.to_int() is some(number) and number >= 1 and name == file_name(number)
+// The files that a run makes. A new sketch is a hidden draft until all of them have been written.
+table Kind | prefix: Str              | suffix: Str {
+  sketch   | "sketch-"                | ".svg"
+  draft    | ".room-adjacency-draft-" | ".tmp"
 }
 
-// A new sketch is a hidden draft until all of them have been written. Only one run at a time has
-// the folder, so any draft that it finds there was left by one that was cut off.
-fn draft_name(number: Int) -> Text { ".room-adjacency-draft-{number}.tmp" }
+fn Kind.file_name(self, number: FileNumber) -> Text { "{@prefix}{number}{@suffix}" }
 
-fn is_draft_name(name: Str) -> Bool {
-  digits = name.trim_prefix(".room-adjacency-draft-").trim_suffix(".tmp")
-  digits.to_int() is some(number) and number >= 1 and name == draft_name(number)
+// Returns none unless a run could have given a file of this kind just that name.
+fn Kind.number_in(self, name: Str) -> FileNumber? {
+  digits = name.trim_prefix(@prefix).trim_suffix(@suffix)
+  number = try FileNumber.of(try digits.to_int())
+  if name == @file_name(number) { number } else { none }
+}
+
+// The numbers of this kind's files that are in a folder.
+fn Kind.list(self, folder: Path) -> List<FileNumber> {
+  io.list_names(folder).filter_map(name => @number_in(name))
+}
+
+fn Kind.path(self, folder: Path, number: FileNumber) -> Path { path_in(folder, @file_name(number)) }
+
+fn path_in(folder: Path, name: Str) -> Path { "{folder}/{name}" }
+
+pub fn file_name(number: FileNumber) -> Text { Kind.sketch.file_name(number) }
+
+// These spell out the names again, so that a slip in the table would break the claims.
+spec fn is_sketch(path: Path, folder: Path) -> Bool {
+  any number: Int {
+    number >= 1 and path == path_in(folder, "sketch-{number}.svg")
+  }
+}
+
+spec fn is_draft(path: Path, folder: Path) -> Bool {
+  any number: Int {
+    number >= 1 and path == path_in(folder, ".room-adjacency-draft-{number}.tmp")
+  }
 }
 
 pub fn save(folder: Path, sketches: [Sketch], may_replace: Bool) {
-  claim before discard(_, names, _) { may_replace or names.is_empty() }
-  claim before discard(_, _, _) { write_drafts(sketches: sketches) returned _ }
-  claim before io.rename_new(_, _, _) { discard returned _ }
+  // It removes only drafts, the sketches that it has just named, and those that it may replace.
+  claim before io.remove(path, _) {
+    is_draft(path, folder)
+      or io.rename_new(to: path) returned _
+      or (may_replace and is_sketch(path, folder))
+  }
+
+  // It only renames drafts, and does that once they're all written and the earlier sketches gone.
+  claim before io.rename_new(from, _, _) { is_draft(from, folder) and discard returned _ }
+  claim before discard(_, _) { write_drafts(sketches: sketches) returned _ }
+  claim before discard(_, numbers) { may_replace or numbers.is_empty() }
 
   // Nothing else here can remove, replace or change a file.
   claim never uses files except [
@@ -36,37 +69,42 @@ pub fn save(folder: Path, sketches: [Sketch], may_replace: Bool) {
     io.make_folders,
     io.lock,
     io.rename_new,
+    io.remove,
     io.sync,
     write_drafts,
-    discard,
-    clean_up,
   ]
 
   io.make_folders(folder)
   _lock = io.lock("{folder}/")
-  earlier = io.list_names(folder).filter(name => is_sketch_name(name))
+  earlier = Kind.sketch.list(folder)
   if not may_replace and not earlier.is_empty() { fail HasSketches {} }
 
   check_for_obstacles(folder, earlier, sketches.size)
-  clean_up(folder, 0)
 
-  var gone: Size = 0, named: Size = 0
+  // Only one run at a time has the folder, so any drafts were left by one that was cut off.
+  remove_drafts(folder)
+
+  // If tidying up fails too, it's still the first failure that the builder has to hear of.
   {
     write_drafts(folder, sketches)
-    discard(folder, earlier, edit gone)
-    for number in 1..=sketches.size {
-      io.rename_new("{folder}/{draft_name(number)}", "{folder}/{file_name(number)}", durable: false)
-      named = number
+    discard(folder, earlier)
+  } catch failure {
+    remove_drafts(folder) catch _ {}
+    fail failure
+  }
+
+  var named = List<Path>()
+  name_drafts(folder, sketches.size, edit named) catch cause {
+    // Once earlier sketches are gone, some new ones are better than none.
+    if not earlier.is_empty() {
+      remove_drafts(folder) catch _ {}
+      fail LostSketches { cause, are_all_gone: true }
     }
 
-    io.sync(folder)
-  } catch cause {
-    // Once earlier sketches are gone, some new ones are better than none. If this fails too, it's
-    // still the first failure that the builder has to hear of.
-    clean_up(folder, if gone == 0 { named } else { 0 }) catch _ {}
-    if gone > 0 {
-      fail LostSketches { cause, are_all_gone: gone == earlier.size }
-    }
+    {
+      take_back(named)
+      remove_drafts(folder)
+    } catch _ {}
 
     fail cause
   }
@@ -74,17 +112,17 @@ pub fn save(folder: Path, sketches: [Sketch], may_replace: Bool) {
 
 // Fails now for what would stop the run once earlier sketches were gone: a folder with a sketch's
 // name that has files in it, or a name that's taken in other capitals on a disk that ignores case.
-fn check_for_obstacles(folder: Path, earlier: [Text], count: Size) {
-  for name in earlier {
-    path: Path = "{folder}/{name}"
+fn check_for_obstacles(folder: Path, earlier: [FileNumber], count: Size) {
+  for number in earlier {
+    path = Kind.sketch.path(folder, number)
     if io.stat_no_follow(path)?.kind == :folder and not io.list_names(path).is_empty() {
       fail io.error(path, :not_empty)
     }
   }
 
   for number in 1..=count {
-    path: Path = "{folder}/{file_name(number)}"
-    if not earlier.has(file_name(number)) and io.stat_no_follow(path) is not none {
+    path = Kind.sketch.path(folder, number)
+    if not earlier.has(number) and io.stat_no_follow(path) is not none {
       fail io.error(path, :exists)
     }
   }
@@ -102,40 +140,57 @@ fn write_drafts(folder: Path, sketches: [Sketch]) {
 
   for at, sketch in sketches {
     {
-      file = io.create_new("{folder}/{draft_name(at + 1)}", replacing: none)
+      file = io.create_new(Kind.draft.path(folder, at + 1), replacing: none)
       file.add(page.svg(sketch, at + 1))
       file.sync()
     } catch e {
       // The builder knows nothing of drafts, so the failure names the sketch.
-      fail io.error("{folder}/{file_name(at + 1)}", e.reason)
+      fail io.error(Kind.sketch.path(folder, at + 1), e.reason)
     }
   }
 
   io.sync(folder)
 }
 
-// `gone` counts the files that were removed, even if this then fails.
-fn discard(folder: Path, names: [Text], edit gone: Size) {
-  claim if names.is_empty() { io.remove never called }
+fn discard(folder: Path, numbers: [FileNumber]) {
+  claim if numbers.is_empty() { io.remove never called }
 
-  for name in names {
-    io.remove("{folder}/{name}", durable: false)
-    gone += 1
+  var gone: Size = 0
+  {
+    for number in numbers {
+      io.remove(Kind.sketch.path(folder, number), durable: false)
+      gone += 1
+    }
+
+    // Otherwise a power cut could bring them back among the new ones.
+    io.sync(folder)
+  } catch cause {
+    if gone == 0 { fail cause }
+    fail LostSketches { cause, are_all_gone: gone == numbers.size }
+  }
+}
+
+// `named` gets each sketch's path, even if this then fails.
+fn name_drafts(folder: Path, count: Size, edit named: List<Path>) {
+  proved require named.is_empty()
+
+  for number in 1..=count {
+    invariant every path in named { io.rename_new(to: path) returned _ }
+
+    path = Kind.sketch.path(folder, number)
+    io.rename_new(Kind.draft.path(folder, number), path, durable: false)
+    named.push(path)
   }
 
-  // Otherwise a power cut could bring them back among the new ones.
   io.sync(folder)
 }
 
-// Removes the drafts, and the first `named` sketches, which have to be this run's own.
-fn clean_up(folder: Path, named: Size) {
-  for number in 1..=named { io.remove("{folder}/{file_name(number)}", durable: false) }
-  for name in io.list_names(folder) {
-    if is_draft_name(name) { io.remove("{folder}/{name}", durable: false) }
-  }
+fn take_back(named: [Path]) {
+  for path in named { io.remove(path, durable: false) }
 }
 
-expect is_sketch_name("sketch-12.svg")
-expect not is_sketch_name(each("sketch-01.svg", "sketch-0.svg", "sketch-2 copy.svg", "2.svg", "2"))
-expect is_draft_name(draft_name(12)) and not is_sketch_name(draft_name(12))
-expect not is_draft_name(each("1.tmp", ".room-adjacency-draft-1", ".room-adjacency-draft-01.tmp"))
+fn remove_drafts(folder: Path) {
+  for number in Kind.draft.list(folder) {
+    io.remove(Kind.draft.path(folder, number), durable: false)
+  }
+}

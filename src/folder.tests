@@ -47,7 +47,20 @@ test "a sketch that was renamed with a capital letter isn't overwritten" {
 }
 
 test "drafts that were left behind don't stop a run that may replace nothing, and are removed" {
-  for number in [1, 7] { Fs.write_file("out/{draft_name(number)}", "<svg") }
+  for number in [1, 7] { Fs.write_file("out/{Kind.draft.file_name(number)}", "<svg") }
   save("out", run_titled("Later", 1), may_replace: false)
   expect io.list_names("out") == ["sketch-1.svg"] and holds_only(run_titled("Later", 1))
+}
+
+test "a name is a sketch's or a draft's only if a run could have written it" {
+  expect Kind.sketch.number_in("sketch-12.svg") == 12
+  expect Kind.draft.number_in(".room-adjacency-draft-12.tmp") == 12
+  expect Kind.sketch.number_in(Kind.draft.file_name(12)) is none
+  for name in ["sketch-01.svg", "sketch-0.svg", "sketch-2 copy.svg", "2.svg", "2"] {
+    expect Kind.sketch.number_in(name) is none
+  }
+
+  for name in ["1.tmp", ".room-adjacency-draft-1", ".room-adjacency-draft-01.tmp"] {
+    expect Kind.draft.number_in(name) is none
+  }
 }

@@ -9,7 +9,7 @@ import ./meetings {
 import ./page
 import ./parse { parse }
 import ./picture { Box, Figure, around, common, contact, hidden_by_numbers, overlap, read_figures }
-import ./search { Plan, find_sketches }
+import ./search { Settings, find_sketches }
 import ./sketch { Rejection }
 
 // `floors` has the floor that bears each of the meeting's names, and `rooms` has its extent. The
@@ -415,8 +415,8 @@ fn Drawing.has_more_than(self, rooms: [Box], other: Drawing, twins: [Box]) -> Bo
 // Checks each page that a short search finds, and returns them. So short a search
 // often finds its best sketch late, which puts their order to the test.
 fn audit_meeting(meeting: Meeting, seed: Int) -> List<Drawing> {
-  plan = Plan { count: 3, seed, runs: 1, steps_per_room: 20 }
-  sketches = find_sketches(parse(meeting.text()), plan) catch Rejection(_) { return [] }
+  settings = Settings { count: 3, seed, runs: 1, steps_per_room: 20 }
+  sketches = find_sketches(parse(meeting.text()), settings) catch Rejection(_) { return [] }
   drawings = List.filled_by(sketches.size, at => Drawing(meeting, page.svg(sketches[at], at + 1)))
   for at, drawing in drawings {
     drawing.check_outline()

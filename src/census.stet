@@ -3,9 +3,9 @@
 part proofs/census
 
 import ./brief { Berth, Brief, Want, Wish }
+import ./closeness { closeness_to, measure }
 import ./layout { Layout }
 import ./repeats { differ, differ_is_mutual, is_repeat_by, is_trade, renamed }
-import ./verdict { judge, verdict_on }
 
 // A wish that could tell two sketches apart. Those that ask the same of alike rooms share a `slot`.
 pub data Question { wish: Wish, slot: Size }
@@ -85,8 +85,8 @@ fn first_alike(brief: Brief, room: Size) -> Size {
   room
 }
 
-// For each slot, how many of its wishes a layout meets, and how many it meets or is near to.
-pub data Census { met: List<Total>, within_reach: List<Total> }
+// For each slot, how many of its wishes a layout's walls allow, and how many aren't far off.
+pub data Census { allowed: List<Total>, within_reach: List<Total> }
 
 // This is narrow so that many totals can be compared at once.
 type Total = i32 where it >= 0
@@ -94,20 +94,23 @@ type Total = i32 where it >= 0
 pub fn Census.new(questions: [Question], berth: Berth, layout: Layout) -> Census {
   claim is_census_of(layout, berth, questions, result)
 
-  var met = List.filled(questions.size, Total(0)), within_reach = copy met
+  var allowed = List.filled(questions.size, Total(0)), within_reach = copy allowed
   for at, question in questions {
-    invariant every slot, total in met { total == count_met(layout, berth, questions[..at], slot) }
+    invariant every slot, total in allowed {
+      total == count_allowed(layout, berth, questions[..at], slot)
+    }
+
     invariant every slot, total in within_reach {
       total == count_within_reach(layout, berth, questions[..at], slot)
     }
 
-    verdict = judge(layout, berth, question.wish)
-    if verdict == :far { continue }
+    closeness = measure(layout, berth, question.wish)
+    if closeness == :far { continue }
     within_reach[question.slot] += 1
-    if verdict == :met { met[question.slot] += 1 }
+    if closeness == :allowed { allowed[question.slot] += 1 }
   }
 
-  Census { met, within_reach }
+  Census { allowed, within_reach }
 }
 
 // Two layouts differ in at least this many ways, however alike rooms trade names. If no rooms are
@@ -115,7 +118,7 @@ pub fn Census.new(questions: [Question], berth: Berth, layout: Layout) -> Census
 pub fn count_differences(a: Census, b: Census) -> Int {
   claim result >= 0 and (result == 0) == agree(a, b)
 
-  count_excess(a.met, b.within_reach) + count_excess(b.met, a.within_reach)
+  count_excess(a.allowed, b.within_reach) + count_excess(b.allowed, a.within_reach)
 }
 
 fn count_excess(totals: [Total], limits: [Total]) -> Int {
@@ -132,7 +135,7 @@ fn count_excess(totals: [Total], limits: [Total]) -> Int {
 }
 
 pub spec fn agree(a: Census, b: Census) -> Bool {
-  are_within(a.met, b.within_reach) and are_within(b.met, a.within_reach)
+  are_within(a.allowed, b.within_reach) and are_within(b.allowed, a.within_reach)
 }
 
 spec fn are_within(totals: [Total], limits: [Total]) -> Bool {
@@ -168,16 +171,18 @@ pub spec fn is_census_of(
   questions: [Question],
   census: Census,
 ) -> Bool {
-  (every slot, total in census.met { total == count_met(layout, berth, questions, slot) })
+  (every slot, total in census.allowed { total == count_allowed(layout, berth, questions, slot) })
     and every slot, total in census.within_reach {
       total == count_within_reach(layout, berth, questions, slot)
     }
 }
 
-spec fn count_met(layout: Layout, berth: Berth, questions: [Question], slot: Int) -> Int {
-  questions.count(asked => asked.slot == slot and verdict_on(layout, berth, asked.wish) == :met)
+spec fn count_allowed(layout: Layout, berth: Berth, questions: [Question], slot: Int) -> Int {
+  questions.count(
+    asked => asked.slot == slot and closeness_to(layout, berth, asked.wish) == :allowed
+  )
 }
 
 spec fn count_within_reach(layout: Layout, berth: Berth, questions: [Question], slot: Int) -> Int {
-  questions.count(asked => asked.slot == slot and verdict_on(layout, berth, asked.wish) != :far)
+  questions.count(asked => asked.slot == slot and closeness_to(layout, berth, asked.wish) != :far)
 }

@@ -4,7 +4,7 @@ import random { Rng }
 import ./page
 import ./parse { parse }
 import ./picture { Box, Figure, common, contact, overlap, read_figures }
-import ./search { Plan, find_sketches }
+import ./search { Settings, find_sketches }
 
 // Every place that a square can be pushed to from `start`, inside the room and clear of the flight.
 pub fn walk(start: Box, room: Box, flight: Box) -> Set<Box> {
@@ -87,7 +87,8 @@ const example: Str = embed "../examples/two-floors.txt"
 
 test "I can climb the example's stairs, and get from them to every door" {
   set_time_limit(120s)
-  pages = find_sketches(parse(example), Plan {}).map(sketch => read_figures(page.svg(sketch, 1)))
+  pages =
+    find_sketches(parse(example), Settings {}).map(sketch => read_figures(page.svg(sketch, 1)))
   expect pages.map(figures => has_usable_stairs(figures)) == [true, true, true, true]
 }
 
@@ -116,7 +117,8 @@ fn ordinary_home(edit rng: Rng) -> Text {
 test "an ordinary home gets four sketches, and I can use the stairs in each" (seed: u32) {
   set_time_limit(120s)
   var rng = random.new(seed)
-  sketches = find_sketches(parse(ordinary_home(edit rng)), Plan { runs: 2, steps_per_room: 500 })
+  sketches =
+    find_sketches(parse(ordinary_home(edit rng)), Settings { runs: 2, steps_per_room: 500 })
   pages = sketches.map(sketch => read_figures(page.svg(sketch, 1)))
   expect pages.map(figures => has_usable_stairs(figures)) == [true, true, true, true]
 }

@@ -10,14 +10,14 @@ import ./sketch { Sketch }
 
 pub const ink = "#33302b"
 
-// The kinds of floor, which the page's key explains.
-pub table Floor | color: Str | meaning: Str {
-  shared        | "#fffdf6"  | "shared"
-  private       | "#e9dff0"  | "private"
-  outdoor       | "#f0dcb4"  | "outdoor"
+// Each kind of room has its own color, which the page's key explains.
+pub table RoomKind | color: Str | meaning: Str {
+  shared           | "#fffdf6"  | "shared"
+  private          | "#e9dff0"  | "private"
+  outdoor          | "#f0dcb4"  | "outdoor"
 }
 
-fn floor_of(room: Room) -> Floor {
+fn kind_of(room: Room) -> RoomKind {
   if room.is_private { :private } else if room.is_outdoor { :outdoor } else { :shared }
 }
 
@@ -141,11 +141,11 @@ fn FloorPlan.awkwardness(
 }
 
 pub fn FloorPlan.draw(self, brief: Brief, level: Level) -> Html {
-  var floors = List<Html>(), walls = List<Html>(), names = List<Html>(), hand = random.new(1)
+  var fills = List<Html>(), walls = List<Html>(), names = List<Html>(), hand = random.new(1)
   for at, room in brief.rooms {
     rect = @rects[at]
     if rect.level != level { continue }
-    floors.push(draw_floor(room, rect))
+    fills.push(draw_room(room, rect))
     names.push(@labels[at].draw())
     for side in Side.all {
       walls.push(draw_wall(rect.wall(side), room.is_outdoor, edit hand))
@@ -154,12 +154,12 @@ pub fn FloorPlan.draw(self, brief: Brief, level: Level) -> Html {
 
   if @flight is some(flight) {
     bounds = flight.bounds.scaled(@scale)
-    floors.push("{draw_flight(bounds)}{draw_arrow(bounds, flight.head)}")
+    fills.push("{draw_flight(bounds)}{draw_arrow(bounds, flight.head)}")
   }
 
   doors = @doorways.all().filter(doorway => doorway.swing.level == level).map(draw_door)
   """
-    {floors}<g fill='none' stroke='{ink}' stroke-linecap='round'>
+    {fills}<g fill='none' stroke='{ink}' stroke-linecap='round'>
     {walls}{@draw_windows(brief, level)}{doors}</g>
     {names}
     """
@@ -182,16 +182,16 @@ fn FloorPlan.draw_windows(self, brief: Brief, level: Level) -> List<Html> {
   windows
 }
 
-fn draw_floor(room: Room, rect: Rect) -> Html {
-  floor: Html = """
-    <rect class='room' x='{rect.left}' y='{rect.top}' width='{rect.width()}' height='{rect.height()}' fill='{floor_of(room).color}'><title>{room.name}</title></rect>
+fn draw_room(room: Room, rect: Rect) -> Html {
+  fill: Html = """
+    <rect class='room' x='{rect.left}' y='{rect.top}' width='{rect.width()}' height='{rect.height()}' fill='{kind_of(room).color}'><title>{room.name}</title></rect>
 
     """
-  if not room.is_outdoor { return floor }
+  if not room.is_outdoor { return fill }
 
   var planks = ""
   for y in rect.top + 12..rect.bottom by 12 { planks.add("M{rect.left} {y}H{rect.right}") }
-  "{floor}<path d='{planks}' stroke='#c9a76a' opacity='0.45'/>\n"
+  "{fill}<path d='{planks}' stroke='#c9a76a' opacity='0.45'/>\n"
 }
 
 const tread_count = 12
@@ -244,7 +244,7 @@ fn draw_door(doorway: Doorway) -> Html {
   is_clockwise = ((latch > doorway.hinge) == (reach > 0)) == (opening.axis == :horizontal)
   arc = "M{shut}A{opening.length()} {opening.length()} 0 0 {Int(is_clockwise)} {open}"
   """
-    <path class='door' d='M{hinge}L{shut}' stroke='{Floor.shared.color}' stroke-width='7' stroke-linecap='butt'/>
+    <path class='door' d='M{hinge}L{shut}' stroke='{RoomKind.shared.color}' stroke-width='7' stroke-linecap='butt'/>
     <path d='M{hinge}L{open}' stroke-width='1.6'/><path d='{arc}' stroke-width='0.8' stroke-dasharray='2 3'/>
 
     """

@@ -6,7 +6,7 @@ import ./brief { Brief, Wish }
 import ./folder
 import ./page
 import ./parse { parse }
-import ./search { Count, Plan, Runs, find_sketches, max_runs }
+import ./search { Count, Runs, Settings, find_sketches, max_runs }
 import ./sketch { Flaw, Sketch }
 
 // Turns wishes about which rooms should touch into SVG sketches of a floating home.
@@ -54,8 +54,8 @@ fn report_error(exit_code: u8, message: Str) -> u8 {
 
 fn run(options: Options) {
   brief = read_brief(options.wishes)
-  plan = Plan { count: options.count, seed: options.seed, runs: options.runs }
-  sketches = find_sketches(brief, plan) catch rejection {
+  settings = Settings { count: options.count, seed: options.seed, runs: options.runs }
+  sketches = find_sketches(brief, settings) catch rejection {
     fail Failure.no_sketch(no_sketch_message(brief, rejection.flaws, options.runs))
   }
 

@@ -1,7 +1,7 @@
 // Draws a sketch as an SVG page, with each floor's plan on the left and the list of wishes on the
 // right.
 import markup
-import ./floor_plan { Floor, ink }
+import ./floor_plan { RoomKind, ink }
 import ./geometry { Level }
 import ./lettering { font, text_width, wrap }
 import ./numbering { NumberedPlan, disc_radius }
@@ -120,9 +120,9 @@ fn draw_verdict(is_met: Bool, x: Int, y: Int) -> Html {
 
 fn draw_key() -> List<Html> {
   var items = List<Html>(), x = 0
-  for floor in Floor.all {
+  for kind in RoomKind.all {
     items.push(
-      "<rect x='{x}' y='-12' width='22' height='15' fill='{floor.color}' stroke='{faint}'/><text x='{x + 29}'>{floor.meaning}</text>\n"
+      "<rect x='{x}' y='-12' width='22' height='15' fill='{kind.color}' stroke='{faint}'/><text x='{x + 29}'>{kind.meaning}</text>\n"
     )
     x += 96
   }

@@ -6,8 +6,8 @@
 part proofs/repeats
 
 import ./brief { Berth, Brief, Want, Wish, walls_allow }
+import ./closeness { Place, Survey, are_opposed, is_far_from }
 import ./layout { Layout }
-import ./verdict { Place, Survey, are_opposed, is_far_from }
 
 pub spec fn differ(brief: Brief, a: Layout, b: Layout) -> Bool {
   every names: List<Size> { not is_repeat_by(names, brief, a, b) }
@@ -74,8 +74,8 @@ pub fn Original.new(brief: Brief, layout: Layout) -> Original {
   is_unique = order.map(room => order.count(other => brief.are_alike(room, other)) == 1)
   for at in 0..order.size {
     next = order[at..].find_max_by(room => {
-      adjoins = order[..at].map(earlier => survey.rooms[room].walls[earlier] == :met)
-      (is_unique[room], adjoins.count(is_met => is_met), adjoins.reversed())
+      adjoins = order[..at].map(earlier => survey.rooms[room].walls[earlier] == :allowed)
+      (is_unique[room], adjoins.count(does_adjoin => does_adjoin), adjoins.reversed())
     })
 
     order.swap(at, at + (next else panic("a room is left")))

@@ -11,8 +11,8 @@ import ./sketch { Sketch }
 import ./slicing { Slicing, outline_for }
 import ./variety { Precedents }
 
-// The same plan always gives the same sketches, on any number of cores.
-pub data Plan { count: Count = 4, seed: Int = 1, runs: Runs = 16, steps_per_room: Size = 2000 }
+// The same settings always give the same sketches, on any number of cores.
+pub data Settings { count: Count = 4, seed: Int = 1, runs: Runs = 16, steps_per_room: Size = 2000 }
 
 pub type Count = Int where it >= 1
 
@@ -22,11 +22,11 @@ pub type Runs = Int where 1 <= it <= max_runs
 // A round can fail by bad luck, so the search gives up only after this many in a row.
 const patience = 3
 
-// Returns up to `plan.count` sketches, with those that meet the most wishes first. If it finds
+// Returns up to `settings.count` sketches, with those that meet the most wishes first. If it finds
 // none, it fails with the flaws of its last try.
-pub fn find_sketches(brief: Brief, plan: Plan) -> List<Sketch> {
+pub fn find_sketches(brief: Brief, settings: Settings) -> List<Sketch> {
   claim if succeeds {
-    1 <= result.size <= plan.count and are_all_distinct(brief, result) and is_best_first(result)
+    1 <= result.size <= settings.count and are_all_distinct(brief, result) and is_best_first(result)
   }
 
   claim if succeeds {
@@ -34,10 +34,10 @@ pub fn find_sketches(brief: Brief, plan: Plan) -> List<Sketch> {
   }
 
   var sketches = List<Sketch>(), precedents = Precedents(brief)
-  var seeds = random.new(plan.seed), failures = 0
-  while sketches.size < plan.count and failures < patience {
+  var seeds = random.new(settings.seed), failures = 0
+  while sketches.size < settings.count and failures < patience {
     priority: Priority = if failures == 0 { :balanced } else { :faults_first }
-    layout = best_layout(brief, precedents, plan, priority, seeds.next())
+    layout = best_layout(brief, precedents, settings, priority, seeds.next())
     failures += 1
     sketch = Sketch(brief, layout) catch rejection {
       if sketches.is_empty() and failures == patience { fail rejection }
@@ -101,14 +101,14 @@ fn Candidate.rank(self) -> (Int, Int) { (@appraisal.faults, @appraisal.cost) }
 fn best_layout(
   brief: Brief,
   precedents: Precedents,
-  plan: Plan,
+  settings: Settings,
   priority: Priority,
   seed: u64,
 ) -> Layout {
   // Fewer layouts will do when the stairs need space, so those runs are a little longer.
   extra_rooms = if brief.stairs is none { 0 } else { brief.rooms.size / 5 }
-  steps = plan.steps_per_room * (brief.rooms.size + extra_rooms)
-  candidates = parallel.filled_by(plan.runs, run => {
+  steps = settings.steps_per_room * (brief.rooms.size + extra_rooms)
+  candidates = parallel.filled_by(settings.runs, run => {
     var rng = random.stream(seed, run)
     anneal(brief, precedents, steps, priority, edit rng)
   })

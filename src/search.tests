@@ -4,7 +4,7 @@ import ./samples { bathroom, bedroom, deck, four_rooms, hall, kitchen, two_floor
 import ./sketch { Rejection }
 import ./wished_doors { is_met }
 
-const quick = Plan { runs: 2, steps_per_room: 150 }
+const quick = Settings { runs: 2, steps_per_room: 150 }
 
 test "every wish is met when that's possible" {
   brief = four_rooms([
@@ -13,7 +13,7 @@ test "every wish is met when that's possible" {
     Wish { room: deck, want: :faces_water },
     Wish { room: bedroom, want: :avoids(kitchen) },
   ])
-  sketches = find_sketches(brief, Plan { ..quick, count: 2, seed: each(0..10) })
+  sketches = find_sketches(brief, Settings { ..quick, count: 2, seed: each(0..10) })
   expect sketches.map(sketch => sketch.wishes_met()) == [4, 4]
 }
 
@@ -23,7 +23,7 @@ test "wishes across floors are met when that's possible" {
     Wish { room: bedroom, want: :avoids(bathroom) },
     Wish { room: bathroom, want: :faces_water },
   ])
-  sketches = find_sketches(brief, Plan { ..quick, count: 2, seed: each(0..10) })
+  sketches = find_sketches(brief, Settings { ..quick, count: 2, seed: each(0..10) })
   expect sketches.map(sketch => sketch.wishes_met()) == [3, 3]
 }
 
@@ -62,7 +62,7 @@ test "two rooms have just two arrangements, and the better one comes first" {
 test "the seed decides the sketches" {
   expect find_sketches(four_rooms(), quick) == find_sketches(four_rooms(), quick)
   expect find_sketches(four_rooms(), quick)
-    != find_sketches(four_rooms(), Plan { ..quick, seed: 2 })
+    != find_sketches(four_rooms(), Settings { ..quick, seed: 2 })
 }
 
 // Makes up a layout, and makes every pair of its neighbors and every view of its water essential.
@@ -92,7 +92,7 @@ test "a layout is found for a tight brief that's known to have one" {
   set_time_limit(120s)
   var rng = random.new(each(0..6))
   brief = brief_with_planted_answer(6, edit rng)
-  expect find_sketches(brief, Plan { count: 1, runs: 4, steps_per_room: 500 }).size == 1
+  expect find_sketches(brief, Settings { count: 1, runs: 4, steps_per_room: 500 }).size == 1
 }
 
 // Makes up a sketch, and makes each of its doors and each of its solid walls essential.
@@ -119,7 +119,7 @@ fn brief_with_planted_walls(edit rng: Rng) -> Brief {
 test "a layout is found for a tight brief with solid walls that's known to have one" {
   set_time_limit(120s)
   var rng = random.new(each(0..6))
-  expect find_sketches(brief_with_planted_walls(edit rng), Plan { count: 1, runs: 4 }).size == 1
+  expect find_sketches(brief_with_planted_walls(edit rng), Settings { count: 1, runs: 4 }).size == 1
 }
 
 // Like `brief_with_planted_answer`, with four rooms on each floor, where all that overlies is
@@ -157,7 +157,7 @@ fn two_floors_with_planted_answer(edit rng: Rng) -> Brief {
 test "a layout is found for a tight brief with two floors that's known to have one" {
   set_time_limit(120s)
   var rng = random.new(each(0..8))
-  expect find_sketches(two_floors_with_planted_answer(edit rng), Plan { count: 1 }).size == 1
+  expect find_sketches(two_floors_with_planted_answer(edit rng), Settings { count: 1 }).size == 1
 }
 
 // One layout for each arrangement that's found by trying slicings blindly.
@@ -186,7 +186,7 @@ test "a small home gets a sketch for each arrangement that it's known to have" {
   if count == 0 {
     expect find_sketches(brief, quick) fails Rejection { .. }
   } else {
-    expect find_sketches(brief, Plan { ..quick, count }).size == count
+    expect find_sketches(brief, Settings { ..quick, count }).size == count
   }
 }
 
@@ -195,7 +195,7 @@ test "a later sketch meets a wish that the first one gave up" {
     Wish { room: hall, want: :adjoins(deck) },
     Wish { room: hall, want: :avoids(deck) },
   ])
-  sketches = find_sketches(brief, Plan { ..quick, count: 2, seed: each(0..10) })
+  sketches = find_sketches(brief, Settings { ..quick, count: 2, seed: each(0..10) })
   expect sketches[0].verdicts != sketches[1].verdicts
 }
 
@@ -228,7 +228,7 @@ test "ordinary wishes that can't be met don't cost the buyers their other sketch
     wish: Lounge faces dock
     wish: Gallery adjoins Pantry
     """)
-  expect find_sketches(brief, Plan { runs: 4 }).size == 4
+  expect find_sketches(brief, Settings { runs: 4 }).size == 4
 }
 
 // Adds an ordinary wish for every pair of neighbors and every view that isn't asked for yet.
@@ -251,8 +251,9 @@ test "a tight brief gets as many sketches, whatever else is wished" {
   set_time_limit(120s)
   var rng = random.new(each(0..8))
   tight = brief_with_planted_answer(each(6, 7), edit rng)
-  plan = Plan { count: 2, runs: 4, steps_per_room: 1000 }
-  expect find_sketches(wishing_for_everything(tight), plan).size >= find_sketches(tight, plan).size
+  settings = Settings { count: 2, runs: 4, steps_per_room: 1000 }
+  expect find_sketches(wishing_for_everything(tight), settings).size
+    >= find_sketches(tight, settings).size
 }
 
 test "a run that puts faults first gets as close to a sketch, whatever else is wished" (seed: u32) {
@@ -267,7 +268,7 @@ test "a run that puts faults first gets as close to a sketch, whatever else is w
 }
 
 // Which rooms adjoin, or face the water or the dock, once two of them have swapped names.
-fn verdicts_with_swap(brief: Brief, layout: Layout, first: Size, second: Size) -> List<Bool> {
+fn walls_with_swap(brief: Brief, layout: Layout, first: Size, second: Size) -> List<Bool> {
   var names = List.filled_by(brief.rooms.size, room => Size(room))
   names.swap(first, second)
   wishing_for_everything(brief).wishes.map(wish => {
@@ -287,12 +288,12 @@ test "a two-bedroom home gets four plans, and not two with the bedrooms' names s
     wish: Bedroom 1 faces water
     wish: Bedroom 2 faces water
     """)
-  sketches = find_sketches(brief, Plan { runs: 4, steps_per_room: 500, seed: each(1..=20) })
+  sketches = find_sketches(brief, Settings { runs: 4, steps_per_room: 500, seed: each(1..=20) })
   expect sketches.size == 4
   for at, sketch in sketches {
-    swapped = verdicts_with_swap(brief, sketch.layout, 2, 3)
+    swapped = walls_with_swap(brief, sketch.layout, 2, 3)
     for earlier in sketches[..at] {
-      expect verdicts_with_swap(brief, earlier.layout, 2, 2) != swapped
+      expect walls_with_swap(brief, earlier.layout, 2, 2) != swapped
     }
   }
 }
@@ -303,7 +304,7 @@ const two_floor_example: Str = embed "../examples/two-floors.txt"
 test "the rooms of a home with two floors are well shaped" {
   set_time_limit(120s)
   brief = parse(two_floor_example)
-  for sketch in find_sketches(brief, Plan { runs: 4, seed: each(1..=3) }) {
+  for sketch in find_sketches(brief, Settings { runs: 4, seed: each(1..=3) }) {
     for at, rect in sketch.layout.rects {
       if brief.has_stairs_in(at) or brief.rooms[at].is_outdoor { continue }
       expect 2 * max(rect.width(), rect.height()) <= 5 * min(rect.width(), rect.height())

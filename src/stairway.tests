@@ -5,7 +5,7 @@ import ./layout { Layout }
 import ./samples {
   bathroom, bedroom, deck, four_rooms, hall, kitchen, landing, stacked, two_floors,
 }
-import ./search { Plan, find_sketches }
+import ./search { Settings, find_sketches }
 import ./sketch { Sketch }
 import ./slicing { Slicing, outline_for }
 
@@ -108,8 +108,8 @@ test "a place is found whenever trying every position finds one" (seed: u32) {
 fn crowded_sketch(edit rng: Rng) -> Sketch {
   loop {
     home = Brief { ..crowded_home(edit rng), wishes: [] }
-    plan = Plan { count: 1, seed: rng.below(1000), runs: 1, steps_per_room: 50 }
-    return (find_sketches(home, plan) catch _ { continue })[0]
+    settings = Settings { count: 1, seed: rng.below(1000), runs: 1, steps_per_room: 50 }
+    return (find_sketches(home, settings) catch _ { continue })[0]
   }
 }
 

@@ -5,11 +5,11 @@ import ./census {
   Census, Question, agree, are_questions_for, count_differences, is_census_of, questions,
   repeats_agree,
 }
+import ./closeness { Survey }
 import ./doors { Door }
 import ./flight { Flight }
 import ./layout { Layout }
 import ./repeats { Original, differ, is_survey_for }
-import ./verdict { Survey }
 import ./wished_doors { is_met, will_be_met }
 
 data Precedent { original: Original, census: Census }

@@ -8,8 +8,8 @@ pub const way_width = 8
 // I step on or off the flight at its `start` side, by the square of floor that's straight beyond.
 pub data Ways { room: Rect, flight: Rect, start: Side }
 
-// Whether a piece of floor has all of that square.
-pub spec fn Ways.has_square(self, floor: Rect) -> Bool {
+// Whether an area has all of that square.
+pub spec fn Ways.has_square(self, area: Rect) -> Bool {
   (left, top) = match @start {
     :north => (@flight.left + 0, @flight.top - way_width)
     :south => (@flight.left + 0, @flight.bottom + 0)
@@ -17,7 +17,7 @@ pub spec fn Ways.has_square(self, floor: Rect) -> Bool {
     :east => (@flight.right + 0, @flight.top + 0)
   }
 
-  floor.left <= left <= floor.right - way_width and floor.top <= top <= floor.bottom - way_width
+  area.left <= left <= area.right - way_width and area.top <= top <= area.bottom - way_width
 }
 
 // Whether the flight and its square are both inside the room.
@@ -46,13 +46,13 @@ spec fn share_a_square(a: Rect, b: Rect) -> Bool {
   across >= way_width and down >= way_width
 }
 
-// Whether a door's width of a wall lies along a piece of floor.
-spec fn is_along(wall: Wall, floor: Rect) -> Bool {
+// Whether a door's width of a wall lies along an area.
+spec fn is_along(wall: Wall, area: Rect) -> Bool {
   match wall.axis {
-    :horizontal => (wall.at == floor.top or wall.at == floor.bottom)
-      and min(wall.to, floor.right) - max(wall.from, floor.left) >= door_width
-    :vertical => (wall.at == floor.left or wall.at == floor.right)
-      and min(wall.to, floor.bottom) - max(wall.from, floor.top) >= door_width
+    :horizontal => (wall.at == area.top or wall.at == area.bottom)
+      and min(wall.to, area.right) - max(wall.from, area.left) >= door_width
+    :vertical => (wall.at == area.left or wall.at == area.right)
+      and min(wall.to, area.bottom) - max(wall.from, area.top) >= door_width
   }
 }
 
@@ -90,7 +90,7 @@ pub fn Ways.square(self) -> Rect {
   }
 }
 
-// Whether I can get to the floor on one side of the flight. The far end takes a way past it.
+// Whether I can get to the strip on one side of the flight. The far end takes a way past it.
 fn Ways.is_open(self, side: Side) -> Bool {
   past = match @start {
     :north | :south => max(@gap(:west), @gap(:east))
@@ -100,8 +100,8 @@ fn Ways.is_open(self, side: Side) -> Bool {
   @gap(side) >= way_width and (side != opposite(@start) or past >= way_width)
 }
 
-// All of the floor on one side of the flight, from wall to wall, if I can get to it.
-fn Ways.floor(self, side: Side) -> Rect? {
+// The part of the room on one side of the flight, from wall to wall, if I can get to it.
+fn Ways.strip(self, side: Side) -> Rect? {
   if not @is_open(side) { return none }
 
   match side {
@@ -112,12 +112,12 @@ fn Ways.floor(self, side: Side) -> Rect? {
   }
 }
 
-// The part of a wall where a door could open onto the floor on one side of the flight.
+// The part of a wall where a door could open onto the strip on one side of the flight.
 pub fn Ways.stretch(self, wall: Wall, side: Side) -> Wall? {
-  floor = try @floor(side)
+  strip = try @strip(side)
   (near, far) = match wall.axis {
-    :horizontal => (floor.wall(:north), floor.wall(:south))
-    :vertical => (floor.wall(:west), floor.wall(:east))
+    :horizontal => (strip.wall(:north), strip.wall(:south))
+    :vertical => (strip.wall(:west), strip.wall(:east))
   }
 
   (from, to) = (max(wall.from, near.from), min(wall.to, near.to))

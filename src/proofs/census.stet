@@ -23,10 +23,10 @@ pub proof fn repeats_agree(
 
   differ_is_mutual(brief, b, a)
   prove every names: List<Size> {
-    if is_repeat_by(names, brief, a, b) { are_within(of_a.met, of_b.within_reach) }
+    if is_repeat_by(names, brief, a, b) { are_within(of_a.allowed, of_b.within_reach) }
   } by {
-    prove every slot, _ in of_a.met {
-      count_met(a, brief.berth, questions, slot)
+    prove every slot, _ in of_a.allowed {
+      count_allowed(a, brief.berth, questions, slot)
         <= count_within_reach(b, brief.berth, questions, slot)
     } by {
       met_stays_within_reach(brief, questions, names, a, b, slot)
@@ -34,10 +34,10 @@ pub proof fn repeats_agree(
   }
 
   prove every names: List<Size> {
-    if is_repeat_by(names, brief, b, a) { are_within(of_b.met, of_a.within_reach) }
+    if is_repeat_by(names, brief, b, a) { are_within(of_b.allowed, of_a.within_reach) }
   } by {
-    prove every slot, _ in of_b.met {
-      count_met(b, brief.berth, questions, slot)
+    prove every slot, _ in of_b.allowed {
+      count_allowed(b, brief.berth, questions, slot)
         <= count_within_reach(a, brief.berth, questions, slot)
     } by {
       met_stays_within_reach(brief, questions, names, b, a, slot)
@@ -55,18 +55,20 @@ proof fn met_stays_within_reach(
   slot: Int,
 ) {
   require are_questions_for(brief, questions), is_repeat_by(names, brief, a, b)
-  claim count_met(a, brief.berth, questions, slot)
+  claim count_allowed(a, brief.berth, questions, slot)
     <= count_within_reach(b, brief.berth, questions, slot)
 
-  spec met =
-    questions.filter(asked => asked.slot == slot and verdict_on(a, brief.berth, asked.wish) == :met)
-  spec within_reach =
-    questions.filter(asked => asked.slot == slot and verdict_on(b, brief.berth, asked.wish) != :far)
-  prove met.all_distinct(asked => asked.wish)
-  prove every asked in met { within_reach.has(after_trade(asked, names)) } by {
-    prove verdict_on(b, brief.berth, after_trade(asked, names).wish) != :far
+  spec allowed = questions.filter(
+    asked => asked.slot == slot and closeness_to(a, brief.berth, asked.wish) == :allowed
+  )
+  spec within_reach = questions.filter(
+    asked => asked.slot == slot and closeness_to(b, brief.berth, asked.wish) != :far
+  )
+  prove allowed.all_distinct(asked => asked.wish)
+  prove every asked in allowed { within_reach.has(after_trade(asked, names)) } by {
+    prove closeness_to(b, brief.berth, after_trade(asked, names).wish) != :far
     prove questions.has(after_trade(asked, names))
   }
 
-  pigeonhole(met, asked => after_trade(asked, names), within_reach)
+  pigeonhole(allowed, asked => after_trade(asked, names), within_reach)
 }

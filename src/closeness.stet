@@ -4,8 +4,9 @@ import ./brief { Berth, Wish, common_wall, walls_allow }
 import ./geometry { door_width, shared_wall }
 import ./layout { Layout }
 
-// Rooms that share a sliver of wall are `near` to adjoining.
-pub type Verdict = met | near | far
+// A wish is `allowed` if the right doors would meet it. Rooms that share a sliver of wall are
+// `near` to adjoining.
+pub type Closeness = allowed | near | far
 
 // Whether it would take more than a nudge to a wall for a layout to meet a wish. No layout is
 // far from backing onto, avoiding or overlying, so those never tell two sketches apart.
@@ -19,34 +20,36 @@ pub spec fn is_far_from(layout: Layout, berth: Berth, wish: Wish) -> Bool {
   }
 }
 
-pub spec fn verdict_on(layout: Layout, berth: Berth, wish: Wish) -> Verdict {
-  if walls_allow(layout, berth, wish) { return :met }
+pub spec fn closeness_to(layout: Layout, berth: Berth, wish: Wish) -> Closeness {
+  if walls_allow(layout, berth, wish) { return :allowed }
   if is_far_from(layout, berth, wish) { :far } else { :near }
 }
 
-pub fn judge(layout: Layout, berth: Berth, wish: Wish) -> Verdict {
-  claim result == verdict_on(layout, berth, wish)
+pub fn measure(layout: Layout, berth: Berth, wish: Wish) -> Closeness {
+  claim result == closeness_to(layout, berth, wish)
 
   match wish.want {
     :adjoins(other) => {
       wall = shared_wall(layout.rects[wish.room], layout.rects[other]) else return :far
-      if wall.length() >= door_width { :met } else { :near }
+      if wall.length() >= door_width { :allowed } else { :near }
     }
     :backs_onto(_) | :avoids(_) | :overlies(_) => if wish.has_its_walls(berth, layout) {
-      :met
+      :allowed
     } else {
       :near
     }
-    :faces_water | :faces_dock => if wish.has_its_walls(berth, layout) { :met } else { :far }
+    :faces_water | :faces_dock => if wish.has_its_walls(berth, layout) { :allowed } else { :far }
   }
 }
 
-pub fn are_opposed(a: Verdict, b: Verdict) -> Bool { (a, b) is (:met, :far) | (:far, :met) }
+pub fn are_opposed(a: Closeness, b: Closeness) -> Bool {
+  (a, b) is (:allowed, :far) | (:far, :allowed)
+}
 
-// A room's verdicts on facing the water and the dock, and on adjoining each room.
-pub data Place { water: Verdict, dock: Verdict, walls: List<Verdict> }
+// How close a room is to facing the water and the dock, and to adjoining each room.
+pub data Place { water: Closeness, dock: Closeness, walls: List<Closeness> }
 
-// All of a layout's verdicts, for when they'll be looked up many times.
+// The places of all of a layout's rooms, for when they'll be looked up many times.
 pub type Survey {
   pub readonly rooms: List<Place>,
   pub readonly berth: ProofOnly<Berth>,
@@ -54,11 +57,11 @@ pub type Survey {
 }
   claim @rooms.size == @layout.rects.size
   claim every room, place in @rooms {
-    place.water == verdict_on(@layout, @berth, Wish { room, want: :faces_water })
-      and place.dock == verdict_on(@layout, @berth, Wish { room, want: :faces_dock })
+    place.water == closeness_to(@layout, @berth, Wish { room, want: :faces_water })
+      and place.dock == closeness_to(@layout, @berth, Wish { room, want: :faces_dock })
       and place.walls.size == @rooms.size
       and every other, wall in place.walls {
-        wall == verdict_on(@layout, @berth, Wish { room, want: :adjoins(other) })
+        wall == closeness_to(@layout, @berth, Wish { room, want: :adjoins(other) })
       }
   }
 
@@ -66,9 +69,9 @@ pub fn Survey.new(berth: Berth, layout: Layout) -> Survey {
   claim result.berth == berth and result.layout == layout
 
   rooms = List.filled_by(layout.rects.size, room => Place {
-    water: judge(layout, berth, Wish { room, want: :faces_water }),
-    dock: judge(layout, berth, Wish { room, want: :faces_dock }),
-    walls: List.filled_by(layout.rects.size, other => judge(layout, berth, Wish {
+    water: measure(layout, berth, Wish { room, want: :faces_water }),
+    dock: measure(layout, berth, Wish { room, want: :faces_dock }),
+    walls: List.filled_by(layout.rects.size, other => measure(layout, berth, Wish {
       room,
       want: :adjoins(other),
     })),

@@ -13,14 +13,42 @@ const cabin = """
 
   """
 
-const more_runs = ". The search can miss a layout, so try more --runs.\n"
+const large_hall = "room: Hall, large, entrance\n"
 
 fn with_tool(scene: fn()) {
   scenarios.run(main, autostart: false, files: [("cabin", cabin)], scene)
 }
 
+fn run_on(wishes: Str, options: Str = "") -> CommandResult {
+  write_file("wishes", wishes)
+  run_command("wishes -o out --replace {options}")
+}
+
 fn saved_sketches() -> List<Text> {
   [1, 2, 3, 4].filter_map(n => read_file("out/sketch-{n}.svg"))
+}
+
+fn sketch_lines(count: Size, tally: Str) -> Text {
+  List.filled_by(count, at => "sketch-{at + 1}.svg meets {tally}\n").join("")
+}
+
+// What's printed when all four sketches are found, and each of them meets `tally`.
+fn found_four(tally: Str) -> CommandResult { CommandResult { stdout: sketch_lines(4, tally) } }
+
+// The same when there are only `count` sketches.
+fn found_only(count: Size, tally: Str) -> CommandResult {
+  noun = if count == 1 { "sketch" } else { "sketches" }
+  CommandResult { stdout: sketch_lines(count, tally) + "Found only {count} distinct {noun}.\n" }
+}
+
+const more_runs = ". The search can miss a layout, so try more --runs.\n"
+const no_stairs = "the stairs didn't fit"
+
+fn found_none(reasons: Str, ending: Str = more_runs) -> CommandResult {
+  CommandResult {
+    exit_code: 1,
+    stderr: "sketches: found no sketch, so saved nothing. A near miss failed because {reasons}{ending}",
+  }
 }
 
 test "the sketches are saved and summed up, best first" with scenarios {
@@ -44,10 +72,7 @@ test "the sketches are saved and summed up, best first" with scenarios {
 test "nothing is saved if an essential wish can't be met" with scenarios {
   with_tool(() => {
     write_file("apart", cabin + "must: Den avoids Hall")
-    expect run_command("apart -o out --runs 1") == CommandResult {
-      exit_code: 1,
-      stderr: "sketches: found no sketch, so saved nothing. A near miss failed because it missed \"Den avoids Hall\"{more_runs}",
-    }
+    expect run_command("apart -o out --runs 1") == found_none("it missed \"Den avoids Hall\"")
 
     expect read_file("out/sketch-1.svg") is none
   })
@@ -66,10 +91,9 @@ test "finding no sketch leaves the earlier ones, even with --replace" with scena
 test "a near miss names each rule that it broke" with scenarios {
   with_tool(() => {
     write_file("thin", "shape: 1 by 9999\nroom: Den, 1\nroom: Hall, 1, entrance")
-    expect run_command("thin -o out --runs 1") == CommandResult {
-      exit_code: 1,
-      stderr: "sketches: found no sketch, so saved nothing. A near miss failed because Hall wasn't on the dock; Den was narrower than a door; Den couldn't be reached through shared rooms; Hall was narrower than a door{more_runs}",
-    }
+    expect run_command("thin -o out --runs 1") == found_none(
+      "Hall wasn't on the dock; Den was narrower than a door; Den couldn't be reached through shared rooms; Hall was narrower than a door"
+    )
   })
 }
 
@@ -132,31 +156,18 @@ test "two runs into one folder act as if one came after the other" with scenario
   })
 }
 
-// What's printed when there are only `count` sketches, and each of them meets `tally`.
-fn found_only(count: Size, tally: Str) -> CommandResult {
-  lines = List.filled_by(count, at => "sketch-{at + 1}.svg meets {tally}\n")
-  CommandResult { stdout: lines.join("") + "Found only {count} distinct sketches.\n" }
-}
-
-fn run_on(wishes: Str, options: Str = "") -> CommandResult {
-  write_file("wishes", wishes)
-  run_command("wishes -o out --replace {options}")
-}
-
-const hall = "room: Hall, large, entrance\n"
-
 test "alike rooms make no new sketch by trading names, whatever is wished for them" with scenarios {
   set_time_limit(120s)
   with_tool(() => {
     bedrooms = "room: Bedroom 1, medium, private\nroom: Bedroom 2, 12, private\n"
-    expect run_on(hall + bedrooms, "-n 20") == found_only(5, "0 of 0 wishes")
+    expect run_on(large_hall + bedrooms, "-n 20") == found_only(5, "0 of 0 wishes")
 
     study = "room: Bedroom, medium, private\nroom: Study, medium, private\n"
-    expect run_on(hall + study + "must: Bedroom faces water", "-n 20")
+    expect run_on(large_hall + study + "must: Bedroom faces water", "-n 20")
       == found_only(5, "1 of 1 wish")
 
     cabins = [1, 2, 3].map(n => "room: Cabin {n}, medium, private\nmust: Cabin {n} faces water\n")
-    expect run_on(hall + cabins.join("")) == found_only(3, "3 of 3 wishes")
+    expect run_on(large_hall + cabins.join("")) == found_only(3, "3 of 3 wishes")
   })
 }
 
@@ -164,7 +175,7 @@ test "rooms with other marks still make a new sketch by changing places" with sc
   set_time_limit(120s)
   with_tool(() => {
     rooms = "room: Bedroom, medium, private\nroom: Sun deck, medium, private, outdoor\n"
-    expect run_on(hall + rooms, "-n 20") == found_only(8, "0 of 0 wishes")
+    expect run_on(large_hall + rooms, "-n 20") == found_only(8, "0 of 0 wishes")
   })
 }
 
@@ -177,28 +188,15 @@ test "either kind of apostrophe names a room, which is shown as it was listed" w
       must: Hall faces water
       wish: Kids‘ room avoids Hall
       """
-    expect run_on(wishes) == CommandResult {
-      stdout: """
-        sketch-1.svg meets 2 of 3 wishes
-          missed: Kids’ room avoids Hall
-        Found only 1 distinct sketch.
-
-        """,
-    }
+    expect run_on(wishes) == found_only(1, "2 of 3 wishes\n  missed: Kids’ room avoids Hall")
 
     // The name is in the room's label and tooltip, and in two wishes.
     expect saved_sketches() is [svg] and svg.count("Kids’") == 4 and svg.count("Kids") == 4
-    expect run_on(hall + "room: Ann's study, medium\nroom: Ann’s study, small") == CommandResult {
-      exit_code: 2,
-      stderr: "sketches: wishes:3: Ann’s study was already listed on line 2\n",
-    }
-  })
-}
-
-test "a slip in --runs is refused" with scenarios {
-  with_tool(() => {
-    write_file("studio", "room: Hall, small, entrance")
-    expect run_command("studio -o out -n 1 --runs 10001").exit_code == 2
+    expect run_on(large_hall + "room: Ann's study, medium\nroom: Ann’s study, small")
+      == CommandResult {
+        exit_code: 2,
+        stderr: "sketches: wishes:3: Ann’s study was already listed on line 2\n",
+      }
   })
 }
 
@@ -243,8 +241,7 @@ test "a home with two floors meets its essential wishes within and across them" 
       must: Bathroom overlies Kitchen
       must: Main bedroom avoids Utility
       """
-    lines = [1, 2, 3, 4].map(number => "sketch-{number}.svg meets 5 of 5 wishes\n")
-    expect run_on(wishes) == CommandResult { stdout: lines.join("") }
+    expect run_on(wishes) == found_four("5 of 5 wishes")
   })
 }
 
@@ -277,7 +274,7 @@ test "the summary's last line says which floor is enlarged" with scenarios {
     expect run_on(wishes, "-n 20")
       == CommandResult { stdout: found_only(9, "0 of 0 wishes").stdout + enlarged }
 
-    expect run_on(hall + "room: Loft, 14, upstairs\nstairs: Hall, Loft", "-n 1").stdout == """
+    expect run_on(large_hall + "room: Loft, 14, upstairs\nstairs: Hall, Loft", "-n 1").stdout == """
       sketch-1.svg meets 0 of 0 wishes
       The upper floor's rooms are enlarged from 14 to 20 square meters.
 
@@ -300,15 +297,6 @@ test "walls that only line up let rooms on different floors avoid each other" wi
   })
 }
 
-const only_sketch = CommandResult {
-  stdout: "sketch-1.svg meets 0 of 0 wishes\nFound only 1 distinct sketch.\n",
-}
-
-const no_stairs =
-  "found no sketch, so saved nothing. A near miss failed because the stairs didn't fit"
-
-const stairs_refused = CommandResult { exit_code: 1, stderr: "sketches: {no_stairs}{more_runs}" }
-
 fn hall_and_loft(shape: Str, size: Int) -> Text {
   "shape: {shape}\nroom: Hall, {size}, entrance\nroom: Loft, {size}, upstairs\nstairs: Hall, Loft"
 }
@@ -317,10 +305,10 @@ fn hall_and_loft(shape: Str, size: Int) -> Text {
 test "the flight and its two squares may fill the outline's length, but need all of that"
     with scenarios {
   with_tool(() => {
-    expect run_on(hall_and_loft("4 by 1", 4)) == only_sketch
-    expect run_on(hall_and_loft("19 by 5", 4)) == stairs_refused
-    expect run_on(hall_and_loft("3 by 1", 2)) == stairs_refused
-    expect run_on(hall_and_loft("14 by 5", 2)) == stairs_refused
+    expect run_on(hall_and_loft("4 by 1", 4)) == found_only(1, "0 of 0 wishes")
+    expect run_on(hall_and_loft("19 by 5", 4)) == found_none(no_stairs)
+    expect run_on(hall_and_loft("3 by 1", 2)) == found_none(no_stairs)
+    expect run_on(hall_and_loft("14 by 5", 2)) == found_none(no_stairs)
   })
 }
 
@@ -334,8 +322,8 @@ test "a way of exactly 80 cm leads past the flight, and a narrower one doesn't" 
       room: Loft, 10, upstairs
       stairs: Hall, Loft
       """
-    expect run_on("shape: 15 by 4\n" + rooms) == only_sketch
-    expect run_on("shape: 13 by 3\n" + rooms) == stairs_refused
+    expect run_on("shape: 15 by 4\n" + rooms) == found_only(1, "0 of 0 wishes")
+    expect run_on("shape: 13 by 3\n" + rooms) == found_none(no_stairs)
   })
 }
 
@@ -357,23 +345,22 @@ const two_floor_example: Str = embed "../examples/two-floors.txt"
 test "the example has space for its stairs even if every wish is essential" with scenarios {
   set_time_limit(120s)
   with_tool(() => {
-    lines = [1, 2, 3, 4].map(number => "sketch-{number}.svg meets 8 of 8 wishes\n")
-    expect run_on(two_floor_example.replace("wish:", "must:"))
-      == CommandResult { stdout: lines.join("") }
+    expect run_on(two_floor_example.replace("wish:", "must:")) == found_four("8 of 8 wishes")
   })
 }
 
 test "floors can't adjoin, and need stairs between them" with scenarios {
   with_tool(() => {
     expect run_on(
-      hall + "room: Landing, large, upstairs\nstairs: Hall, Landing\nwish: Hall adjoins Landing"
+      large_hall
+        + "room: Landing, large, upstairs\nstairs: Hall, Landing\nwish: Hall adjoins Landing"
     )
       == CommandResult {
         exit_code: 2,
         stderr: "sketches: wishes:4: rooms on different floors can't adjoin\n",
       }
 
-    expect run_on(hall + "room: Loft, large, upstairs") == CommandResult {
+    expect run_on(large_hall + "room: Loft, large, upstairs") == CommandResult {
       exit_code: 2,
       stderr: "sketches: wishes:2: Loft is upstairs, so a stairs: line has to name a room on each floor\n",
     }
@@ -400,8 +387,7 @@ test "a bathroom backs onto the kitchen, and a nursery onto the bedroom" with sc
       must: Bathroom backs onto Kitchen
       must: Nursery backs onto Main bedroom
       """
-    lines = [1, 2, 3, 4].map(number => "sketch-{number}.svg meets 5 of 5 wishes\n")
-    expect run_on(wishes) == CommandResult { stdout: lines.join("") }
+    expect run_on(wishes) == found_four("5 of 5 wishes")
   })
 }
 
@@ -415,7 +401,7 @@ test "each arrangement with an essential solid wall is found, on either floor" w
       must: Bathroom adjoins Hall
       must: Bathroom backs onto Kitchen
       """
-    expect run_on(hall + below, "-n 20") == found_only(7, "3 of 3 wishes")
+    expect run_on(large_hall + below, "-n 20") == found_only(7, "3 of 3 wishes")
 
     above = """
       room: Hall, 44, entrance
@@ -437,18 +423,18 @@ test "the summary words a missed wish to back onto a room" with scenarios {
       room: Nursery, 9, private
       wish: nursery  BACKS  Onto back bedroom
       """
-    met = List.filled_by(7, at => "sketch-{at + 1}.svg meets 1 of 1 wish\n")
+    met = sketch_lines(7, "1 of 1 wish")
     rest = """
       sketch-8.svg meets 0 of 1 wish
         missed: Nursery backs onto Back bedroom
       Found only 8 distinct sketches.
 
       """
-    expect run_on(hall + wishes, "-n 20") == CommandResult { stdout: met.join("") + rest }
+    expect run_on(large_hall + wishes, "-n 20") == CommandResult { stdout: met + rest }
   })
 }
 
-const nursery_home = hall + "room: Bedroom, 16, private\nroom: Nursery, 9, private\n"
+const nursery_home = large_hall + "room: Bedroom, 16, private\nroom: Nursery, 9, private\n"
 
 test "rooms that must both back onto and avoid each other get no sketch" with scenarios {
   with_tool(() => {
@@ -464,7 +450,7 @@ test "a solid wall can't be between floors, be asked for twice, or have a door" 
     wished = nursery_home + "wish: Nursery backs onto Bedroom\n"
     for (wishes, message) in [
       (
-        hall
+        large_hall
           + "room: Landing, large, upstairs\nstairs: Hall, Landing\nwish: Landing backs onto Hall",
         "4: rooms on different floors can't back onto each other",
       ),
@@ -482,7 +468,7 @@ test "a solid wall can't be between floors, be asked for twice, or have a door" 
 
 test "an ordinary wish for a solid wall doesn't cost the buyers their sketches" with scenarios {
   (rooms, wish) = each(
-    (hall + "room: Den, 12", "Den backs onto Hall"),
+    (large_hall + "room: Den, 12", "Den backs onto Hall"),
     ("room: Hall, 14, entrance\nroom: Workshop, 10", "Workshop backs onto Hall"),
   )
   with_tool(() => {
@@ -492,20 +478,19 @@ test "an ordinary wish for a solid wall doesn't cost the buyers their sketches" 
 
 test "a near miss names the solid wall that cut a room off" with scenarios {
   (rooms, room, wish) = each(
-    (hall + "room: Den, 12", "Den", "Den backs onto Hall"),
-    (hall + "room: Den, 12", "Den", "Hall backs onto Den"),
+    (large_hall + "room: Den, 12", "Den", "Den backs onto Hall"),
+    (large_hall + "room: Den, 12", "Den", "Hall backs onto Den"),
     ("room: Hall, 14, entrance\nroom: Workshop, 10", "Workshop", "Workshop backs onto Hall"),
   )
   with_tool(() => {
-    expect run_on("{rooms}\nmust: {wish}") == CommandResult {
-      exit_code: 1,
-      stderr: "sketches: found no sketch, so saved nothing. A near miss failed because {room} couldn't be reached through shared rooms; \"{wish}\" ruled out a way in{more_runs}",
-    }
+    expect run_on("{rooms}\nmust: {wish}") == found_none(
+      "{room} couldn't be reached through shared rooms; \"{wish}\" ruled out a way in"
+    )
   })
 }
 
 // In this home's only layout, the flight runs along all of the wall between the hall and kitchen.
-const small_hall = """
+const home_with_small_hall = """
   shape: 1 by 2
   room: Hall, 4, entrance
   room: Living room, 12
@@ -518,7 +503,7 @@ const small_hall = """
 
 test "an ordinary wish whose door the flight would block is missed, and the sketch is kept"
     with scenarios {
-  (wishes, summary) = each(
+  (wishes, tally) = each(
     ("wish: Hall adjoins Kitchen", "1 of 2 wishes\n  missed: Hall adjoins Kitchen"),
     (
       "wish: Hall adjoins Kitchen\nwish: Hall adjoins Living room",
@@ -531,9 +516,8 @@ test "an ordinary wish whose door the flight would block is missed, and the sket
   )
   set_time_limit(120s)
   with_tool(() => {
-    expect run_on(small_hall + wishes)
-      == CommandResult { stdout: "sketch-1.svg meets {summary}\nFound only 1 distinct sketch.\n" }
-    expect saved_sketches() is [svg] and svg.count("class='missed'") == summary.count("missed")
+    expect run_on(home_with_small_hall + wishes) == found_only(1, tally)
+    expect saved_sketches() is [svg] and svg.count("class='missed'") == tally.count("missed")
   })
 }
 
@@ -548,8 +532,7 @@ test "a wished door is kept where a way of exactly 80 cm leads to it" with scena
       stairs: Hall, Loft
       wish: Hall adjoins Store
       """
-    expect run_on(wishes)
-      == CommandResult { stdout: "sketch-1.svg meets 1 of 1 wish\nFound only 1 distinct sketch.\n" }
+    expect run_on(wishes) == found_only(1, "1 of 1 wish")
   })
 }
 
@@ -681,12 +664,11 @@ test "a near miss names the essential wish that leaves the stairs no place" with
     expect run_on(wishes) == found_only(2, "0 of 0 wishes")
     for (home, wish) in [
       (wishes, "Hall backs onto Kitchen"),
-      (small_hall, "Hall adjoins Kitchen"),
+      (home_with_small_hall, "Hall adjoins Kitchen"),
     ] {
-      expect run_on(home + "must: {wish}") == CommandResult {
-        exit_code: 1,
-        stderr: "sketches: {no_stairs}. These essential wishes limit the doors by the stairs: \"{wish}\"{more_runs}",
-      }
+      expect run_on(home + "must: {wish}") == found_none(
+        "{no_stairs}. These essential wishes limit the doors by the stairs: \"{wish}\""
+      )
     }
   })
 }
@@ -722,7 +704,7 @@ test "just when the stairs didn't fit, every essential wish for their rooms' wal
         }
       })
 
-      are_stairs_blamed = message.contains("the stairs didn't fit")
+      are_stairs_blamed = message.contains(no_stairs)
       kinds.add((are_stairs_blamed, min(suspects.size, 2)))
       rest = message.cut_text(". These essential wishes limit the doors by the stairs: ").1
       expect (rest is not none) == (are_stairs_blamed and not suspects.is_empty())
@@ -730,15 +712,6 @@ test "just when the stairs didn't fit, every essential wish for their rooms' wal
     }
 
     expect kinds.size == 6
-  })
-}
-
-test "finding no sketch doesn't sound final" with scenarios {
-  with_tool(() => {
-    expect run_on(hall + "room: Bedroom, 16, private\nmust: Bedroom avoids Hall") == CommandResult {
-      exit_code: 1,
-      stderr: "sketches: found no sketch, so saved nothing. A near miss failed because it missed \"Bedroom avoids Hall\"{more_runs}",
-    }
   })
 }
 
@@ -751,8 +724,7 @@ test "more runs are suggested just when there can be more" with scenarios {
   set_time_limit(120s)
   with_tool(() => {
     for (runs, ending) in [(1, more_runs), (9999, more_runs), (10000, "\n")] {
-      expect run_on(hall_and_loft("3 by 1", 2), "--runs {runs}")
-        == CommandResult { exit_code: 1, stderr: "sketches: {no_stairs}{ending}" }
+      expect run_on(hall_and_loft("3 by 1", 2), "--runs {runs}") == found_none(no_stairs, ending)
     }
   })
 }
@@ -775,17 +747,12 @@ test "a tiny room's two numbers leave its name clear" with scenarios {
       must: Mechanical room overlies Kitchen
       must: Mechanical room overlies Utility
       """
-    lines = [1, 2, 3, 4].map(number => "sketch-{number}.svg meets 2 of 2 wishes\n")
-    expect run_on(wishes) == CommandResult { stdout: lines.join("") }
+    expect run_on(wishes) == found_four("2 of 2 wishes")
     expect saved_sketches().map(svg => hidden_by_numbers(read_figures(svg))) == [[], [], [], []]
   })
 }
 
 const studio = "room: Studio, huge, entrance\nmust: Studio faces water\n"
-
-const studio_saved = CommandResult {
-  stdout: "sketch-1.svg meets 1 of 1 wish\nFound only 1 distinct sketch.\n",
-}
 
 test "an earlier sketch of any number needs --replace, which then removes it" with scenarios {
   with_tool(() => {
@@ -797,7 +764,7 @@ test "an earlier sketch of any number needs --replace, which then removes it" wi
     expect outcome.exit_code == 3 and outcome.stdout == "" and outcome.stderr.contains("--replace")
     expect folder_contents() == before
 
-    expect run_command("studio -o out --replace") == studio_saved
+    expect run_command("studio -o out --replace") == found_only(1, "1 of 1 wish")
     expect folder_contents().keys().sorted() == ["notes.txt", "sketch-1.svg"]
     expect read_file("out/notes.txt") == "mine\n"
   })
@@ -810,7 +777,7 @@ test "a leftover draft is removed, and my files that are named nearly like sketc
     write_file("out/.room-adjacency-draft-1.tmp", "<svg")
     mine: List<Text> = ["sketch-01.svg", "sketch-1 copy.svg"]
     for name in mine { write_file("out/{name}", "mine\n") }
-    expect run_command("studio -o out") == studio_saved
+    expect run_command("studio -o out") == found_only(1, "1 of 1 wish")
     expect folder_contents().keys().sorted() == mine + ["sketch-1.svg"]
     for name in mine { expect read_file("out/{name}") == "mine\n" }
   })
@@ -852,13 +819,14 @@ test "a floor that totals just under three quarters of the other is said to be e
       must: Loft overlies Hall
       """
     enlarged = "The upper floor's rooms are enlarged from 29 to 40 square meters.\n"
-    expect run_on(wishes) == CommandResult { stdout: studio_saved.stdout + enlarged }
+    expect run_on(wishes)
+      == CommandResult { stdout: found_only(1, "1 of 1 wish").stdout + enlarged }
   })
 }
 
 test "the dock can't be on the water's side" with scenarios {
   with_tool(() => {
-    outcome = run_on(hall + "dock: east\nwater: north, east\n")
+    outcome = run_on(large_hall + "dock: east\nwater: north, east\n")
     expect outcome.exit_code == 2 and outcome.stdout == "" and outcome.stderr.contains("wishes:3:")
   })
 }

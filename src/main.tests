@@ -1,12 +1,10 @@
 // These tests run the real main on a simulated machine.
 import random
-import server/scenarios {
-  CommandResult, check_concurrent, main_host, read_file, run_command, write_file,
-}
+import server/scenarios { CommandResult, read_file, run_command, write_file }
 import ./meetings { Meeting, random_solid_wall_meeting }
 import ./picture { hidden_by_numbers, read_figures }
 
-const cabin = """
+pub const cabin = """
   room: Hall, small, entrance
   room: Den, medium
   wish: Den faces dock
@@ -15,7 +13,7 @@ const cabin = """
 
 const large_hall = "room: Hall, large, entrance\n"
 
-fn with_tool(scene: fn()) {
+pub fn with_tool(scene: fn()) {
   scenarios.run(main, autostart: false, files: [("cabin", cabin)], scene)
 }
 
@@ -24,7 +22,7 @@ fn run_on(wishes: Str, options: Str = "") -> CommandResult {
   run_command("wishes -o out --replace {options}")
 }
 
-fn saved_sketches() -> List<Text> {
+pub fn saved_sketches() -> List<Text> {
   [1, 2, 3, 4].filter_map(n => read_file("out/sketch-{n}.svg"))
 }
 
@@ -36,7 +34,7 @@ fn sketch_lines(count: Size, tally: Str) -> Text {
 fn found_four(tally: Str) -> CommandResult { CommandResult { stdout: sketch_lines(4, tally) } }
 
 // The same when there are only `count` sketches.
-fn found_only(count: Size, tally: Str) -> CommandResult {
+pub fn found_only(count: Size, tally: Str) -> CommandResult {
   noun = if count == 1 { "sketch" } else { "sketches" }
   CommandResult { stdout: sketch_lines(count, tally) + "Found only {count} distinct {noun}.\n" }
 }
@@ -78,16 +76,6 @@ test "nothing is saved if an essential wish can't be met" with scenarios {
   })
 }
 
-test "finding no sketch leaves the earlier ones, even with --replace" with scenarios {
-  with_tool(() => {
-    expect run_command("cabin -o out --runs 1").exit_code == 0
-    earlier = saved_sketches()
-    write_file("apart", cabin + "must: Den avoids Hall")
-    expect run_command("apart -o out --runs 1 --replace").exit_code == 1
-    expect earlier.size == 2 and saved_sketches() == earlier
-  })
-}
-
 test "a near miss names each rule that it broke" with scenarios {
   with_tool(() => {
     write_file("thin", "shape: 1 by 9999\nroom: Den, 1\nroom: Hall, 1, entrance")
@@ -122,37 +110,6 @@ test "bad input exits with 2, and a failed save with 3" with scenarios {
     expect run_command("empty -o out").stderr.starts_with("sketches: empty: one room has to be")
     expect run_command("cabin -o out -n 0").exit_code == 2
     expect run_command("cabin -o typo --runs 1").exit_code == 3
-  })
-}
-
-test "earlier sketches are kept unless they're to be replaced, and then none is left"
-    with scenarios {
-  with_tool(() => {
-    expect run_command("cabin -o out --runs 1").exit_code == 0
-    others = ["notes.txt", "sketch-2 copy.svg", "sketch-1.png", "sketch-final.svg"]
-    for name in others { write_file("out/{name}", "mine") }
-    earlier = read_file("out/sketch-1.svg")
-
-    write_file("firm", cabin.replace("wish:", "title: Firm\nmust:"))
-    expect run_command("firm -o out --runs 1") == CommandResult {
-      exit_code: 3,
-      stderr: "sketches: out already has sketches. Pass --replace to discard them\n",
-    }
-
-    expect read_file("out/sketch-1.svg") == earlier
-
-    expect run_command("firm -o out --runs 1 --replace").exit_code == 0
-    expect read_file("out/sketch-1.svg") is some(svg) and svg.contains("Firm")
-    expect read_file("out/sketch-2.svg") is none
-    for name in others { expect read_file("out/{name}") == "mine" }
-  })
-}
-
-test "two runs into one folder act as if one came after the other" with scenarios {
-  second = each("studio -o out --runs 1 -n 1", "studio -o out --runs 1 -n 1 --replace")
-  with_tool(() => {
-    write_file("studio", "room: Studio, huge, entrance")
-    check_concurrent("cabin -o out --runs 1 -n 2", second)
   })
 }
 
@@ -536,119 +493,6 @@ test "a wished door is kept where a way of exactly 80 cm leads to it" with scena
   })
 }
 
-test "a full disk leaves the earlier sketches, even with --replace" with scenarios {
-  with_tool(() => {
-    expect run_command("cabin -o out --runs 1").exit_code == 0
-    earlier = saved_sketches()
-    main_host().edit_disk(disk => disk.max_file_size = 2048)
-    expect run_command("cabin -o out --runs 1 --replace")
-      == CommandResult { exit_code: 3, stderr: "sketches: \"out/sketch-1.svg\": it's too large\n" }
-
-    expect earlier.size == 2 and saved_sketches() == earlier
-  })
-}
-
-// Every file in the folder, hidden or not, with what it holds.
-fn folder_contents() -> Map<Text, List<u8>> {
-  var contents = Map<Text, List<u8>>()
-  main_host().edit_disk(
-    disk => for path, bytes in disk.files {
-      if path.strip_prefix("out/") is some(name) { contents[name] = bytes }
-    }
-  )
-
-  contents
-}
-
-const replacing = "cabin -o out --runs 1 --replace"
-
-// Fills the folder with other files and `count` sketches. Returns what it holds, and what it would
-// once they'd been replaced.
-fn before_and_after(count: Size) -> (Map<Text, List<u8>>, Map<Text, List<u8>>) {
-  for name in ["notes.txt", ".sketch-1.svg", "sketch-1.svg.tmp", "sketch-1.svg.new"] {
-    write_file("out/{name}", "mine")
-  }
-
-  expect run_command(replacing).exit_code == 0
-  after = folder_contents()
-  main_host()
-    .edit_disk(disk => disk.files.retain((path, _) => not is_like_sketch(path.trim_prefix("out/"))))
-  for number in 1..=count { write_file("out/sketch-{number}.svg", "earlier") }
-  (folder_contents(), after)
-}
-
-fn is_like_sketch(name: Str) -> Bool { name.starts_with("sketch-") and name.ends_with(".svg") }
-
-test "however little space there is, I get all of the new sketches or keep the folder as it was"
-    with scenarios {
-  with_tool(() => {
-    (before, after) = before_and_after(each(0, 3))
-    (space, needed) = (each(0..=8), after.values().sum(bytes => bytes.size))
-    main_host().edit_disk(disk => disk.free_bytes = needed * space / 7)
-    exit_code = run_command(replacing).exit_code
-    expect (exit_code, folder_contents() == before, folder_contents() == after)
-      == if space >= 7 { (0, false, true) } else { (3, true, false) }
-  })
-}
-
-test "whichever change to the disk fails, the folder is as it was unless I'm told what's gone"
-    with scenarios {
-  set_time_limit(120s)
-  with_tool(() => {
-    (before, after) = before_and_after(each(0, 1, 3))
-    failing = each(0..30)
-    main_host().edit_disk(disk => disk.failing_changes = [failing])
-    outcome = run_command(replacing)
-    now = folder_contents()
-    if outcome.exit_code == 0 {
-      expect now == after
-      return
-    }
-
-    is_any_gone = before.any((name, bytes) => now.get(name) != bytes)
-    expect outcome.exit_code == 3 and failing < 29
-    expect outcome.stderr.contains("earlier sketches are gone") == is_any_gone
-    expect is_any_gone or now == before
-    expect outcome.stderr.contains("Some of")
-      == (is_any_gone and now.values().has(copy "earlier".bytes))
-  })
-}
-
-test "a run that's cut off leaves one run's whole sketches and my files, and the next one works"
-    with scenarios {
-  set_time_limit(120s)
-  with_tool(() => {
-    (before, after) = before_and_after(3)
-    outcome = simulate(() => run_command(replacing))
-    now = folder_contents()
-    expect [before, after].any(run => {
-      now.all((name, bytes) => not is_like_sketch(name) or run.get(name) == bytes)
-    })
-
-    expect before.all((name, bytes) => is_like_sketch(name) or now.get(name) == bytes)
-
-    // Unless I'm told otherwise, one run's sketches are all on the disk, under whatever names.
-    expect outcome.stderr.contains("earlier sketches are gone")
-      or before.all((name, bytes) => now.get(name) == bytes)
-      or after.values().all(bytes => now.values().has(bytes))
-
-    expect run_command(replacing).exit_code == 0 and folder_contents() == after
-  })
-}
-
-// A Mac's disk takes Sketch-2.svg for sketch-2.svg.
-test "something of mine that's in a sketch's way stops the run before any sketch is gone"
-    with scenarios {
-  obstacle = each("Sketch-2.svg", "sketch-2.svg/notes.txt", "sketch-9.svg/notes.txt")
-  with_tool(() => {
-    main_host().edit_disk(disk => disk.ignores_case = true)
-    write_file("out/sketch-1.svg", "earlier")
-    write_file("out/{obstacle}", "mine")
-    before = folder_contents()
-    expect run_command(replacing).exit_code == 3 and folder_contents() == before
-  })
-}
-
 test "a near miss names the essential wish that leaves the stairs no place" with scenarios {
   set_time_limit(120s)
   with_tool(() => {
@@ -749,37 +593,6 @@ test "a tiny room's two numbers leave its name clear" with scenarios {
       """
     expect run_on(wishes) == found_four("2 of 2 wishes")
     expect saved_sketches().map(svg => hidden_by_numbers(read_figures(svg))) == [[], [], [], []]
-  })
-}
-
-const studio = "room: Studio, huge, entrance\nmust: Studio faces water\n"
-
-test "an earlier sketch of any number needs --replace, which then removes it" with scenarios {
-  with_tool(() => {
-    write_file("studio", studio)
-    write_file("out/sketch-3.svg", "earlier\n")
-    write_file("out/notes.txt", "mine\n")
-    before = folder_contents()
-    outcome = run_command("studio -o out")
-    expect outcome.exit_code == 3 and outcome.stdout == "" and outcome.stderr.contains("--replace")
-    expect folder_contents() == before
-
-    expect run_command("studio -o out --replace") == found_only(1, "1 of 1 wish")
-    expect folder_contents().keys().sorted() == ["notes.txt", "sketch-1.svg"]
-    expect read_file("out/notes.txt") == "mine\n"
-  })
-}
-
-test "a leftover draft is removed, and my files that are named nearly like sketches aren't"
-    with scenarios {
-  with_tool(() => {
-    write_file("studio", studio)
-    write_file("out/.room-adjacency-draft-1.tmp", "<svg")
-    mine: List<Text> = ["sketch-01.svg", "sketch-1 copy.svg"]
-    for name in mine { write_file("out/{name}", "mine\n") }
-    expect run_command("studio -o out") == found_only(1, "1 of 1 wish")
-    expect folder_contents().keys().sorted() == mine + ["sketch-1.svg"]
-    for name in mine { expect read_file("out/{name}") == "mine\n" }
   })
 }
 

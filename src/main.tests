@@ -1,7 +1,5 @@
 // These tests run the real main on a simulated machine.
-import random
 import server/scenarios { CommandResult, read_file, run_command, write_file }
-import ./meetings { Meeting, random_solid_wall_meeting }
 import ./picture { hidden_by_numbers, read_figures }
 
 pub const cabin = """
@@ -11,13 +9,31 @@ pub const cabin = """
 
   """
 
-const large_hall = "room: Hall, large, entrance\n"
+pub const large_hall = "room: Hall, large, entrance\n"
+
+const nursery_home = large_hall + "room: Bedroom, 16, private\nroom: Nursery, 9, private\n"
+
+pub fn hall_and_loft(shape: Str, size: Int) -> Text {
+  "shape: {shape}\nroom: Hall, {size}, entrance\nroom: Loft, {size}, upstairs\nstairs: Hall, Loft"
+}
+
+// In this home's only layout, the flight runs along all of the wall between the hall and kitchen.
+pub const home_with_small_hall = """
+  shape: 1 by 2
+  room: Hall, 4, entrance
+  room: Living room, 12
+  room: Kitchen, 14
+  room: Loft, 30, upstairs
+  stairs: Hall, Loft
+  must: Living room faces dock
+
+  """
 
 pub fn with_tool(scene: fn()) {
   scenarios.run(main, autostart: false, files: [("cabin", cabin)], scene)
 }
 
-fn run_on(wishes: Str, options: Str = "") -> CommandResult {
+pub fn run_on(wishes: Str, options: Str = "") -> CommandResult {
   write_file("wishes", wishes)
   run_command("wishes -o out --replace {options}")
 }
@@ -26,7 +42,7 @@ pub fn saved_sketches() -> List<Text> {
   [1, 2, 3, 4].filter_map(n => read_file("out/sketch-{n}.svg"))
 }
 
-fn sketch_lines(count: Size, tally: Str) -> Text {
+pub fn sketch_lines(count: Size, tally: Str) -> Text {
   List.filled_by(count, at => "sketch-{at + 1}.svg meets {tally}\n").join("")
 }
 
@@ -39,50 +55,14 @@ pub fn found_only(count: Size, tally: Str) -> CommandResult {
   CommandResult { stdout: sketch_lines(count, tally) + "Found only {count} distinct {noun}.\n" }
 }
 
-const more_runs = ". The search can miss a layout, so try more --runs.\n"
-const no_stairs = "the stairs didn't fit"
+pub const more_runs = ". The search can miss a layout, so try more --runs.\n"
+pub const no_stairs = "the stairs didn't fit"
 
-fn found_none(reasons: Str, ending: Str = more_runs) -> CommandResult {
+pub fn found_none(reasons: Str, ending: Str = more_runs) -> CommandResult {
   CommandResult {
     exit_code: 1,
     stderr: "sketches: found no sketch, so saved nothing. A near miss failed because {reasons}{ending}",
   }
-}
-
-test "the sketches are saved and summed up, best first" with scenarios {
-  with_tool(() => {
-    expect run_command("cabin -o out --runs 1") == CommandResult {
-      stdout: """
-        sketch-1.svg meets 1 of 1 wish
-        sketch-2.svg meets 0 of 1 wish
-          missed: Den faces the dock
-        Found only 2 distinct sketches.
-
-        """,
-    }
-
-    expect read_file("out/sketch-1.svg") is some(svg) and svg.contains("Sketch 1 meets 1 of 1")
-    expect read_file("out/sketch-2.svg") is some(svg) and svg.contains("Sketch 2 meets 0 of 1")
-    expect read_file("out/sketch-3.svg") is none
-  })
-}
-
-test "nothing is saved if an essential wish can't be met" with scenarios {
-  with_tool(() => {
-    write_file("apart", cabin + "must: Den avoids Hall")
-    expect run_command("apart -o out --runs 1") == found_none("it missed \"Den avoids Hall\"")
-
-    expect read_file("out/sketch-1.svg") is none
-  })
-}
-
-test "a near miss names each rule that it broke" with scenarios {
-  with_tool(() => {
-    write_file("thin", "shape: 1 by 9999\nroom: Den, 1\nroom: Hall, 1, entrance")
-    expect run_command("thin -o out --runs 1") == found_none(
-      "Hall wasn't on the dock; Den was narrower than a door; Den couldn't be reached through shared rooms; Hall was narrower than a door"
-    )
-  })
 }
 
 // So small a home has few best layouts, so two seeds may well find the same one.
@@ -217,28 +197,6 @@ test "a room with the stairs is alike to no other" with scenarios {
   })
 }
 
-test "the summary's last line says which floor is enlarged" with scenarios {
-  set_time_limit(120s)
-  with_tool(() => {
-    wishes = """
-      room: Hall, huge, entrance
-      room: Landing, large, upstairs
-      room: Bedroom 1, medium, private, upstairs
-      room: Bedroom 2, medium, private, upstairs
-      stairs: Hall, Landing
-      """
-    enlarged = "The lower floor's rooms are enlarged from 30 to 44 square meters.\n"
-    expect run_on(wishes, "-n 20")
-      == CommandResult { stdout: found_only(9, "0 of 0 wishes").stdout + enlarged }
-
-    expect run_on(large_hall + "room: Loft, 14, upstairs\nstairs: Hall, Loft", "-n 1").stdout == """
-      sketch-1.svg meets 0 of 0 wishes
-      The upper floor's rooms are enlarged from 14 to 20 square meters.
-
-      """
-  })
-}
-
 test "walls that only line up let rooms on different floors avoid each other" with scenarios {
   with_tool(() => {
     wishes = """
@@ -252,10 +210,6 @@ test "walls that only line up let rooms on different floors avoid each other" wi
       """
     expect run_on(wishes) == found_only(2, "2 of 2 wishes")
   })
-}
-
-fn hall_and_loft(shape: Str, size: Int) -> Text {
-  "shape: {shape}\nroom: Hall, {size}, entrance\nroom: Loft, {size}, upstairs\nstairs: Hall, Loft"
 }
 
 // The outlines are 400, 380, 240 and 230 cm long.
@@ -372,27 +326,6 @@ test "each arrangement with an essential solid wall is found, on either floor" w
   })
 }
 
-test "the summary words a missed wish to back onto a room" with scenarios {
-  set_time_limit(120s)
-  with_tool(() => {
-    wishes = """
-      room: Back bedroom, 16, private
-      room: Nursery, 9, private
-      wish: nursery  BACKS  Onto back bedroom
-      """
-    met = sketch_lines(7, "1 of 1 wish")
-    rest = """
-      sketch-8.svg meets 0 of 1 wish
-        missed: Nursery backs onto Back bedroom
-      Found only 8 distinct sketches.
-
-      """
-    expect run_on(large_hall + wishes, "-n 20") == CommandResult { stdout: met + rest }
-  })
-}
-
-const nursery_home = large_hall + "room: Bedroom, 16, private\nroom: Nursery, 9, private\n"
-
 test "rooms that must both back onto and avoid each other get no sketch" with scenarios {
   with_tool(() => {
     wishes = "must: Nursery backs onto Bedroom\nmust: Nursery avoids Bedroom"
@@ -433,31 +366,6 @@ test "an ordinary wish for a solid wall doesn't cost the buyers their sketches" 
   })
 }
 
-test "a near miss names the solid wall that cut a room off" with scenarios {
-  (rooms, room, wish) = each(
-    (large_hall + "room: Den, 12", "Den", "Den backs onto Hall"),
-    (large_hall + "room: Den, 12", "Den", "Hall backs onto Den"),
-    ("room: Hall, 14, entrance\nroom: Workshop, 10", "Workshop", "Workshop backs onto Hall"),
-  )
-  with_tool(() => {
-    expect run_on("{rooms}\nmust: {wish}") == found_none(
-      "{room} couldn't be reached through shared rooms; \"{wish}\" ruled out a way in"
-    )
-  })
-}
-
-// In this home's only layout, the flight runs along all of the wall between the hall and kitchen.
-const home_with_small_hall = """
-  shape: 1 by 2
-  room: Hall, 4, entrance
-  room: Living room, 12
-  room: Kitchen, 14
-  room: Loft, 30, upstairs
-  stairs: Hall, Loft
-  must: Living room faces dock
-
-  """
-
 test "an ordinary wish whose door the flight would block is missed, and the sketch is kept"
     with scenarios {
   (wishes, tally) = each(
@@ -493,86 +401,6 @@ test "a wished door is kept where a way of exactly 80 cm leads to it" with scena
   })
 }
 
-test "a near miss names the essential wish that leaves the stairs no place" with scenarios {
-  set_time_limit(120s)
-  with_tool(() => {
-    wishes = """
-      shape: 1 by 2
-      room: Hall, 4, entrance
-      room: Kitchen, 20
-      room: Living room, 6
-      room: Loft, 30, upstairs
-      stairs: Hall, Loft
-
-      """
-    expect run_on(wishes) == found_only(2, "0 of 0 wishes")
-    for (home, wish) in [
-      (wishes, "Hall backs onto Kitchen"),
-      (home_with_small_hall, "Hall adjoins Kitchen"),
-    ] {
-      expect run_on(home + "must: {wish}") == found_none(
-        "{no_stairs}. These essential wishes limit the doors by the stairs: \"{wish}\""
-      )
-    }
-  })
-}
-
-// Generated meetings that get no sketch, each with its message. Their rooms are small, and their
-// wishes often essential, so that they fail in every way.
-fn refusals() -> List<(Meeting, Text)> {
-  var rng = random.new(1), refused = List<(Meeting, Text)>()
-  while refused.size < 40 {
-    var meeting = random_solid_wall_meeting(edit rng)
-    for edit room in meeting.rooms { room.size = rng.between(1, 5) }
-    for edit request in meeting.requests { request.is_essential = rng.chance(0.5) }
-    outcome = run_on(meeting.text(), "--runs 1 -n 1")
-    if outcome.exit_code == 1 { refused.push((meeting, outcome.stderr)) }
-  }
-
-  refused
-}
-
-test "just when the stairs didn't fit, every essential wish for their rooms' walls is listed"
-    with scenarios {
-  set_time_limit(120s)
-  with_tool(() => {
-    var kinds = Set<(Bool, Int)>()
-    for (meeting, message) in refusals() {
-      suspects = meeting.requests.filter_map(request => {
-        :adjoins(other) | :backs_onto(other) = request.ask else return none
-        is_by_stairs = meeting.stairs.has(request.room) or meeting.stairs.has(other)
-        if request.is_essential and is_by_stairs {
-          "\"{meeting.words_for(request)}\""
-        } else {
-          none
-        }
-      })
-
-      are_stairs_blamed = message.contains(no_stairs)
-      kinds.add((are_stairs_blamed, min(suspects.size, 2)))
-      rest = message.cut_text(". These essential wishes limit the doors by the stairs: ").1
-      expect (rest is not none) == (are_stairs_blamed and not suspects.is_empty())
-      if rest is some(list) { expect list == suspects.join(", ") + more_runs }
-    }
-
-    expect kinds.size == 6
-  })
-}
-
-test "whatever a near miss's flaws, the message ends by suggesting more runs" with scenarios {
-  set_time_limit(120s)
-  with_tool(() => for (_, message) in refusals() { expect message.ends_with(more_runs) })
-}
-
-test "more runs are suggested just when there can be more" with scenarios {
-  set_time_limit(120s)
-  with_tool(() => {
-    for (runs, ending) in [(1, more_runs), (9999, more_runs), (10000, "\n")] {
-      expect run_on(hall_and_loft("3 by 1", 2), "--runs {runs}") == found_none(no_stairs, ending)
-    }
-  })
-}
-
 test "a tiny room's two numbers leave its name clear" with scenarios {
   set_time_limit(120s)
   with_tool(() => {
@@ -593,47 +421,6 @@ test "a tiny room's two numbers leave its name clear" with scenarios {
       """
     expect run_on(wishes) == found_four("2 of 2 wishes")
     expect saved_sketches().map(svg => hidden_by_numbers(read_figures(svg))) == [[], [], [], []]
-  })
-}
-
-test "pasted wishes may come before their rooms, and are summed up in the usual words"
-    with scenarios {
-  with_tool(() => {
-    wishes = """
-      # Pasted from an email
-      wish: hall faces open water
-      wish: Bedroom faces the dock
-
-      dock: west
-      room: Hall, medium, entrance
-      room: Bedroom, 12, private
-
-      """
-    expect run_on(wishes.replace("\n", "\r\n")) == CommandResult {
-      stdout: """
-        sketch-1.svg meets 2 of 2 wishes
-        sketch-2.svg meets 0 of 2 wishes
-          missed: Hall faces the water
-          missed: Bedroom faces the dock
-        Found only 2 distinct sketches.
-
-        """,
-    }
-  })
-}
-
-test "a floor that totals just under three quarters of the other is said to be enlarged"
-    with scenarios {
-  with_tool(() => {
-    wishes = """
-      room: Hall, 40, entrance
-      room: Loft, 29, upstairs
-      stairs: Loft, Hall
-      must: Loft overlies Hall
-      """
-    enlarged = "The upper floor's rooms are enlarged from 29 to 40 square meters.\n"
-    expect run_on(wishes)
-      == CommandResult { stdout: found_only(1, "1 of 1 wish").stdout + enlarged }
   })
 }
 

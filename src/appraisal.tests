@@ -1,10 +1,10 @@
 import random
 import ./brief { Want }
 import ./samples {
-  bathroom, bedroom, deck, four_rooms, hall, kitchen, landing, quarters, stacked, two_floors,
+  bathroom, bedroom, deck, four_rooms, hall, kitchen, landing, quarters, random_layout, stacked,
+  two_floors,
 }
 import ./sketch { Sketch }
-import ./slicing { Slicing, outline_for }
 
 fn appraise(brief: Brief, layout: Layout) -> Appraisal {
   (rooms, free) = appraise_rooms(brief, layout)
@@ -65,7 +65,7 @@ test "the faults are exactly the flaws that a sketch is refused for" (seed: u32)
     Wish { room: kitchen, want: :adjoins(deck), is_essential: true },
   ])
   for edit room in brief.rooms { room.square_meters = 1 + rng.below(20) }
-  layout = Slicing.random(brief, edit rng).lay_out(brief, outline_for(brief))
+  layout = random_layout(brief, edit rng)
   var flaw_count = 0
   _ = Sketch(brief, layout) catch rejection { flaw_count = rejection.flaws.size }
   expect appraise(brief, layout).faults == flaw_count

@@ -4,6 +4,7 @@ import random { Rng }
 import ./page
 import ./parse { parse }
 import ./picture { Box, Figure, common, contact, overlap, read_figures }
+import ./samples { two_floor_example }
 import ./search { Settings, find_sketches }
 
 // Every place that a square can be pushed to from `start`, inside the room and clear of the flight.
@@ -83,12 +84,10 @@ pub fn can_walk_to(figures: [Figure], wall: Box) -> Bool {
   true
 }
 
-const example: Str = embed "../examples/two-floors.txt"
-
 test "I can climb the example's stairs, and get from them to every door" {
   set_time_limit(120s)
-  pages =
-    find_sketches(parse(example), Settings {}).map(sketch => read_figures(page.svg(sketch, 1)))
+  sketches = find_sketches(parse(two_floor_example), Settings {})
+  pages = sketches.map(sketch => read_figures(page.svg(sketch, 1)))
   expect pages.map(figures => has_usable_stairs(figures)) == [true, true, true, true]
 }
 

@@ -5,6 +5,7 @@ import ./main {
   nursery_home, run_on, saved_sketches, with_tool,
 }
 import ./picture { hidden_by_numbers, read_figures }
+import ./samples { two_floor_example }
 
 // Which rooms are alike
 
@@ -155,8 +156,6 @@ test "a small landing has to run the length of the home, on one side or the othe
     expect run_on(wishes) == found_only(2, "0 of 0 wishes")
   })
 }
-
-const two_floor_example: Str = embed "../examples/two-floors.txt"
 
 test "the example has space for its stairs even if every wish is essential" with scenarios {
   set_time_limit(120s)

@@ -1,11 +1,14 @@
-// A small home that several modules' tests share. The dock is to the south, and the water north.
+// Homes that several modules' tests share. Most are this one, with the dock to the south and the
+// water to the north.
 //
 //   Bedroom | Deck
 //   --------+--------
 //   Hall    | Kitchen
+import random { Rng }
 import ./brief { Berth, Brief, Room, Shape, Stairs, Wish }
 import ./geometry { Rect }
 import ./layout { Layout }
+import ./slicing { Slicing, outline_for }
 
 pub const hall = 0
 pub const kitchen = 1
@@ -84,4 +87,11 @@ pub fn stacked(
   layout.add_upper_floor(west)
   layout.slice(west, east, :vertical, wall_at)
   layout
+}
+
+pub const two_floor_example: Str = embed "../examples/two-floors.txt"
+
+// Any way of slicing a home, whether or not it could be offered.
+pub fn random_layout(brief: Brief, edit rng: Rng) -> Layout {
+  Slicing.random(brief, edit rng).lay_out(brief, outline_for(brief))
 }

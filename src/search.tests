@@ -1,6 +1,8 @@
 import ./brief { Room, Stairs, Want, Wish }
 import ./parse { parse }
-import ./samples { bathroom, bedroom, deck, four_rooms, hall, kitchen, two_floors }
+import ./samples {
+  bathroom, bedroom, deck, four_rooms, hall, kitchen, random_layout, two_floor_example, two_floors,
+}
 import ./sketch { Rejection }
 import ./wished_doors { is_met }
 
@@ -65,106 +67,80 @@ test "the seed decides the sketches" {
     != find_sketches(four_rooms(), Settings { ..quick, seed: 2 })
 }
 
-// Makes up a layout, and makes every pair of its neighbors and every view of its water essential.
-fn brief_with_planted_answer(room_count: Size, edit rng: Rng) -> Brief {
+// Makes up a home with no wishes, and a sketch of it. Every other room is private.
+fn planted_sketch(below: Size, above: Size, edit rng: Rng) -> Sketch {
+  stairs = if above > 0 { Stairs { lower: 2, upper: below } } else { none }
   loop {
-    rooms = List.filled_by(room_count, at => {
-      Room { name: "{at}", square_meters: rng.between(4, 25), is_private: at % 2 == 1 }
+    rooms = List.filled_by(below + above, at => Room {
+      name: "{at}",
+      square_meters: rng.between(4, 25),
+      is_private: at % 2 == 1,
+      level: if at < below { :lower } else { :upper },
     })
 
-    brief = Brief { ..four_rooms(), rooms }
-    layout = Slicing.random(brief, edit rng).lay_out(brief, outline_for(brief))
-    _ = Sketch(brief, layout) catch _ { continue }
-
-    var wishes = List<Wish>()
-    for room in 0..room_count {
-      wishes.push(Wish { room, want: :faces_water, is_essential: true })
-      for other in 0..room {
-        wishes.push(Wish { room, want: :adjoins(other), is_essential: true })
-      }
-    }
-
-    return Brief { ..brief, wishes: wishes.filter(wish => wish.has_its_walls(brief.berth, layout)) }
+    brief = Brief { ..four_rooms(), rooms, stairs }
+    return Sketch(brief, random_layout(brief, edit rng)) catch _ { continue }
   }
+}
+
+// Makes essential each of a sketch's views of the water, its neighbors, and all that overlies.
+fn insisting_on_rooms(sketch: Sketch) -> Brief {
+  (brief, rects) = (sketch.brief, sketch.layout.rects)
+  var wishes = List<Wish>()
+  for room in 0..rects.size {
+    wishes.push(Wish { room, want: :faces_water, is_essential: true })
+    for other in 0..room {
+      is_same_floor = rects[other].level == rects[room].level
+      want: Want = if is_same_floor { :adjoins(other) } else { :overlies(other) }
+      wishes.push(Wish { room, want, is_essential: true })
+    }
+  }
+
+  Brief { ..brief, wishes: wishes.filter(wish => wish.has_its_walls(brief.berth, sketch.layout)) }
+}
+
+// Makes essential each of a sketch's doors and solid walls.
+fn insisting_on_doors(sketch: Sketch) -> Brief {
+  var wishes = sketch.doors.map(door => {
+    Wish { room: door.from, want: :adjoins(door.to), is_essential: true }
+  })
+
+  for room in 0..sketch.brief.rooms.size {
+    for other in 0..room {
+      wish = Wish { room, want: :backs_onto(other), is_essential: true }
+      if is_met(wish, sketch.brief.berth, sketch.layout, sketch.doors) { wishes.push(wish) }
+    }
+  }
+
+  Brief { ..sketch.brief, wishes }
 }
 
 test "a layout is found for a tight brief that's known to have one" {
   set_time_limit(120s)
   var rng = random.new(each(0..6))
-  brief = brief_with_planted_answer(6, edit rng)
+  brief = insisting_on_rooms(planted_sketch(6, 0, edit rng))
   expect find_sketches(brief, Settings { count: 1, runs: 4, steps_per_room: 500 }).size == 1
-}
-
-// Makes up a sketch, and makes each of its doors and each of its solid walls essential.
-fn brief_with_planted_walls(edit rng: Rng) -> Brief {
-  brief = Brief { ..brief_with_planted_answer(7, edit rng), wishes: [] }
-  loop {
-    layout = Slicing.random(brief, edit rng).lay_out(brief, outline_for(brief))
-    sketch = Sketch(brief, layout) catch _ { continue }
-    var wishes = sketch.doors.map(door => {
-      Wish { room: door.from, want: :adjoins(door.to), is_essential: true }
-    })
-
-    for room in 0..brief.rooms.size {
-      for other in 0..room {
-        wish = Wish { room, want: :backs_onto(other), is_essential: true }
-        if is_met(wish, brief.berth, layout, sketch.doors) { wishes.push(wish) }
-      }
-    }
-
-    return Brief { ..brief, wishes }
-  }
 }
 
 test "a layout is found for a tight brief with solid walls that's known to have one" {
   set_time_limit(120s)
   var rng = random.new(each(0..6))
-  expect find_sketches(brief_with_planted_walls(edit rng), Settings { count: 1, runs: 4 }).size == 1
-}
-
-// Like `brief_with_planted_answer`, with four rooms on each floor, where all that overlies is
-// essential too.
-fn two_floors_with_planted_answer(edit rng: Rng) -> Brief {
-  loop {
-    rooms = List.filled_by(8, at => Room {
-      name: "{at}",
-      square_meters: rng.between(4, 25),
-      is_private: at % 2 == 1,
-      level: if at < 4 { :lower } else { :upper },
-    })
-
-    brief = Brief { ..four_rooms(), rooms, stairs: Stairs { lower: 2, upper: 4 } }
-    layout = Slicing.random(brief, edit rng).lay_out(brief, outline_for(brief))
-    _ = Sketch(brief, layout) catch _ { continue }
-
-    var wishes = List<Wish>()
-    for room in 0..8 {
-      for want in [Want.faces_water] + List.filled_by(room, other => {
-        if rooms[other].level == rooms[room].level {
-          Want.adjoins(other)
-        } else {
-          Want.overlies(other)
-        }
-      }) {
-        wishes.push(Wish { room, want, is_essential: true })
-      }
-    }
-
-    return Brief { ..brief, wishes: wishes.filter(wish => wish.has_its_walls(brief.berth, layout)) }
-  }
+  brief = insisting_on_doors(planted_sketch(7, 0, edit rng))
+  expect find_sketches(brief, Settings { count: 1, runs: 4 }).size == 1
 }
 
 test "a layout is found for a tight brief with two floors that's known to have one" {
   set_time_limit(120s)
   var rng = random.new(each(0..8))
-  expect find_sketches(two_floors_with_planted_answer(edit rng), Settings { count: 1 }).size == 1
+  brief = insisting_on_rooms(planted_sketch(4, 4, edit rng))
+  expect find_sketches(brief, Settings { count: 1 }).size == 1
 }
 
 // One layout for each arrangement that's found by trying slicings blindly.
 fn arrangements_by_chance(brief: Brief, edit rng: Rng) -> List<Layout> {
   var found = List<Layout>()
   for _ in 0..300 {
-    layout = Slicing.random(brief, edit rng).lay_out(brief, outline_for(brief))
+    layout = random_layout(brief, edit rng)
     _ = Sketch(brief, layout) catch _ { continue }
     if found.all(earlier => are_distinct(brief, earlier, layout)) { found.push(layout) }
   }
@@ -250,7 +226,7 @@ fn wishing_for_everything(brief: Brief) -> Brief {
 test "a tight brief gets as many sketches, whatever else is wished" {
   set_time_limit(120s)
   var rng = random.new(each(0..8))
-  tight = brief_with_planted_answer(each(6, 7), edit rng)
+  tight = insisting_on_rooms(planted_sketch(each(6, 7), 0, edit rng))
   settings = Settings { count: 2, runs: 4, steps_per_room: 1000 }
   expect find_sketches(wishing_for_everything(tight), settings).size
     >= find_sketches(tight, settings).size
@@ -258,7 +234,7 @@ test "a tight brief gets as many sketches, whatever else is wished" {
 
 test "a run that puts faults first gets as close to a sketch, whatever else is wished" (seed: u32) {
   var rng = random.new(seed)
-  tight = brief_with_planted_answer(rng.between(2, 6), edit rng)
+  tight = insisting_on_rooms(planted_sketch(rng.between(2, 6), 0, edit rng))
   faults = [tight, wishing_for_everything(tight)].map(brief => {
     var same_rng = random.new(seed)
     anneal(brief, Precedents(brief), 100, :faults_first, edit same_rng).appraisal.faults
@@ -297,8 +273,6 @@ test "a two-bedroom home gets four plans, and not two with the bedrooms' names s
     }
   }
 }
-
-const two_floor_example: Str = embed "../examples/two-floors.txt"
 
 // The hall, the landing and the decks are left out, since they may be long at no cost.
 test "the rooms of a home with two floors are well shaped" {

@@ -3,11 +3,10 @@ import ./brief { Room, Want, Wish }
 import ./geometry { Side }
 import ./layout { Layout }
 import ./samples {
-  bathroom, bedroom, deck, four_rooms, hall, kitchen, landing, stacked, two_floors,
+  bathroom, bedroom, deck, four_rooms, hall, kitchen, landing, random_layout, stacked, two_floors,
 }
 import ./search { Settings, find_sketches }
 import ./sketch { Sketch }
-import ./slicing { Slicing, outline_for }
 
 fn find_in(brief: Brief, rects: [Rect]) -> Stairway? {
   find(brief, brief.stairs else panic("it has one floor"), rects, connect(brief, rects))
@@ -95,7 +94,7 @@ test "a place is found whenever trying every position finds one" (seed: u32) {
   var rng = random.new(seed)
   for _ in 0..20 {
     brief = crowded_home(edit rng)
-    rects = Slicing.random(brief, edit rng).lay_out(brief, outline_for(brief)).rects
+    rects = random_layout(brief, edit rng).rects
     expect (find_in(brief, rects) is not none)
       == every_flight_in(rects[0], rects[4]).any(flight => {
         clears_fixed_doors(flight, brief, rects)

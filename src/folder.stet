@@ -51,11 +51,12 @@ spec fn is_draft(path: Path, folder: Path) -> Bool {
 }
 
 pub fn save(folder: Path, sketches: [Sketch], may_replace: Bool) {
-  // It removes only drafts, the sketches that it has just named, and those that it may replace.
+  // It removes only drafts, the sketches that it has just named, and those that it may replace,
+  // once their replacements are written.
   claim before io.remove(path, _) {
     is_draft(path, folder)
       or io.rename_new(to: path) returned _
-      or (may_replace and is_sketch(path, folder))
+      or (may_replace and is_sketch(path, folder) and write_drafts(sketches: sketches) returned _)
   }
 
   // It only renames drafts, and does that once they're all written and the earlier sketches gone.

@@ -8,6 +8,10 @@ for number in 1 2 3 4; do
   test "$(grep -c "class='room'" "out/sketch-$number.svg")" = 8
 done
 
+# This is README.md's example.
+"$PROGRAM" "$(dirname "$0")/../examples/narrow-slip.txt" -o slip > summary
+sed -n '/^    sketch-1.svg meets/,/^$/s/^    //p' "$(dirname "$0")/../README.md" | diff - summary
+
 # Fewer searches lead to other sketches, which shows that --runs is heeded.
 "$PROGRAM" "$(dirname "$0")/../examples/okafors.txt" -o hasty --runs 1 > summary
 test "$(cat hasty/*.svg | cksum)" != "$(cat out/*.svg | cksum)"

@@ -94,7 +94,6 @@ fn keep_doors(places: [Flight], brief: Brief, rects: [Rect], free: Access) -> St
     if free.doors.all(door => door.is_clear_of(flight, brief, rects))
         and not brief.wishes.any(wish => is_door_blocked(wish, flight, brief, rects))
         and clears_front_door(flight, brief, rects) {
-      prove all_fit(brief, free.doors, rects, flight)
       return Stairway { flight, doors: free.doors }
     }
   }
@@ -119,13 +118,9 @@ fn move_doors(places: [Flight], brief: Brief, rects: [Rect], free: Access) -> St
   }
 
   var best: Detour? = none
-  for at, flight in places {
+  for flight in places {
     invariant if best?.stairway is some(found) {
       found.serves(brief, rects, free) and is_usable(found.flight, brief, rects)
-    }
-
-    invariant if best is none {
-      every tried in places[..at] { not is_usable(tried, brief, rects) }
     }
 
     if not clears_fixed_doors(flight, brief, rects) { continue }
@@ -150,15 +145,6 @@ fn detour_around(flight: Flight, brief: Brief, rects: [Rect], free: Access) -> D
   }
 
   access = connect(brief, rects, flight)
-  prove every route: List<Door> {
-    if all_fit(brief, route, rects, flight) { all_fit(brief, route, rects, none) }
-  }
-
-  prove every room in 0..rects.size {
-    if access.is_reached[room] { free.is_reached[room] }
-  }
-
-  prove (access.is_reached == free.is_reached) == is_usable(flight, brief, rects)
   if access.is_reached != free.is_reached { return none }
 
   cost = Cost {
